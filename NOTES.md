@@ -1,0 +1,21 @@
+# Notes
+
+## Open questions
+SPEC.md is a short brief. Each of these was decided the safer way, and is the owner's to change.
+
+- **When are two files the same file?** When they have the same path, byte for byte, as in a package pool. The server never looks at the mirror's disk, so it can't see links, or names that a file system treats as one (`a.deb` and `A.deb`). Publish each file under its real path, and publish every release before pruning.
+- **What is a retention policy?** A project keeps its newest N releases, all that are less than D days old, and any that are pinned. A release is one of the newest N unless N listed releases have a later date, so releases of the same day stay or go together.
+- **Does the policy bind a maintainer's own marks, or only proposals?** Both. To remove a release that it protects, change the policy first.
+- **What if a policy is tightened during a grace period?** It doesn't bring back what's already retired. RESTORE does.
+- **How long is the grace period?** A week, unless `--grace` says otherwise.
+- **Who deletes the files?** A maintainer or their script, from the deletion list. The server deletes nothing.
+- **Who is a maintainer?** Anyone who has a token in TOKENS. They all have the same rights over every project.
+
+## Rules that must always hold
+1. A file that a release still needs is never on a deletion list. That includes a release that's published later, and a retired one that can still be restored.
+2. The space that I'm told I'll free counts each file once, and only if no release that stays listed uses it.
+3. If the catalog has changed since my preview, my confirmation is refused. Otherwise it retires just what I previewed.
+4. A release that its project's policy protects is never retired, whether I chose it or the server did.
+5. Nothing goes on a deletion list until its release has been retired for the whole grace period. Until the list is made, I can undo it all.
+6. What the server has answered OK to survives a crash, and what it has refused changes nothing.
+7. Only a maintainer who has signed in can see or change anything.
