@@ -1,0 +1,15 @@
+// The requests that write. Each one edits a draft of the State, which is discarded if the request
+// is refused, so a command doesn't have to undo its earlier edits.
+import ./protocol { Command }
+import ./replies
+import ./state { State }
+
+// Returns the reply.
+pub fn run(edit state: State, command: Command) -> Text {
+  match command {
+    :add_project(name, policy) => {
+      state.catalog.add_project(name, policy)
+      replies.ok()
+    }
+  }
+}

@@ -1,0 +1,64 @@
+// Handles one connection. A write gets its reply only once it's safely on disk, and a read sees
+// only what's on disk.
+import error
+import net
+import server/listener
+import server/rules
+import ./commands
+import ./protocol { Command }
+import ./queries
+import ./refusal { Refusal }
+import ./replies
+import ./state { database }
+
+const max_line_size = 4_096
+
+pub const options: listener.Options = listener.Options {
+  idle_timeout: 30m,  // A person may think for a while between two commands.
+  request_read_timeout: 5m,
+  shutdown_timeout: 10s,
+  files_per_connection: 0,
+}
+
+pub fn handle_connection(edit connection: listener.Connection) {
+  loop {
+    connection.mark_idle()  // A shutdown doesn't wait for a connection that is between requests.
+    line = connection.read_line(max_line_size)
+    request = protocol.parse(line) catch refusal {
+      connection.send(replies.refused(refusal))
+      continue
+    }
+
+    match request {
+      :quit => return connection.send(replies.ok())
+      :query(query) => connection.send(queries.run(database.state(), query))
+      :command(command) => connection.send(answer_command(command))
+    }
+  }
+}
+
+fn answer_command(command: Command) -> Text {
+  database.change(rules.no_caller(), (state, _) => commands.run(edit state, command)) catch e {
+    match e {
+      Refusal(refusal) => replies.refused(refusal)
+      error.Error(failure) => explain_failed_save(failure)
+    }
+  }
+}
+
+fn explain_failed_save(failure: error.Error) -> Text {
+  Log.line("can't save a change: {failure}")
+  if failure.had_no_effect() {
+    return "ERR unsaved nothing was changed; see the server's log\n"
+  }
+
+  "ERR unsure the change may have been saved; look before you send it again\n"
+}
+
+pub fn send_goodbye(socket: net.Conn, reason: listener.EndReason) {
+  match reason {
+    :full => _ = Net.write(socket, "ERR busy try again later\n")
+    :too_long => _ = Net.write(socket, "ERR limit a line can have at most {max_line_size} bytes\n")
+    :draining | :idle | :stopped(_) | :closed | :aborted => {}
+  }
+}
