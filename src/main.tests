@@ -1,10 +1,29 @@
 // These tests run the real main on a simulated network, disk and clock.
-import server/scenarios { checkpoint, power_loss, send_sigterm, start, write_bytes }
+import server/scenarios { checkpoint, close, power_loss, send_sigterm, start, wait, write_bytes }
 
 with scenarios
 
+fn token_of(maintainer: Str) -> Text { "the-secret-token-of-{maintainer}" }
+
+// Starts the server, and signs Ann in on the connection "ann".
 fn with_server(scenario: fn()) {
-  scenarios.run(main, settings: ["--listen", "127.0.0.1:8090"], scenario)
+  tokens = "TOKENS=ann:{token_of("ann")},bo:{token_of("bo")}"
+  scenarios.run(main, settings: [tokens, "--listen", "127.0.0.1:8090"], () => {
+    sign_in("ann")
+    scenario()
+  })
+}
+
+// The connection is named after the maintainer.
+fn sign_in(maintainer: Str) {
+  expect send(maintainer, "LOGIN {token_of(maintainer)}") == "OK hello {maintainer}"
+}
+
+// Starts the server again after it has ended, and reconnects Ann.
+fn restart() {
+  start([])
+  close("ann")
+  sign_in("ann")
 }
 
 // Sends a request on the named connection, which stays open. Returns the reply, which is empty if
@@ -15,11 +34,37 @@ fn send(connection: Str, request: Str) -> Text {
 
 test "a project survives a power failure" {
   with_server(() => {
-    expect send("before", "PROJECT zlib 2 30") == "OK"
+    expect send("ann", "PROJECT zlib 2 30") == "OK"
     power_loss()
-    start([])
-    expect send("after", "PROJECTS") == "* zlib newest=2 days=30\nOK projects=1 revision=1"
-    expect send("after", "PROJECT zlib 0 0") == "ERR exists there's already a project zlib"
+    restart()
+    expect send("ann", "PROJECTS") == "* zlib newest=2 days=30\nOK projects=1 revision=1"
+    expect send("ann", "PROJECT zlib 0 0") == "ERR exists there's already a project zlib"
+  })
+}
+
+test "nothing runs for a client that hasn't signed in" {
+  with_server(() => {
+    for (line, explanation) in [
+      ("PROJECTS", "begin with LOGIN token"),
+      ("LOGIN", "begin with LOGIN token"),
+      ("LOGIN ann", "that isn't a maintainer's token"),
+      ("LOGIN {token_of("eve")}", "that isn't a maintainer's token"),
+    ] {
+      reply = write_bytes(line, "{line}\nPROJECT zlib 0 0\n", 1s)
+      expect reply.bytes() == "ERR denied {explanation}\n"
+      expect reply.is_closed()
+    }
+
+    expect send("ann", "PROJECTS") == "OK projects=0 revision=0"
+  })
+}
+
+test "a maintainer may pause for longer than a stranger" {
+  with_server(() => {
+    _ = write_bytes("stranger", "", 1s)
+    wait(2m)
+    expect write_bytes("stranger", "", 1s).is_closed()
+    expect send("ann", "PROJECTS") == "OK projects=0 revision=0"
   })
 }
 

@@ -19,6 +19,12 @@ pub table Verb | arguments: Str         | purpose: Str {
 
 pub fn Verb.usage(self) -> Text { "{@name.upper_ascii()}{@arguments}" }
 
+// Returns the token, if this is the line that a connection has to begin with.
+pub fn parse_login(line: [u8]) -> Text? {
+  [verb, token] = (try line.utf8()).words().list() else return none
+  if verb.equals_no_case_ascii("LOGIN") { token } else { none }
+}
+
 pub fn parse(line: [u8]) -> Request {
   text = line.utf8() else fail Refusal.unknown_command
   words = text.words().list()

@@ -2,6 +2,8 @@
 // only what's on disk.
 import error
 import net
+import server/auth_throttle
+import server/config
 import server/listener
 import server/rules
 import ./commands
@@ -12,15 +14,40 @@ import ./replies
 import ./state { database }
 
 const max_line_size = 4_096
+const busy = "ERR busy try again later\n"
 
 pub const options: listener.Options = listener.Options {
-  idle_timeout: 30m,  // A person may think for a while between two commands.
   request_read_timeout: 5m,
   shutdown_timeout: 10s,
   files_per_connection: 0,
 }
 
-pub fn handle_connection(edit connection: listener.Connection) {
+pub fn handle_connection(edit connection: listener.Connection, tokens: config.Tokens) {
+  maintainer = sign_in(edit connection, tokens) else return
+  connection.idle_timeout = 30m  // A person may think for a while between two commands.
+  connection.send(replies.ok("hello {maintainer}"))
+  serve_maintainer(edit connection)
+}
+
+// Reads the first line, and returns the name of the maintainer whose token it has. Anything else
+// ends the connection, since the client may be guessing, or speaking some other protocol.
+fn sign_in(edit connection: listener.Connection, tokens: config.Tokens) -> Text? {
+  connection.mark_idle()
+  token = protocol.parse_login(connection.read_line(max_line_size)) else {
+    connection.send("ERR denied begin with LOGIN token\n")
+    return none
+  }
+
+  match auth_throttle.verify_token_text(connection.socket, token, tokens) {
+    :valid(maintainer) => return maintainer
+    :invalid => connection.send("ERR denied that isn't a maintainer's token\n")
+    :try_later => connection.send(busy)
+  }
+
+  none
+}
+
+fn serve_maintainer(edit connection: listener.Connection) {
   loop {
     connection.mark_idle()  // A shutdown doesn't wait for a connection that is between requests.
     line = connection.read_line(max_line_size)
@@ -57,7 +84,7 @@ fn explain_failed_save(failure: error.Error) -> Text {
 
 pub fn send_goodbye(socket: net.Conn, reason: listener.EndReason) {
   match reason {
-    :full => _ = Net.write(socket, "ERR busy try again later\n")
+    :full => _ = Net.write(socket, busy)
     :too_long => _ = Net.write(socket, "ERR limit a line can have at most {max_line_size} bytes\n")
     :draining | :idle | :stopped(_) | :closed | :aborted => {}
   }
