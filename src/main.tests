@@ -80,6 +80,29 @@ test "a typing mistake is explained, and the connection stays open until QUIT" {
   })
 }
 
+test "a PUBLISH gets one reply, and none of its lines is run as a command" {
+  with_server(() => {
+    expect send("ann", "PROJECT zlib 0 0") == "OK"
+    expect send("ann", "PUBLISH zlib 1.0\nPROJECT curl 0 0\nEND")
+      == "ERR bad expected PUBLISH project version date"
+    expect send("ann", "publish zlib 1.0 2020-01-01\r\n5 a\r\n7 b\r\nend\r") == "OK files=2"
+    expect send("ann", "PROJECTS").ends_with("OK projects=1 revision=2")
+  })
+}
+
+test "a PUBLISH that's cut off or refused partway adds nothing" {
+  with_server(() => {
+    sign_in("bo")
+    expect send("ann", "PROJECT zlib 0 0") == "OK"
+    expect send("bo", "PUBLISH zlib 1.0 2020-01-01\n5 a") == ""
+    close("bo")
+    expect send("ann", "PUBLISH zlib 1.0 2020-01-01\n6 a\nEND") == "OK files=1"
+
+    expect send("ann", "PUBLISH zlib 1.1 2020-01-01\n1 b\n5 a\nEND").starts_with("ERR conflict")
+    expect send("ann", "PUBLISH zlib 1.1 2020-01-01\n2 b\nEND") == "OK files=1"
+  })
+}
+
 test "a line that's too long closes the connection" {
   with_server(() => {
     reply = write_bytes("ann", "{"x".repeat(5_000)}\n", 1s)

@@ -1,11 +1,36 @@
-// The names that requests carry. Each one's form is part of its type, so it's checked once, where
-// it's read from a request or from the disk.
+// The names and sizes that requests carry. Each one's form is part of its type, so it's checked
+// once, where it's read from a request or from the disk.
+import bytes { Bytes }
 
-// The name of a project.
+// The name of a project, or a version.
 pub type Name = Text where is_name(it)
+
+pub data ReleaseId { project: Name, version: Name }
+
+pub ReleaseId is Ordered, Bytes
+
+pub ReleaseId is Shown {
+  fn text(self) -> Text { "{@project} {@version}" }
+}
+
+// Where a file is, below the top of the mirror. A file is known by its path, so a path has only one
+// spelling. Paths also end up in a script that deletes them, so one can't lead out of the mirror,
+// be taken for an option, or hold anything that a shell would expand or split.
+pub type FilePath = Text where is_file_path(it)
+
+pub const max_file_size = 1 << 40
+
+pub type FileSize = Int where 0 <= it <= max_file_size
 
 fn is_name(text: Str) -> Bool {
   1 <= text.size <= 64 and text.bytes.all(c => is_name_byte(c))
+}
+
+fn is_file_path(text: Str) -> Bool {
+  1 <= text.size <= 512
+    and text[0] is not '-' | '~'
+    and text.bytes.all(c => is_name_byte(c) or c is '/' | '=' | ',' | '@' | '%' | '^')
+    and text.split('/').all(part => part is not "" | "." | "..")
 }
 
 fn is_name_byte(c: u8) -> Bool {

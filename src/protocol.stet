@@ -1,20 +1,25 @@
-// Parses a line into a request.
-import ./names { Name }
+// Parses what a client sends into requests.
+import time
+import ./catalog { NewRelease }
+import ./names { FilePath, FileSize, Name, ReleaseId }
 import ./refusal { Refusal }
 import ./retention { KeepDays, KeepNewest, Policy }
+
+const max_release_files = 100_000
 
 pub type Request = quit | query(Query) | command(Command)
 
 // A query only reads.
 pub type Query = help | projects
 
-pub type Command = | add_project(Name, Policy)
+pub type Command = add_project(Name, Policy) | publish(NewRelease)
 
-pub table Verb | arguments: Str         | purpose: Str {
-  projects     | ""                     | "list the projects"
-  project      | " project newest days" | "add a project, which keeps its newest and its recent releases"
-  help         | ""                     | "list the commands"
-  quit         | ""                     | "close the connection"
+pub table Verb | arguments: Str          | purpose: Str {
+  projects     | ""                      | "list the projects"
+  project      | " project newest days"  | "add a project, with its retention policy"
+  publish      | " project version date" | "add a release; then send `size path` lines, and END"
+  help         | ""                      | "list the commands"
+  quit         | ""                      | "close the connection"
 }
 
 pub fn Verb.usage(self) -> Text { "{@name.upper_ascii()}{@arguments}" }
@@ -41,6 +46,60 @@ pub fn parse(line: [u8]) -> Request {
   }
 }
 
+// ## PUBLISH
+
+// A PUBLISH request, as its lines arrive. It takes them all even after a bad one, so that the
+// request gets one reply and none of its lines is run as a command.
+pub type Upload {
+  first_line: Text,
+  files: Map<FilePath, FileSize> = Map(),
+  problem: Refusal? = none,
+}
+
+// Returns none unless the line begins a PUBLISH request. That word alone just gets its usage.
+pub fn begin_upload(line: [u8]) -> Upload? {
+  [verb, _, ..] = line.words().list() else return none
+  if verb.equals_no_case_ascii("PUBLISH") { Upload { first_line: line.utf8_lossy() } } else { none }
+}
+
+pub fn ends_upload(line: [u8]) -> Bool { line.trim().equals_no_case_ascii("END") }
+
+pub fn Upload.add_line(edit self, line: [u8]) {
+  if @problem is not none { return }
+  @add_file(line.utf8_lossy()) catch refusal { @problem = refusal }
+}
+
+fn Upload.add_file(edit self, line: Str) {
+  if @files.size == max_release_files {
+    fail Refusal.over_limit(max_release_files, "files in a release")
+  }
+
+  number = @files.size + 1
+  [size_word, path_word] = line.words().list() else fail Refusal.bad_file(number, "size path")
+  size = read_file_size(size_word)
+    else fail Refusal.bad_file(number, "a size from 0 to {names.max_file_size}")
+  path = FilePath.of(path_word) else fail Refusal.bad_file(number, "a plain relative path")
+  if @files.has(path) { fail Refusal.bad_file(number, "each path only once") }
+  @files[path] = size
+}
+
+pub fn Upload.finish(self) -> Request {
+  [_, project, version, date_word] =
+    @first_line.words().list() else fail Refusal.bad_request(Verb.publish.usage())
+  id = parse_release(project, version)
+  date = time.Date.parse(date_word) else fail Refusal.bad_request("a date such as 2027-01-31")
+  if @problem is some(refusal) { fail refusal }
+  if @files.is_empty() { fail Refusal.bad_request("at least one file") }
+
+  :command(:publish(NewRelease { id, date, files: @files }))
+}
+
+// ## Words
+
+fn parse_release(project: Str, version: Str) -> ReleaseId {
+  ReleaseId { project: parse_name(project), version: parse_name(version) }
+}
+
 fn parse_name(word: Str) -> Name {
   Name.of(word) else fail Refusal.bad_request("a name of up to 64 letters, digits and ._-+~:")
 }
@@ -55,3 +114,5 @@ fn read_policy(newest: Str, days: Str) -> Policy? {
     days: try KeepDays.of(try days.parse_digits(10)),
   }
 }
+
+fn read_file_size(word: Str) -> FileSize? { FileSize.of(try word.parse_digits(10)) }

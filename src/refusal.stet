@@ -1,10 +1,15 @@
 // Why a request was refused. A refused request changes nothing.
-import ./names { Name }
+import ./names { FilePath, FileSize, Name, ReleaseId }
 
 pub type Refusal =
   | unknown_command
   | bad_request(expected: Text)
+  | bad_file(number: Int, expected: Text)
+  | no_project(Name)
   | project_exists(Name)
+  | release_exists(ReleaseId)
+  | future_date
+  | other_size(FilePath, FileSize)
   | over_limit(limit: Int, what: Text)
 
 // Returns a word for scripts to match, and then an explanation for people.
@@ -12,7 +17,12 @@ pub fn Refusal.explain(self) -> Text {
   match self {
     :unknown_command => "unknown there's no such command; try HELP"
     :bad_request(expected) => "bad expected {expected}"
+    :bad_file(number, expected) => "bad for file {number}, expected {expected}"
+    :no_project(name) => "missing there's no project {name}"
     :project_exists(name) => "exists there's already a project {name}"
+    :release_exists(id) => "exists there's already a release {id}"
+    :future_date => "future a release can't be dated after tomorrow"
+    :other_size(path, size) => "conflict {path} is known to have {size} bytes"
     :over_limit(limit, what) => "limit there can be at most {limit} {what}"
   }
 }

@@ -7,7 +7,7 @@ import server/config
 import server/listener
 import server/rules
 import ./commands
-import ./protocol { Command }
+import ./protocol { Command, Request }
 import ./queries
 import ./refusal { Refusal }
 import ./replies
@@ -50,8 +50,7 @@ fn sign_in(edit connection: listener.Connection, tokens: config.Tokens) -> Text?
 fn serve_maintainer(edit connection: listener.Connection) {
   loop {
     connection.mark_idle()  // A shutdown doesn't wait for a connection that is between requests.
-    line = connection.read_line(max_line_size)
-    request = protocol.parse(line) catch refusal {
+    request = read_request(edit connection) catch Refusal(refusal) {
       connection.send(replies.refused(refusal))
       continue
     }
@@ -64,8 +63,21 @@ fn serve_maintainer(edit connection: listener.Connection) {
   }
 }
 
+fn read_request(edit connection: listener.Connection) -> Request {
+  first_line = connection.read_line(max_line_size)
+  var upload = protocol.begin_upload(first_line) else return protocol.parse(first_line)
+  loop {
+    line = connection.read_line(max_line_size)
+    if protocol.ends_upload(line) { return upload.finish() }
+    upload.add_line(line)
+  }
+}
+
 fn answer_command(command: Command) -> Text {
-  database.change(rules.no_caller(), (state, _) => commands.run(edit state, command)) catch e {
+  database.change(
+    rules.no_caller(),
+    (state, tx) => commands.run(edit state, command, tx.now),
+  ) catch e {
     match e {
       Refusal(refusal) => replies.refused(refusal)
       error.Error(failure) => explain_failed_save(failure)

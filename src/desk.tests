@@ -1,0 +1,49 @@
+// A console for tests. It handles requests as talk.stet does, but with no network and no disk.
+import time
+import ./commands
+import ./protocol { Request }
+import ./queries
+import ./replies
+import ./state { State }
+
+pub type Desk { pub state: State, pub now: Moment }
+
+// It's noon on 2027-03-01, and each of these requests has been accepted.
+pub fn Desk.new(requests: [Str]) -> Desk {
+  now = time.Date { year: 2027, month: 3, day: 1 }.start_of_day() + 12h
+  var desk = Desk { state: State(), now }
+  for request in requests { desk.accept(request) }
+  desk
+}
+
+pub fn Desk.accept(edit self, request: Str) {
+  reply = @send(request)
+  expect reply.lines().last() is some(last) and last.starts_with("OK")
+}
+
+// Returns the reply, without its last newline.
+pub fn Desk.send(edit self, request: Str) -> Text {
+  reply = @respond(parse(request)) catch refusal { replies.refused(refusal) }
+  reply.trim_end()
+}
+
+fn Desk.respond(edit self, request: Request) -> Text {
+  match request {
+    :quit => replies.ok()
+    :query(query) => queries.run(@state, query)
+    :command(command) => {
+      var draft = copy @state
+      reply = commands.run(edit draft, command, @now)
+      @state = draft
+      reply
+    }
+  }
+}
+
+// A PUBLISH is written on one line, as in "PUBLISH zlib 1.0 2020-01-01; 5 a; 7 b".
+fn parse(request: Str) -> Request {
+  lines = request.split(';').list()
+  var upload = protocol.begin_upload(lines[0]) else return protocol.parse(request)
+  for line in lines[1..] { upload.add_line(line) }
+  upload.finish()
+}
