@@ -3,7 +3,7 @@ import time
 import server/store
 import ./names { FilePath, FileSize, Name, ReleaseId }
 import ./refusal { Refusal }
-import ./retention { Policy }
+import ./retention { Policy, Protection }
 
 const max_projects = 100_000
 const max_releases = 100_000
@@ -12,7 +12,13 @@ const max_entries = 2_000_000
 // A release that isn't in the catalog yet.
 pub data NewRelease { id: ReleaseId, date: time.Date, files: Map<FilePath, FileSize> }
 
-pub data Release { date: time.Date }
+pub data Release { date: time.Date, is_pinned: Bool = false }
+
+pub data ReleaseIndexes { date: store.Index<(Name, time.Date)> }
+
+pub ReleaseIndexes is store.Indexes<ReleaseId, Release> {
+  fn add_keys(edit self, id: ReleaseId, release: Release) { @date.add((id.project, release.date)) }
+}
 
 // A release's files. They're kept apart from its row, since they're many and never change.
 pub data Manifest { paths: List<FilePath> }
@@ -21,7 +27,8 @@ pub type Catalog {
   // This goes up with every change to the catalog.
   pub readonly revision: Int = 0,
   pub readonly projects: store.Table<Name, Policy> = store.Table(),
-  pub readonly releases: store.Table<ReleaseId, Release> = store.Table(),
+  pub readonly releases: store.Table<ReleaseId, Release, store.InMemory, ReleaseIndexes> =
+    store.Table(),
   pub readonly manifests: store.Table<ReleaseId, Manifest> = store.Table(),
 
   // A file has one row here, however many releases use it.
@@ -49,7 +56,44 @@ pub fn Catalog.add_project(edit self, name: Name, policy: Policy) {
   @revision += 1
 }
 
+pub fn Catalog.set_policy(edit self, project: Name, policy: Policy) {
+  if @policy(project) == policy { return }
+  @projects.put(project, policy)
+  @revision += 1
+}
+
 // ## Releases
+
+pub fn Catalog.release(self, id: ReleaseId) -> Release {
+  @releases.get(id) else fail Refusal.no_release(id)
+}
+
+pub fn Catalog.count_releases(self, project: Name) -> Size {
+  @releases.all_by(it => it.date).under(project).count()
+}
+
+pub fn Catalog.newest_first(self, project: Name) -> List<(ReleaseId, Release)> {
+  @releases.all_by(it => it.date).under(project).reversed().to_list()
+}
+
+// Returns why a release has to stay, or none if it may go.
+pub fn Catalog.protection(self, id: ReleaseId, today: time.Date) -> Protection? {
+  release = @release(id)
+  age = time.days_between(release.date, today)
+  @policy(id.project).protection(release.is_pinned, age, @count_newer(id.project, release.date))
+}
+
+// Counts the project's listed releases that have a later date.
+pub fn Catalog.count_newer(self, project: Name, date: time.Date) -> Size {
+  @releases.all_by(it => it.date).under(project).after((project, date)).count()
+}
+
+pub fn Catalog.set_pinned(edit self, id: ReleaseId, is_pinned: Bool) {
+  release = @release(id)
+  if release.is_pinned == is_pinned { return }
+  @releases.put(id, Release { ..release, is_pinned })
+  @revision += 1
+}
 
 pub fn Catalog.publish(edit self, release: NewRelease, today: time.Date) {
   NewRelease { id, date, files } = release

@@ -12,6 +12,14 @@ pub fn run(edit state: State, command: Command, now: Moment) -> Text {
       state.catalog.add_project(name, policy)
       replies.ok()
     }
+    :set_policy(project, policy) => {
+      state.catalog.set_policy(project, policy)
+      replies.ok()
+    }
+    :set_pinned(id, is_pinned) => {
+      state.catalog.set_pinned(id, is_pinned)
+      replies.ok()
+    }
     :publish(release) => {
       state.catalog.publish(release, time.date(now))
       replies.ok("files={release.files.size}")

@@ -38,3 +38,53 @@ test "a release has to fit the catalog" {
     == "ERR future a release can't be dated after tomorrow"
   expect desk.send("PUBLISH zlib 2 2027-03-02; 5 a; 1 b") == "OK files=2"
 }
+
+// ## Retention
+
+// Returns each release's version and standing, newest first.
+fn standings(edit desk: Desk, project: Str) -> Text {
+  desk.rows("RELEASES {project}")
+    .map(row => {
+      words = row.words().list()
+      "{words[0]} {words[2]}"
+    })
+    .join(", ")
+}
+
+test "a project keeps its newest, its recent and its pinned releases" {
+  var desk = Desk([
+    "PROJECT zlib 1 30",
+    "PUBLISH zlib 10 2027-02-20; 1 a",
+    "PUBLISH zlib 7 2020-01-01; 1 a",
+    "PUBLISH zlib 9 2027-01-31; 1 a",
+    "PUBLISH zlib 8 2027-01-30; 1 a",
+    "PIN zlib 7",
+  ])
+  expect standings(edit desk, "zlib") == "10 newest, 9 recent, 8 removable, 7 pinned"
+
+  desk.now += 12h
+  desk.accept("UNPIN zlib 7")
+  expect standings(edit desk, "zlib") == "10 newest, 9 removable, 8 removable, 7 removable"
+
+  desk.accept("POLICY zlib 3 0")
+  expect standings(edit desk, "zlib") == "10 newest, 9 newest, 8 newest, 7 removable"
+}
+
+test "releases of the same day stay together, and another project's don't count" {
+  var desk = Desk([
+    "PROJECT z 1 0",
+    "PROJECT zlib 1 0",
+    "PUBLISH z a 2020-01-01; 1 a",
+    "PUBLISH z b 2020-01-02; 1 a",
+    "PUBLISH z c 2020-01-02; 1 a",
+    "PUBLISH zlib 1 2025-01-01; 1 a",
+  ])
+  expect standings(edit desk, "z") == "c newest, b newest, a removable"
+}
+
+test "a mistyped name doesn't set a policy or a pin" {
+  var desk = Desk(["PROJECT zlib 1 0"])
+  expect desk.send("POLICY zilb 5 0") == "ERR missing there's no project zilb"
+  expect desk.send("RELEASES zilb") == "ERR missing there's no project zilb"
+  expect desk.send("PIN zlib 1") == "ERR missing there's no release zlib 1"
+}

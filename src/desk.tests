@@ -27,10 +27,24 @@ pub fn Desk.send(edit self, request: Str) -> Text {
   reply.trim_end()
 }
 
+// Returns the rows of the reply.
+pub fn Desk.rows(edit self, request: Str) -> List<Text> {
+  var rows = List<Text>()
+  for line in @send(request).lines() {
+    if line.strip_prefix("* ") is some(row) {
+      rows.push(row)
+    } else {
+      expect line.starts_with("OK")
+    }
+  }
+
+  rows
+}
+
 fn Desk.respond(edit self, request: Request) -> Text {
   match request {
     :quit => replies.ok()
-    :query(query) => queries.run(@state, query)
+    :query(query) => queries.run(@state, query, @now)
     :command(command) => {
       var draft = copy @state
       reply = commands.run(edit draft, command, @now)

@@ -37,7 +37,7 @@ test "a project survives a power failure" {
     expect send("ann", "PROJECT zlib 2 30") == "OK"
     power_loss()
     restart()
-    expect send("ann", "PROJECTS") == "* zlib newest=2 days=30\nOK projects=1 revision=1"
+    expect send("ann", "PROJECTS") == "* zlib releases=0 newest=2 days=30\nOK projects=1 revision=1"
     expect send("ann", "PROJECT zlib 0 0") == "ERR exists there's already a project zlib"
   })
 }

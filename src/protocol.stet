@@ -10,13 +10,21 @@ const max_release_files = 100_000
 pub type Request = quit | query(Query) | command(Command)
 
 // A query only reads.
-pub type Query = help | projects
+pub type Query = help | projects | releases(project: Name)
 
-pub type Command = add_project(Name, Policy) | publish(NewRelease)
+pub type Command =
+  | add_project(Name, Policy)
+  | set_policy(Name, Policy)
+  | publish(NewRelease)
+  | set_pinned(ReleaseId, Bool)
 
 pub table Verb | arguments: Str          | purpose: Str {
   projects     | ""                      | "list the projects"
+  releases     | " project"              | "list a project's releases, newest first"
   project      | " project newest days"  | "add a project, with its retention policy"
+  policy       | " project newest days"  | "keep that many newest releases, and all that recent"
+  pin          | " project version"      | "keep a release, whatever the policy"
+  unpin        | " project version"      | "undo PIN"
   publish      | " project version date" | "add a release; then send `size path` lines, and END"
   help         | ""                      | "list the commands"
   quit         | ""                      | "close the connection"
@@ -38,8 +46,13 @@ pub fn parse(line: [u8]) -> Request {
 
   match (verb, words[1..]) {
     (:projects, []) => :query(:projects)
+    (:releases, [project]) => :query(:releases(parse_name(project)))
     (:project, [name, newest, days]) =>
       :command(:add_project(parse_name(name), parse_policy(newest, days)))
+    (:policy, [project, newest, days]) =>
+      :command(:set_policy(parse_name(project), parse_policy(newest, days)))
+    (:pin, [project, version]) => :command(:set_pinned(parse_release(project, version), true))
+    (:unpin, [project, version]) => :command(:set_pinned(parse_release(project, version), false))
     (:help, []) => :query(:help)
     (:quit, []) => :quit
     else => fail Refusal.bad_request(verb.usage())

@@ -1,14 +1,17 @@
 // The requests that only read.
+import time
 import ./catalog { Catalog }
+import ./names { Name, ReleaseId }
 import ./protocol { Query, Verb }
 import ./replies
 import ./state { State }
 
 // Returns the reply.
-pub fn run(state: State, query: Query) -> Text {
+pub fn run(state: State, query: Query, now: Moment) -> Text {
   match query {
     :help => replies.listing(Verb.all.map(verb => "{verb.usage().pad_end(30)} {verb.purpose}"), "")
     :projects => list_projects(state.catalog)
+    :releases(project) => list_releases(state.catalog, project, time.date(now))
   }
 }
 
@@ -16,8 +19,21 @@ fn list_projects(catalog: Catalog) -> Text {
   var rows = List<Text>()
   for row in catalog.projects.all() {
     policy = row.value()
-    rows.push("{row.key()} newest={policy.newest} days={policy.days}")
+    releases = catalog.count_releases(row.key())
+    rows.push("{row.key()} releases={releases} newest={policy.newest} days={policy.days}")
   }
 
   replies.listing(rows, "projects={rows.size} revision={catalog.revision}")
+}
+
+fn list_releases(catalog: Catalog, project: Name, today: time.Date) -> Text {
+  policy = catalog.policy(project)
+  rows = catalog.newest_first(project)
+    .map(((id, release)) => { "{id.version} {release.date} {standing(catalog, id, today)}" })
+
+  replies.listing(rows, "releases={rows.size} newest={policy.newest} days={policy.days}")
+}
+
+fn standing(catalog: Catalog, id: ReleaseId, today: time.Date) -> Text {
+  if catalog.protection(id, today) is some(protection) { protection.name } else { "removable" }
 }

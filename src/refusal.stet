@@ -6,6 +6,7 @@ pub type Refusal =
   | bad_request(expected: Text)
   | bad_file(number: Int, expected: Text)
   | no_project(Name)
+  | no_release(ReleaseId)
   | project_exists(Name)
   | release_exists(ReleaseId)
   | future_date
@@ -19,6 +20,7 @@ pub fn Refusal.explain(self) -> Text {
     :bad_request(expected) => "bad expected {expected}"
     :bad_file(number, expected) => "bad for file {number}, expected {expected}"
     :no_project(name) => "missing there's no project {name}"
+    :no_release(id) => "missing there's no release {id}"
     :project_exists(name) => "exists there's already a project {name}"
     :release_exists(id) => "exists there's already a release {id}"
     :future_date => "future a release can't be dated after tomorrow"

@@ -7,7 +7,7 @@ import server/config
 import server/listener
 import server/rules
 import ./commands
-import ./protocol { Command, Request }
+import ./protocol { Command, Query, Request }
 import ./queries
 import ./refusal { Refusal }
 import ./replies
@@ -57,7 +57,7 @@ fn serve_maintainer(edit connection: listener.Connection) {
 
     match request {
       :quit => return connection.send(replies.ok())
-      :query(query) => connection.send(queries.run(database.state(), query))
+      :query(query) => connection.send(answer_query(query))
       :command(command) => connection.send(answer_command(command))
     }
   }
@@ -71,6 +71,10 @@ fn read_request(edit connection: listener.Connection) -> Request {
     if protocol.ends_upload(line) { return upload.finish() }
     upload.add_line(line)
   }
+}
+
+fn answer_query(query: Query) -> Text {
+  queries.run(database.state(), query, Clock.now()) catch refusal { replies.refused(refusal) }
 }
 
 fn answer_command(command: Command) -> Text {
