@@ -23,13 +23,22 @@ pub ReleaseIndexes is store.Indexes<ReleaseId, Release> {
 // A release's files. They're kept apart from its row, since they're many and never change.
 pub data Manifest { paths: List<FilePath> }
 
+pub data ManifestIndexes { path: store.Index<FilePath> }
+
+pub ManifestIndexes is store.Indexes<ReleaseId, Manifest> {
+  fn add_keys(edit self, _id: ReleaseId, manifest: Manifest) {
+    for path in manifest.paths { @path.add(path) }
+  }
+}
+
 pub type Catalog {
   // This goes up with every change to the catalog.
   pub readonly revision: Int = 0,
   pub readonly projects: store.Table<Name, Policy> = store.Table(),
   pub readonly releases: store.Table<ReleaseId, Release, store.InMemory, ReleaseIndexes> =
     store.Table(),
-  pub readonly manifests: store.Table<ReleaseId, Manifest> = store.Table(),
+  pub readonly manifests: store.Table<ReleaseId, Manifest, store.InMemory, ManifestIndexes> =
+    store.Table(),
 
   // A file has one row here, however many releases use it.
   pub readonly sizes: store.Table<FilePath, FileSize> = store.Table(),
@@ -120,4 +129,26 @@ pub fn Catalog.publish(edit self, release: NewRelease, today: time.Date) {
   @manifests.insert(id, Manifest { paths: files.keys() })
   @entries += files.size
   @revision += 1
+}
+
+// ## Files
+
+pub fn Catalog.paths(self, id: ReleaseId) -> List<FilePath> {
+  manifest = @manifests.get(id) else panic("a release in the catalog has a manifest")
+  manifest.paths
+}
+
+pub fn Catalog.size(self, path: FilePath) -> FileSize {
+  @sizes.get(path) else panic("a file in a manifest has a size")
+}
+
+pub fn Catalog.count_users(self, path: FilePath) -> Int { @manifests.count_by(it => it.path, path) }
+
+// Whether the file is used by a listed release that isn't one of `chosen`.
+pub fn Catalog.is_listed_outside(self, path: FilePath, chosen: Set<ReleaseId>) -> Bool {
+  for row in @manifests.all_with_key(it => it.path, path) {
+    if not chosen.has(row.key()) { return true }
+  }
+
+  false
 }

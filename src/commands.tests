@@ -88,3 +88,33 @@ test "a mistyped name doesn't set a policy or a pin" {
   expect desk.send("RELEASES zilb") == "ERR missing there's no project zilb"
   expect desk.send("PIN zlib 1") == "ERR missing there's no release zlib 1"
 }
+
+// ## Space
+
+// Two projects share the file "license", and zlib's first two releases share "docs".
+fn mirror() -> Desk {
+  Desk([
+    "PROJECT zlib 1 0",
+    "PUBLISH zlib 1 2021-01-01; 100 z1; 20 docs; 3 license",
+    "PUBLISH zlib 2 2022-01-01; 200 z2; 20 docs; 3 license",
+    "PUBLISH zlib 3 2023-01-01; 400 z3",
+    "PROJECT curl 0 0",
+    "PUBLISH curl 1 2022-06-01; 50 c1; 3 license",
+  ])
+}
+
+test "browsing shows what a release has to itself, and what it shares" {
+  var desk = mirror()
+  expect desk.rows("RELEASES zlib") == [
+    "3 2023-01-01 newest own=400 shared=0",
+    "2 2022-01-01 removable own=200 shared=23",
+    "1 2021-01-01 removable own=100 shared=23",
+  ]
+  expect desk.send("FILES zlib 1") == """
+    * docs bytes=20 releases=2
+    * license bytes=3 releases=3
+    * z1 bytes=100 releases=1
+    OK files=3 bytes=123
+    """
+  expect desk.send("FILES zlib 4") == "ERR missing there's no release zlib 4"
+}

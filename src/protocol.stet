@@ -10,7 +10,7 @@ const max_release_files = 100_000
 pub type Request = quit | query(Query) | command(Command)
 
 // A query only reads.
-pub type Query = help | projects | releases(project: Name)
+pub type Query = help | projects | releases(project: Name) | files(ReleaseId)
 
 pub type Command =
   | add_project(Name, Policy)
@@ -21,6 +21,7 @@ pub type Command =
 pub table Verb | arguments: Str          | purpose: Str {
   projects     | ""                      | "list the projects"
   releases     | " project"              | "list a project's releases, newest first"
+  files        | " project version"      | "list a release's files, and how many releases use each"
   project      | " project newest days"  | "add a project, with its retention policy"
   policy       | " project newest days"  | "keep that many newest releases, and all that recent"
   pin          | " project version"      | "keep a release, whatever the policy"
@@ -47,6 +48,7 @@ pub fn parse(line: [u8]) -> Request {
   match (verb, words[1..]) {
     (:projects, []) => :query(:projects)
     (:releases, [project]) => :query(:releases(parse_name(project)))
+    (:files, [project, version]) => :query(:files(parse_release(project, version)))
     (:project, [name, newest, days]) =>
       :command(:add_project(parse_name(name), parse_policy(newest, days)))
     (:policy, [project, newest, days]) =>

@@ -4,6 +4,7 @@ import ./catalog { Catalog }
 import ./names { Name, ReleaseId }
 import ./protocol { Query, Verb }
 import ./replies
+import ./space
 import ./state { State }
 
 // Returns the reply.
@@ -12,6 +13,7 @@ pub fn run(state: State, query: Query, now: Moment) -> Text {
     :help => replies.listing(Verb.all.map(verb => "{verb.usage().pad_end(30)} {verb.purpose}"), "")
     :projects => list_projects(state.catalog)
     :releases(project) => list_releases(state.catalog, project, time.date(now))
+    :files(id) => list_files(state.catalog, id)
   }
 }
 
@@ -28,12 +30,24 @@ fn list_projects(catalog: Catalog) -> Text {
 
 fn list_releases(catalog: Catalog, project: Name, today: time.Date) -> Text {
   policy = catalog.policy(project)
-  rows = catalog.newest_first(project)
-    .map(((id, release)) => { "{id.version} {release.date} {standing(catalog, id, today)}" })
+  var rows = List<Text>()
+  for (id, release) in catalog.newest_first(project) {
+    alone = space.measure(catalog, Set.of([id]))
+    sizes = "own={alone.freed_bytes()} shared={alone.shared_bytes()}"
+    rows.push("{id.version} {release.date} {standing(catalog, id, today)} {sizes}")
+  }
 
   replies.listing(rows, "releases={rows.size} newest={policy.newest} days={policy.days}")
 }
 
 fn standing(catalog: Catalog, id: ReleaseId, today: time.Date) -> Text {
   if catalog.protection(id, today) is some(protection) { protection.name } else { "removable" }
+}
+
+fn list_files(catalog: Catalog, id: ReleaseId) -> Text {
+  _ = catalog.release(id)
+  paths = catalog.paths(id).sorted()
+  rows = paths.map(path => "{path} bytes={catalog.size(path)} releases={catalog.count_users(path)}")
+  bytes = paths.sum(path => catalog.size(path))
+  replies.listing(rows, "files={rows.size} bytes={replies.size(bytes)}")
 }

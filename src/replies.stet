@@ -12,3 +12,18 @@ pub fn listing(rows: [Text], summary: Str) -> Text {
 }
 
 pub fn refused(refusal: Refusal) -> Text { "ERR {refusal.explain()}\n" }
+
+// Writes a total exactly, and if it's large, in a unit too: "1536 (1.5 KiB)".
+pub fn size(bytes: Int) -> Text {
+  for (shift, unit) in [(40, "TiB"), (30, "GiB"), (20, "MiB"), (10, "KiB")] {
+    if bytes >= 1 << shift {
+      return "{bytes} ({(F64(bytes) / F64(1 << shift)).to_fixed(1)} {unit})"
+    }
+  }
+
+  "{bytes}"
+}
+
+expect size(1023) == "1023"
+expect size(1536) == "1536 (1.5 KiB)"
+expect size(3 << 30) == "3221225472 (3.0 GiB)"

@@ -1,5 +1,6 @@
 // Handles one connection. A write gets its reply only once it's safely on disk, and a read sees
 // only what's on disk.
+import cores
 import error
 import net
 import server/auth_throttle
@@ -73,8 +74,15 @@ fn read_request(edit connection: listener.Connection) -> Request {
   }
 }
 
+// A query may read much of the catalog, so other connections get their turns while it runs.
 fn answer_query(query: Query) -> Text {
-  queries.run(database.state(), query, Clock.now()) catch refusal { replies.refused(refusal) }
+  state = database.state()
+  now = Clock.now()
+  reply = cores.compute(() => queries.run(state, query, now)) catch refusal {
+    return replies.refused(refusal)
+  }
+
+  reply else busy
 }
 
 fn answer_command(command: Command) -> Text {
