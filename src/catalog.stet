@@ -12,7 +12,7 @@ const max_entries = 2_000_000
 // A release that isn't in the catalog yet.
 pub data NewRelease { id: ReleaseId, date: time.Date, files: Map<FilePath, FileSize> }
 
-pub data Release { date: time.Date, is_pinned: Bool = false }
+pub data Release { date: time.Date, file_count: Size, is_pinned: Bool = false }
 
 pub data ReleaseIndexes { date: store.Index<(Name, time.Date)> }
 
@@ -92,6 +92,10 @@ pub fn Catalog.protection(self, id: ReleaseId, today: time.Date) -> Protection? 
   @policy(id.project).protection(release.is_pinned, age, @count_newer(id.project, release.date))
 }
 
+pub fn Catalog.check_removable(self, id: ReleaseId, today: time.Date) {
+  if @protection(id, today) is some(protection) { fail Refusal.protected(id, protection) }
+}
+
 // Counts the project's listed releases that have a later date.
 pub fn Catalog.count_newer(self, project: Name, date: time.Date) -> Size {
   @releases.all_by(it => it.date).under(project).after((project, date)).count()
@@ -125,7 +129,7 @@ pub fn Catalog.publish(edit self, release: NewRelease, today: time.Date) {
     }
   }
 
-  @releases.insert(id, Release { date })
+  @releases.insert(id, Release { date, file_count: files.size })
   @manifests.insert(id, Manifest { paths: files.keys() })
   @entries += files.size
   @revision += 1

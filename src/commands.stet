@@ -3,10 +3,12 @@
 import time
 import ./protocol { Command }
 import ./replies
+import ./space
 import ./state { State }
 
 // Returns the reply.
-pub fn run(edit state: State, command: Command, now: Moment) -> Text {
+pub fn run(edit state: State, maintainer: Str, command: Command, now: Moment) -> Text {
+  today = time.date(now)
   match command {
     :add_project(name, policy) => {
       state.catalog.add_project(name, policy)
@@ -21,8 +23,25 @@ pub fn run(edit state: State, command: Command, now: Moment) -> Text {
       replies.ok()
     }
     :publish(release) => {
-      state.catalog.publish(release, time.date(now))
+      state.catalog.publish(release, today)
       replies.ok("files={release.files.size}")
     }
+    :mark(ids) => {
+      state.marks.add(maintainer, ids, state.catalog, today)
+      reply_with_totals(state, maintainer)
+    }
+    :unmark(ids) => {
+      state.marks.remove(maintainer, ids)
+      reply_with_totals(state, maintainer)
+    }
+    :clear => {
+      state.marks.clear(maintainer)
+      reply_with_totals(state, maintainer)
+    }
   }
+}
+
+fn reply_with_totals(state: State, maintainer: Str) -> Text {
+  marked = state.marks.of(maintainer)
+  replies.ok(replies.totals(marked.size, space.measure(state.catalog, marked)))
 }

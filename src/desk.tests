@@ -6,7 +6,7 @@ import ./queries
 import ./replies
 import ./state { State }
 
-pub type Desk { pub state: State, pub now: Moment }
+pub type Desk { pub state: State, pub now: Moment, pub maintainer: Text = "ann" }
 
 // It's noon on 2027-03-01, and each of these requests has been accepted.
 pub fn Desk.new(requests: [Str]) -> Desk {
@@ -44,10 +44,10 @@ pub fn Desk.rows(edit self, request: Str) -> List<Text> {
 fn Desk.respond(edit self, request: Request) -> Text {
   match request {
     :quit => replies.ok()
-    :query(query) => queries.run(@state, query, @now)
+    :query(query) => queries.run(@state, @maintainer, query, @now)
     :command(command) => {
       var draft = copy @state
-      reply = commands.run(edit draft, command, @now)
+      reply = commands.run(edit draft, @maintainer, command, @now)
       @state = draft
       reply
     }

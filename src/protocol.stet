@@ -10,18 +10,25 @@ const max_release_files = 100_000
 pub type Request = quit | query(Query) | command(Command)
 
 // A query only reads.
-pub type Query = help | projects | releases(project: Name) | files(ReleaseId)
+pub type Query = help | projects | releases(project: Name) | files(ReleaseId) | marks
 
 pub type Command =
   | add_project(Name, Policy)
   | set_policy(Name, Policy)
   | publish(NewRelease)
   | set_pinned(ReleaseId, Bool)
+  | mark(List<ReleaseId>)
+  | unmark(List<ReleaseId>)
+  | clear
 
 pub table Verb | arguments: Str          | purpose: Str {
   projects     | ""                      | "list the projects"
   releases     | " project"              | "list a project's releases, newest first"
   files        | " project version"      | "list a release's files, and how many releases use each"
+  mark         | " project version..."   | "mark releases for removal"
+  unmark       | " project version..."   | "undo MARK"
+  clear        | ""                      | "undo all of your marks"
+  marks        | ""                      | "list your marks, and the space that they'd free"
   project      | " project newest days"  | "add a project, with its retention policy"
   policy       | " project newest days"  | "keep that many newest releases, and all that recent"
   pin          | " project version"      | "keep a release, whatever the policy"
@@ -49,6 +56,10 @@ pub fn parse(line: [u8]) -> Request {
     (:projects, []) => :query(:projects)
     (:releases, [project]) => :query(:releases(parse_name(project)))
     (:files, [project, version]) => :query(:files(parse_release(project, version)))
+    (:mark, [project, _, ..]) => :command(:mark(parse_releases(project, words[2..])))
+    (:unmark, [project, _, ..]) => :command(:unmark(parse_releases(project, words[2..])))
+    (:clear, []) => :command(:clear)
+    (:marks, []) => :query(:marks)
     (:project, [name, newest, days]) =>
       :command(:add_project(parse_name(name), parse_policy(newest, days)))
     (:policy, [project, newest, days]) =>
@@ -110,6 +121,10 @@ pub fn Upload.finish(self) -> Request {
 }
 
 // ## Words
+
+fn parse_releases(project: Str, versions: [Str]) -> List<ReleaseId> {
+  versions.map(version => parse_release(project, version))
+}
 
 fn parse_release(project: Str, version: Str) -> ReleaseId {
   ReleaseId { project: parse_name(project), version: parse_name(version) }

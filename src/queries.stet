@@ -8,12 +8,13 @@ import ./space
 import ./state { State }
 
 // Returns the reply.
-pub fn run(state: State, query: Query, now: Moment) -> Text {
+pub fn run(state: State, maintainer: Str, query: Query, now: Moment) -> Text {
   match query {
     :help => replies.listing(Verb.all.map(verb => "{verb.usage().pad_end(30)} {verb.purpose}"), "")
     :projects => list_projects(state.catalog)
     :releases(project) => list_releases(state.catalog, project, time.date(now))
     :files(id) => list_files(state.catalog, id)
+    :marks => list_marks(state.catalog, state.marks.of(maintainer), time.date(now))
   }
 }
 
@@ -50,4 +51,12 @@ fn list_files(catalog: Catalog, id: ReleaseId) -> Text {
   rows = paths.map(path => "{path} bytes={catalog.size(path)} releases={catalog.count_users(path)}")
   bytes = paths.sum(path => catalog.size(path))
   replies.listing(rows, "files={rows.size} bytes={replies.size(bytes)}")
+}
+
+// A release may have become protected since it was marked, so each row gives its standing.
+fn list_marks(catalog: Catalog, marked: Set<ReleaseId>, today: time.Date) -> Text {
+  rows = marked.keys()
+    .sorted()
+    .map(id => "{id} {catalog.release(id).date} {standing(catalog, id, today)}")
+  replies.listing(rows, replies.totals(marked.size, space.measure(catalog, marked)))
 }

@@ -1,5 +1,6 @@
 // Why a request was refused. A refused request changes nothing.
 import ./names { FilePath, FileSize, Name, ReleaseId }
+import ./retention { Protection }
 
 pub type Refusal =
   | unknown_command
@@ -11,6 +12,8 @@ pub type Refusal =
   | release_exists(ReleaseId)
   | future_date
   | other_size(FilePath, FileSize)
+  | protected(ReleaseId, Protection)
+  | not_marked(ReleaseId)
   | over_limit(limit: Int, what: Text)
 
 // Returns a word for scripts to match, and then an explanation for people.
@@ -25,6 +28,8 @@ pub fn Refusal.explain(self) -> Text {
     :release_exists(id) => "exists there's already a release {id}"
     :future_date => "future a release can't be dated after tomorrow"
     :other_size(path, size) => "conflict {path} is known to have {size} bytes"
+    :protected(id, protection) => "protected {id} is kept as {protection.name}"
+    :not_marked(id) => "missing you haven't marked {id}"
     :over_limit(limit, what) => "limit there can be at most {limit} {what}"
   }
 }

@@ -1,6 +1,7 @@
 // How replies are worded. A reply is any number of rows, which begin with "* ", and then one line
 // that begins with OK or ERR. So a client can always tell whether it has the whole of one.
 import ./refusal { Refusal }
+import ./space { Space }
 
 pub fn ok(summary: Str = "") -> Text { listing([], summary) }
 
@@ -12,6 +13,12 @@ pub fn listing(rows: [Text], summary: Str) -> Text {
 }
 
 pub fn refused(refusal: Refusal) -> Text { "ERR {refusal.explain()}\n" }
+
+// Sums up what removing some releases would free, and what would stay because it's shared.
+pub fn totals(releases: Size, space: Space) -> Text {
+  freed = "files={space.freed.size} freed={size(space.freed_bytes())}"
+  "releases={releases} {freed} shared={size(space.shared_bytes())}"
+}
 
 // Writes a total exactly, and if it's large, in a unit too: "1536 (1.5 KiB)".
 pub fn size(bytes: Int) -> Text {

@@ -2,8 +2,9 @@
 import server/saved_state
 import server/store
 import ./catalog { Catalog }
+import ./marks { Marks }
 
-pub type State { pub catalog: Catalog = Catalog() }
+pub type State { pub catalog: Catalog = Catalog(), pub marks: Marks = Marks() }
 
 pub State is store.Tables
 

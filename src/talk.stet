@@ -27,7 +27,7 @@ pub fn handle_connection(edit connection: listener.Connection, tokens: config.To
   maintainer = sign_in(edit connection, tokens) else return
   connection.idle_timeout = 30m  // A person may think for a while between two commands.
   connection.send(replies.ok("hello {maintainer}"))
-  serve_maintainer(edit connection)
+  serve_maintainer(edit connection, maintainer)
 }
 
 // Reads the first line, and returns the name of the maintainer whose token it has. Anything else
@@ -48,7 +48,7 @@ fn sign_in(edit connection: listener.Connection, tokens: config.Tokens) -> Text?
   none
 }
 
-fn serve_maintainer(edit connection: listener.Connection) {
+fn serve_maintainer(edit connection: listener.Connection, maintainer: Str) {
   loop {
     connection.mark_idle()  // A shutdown doesn't wait for a connection that is between requests.
     request = read_request(edit connection) catch Refusal(refusal) {
@@ -58,8 +58,8 @@ fn serve_maintainer(edit connection: listener.Connection) {
 
     match request {
       :quit => return connection.send(replies.ok())
-      :query(query) => connection.send(answer_query(query))
-      :command(command) => connection.send(answer_command(command))
+      :query(query) => connection.send(answer_query(maintainer, query))
+      :command(command) => connection.send(answer_command(maintainer, command))
     }
   }
 }
@@ -75,20 +75,20 @@ fn read_request(edit connection: listener.Connection) -> Request {
 }
 
 // A query may read much of the catalog, so other connections get their turns while it runs.
-fn answer_query(query: Query) -> Text {
+fn answer_query(maintainer: Str, query: Query) -> Text {
   state = database.state()
   now = Clock.now()
-  reply = cores.compute(() => queries.run(state, query, now)) catch refusal {
+  reply = cores.compute(() => queries.run(state, maintainer, query, now)) catch refusal {
     return replies.refused(refusal)
   }
 
   reply else busy
 }
 
-fn answer_command(command: Command) -> Text {
+fn answer_command(maintainer: Str, command: Command) -> Text {
   database.change(
     rules.no_caller(),
-    (state, tx) => commands.run(edit state, command, tx.now),
+    (state, tx) => commands.run(edit state, maintainer, command, tx.now),
   ) catch e {
     match e {
       Refusal(refusal) => replies.refused(refusal)

@@ -1,0 +1,51 @@
+// The releases that each maintainer has marked for removal. A mark changes nothing in the catalog.
+import time
+import server/store
+import ./catalog { Catalog }
+import ./names { ReleaseId }
+import ./refusal { Refusal }
+
+// A maintainer's marks are retired in one change, and removed in another. These limits keep those
+// short, since other writers wait for them.
+const max_marked_releases = 10_000
+const max_marked_files = 200_000
+
+pub type Marks { by_maintainer: store.Table<Text, Set<ReleaseId>> = store.Table() }
+
+pub Marks is store.Tables
+
+pub fn Marks.new() -> Marks { Marks {} }
+
+pub fn Marks.of(self, maintainer: Str) -> Set<ReleaseId> {
+  @by_maintainer.get(maintainer) else Set()
+}
+
+pub fn Marks.add(edit self, maintainer: Str, ids: [ReleaseId], catalog: Catalog, today: time.Date) {
+  for id in ids { catalog.check_removable(id, today) }
+
+  var marked = @of(maintainer)
+  marked.extend(ids)
+  check_limits(marked, catalog)
+  @by_maintainer.put(maintainer, marked)
+}
+
+fn check_limits(marked: Set<ReleaseId>, catalog: Catalog) {
+  if marked.size > max_marked_releases { fail Refusal.over_limit(max_marked_releases, "marks") }
+
+  var files = 0
+  for id in marked { files += catalog.release(id).file_count }
+  if files > max_marked_files {
+    fail Refusal.over_limit(max_marked_files, "files in the marked releases")
+  }
+}
+
+// Fails unless they're all marked, so that a mistyped version can't pass for a release that's safe.
+pub fn Marks.remove(edit self, maintainer: Str, ids: [ReleaseId]) {
+  var marked = @of(maintainer)
+  if ids.first_where(id => not marked.has(id)) is some(id) { fail Refusal.not_marked(id) }
+
+  for id in ids { marked.swap_remove(id) }
+  @by_maintainer.put(maintainer, marked)
+}
+
+pub fn Marks.clear(edit self, maintainer: Str) { @by_maintainer.remove(maintainer) }
