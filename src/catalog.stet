@@ -1,7 +1,7 @@
 // What the mirror holds. Other modules can read the catalog's tables, but can't write them.
 import time
 import server/store
-import ./names { FilePath, FileSize, Name, ReleaseId }
+import ./names { FilePath, FileSize, Name, PruningNumber, ReleaseId }
 import ./refusal { Refusal }
 import ./retention { Policy, Protection }
 
@@ -12,12 +12,22 @@ const max_entries = 2_000_000
 // A release that isn't in the catalog yet.
 pub data NewRelease { id: ReleaseId, date: time.Date, files: Map<FilePath, FileSize> }
 
-pub data Release { date: time.Date, file_count: Size, is_pinned: Bool = false }
+// A release is listed until a pruning retires it. It then keeps its files until `due` at least.
+pub data Release {
+  date: time.Date,
+  file_count: Size,
+  is_pinned: Bool = false,
+  retirement: Retirement? = none,
+}
 
-pub data ReleaseIndexes { date: store.Index<(Name, time.Date)> }
+pub data Retirement { pruning: PruningNumber, due: Moment }
+
+pub data ReleaseIndexes { listed: store.Index<(Name, time.Date)> }
 
 pub ReleaseIndexes is store.Indexes<ReleaseId, Release> {
-  fn add_keys(edit self, id: ReleaseId, release: Release) { @date.add((id.project, release.date)) }
+  fn add_keys(edit self, id: ReleaseId, release: Release) {
+    if release.retirement is none { @listed.add((id.project, release.date)) }
+  }
 }
 
 // A release's files. They're kept apart from its row, since they're many and never change.
@@ -77,17 +87,28 @@ pub fn Catalog.release(self, id: ReleaseId) -> Release {
   @releases.get(id) else fail Refusal.no_release(id)
 }
 
-pub fn Catalog.count_releases(self, project: Name) -> Size {
-  @releases.all_by(it => it.date).under(project).count()
+pub fn Catalog.listed_release(self, id: ReleaseId) -> Release {
+  release = @release(id)
+  if release.retirement is some(retirement) { fail Refusal.retired(id, retirement.pruning) }
+  release
 }
 
+pub fn Catalog.is_listed(self, id: ReleaseId) -> Bool {
+  @releases.get(id) is some(release) and release.retirement is none
+}
+
+pub fn Catalog.count_listed(self, project: Name) -> Size {
+  @releases.all_by(it => it.listed).under(project).count()
+}
+
+// Returns the project's listed releases.
 pub fn Catalog.newest_first(self, project: Name) -> List<(ReleaseId, Release)> {
-  @releases.all_by(it => it.date).under(project).reversed().to_list()
+  @releases.all_by(it => it.listed).under(project).reversed().to_list()
 }
 
 // Returns why a release has to stay, or none if it may go.
 pub fn Catalog.protection(self, id: ReleaseId, today: time.Date) -> Protection? {
-  release = @release(id)
+  release = @listed_release(id)
   age = time.days_between(release.date, today)
   @policy(id.project).protection(release.is_pinned, age, @count_newer(id.project, release.date))
 }
@@ -98,11 +119,11 @@ pub fn Catalog.check_removable(self, id: ReleaseId, today: time.Date) {
 
 // Counts the project's listed releases that have a later date.
 pub fn Catalog.count_newer(self, project: Name, date: time.Date) -> Size {
-  @releases.all_by(it => it.date).under(project).after((project, date)).count()
+  @releases.all_by(it => it.listed).under(project).after((project, date)).count()
 }
 
 pub fn Catalog.set_pinned(edit self, id: ReleaseId, is_pinned: Bool) {
-  release = @release(id)
+  release = @listed_release(id)
   if release.is_pinned == is_pinned { return }
   @releases.put(id, Release { ..release, is_pinned })
   @revision += 1
@@ -135,6 +156,12 @@ pub fn Catalog.publish(edit self, release: NewRelease, today: time.Date) {
   @revision += 1
 }
 
+pub fn Catalog.retire(edit self, ids: [ReleaseId], retirement: Retirement, today: time.Date) {
+  for id in ids { @check_removable(id, today) }
+  for id in ids { @releases.put(id, Release { ..@release(id), retirement }) }
+  @revision += 1
+}
+
 // ## Files
 
 pub fn Catalog.paths(self, id: ReleaseId) -> List<FilePath> {
@@ -146,12 +173,13 @@ pub fn Catalog.size(self, path: FilePath) -> FileSize {
   @sizes.get(path) else panic("a file in a manifest has a size")
 }
 
+// Counts the releases that use the file, whether they're listed or retired.
 pub fn Catalog.count_users(self, path: FilePath) -> Int { @manifests.count_by(it => it.path, path) }
 
 // Whether the file is used by a listed release that isn't one of `chosen`.
 pub fn Catalog.is_listed_outside(self, path: FilePath, chosen: Set<ReleaseId>) -> Bool {
   for row in @manifests.all_with_key(it => it.path, path) {
-    if not chosen.has(row.key()) { return true }
+    if not chosen.has(row.key()) and @is_listed(row.key()) { return true }
   }
 
   false

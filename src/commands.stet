@@ -1,13 +1,20 @@
 // The requests that write. Each one edits a draft of the State, which is discarded if the request
 // is refused, so a command doesn't have to undo its earlier edits.
 import time
+import ./catalog { Retirement }
 import ./protocol { Command }
 import ./replies
 import ./space
 import ./state { State }
 
 // Returns the reply.
-pub fn run(edit state: State, maintainer: Str, command: Command, now: Moment) -> Text {
+pub fn run(
+  edit state: State,
+  maintainer: Str,
+  command: Command,
+  now: Moment,
+  grace: Duration,
+) -> Text {
   today = time.date(now)
   match command {
     :add_project(name, policy) => {
@@ -38,10 +45,28 @@ pub fn run(edit state: State, maintainer: Str, command: Command, now: Moment) ->
       state.marks.clear(maintainer)
       reply_with_totals(state, maintainer)
     }
+    :preview => preview(edit state, maintainer, today)
+    :confirm(number) =>
+      confirm(edit state, maintainer, Retirement { pruning: number, due: now + grace }, today)
   }
 }
 
 fn reply_with_totals(state: State, maintainer: Str) -> Text {
   marked = state.marks.of(maintainer)
   replies.ok(replies.totals(marked.size, space.measure(state.catalog, marked)))
+}
+
+fn preview(edit state: State, maintainer: Str, today: time.Date) -> Text {
+  marked = state.marks.of(maintainer)
+  number = state.prunings.preview(state.catalog, maintainer, marked, today)
+  rows = marked.keys().sorted().map(id => "{id} {state.catalog.release(id).date}")
+  totals = replies.totals(marked.size, space.measure(state.catalog, marked))
+  replies.listing(rows, "preview={number} {totals}")
+}
+
+fn confirm(edit state: State, maintainer: Str, retirement: Retirement, today: time.Date) -> Text {
+  marked = state.marks.of(maintainer)
+  state.prunings.confirm(edit state.catalog, maintainer, marked, retirement, today)
+  state.marks.forget(marked)
+  replies.ok("pruning={retirement.pruning} retired={marked.size} due={retirement.due}")
 }

@@ -150,3 +150,74 @@ test "each maintainer has their own marks" {
   desk.maintainer = "ann"
   expect desk.rows("MARKS") == ["zlib 1 2021-01-01 pinned"]
 }
+
+// ## Previews and confirmations
+
+test "a confirmation retires what was previewed, and takes it out of everyone's marks" {
+  var desk = mirror()
+  desk.maintainer = "bo"
+  desk.accept("MARK zlib 1")
+  desk.accept("MARK curl 1")
+  desk.maintainer = "ann"
+  desk.accept("MARK zlib 2 1")
+  expect desk.send("PREVIEW") == """
+    * zlib 1 2021-01-01
+    * zlib 2 2022-01-01
+    OK preview=1 releases=2 files=3 freed=320 shared=3
+    """
+  expect desk.send("CONFIRM 1") == "OK pruning=1 retired=2 due=2027-03-03T12:00:00.000Z"
+  expect desk.send("CONFIRM 1") == "ERR confirmed pruning 1 was confirmed already"
+
+  expect standings(edit desk, "zlib") == "3 newest"
+  expect desk.send("MARK zlib 1") == "ERR retired zlib 1 was retired by pruning 1"
+  expect desk.send("PIN zlib 1") == "ERR retired zlib 1 was retired by pruning 1"
+  expect desk.send("PREVIEW") == "ERR empty you haven't marked any releases"
+  desk.maintainer = "bo"
+  expect desk.send("MARKS")
+    == "* curl 1 2022-06-01 removable\nOK releases=1 files=2 freed=53 shared=0"
+}
+
+test "any change to the catalog calls for a new preview, even if it's undone" {
+  var desk = mirror()
+  for request in ["MARK zlib 1", "PREVIEW"] { desk.accept(request) }
+  changes = each(
+    "PROJECT xz 0 0",
+    "PUBLISH curl 2 2023-01-01; 100 z1",
+    "POLICY curl 1 0",
+    "PIN curl 1|UNPIN curl 1",
+  )
+  for request in changes.split('|') { desk.accept(request) }
+
+  expect desk.send("CONFIRM 1") == "ERR stale the catalog has changed; PREVIEW again"
+  desk.accept("PREVIEW")
+  expect desk.send("CONFIRM 1") == "ERR stale 1 isn't your latest preview; PREVIEW again"
+  desk.accept("CONFIRM 2")
+}
+
+test "a request that leaves the catalog as it was doesn't spoil a preview" {
+  var desk = mirror()
+  for request in ["MARK zlib 1", "PREVIEW", "POLICY zlib 1 0", "UNPIN curl 1", "CONFIRM 1"] {
+    desk.accept(request)
+  }
+}
+
+test "a preview is good only for its own maintainer, and for the same marks" {
+  var desk = mirror()
+  for request in ["MARK zlib 1 2", "PREVIEW", "UNMARK zlib 2"] { desk.accept(request) }
+  expect desk.send("CONFIRM 1") == "ERR stale your marks have changed; PREVIEW again"
+
+  desk.maintainer = "bo"
+  desk.accept("MARK zlib 1 2")
+  expect desk.send("CONFIRM 1") == "ERR stale 1 isn't your latest preview; PREVIEW again"
+}
+
+test "a release that becomes protected after it's marked isn't retired" {
+  var desk = mirror()
+  for request in ["MARK curl 1", "PIN curl 1"] { desk.accept(request) }
+  expect desk.send("PREVIEW") == "ERR protected curl 1 is kept as pinned"
+
+  // The release is 1,734 days old, until the clock is set back.
+  for request in ["UNPIN curl 1", "POLICY curl 0 1734", "PREVIEW"] { desk.accept(request) }
+  desk.now -= 24h
+  expect desk.send("CONFIRM 1") == "ERR protected curl 1 is kept as recent"
+}

@@ -6,6 +6,8 @@ import ./queries
 import ./replies
 import ./state { State }
 
+pub const grace = 48h
+
 pub type Desk { pub state: State, pub now: Moment, pub maintainer: Text = "ann" }
 
 // It's noon on 2027-03-01, and each of these requests has been accepted.
@@ -47,7 +49,7 @@ fn Desk.respond(edit self, request: Request) -> Text {
     :query(query) => queries.run(@state, @maintainer, query, @now)
     :command(command) => {
       var draft = copy @state
-      reply = commands.run(edit draft, @maintainer, command, @now)
+      reply = commands.run(edit draft, @maintainer, command, @now, grace)
       @state = draft
       reply
     }

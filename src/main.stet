@@ -1,4 +1,4 @@
-// TOKENS=name:token,… pruner --listen HOST:PORT [--data DIR]
+// TOKENS=name:token,… pruner --listen HOST:PORT [--data DIR] [--grace 168h]
 //
 // A console for pruning a software mirror. README.md lists its commands.
 import cli
@@ -11,18 +11,21 @@ import server/saved_state
 import ./state { database }
 import ./talk
 
+type Grace = Duration where 1s <= it <= 8_760h, "has to be from 1s to 8760h, which is a year"
+
 data Options is cli.Cli {
   listen: net.Address,  // where maintainers connect
   data: cli.File?,      // the folder that holds the catalog (data by default)
+  grace: Grace = 168h,  // how long a retired release keeps its files
 }
 
-fn run_listener(address: net.Address, tokens: config.Tokens) {
+fn run_listener(address: net.Address, tokens: config.Tokens, grace: Duration) {
   has_listened = listener.serve(
     address.host,
     address.port,
     talk.options,
     port => Console.line("listening on {address.line_with_port(port)}"),
-    connection => talk.handle_connection(edit connection, tokens),
+    connection => talk.handle_connection(edit connection, tokens, grace),
     talk.send_goodbye,
   )
   if not has_listened { tasks.quit(1) }
@@ -36,6 +39,6 @@ fn main() {
   tokens = config.tokens_from_env("TOKENS")
   data: Path = options.data?.path() else "data"
   with saved_state.Store = database.open_in(data, saved_state.Options {}) {
-    database.upkeep().run(() => run_listener(options.listen, tokens))
+    database.upkeep().run(() => run_listener(options.listen, tokens, options.grace))
   }
 }

@@ -49,3 +49,10 @@ pub fn Marks.remove(edit self, maintainer: Str, ids: [ReleaseId]) {
 }
 
 pub fn Marks.clear(edit self, maintainer: Str) { @by_maintainer.remove(maintainer) }
+
+// Takes these releases out of everyone's marks, since only a listed release can be marked.
+pub fn Marks.forget(edit self, retired: Set<ReleaseId>) {
+  for (maintainer, marked) in @by_maintainer.all().to_list() {
+    if marked.has_any(retired) { @by_maintainer.put(maintainer, marked.difference(retired)) }
+  }
+}

@@ -13,6 +13,8 @@ pub ReleaseId is Shown {
   fn text(self) -> Text { "{@project} {@version}" }
 }
 
+pub type PruningNumber = distinct Int
+
 // Where a file is, below the top of the mirror. A file is known by its path, so a path has only one
 // spelling. Paths also end up in a script that deletes them, so one can't lead out of the mirror,
 // be taken for an option, or hold anything that a shell would expand or split.

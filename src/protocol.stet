@@ -1,7 +1,7 @@
 // Parses what a client sends into requests.
 import time
 import ./catalog { NewRelease }
-import ./names { FilePath, FileSize, Name, ReleaseId }
+import ./names { FilePath, FileSize, Name, PruningNumber, ReleaseId }
 import ./refusal { Refusal }
 import ./retention { KeepDays, KeepNewest, Policy }
 
@@ -20,6 +20,8 @@ pub type Command =
   | mark(List<ReleaseId>)
   | unmark(List<ReleaseId>)
   | clear
+  | preview
+  | confirm(PruningNumber)
 
 pub table Verb | arguments: Str          | purpose: Str {
   projects     | ""                      | "list the projects"
@@ -29,6 +31,8 @@ pub table Verb | arguments: Str          | purpose: Str {
   unmark       | " project version..."   | "undo MARK"
   clear        | ""                      | "undo all of your marks"
   marks        | ""                      | "list your marks, and the space that they'd free"
+  preview      | ""                      | "check your marks, and get a number to confirm them by"
+  confirm      | " number"               | "retire what you previewed, and start its grace period"
   project      | " project newest days"  | "add a project, with its retention policy"
   policy       | " project newest days"  | "keep that many newest releases, and all that recent"
   pin          | " project version"      | "keep a release, whatever the policy"
@@ -60,6 +64,8 @@ pub fn parse(line: [u8]) -> Request {
     (:unmark, [project, _, ..]) => :command(:unmark(parse_releases(project, words[2..])))
     (:clear, []) => :command(:clear)
     (:marks, []) => :query(:marks)
+    (:preview, []) => :command(:preview)
+    (:confirm, [number]) => :command(:confirm(parse_number(number)))
     (:project, [name, newest, days]) =>
       :command(:add_project(parse_name(name), parse_policy(newest, days)))
     (:policy, [project, newest, days]) =>
@@ -132,6 +138,10 @@ fn parse_release(project: Str, version: Str) -> ReleaseId {
 
 fn parse_name(word: Str) -> Name {
   Name.of(word) else fail Refusal.bad_request("a name of up to 64 letters, digits and ._-+~:")
+}
+
+fn parse_number(word: Str) -> PruningNumber {
+  PruningNumber(word.parse_digits(10) else fail Refusal.bad_request("a number"))
 }
 
 fn parse_policy(newest: Str, days: Str) -> Policy {

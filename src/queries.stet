@@ -22,7 +22,7 @@ fn list_projects(catalog: Catalog) -> Text {
   var rows = List<Text>()
   for row in catalog.projects.all() {
     policy = row.value()
-    releases = catalog.count_releases(row.key())
+    releases = catalog.count_listed(row.key())
     rows.push("{row.key()} releases={releases} newest={policy.newest} days={policy.days}")
   }
 

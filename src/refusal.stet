@@ -1,5 +1,5 @@
 // Why a request was refused. A refused request changes nothing.
-import ./names { FilePath, FileSize, Name, ReleaseId }
+import ./names { FilePath, FileSize, Name, PruningNumber, ReleaseId }
 import ./retention { Protection }
 
 pub type Refusal =
@@ -14,6 +14,12 @@ pub type Refusal =
   | other_size(FilePath, FileSize)
   | protected(ReleaseId, Protection)
   | not_marked(ReleaseId)
+  | retired(ReleaseId, PruningNumber)
+  | nothing_marked
+  | not_latest_preview(PruningNumber)
+  | catalog_changed
+  | marks_changed
+  | already_confirmed(PruningNumber)
   | over_limit(limit: Int, what: Text)
 
 // Returns a word for scripts to match, and then an explanation for people.
@@ -30,6 +36,12 @@ pub fn Refusal.explain(self) -> Text {
     :other_size(path, size) => "conflict {path} is known to have {size} bytes"
     :protected(id, protection) => "protected {id} is kept as {protection.name}"
     :not_marked(id) => "missing you haven't marked {id}"
+    :retired(id, number) => "retired {id} was retired by pruning {number}"
+    :nothing_marked => "empty you haven't marked any releases"
+    :not_latest_preview(number) => "stale {number} isn't your latest preview; PREVIEW again"
+    :catalog_changed => "stale the catalog has changed; PREVIEW again"
+    :marks_changed => "stale your marks have changed; PREVIEW again"
+    :already_confirmed(number) => "confirmed pruning {number} was confirmed already"
     :over_limit(limit, what) => "limit there can be at most {limit} {what}"
   }
 }

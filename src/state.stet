@@ -3,8 +3,13 @@ import server/saved_state
 import server/store
 import ./catalog { Catalog }
 import ./marks { Marks }
+import ./prunings { Prunings }
 
-pub type State { pub catalog: Catalog = Catalog(), pub marks: Marks = Marks() }
+pub type State {
+  pub catalog: Catalog = Catalog(),
+  pub marks: Marks = Marks(),
+  pub prunings: Prunings = Prunings(),
+}
 
 pub State is store.Tables
 

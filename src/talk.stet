@@ -23,11 +23,15 @@ pub const options: listener.Options = listener.Options {
   files_per_connection: 0,
 }
 
-pub fn handle_connection(edit connection: listener.Connection, tokens: config.Tokens) {
+pub fn handle_connection(
+  edit connection: listener.Connection,
+  tokens: config.Tokens,
+  grace: Duration,
+) {
   maintainer = sign_in(edit connection, tokens) else return
   connection.idle_timeout = 30m  // A person may think for a while between two commands.
   connection.send(replies.ok("hello {maintainer}"))
-  serve_maintainer(edit connection, maintainer)
+  serve_maintainer(edit connection, maintainer, grace)
 }
 
 // Reads the first line, and returns the name of the maintainer whose token it has. Anything else
@@ -48,7 +52,7 @@ fn sign_in(edit connection: listener.Connection, tokens: config.Tokens) -> Text?
   none
 }
 
-fn serve_maintainer(edit connection: listener.Connection, maintainer: Str) {
+fn serve_maintainer(edit connection: listener.Connection, maintainer: Str, grace: Duration) {
   loop {
     connection.mark_idle()  // A shutdown doesn't wait for a connection that is between requests.
     request = read_request(edit connection) catch Refusal(refusal) {
@@ -59,7 +63,7 @@ fn serve_maintainer(edit connection: listener.Connection, maintainer: Str) {
     match request {
       :quit => return connection.send(replies.ok())
       :query(query) => connection.send(answer_query(maintainer, query))
-      :command(command) => connection.send(answer_command(maintainer, command))
+      :command(command) => connection.send(answer_command(maintainer, command, grace))
     }
   }
 }
@@ -85,10 +89,10 @@ fn answer_query(maintainer: Str, query: Query) -> Text {
   reply else busy
 }
 
-fn answer_command(maintainer: Str, command: Command) -> Text {
+fn answer_command(maintainer: Str, command: Command, grace: Duration) -> Text {
   database.change(
     rules.no_caller(),
-    (state, tx) => commands.run(edit state, maintainer, command, tx.now),
+    (state, tx) => commands.run(edit state, maintainer, command, tx.now, grace),
   ) catch e {
     match e {
       Refusal(refusal) => replies.refused(refusal)

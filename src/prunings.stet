@@ -1,0 +1,65 @@
+// A pruning removes some releases from the mirror. It begins as a preview, and keeps its number.
+import time
+import server/store
+import ./catalog { Catalog, Retirement }
+import ./names { PruningNumber, ReleaseId }
+import ./refusal { Refusal }
+
+// What a maintainer was shown, and the revision of the catalog that it was true of.
+pub data Preview { number: PruningNumber, revision: Int, releases: Set<ReleaseId> }
+
+pub data Pruning {
+  maintainer: Text,  // who confirmed it
+  releases: List<ReleaseId>,
+  due: Moment,  // when its grace period ends
+}
+
+pub type Prunings {
+  last_number: Int = 0,
+  pub readonly previews: store.Table<Text, Preview> = store.Table(),  // each maintainer's latest
+  pub readonly confirmed: store.Table<PruningNumber, Pruning> = store.Table(),
+}
+
+pub Prunings is store.Tables
+
+pub fn Prunings.new() -> Prunings { Prunings {} }
+
+// Records a preview in place of the maintainer's last one, and returns its number.
+pub fn Prunings.preview(
+  edit self,
+  catalog: Catalog,
+  maintainer: Str,
+  marked: Set<ReleaseId>,
+  today: time.Date,
+) -> PruningNumber {
+  if marked.is_empty() { fail Refusal.nothing_marked }
+  for id in marked { catalog.check_removable(id, today) }
+
+  @last_number += 1
+  number = PruningNumber(@last_number)
+  @previews.put(maintainer, Preview { number, revision: catalog.revision, releases: marked })
+  number
+}
+
+// Retires the releases of the maintainer's latest preview, if nothing has changed since.
+pub fn Prunings.confirm(
+  edit self,
+  edit catalog: Catalog,
+  maintainer: Str,
+  marked: Set<ReleaseId>,
+  retirement: Retirement,
+  today: time.Date,
+) {
+  Retirement { pruning: number, due } = retirement
+  if @confirmed.has(number) { fail Refusal.already_confirmed(number) }
+
+  preview = @previews.get(maintainer) else fail Refusal.not_latest_preview(number)
+  if preview.number != number { fail Refusal.not_latest_preview(number) }
+  if preview.revision != catalog.revision { fail Refusal.catalog_changed }
+  if preview.releases != marked { fail Refusal.marks_changed }
+
+  releases = preview.releases.keys().sorted()
+  catalog.retire(releases, retirement, today)
+  @previews.remove(maintainer)
+  @confirmed.insert(number, Pruning { maintainer, releases, due })
+}
