@@ -162,6 +162,15 @@ pub fn Catalog.retire(edit self, ids: [ReleaseId], retirement: Retirement, today
   @revision += 1
 }
 
+// Lists retired releases again.
+pub fn Catalog.restore(edit self, ids: [ReleaseId]) {
+  for id in ids {
+    @releases.put(id, Release { ..@release(id), retirement: none })
+  }
+
+  @revision += 1
+}
+
 // ## Files
 
 pub fn Catalog.paths(self, id: ReleaseId) -> List<FilePath> {

@@ -48,6 +48,10 @@ pub fn run(
     :preview => preview(edit state, maintainer, today)
     :confirm(number) =>
       confirm(edit state, maintainer, Retirement { pruning: number, due: now + grace }, today)
+    :restore(number) => {
+      state.prunings.restore(edit state.catalog, number)
+      replies.ok()
+    }
   }
 }
 

@@ -221,3 +221,39 @@ test "a release that becomes protected after it's marked isn't retired" {
   desk.now -= 24h
   expect desk.send("CONFIRM 1") == "ERR protected curl 1 is kept as recent"
 }
+
+// ## The grace period
+
+// Marks, previews and confirms some of a project's releases.
+fn prune(edit desk: Desk, releases: Str, number: Int) {
+  for request in ["MARK {releases}", "PREVIEW", "CONFIRM {number}"] { desk.accept(request) }
+}
+
+test "any maintainer can call a pruning off, once" {
+  var desk = mirror()
+  listed = desk.rows("RELEASES zlib")
+  prune(edit desk, "zlib 1 2", 1)
+  expect desk.rows("PRUNINGS")
+    == ["pruning=1 stage=pending releases=2 due=2027-03-03T12:00:00.000Z by=ann"]
+
+  desk.maintainer = "bo"
+  expect desk.send("RESTORE 2") == "ERR missing there's no confirmed pruning 2"
+  expect desk.send("RESTORE 1") == "OK"
+  expect desk.rows("RELEASES zlib") == listed
+  expect desk.send("PRUNINGS") == "OK prunings=0"
+  expect desk.rows("PRUNING 1") == ["zlib 1", "zlib 2"]
+
+  // A repeated RESTORE mustn't undo a later pruning of the same release.
+  prune(edit desk, "zlib 1", 2)
+  expect desk.send("RESTORE 1") == "ERR stage pruning 1 is restored"
+}
+
+test "a restore spoils a preview that counted on the releases being gone" {
+  var desk = mirror()
+  prune(edit desk, "zlib 1", 1)
+  desk.accept("MARK zlib 2")
+  expect desk.send("PREVIEW").ends_with("freed=220 shared=3")
+  desk.accept("RESTORE 1")
+  expect desk.send("CONFIRM 2") == "ERR stale the catalog has changed; PREVIEW again"
+  expect desk.send("PREVIEW").ends_with("freed=200 shared=23")
+}

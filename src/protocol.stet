@@ -10,7 +10,14 @@ const max_release_files = 100_000
 pub type Request = quit | query(Query) | command(Command)
 
 // A query only reads.
-pub type Query = help | projects | releases(project: Name) | files(ReleaseId) | marks
+pub type Query =
+  | help
+  | projects
+  | releases(project: Name)
+  | files(ReleaseId)
+  | marks
+  | prunings
+  | pruning(PruningNumber)
 
 pub type Command =
   | add_project(Name, Policy)
@@ -22,6 +29,7 @@ pub type Command =
   | clear
   | preview
   | confirm(PruningNumber)
+  | restore(PruningNumber)
 
 pub table Verb | arguments: Str          | purpose: Str {
   projects     | ""                      | "list the projects"
@@ -33,6 +41,9 @@ pub table Verb | arguments: Str          | purpose: Str {
   marks        | ""                      | "list your marks, and the space that they'd free"
   preview      | ""                      | "check your marks, and get a number to confirm them by"
   confirm      | " number"               | "retire what you previewed, and start its grace period"
+  prunings     | ""                      | "list the prunings that aren't finished"
+  pruning      | " number"               | "list a pruning's releases"
+  restore      | " number"               | "call a pruning off, and list its releases again"
   project      | " project newest days"  | "add a project, with its retention policy"
   policy       | " project newest days"  | "keep that many newest releases, and all that recent"
   pin          | " project version"      | "keep a release, whatever the policy"
@@ -66,6 +77,9 @@ pub fn parse(line: [u8]) -> Request {
     (:marks, []) => :query(:marks)
     (:preview, []) => :command(:preview)
     (:confirm, [number]) => :command(:confirm(parse_number(number)))
+    (:prunings, []) => :query(:prunings)
+    (:pruning, [number]) => :query(:pruning(parse_number(number)))
+    (:restore, [number]) => :command(:restore(parse_number(number)))
     (:project, [name, newest, days]) =>
       :command(:add_project(parse_name(name), parse_policy(newest, days)))
     (:policy, [project, newest, days]) =>

@@ -8,10 +8,15 @@ import ./refusal { Refusal }
 // What a maintainer was shown, and the revision of the catalog that it was true of.
 pub data Preview { number: PruningNumber, revision: Int, releases: Set<ReleaseId> }
 
+pub type Stage =
+  | pending   // Its releases are retired, and keep their files.
+  | restored  // It was called off, and its releases were listed again.
+
 pub data Pruning {
   maintainer: Text,  // who confirmed it
   releases: List<ReleaseId>,
   due: Moment,  // when its grace period ends
+  stage: Stage = :pending,
 }
 
 pub type Prunings {
@@ -23,6 +28,12 @@ pub type Prunings {
 pub Prunings is store.Tables
 
 pub fn Prunings.new() -> Prunings { Prunings {} }
+
+pub fn Prunings.get(self, number: PruningNumber) -> Pruning {
+  @confirmed.get(number) else fail Refusal.no_pruning(number)
+}
+
+// ## Previews
 
 // Records a preview in place of the maintainer's last one, and returns its number.
 pub fn Prunings.preview(
@@ -62,4 +73,14 @@ pub fn Prunings.confirm(
   catalog.retire(releases, retirement, today)
   @previews.remove(maintainer)
   @confirmed.insert(number, Pruning { maintainer, releases, due })
+}
+
+// ## After the confirmation
+
+pub fn Prunings.restore(edit self, edit catalog: Catalog, number: PruningNumber) {
+  pruning = @get(number)
+  if pruning.stage is not :pending { fail Refusal.wrong_stage(number, pruning.stage) }
+
+  catalog.restore(pruning.releases)
+  @confirmed.put(number, Pruning { ..pruning, stage: :restored })
 }

@@ -1,8 +1,9 @@
 // The requests that only read.
 import time
 import ./catalog { Catalog }
-import ./names { Name, ReleaseId }
+import ./names { Name, PruningNumber, ReleaseId }
 import ./protocol { Query, Verb }
+import ./prunings { Pruning, Prunings }
 import ./replies
 import ./space
 import ./state { State }
@@ -15,6 +16,11 @@ pub fn run(state: State, maintainer: Str, query: Query, now: Moment) -> Text {
     :releases(project) => list_releases(state.catalog, project, time.date(now))
     :files(id) => list_files(state.catalog, id)
     :marks => list_marks(state.catalog, state.marks.of(maintainer), time.date(now))
+    :prunings => list_unfinished(state.prunings)
+    :pruning(number) => {
+      pruning = state.prunings.get(number)
+      replies.listing(pruning.releases.map(id => "{id}"), describe(number, pruning))
+    }
   }
 }
 
@@ -59,4 +65,18 @@ fn list_marks(catalog: Catalog, marked: Set<ReleaseId>, today: time.Date) -> Tex
     .sorted()
     .map(id => "{id} {catalog.release(id).date} {standing(catalog, id, today)}")
   replies.listing(rows, replies.totals(marked.size, space.measure(catalog, marked)))
+}
+
+fn list_unfinished(prunings: Prunings) -> Text {
+  var rows = List<Text>()
+  for row in prunings.confirmed.all() {
+    if row.value().stage is :pending { rows.push(describe(row.key(), row.value())) }
+  }
+
+  replies.listing(rows, "prunings={rows.size}")
+}
+
+fn describe(number: PruningNumber, pruning: Pruning) -> Text {
+  Pruning { maintainer, releases, due, stage } = pruning
+  "pruning={number} stage={stage.name} releases={releases.size} due={due} by={maintainer}"
 }

@@ -1,5 +1,6 @@
 // Why a request was refused. A refused request changes nothing.
 import ./names { FilePath, FileSize, Name, PruningNumber, ReleaseId }
+import ./prunings { Stage }
 import ./retention { Protection }
 
 pub type Refusal =
@@ -8,6 +9,7 @@ pub type Refusal =
   | bad_file(number: Int, expected: Text)
   | no_project(Name)
   | no_release(ReleaseId)
+  | no_pruning(PruningNumber)
   | project_exists(Name)
   | release_exists(ReleaseId)
   | future_date
@@ -20,6 +22,7 @@ pub type Refusal =
   | catalog_changed
   | marks_changed
   | already_confirmed(PruningNumber)
+  | wrong_stage(PruningNumber, Stage)
   | over_limit(limit: Int, what: Text)
 
 // Returns a word for scripts to match, and then an explanation for people.
@@ -30,6 +33,7 @@ pub fn Refusal.explain(self) -> Text {
     :bad_file(number, expected) => "bad for file {number}, expected {expected}"
     :no_project(name) => "missing there's no project {name}"
     :no_release(id) => "missing there's no release {id}"
+    :no_pruning(number) => "missing there's no confirmed pruning {number}"
     :project_exists(name) => "exists there's already a project {name}"
     :release_exists(id) => "exists there's already a release {id}"
     :future_date => "future a release can't be dated after tomorrow"
@@ -42,6 +46,7 @@ pub fn Refusal.explain(self) -> Text {
     :catalog_changed => "stale the catalog has changed; PREVIEW again"
     :marks_changed => "stale your marks have changed; PREVIEW again"
     :already_confirmed(number) => "confirmed pruning {number} was confirmed already"
+    :wrong_stage(number, stage) => "stage pruning {number} is {stage.name}"
     :over_limit(limit, what) => "limit there can be at most {limit} {what}"
   }
 }
