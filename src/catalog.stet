@@ -41,8 +41,17 @@ pub ManifestIndexes is store.Indexes<ReleaseId, Manifest> {
   }
 }
 
+// A file that no release uses any more, and that someone may be deleting at this moment.
+pub data Deletion { pruning: PruningNumber, size: FileSize }
+
+pub data DeletionIndexes { pruning: store.Index<PruningNumber> }
+
+pub DeletionIndexes is store.Indexes<FilePath, Deletion> {
+  fn add_keys(edit self, _path: FilePath, deletion: Deletion) { @pruning.add(deletion.pruning) }
+}
+
 pub type Catalog {
-  // This goes up with every change to the catalog.
+  // This goes up with every change to the projects or the releases.
   pub readonly revision: Int = 0,
   pub readonly projects: store.Table<Name, Policy> = store.Table(),
   pub readonly releases: store.Table<ReleaseId, Release, store.InMemory, ReleaseIndexes> =
@@ -52,6 +61,10 @@ pub type Catalog {
 
   // A file has one row here, however many releases use it.
   pub readonly sizes: store.Table<FilePath, FileSize> = store.Table(),
+
+  // A file moves here from `sizes`, and stays until its deletion list is done.
+  pub readonly deletions: store.Table<FilePath, Deletion, store.InMemory, DeletionIndexes> =
+    store.Table(),
 
   // The number of paths in all the manifests. With `max_file_size`, its limit keeps every total of
   // sizes within an Int.
@@ -144,6 +157,7 @@ pub fn Catalog.publish(edit self, release: NewRelease, today: time.Date) {
   }
 
   for path, size in files {
+    if @deletions.get(path) is some(deletion) { fail Refusal.being_deleted(path, deletion.pruning) }
     match @sizes.get(path) {
       some(known) => if known != size { fail Refusal.other_size(path, known) }
       none => @sizes.insert(path, size)
@@ -169,6 +183,38 @@ pub fn Catalog.restore(edit self, ids: [ReleaseId]) {
   }
 
   @revision += 1
+}
+
+// Removes retired releases for good. Each file that no other release uses, whether listed or
+// retired, goes on the pruning's deletion list.
+pub fn Catalog.remove(edit self, ids: [ReleaseId], pruning: PruningNumber) {
+  var paths = Set<FilePath>()
+  for id in ids {
+    @entries -= @release(id).file_count
+    paths.extend(@paths(id))
+    @releases.remove(id)
+    @manifests.remove(id)
+  }
+
+  for path in paths {
+    if @count_users(path) > 0 { continue }
+    @deletions.insert(path, Deletion { pruning, size: @size(path) })
+    @sizes.remove(path)
+  }
+
+  @revision += 1
+}
+
+// ## Deletion lists
+
+// Returns the files in the order of their paths.
+pub fn Catalog.deletion_list(self, pruning: PruningNumber) -> List<(FilePath, Deletion)> {
+  @deletions.all_with_key(it => it.pruning, pruning).to_list()
+}
+
+// Forgets files that have been deleted, so that a new release may use their paths.
+pub fn Catalog.drop_deletion_list(edit self, pruning: PruningNumber) {
+  for path in @deletions.all_with_key(it => it.pruning, pruning).keys() { @deletions.remove(path) }
 }
 
 // ## Files

@@ -2,6 +2,7 @@
 // is refused, so a command doesn't have to undo its earlier edits.
 import time
 import ./catalog { Retirement }
+import ./names { PruningNumber }
 import ./protocol { Command }
 import ./replies
 import ./space
@@ -52,6 +53,11 @@ pub fn run(
       state.prunings.restore(edit state.catalog, number)
       replies.ok()
     }
+    :collect(number) => collect(edit state, number, now)
+    :done(number) => {
+      state.prunings.finish(edit state.catalog, number)
+      replies.ok()
+    }
   }
 }
 
@@ -73,4 +79,11 @@ fn confirm(edit state: State, maintainer: Str, retirement: Retirement, today: ti
   state.prunings.confirm(edit state.catalog, maintainer, marked, retirement, today)
   state.marks.forget(marked)
   replies.ok("pruning={retirement.pruning} retired={marked.size} due={retirement.due}")
+}
+
+fn collect(edit state: State, number: PruningNumber, now: Moment) -> Text {
+  state.prunings.collect(edit state.catalog, number, now)
+  list = state.catalog.deletion_list(number)
+  freed = list.sum(((_, deletion)) => deletion.size)
+  replies.listing(list.map(((path, _)) => path), "files={list.size} freed={replies.size(freed)}")
 }

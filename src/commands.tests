@@ -1,4 +1,4 @@
-import ./desk { Desk }
+import ./desk { Desk, grace }
 
 // ## Publishing
 
@@ -256,4 +256,69 @@ test "a restore spoils a preview that counted on the releases being gone" {
   desk.accept("RESTORE 1")
   expect desk.send("CONFIRM 2") == "ERR stale the catalog has changed; PREVIEW again"
   expect desk.send("PREVIEW").ends_with("freed=200 shared=23")
+}
+
+// ## Deletion lists
+
+test "the deletion list comes when the grace period ends, and is given until it's done" {
+  var desk = mirror()
+  prune(edit desk, "zlib 1 2", 1)
+  desk.now += grace - 1ms
+  expect desk.send("COLLECT 1") == "ERR early the grace period ends at 2027-03-03T12:00:00.000Z"
+  expect desk.send("DONE 1") == "ERR stage pruning 1 is pending"
+
+  desk.now += 1ms
+  for _ in 0..2 {
+    expect desk.send("COLLECT 1") == "* docs\n* z1\n* z2\nOK files=3 freed=320"
+  }
+
+  expect desk.send("RESTORE 1") == "ERR stage pruning 1 is collected"
+  expect desk.rows("PRUNINGS").size == 1
+
+  expect desk.send("DONE 1") == "OK"
+  expect desk.send("COLLECT 1") == "ERR stage pruning 1 is done"
+  expect desk.send("PRUNINGS") == "OK prunings=0"
+}
+
+test "a pruning that was called off never gives a list" {
+  var desk = mirror()
+  prune(edit desk, "zlib 1", 1)
+  desk.now += grace
+  desk.accept("RESTORE 1")
+  expect desk.send("COLLECT 1") == "ERR stage pruning 1 is restored"
+}
+
+test "a release that's published in the grace period keeps the files that it uses" {
+  var desk = mirror()
+  prune(edit desk, "zlib 1 2", 1)
+  desk.accept("PUBLISH zlib 4 2024-01-01; 20 docs")
+  desk.now += grace
+  expect desk.rows("COLLECT 1") == ["z1", "z2"]
+}
+
+test "a file that two prunings share stays while either can be called off" {
+  var desk = mirror()
+  prune(edit desk, "zlib 1", 1)
+  prune(edit desk, "zlib 2", 2)
+  desk.now += grace
+  expect desk.rows("COLLECT 1") == ["z1"]
+  if each(true, false) {
+    expect desk.rows("COLLECT 2") == ["docs", "z2"]
+    expect desk.rows("COLLECT 1") == ["z1"]
+  } else {
+    desk.accept("RESTORE 2")
+    expect desk.send("FILES zlib 2").ends_with("OK files=3 bytes=223")
+  }
+}
+
+test "a path on a deletion list can't be published until the list is done" {
+  var desk = mirror()
+  prune(edit desk, "zlib 1", 1)
+  desk.now += grace
+  desk.accept("COLLECT 1")
+  expect desk.send("PUBLISH zlib 1 2021-01-01; 100 z1")
+    == "ERR conflict z1 is on deletion list 1, which isn't DONE"
+
+  desk.accept("DONE 1")
+  desk.accept("PUBLISH zlib 1 2021-01-01; 999 z1")
 }

@@ -30,6 +30,8 @@ pub type Command =
   | preview
   | confirm(PruningNumber)
   | restore(PruningNumber)
+  | collect(PruningNumber)
+  | done(PruningNumber)
 
 pub table Verb | arguments: Str          | purpose: Str {
   projects     | ""                      | "list the projects"
@@ -44,6 +46,8 @@ pub table Verb | arguments: Str          | purpose: Str {
   prunings     | ""                      | "list the prunings that aren't finished"
   pruning      | " number"               | "list a pruning's releases"
   restore      | " number"               | "call a pruning off, and list its releases again"
+  collect      | " number"               | "get a pruning's deletion list, after its grace period"
+  done         | " number"               | "say that the files on the list have been deleted"
   project      | " project newest days"  | "add a project, with its retention policy"
   policy       | " project newest days"  | "keep that many newest releases, and all that recent"
   pin          | " project version"      | "keep a release, whatever the policy"
@@ -80,6 +84,8 @@ pub fn parse(line: [u8]) -> Request {
     (:prunings, []) => :query(:prunings)
     (:pruning, [number]) => :query(:pruning(parse_number(number)))
     (:restore, [number]) => :command(:restore(parse_number(number)))
+    (:collect, [number]) => :command(:collect(parse_number(number)))
+    (:done, [number]) => :command(:done(parse_number(number)))
     (:project, [name, newest, days]) =>
       :command(:add_project(parse_name(name), parse_policy(newest, days)))
     (:policy, [project, newest, days]) =>

@@ -9,8 +9,15 @@ import ./refusal { Refusal }
 pub data Preview { number: PruningNumber, revision: Int, releases: Set<ReleaseId> }
 
 pub type Stage =
-  | pending   // Its releases are retired, and keep their files.
-  | restored  // It was called off, and its releases were listed again.
+  | pending    // Its releases are retired, and keep their files.
+  | restored   // It was called off, and its releases were listed again.
+  | collected  // Its releases are gone, and it has a deletion list.
+  | done       // The files on that list have been deleted.
+
+pub table Stage.is_finished(self) -> Bool {
+  :pending or :collected => false
+  :restored or :done     => true
+}
 
 pub data Pruning {
   maintainer: Text,  // who confirmed it
@@ -83,4 +90,24 @@ pub fn Prunings.restore(edit self, edit catalog: Catalog, number: PruningNumber)
 
   catalog.restore(pruning.releases)
   @confirmed.put(number, Pruning { ..pruning, stage: :restored })
+}
+
+// Makes the pruning's deletion list, unless it has one already.
+pub fn Prunings.collect(edit self, edit catalog: Catalog, number: PruningNumber, now: Moment) {
+  pruning = @get(number)
+  if pruning.stage is :collected { return }
+  if pruning.stage is not :pending { fail Refusal.wrong_stage(number, pruning.stage) }
+  if now < pruning.due { fail Refusal.too_early(pruning.due) }
+
+  catalog.remove(pruning.releases, number)
+  @confirmed.put(number, Pruning { ..pruning, stage: :collected })
+}
+
+// After this the list is never shown again, since its paths may come to name new files.
+pub fn Prunings.finish(edit self, edit catalog: Catalog, number: PruningNumber) {
+  pruning = @get(number)
+  if pruning.stage is not :collected { fail Refusal.wrong_stage(number, pruning.stage) }
+
+  catalog.drop_deletion_list(number)
+  @confirmed.put(number, Pruning { ..pruning, stage: :done })
 }

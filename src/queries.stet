@@ -70,7 +70,7 @@ fn list_marks(catalog: Catalog, marked: Set<ReleaseId>, today: time.Date) -> Tex
 fn list_unfinished(prunings: Prunings) -> Text {
   var rows = List<Text>()
   for row in prunings.confirmed.all() {
-    if row.value().stage is :pending { rows.push(describe(row.key(), row.value())) }
+    if not row.value().stage.is_finished() { rows.push(describe(row.key(), row.value())) }
   }
 
   replies.listing(rows, "prunings={rows.size}")

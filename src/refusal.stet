@@ -14,6 +14,7 @@ pub type Refusal =
   | release_exists(ReleaseId)
   | future_date
   | other_size(FilePath, FileSize)
+  | being_deleted(FilePath, PruningNumber)
   | protected(ReleaseId, Protection)
   | not_marked(ReleaseId)
   | retired(ReleaseId, PruningNumber)
@@ -23,6 +24,7 @@ pub type Refusal =
   | marks_changed
   | already_confirmed(PruningNumber)
   | wrong_stage(PruningNumber, Stage)
+  | too_early(due: Moment)
   | over_limit(limit: Int, what: Text)
 
 // Returns a word for scripts to match, and then an explanation for people.
@@ -38,6 +40,7 @@ pub fn Refusal.explain(self) -> Text {
     :release_exists(id) => "exists there's already a release {id}"
     :future_date => "future a release can't be dated after tomorrow"
     :other_size(path, size) => "conflict {path} is known to have {size} bytes"
+    :being_deleted(path, number) => "conflict {path} is on deletion list {number}, which isn't DONE"
     :protected(id, protection) => "protected {id} is kept as {protection.name}"
     :not_marked(id) => "missing you haven't marked {id}"
     :retired(id, number) => "retired {id} was retired by pruning {number}"
@@ -47,6 +50,7 @@ pub fn Refusal.explain(self) -> Text {
     :marks_changed => "stale your marks have changed; PREVIEW again"
     :already_confirmed(number) => "confirmed pruning {number} was confirmed already"
     :wrong_stage(number, stage) => "stage pruning {number} is {stage.name}"
+    :too_early(due) => "early the grace period ends at {due}"
     :over_limit(limit, what) => "limit there can be at most {limit} {what}"
   }
 }
