@@ -119,6 +119,13 @@ pub fn Catalog.newest_first(self, project: Name) -> List<(ReleaseId, Release)> {
   @releases.all_by(it => it.listed).under(project).reversed().to_list()
 }
 
+// Returns the listed releases of all projects.
+pub fn Catalog.listed_oldest_first(self) -> List<ReleaseId> {
+  var listed = @releases.all_by(it => it.listed).to_list()
+  listed.sort_by(((_, release)) => release.date)
+  listed.map(((id, _)) => id)
+}
+
 // Returns why a release has to stay, or none if it may go.
 pub fn Catalog.protection(self, id: ReleaseId, today: time.Date) -> Protection? {
   release = @listed_release(id)

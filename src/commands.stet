@@ -1,8 +1,8 @@
 // The requests that write. Each one edits a draft of the State, which is discarded if the request
 // is refused, so a command doesn't have to undo its earlier edits.
 import time
-import ./catalog { Retirement }
-import ./names { PruningNumber }
+import ./catalog { Catalog, Retirement }
+import ./names { PruningNumber, ReleaseId }
 import ./protocol { Command }
 import ./replies
 import ./space
@@ -46,6 +46,11 @@ pub fn run(
       state.marks.clear(maintainer)
       reply_with_totals(state, maintainer)
     }
+    :adopt(proposal) => {
+      measured = state.marks.adopt(maintainer, proposal, state.catalog, today)
+      totals = replies.totals(state.marks.of(maintainer).size, measured)
+      replies.listing(dated_rows(state.catalog, proposal.releases), totals)
+    }
     :preview => preview(edit state, maintainer, today)
     :confirm(number) =>
       confirm(edit state, maintainer, Retirement { pruning: number, due: now + grace }, today)
@@ -66,12 +71,15 @@ fn reply_with_totals(state: State, maintainer: Str) -> Text {
   replies.ok(replies.totals(marked.size, space.measure(state.catalog, marked)))
 }
 
+fn dated_rows(catalog: Catalog, ids: [ReleaseId]) -> List<Text> {
+  ids.sorted().map(id => "{id} {catalog.release(id).date}")
+}
+
 fn preview(edit state: State, maintainer: Str, today: time.Date) -> Text {
   marked = state.marks.of(maintainer)
   number = state.prunings.preview(state.catalog, maintainer, marked, today)
-  rows = marked.keys().sorted().map(id => "{id} {state.catalog.release(id).date}")
   totals = replies.totals(marked.size, space.measure(state.catalog, marked))
-  replies.listing(rows, "preview={number} {totals}")
+  replies.listing(dated_rows(state.catalog, marked.keys()), "preview={number} {totals}")
 }
 
 fn confirm(edit state: State, maintainer: Str, retirement: Retirement, today: time.Date) -> Text {

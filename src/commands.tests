@@ -151,6 +151,60 @@ test "each maintainer has their own marks" {
   expect desk.rows("MARKS") == ["zlib 1 2021-01-01 pinned"]
 }
 
+// ## Proposals
+
+test "a proposal prefers old releases, and spares those that it can do without" {
+  (target, expected) =
+    each((100, "zlib 1"), (101, "zlib 2"), (201, "zlib 1, zlib 2"), (321, "curl 1, zlib 1, zlib 2"))
+  var desk = mirror()
+  proposed = desk.rows("PROPOSE {target}")
+  expect proposed.map(row => row.cut_last(' ').0).join(", ") == expected
+  expect desk.rows("MARKS").size == proposed.size
+}
+
+test "a proposal finds space that no release frees by itself" {
+  var desk = Desk([
+    "PROJECT iso 0 0",
+    "PUBLISH iso 1 2020-01-01; 1 a",
+    "PUBLISH iso 2 2021-01-01; 2048 big",
+    "PUBLISH iso 3 2022-01-01; 2048 big",
+  ])
+  expect desk.send("PROPOSE 2k") == """
+    * iso 2 2021-01-01
+    * iso 3 2022-01-01
+    OK releases=2 files=1 freed=2048 (2.0 KiB) shared=0
+    """
+}
+
+test "a proposal builds on the maintainer's marks" {
+  var desk = mirror()
+  desk.accept("MARK curl 1")
+  expect desk.send("PROPOSE 50") == "OK releases=1 files=1 freed=50 shared=3"
+  expect desk.send("PROPOSE 150")
+    == "* zlib 1 2021-01-01\nOK releases=2 files=2 freed=150 shared=23"
+  desk.accept("PIN curl 1")
+  expect desk.send("PROPOSE 150") == "ERR protected curl 1 is kept as pinned"
+}
+
+test "a target that the policies don't allow is refused, with the most that they do" {
+  var desk = mirror()
+  expect desk.send("PROPOSE 374") == "ERR unreachable the policies allow at most 373 to be freed"
+  expect desk.rows("MARKS").is_empty()
+  for target in ["0", "0G", "G", "-1", "1.5G", "1GK", "9999999T"] {
+    expect desk.send("PROPOSE {target}")
+      == "ERR bad expected a size above 0, such as 1500, 20M or 3T"
+  }
+}
+
+test "a proposal is checked again if the catalog changes while it's worked out" {
+  var desk = mirror()
+  proposal = desk.propose(100)
+  desk.accept("PUBLISH curl 2 2024-01-01; 100 z1")
+  expect desk.write(:adopt(proposal)) fails :proposal_outdated
+  desk.accept("PIN zlib 1")
+  expect desk.write(:adopt(proposal)) fails :protected(_, :pinned)
+}
+
 // ## Previews and confirmations
 
 test "a confirmation retires what was previewed, and takes it out of everyone's marks" {

@@ -1,7 +1,8 @@
 // A console for tests. It handles requests as talk.stet does, but with no network and no disk.
 import time
 import ./commands
-import ./protocol { Request }
+import ./proposal { Proposal }
+import ./protocol { Command, Request }
 import ./queries
 import ./replies
 import ./state { State }
@@ -47,13 +48,20 @@ fn Desk.respond(edit self, request: Request) -> Text {
   match request {
     :quit => replies.ok()
     :query(query) => queries.run(@state, @maintainer, query, @now)
-    :command(command) => {
-      var draft = copy @state
-      reply = commands.run(edit draft, @maintainer, command, @now, grace)
-      @state = draft
-      reply
-    }
+    :command(command) => @write(command)
+    :propose(target) => @write(:adopt(@propose(target)))
   }
+}
+
+pub fn Desk.propose(self, target: Int) -> Proposal {
+  proposal.propose(@state.catalog, @state.marks.of(@maintainer), target, time.date(@now))
+}
+
+pub fn Desk.write(edit self, command: Command) -> Text {
+  var draft = copy @state
+  reply = commands.run(edit draft, @maintainer, command, @now, grace)
+  @state = draft
+  reply
 }
 
 // A PUBLISH is written on one line, as in "PUBLISH zlib 1.0 2020-01-01; 5 a; 7 b".

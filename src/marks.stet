@@ -3,7 +3,9 @@ import time
 import server/store
 import ./catalog { Catalog }
 import ./names { ReleaseId }
+import ./proposal { Proposal }
 import ./refusal { Refusal }
+import ./space { Space }
 
 // A maintainer's marks are retired in one change, and removed in another. These limits keep those
 // short, since other writers wait for them.
@@ -27,6 +29,21 @@ pub fn Marks.add(edit self, maintainer: Str, ids: [ReleaseId], catalog: Catalog,
   marked.extend(ids)
   check_limits(marked, catalog)
   @by_maintainer.put(maintainer, marked)
+}
+
+// Adds a proposal to the maintainer's marks, and returns the space that they'd all free. It was
+// worked out before this change began, so nothing about it is taken on trust.
+pub fn Marks.adopt(
+  edit self,
+  maintainer: Str,
+  proposal: Proposal,
+  catalog: Catalog,
+  today: time.Date,
+) -> Space {
+  @add(maintainer, @of(maintainer).keys() + proposal.releases, catalog, today)
+  measured = space.measure(catalog, @of(maintainer))
+  if measured.freed_bytes() < proposal.target { fail Refusal.proposal_outdated }
+  measured
 }
 
 fn check_limits(marked: Set<ReleaseId>, catalog: Catalog) {

@@ -2,12 +2,14 @@
 import time
 import ./catalog { NewRelease }
 import ./names { FilePath, FileSize, Name, PruningNumber, ReleaseId }
+import ./proposal { Proposal }
 import ./refusal { Refusal }
 import ./retention { KeepDays, KeepNewest, Policy }
 
 const max_release_files = 100_000
 
-pub type Request = quit | query(Query) | command(Command)
+// PROPOSE takes two steps: a read that may be long, and then the command `adopt`.
+pub type Request = quit | query(Query) | command(Command) | propose(target: Int)
 
 // A query only reads.
 pub type Query =
@@ -27,6 +29,7 @@ pub type Command =
   | mark(List<ReleaseId>)
   | unmark(List<ReleaseId>)
   | clear
+  | adopt(Proposal)
   | preview
   | confirm(PruningNumber)
   | restore(PruningNumber)
@@ -41,6 +44,7 @@ pub table Verb | arguments: Str          | purpose: Str {
   unmark       | " project version..."   | "undo MARK"
   clear        | ""                      | "undo all of your marks"
   marks        | ""                      | "list your marks, and the space that they'd free"
+  propose      | " size"                 | "add marks until they'd free that much, such as 50G"
   preview      | ""                      | "check your marks, and get a number to confirm them by"
   confirm      | " number"               | "retire what you previewed, and start its grace period"
   prunings     | ""                      | "list the prunings that aren't finished"
@@ -79,6 +83,7 @@ pub fn parse(line: [u8]) -> Request {
     (:unmark, [project, _, ..]) => :command(:unmark(parse_releases(project, words[2..])))
     (:clear, []) => :command(:clear)
     (:marks, []) => :query(:marks)
+    (:propose, [target]) => :propose(parse_target(target))
     (:preview, []) => :command(:preview)
     (:confirm, [number]) => :command(:confirm(parse_number(number)))
     (:prunings, []) => :query(:prunings)
@@ -162,6 +167,19 @@ fn parse_name(word: Str) -> Name {
 
 fn parse_number(word: Str) -> PruningNumber {
   PruningNumber(word.parse_digits(10) else fail Refusal.bad_request("a number"))
+}
+
+fn parse_target(word: Str) -> Int {
+  read_target(word) else fail Refusal.bad_request("a size above 0, such as 1500, 20M or 3T")
+}
+
+fn read_target(word: Str) -> Int? {
+  for (suffix, unit) in [("", 1), ("K", 1 << 10), ("M", 1 << 20), ("G", 1 << 30), ("T", 1 << 40)] {
+    count = word.upper_ascii().strip_suffix(suffix)?.parse_digits(10) else continue
+    if count > 0 { return count.checked_mul(unit) }
+  }
+
+  none
 }
 
 fn parse_policy(newest: Str, days: Str) -> Policy {

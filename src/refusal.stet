@@ -1,6 +1,7 @@
 // Why a request was refused. A refused request changes nothing.
 import ./names { FilePath, FileSize, Name, PruningNumber, ReleaseId }
 import ./prunings { Stage }
+import ./replies
 import ./retention { Protection }
 
 pub type Refusal =
@@ -18,6 +19,8 @@ pub type Refusal =
   | protected(ReleaseId, Protection)
   | not_marked(ReleaseId)
   | retired(ReleaseId, PruningNumber)
+  | out_of_reach(most: Int)
+  | proposal_outdated
   | nothing_marked
   | not_latest_preview(PruningNumber)
   | catalog_changed
@@ -26,6 +29,8 @@ pub type Refusal =
   | wrong_stage(PruningNumber, Stage)
   | too_early(due: Moment)
   | over_limit(limit: Int, what: Text)
+  | busy
+  | unsaved
 
 // Returns a word for scripts to match, and then an explanation for people.
 pub fn Refusal.explain(self) -> Text {
@@ -44,6 +49,8 @@ pub fn Refusal.explain(self) -> Text {
     :protected(id, protection) => "protected {id} is kept as {protection.name}"
     :not_marked(id) => "missing you haven't marked {id}"
     :retired(id, number) => "retired {id} was retired by pruning {number}"
+    :out_of_reach(most) => "unreachable the policies allow at most {replies.size(most)} to be freed"
+    :proposal_outdated => "stale the catalog or your marks changed meanwhile; PROPOSE again"
     :nothing_marked => "empty you haven't marked any releases"
     :not_latest_preview(number) => "stale {number} isn't your latest preview; PREVIEW again"
     :catalog_changed => "stale the catalog has changed; PREVIEW again"
@@ -52,5 +59,7 @@ pub fn Refusal.explain(self) -> Text {
     :wrong_stage(number, stage) => "stage pruning {number} is {stage.name}"
     :too_early(due) => "early the grace period ends at {due}"
     :over_limit(limit, what) => "limit there can be at most {limit} {what}"
+    :busy => "busy try again later"
+    :unsaved => "unsaved nothing was changed; see the server's log"
   }
 }

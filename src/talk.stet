@@ -3,19 +3,20 @@
 import cores
 import error
 import net
+import time
 import server/auth_throttle
 import server/config
 import server/listener
 import server/rules
 import ./commands
-import ./protocol { Command, Query, Request }
+import ./proposal { Proposal }
+import ./protocol { Command, Request }
 import ./queries
 import ./refusal { Refusal }
 import ./replies
-import ./state { database }
+import ./state { State, database }
 
 const max_line_size = 4_096
-const busy = "ERR busy try again later\n"
 
 pub const options: listener.Options = listener.Options {
   request_read_timeout: 5m,
@@ -46,7 +47,7 @@ fn sign_in(edit connection: listener.Connection, tokens: config.Tokens) -> Text?
   match auth_throttle.verify_token_text(connection.socket, token, tokens) {
     :valid(maintainer) => return maintainer
     :invalid => connection.send("ERR denied that isn't a maintainer's token\n")
-    :try_later => connection.send(busy)
+    :try_later => connection.send(replies.refused(:busy))
   }
 
   none
@@ -55,16 +56,16 @@ fn sign_in(edit connection: listener.Connection, tokens: config.Tokens) -> Text?
 fn serve_maintainer(edit connection: listener.Connection, maintainer: Str, grace: Duration) {
   loop {
     connection.mark_idle()  // A shutdown doesn't wait for a connection that is between requests.
-    request = read_request(edit connection) catch Refusal(refusal) {
-      connection.send(replies.refused(refusal))
-      continue
+    reply = match read_request(edit connection) {
+      :quit => return connection.send(replies.ok())
+      :query(query) => read((state, now) => queries.run(state, maintainer, query, now))
+      :command(command) => write(maintainer, command, grace)
+      :propose(target) => write(maintainer, :adopt(propose(maintainer, target)), grace)
+    } catch Refusal(refusal) {
+      replies.refused(refusal)
     }
 
-    match request {
-      :quit => return connection.send(replies.ok())
-      :query(query) => connection.send(answer_query(maintainer, query))
-      :command(command) => connection.send(answer_command(maintainer, command, grace))
-    }
+    connection.send(reply)
   }
 }
 
@@ -78,41 +79,32 @@ fn read_request(edit connection: listener.Connection) -> Request {
   }
 }
 
-// A query may read much of the catalog, so other connections get their turns while it runs.
-fn answer_query(maintainer: Str, query: Query) -> Text {
+fn propose(maintainer: Str, target: Int) -> Proposal {
+  read((state, now) => {
+    proposal.propose(state.catalog, state.marks.of(maintainer), target, time.date(now))
+  })
+}
+
+// A read may cover much of the catalog, so other connections get their turns while it runs.
+fn read<T: Copy + Owned>(look: pure fn(State, Moment) -> T fails Refusal) -> T {
   state = database.state()
   now = Clock.now()
-  reply = cores.compute(() => queries.run(state, maintainer, query, now)) catch refusal {
-    return replies.refused(refusal)
-  }
-
-  reply else busy
+  cores.compute(() => look(state, now)) else fail Refusal.busy
 }
 
-fn answer_command(maintainer: Str, command: Command, grace: Duration) -> Text {
-  database.change(
-    rules.no_caller(),
-    (state, tx) => commands.run(edit state, maintainer, command, tx.now, grace),
-  ) catch e {
-    match e {
-      Refusal(refusal) => replies.refused(refusal)
-      error.Error(failure) => explain_failed_save(failure)
-    }
+fn write(maintainer: Str, command: Command, grace: Duration) -> Text {
+  database.change(rules.no_caller(), (state, tx) => {
+    commands.run(edit state, maintainer, command, tx.now, grace)
+  }) catch error.Error(failure) {
+    Log.line("can't save a change: {failure}")
+    if failure.had_no_effect() { fail Refusal.unsaved }
+    "ERR unsure the change may have been saved; look before you send it again\n"
   }
-}
-
-fn explain_failed_save(failure: error.Error) -> Text {
-  Log.line("can't save a change: {failure}")
-  if failure.had_no_effect() {
-    return "ERR unsaved nothing was changed; see the server's log\n"
-  }
-
-  "ERR unsure the change may have been saved; look before you send it again\n"
 }
 
 pub fn send_goodbye(socket: net.Conn, reason: listener.EndReason) {
   match reason {
-    :full => _ = Net.write(socket, busy)
+    :full => _ = Net.write(socket, replies.refused(:busy))
     :too_long => _ = Net.write(socket, "ERR limit a line can have at most {max_line_size} bytes\n")
     :draining | :idle | :stopped(_) | :closed | :aborted => {}
   }

@@ -1,0 +1,70 @@
+// Chooses releases to free a target amount of space. This only proposes: `Marks.adopt` checks the
+// answer against the policies and the target before anything is marked.
+import time
+import ./catalog { Catalog }
+import ./names { FilePath, ReleaseId }
+import ./refusal { Refusal }
+
+// With a maintainer's marks, these releases should free at least `target` bytes.
+pub data Proposal { releases: List<ReleaseId>, target: Int }
+
+// Takes the oldest releases that may go until the target is met, and then spares each one that the
+// target can do without, newest first. It fails only if taking them all wouldn't be enough.
+//
+// Choosing by each release's own bytes wouldn't do, since a file that several old releases share is
+// freed by none of them alone.
+pub fn propose(
+  catalog: Catalog,
+  marked: Set<ReleaseId>,
+  target: Int,
+  today: time.Date,
+) -> Proposal {
+  listed = catalog.listed_oldest_first()
+  var tally = Tally {}
+  for id in listed { tally.count(catalog, id) }
+  for id in marked { tally.remove(catalog, id) }
+
+  var taken = List<ReleaseId>()
+  for id in listed {
+    if tally.freed >= target { break }
+    if marked.has(id) or catalog.protection(id, today) is not none { continue }
+    tally.remove(catalog, id)
+    taken.push(id)
+  }
+
+  if tally.freed < target { fail Refusal.out_of_reach(tally.freed) }
+
+  // Sparing a release never frees more, so one that's needed now is still needed at the end.
+  var releases = List<ReleaseId>()
+  for id in reverse taken {
+    tally.put_back(catalog, id)
+    if tally.freed >= target { continue }
+    tally.remove(catalog, id)
+    releases.push(id)
+  }
+
+  Proposal { releases, target }
+}
+
+// How many of the releases that would stay use each file, and the bytes of those that none uses.
+type Tally { users: Map<FilePath, Int> = Map(), freed: Int = 0 }
+
+fn Tally.count(edit self, catalog: Catalog, id: ReleaseId) {
+  for path in catalog.paths(id) { @users.get_or_insert(path, 0) += 1 }
+}
+
+fn Tally.remove(edit self, catalog: Catalog, id: ReleaseId) {
+  for path in catalog.paths(id) {
+    edit users = @users.get(path) else panic("every listed release was counted")
+    users -= 1
+    if users == 0 { @freed += catalog.size(path) }
+  }
+}
+
+fn Tally.put_back(edit self, catalog: Catalog, id: ReleaseId) {
+  for path in catalog.paths(id) {
+    edit users = @users.get(path) else panic("every listed release was counted")
+    if users == 0 { @freed -= catalog.size(path) }
+    users += 1
+  }
+}
