@@ -142,7 +142,7 @@ fn Model.publish(edit self, edit desk: Desk, id: Id, day: Few, files: List<File>
 }
 
 // The model doesn't choose. It checks that the choice is allowed, is enough, and has none to spare.
-fn Model.propose(edit self, edit desk: Desk, target: Target) {
+fn Model.propose(edit self, edit desk: Desk, target: Int) {
   removable = Set.of(@listed().map(each => each.id)).filter(id => @may_go(id))
   if not removable.has_all(@marks) or @freed(removable) < target {
     _ = agree(edit desk, "PROPOSE {target}", false)
@@ -229,5 +229,20 @@ test "the console agrees with a plain model" (releases: [(Few, File, File); 5], 
   for step in steps + ending {
     model.run(edit desk, step)
     model.compare_listings(edit desk)
+  }
+}
+
+// Random steps seldom ask for exactly what some releases free, which is where a slip would show.
+test "a proposal is right for every target" (releases: [(Few, File, File); 6], newest: Few) {
+  var desk = Desk(["PROJECT p0 0 0", "PROJECT p1 0 0"]), model = Model {}
+  model.run(edit desk, :policy(0, newest, 0))
+  for id, (day, first, second) in releases {
+    model.run(edit desk, :publish(id, day, first, second))
+  }
+
+  for target in 1..=64 {
+    model.propose(edit desk, target)
+    desk.accept("CLEAR")
+    model.marks.clear()
   }
 }
