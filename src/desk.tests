@@ -1,5 +1,6 @@
 // A console for tests. It handles requests as talk.stet does, but with no network and no disk.
 import time
+import server/saved_state
 import ./commands
 import ./proposal { Proposal }
 import ./protocol { Command, Request }
@@ -60,8 +61,16 @@ pub fn Desk.propose(self, target: Int) -> Proposal {
 pub fn Desk.write(edit self, command: Command) -> Text {
   var draft = copy @state
   reply = commands.run(edit draft, @maintainer, command, @now, grace)
+  expect @broken_rule(draft) == none
   @state = draft
   reply
+}
+
+// Returns the name of a rule that would be broken if `draft` were saved now.
+pub fn Desk.broken_rule(self, draft: State) -> Text? {
+  var tx = saved_state.fake_tx("", @now)
+  saved_state.run_rules(@state, draft, edit tx)
+  tx.broken_rule.map(failure => "{failure.text()}")
 }
 
 // A PUBLISH is written on one line, as in "PUBLISH zlib 1.0 2020-01-01; 5 a; 7 b".

@@ -1,9 +1,11 @@
 // The stored data, and the rules that every change to it has to follow.
+import time
 import server/saved_state
 import server/store
 import ./catalog { Catalog }
 import ./marks { Marks }
 import ./prunings { Prunings }
+import ./safeguards
 
 pub type State {
   pub catalog: Catalog = Catalog(),
@@ -19,5 +21,26 @@ pub fn State.new() -> State { State {} }
 
 pub State is saved_state.Stored {
   // This runs after every change, and nothing is saved if a rule is broken.
-  fn rules(_before: State, _after: State, edit _tx: saved_state.Tx) {}
+  fn rules(before: State, after: State, edit tx: saved_state.Tx) {
+    tx.guard_rule(
+      "no file that a release needs is on a deletion list",
+      safeguards.spares_needed_files(before.catalog, after.catalog),
+    )
+    tx.guard_rule(
+      "a release keeps its manifest",
+      safeguards.keeps_manifests(before.catalog, after.catalog),
+    )
+    tx.guard_rule(
+      "a release is removed only after its grace period",
+      safeguards.waits_out_grace(before.catalog, after.catalog, tx.now),
+    )
+    tx.guard_rule(
+      "every change to the catalog raises its revision",
+      safeguards.counts_every_change(before.catalog, after.catalog),
+    )
+    tx.guard_rule(
+      "no protected release is retired",
+      safeguards.honors_policies(before.catalog, after.catalog, time.date(tx.now)),
+    )
+  }
 }

@@ -1,0 +1,84 @@
+// These tests break each of the store's rules on purpose, which the commands never do. They're here
+// because only this module can write the catalog's tables.
+import ./desk { Desk, grace }
+
+fn zlib(version: Name) -> ReleaseId { ReleaseId { project: "zlib", version } }
+
+// zlib 1 has just been retired, and its file "docs" is in no other release. The file "gone" is on a
+// deletion list.
+fn mirror() -> Desk {
+  var desk = Desk([
+    "PROJECT zlib 1 30",
+    "PUBLISH zlib 0 2020-01-01; 1 gone",
+    "PUBLISH zlib 1 2021-01-01; 1 docs",
+    "PUBLISH zlib 2 2022-01-01; 1 z2",
+    "PUBLISH zlib 3 2023-01-01; 1 z3",
+    "PUBLISH zlib 4 2027-02-20; 1 z4",
+    "PUBLISH zlib 5 2027-02-21; 1 z5",
+    "PIN zlib 3",
+    "MARK zlib 0",
+    "PREVIEW",
+    "CONFIRM 1",
+  ])
+  desk.now += grace
+  for request in ["COLLECT 1", "MARK zlib 1", "PREVIEW", "CONFIRM 2"] { desk.accept(request) }
+  desk
+}
+
+// Returns the name of the rule that the edit breaks, or "".
+fn rule_broken_by(desk: Desk, make_edit: fn(edit Catalog)) -> Text {
+  var draft = copy desk.state
+  draft.catalog.revision += 1
+  make_edit(edit draft.catalog)
+  desk.broken_rule(draft) else ""
+}
+
+test "a needed file can't get onto a deletion list, from either side" {
+  desk = mirror()
+  rule = "no file that a release needs is on a deletion list"
+  deletion = Deletion { pruning: PruningNumber(1), size: 1 }
+  expect rule_broken_by(desk, it => it.deletions.put(each("z2", "docs"), deletion)) == rule
+  expect rule_broken_by(desk, it => it.manifests.put(zlib("6"), Manifest { paths: ["gone"] }))
+    == rule
+}
+
+test "a release can't lose its files" {
+  desk = mirror()
+  rule = "a release keeps its manifest"
+  expect rule_broken_by(desk, it => it.manifests.remove(zlib("2"))) == rule
+  expect rule_broken_by(desk, it => it.manifests.put(zlib("2"), Manifest { paths: [] })) == rule
+}
+
+test "a release can't be removed while it's listed, or in its grace period" {
+  var desk = mirror()
+  rule = "a release is removed only after its grace period"
+  expect rule_broken_by(desk, it => it.releases.remove(zlib("1"))) == rule
+  desk.now += grace
+  expect rule_broken_by(desk, it => it.releases.remove(zlib("1"))) == ""
+  expect rule_broken_by(desk, it => it.releases.remove(zlib("2"))) == rule
+}
+
+test "the catalog can't change under the same revision" {
+  broken = rule_broken_by(mirror(), it => {
+    it.revision -= 1
+    it.sizes.put("z2", 7)
+  })
+
+  expect broken == "every change to the catalog raises its revision"
+}
+
+fn force_retirement(edit catalog: Catalog, version: Name) {
+  retirement = Retirement { pruning: PruningNumber(3), due: Moment.epoch() }
+  _ = catalog.releases.update(zlib(version), release => { release.retirement = retirement })
+}
+
+test "a pinned, recent or newest release can't be retired" {
+  var desk = mirror()
+  rule = "no protected release is retired"
+  expect rule_broken_by(desk, it => force_retirement(edit it, "2")) == ""
+  expect rule_broken_by(desk, it => force_retirement(edit it, "3")) == rule
+  expect rule_broken_by(desk, it => force_retirement(edit it, "4")) == rule
+  desk.now += 24h * 30
+  expect rule_broken_by(desk, it => force_retirement(edit it, "4")) == ""
+  expect rule_broken_by(desk, it => force_retirement(edit it, "5")) == rule
+}

@@ -1,0 +1,60 @@
+// What no change to the catalog may do, whichever command makes it. Each function compares the
+// catalog before and after a change, and reads only the rows that the change touched.
+import time
+import ./catalog { Catalog }
+
+// A file that's put on a deletion list is in no release, and a release that's added has no file
+// that's on one.
+pub fn spares_needed_files(before: Catalog, after: Catalog) -> Bool {
+  after.deletions.all_changes(before.deletions, (path, _, deletion) => {
+    deletion is none or after.manifests.count_by(it => it.path, path) == 0
+  })
+    and after.manifests.all_changes(before.manifests, (_, _, manifest) => {
+      manifest is none
+        or (manifest is some(added) and added.paths.all(path => not after.deletions.has(path)))
+    })
+}
+
+// A release has one manifest, from when it's published until it's removed.
+pub fn keeps_manifests(before: Catalog, after: Catalog) -> Bool {
+  after.manifests.all_changes(
+    before.manifests,
+    (id, was, _) => was is none or not after.releases.has(id),
+  )
+    and after.releases.all_changes(
+      before.releases,
+      (id, was, _) => was is not none or after.manifests.has(id),
+    )
+}
+
+// A release is removed only if it was already retired, and its grace period has ended.
+pub fn waits_out_grace(before: Catalog, after: Catalog, now: Moment) -> Bool {
+  after.releases.all_changes(before.releases, (_, was, release) => {
+    release is not none or (was?.retirement is some(retirement) and retirement.due <= now)
+  })
+}
+
+// Previews rely on this to tell that they're stale.
+pub fn counts_every_change(before: Catalog, after: Catalog) -> Bool {
+  is_unchanged = after.projects.all_changes(before.projects, (_, _, _) => false)
+    and after.releases.all_changes(before.releases, (_, _, _) => false)
+    and after.manifests.all_changes(before.manifests, (_, _, _) => false)
+    and after.sizes.all_changes(before.sizes, (_, _, _) => false)
+  after.revision > before.revision or (after.revision == before.revision and is_unchanged)
+}
+
+// A release that's retired isn't pinned or recent, and the project is left with as many newer ones
+// as it wants to keep.
+pub fn honors_policies(before: Catalog, after: Catalog, today: time.Date) -> Bool {
+  after.releases.all_changes(before.releases, (id, was, release) => {
+    listed = was else return true
+    if listed.retirement is not none or release?.retirement is none { return true }
+
+    policy = after.projects.get(id.project) else return false
+    newer =
+      after.releases.all_by(it => it.listed).under(id.project).after((id.project, listed.date))
+    not listed.is_pinned
+      and time.days_between(listed.date, today) >= policy.days
+      and newer.count() >= policy.newest
+  })
+}
