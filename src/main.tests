@@ -1,5 +1,8 @@
 // These tests run the real main on a simulated network, disk and clock.
-import server/scenarios { checkpoint, close, power_loss, send_sigterm, start, wait, write_bytes }
+import tasks
+import server/scenarios {
+  checkpoint, close, move_clock, power_loss, send_sigterm, set_disk_fault, start, wait, write_bytes,
+}
 
 with scenarios
 
@@ -20,8 +23,8 @@ fn sign_in(maintainer: Str) {
 }
 
 // Starts the server again after it has ended, and reconnects Ann.
-fn restart() {
-  start([])
+fn restart(settings: [Text] = []) {
+  start(settings)
   close("ann")
   sign_in("ann")
 }
@@ -118,5 +121,134 @@ test "a shutdown doesn't wait for an idle client" {
     send_sigterm()
     expect since.exit_codes() == [0]
     expect checkpoint().at - since.at < 1000
+  })
+}
+
+// ## Races and failures
+
+const week = 168h
+
+// Leaves Ann with preview 1, which would free the file "old" and keep "docs".
+fn preview_old_release() {
+  expect send("ann", "PROJECT zlib 1 0") == "OK"
+  expect send("ann", "PUBLISH zlib 1 2020-01-01\n100 old\n20 docs\nEND") == "OK files=2"
+  expect send("ann", "PUBLISH zlib 2 2021-01-01\n200 new\n20 docs\nEND") == "OK files=2"
+  expect send("ann", "PROPOSE 100").ends_with("OK releases=1 files=1 freed=100 shared=20")
+  expect send("ann", "PREVIEW").contains("OK preview=1 ")
+}
+
+// Leaves pruning 1 ready to collect.
+fn wait_out_grace() {
+  preview_old_release()
+  expect send("ann", "CONFIRM 1").starts_with("OK pruning=1 ")
+  move_clock(week)
+}
+
+const old_list = "* old\nOK files=1 freed=100"
+const publish_old_again = "PUBLISH zlib 3 2022-01-01\n100 old\nEND"
+
+// Ann and Bo send their requests at the same time.
+fn race(from_ann: Str, from_bo: Str) -> (Text, Text) {
+  sign_in("bo")
+  simulate(only: [], () => tasks.all(() => send("ann", from_ann), () => send("bo", from_bo)))
+}
+
+test "of two maintainers who confirm at once, one is told to preview again" {
+  with_server(() => {
+    preview_old_release()
+    sign_in("bo")
+    expect send("bo", "MARK zlib 1").starts_with("OK")
+    expect send("bo", "PREVIEW").contains("OK preview=2 ")
+    close("bo")
+
+    (ann, bo) = race("CONFIRM 1", "CONFIRM 2")
+    expect min(ann, bo) == "ERR stale the catalog has changed; PREVIEW again"
+    expect max(ann, bo).starts_with("OK pruning=")
+  })
+}
+
+test "a pin and a confirmation at once never both succeed" {
+  with_server(() => {
+    preview_old_release()
+    (confirmed, pinned) = race("CONFIRM 1", "PIN zlib 1")
+    expect (confirmed.starts_with("OK") and pinned.starts_with("ERR retired"))
+      or (confirmed.starts_with("ERR stale") and pinned == "OK")
+  })
+}
+
+test "a file that's published as it's collected is either kept or refused" {
+  with_server(() => {
+    wait_out_grace()
+    (list, published) = race("COLLECT 1", publish_old_again)
+    expect (list == "OK files=0 freed=0" and published == "OK files=1")
+      or (list == old_list and published.starts_with("ERR conflict"))
+  })
+}
+
+test "a pruning isn't both restored and collected" {
+  with_server(() => {
+    wait_out_grace()
+    (list, restored) = race("COLLECT 1", "RESTORE 1")
+    expect (list == "ERR stage pruning 1 is restored" and restored == "OK")
+      or (list == old_list and restored == "ERR stage pruning 1 is collected")
+  })
+}
+
+// These run many times, each with a different fault inside `simulate`: a crash, a power loss, a
+// full disk or a failed sync, at each write and sync in turn.
+test "whatever fails, a confirmation is saved whole or not at all, and can be sent again" {
+  with_server(() => {
+    preview_old_release()
+    reply = simulate(() => send("ann", "CONFIRM 1"))
+
+    sign_in("bo")
+    was_saved = send("bo", "PRUNINGS").ends_with("OK prunings=1")
+    expect send("bo", "RELEASES zlib").contains("OK releases={if was_saved { 1 } else { 2 }} ")
+    expect was_saved or not reply.starts_with("OK")
+    expect not was_saved or not reply.starts_with("ERR unsaved")
+
+    close("ann")
+    sign_in("ann")
+    expect send("ann", "CONFIRM 1").starts_with(if was_saved { "ERR confirmed" } else { "OK" })
+  })
+}
+
+test "whatever fails, a file on a list that was sent out can't be published again" {
+  with_server(() => {
+    wait_out_grace()
+    list = simulate(() => send("ann", "COLLECT 1"))
+
+    sign_in("bo")
+    is_kept = send("bo", publish_old_again) == "OK files=1"
+    expect not (is_kept and list.contains("* old"))
+    expect send("bo", "COLLECT 1") == if is_kept { "OK files=0 freed=0" } else { old_list }
+  })
+}
+
+test "a write that can't be saved says so, and reads go on" {
+  with_server(() => {
+    preview_old_release()
+    set_disk_fault(:full)
+    expect send("ann", "CONFIRM 1") == "ERR unsaved nothing was changed; see the server's log"
+    expect send("ann", "PRUNINGS") == "OK prunings=0"
+
+    set_disk_fault(:ok)
+    expect send("ann", "CONFIRM 1").starts_with("OK")
+  })
+}
+
+test "a restart keeps previews, and a shorter --grace doesn't hurry a pruning" {
+  with_server(() => {
+    preview_old_release()
+    power_loss()
+    restart()
+    expect send("ann", "CONFIRM 1").starts_with("OK pruning=1 retired=1 due=2027-03-08T09:0")
+
+    power_loss()
+    restart(["--listen", "127.0.0.1:8090", "--grace", "1s"])
+    move_clock(week - 10m)
+    expect send("ann", "COLLECT 1").starts_with("ERR early")
+    move_clock(10m)
+    expect send("ann", "COLLECT 1") == old_list
   })
 }
