@@ -115,8 +115,8 @@ pub fn Catalog.count_listed(self, project: Name) -> Size {
 }
 
 // Returns the project's listed releases.
-pub fn Catalog.newest_first(self, project: Name) -> List<(ReleaseId, Release)> {
-  @releases.all_by(it => it.listed).under(project).reversed().to_list()
+pub fn Catalog.newest_first(self, project: Name) -> List<ReleaseId> {
+  @releases.all_by(it => it.listed).under(project).reversed().keys()
 }
 
 // Returns the listed releases of all projects.

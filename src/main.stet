@@ -19,6 +19,9 @@ data Options is cli.Cli {
   grace: Grace = 168h,  // how long a retired release keeps its files
 }
 
+// The largest change is a COLLECT, which may write each of 200,000 long paths twice.
+const store_options = saved_state.Options { max_change_bytes: 256 << 20 }
+
 fn run_listener(address: net.Address, tokens: config.Tokens, grace: Duration) {
   has_listened = listener.serve(
     address.host,
@@ -38,7 +41,7 @@ fn main() {
   options = cli.read<Options>("pruner")
   tokens = config.tokens_from_env("TOKENS")
   data: Path = options.data?.path() else "data"
-  with saved_state.Store = database.open_in(data, saved_state.Options {}) {
+  with saved_state.Store = database.open_in(data, store_options) {
     database.upkeep().run(() => run_listener(options.listen, tokens, options.grace))
   }
 }

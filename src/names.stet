@@ -29,7 +29,7 @@ fn is_name(text: Str) -> Bool {
 }
 
 fn is_file_path(text: Str) -> Bool {
-  1 <= text.size <= 512
+  1 <= text.size <= 255
     and text[0] is not '-' | '~'
     and text.bytes.all(c => is_name_byte(c) or c is '/' | '=' | ',' | '@' | '%' | '^')
     and text.split('/').all(part => part is not "" | "." | "..")

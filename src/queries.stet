@@ -37,11 +37,12 @@ fn list_projects(catalog: Catalog) -> Text {
 
 fn list_releases(catalog: Catalog, project: Name, today: time.Date) -> Text {
   policy = catalog.policy(project)
+  ids = catalog.newest_first(project)
   var rows = List<Text>()
-  for (id, release) in catalog.newest_first(project) {
-    alone = space.measure(catalog, Set.of([id]))
-    sizes = "own={alone.freed_bytes()} shared={alone.shared_bytes()}"
-    rows.push("{id.version} {release.date} {standing(catalog, id, today)} {sizes}")
+  for at, footprint in space.footprints(catalog, ids) {
+    id = ids[at]
+    sizes = "own={footprint.own} shared={footprint.shared}"
+    rows.push("{id.version} {catalog.release(id).date} {standing(catalog, id, today)} {sizes}")
   }
 
   replies.listing(rows, "releases={rows.size} newest={policy.newest} days={policy.days}")

@@ -31,6 +31,31 @@ pub fn measure(catalog: Catalog, chosen: Set<ReleaseId>) -> Space {
   space
 }
 
+// A listed release's bytes: those in files that no other listed release uses, and the rest.
+pub data Footprint { own: Int = 0, shared: Int = 0 }
+
+// Returns the footprint of each of these listed releases. Calling `measure` on each would search a
+// shared file's users again and again, past any that are retired.
+pub fn footprints(catalog: Catalog, ids: [ReleaseId]) -> List<Footprint> {
+  var found = List<Footprint>(), shared = Set<FilePath>()
+  for id in ids {
+    alone = Set.of([id])
+    var footprint = Footprint {}
+    for path in catalog.paths(id) {
+      if shared.has(path) or catalog.is_listed_outside(path, alone) {
+        shared.add(path)
+        footprint.shared += catalog.size(path)
+      } else {
+        footprint.own += catalog.size(path)
+      }
+    }
+
+    found.push(footprint)
+  }
+
+  found
+}
+
 fn files_of(catalog: Catalog, chosen: Set<ReleaseId>) -> Set<FilePath> {
   var paths = Set<FilePath>()
   for id in chosen { paths.extend(catalog.paths(id)) }

@@ -3,6 +3,7 @@
 import cores
 import error
 import net
+import tasks
 import time
 import server/auth_throttle
 import server/config
@@ -22,6 +23,8 @@ pub const options: listener.Options = listener.Options {
   request_read_timeout: 5m,
   shutdown_timeout: 10s,
   files_per_connection: 0,
+  // The largest COLLECT takes seconds, and has to be able to finish on a slow machine.
+  limits: tasks.Limits { cpu: :per_slice(60s) },
 }
 
 pub fn handle_connection(

@@ -1,0 +1,151 @@
+#!/usr/bin/env python3
+# Fills the built server to each of its limits, runs every request there, and prints the times.
+# Without the argument "full", which slow/full.sh gives, the catalog itself is kept smaller.
+import os
+import socket
+import subprocess
+import sys
+import time
+
+TOKEN = "a-token-for-this-test"
+PORT = int(os.environ["PORT"])
+
+
+class Console:
+    def __init__(self, data):
+        started = time.monotonic()
+        command = [os.environ["PROGRAM"], "--listen", f"127.0.0.1:{PORT}", "--data", data, "--grace", "1s"]
+        self.server = subprocess.Popen(command, env={"TOKENS": f"ann:{TOKEN}"}, stdout=subprocess.PIPE)
+        assert self.server.stdout.readline().startswith(b"listening")
+        print(f"{time.monotonic() - started:6.2f}s start on {data}")
+
+    def __enter__(self):
+        self.socket = socket.create_connection(("127.0.0.1", PORT), timeout=300)
+        self.replies = self.socket.makefile("r")
+        self.send_all([f"LOGIN {TOKEN}"])
+        return self
+
+    def __exit__(self, *_):
+        self.server.terminate()
+        assert self.server.wait() == 0
+
+    def read_reply(self):
+        rows = []
+        while (line := self.replies.readline()).startswith("* "):
+            rows.append(line[2:-1])
+        return rows, line
+
+    def send_all(self, requests):
+        for at in range(0, len(requests), 500):
+            batch = requests[at : at + 500]
+            self.socket.sendall("".join(f"{request}\n" for request in batch).encode())
+            for _ in batch:
+                _, last = self.read_reply()
+                assert last.startswith("OK"), last
+
+    def ask(self, request, expected="OK"):
+        """Returns the rows of the reply, whose last line has to contain `expected`."""
+        started = time.monotonic()
+        self.socket.sendall(f"{request}\n".encode())
+        rows, last = self.read_reply()
+        print(f"{time.monotonic() - started:6.2f}s {request.splitlines()[0][:30]}: {last.strip()}")
+        assert expected in last, (expected, last)
+        return rows
+
+
+def publish(project, version, date, paths, size):
+    return f"PUBLISH {project} {version} {date}\n" + "".join(f"{size} {path}\n" for path in paths) + "END"
+
+
+def large_releases(releases):
+    """Each release has 100,000 files of 1 TiB, and shares half of them with the next."""
+    size = 1 << 40
+
+    def paths(first, count):
+        return [f"pool/{number:07}/".ljust(255, "x") for number in range(first, first + count)]
+
+    with Console("large") as console:
+        console.ask("PROJECT os 1 0")
+        console.ask(publish("os", "v", "2000-01-01", paths(0, 100_001), size), "ERR limit")
+        for n in range(releases):
+            console.ask(publish("os", n, f"{2001 + n}-01-01", paths(n * 50_000, 100_000), size))
+        if releases == 20:
+            console.ask(publish("os", "v", "2000-01-01", ["one-more"], 1), "ERR limit")
+        assert len(console.ask("RELEASES os")) == releases
+        assert len(console.ask("FILES os 0")) == 100_000
+        console.ask("PROPOSE 9999999T", "ERR bad")
+        console.ask("PROPOSE 8000000T", f"at most {(releases - 1) * 50_000 * size} ")
+        console.ask("MARK os 0 1 2", "ERR limit")
+        console.ask("PROPOSE 100000T", f"releases=2 files=100000 freed={100_000 * size} ")
+        console.ask("PREVIEW", "preview=1 ")
+        console.ask("CONFIRM 1")
+        time.sleep(1)
+        assert console.ask("COLLECT 1") == paths(0, 100_000)
+    with Console("large") as console:
+        assert console.ask("COLLECT 1") == paths(0, 100_000)
+        console.ask("DONE 1")
+
+
+def largest_pruning():
+    """As many files as can be marked, with the longest paths, and none of them shared."""
+    with Console("pruning") as console:
+        console.ask("PROJECT os 0 0")
+        for n in range(2):
+            paths = [f"{n}/{number}/".ljust(255, "x") for number in range(100_000)]
+            console.ask(publish("os", n, "2000-01-01", paths, 1))
+        console.ask("MARK os 0 1")
+        console.ask("PREVIEW")
+        console.ask("CONFIRM 1")
+        time.sleep(1)
+        assert len(console.ask("COLLECT 1")) == 200_000
+        console.ask("DONE 1")
+
+
+def many_releases(releases):
+    """Each release has 10 files of its own, and 10 that they all share."""
+    common = [f"common/{n}" for n in range(10)]
+
+    def release(n):
+        date = time.strftime("%Y-%m-%d", time.gmtime(n * 10_000))
+        return publish("nightly", f"{n:06}", date, common + [f"{n}/{k}" for k in range(10)], 1)
+
+    with Console("many") as console:
+        console.ask("PROJECT nightly 1 0")
+        console.send_all([release(n) for n in range(releases)])
+        if releases == 100_000:
+            console.ask(release(releases), "ERR limit")
+        console.ask("PROPOSE 100001", "ERR limit")
+        console.ask("PROPOSE 100000", "releases=10000 files=100000 ")
+        assert len(console.ask("MARKS")) == 10_000
+        console.ask("UNMARK nightly 000000")
+        console.ask("MARK nightly 000000")
+        console.ask("PREVIEW", "preview=1 ")
+        console.ask("CONFIRM 1", "retired=10000 ")
+
+        # Each listed release now shares files with 10,000 retired ones.
+        assert len(console.ask("RELEASES nightly")) == releases - 10_000
+        assert len(console.ask("PRUNING 1")) == 10_000
+        console.ask("RESTORE 1")
+        console.ask("PROPOSE 100000")
+        console.ask("PREVIEW", "preview=2 ")
+        console.ask("CONFIRM 2")
+        time.sleep(1)
+        console.ask("COLLECT 2", "files=100000 ")
+        console.ask("DONE 2")
+
+
+def many_projects():
+    with Console("projects") as console:
+        console.send_all([f"PROJECT {n:064} 0 0" for n in range(100_000)])
+        console.ask("PROJECT one-more 0 0", "ERR limit")
+        assert len(console.ask("PROJECTS")) == 100_000
+
+
+if sys.argv[1:] == ["full"]:
+    large_releases(20)
+    largest_pruning()
+    many_releases(100_000)
+    many_projects()
+else:
+    large_releases(4)
+    many_releases(11_000)
