@@ -97,6 +97,8 @@ fn read<T: Copy + Owned>(look: pure fn(State, Moment) -> T fails Refusal) -> T {
 
 fn write(maintainer: Str, command: Command, grace: Duration) -> Text {
   database.change(rules.no_caller(), (state, tx) => {
+    // A mirror that's short of room is when pruning is needed most.
+    if command is not :add_project(_, _) | :publish(_) { tx.allow_when_full() }
     commands.run(edit state, maintainer, command, tx.now, grace)
   }) catch error.Error(failure) {
     Log.line("can't save a change: {failure}")

@@ -12,10 +12,11 @@ PORT = int(os.environ["PORT"])
 
 
 class Console:
-    def __init__(self, data):
+    def __init__(self, data, **settings):
         started = time.monotonic()
         command = [os.environ["PROGRAM"], "--listen", f"127.0.0.1:{PORT}", "--data", data, "--grace", "1s"]
-        self.server = subprocess.Popen(command, env={"TOKENS": f"ann:{TOKEN}"}, stdout=subprocess.PIPE)
+        settings["TOKENS"] = f"ann:{TOKEN}"
+        self.server = subprocess.Popen(command, env=settings, stdout=subprocess.PIPE)
         assert self.server.stdout.readline().startswith(b"listening")
         print(f"{time.monotonic() - started:6.2f}s start on {data}")
 
@@ -141,6 +142,25 @@ def many_projects():
         assert len(console.ask("PROJECTS")) == 100_000
 
 
+def full_memory():
+    """Once there's no room for another release, pruning still works."""
+    with Console("memory", STET_MEMORY="40M") as console:
+        console.ask("PROJECT os 0 0")
+        for n in range(10_000):
+            paths = [f"{n}/{number}/".ljust(255, "x") for number in range(100)]
+            console.socket.sendall(f"{publish('os', n, '2000-01-01', paths, 1)}\n".encode())
+            _, last = console.read_reply()
+            if not last.startswith("OK"):
+                break
+        assert last.startswith("ERR unsaved"), last
+        console.ask("MARK os 0 1 2")
+        console.ask("PREVIEW")
+        console.ask("CONFIRM 1")
+        time.sleep(1)
+        console.ask("COLLECT 1", "files=300 ")
+        console.ask("DONE 1")
+
+
 if sys.argv[1:] == ["full"]:
     large_releases(20)
     largest_pruning()
@@ -149,3 +169,4 @@ if sys.argv[1:] == ["full"]:
 else:
     large_releases(4)
     many_releases(11_000)
+    full_memory()
