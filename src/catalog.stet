@@ -37,6 +37,10 @@ pub data ManifestIndexes { path: store.Index<FilePath> }
 
 pub ManifestIndexes is store.Indexes<ReleaseId, Manifest> {
   fn add_keys(edit self, _id: ReleaseId, manifest: Manifest) {
+    claim every path: FilePath {
+      @path.has(path) == ((old @path).has(path) or manifest.paths.has(path))
+    }
+
     for path in manifest.paths { @path.add(path) }
   }
 }
@@ -74,6 +78,15 @@ pub type Catalog {
 pub Catalog is store.Tables
 
 pub fn Catalog.new() -> Catalog { Catalog {} }
+
+// Whether the release is in the catalog, listed or retired, and has this file.
+pub spec fn Catalog.needs(self, id: ReleaseId, path: FilePath) -> Bool {
+  @manifests.row(id) is some(manifest) and manifest.paths.has(path)
+}
+
+pub spec fn Catalog.lists(self, id: ReleaseId) -> Bool {
+  @releases.row(id) is some(release) and release.retirement is none
+}
 
 // ## Projects
 
@@ -240,6 +253,8 @@ pub fn Catalog.count_users(self, path: FilePath) -> Int { @manifests.count_by(it
 
 // Whether the file is used by a listed release that isn't one of `chosen`.
 pub fn Catalog.is_listed_outside(self, path: FilePath, chosen: Set<ReleaseId>) -> Bool {
+  claim result == any id: ReleaseId { @needs(id, path) and @lists(id) and not chosen.has(id) }
+
   for row in @manifests.all_with_key(it => it.path, path) {
     if not chosen.has(row.key()) and @is_listed(row.key()) { return true }
   }

@@ -8,17 +8,38 @@ pub data Space {
   shared: Map<FilePath, FileSize> = Map(),  // those that have to stay
 }
 
-pub fn Space.freed_bytes(self) -> Int { total(@freed) }
+pub fn Space.freed_bytes(self) -> Int {
+  claim result == @freed.values().sum()
+
+  total(@freed)
+}
 
 pub fn Space.shared_bytes(self) -> Int { total(@shared) }
 
-pub fn total(files: Map<FilePath, FileSize>) -> Int {
+fn total(files: Map<FilePath, FileSize>) -> Int {
+  claim result == files.values().sum()
+
   var bytes = 0
   for _, size in files { bytes += size }
   bytes
 }
 
 pub fn measure(catalog: Catalog, chosen: Set<ReleaseId>) -> Space {
+  // A file is freed exactly when a chosen release uses it, and no other listed release does.
+  claim every path: FilePath {
+    is_chosen = any id in chosen { catalog.needs(id, path) }
+    has_to_stay = any id: ReleaseId {
+      catalog.needs(id, path) and catalog.lists(id) and not chosen.has(id)
+    }
+
+    result.freed.has(path) == (is_chosen and not has_to_stay)
+      and result.shared.has(path) == (is_chosen and has_to_stay)
+  }
+
+  // It counts once, at its own size.
+  claim every path, size in result.freed { catalog.sizes.row(path) == size }
+  claim every path, size in result.shared { catalog.sizes.row(path) == size }
+
   var space = Space {}
   for path in files_of(catalog, chosen) {
     if catalog.is_listed_outside(path, chosen) {
@@ -57,6 +78,10 @@ pub fn footprints(catalog: Catalog, ids: [ReleaseId]) -> List<Footprint> {
 }
 
 fn files_of(catalog: Catalog, chosen: Set<ReleaseId>) -> Set<FilePath> {
+  claim every path: FilePath {
+    result.has(path) == any id in chosen { catalog.needs(id, path) }
+  }
+
   var paths = Set<FilePath>()
   for id in chosen { paths.extend(catalog.paths(id)) }
   paths
