@@ -88,6 +88,28 @@ pub spec fn Catalog.lists(self, id: ReleaseId) -> Bool {
   @releases.row(id) is some(release) and release.retirement is none
 }
 
+// The harm that must never happen: a release has a file that's on a deletion list.
+pub spec fn Catalog.is_safe(self) -> Bool {
+  every id: ReleaseId {
+    every path: FilePath {
+      if @needs(id, path) { @deletions.row(path) is none }
+    }
+  }
+}
+
+// What every change to the catalog does. It keeps the catalog safe, and a release that's still
+// there keeps its files. If the revision is the same, so is all that a preview was worked out from.
+pub spec fn Catalog.follows(self, was: Catalog) -> Bool {
+  keeps_files = every id: ReleaseId {
+    if was.releases.row(id) is not none and @releases.row(id) is not none {
+      identical(@manifests.row(id), was.manifests.row(id))
+    }
+  }
+
+  is_unchanged = identical(self, Catalog { ..was, deletions: @deletions })
+  keeps_files and (@revision > was.revision or is_unchanged) and if was.is_safe() { @is_safe() }
+}
+
 // ## Projects
 
 pub fn Catalog.policy(self, project: Name) -> Policy {
@@ -163,6 +185,11 @@ pub fn Catalog.set_pinned(edit self, id: ReleaseId, is_pinned: Bool) {
 }
 
 pub fn Catalog.publish(edit self, release: NewRelease, today: time.Date) {
+  claim if succeeds { @follows(old self) }
+  claim if succeeds {
+    every path: FilePath { @needs(release.id, path) == release.files.has(path) }
+  }
+
   NewRelease { id, date, files } = release
   if not @projects.has(id.project) { fail Refusal.no_project(id.project) }
   if @releases.has(id) { fail Refusal.release_exists(id) }
@@ -191,6 +218,23 @@ pub fn Catalog.publish(edit self, release: NewRelease, today: time.Date) {
 }
 
 pub fn Catalog.retire(edit self, ids: [ReleaseId], retirement: Retirement, today: time.Date) {
+  claim if succeeds { @follows(old self) }
+
+  // No pinned or recent release is retired.
+  claim if succeeds {
+    every id in ids {
+      (old @releases).row(id) is some(release)
+        and @projects.row(id.project) is some(policy)
+        and not release.is_pinned
+        and time.days_between(release.date, today) >= policy.days
+    }
+  }
+
+  // These releases stop being listed, and no others do.
+  claim if succeeds {
+    every id: ReleaseId { @lists(id) == ((old self).lists(id) and not ids.has(id)) }
+  }
+
   for id in ids { @check_removable(id, today) }
   for id in ids { @releases.put(id, Release { ..@release(id), retirement }) }
   @revision += 1
@@ -198,6 +242,8 @@ pub fn Catalog.retire(edit self, ids: [ReleaseId], retirement: Retirement, today
 
 // Lists retired releases again.
 pub fn Catalog.restore(edit self, ids: [ReleaseId]) {
+  claim if succeeds { @follows(old self) }
+
   for id in ids {
     @releases.put(id, Release { ..@release(id), retirement: none })
   }
@@ -208,6 +254,20 @@ pub fn Catalog.restore(edit self, ids: [ReleaseId]) {
 // Removes retired releases for good. Each file that no other release uses, whether listed or
 // retired, goes on the pruning's deletion list.
 pub fn Catalog.remove(edit self, ids: [ReleaseId], pruning: PruningNumber) {
+  claim if succeeds { @follows(old self) }
+  claim if succeeds {
+    every id in ids { @manifests.row(id) is none }
+  }
+
+  // No space is left behind: a file of theirs is either on the list, or still needed.
+  claim if succeeds {
+    every path: FilePath {
+      if any id in ids { (old self).needs(id, path) } {
+        @deletions.row(path)?.pruning == pruning or any other: ReleaseId { @needs(other, path) }
+      }
+    }
+  }
+
   var paths = Set<FilePath>()
   for id in ids {
     @entries -= @release(id).file_count
@@ -229,11 +289,15 @@ pub fn Catalog.remove(edit self, ids: [ReleaseId], pruning: PruningNumber) {
 
 // Returns the files in the order of their paths.
 pub fn Catalog.deletion_list(self, pruning: PruningNumber) -> List<(FilePath, Deletion)> {
+  claim every entry in result { @deletions.row(entry.0)?.pruning == pruning }
+
   @deletions.all_with_key(it => it.pruning, pruning).to_list()
 }
 
 // Forgets files that have been deleted, so that a new release may use their paths.
 pub fn Catalog.drop_deletion_list(edit self, pruning: PruningNumber) {
+  claim @follows(old self)
+
   for path in @deletions.all_with_key(it => it.pruning, pruning).keys() { @deletions.remove(path) }
 }
 

@@ -16,6 +16,8 @@ pub fn run(
   now: Moment,
   grace: Duration,
 ) -> Text {
+  claim if succeeds { state.catalog.follows(old state.catalog) }
+
   today = time.date(now)
   match command {
     :add_project(name, policy) => {

@@ -68,6 +68,16 @@ pub fn Prunings.confirm(
   retirement: Retirement,
   today: time.Date,
 ) {
+  // The preview has to be of this very catalog, and just its releases are retired.
+  claim if succeeds {
+    (old @previews).row(maintainer) is some(shown)
+      and shown.number == retirement.pruning
+      and shown.revision == old catalog.revision
+      and every id: ReleaseId {
+        catalog.lists(id) == ((old catalog).lists(id) and not shown.releases.has(id))
+      }
+  }
+
   Retirement { pruning: number, due } = retirement
   if @confirmed.has(number) { fail Refusal.already_confirmed(number) }
 
@@ -94,6 +104,10 @@ pub fn Prunings.restore(edit self, edit catalog: Catalog, number: PruningNumber)
 
 // Makes the pruning's deletion list, unless it has one already.
 pub fn Prunings.collect(edit self, edit catalog: Catalog, number: PruningNumber, now: Moment) {
+  // Nothing is removed for a pruning that was called off, or is still in its grace period.
+  claim identical(catalog, old catalog)
+    or ((old @confirmed).row(number) is some(was) and was.stage is :pending and was.due <= now)
+
   pruning = @get(number)
   if pruning.stage is :collected { return }
   if pruning.stage is not :pending { fail Refusal.wrong_stage(number, pruning.stage) }

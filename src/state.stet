@@ -19,6 +19,8 @@ pub const database = saved_state.Database<State>.new()
 
 pub fn State.new() -> State { State {} }
 
+pub proof fn new_state_is_safe() { claim State {}.catalog.is_safe() }
+
 pub State is saved_state.Stored {
   // This runs after every change, and nothing is saved if a rule is broken.
   fn rules(before: State, after: State, edit tx: saved_state.Tx) {
@@ -42,5 +44,10 @@ pub State is saved_state.Stored {
       "no protected release is retired",
       safeguards.honors_policies(before.catalog, after.catalog, time.date(tx.now)),
     )
+
+    // This one never runs. It's proved of every command.
+    if not tx.skips_proof {
+      proved require after.catalog.follows(before.catalog)
+    }
   }
 }
