@@ -19,3 +19,18 @@ SPEC.md is a short brief. Each of these was decided the safer way, and is the ow
 5. Nothing goes on a deletion list until its release has been retired for the whole grace period. Until the list is made, I can undo it all.
 6. What the server has answered OK to survives a crash, and what it has refused changes nothing.
 7. Only a maintainer who has signed in can see or change anything.
+
+## Other rules
+- A name or a version has up to 64 letters, digits and `._-+~:`, and its case matters. A command's doesn't.
+- A path has up to 255 of those and `/=,@%^`. It can't begin with `-` or `~`, or have a part that's empty, `.` or `..`. It should name a file and never a folder, which the server can't check.
+- A release has at least one file, and can't be edited once it's published. A file has the same size in every release.
+- Dates are in UTC. A release can't be dated after tomorrow.
+- Marks and previews belong to a maintainer, and outlast a connection or a restart. Only their latest preview can be confirmed.
+- Adding a project or a release, changing a policy or a pin, CONFIRM, RESTORE and a first COLLECT each make every preview stale. Setting a policy or a pin to what it already is doesn't.
+- A marked release that becomes protected stays marked, and is counted in the totals. PREVIEW and PROPOSE are refused until it's unmarked. One that's retired leaves everyone's marks.
+- A proposal isn't always the smallest that would do. If it would pass the limits on marks, it's refused.
+- A preview takes it that earlier prunings will go through. A file that two prunings share goes on the list of whichever is collected last. So a list may differ from its preview, as it also does if a release that uses one of its files is published or restored meanwhile.
+- A pruning's due time is fixed when it's confirmed, and is compared with the machine's clock. Its list is made by the first COLLECT after that, and not before anyone asks.
+- A retired release isn't in RELEASES, and can't be marked or pinned. FILES still shows it, and counts it among a file's releases.
+- After DONE, a list is never given again. A copy of it mustn't be used either, since its paths may name new files.
+- The server closes a connection after a failed LOGIN, a line of over 4,096 bytes, 30 idle minutes (one, before LOGIN), or a request that takes 5 minutes to arrive.
