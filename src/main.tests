@@ -225,6 +225,19 @@ test "whatever fails, a file on a list that was sent out can't be published agai
   })
 }
 
+// Bo's COLLECT has nothing of its own to save, but it mustn't get ahead of Ann's.
+test "a list that's still being saved isn't given to a second maintainer" {
+  with_server(() => {
+    wait_out_grace()
+    sign_in("bo")
+    set_disk_fault(:slow(5s))
+    expect write_bytes("ann", "COLLECT 1\n", 1s).bytes().is_empty()
+    expect write_bytes("bo", "COLLECT 1\n", 1s).bytes().is_empty()
+
+    for name in ["ann", "bo"] { expect write_bytes(name, "", 20s).bytes() == "{old_list}\n" }
+  })
+}
+
 test "a write that can't be saved says so, and reads go on" {
   with_server(() => {
     preview_old_release()
