@@ -313,7 +313,11 @@ pub fn Catalog.size(self, path: FilePath) -> FileSize {
 }
 
 // Counts the releases that use the file, whether they're listed or retired.
-pub fn Catalog.count_users(self, path: FilePath) -> Int { @manifests.count_by(it => it.path, path) }
+pub fn Catalog.count_users(self, path: FilePath) -> Int {
+  claim (result > 0) == any id: ReleaseId { @needs(id, path) }
+
+  @manifests.count_by(it => it.path, path)
+}
 
 // Whether the file is used by a listed release that isn't one of `chosen`.
 pub fn Catalog.is_listed_outside(self, path: FilePath, chosen: Set<ReleaseId>) -> Bool {
