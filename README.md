@@ -73,6 +73,8 @@ A request that gets `ERR` has changed nothing, except that after `ERR unsure`, o
 ## Limits
 The catalog holds 100,000 projects and 100,000 releases, with 2,000,000 files between them, counting a shared file once for each release. A release may have 100,000 files, of up to 1 TiB each. One pruning may have 10,000 releases and 200,000 files, counted the same way, so prune more than that in rounds.
 
+PROPOSE doesn't look for a way around those two limits. If the old releases that it picks would pass one, it's `ERR limit`, even where newer ones would reach the target within them. So `PROPOSE 1M` can be refused where `PROPOSE 1G` succeeds. MARK the releases yourself then, or try another size.
+
 The catalog is kept in memory. A full one with the longest paths took 2 GB, and its reads took up to 3 s. The largest COLLECT held everyone else up for about 5 s. Put `--data` on a disk that has room, since nothing can be confirmed unless it can be saved.
 
 ## What's proved
@@ -88,7 +90,7 @@ These are about the catalog, and take the store's library on trust.
 
 ## What's only tested
 The rest, including:
-- that a request which should succeed does, and that a proposal is found whenever the policies allow one, with no release to spare;
+- that a request which should succeed does, and that a proposal is found whenever the policies allow one, with no release to spare, unless the limits on marks stop it (see Limits);
 - the sizes in RELEASES and FILES, the parsing of requests, the wording of replies, and sign-in;
 - races between maintainers, and that saved changes survive crashes and bad disks.
 

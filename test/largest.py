@@ -102,6 +102,18 @@ def largest_pruning():
         console.ask("DONE 1")
 
 
+def proposal_over_the_limit():
+    """The oldest releases that reach a small target have too many files, as README.md warns."""
+    with Console("proposal") as console:
+        console.ask("PROJECT os 0 0")
+        paths = [f"old/{number}" for number in range(30_000)]
+        console.send_all([publish("os", n, "2020-01-01", paths, 100) for n in range(7)])
+        console.ask(publish("os", "iso", "2021-01-01", ["os.iso"], 4 << 30))
+        console.ask("PROPOSE 1M", "ERR limit")
+        assert console.ask("MARKS") == []
+        assert console.ask("PROPOSE 1G") == ["os iso 2021-01-01"]
+
+
 def many_releases(releases):
     """Each release has 10 files of its own, and 10 that they all share."""
     common = [f"common/{n}" for n in range(10)]
@@ -169,4 +181,5 @@ if sys.argv[1:] == ["full"]:
 else:
     large_releases(4)
     many_releases(11_000)
+    proposal_over_the_limit()
     full_memory()
