@@ -8,6 +8,7 @@ type Id = Int where 0 <= it <= 5  // Three versions of each project.
 type File = Int where 0 <= it <= 5
 type Few = Int where 0 <= it <= 2
 type Target = Int where 1 <= it <= 40
+type Who = ann | bo
 
 type Step =
   | publish(Id, day: Few, File, File)
@@ -15,16 +16,21 @@ type Step =
   | pin(Id, Bool)
   | mark(Id)
   | unmark(Id)
+  | clear
   | propose(Target)
   | preview
-  | confirm
-  | prune(Id)  // Random steps would seldom get as far as a confirmation.
+  | confirm                 // the maintainer's own latest number
+  | confirm_any(back: Few)  // a recent number, whoever was given it
+  | plan(Id)                // Random steps would seldom get as far as a preview,
+  | prune(Id)               // or a confirmation.
   | restore(back: Few)
   | collect(back: Few)
   | done(back: Few)
   | wait(days: Few)
 
 fn name_of(id: Id) -> Text { "p{id / 3} v{id}" }
+
+fn date_of(day: Int) -> Text { ["2027-02-27", "2027-02-28", "2027-03-01"][day + 2] }
 
 // Each set of files has a different total.
 fn size_of(file: File) -> Int { 1 << file }
@@ -41,28 +47,46 @@ type Release {
 }
 
 type Shown { number: Int, marks: Set<Id>, is_stale: Bool = false }
-type Batch { number: Int, due_day: Int, is_pending: Bool = true, list: List<File>? = none }
+type Maintainer { marks: Set<Id> = Set(), shown: Shown? = none }
+
+type Batch {
+  number: Int,
+  by: Who,
+  ids: List<Id>,
+  due_day: Int,
+  stage: Text = "pending",
+  list: List<File>? = none,
+}
 
 type Model {
   today: Int = 0,
   policies: List<(Int, Int)> = [(0, 0), (0, 0)],
   releases: List<Release> = [],
-  marks: Set<Id> = Set(),
+  maintainers: List<Maintainer> = [Maintainer {}, Maintainer {}],
+  acting: Int = 0,  // which of them is at the desk
   previews: Int = 0,
-  shown: Shown? = none,
   batches: List<Batch> = [],
 }
 
+fn Model.seat(edit self, edit desk: Desk, who: Who) {
+  @acting = Int(who)
+  desk.maintainer = who.name
+}
+
+fn Model.marks(self) -> Set<Id> { @maintainers[@acting].marks }
+
 fn Model.listed(self) -> List<Release> { @releases.filter(release => release.retired_by is none) }
 
-fn Model.may_go(self, id: Id) -> Bool {
+fn Model.may_go(self, id: Id) -> Bool { @standing(id) == "removable" }
+
+fn Model.standing(self, id: Id) -> Text {
   listed = @listed()
-  release = listed.first_where(each => each.id == id) else return false
+  release = listed.first_where(each => each.id == id) else return "not listed"
   (newest, days) = @policies[id / 3]
   dates = listed.filter(each => each.id / 3 == id / 3).map(each => each.day).sorted()
-  not release.is_pinned
-    and not dates.last_items(newest).has(release.day)
-    and @today - release.day >= days
+  if release.is_pinned { return "pinned" }
+  if dates.last_items(newest).has(release.day) { return "newest" }
+  if @today - release.day < days { "recent" } else { "removable" }
 }
 
 fn files_in(releases: [Release]) -> List<File> {
@@ -74,8 +98,26 @@ fn Model.freed(self, ids: Set<Id>) -> Int {
   bytes_of(files_in(@listed())) - bytes_of(files_in(@listed().filter(each => not ids.has(each.id))))
 }
 
+fn Model.totals(self, ids: Set<Id>) -> Text {
+  used = files_in(@releases.filter(each => ids.has(each.id)))
+  kept = files_in(@listed().filter(each => not ids.has(each.id)))
+  files = used.count(file => not kept.has(file))
+  "releases={ids.size} files={files} freed={@freed(ids)} shared={bytes_of(used) - @freed(ids)}"
+}
+
+// A row for each of these releases, in order.
+fn Model.rows(self, ids: Set<Id>, ending: fn(Id) -> Text) -> Text {
+  @releases
+    .filter(each => ids.has(each.id))
+    .sorted_by(each => each.id)
+    .map(each => "* {name_of(each.id)} {date_of(each.day)}{ending(each.id)}\n")
+    .join("")
+}
+
 fn Model.note_change(edit self) {
-  if edit @shown is some(shown) { shown.is_stale = true }
+  for edit maintainer in @maintainers {
+    if edit maintainer.shown is some(shown) { shown.is_stale = true }
+  }
 }
 
 // Sends the request, and returns whether it was accepted, which has to be as the model says.
@@ -104,24 +146,30 @@ fn Model.run(edit self, edit desk: Desk, step: Step) {
         @note_change()
       }
     }
-    :mark(id) => if agree(edit desk, "MARK {name_of(id)}", @may_go(id)) { @marks.add(id) }
-    :unmark(id) => if agree(edit desk, "UNMARK {name_of(id)}", @marks.has(id)) {
-      @marks.swap_remove(id)
+    :mark(id) => if agree(edit desk, "MARK {name_of(id)}", @may_go(id)) {
+      @maintainers[@acting].marks.add(id)
+    }
+    :unmark(id) => if agree(edit desk, "UNMARK {name_of(id)}", @marks().has(id)) {
+      @maintainers[@acting].marks.swap_remove(id)
+    }
+    :clear => {
+      desk.accept("CLEAR")
+      @maintainers[@acting].marks.clear()
     }
     :propose(target) => @propose(edit desk, target)
-    :preview => {
-      if agree(edit desk, "PREVIEW", not @marks.is_empty() and @marks.all(id => @may_go(id))) {
-        @previews += 1
-        @shown = Shown { number: @previews, marks: @marks }
-      }
-    }
-    :confirm => @confirm(edit desk)
-    :prune(id) => for part in [Step.mark(id), Step.preview, Step.confirm] { @run(edit desk, part) }
+    :preview => @preview(edit desk)
+    :confirm => @confirm(edit desk, @maintainers[@acting].shown?.number else 0)
+    :confirm_any(back) => @confirm(edit desk, max(@previews - back, 0))
+    :plan(id) => for part in [Step.mark(id), Step.preview] { @run(edit desk, part) }
+    :prune(id) => for part in [Step.plan(id), Step.confirm] { @run(edit desk, part) }
     :restore(back) => if back < @batches.size { @restore(edit desk, @batches.size - 1 - back) }
     :collect(back) => if back < @batches.size { @collect(edit desk, @batches.size - 1 - back) }
     :done(back) => if back < @batches.size {
       edit batch = @batches[@batches.size - 1 - back]
-      if agree(edit desk, "DONE {batch.number}", batch.list is not none) { batch.list = none }
+      if agree(edit desk, "DONE {batch.number}", batch.list is not none) {
+        batch.list = none
+        batch.stage = "done"
+      }
     }
     :wait(days) => {
       @today += days
@@ -132,10 +180,9 @@ fn Model.run(edit self, edit desk: Desk, step: Step) {
 
 fn Model.publish(edit self, edit desk: Desk, id: Id, day: Few, files: List<File>) {
   lines = files.map(file => "{size_of(file)} f{file}").join(";")
-  date = ["2027-02-27", "2027-02-28", "2027-03-01"][day]
   is_allowed = not @releases.any(each => each.id == id)
     and not @batches.any(batch => batch.list is some(list) and list.any(file => files.has(file)))
-  if agree(edit desk, "PUBLISH {name_of(id)} {date};{lines}", is_allowed) {
+  if agree(edit desk, "PUBLISH {name_of(id)} {date_of(day - 2)};{lines}", is_allowed) {
     @releases.push(Release { id, day: day - 2, files })
     @note_change()
   }
@@ -144,52 +191,71 @@ fn Model.publish(edit self, edit desk: Desk, id: Id, day: Few, files: List<File>
 // The model doesn't choose. It checks that the choice is allowed, is enough, and has none to spare.
 fn Model.propose(edit self, edit desk: Desk, target: Int) {
   removable = Set.of(@listed().map(each => each.id)).filter(id => @may_go(id))
-  if not removable.has_all(@marks) or @freed(removable) < target {
+  if not removable.has_all(@marks()) or @freed(removable) < target {
     _ = agree(edit desk, "PROPOSE {target}", false)
     return
   }
 
   rows = desk.rows("PROPOSE {target}")
   proposed = removable.filter(id => rows.any(row => row.starts_with(name_of(id))))
-  expect proposed.size == rows.size and not proposed.has_any(@marks)
-  @marks.add_all(proposed)
-  expect @freed(@marks) >= target
-  for id in proposed { expect @freed(@marks.filter(other => other != id)) < target }
+  expect proposed.size == rows.size and not proposed.has_any(@marks())
+  @maintainers[@acting].marks.add_all(proposed)
+  expect @freed(@marks()) >= target
+  for id in proposed {
+    expect @freed(@marks().filter(other => other != id)) < target
+  }
 }
 
-fn Model.confirm(edit self, edit desk: Desk) {
-  is_current = @shown is some(shown) and not shown.is_stale and shown.marks == @marks
-  if not agree(edit desk, "CONFIRM {@previews}", is_current) { return }
-
-  for edit release in @releases {
-    if @marks.has(release.id) { release.retired_by = @previews }
+fn Model.preview(edit self, edit desk: Desk) {
+  marks = @marks()
+  if marks.is_empty() or not marks.all(id => @may_go(id)) {
+    _ = agree(edit desk, "PREVIEW", false)
+    return
   }
 
-  @batches.push(Batch { number: @previews, due_day: @today + grace.seconds() / 86_400 })
-  @marks.clear()
+  @previews += 1
+  expect desk.send("PREVIEW") == "{@rows(marks, _ => "")}OK preview={@previews} {@totals(marks)}"
+  @maintainers[@acting].shown = Shown { number: @previews, marks }
+}
+
+fn Model.confirm(edit self, edit desk: Desk, number: Int) {
+  marks = @marks()
+  is_current = @maintainers[@acting].shown is some(shown)
+    and shown.number == number
+    and not shown.is_stale
+    and shown.marks == marks
+  if not agree(edit desk, "CONFIRM {number}", is_current) { return }
+
+  for edit release in @releases {
+    if marks.has(release.id) { release.retired_by = number }
+  }
+
+  for edit maintainer in @maintainers { maintainer.marks = maintainer.marks.difference(marks) }
+  due_day = @today + grace.seconds() / 86_400
+  @batches.push(Batch { number, by: Who.all[@acting], ids: marks.keys().sorted(), due_day })
   @note_change()
 }
 
 fn Model.restore(edit self, edit desk: Desk, at: Int) {
   number = @batches[at].number
-  if not agree(edit desk, "RESTORE {number}", @batches[at].is_pending) { return }
+  if not agree(edit desk, "RESTORE {number}", @batches[at].stage == "pending") { return }
 
   for edit release in @releases {
     if release.retired_by == number { release.retired_by = none }
   }
 
-  @batches[at].is_pending = false
+  @batches[at].stage = "restored"
   @note_change()
 }
 
 fn Model.collect(edit self, edit desk: Desk, at: Int) {
   number = @batches[at].number
-  if @batches[at].is_pending and @today >= @batches[at].due_day {
+  if @batches[at].stage == "pending" and @today >= @batches[at].due_day {
     before = files_in(@releases)
     @releases.retain(release => release.retired_by != number)
     after = files_in(@releases)
     @batches[at].list = before.filter(file => not after.has(file))
-    @batches[at].is_pending = false
+    @batches[at].stage = "collected"
     @note_change()
   }
 
@@ -203,33 +269,77 @@ fn Model.collect(edit self, edit desk: Desk, at: Int) {
   expect not files_in(@releases).any(file => list.has(file))
 }
 
-fn Model.compare_listings(self, edit desk: Desk) {
-  marked = @releases.filter(release => @marks.has(release.id))
-  freed = @freed(@marks)
-  expect desk.send("MARKS").ends_with(" freed={freed} shared={bytes_of(files_in(marked)) - freed}")
+fn Model.compare_listings(edit self, edit desk: Desk) {
+  for who in Who.all {
+    @seat(edit desk, who)
+    expect desk.send("MARKS") == "{@rows(@marks(), id => " {@standing(id)}")}OK {@totals(@marks())}"
+  }
+
+  for batch in @batches {
+    reply = desk.send("PRUNING {batch.number}")
+    names = batch.ids.map(id => "* {name_of(id)}\n").join("")
+    expect reply.starts_with("{names}OK pruning={batch.number} stage={batch.stage} ")
+    expect reply.ends_with(" by={batch.by.name}")
+  }
 
   rows = desk.rows("RELEASES p0") + desk.rows("RELEASES p1")
   expect rows.size == @listed().size
   for release in @listed() {
     row = rows.first_where(each => each.starts_with("v{release.id} ")) else panic("it's not listed")
-    expect row.contains(" removable ") == @may_go(release.id)
-    expect row.contains(" own={@freed(Set.of([release.id]))} ")
+    own = @freed(Set.of([release.id]))
+    expect row.ends_with(
+      " {@standing(release.id)} own={own} shared={bytes_of(release.files) - own}"
+    )
   }
 }
 
-test "the console agrees with a plain model" (releases: [(Few, File, File); 5], steps: List<Step>) {
+type Turn { who: Who, step: Step }
+
+// Publishes five releases, and then takes the turns.
+fn compare_with_model(releases: [(Few, File, File); 5], turns: [Turn]) {
   var desk = Desk(["PROJECT p0 0 0", "PROJECT p1 0 0"]), model = Model {}
   for id in 0..5 {
     (day, first, second) = releases[id]
     model.run(edit desk, :publish(id, day, first, second))
   }
 
-  // Whatever the steps have left pending is collected in the end.
+  // Whatever the turns have left pending is collected in the end.
   ending: List<Step> = [:wait(2), :collect(2), :collect(1), :collect(0)]
-  for step in steps + ending {
-    model.run(edit desk, step)
+  for turn in turns + ending.map(step => Turn { who: :ann, step }) {
+    model.seat(edit desk, turn.who)
+    model.run(edit desk, turn.step)
     model.compare_listings(edit desk)
   }
+}
+
+test "the console agrees with a plain model" (releases: [(Few, File, File); 5], turns: List<Turn>) {
+  set_time_limit(120s)
+  compare_with_model(releases, turns)
+}
+
+// Random turns seldom leave both maintainers with a current preview, so here they begin with one.
+test "it agrees when two maintainers' marks and previews meet" (
+  releases: [(Few, File, File); 5],
+  marked: [Few; 4],
+  between: [Turn; 2],
+) {
+  set_time_limit(120s)
+  opening = [
+    Turn { who: :ann, step: :mark(marked[0]) },
+    Turn { who: :bo, step: :mark(marked[1]) },
+    Turn { who: :ann, step: :plan(marked[2]) },
+    Turn { who: :bo, step: :plan(marked[3]) },
+  ]
+
+  // Bo's marks may have lost releases to Ann's pruning by the time that he previews again.
+  closing = [
+    Turn { who: :ann, step: :confirm },
+    between[1],
+    Turn { who: :bo, step: :confirm },
+    Turn { who: :bo, step: :preview },
+    Turn { who: :bo, step: :confirm },
+  ]
+  compare_with_model(releases, opening + [between[0]] + closing)
 }
 
 // Random steps seldom ask for exactly what some releases free, which is where a slip would show.
@@ -242,7 +352,6 @@ test "a proposal is right for every target" (releases: [(Few, File, File); 6], n
 
   for target in 1..=64 {
     model.propose(edit desk, target)
-    desk.accept("CLEAR")
-    model.marks.clear()
+    model.run(edit desk, :clear)
   }
 }
