@@ -287,18 +287,39 @@ pub fn Catalog.remove(edit self, ids: [ReleaseId], pruning: PruningNumber) {
 
 // ## Deletion lists
 
-// Returns the files in the order of their paths.
-pub fn Catalog.deletion_list(self, pruning: PruningNumber) -> List<(FilePath, Deletion)> {
-  claim every entry in result { @deletions.row(entry.0)?.pruning == pruning }
+// The files to delete, in the order of their paths, and the space that they take.
+pub data DeletionList { paths: List<FilePath>, bytes: Int }
 
-  @deletions.all_with_key(it => it.pruning, pruning).to_list()
+pub fn Catalog.deletion_list(self, pruning: PruningNumber) -> DeletionList {
+  // It has all of the pruning's files and no others, and none is given or counted twice.
+  claim every path: FilePath {
+    result.paths.has(path) == (@deletions.row(path)?.pruning == pruning)
+  }
+
+  claim result.paths.all_distinct(path => path)
+  claim result.bytes == result.paths.sum(path => @deletions.row(path)?.size else 0)
+
+  rows = @deletions.all_with_key(it => it.pruning, pruning).to_list()
+  DeletionList { paths: rows.map(row => row.0), bytes: rows.sum(row => row.1.size) }
 }
 
 // Forgets files that have been deleted, so that a new release may use their paths.
 pub fn Catalog.drop_deletion_list(edit self, pruning: PruningNumber) {
   claim @follows(old self)
+  claim every path: FilePath {
+    was = (old @deletions).row(path)
+    @deletions.row(path) == if was?.pruning == pruning { none } else { was }
+  }
 
-  for path in @deletions.all_with_key(it => it.pruning, pruning).keys() { @deletions.remove(path) }
+  paths = @deletions.all_with_key(it => it.pruning, pruning).keys()
+  for done, path in paths {
+    invariant every other: FilePath {
+      @deletions.row(other)
+        == if paths[..done].has(other) { none } else { (old @deletions).row(other) }
+    }
+
+    @deletions.remove(path)
+  }
 }
 
 // ## Files

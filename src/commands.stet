@@ -18,6 +18,11 @@ pub fn run(
 ) -> Text {
   claim if succeeds { state.catalog.follows(old state.catalog) }
 
+  // COLLECT replies with the whole of that pruning's list, as it's saved.
+  claim if succeeds and command is :collect(number) {
+    result == replies.deletion_list(state.catalog.deletion_list(number))
+  }
+
   today = time.date(now)
   match command {
     :add_project(name, policy) => {
@@ -93,7 +98,5 @@ fn confirm(edit state: State, maintainer: Str, retirement: Retirement, today: ti
 
 fn collect(edit state: State, number: PruningNumber, now: Moment) -> Text {
   state.prunings.collect(edit state.catalog, number, now)
-  list = state.catalog.deletion_list(number)
-  freed = list.sum(((_, deletion)) => deletion.size)
-  replies.listing(list.map(((path, _)) => path), "files={list.size} freed={replies.size(freed)}")
+  replies.deletion_list(state.catalog.deletion_list(number))
 }

@@ -1,5 +1,6 @@
 // How replies are worded. A reply is any number of rows, which begin with "* ", and then one line
 // that begins with OK or ERR. So a client can always tell whether it has the whole of one.
+import ./catalog { DeletionList }
 import ./refusal { Refusal }
 import ./space { Space }
 
@@ -18,6 +19,10 @@ pub fn refused(refusal: Refusal) -> Text { "ERR {refusal.explain()}\n" }
 pub fn totals(releases: Size, space: Space) -> Text {
   freed = "files={space.freed.size} freed={size(space.freed_bytes())}"
   "releases={releases} {freed} shared={size(space.shared_bytes())}"
+}
+
+pub fn deletion_list(list: DeletionList) -> Text {
+  listing(list.paths, "files={list.paths.size} freed={size(list.bytes)}")
 }
 
 // Writes a total exactly, and if it's large, in a unit too: "1536 (1.5 KiB)".
