@@ -97,8 +97,24 @@ pub spec fn Catalog.is_safe(self) -> Bool {
   }
 }
 
-// What every change to the catalog does. It keeps the catalog safe, and a release that's still
-// there keeps its files. If the revision is the same, so is all that a preview was worked out from.
+// Every release has its manifest, so that `needs` overlooks none, and each of its files has a size.
+pub spec fn Catalog.is_whole(self) -> Bool {
+  has_manifests = every id: ReleaseId {
+    (@releases.row(id) is none) == (@manifests.row(id) is none)
+  }
+
+  has_sizes = every id: ReleaseId {
+    every path: FilePath {
+      if @needs(id, path) { @sizes.row(path) is not none }
+    }
+  }
+
+  has_manifests and has_sizes
+}
+
+// What every change to the catalog does. It keeps the catalog safe and whole, a release that's
+// still there keeps its files, and a file keeps its size. If the revision is the same, so is all
+// that a preview was worked out from.
 pub spec fn Catalog.follows(self, was: Catalog) -> Bool {
   keeps_files = every id: ReleaseId {
     if was.releases.row(id) is not none and @releases.row(id) is not none {
@@ -106,8 +122,16 @@ pub spec fn Catalog.follows(self, was: Catalog) -> Bool {
     }
   }
 
+  keeps_sizes = every path: FilePath {
+    if was.sizes.row(path) is some(size) and @sizes.row(path) is some(now) { now == size }
+  }
+
   is_unchanged = identical(self, Catalog { ..was, deletions: @deletions })
-  keeps_files and (@revision > was.revision or is_unchanged) and if was.is_safe() { @is_safe() }
+  keeps_files
+    and keeps_sizes
+    and (@revision > was.revision or is_unchanged)
+    and (if was.is_safe() { @is_safe() })
+    and (if was.is_whole() { @is_whole() })
 }
 
 // ## Projects

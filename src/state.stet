@@ -19,7 +19,9 @@ pub const database = saved_state.Database<State>.new()
 
 pub fn State.new() -> State { State {} }
 
-pub proof fn new_state_is_safe() { claim State {}.catalog.is_safe() }
+pub proof fn new_state_is_safe() {
+  claim State {}.catalog.is_safe() and State {}.catalog.is_whole()
+}
 
 pub State is saved_state.Stored {
   // This runs after every change, and nothing is saved if a rule is broken.
