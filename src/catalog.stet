@@ -88,6 +88,12 @@ pub spec fn Catalog.lists(self, id: ReleaseId) -> Bool {
   @releases.row(id) is some(release) and release.retirement is none
 }
 
+pub spec fn Catalog.retirement(self, id: ReleaseId) -> Retirement? { @releases.row(id)?.retirement }
+
+pub spec fn Catalog.is_retired_by(self, id: ReleaseId, pruning: PruningNumber) -> Bool {
+  @retirement(id)?.pruning == pruning
+}
+
 // The harm that must never happen: a release has a file that's on a deletion list.
 pub spec fn Catalog.is_safe(self) -> Bool {
   every id: ReleaseId {
@@ -256,17 +262,41 @@ pub fn Catalog.retire(edit self, ids: [ReleaseId], retirement: Retirement, today
 
   // These releases stop being listed, and no others do.
   claim if succeeds {
+    every id in ids { (old self).lists(id) }
+  }
+
+  claim if succeeds {
     every id: ReleaseId { @lists(id) == ((old self).lists(id) and not ids.has(id)) }
   }
+
+  claim if succeeds {
+    every id: ReleaseId {
+      was = (old @releases).row(id)
+      @releases.row(id) == if ids.has(id) { with_retirement(was, retirement) } else { was }
+    }
+  }
+
+  claim identical(self, Catalog { ..old self, releases: @releases, revision: @revision })
 
   for id in ids { @check_removable(id, today) }
   for id in ids { @releases.put(id, Release { ..@release(id), retirement }) }
   @revision += 1
 }
 
+pub spec fn with_retirement(row: Release?, retirement: Retirement?) -> Release? {
+  Release { ..(try row), retirement }
+}
+
 // Lists retired releases again.
 pub fn Catalog.restore(edit self, ids: [ReleaseId]) {
+  claim succeeds == every id in ids { (old @releases).row(id) is not none }
   claim if succeeds { @follows(old self) }
+  claim if succeeds {
+    every id: ReleaseId {
+      was = (old @releases).row(id)
+      @releases.row(id) == if ids.has(id) { with_retirement(was, none) } else { was }
+    }
+  }
 
   for id in ids {
     @releases.put(id, Release { ..@release(id), retirement: none })
@@ -283,12 +313,53 @@ pub fn Catalog.remove(edit self, ids: [ReleaseId], pruning: PruningNumber) {
     every id in ids { @manifests.row(id) is none }
   }
 
+  claim if succeeds {
+    every id: ReleaseId {
+      @releases.row(id) == if ids.has(id) { none } else { (old @releases).row(id) }
+    }
+  }
+
+  // Only their files go on the list, each with the size that it had.
+  claim if succeeds {
+    every path: FilePath {
+      @has_stayed(old self, path)
+        or (@has_moved(old self, path, pruning) and any id in ids { (old self).needs(id, path) })
+    }
+  }
+
   // No space is left behind: a file of theirs is either on the list, or still needed.
   claim if succeeds {
     every path: FilePath {
       if any id in ids { (old self).needs(id, path) } {
         @deletions.row(path)?.pruning == pruning or any other: ReleaseId { @needs(other, path) }
       }
+    }
+  }
+
+  paths = @take_out(ids)
+  @list_unused(paths, pruning)
+  @revision += 1
+}
+
+// Takes these releases out of the catalog, and returns the paths of their files.
+fn Catalog.take_out(edit self, ids: [ReleaseId]) -> Set<FilePath> {
+  claim identical(self, Catalog {
+    ..old self,
+    releases: @releases,
+    manifests: @manifests,
+    entries: @entries,
+  })
+
+  claim if succeeds {
+    every id: ReleaseId {
+      @releases.row(id) == (if ids.has(id) { none } else { (old @releases).row(id) })
+        and identical(@manifests.row(id), if ids.has(id) { none } else { (old @manifests).row(id) })
+    }
+  }
+
+  claim if succeeds {
+    every path: FilePath {
+      result.has(path) == any id in ids { (old self).needs(id, path) }
     }
   }
 
@@ -300,13 +371,48 @@ pub fn Catalog.remove(edit self, ids: [ReleaseId], pruning: PruningNumber) {
     @manifests.remove(id)
   }
 
+  paths
+}
+
+// Moves each of these files that no release uses to the pruning's deletion list.
+fn Catalog.list_unused(edit self, paths: Set<FilePath>, pruning: PruningNumber) {
+  claim identical(self, Catalog { ..old self, sizes: @sizes, deletions: @deletions })
+  claim every path: FilePath {
+    if paths.has(path) and not any id: ReleaseId { (old self).needs(id, path) } {
+      @has_moved(old self, path, pruning)
+    } else {
+      @has_stayed(old self, path)
+    }
+  }
+
   for path in paths {
+    invariant identical(self, Catalog { ..old self, sizes: @sizes, deletions: @deletions })
+    invariant every other: FilePath {
+      if paths.has(other)
+          and not _rest.has(other)
+          and not any id: ReleaseId { (old self).needs(id, other) } {
+        @has_moved(old self, other, pruning)
+      } else {
+        @has_stayed(old self, other)
+      }
+    }
+
     if @count_users(path) > 0 { continue }
     @deletions.insert(path, Deletion { pruning, size: @size(path) })
     @sizes.remove(path)
   }
+}
 
-  @revision += 1
+// Whether the file was on no deletion list, and is now on this pruning's with the size that it had.
+pub spec fn Catalog.has_moved(self, was: Catalog, path: FilePath, pruning: PruningNumber) -> Bool {
+  was.deletions.row(path) is none
+    and was.sizes.row(path) is some(size)
+    and @deletions.row(path) == Deletion { pruning, size }
+    and @sizes.row(path) is none
+}
+
+pub spec fn Catalog.has_stayed(self, was: Catalog, path: FilePath) -> Bool {
+  @deletions.row(path) == was.deletions.row(path) and @sizes.row(path) == was.sizes.row(path)
 }
 
 // ## Deletion lists

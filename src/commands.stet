@@ -17,6 +17,7 @@ pub fn run(
   grace: Duration,
 ) -> Text {
   claim if succeeds { state.catalog.follows(old state.catalog) }
+  claim if succeeds and (old state).is_valid() { state.is_valid() }
 
   // COLLECT replies with the whole of that pruning's list, as it's saved.
   claim if succeeds and command is :collect(number) {

@@ -1,8 +1,8 @@
 // A pruning removes some releases from the mirror. It begins as a preview, and keeps its number.
 import time
 import server/store
-import ./catalog { Catalog, Retirement }
-import ./names { PruningNumber, ReleaseId }
+import ./catalog { Catalog, Retirement, with_retirement }
+import ./names { FilePath, PruningNumber, ReleaseId }
 import ./refusal { Refusal }
 
 // What a maintainer was shown, and the revision of the catalog that it was true of.
@@ -35,6 +35,33 @@ pub type Prunings {
 pub Prunings is store.Tables
 
 pub fn Prunings.new() -> Prunings { Prunings {} }
+
+pub spec fn Prunings.stage(self, number: PruningNumber) -> Stage? { @confirmed.row(number)?.stage }
+
+// A pending pruning names just the releases that it has retired, and they share its due time. A
+// deletion list belongs to a pruning that's been collected.
+pub spec fn Prunings.agree_with(self, catalog: Catalog) -> Bool {
+  retired_are_named = every id: ReleaseId {
+    if catalog.retirement(id) is some(retirement) {
+      @confirmed.row(retirement.pruning) is some(pruning)
+        and pruning.stage is :pending
+        and pruning.due == retirement.due
+        and pruning.releases.has(id)
+    }
+  }
+
+  named_are_retired = every number: PruningNumber {
+    if @confirmed.row(number) is some(pruning) and pruning.stage is :pending {
+      every id in pruning.releases { catalog.is_retired_by(id, number) }
+    }
+  }
+
+  lists_are_collected = every path: FilePath {
+    if catalog.deletions.row(path) is some(deletion) { @stage(deletion.pruning) == :collected }
+  }
+
+  retired_are_named and named_are_retired and lists_are_collected
+}
 
 pub fn Prunings.get(self, number: PruningNumber) -> Pruning {
   @confirmed.get(number) else fail Refusal.no_pruning(number)
@@ -78,6 +105,8 @@ pub fn Prunings.confirm(
       }
   }
 
+  claim if succeeds and (old self).agree_with(old catalog) { @agree_with(catalog) }
+
   Retirement { pruning: number, due } = retirement
   if @confirmed.has(number) { fail Refusal.already_confirmed(number) }
 
@@ -95,6 +124,19 @@ pub fn Prunings.confirm(
 // ## After the confirmation
 
 pub fn Prunings.restore(edit self, edit catalog: Catalog, number: PruningNumber) {
+  // A pruning can be called off until it's collected. That lists again what it retired, just as it
+  // was, and touches no other release.
+  claim if (old self).agree_with(old catalog) { succeeds == ((old self).stage(number) == :pending) }
+  claim if succeeds and (old self).agree_with(old catalog) {
+    every id: ReleaseId {
+      was = (old catalog).releases.row(id)
+      is_its_own = (old catalog).is_retired_by(id, number)
+      catalog.releases.row(id) == if is_its_own { with_retirement(was, none) } else { was }
+    }
+  }
+
+  claim if succeeds and (old self).agree_with(old catalog) { @agree_with(catalog) }
+
   pruning = @get(number)
   if pruning.stage is not :pending { fail Refusal.wrong_stage(number, pruning.stage) }
 
@@ -108,6 +150,16 @@ pub fn Prunings.collect(edit self, edit catalog: Catalog, number: PruningNumber,
   claim identical(catalog, old catalog)
     or ((old @confirmed).row(number) is some(was) and was.stage is :pending and was.due <= now)
 
+  // It removes the releases that this same pruning retired, and no others.
+  claim if succeeds and (old self).agree_with(old catalog) {
+    every id: ReleaseId {
+      is_its_own = (old catalog).is_retired_by(id, number)
+      catalog.releases.row(id) == if is_its_own { none } else { (old catalog).releases.row(id) }
+    }
+  }
+
+  claim if succeeds and (old self).agree_with(old catalog) { @agree_with(catalog) }
+
   pruning = @get(number)
   if pruning.stage is :collected { return }
   if pruning.stage is not :pending { fail Refusal.wrong_stage(number, pruning.stage) }
@@ -119,6 +171,8 @@ pub fn Prunings.collect(edit self, edit catalog: Catalog, number: PruningNumber,
 
 // After this the list is never shown again, since its paths may come to name new files.
 pub fn Prunings.finish(edit self, edit catalog: Catalog, number: PruningNumber) {
+  claim if succeeds and (old self).agree_with(old catalog) { @agree_with(catalog) }
+
   pruning = @get(number)
   if pruning.stage is not :collected { fail Refusal.wrong_stage(number, pruning.stage) }
 

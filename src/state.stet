@@ -19,9 +19,12 @@ pub const database = saved_state.Database<State>.new()
 
 pub fn State.new() -> State { State {} }
 
-pub proof fn new_state_is_safe() {
-  claim State {}.catalog.is_safe() and State {}.catalog.is_whole()
+// What's true of every state that the server can reach.
+pub spec fn State.is_valid(self) -> Bool {
+  @catalog.is_safe() and @catalog.is_whole() and @prunings.agree_with(@catalog)
 }
+
+pub proof fn new_state_is_valid() { claim State {}.is_valid() }
 
 pub State is saved_state.Stored {
   // This runs after every change, and nothing is saved if a rule is broken.
@@ -47,9 +50,10 @@ pub State is saved_state.Stored {
       safeguards.honors_policies(before.catalog, after.catalog, time.date(tx.now)),
     )
 
-    // This one never runs. It's proved of every command.
+    // These never run. They're proved of every command.
     if not tx.skips_proof {
       proved require after.catalog.follows(before.catalog)
+      proved require if before.is_valid() { after.is_valid() }
     }
   }
 }
