@@ -18,6 +18,17 @@ pub fn run(
 ) -> Text {
   claim if succeeds { state.catalog.follows(old state.catalog) }
   claim if succeeds and (old state).is_valid() { state.is_valid() }
+  claim if succeeds and (old state).is_valid() { state.keeps_releases(old state, now) }
+  claim if succeeds and (old state).is_valid() { state.keeps_lists(old state, now) }
+
+  // A release is retired only by a CONFIRM, and is due a whole grace period after it.
+  claim every id: ReleaseId {
+    if succeeds
+        and (old state.catalog).retirement(id) is none
+        and state.catalog.retirement(id) is some(retirement) {
+      command is :confirm(number) and retirement.pruning == number and retirement.due == now + grace
+    }
+  }
 
   // COLLECT replies with the whole of that pruning's list, as it's saved.
   claim if succeeds and command is :collect(number) {

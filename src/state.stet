@@ -4,6 +4,7 @@ import server/saved_state
 import server/store
 import ./catalog { Catalog }
 import ./marks { Marks }
+import ./names { FilePath, ReleaseId }
 import ./prunings { Prunings }
 import ./safeguards
 
@@ -25,6 +26,41 @@ pub spec fn State.is_valid(self) -> Bool {
 }
 
 pub proof fn new_state_is_valid() { claim State {}.is_valid() }
+
+// What a change at the time `now` may do to a release. A listed one can't vanish. A retired one
+// keeps its due time, until its own pruning is called off, or is collected once that time has come.
+pub spec fn State.keeps_releases(self, was: State, now: Moment) -> Bool {
+  every id: ReleaseId {
+    if was.catalog.retirement(id) is some(retirement) {
+      match @prunings.stage(retirement.pruning) {
+        some(:pending) => @catalog.retirement(id) == retirement
+        some(:restored) => @catalog.lists(id)
+        some(:collected) => @catalog.releases.row(id) is none and retirement.due <= now
+        some(:done) | none => false
+      }
+    } else {
+      if was.catalog.lists(id) { @catalog.releases.row(id) is not none }
+    }
+  }
+}
+
+// What it may do to the deletion lists. A file goes on one only from a release that the same
+// pruning retired, and that's due. It then stays there until the list is done.
+pub spec fn State.keeps_lists(self, was: State, now: Moment) -> Bool {
+  every path: FilePath {
+    match (was.catalog.deletions.row(path), @catalog.deletions.row(path)) {
+      (none, none) => true
+      (none, some(deletion)) => was.catalog.sizes.row(path) == deletion.size and any id: ReleaseId {
+        was.catalog.needs(id, path)
+          and was.catalog.retirement(id) is some(retirement)
+          and retirement.pruning == deletion.pruning
+          and retirement.due <= now
+      }
+      (some(earlier), some(deletion)) => deletion == earlier
+      (some(earlier), none) => @prunings.stage(earlier.pruning) == :done
+    }
+  }
+}
 
 pub State is saved_state.Stored {
   // This runs after every change, and nothing is saved if a rule is broken.
@@ -54,6 +90,8 @@ pub State is saved_state.Stored {
     if not tx.skips_proof {
       proved require after.catalog.follows(before.catalog)
       proved require if before.is_valid() { after.is_valid() }
+      proved require if before.is_valid() { after.keeps_releases(before, tx.now) }
+      proved require if before.is_valid() { after.keeps_lists(before, tx.now) }
     }
   }
 }

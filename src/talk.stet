@@ -32,6 +32,8 @@ pub fn handle_connection(
   tokens: config.Tokens,
   grace: Duration,
 ) {
+  claim before commands.run(_, _, _, _, given) { given == grace }
+
   maintainer = sign_in(edit connection, tokens) else return
   connection.idle_timeout = 30m  // A person may think for a while between two commands.
   connection.send(replies.ok("hello {maintainer}"))
@@ -97,6 +99,8 @@ fn read<T: Copy + Owned>(look: pure fn(State, Moment) -> T fails Refusal) -> T {
 
 fn write(maintainer: Str, command: Command, grace: Duration) -> Text {
   database.change(rules.no_caller(), (state, tx) => {
+    claim before commands.run(_, _, _, now, _) { now == old tx.now }
+
     // A mirror that's short of room is when pruning is needed most.
     if command is not :add_project(_, _) | :publish(_) { tx.allow_when_full() }
     commands.run(edit state, maintainer, command, tx.now, grace)
