@@ -4,6 +4,7 @@ import time
 import ./catalog { Catalog, Retirement }
 import ./names { PruningNumber, ReleaseId }
 import ./protocol { Command }
+import ./prunings { Preview }
 import ./replies
 import ./space
 import ./state { State }
@@ -17,9 +18,46 @@ pub fn run(
   grace: Duration,
 ) -> Text {
   claim if succeeds { state.catalog.follows(old state.catalog) }
-  claim if succeeds and (old state).is_valid() { state.is_valid() }
+  claim if succeeds and (old state).is_valid() { state.is_valid() } by { cases command }
   claim if succeeds and (old state).is_valid() { state.keeps_releases(old state, now) }
-  claim if succeeds and (old state).is_valid() { state.keeps_lists(old state, now) }
+  claim if succeeds and (old state).is_valid() { state.keeps_lists(old state, now) } by {
+    cases command
+  }
+
+  // PREVIEW saves the very preview that it shows. That's of the maintainer's marks and the catalog
+  // as it stands, and has a number that's never been given before.
+  claim if succeeds and command is :preview {
+    state.prunings.previews.row(maintainer) is some(shown)
+      and result == describe(state.catalog, shown)
+      and shown.releases == state.marks.of(maintainer)
+      and shown.revision == state.catalog.revision
+      and state.prunings.has_given(shown.number)
+      and not (old state.prunings).has_given(shown.number)
+  }
+
+  // Nothing else makes or edits a preview, or frees a number to be given again.
+  claim every who: Text {
+    if succeeds and state.prunings.previews.row(who) is some(shown) {
+      (command is :preview and who == maintainer)
+        or identical((old state.prunings).previews.row(who), some(shown))
+    }
+  } by {
+    cases command
+  }
+
+  claim every number: PruningNumber {
+    if succeeds and (old state.prunings).has_given(number) { state.prunings.has_given(number) }
+  }
+
+  // CONFIRM needs this maintainer's preview of this very catalog, and retires just its releases.
+  claim if succeeds and command is :confirm(number) {
+    (old state.prunings).previews.row(maintainer) is some(shown)
+      and shown.number == number
+      and shown.revision == old state.catalog.revision
+      and every id: ReleaseId {
+        state.catalog.lists(id) == ((old state.catalog).lists(id) and not shown.releases.has(id))
+      }
+  }
 
   // A release is retired only by a CONFIRM, and is due a whole grace period after it.
   claim every id: ReleaseId {
@@ -95,10 +133,13 @@ fn dated_rows(catalog: Catalog, ids: [ReleaseId]) -> List<Text> {
 }
 
 fn preview(edit state: State, maintainer: Str, today: time.Date) -> Text {
-  marked = state.marks.of(maintainer)
-  number = state.prunings.preview(state.catalog, maintainer, marked, today)
-  totals = replies.totals(marked.size, space.measure(state.catalog, marked))
-  replies.listing(dated_rows(state.catalog, marked.keys()), "preview={number} {totals}")
+  shown = state.prunings.preview(state.catalog, maintainer, state.marks.of(maintainer), today)
+  describe(state.catalog, shown)
+}
+
+fn describe(catalog: Catalog, shown: Preview) -> Text {
+  totals = replies.totals(shown.releases.size, space.measure(catalog, shown.releases))
+  replies.listing(dated_rows(catalog, shown.releases.keys()), "preview={shown.number} {totals}")
 }
 
 fn confirm(edit state: State, maintainer: Str, retirement: Retirement, today: time.Date) -> Text {

@@ -69,21 +69,33 @@ pub fn Prunings.get(self, number: PruningNumber) -> Pruning {
 
 // ## Previews
 
-// Records a preview in place of the maintainer's last one, and returns its number.
+pub spec fn Prunings.has_given(self, number: PruningNumber) -> Bool { Int(number) <= @last_number }
+
+// Records a preview in place of the maintainer's last one, and returns it.
 pub fn Prunings.preview(
   edit self,
   catalog: Catalog,
   maintainer: Str,
   marked: Set<ReleaseId>,
   today: time.Date,
-) -> PruningNumber {
+) -> Preview {
+  claim if succeeds { identical(@previews.row(maintainer), some(result)) }
+  claim if succeeds {
+    result.revision == catalog.revision and identical(result.releases, marked)
+  }
+
+  claim if succeeds {
+    @has_given(result.number) and not (old self).has_given(result.number)
+  }
+
   if marked.is_empty() { fail Refusal.nothing_marked }
   for id in marked { catalog.check_removable(id, today) }
 
   @last_number += 1
   number = PruningNumber(@last_number)
-  @previews.put(maintainer, Preview { number, revision: catalog.revision, releases: marked })
-  number
+  preview = Preview { number, revision: catalog.revision, releases: marked }
+  @previews.put(maintainer, preview)
+  preview
 }
 
 // Retires the releases of the maintainer's latest preview, if nothing has changed since.
