@@ -3,7 +3,7 @@ import time
 import server/store
 import ./names { FilePath, FileSize, Name, PruningNumber, ReleaseId }
 import ./refusal { Refusal }
-import ./retention { Policy, Protection }
+import ./retention { KeepNewest, Newest, Policy, Protection }
 
 const max_projects = 100_000
 const max_releases = 100_000
@@ -191,22 +191,6 @@ pub fn Catalog.listed_oldest_first(self) -> List<ReleaseId> {
   listed.map(((id, _)) => id)
 }
 
-// Returns why a release has to stay, or none if it may go.
-pub fn Catalog.protection(self, id: ReleaseId, today: time.Date) -> Protection? {
-  release = @listed_release(id)
-  age = time.days_between(release.date, today)
-  @policy(id.project).protection(release.is_pinned, age, @count_newer(id.project, release.date))
-}
-
-pub fn Catalog.check_removable(self, id: ReleaseId, today: time.Date) {
-  if @protection(id, today) is some(protection) { fail Refusal.protected(id, protection) }
-}
-
-// Counts the project's listed releases that have a later date.
-pub fn Catalog.count_newer(self, project: Name, date: time.Date) -> Size {
-  @releases.all_by(it => it.listed).under(project).after((project, date)).count()
-}
-
 pub fn Catalog.set_pinned(edit self, id: ReleaseId, is_pinned: Bool) {
   release = @listed_release(id)
   if release.is_pinned == is_pinned { return }
@@ -250,21 +234,10 @@ pub fn Catalog.publish(edit self, release: NewRelease, today: time.Date) {
 pub fn Catalog.retire(edit self, ids: [ReleaseId], retirement: Retirement, today: time.Date) {
   claim if succeeds { @follows(old self) }
 
-  // No pinned or recent release is retired.
-  claim if succeeds {
-    every id in ids {
-      (old @releases).row(id) is some(release)
-        and @projects.row(id.project) is some(policy)
-        and not release.is_pinned
-        and time.days_between(release.date, today) >= policy.days
-    }
-  }
+  // No pinned, recent or newest release is retired, and nothing else stands in the way.
+  claim succeeds == every id in ids { (old self).may_go(id, today) }
 
   // These releases stop being listed, and no others do.
-  claim if succeeds {
-    every id in ids { (old self).lists(id) }
-  }
-
   claim if succeeds {
     every id: ReleaseId { @lists(id) == ((old self).lists(id) and not ids.has(id)) }
   }
@@ -278,7 +251,7 @@ pub fn Catalog.retire(edit self, ids: [ReleaseId], retirement: Retirement, today
 
   claim identical(self, Catalog { ..old self, releases: @releases, revision: @revision })
 
-  for id in ids { @check_removable(id, today) }
+  @check_removable(ids, today)
   for id in ids { @releases.put(id, Release { ..@release(id), retirement }) }
   @revision += 1
 }
@@ -413,6 +386,139 @@ pub spec fn Catalog.has_moved(self, was: Catalog, path: FilePath, pruning: Pruni
 
 pub spec fn Catalog.has_stayed(self, was: Catalog, path: FilePath) -> Bool {
   @deletions.row(path) == was.deletions.row(path) and @sizes.row(path) == was.sizes.row(path)
+}
+
+// ## Retention
+
+pub spec fn Catalog.is_newer(self, id: ReleaseId, project: Name, date: time.Date) -> Bool {
+  id.project == project
+    and @lists(id)
+    and @releases.row(id) is some(release)
+    and release.date > date
+}
+
+// The project's listed releases that have a later date, each once.
+pub spec fn Catalog.newer(self, project: Name, date: time.Date) -> [ReleaseId] {
+  opaque
+
+  claim every id: ReleaseId { result.has(id) == @is_newer(id, project, date) }
+  claim result.all_distinct(id => id)
+
+  @releases.contents().keys().filter(id => @is_newer(id, project, date))
+}
+
+// The retention rule, as NOTES.md gives it.
+pub spec fn Catalog.may_go(self, id: ReleaseId, today: time.Date) -> Bool {
+  @releases.row(id) is some(release)
+    and release.retirement is none
+    and @projects.row(id.project) is some(policy)
+    and not release.is_pinned
+    and time.days_between(release.date, today) >= policy.days
+    and @newer(id.project, release.date).size >= policy.newest
+}
+
+// Returns why each of these listed releases has to stay, or none for one that may go. It takes them
+// together, so that each project's newest releases are only looked up once.
+pub fn Catalog.protections(self, ids: [ReleaseId], today: time.Date) -> List<Protection?> {
+  claim succeeds == every id in ids { @lists(id) and @projects.row(id.project) is not none }
+  claim if succeeds {
+    result.size == ids.size and every at, id in ids { (result[at] is none) == @may_go(id, today) }
+  }
+
+  var known = Map<Name, Newest>(), found = List<Protection?>()
+  for done, id in ids {
+    invariant every project, newest in known {
+      @projects.row(project) is some(policy) and @has_newest(project, policy.newest, newest)
+    }
+
+    invariant found.size == done
+    invariant every at in 0..done { (found[at] is none) == @may_go(ids[at], today) }
+
+    release = @listed_release(id)
+    policy = @policy(id.project)
+    newest = known.get_or_insert_by(id.project, () => @newest(id.project, policy.newest))
+    age = time.days_between(release.date, today)
+    found.push(policy.protection(release.is_pinned, newest.includes(release.date), age))
+  }
+
+  found
+}
+
+pub fn Catalog.check_removable(self, ids: [ReleaseId], today: time.Date) {
+  claim succeeds == every id in ids { @may_go(id, today) }
+
+  for at, protection in @protections(ids, today) {
+    if protection is some(reason) { fail Refusal.protected(ids[at], reason) }
+  }
+}
+
+// Whether `newest` includes just the dates that fewer than `count` listed releases come after.
+spec fn Catalog.has_newest(self, project: Name, count: Int, newest: Newest) -> Bool {
+  every date: time.Date {
+    newest.includes(date) == (@newer(project, date).size < count)
+  }
+}
+
+fn Catalog.newest(self, project: Name, count: KeepNewest) -> Newest fails nothing {
+  claim @has_newest(project, count, result)
+
+  if count == 0 { return :no_release }
+  ids = @newest_ids(project, count)
+
+  // The store's own claims don't say this, and the proof needs it.
+  if Set.of(ids).size != ids.size { panic("the index has each listed release once") }
+
+  if ids.size < count {
+    prove every date: time.Date { @newer(project, date).size <= ids.size } by {
+      pigeonhole(@newer(project, date), id => id, ids)
+    }
+
+    return :every_release
+  }
+
+  last = @releases.get(ids[count - 1]) else panic("a release in the index is in the table")
+  prove every date: time.Date {
+    if date < last.date { @newer(project, date).size >= count }
+  } by {
+    pigeonhole(ids, id => id, @newer(project, date))
+  }
+
+  prove every date: time.Date {
+    if date >= last.date { @newer(project, date).size < count }
+  } by {
+    pigeonhole(@newer(project, date), id => id, ids[..count - 1])
+  }
+
+  :since(last.date)
+}
+
+// Returns the project's `count` newest listed releases, or all of them if it has fewer.
+fn Catalog.newest_ids(self, project: Name, count: KeepNewest) -> List<ReleaseId> {
+  claim result.size <= count
+  claim every id in result { id.project == project and @lists(id) }
+  claim every id: ReleaseId {
+    if id.project == project and @lists(id) and result.size < count { result.has(id) }
+  }
+
+  // They're in order, and none that's left out is newer than one of them.
+  claim if result.last() is some(last) and @releases.row(last) is some(earliest) {
+    every id in result {
+      @releases.row(id) is some(release) and release.date >= earliest.date
+    }
+  }
+
+  claim every id: ReleaseId {
+    if id.project == project
+        and @releases.row(id) is some(left)
+        and left.retirement is none
+        and not result.has(id) {
+      every kept in result {
+        @releases.row(kept) is some(release) and release.date >= left.date
+      }
+    }
+  }
+
+  @releases.all_by(it => it.listed).under(project).reversed().limit(count).keys()
 }
 
 // ## Deletion lists

@@ -82,6 +82,24 @@ test "releases of the same day stay together, and another project's don't count"
   expect standings(edit desk, "z") == "c newest, b newest, a removable"
 }
 
+test "a policy may keep more releases than there are, and goes by date however early" {
+  var desk = Desk([
+    "PROJECT z 4 0",
+    "PUBLISH z a 1970-01-01; 1 a",
+    "PUBLISH z b 0001-01-01; 1 a",
+    "PUBLISH z c 1969-12-31; 1 a",
+  ])
+  (newest, expected) = each(
+    (1_000_000, "a newest, c newest, b newest"),
+    (3, "a newest, c newest, b newest"),
+    (2, "a newest, c newest, b removable"),
+    (1, "a newest, c removable, b removable"),
+    (0, "a removable, c removable, b removable"),
+  )
+  desk.accept("POLICY z {newest} 0")
+  expect standings(edit desk, "z") == expected
+}
+
 test "a mistyped name doesn't set a policy or a pin" {
   var desk = Desk(["PROJECT zlib 1 0"])
   expect desk.send("POLICY zilb 5 0") == "ERR missing there's no project zilb"

@@ -23,7 +23,7 @@ pub fn Marks.of(self, maintainer: Str) -> Set<ReleaseId> {
 }
 
 pub fn Marks.add(edit self, maintainer: Str, ids: [ReleaseId], catalog: Catalog, today: time.Date) {
-  for id in ids { catalog.check_removable(id, today) }
+  catalog.check_removable(ids, today)
 
   var marked = @of(maintainer)
   marked.extend(ids)

@@ -24,10 +24,11 @@ pub fn propose(
   for id in listed { tally.count(catalog, id) }
   for id in marked { tally.remove(catalog, id) }
 
+  protections = catalog.protections(listed, today)
   var taken = List<ReleaseId>()
-  for id in listed {
+  for at, id in listed {
     if tally.freed >= target { break }
-    if marked.has(id) or catalog.protection(id, today) is not none { continue }
+    if marked.has(id) or protections[at] is not none { continue }
     tally.remove(catalog, id)
     taken.push(id)
   }

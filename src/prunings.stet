@@ -89,7 +89,7 @@ pub fn Prunings.preview(
   }
 
   if marked.is_empty() { fail Refusal.nothing_marked }
-  for id in marked { catalog.check_removable(id, today) }
+  catalog.check_removable(marked.keys(), today)
 
   @last_number += 1
   number = PruningNumber(@last_number)

@@ -38,18 +38,19 @@ fn list_projects(catalog: Catalog) -> Text {
 fn list_releases(catalog: Catalog, project: Name, today: time.Date) -> Text {
   policy = catalog.policy(project)
   ids = catalog.newest_first(project)
+  standings = standings_of(catalog, ids, today)
   var rows = List<Text>()
   for at, footprint in space.footprints(catalog, ids) {
     id = ids[at]
     sizes = "own={footprint.own} shared={footprint.shared}"
-    rows.push("{id.version} {catalog.release(id).date} {standing(catalog, id, today)} {sizes}")
+    rows.push("{id.version} {catalog.release(id).date} {standings[at]} {sizes}")
   }
 
   replies.listing(rows, "releases={rows.size} newest={policy.newest} days={policy.days}")
 }
 
-fn standing(catalog: Catalog, id: ReleaseId, today: time.Date) -> Text {
-  if catalog.protection(id, today) is some(protection) { protection.name } else { "removable" }
+fn standings_of(catalog: Catalog, ids: [ReleaseId], today: time.Date) -> List<Text> {
+  catalog.protections(ids, today).map(protection => "{protection?.name else "removable"}")
 }
 
 fn list_files(catalog: Catalog, id: ReleaseId) -> Text {
@@ -62,9 +63,12 @@ fn list_files(catalog: Catalog, id: ReleaseId) -> Text {
 
 // A release may have become protected since it was marked, so each row gives its standing.
 fn list_marks(catalog: Catalog, marked: Set<ReleaseId>, today: time.Date) -> Text {
-  rows = marked.keys()
-    .sorted()
-    .map(id => "{id} {catalog.release(id).date} {standing(catalog, id, today)}")
+  ids = marked.keys().sorted()
+  var rows = List<Text>()
+  for at, standing in standings_of(catalog, ids, today) {
+    rows.push("{ids[at]} {catalog.release(ids[at]).date} {standing}")
+  }
+
   replies.listing(rows, replies.totals(marked.size, space.measure(catalog, marked)))
 }
 

@@ -1,4 +1,5 @@
 // A project's retention policy, and which releases it protects.
+import time
 
 pub type KeepNewest = Int where 0 <= it <= 1_000_000
 pub type KeepDays = Int where 0 <= it <= 1_000_000
@@ -8,15 +9,25 @@ pub data Policy { newest: KeepNewest, days: KeepDays }
 
 pub type Protection = pinned | newest | recent
 
-// Returns why a listed release has to stay, or none if it may go. `age` is in days, and `newer` is
-// how many of the project's listed releases have a later date. So releases of the same day stay or
-// go together, since nothing says which of them is the newer.
-pub fn Policy.protection(self, is_pinned: Bool, age: Int, newer: Size) -> Protection? {
-  claim (result is none) == (not is_pinned and newer >= @newest and age >= @days)
+// Which of a project's listed releases count as its newest. It goes by date, so releases of the
+// same day stay or go together, since nothing says which of them is the newer.
+pub type Newest = no_release | since(time.Date) | every_release
+
+pub fn Newest.includes(self, date: time.Date) -> Bool {
+  match self {
+    :no_release => false
+    :since(earliest) => date >= earliest
+    :every_release => true
+  }
+}
+
+// Returns why a listed release has to stay, or none if it may go. `age` is in days.
+pub fn Policy.protection(self, is_pinned: Bool, is_newest: Bool, age: Int) -> Protection? {
+  claim (result is none) == (not is_pinned and not is_newest and age >= @days)
 
   if is_pinned {
     :pinned
-  } else if newer < @newest {
+  } else if is_newest {
     :newest
   } else if age < @days {
     :recent

@@ -127,6 +127,14 @@ def many_releases(releases):
         console.send_all([release(n) for n in range(releases)])
         if releases == 100_000:
             console.ask(release(releases), "ERR limit")
+
+        # Finding a policy's newest releases once for each release would be far too slow here.
+        console.ask(f"POLICY nightly {releases - 100} 0")
+        assert console.ask("RELEASES nightly")[-1].split()[2] == "removable"
+        console.ask("PROPOSE 1000000", "ERR unreachable")
+        console.ask(f"MARK nightly {releases - 1:06}", "ERR protected")
+        console.ask("POLICY nightly 1 0")
+
         console.ask("PROPOSE 100001", "ERR limit")
         console.ask("PROPOSE 100000", "releases=10000 files=100000 ")
         assert len(console.ask("MARKS")) == 10_000
