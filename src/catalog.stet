@@ -119,12 +119,13 @@ pub spec fn Catalog.is_whole(self) -> Bool {
 }
 
 // What every change to the catalog does. It keeps the catalog safe and whole, a release that's
-// still there keeps its files, and a file keeps its size. If the revision is the same, so is all
-// that a preview was worked out from.
+// still there keeps its date and its files, and a file keeps its size. If the revision is the same,
+// so is all that a preview was worked out from.
 pub spec fn Catalog.follows(self, was: Catalog) -> Bool {
   keeps_files = every id: ReleaseId {
     if was.releases.row(id) is not none and @releases.row(id) is not none {
       identical(@manifests.row(id), was.manifests.row(id))
+        and @releases.row(id)?.date == was.releases.row(id)?.date
     }
   }
 
@@ -237,6 +238,11 @@ pub fn Catalog.retire(edit self, ids: [ReleaseId], retirement: Retirement, today
   // No pinned, recent or newest release is retired, and nothing else stands in the way.
   claim succeeds == every id in ids { (old self).may_go(id, today) }
 
+  // However many go at once, a project is left with all the newer ones that it wants to keep.
+  claim if succeeds {
+    every id in ids { @has_enough_newer(id) }
+  }
+
   // These releases stop being listed, and no others do.
   claim if succeeds {
     every id: ReleaseId { @lists(id) == ((old self).lists(id) and not ids.has(id)) }
@@ -254,6 +260,9 @@ pub fn Catalog.retire(edit self, ids: [ReleaseId], retirement: Retirement, today
   @check_removable(ids, today)
   for id in ids { @releases.put(id, Release { ..@release(id), retirement }) }
   @revision += 1
+  prove every id in ids { @has_enough_newer(id) } by {
+    keeps_enough_newer(old self, self, ids, id, today)
+  }
 }
 
 pub spec fn with_retirement(row: Release?, retirement: Retirement?) -> Release? {
@@ -415,6 +424,46 @@ pub spec fn Catalog.may_go(self, id: ReleaseId, today: time.Date) -> Bool {
     and not release.is_pinned
     and time.days_between(release.date, today) >= policy.days
     and @newer(id.project, release.date).size >= policy.newest
+}
+
+pub spec fn Catalog.has_enough_newer(self, id: ReleaseId) -> Bool {
+  @releases.row(id) is some(release)
+    and @projects.row(id.project) is some(policy)
+    and @newer(id.project, release.date).size >= policy.newest
+}
+
+// The latest of a project's releases to go had enough newer ones, and they all stay.
+proof fn keeps_enough_newer(
+  was: Catalog,
+  now: Catalog,
+  ids: [ReleaseId],
+  id: ReleaseId,
+  today: time.Date,
+) {
+  require ids.has(id), identical(now.projects, was.projects)
+  require every each in ids { was.may_go(each, today) }
+  require every each: ReleaseId { now.releases.row(each)?.date == was.releases.row(each)?.date }
+  require every each: ReleaseId {
+    if was.lists(each) and not ids.has(each) { now.lists(each) }
+  }
+
+  claim now.has_enough_newer(id)
+  decreases if was.releases.row(id) is some(release) {
+    time.days_between(release.date, today)
+  } else {
+    0
+  }
+
+  if was.releases.row(id) is some(release) {
+    newer = now.newer(id.project, release.date)
+    if ids.first_where(each => was.is_newer(each, id.project, release.date)) is some(later)
+        and was.releases.row(later) is some(next) {
+      keeps_enough_newer(was, now, ids, later, today)
+      pigeonhole(now.newer(id.project, next.date), each => each, newer)
+    } else {
+      pigeonhole(was.newer(id.project, release.date), each => each, newer)
+    }
+  }
 }
 
 // Returns why each of these listed releases has to stay, or none for one that may go. It takes them

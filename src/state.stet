@@ -62,6 +62,15 @@ pub spec fn State.keeps_lists(self, was: State, now: Moment) -> Bool {
   }
 }
 
+// A release stops being listed only if its policy let it go, and leaves enough newer ones behind.
+pub spec fn State.keeps_protected(self, was: State, today: time.Date) -> Bool {
+  every id: ReleaseId {
+    if was.catalog.lists(id) and not @catalog.lists(id) {
+      was.catalog.may_go(id, today) and @catalog.has_enough_newer(id)
+    }
+  }
+}
+
 pub State is saved_state.Stored {
   // This runs after every change, and nothing is saved if a rule is broken.
   fn rules(before: State, after: State, edit tx: saved_state.Tx) {
@@ -92,6 +101,7 @@ pub State is saved_state.Stored {
       proved require if before.is_valid() { after.is_valid() }
       proved require if before.is_valid() { after.keeps_releases(before, tx.now) }
       proved require if before.is_valid() { after.keeps_lists(before, tx.now) }
+      proved require if before.is_valid() { after.keeps_protected(before, time.date(tx.now)) }
     }
   }
 }
