@@ -290,6 +290,7 @@ pub fn Catalog.restore(edit self, ids: [ReleaseId]) {
 // Removes retired releases for good. Each file that no other release uses, whether listed or
 // retired, goes on the pruning's deletion list.
 pub fn Catalog.remove(edit self, ids: [ReleaseId], pruning: PruningNumber) {
+  claim if (old self).has_each_once(ids) { succeeds }
   claim if succeeds { @follows(old self) }
   claim if succeeds {
     every id in ids { @manifests.row(id) is none }
@@ -323,8 +324,13 @@ pub fn Catalog.remove(edit self, ids: [ReleaseId], pruning: PruningNumber) {
   @revision += 1
 }
 
+pub spec fn Catalog.has_each_once(self, ids: [ReleaseId]) -> Bool {
+  ids.all_distinct(id => id) and every id in ids { @releases.row(id) is not none }
+}
+
 // Takes these releases out of the catalog, and returns the paths of their files.
 fn Catalog.take_out(edit self, ids: [ReleaseId]) -> Set<FilePath> {
+  claim if (old self).has_each_once(ids) { succeeds }
   claim identical(self, Catalog {
     ..old self,
     releases: @releases,

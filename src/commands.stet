@@ -4,7 +4,7 @@ import time
 import ./catalog { Catalog, Retirement }
 import ./names { PruningNumber, ReleaseId }
 import ./protocol { Command }
-import ./prunings { Preview }
+import ./prunings { Preview, Stage }
 import ./replies
 import ./space
 import ./state { State }
@@ -74,6 +74,14 @@ pub fn run(
     }
   }
 
+  // A pruning moves on only when a command that names it says so.
+  claim every number: PruningNumber {
+    if succeeds {
+      state.prunings.stage(number)
+        == (stage_asked(command, number) else (old state.prunings).stage(number))
+    }
+  }
+
   // COLLECT replies with the whole of that pruning's list, as it's saved.
   claim if succeeds and command is :collect(number) {
     result == replies.deletion_list(state.catalog.deletion_list(number))
@@ -126,6 +134,16 @@ pub fn run(
       state.prunings.finish(edit state.catalog, number)
       replies.ok()
     }
+  }
+}
+
+spec fn stage_asked(command: Command, number: PruningNumber) -> Stage? {
+  match command {
+    :confirm(named) if named == number => :pending
+    :restore(named) if named == number => :restored
+    :collect(named) if named == number => :collected
+    :done(named) if named == number => :done
+    else => none
   }
 }
 

@@ -52,7 +52,8 @@ pub spec fn Prunings.agree_with(self, catalog: Catalog) -> Bool {
 
   named_are_retired = every number: PruningNumber {
     if @confirmed.row(number) is some(pruning) and pruning.stage is :pending {
-      every id in pruning.releases { catalog.is_retired_by(id, number) }
+      pruning.releases.all_distinct(id => id)
+        and every id in pruning.releases { catalog.is_retired_by(id, number) }
     }
   }
 
@@ -107,6 +108,16 @@ pub fn Prunings.confirm(
   retirement: Retirement,
   today: time.Date,
 ) {
+  // A current preview is never refused, unless a policy or an earlier confirmation rules it out.
+  claim if (old @previews).row(maintainer) is some(shown)
+      and shown.number == retirement.pruning
+      and shown.revision == old catalog.revision
+      and shown.releases == marked {
+    succeeds
+      == ((old self).stage(shown.number) is none
+        and every id in marked { (old catalog).may_go(id, today) })
+  }
+
   // The preview has to be of this very catalog, and just its releases are retired.
   claim if succeeds {
     (old @previews).row(maintainer) is some(shown)
@@ -162,6 +173,13 @@ pub fn Prunings.collect(edit self, edit catalog: Catalog, number: PruningNumber,
   claim identical(catalog, old catalog)
     or ((old @confirmed).row(number) is some(was) and was.stage is :pending and was.due <= now)
 
+  // Once it's due, it's never refused.
+  claim if (old self).agree_with(old catalog) {
+    succeeds
+      == ((old @confirmed).row(number) is some(was)
+        and (was.stage is :collected or (was.stage is :pending and was.due <= now)))
+  }
+
   // It removes the releases that this same pruning retired, and no others.
   claim if succeeds and (old self).agree_with(old catalog) {
     every id: ReleaseId {
@@ -183,6 +201,7 @@ pub fn Prunings.collect(edit self, edit catalog: Catalog, number: PruningNumber,
 
 // After this the list is never shown again, since its paths may come to name new files.
 pub fn Prunings.finish(edit self, edit catalog: Catalog, number: PruningNumber) {
+  claim succeeds == ((old self).stage(number) == :collected)
   claim if succeeds and (old self).agree_with(old catalog) { @agree_with(catalog) }
 
   pruning = @get(number)
