@@ -23,6 +23,9 @@ data Options is cli.Cli {
 const store_options = saved_state.Options { max_change_bytes: 256 << 20 }
 
 fn run_listener(address: net.Address, tokens: config.Tokens, grace: Duration) {
+  // A client can reach the saved data only through the function that makes it sign in.
+  claim never uses saved_state.Store except [talk.handle_connection]
+
   has_listened = listener.serve(
     address.host,
     address.port,

@@ -3,6 +3,7 @@ import tasks
 import server/scenarios {
   checkpoint, close, move_clock, power_loss, send_sigterm, set_disk_fault, start, wait, write_bytes,
 }
+import ./protocol { Verb }
 
 with scenarios
 
@@ -59,6 +60,37 @@ test "nothing runs for a client that hasn't signed in" {
     }
 
     expect send("ann", "PROJECTS") == "OK projects=0 revision=0"
+  })
+}
+
+test "a stranger learns nothing of a catalog or a token, whatever they send" {
+  with_server(() => {
+    preview_old_release()
+    for verb in Verb.all {
+      reply = write_bytes(verb.name, "{verb.name} 1\nPROJECTS\n", 1s)
+      expect reply.bytes() == "ERR denied begin with LOGIN token\n"
+      expect reply.is_closed()
+    }
+
+    token = token_of("ann")
+    for guess in [
+      token.first_bytes(token.size - 1),
+      "{token}n",
+      token.upper_ascii(),
+      "ann:{token}",
+    ] {
+      expect send(guess, "LOGIN {guess}\nPROJECTS") == "ERR denied that isn't a maintainer's token"
+    }
+
+    expect send("ann", "CONFIRM 1").starts_with("OK")
+  })
+}
+
+test "a token that's taken out of TOKENS no longer signs in" {
+  with_server(() => {
+    send_sigterm()
+    restart(["TOKENS=ann:{token_of("ann")}"])
+    expect send("bo", "LOGIN {token_of("bo")}") == "ERR denied that isn't a maintainer's token"
   })
 }
 

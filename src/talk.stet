@@ -9,6 +9,7 @@ import server/auth_throttle
 import server/config
 import server/listener
 import server/rules
+import server/saved_state
 import ./commands
 import ./proposal { Proposal }
 import ./protocol { Command, Request }
@@ -34,10 +35,20 @@ pub fn handle_connection(
 ) {
   claim before commands.run(_, _, _, _, given) { given == grace }
 
+  // Nothing is read or changed until a token has been accepted, and then only in its owner's name.
+  claim never uses saved_state.Store except [serve_maintainer]
+  claim before serve_maintainer(_, name, _) { has_signed_in(name) }
+  claim before commands.run(_, name, _, _, _) { has_signed_in(name) }
+  claim before queries.run(_, name, _, _) { has_signed_in(name) }
+
   maintainer = sign_in(edit connection, tokens) else return
   connection.idle_timeout = 30m  // A person may think for a while between two commands.
   connection.send(replies.ok("hello {maintainer}"))
   serve_maintainer(edit connection, maintainer, grace)
+}
+
+spec fn has_signed_in(maintainer: Str) -> Bool {
+  any auth_throttle.verify_token_text(_, _, _) returned :valid(owner) { owner == maintainer }
 }
 
 // Reads the first line, and returns the name of the maintainer whose token it has. Anything else
