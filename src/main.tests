@@ -245,6 +245,37 @@ test "whatever fails, a confirmation is saved whole or not at all, and can be se
   })
 }
 
+// What Ann can see of the mirror that `preview_old_release` makes.
+fn look() -> Text {
+  close("ann")
+  sign_in("ann")
+  send("ann", "PROJECTS\nRELEASES zlib\nMARKS\nPRUNINGS")
+}
+
+test "whatever fails, a change that got OK is kept, and one that was refused isn't" {
+  set_time_limit(120s)
+  (earlier, request) = each(
+    ("RESTORE 1", "PIN zlib 1"),
+    ("RESTORE 1", "MARK zlib 1"),
+    ("PROJECTS", "POLICY zlib 2 0"),
+    ("PROJECTS", publish_old_again),
+    ("PROJECTS", "RESTORE 1"),
+    ("COLLECT 1", "DONE 1"),
+  )
+  with_server(() => {
+    wait_out_grace()
+    expect not send("ann", earlier).starts_with("ERR")
+    before = look()
+    reply = simulate(() => send("ann", request))
+
+    power_loss()
+    restart()
+    is_kept = look() != before
+    if reply.starts_with("OK") { expect is_kept }
+    if reply.starts_with("ERR") and not reply.starts_with("ERR unsure") { expect not is_kept }
+  })
+}
+
 test "whatever fails, a file on a list that was sent out can't be published again" {
   with_server(() => {
     wait_out_grace()
@@ -279,6 +310,21 @@ test "a write that can't be saved says so, and reads go on" {
 
     set_disk_fault(:ok)
     expect send("ann", "CONFIRM 1").starts_with("OK")
+  })
+}
+
+test "the grace period is the whole of --grace, from the confirmation and not the preview" {
+  with_server(() => {
+    send_sigterm()
+    restart(["--listen", "127.0.0.1:8090", "--grace", "2h"])
+    preview_old_release()
+    move_clock(1h)
+    expect send("ann", "CONFIRM 1").starts_with("OK")
+
+    move_clock(2h - 2s)
+    expect send("ann", "COLLECT 1").starts_with("ERR early")
+    move_clock(2s)
+    expect send("ann", "COLLECT 1") == old_list
   })
 }
 
