@@ -82,3 +82,17 @@ test "a pinned, recent or newest release can't be retired" {
   expect rule_broken_by(desk, it => force_retirement(edit it, "4")) == ""
   expect rule_broken_by(desk, it => force_retirement(edit it, "5")) == rule
 }
+
+// A catalog that's really this full is left to slow/full.sh.
+test "a full catalog has room again for just the files of the releases that were collected" {
+  var desk = mirror()
+  desk.state.catalog.entries = max_entries
+  refusal = "ERR limit there can be at most 2000000 files in all releases"
+  expect desk.send("PUBLISH zlib 6 2027-02-22; 1 z5") == refusal
+
+  desk.now += grace
+  desk.accept("COLLECT 2")
+  expect desk.send("PUBLISH zlib 6 2027-02-22; 1 z5; 1 z6") == refusal
+  desk.accept("PUBLISH zlib 6 2027-02-22; 1 z5")
+  expect desk.send("PUBLISH zlib 7 2027-02-23; 1 z5") == refusal
+}

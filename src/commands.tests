@@ -8,6 +8,8 @@ test "a bad request is told what was expected" {
     ("PROJECT a/b 0 0", "expected a name of up to 64 letters, digits and ._-+~:"),
     ("PROJECT curl -1 0", "expected two numbers from 0 to 1000000"),
     ("PROJECT curl 0 99999999999999999999", "expected two numbers from 0 to 1000000"),
+    ("CONFIRM -1", "expected a number"),
+    ("COLLECT 99999999999999999999", "expected a number"),
     ("PUBLISH", "expected PUBLISH project version date"),
     ("PUBLISH zlib 1 2020-02-30; 1 a", "expected a date such as 2027-01-31"),
     ("PUBLISH zlib 1 2020-01-01", "expected at least one file"),
