@@ -10,7 +10,7 @@ fn mirror() -> Desk {
   var desk = Desk([
     "PROJECT zlib 1 30",
     "PUBLISH zlib 0 2020-01-01; 1 gone",
-    "PUBLISH zlib 1 2021-01-01; 1 docs",
+    "PUBLISH zlib 1 2021-01-01; 1 docs; 1 z1",
     "PUBLISH zlib 2 2022-01-01; 1 z2",
     "PUBLISH zlib 3 2023-01-01; 1 z3",
     "PUBLISH zlib 4 2027-02-20; 1 z4",
@@ -92,7 +92,7 @@ test "a full catalog has room again for just the files of the releases that were
 
   desk.now += grace
   desk.accept("COLLECT 2")
-  expect desk.send("PUBLISH zlib 6 2027-02-22; 1 z5; 1 z6") == refusal
-  desk.accept("PUBLISH zlib 6 2027-02-22; 1 z5")
+  expect desk.send("PUBLISH zlib 6 2027-02-22; 1 z5; 1 z6; 1 z7") == refusal
+  desk.accept("PUBLISH zlib 6 2027-02-22; 1 z5; 1 z6")
   expect desk.send("PUBLISH zlib 7 2027-02-23; 1 z5") == refusal
 }

@@ -1,4 +1,5 @@
 import ./desk { Desk, grace }
+import ./proposal { Proposal }
 
 // ## Publishing
 
@@ -28,6 +29,13 @@ test "a path has one spelling, stays in the mirror, and is safe to give to a she
   expect desk.send("PUBLISH zlib 1 2020-01-01; 1 {path}")
     == "ERR bad for file 1, expected a plain relative path"
   desk.accept("PUBLISH zlib 1 2020-01-01; 1 pool/z/zlib_1%3a1.2+dfsg~rc1-2.deb; 0 a..b/.c")
+}
+
+test "a name may have 64 bytes, and a path 255" {
+  (name, path) = ("n".repeat(64), "p".repeat(255))
+  var desk = Desk(["PROJECT {name} 0 0", "PUBLISH {name} {name} 2020-01-01; 1 {path}"])
+  expect desk.send("PROJECT {name}n 0 0").starts_with("ERR bad expected a name ")
+  expect desk.send("PUBLISH {name} 2 2020-01-01; 1 {path}p").starts_with("ERR bad for file 1")
 }
 
 test "a release has to fit the catalog" {
@@ -196,6 +204,14 @@ test "a proposal finds space that no release frees by itself" {
     """
 }
 
+test "a target's units are powers of 1,024" {
+  (target, bytes) = each(("1K", 1 << 10), ("1M", 1 << 20), ("1G", 1 << 30), ("1T", 1 << 40))
+  var desk = Desk(["PROJECT iso 0 0", "PUBLISH iso 1 2020-01-01; {bytes - 1} a"])
+  expect desk.send("PROPOSE {target}").starts_with("ERR unreachable")
+  desk.accept("PUBLISH iso 2 2020-01-01; 1 b")
+  desk.accept("PROPOSE {target}")
+}
+
 test "a proposal builds on the maintainer's marks" {
   var desk = mirror()
   desk.accept("MARK curl 1")
@@ -214,6 +230,12 @@ test "a target that the policies don't allow is refused, with the most that they
     expect desk.send("PROPOSE {target}")
       == "ERR bad expected a size above 0, such as 1500, 20M or 3T"
   }
+}
+
+test "a proposal that's one byte short isn't marked" {
+  var desk = mirror()
+  proposal = desk.propose(100)
+  expect desk.write(:adopt(Proposal { ..proposal, target: 101 })) fails :proposal_outdated
 }
 
 test "a proposal is checked again if the catalog changes while it's worked out" {

@@ -103,6 +103,15 @@ test "a maintainer may pause for longer than a stranger" {
   })
 }
 
+test "a maintainer who's idle for half an hour is signed out" {
+  with_server(() => {
+    wait(29m, jumps: 3)
+    expect not write_bytes("ann", "", 1s).is_closed()
+    wait(2m, jumps: 3)
+    expect write_bytes("ann", "", 1s).is_closed()
+  })
+}
+
 test "a typing mistake is explained, and the connection stays open until QUIT" {
   with_server(() => {
     expect send("ann", "PORJECTS") == "ERR unknown there's no such command; try HELP"
@@ -196,6 +205,14 @@ test "of two maintainers who confirm at once, one is told to preview again" {
     (ann, bo) = race("CONFIRM 1", "CONFIRM 2")
     expect min(ann, bo) == "ERR stale the catalog has changed; PREVIEW again"
     expect max(ann, bo).starts_with("OK pruning=")
+  })
+}
+
+test "one maintainer's proposal doesn't count on another's marks" {
+  with_server(() => {
+    preview_old_release()
+    sign_in("bo")
+    expect send("bo", "PROPOSE 100").starts_with("* zlib 1 2020-01-01\nOK releases=1 ")
   })
 }
 
@@ -325,6 +342,15 @@ test "the grace period is the whole of --grace, from the confirmation and not th
     expect send("ann", "COLLECT 1").starts_with("ERR early")
     move_clock(2s)
     expect send("ann", "COLLECT 1") == old_list
+  })
+}
+
+test "the server won't start without a grace period" {
+  with_server(() => {
+    send_sigterm()
+    since = checkpoint()
+    start(["--listen", "127.0.0.1:8090", "--grace", each("0s", "999ms")])
+    expect since.exit_codes() == [2]
   })
 }
 
