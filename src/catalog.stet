@@ -122,6 +122,10 @@ pub spec fn Catalog.is_whole(self) -> Bool {
 // still there keeps its date and its files, and a file keeps its size. If the revision is the same,
 // so is all that a preview was worked out from.
 pub spec fn Catalog.follows(self, was: Catalog) -> Bool {
+  opaque
+
+  claim if identical(self, was) { result }
+
   keeps_files = every id: ReleaseId {
     if was.releases.row(id) is not none and @releases.row(id) is not none {
       identical(@manifests.row(id), was.manifests.row(id))
@@ -141,6 +145,13 @@ pub spec fn Catalog.follows(self, was: Catalog) -> Bool {
     and (if was.is_whole() { @is_whole() })
 }
 
+// Whether no release has been retired, restored or removed, and no deletion list has changed.
+pub spec fn Catalog.has_same_prunings(self, was: Catalog) -> Bool {
+  identical(@deletions, was.deletions) and every id: ReleaseId {
+    @retirement(id) == was.retirement(id) and if was.lists(id) { @lists(id) }
+  }
+}
+
 // ## Projects
 
 pub fn Catalog.policy(self, project: Name) -> Policy {
@@ -148,6 +159,8 @@ pub fn Catalog.policy(self, project: Name) -> Policy {
 }
 
 pub fn Catalog.add_project(edit self, name: Name, policy: Policy) {
+  claim if succeeds { @follows(old self) }
+
   if @projects.has(name) { fail Refusal.project_exists(name) }
   if @projects.size() >= max_projects { fail Refusal.over_limit(max_projects, "projects") }
   @projects.insert(name, policy)
@@ -155,6 +168,8 @@ pub fn Catalog.add_project(edit self, name: Name, policy: Policy) {
 }
 
 pub fn Catalog.set_policy(edit self, project: Name, policy: Policy) {
+  claim if succeeds { @follows(old self) }
+
   if @policy(project) == policy { return }
   @projects.put(project, policy)
   @revision += 1
@@ -193,6 +208,9 @@ pub fn Catalog.listed_oldest_first(self) -> List<ReleaseId> {
 }
 
 pub fn Catalog.set_pinned(edit self, id: ReleaseId, is_pinned: Bool) {
+  claim if succeeds { @follows(old self) }
+  claim if succeeds { @has_same_prunings(old self) }
+
   release = @listed_release(id)
   if release.is_pinned == is_pinned { return }
   @releases.put(id, Release { ..release, is_pinned })
@@ -201,6 +219,7 @@ pub fn Catalog.set_pinned(edit self, id: ReleaseId, is_pinned: Bool) {
 
 pub fn Catalog.publish(edit self, release: NewRelease, today: time.Date) {
   claim if succeeds { @follows(old self) }
+  claim if succeeds { @has_same_prunings(old self) }
   claim if succeeds {
     every path: FilePath { @needs(release.id, path) == release.files.has(path) }
   }
@@ -374,7 +393,6 @@ fn Catalog.list_unused(edit self, paths: Set<FilePath>, pruning: PruningNumber) 
   }
 
   for path in paths {
-    invariant identical(self, Catalog { ..old self, sizes: @sizes, deletions: @deletions })
     invariant every other: FilePath {
       if paths.has(other)
           and not _rest.has(other)
@@ -432,6 +450,7 @@ pub spec fn Catalog.may_go(self, id: ReleaseId, today: time.Date) -> Bool {
     and @newer(id.project, release.date).size >= policy.newest
 }
 
+// Whether the project lists as many releases that are newer than this one as its policy keeps.
 pub spec fn Catalog.has_enough_newer(self, id: ReleaseId) -> Bool {
   @releases.row(id) is some(release)
     and @projects.row(id.project) is some(policy)

@@ -17,7 +17,8 @@ pub fn run(
   now: Moment,
   grace: Duration,
 ) -> Text {
-  claim if succeeds { state.catalog.follows(old state.catalog) }
+  // These are the rules in state.stet. Taking each command separately keeps their proofs short.
+  claim if succeeds { state.catalog.follows(old state.catalog) } by { cases command }
   claim if succeeds and (old state).is_valid() { state.is_valid() } by { cases command }
   claim if succeeds and (old state).is_valid() { state.keeps_releases(old state, now) }
   claim if succeeds and (old state).is_valid() { state.keeps_lists(old state, now) } by {

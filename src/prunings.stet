@@ -70,6 +70,7 @@ pub fn Prunings.get(self, number: PruningNumber) -> Pruning {
 
 // ## Previews
 
+// Whether a preview has had this number.
 pub spec fn Prunings.has_given(self, number: PruningNumber) -> Bool { Int(number) <= @last_number }
 
 // Records a preview in place of the maintainer's last one, and returns it.
@@ -80,6 +81,7 @@ pub fn Prunings.preview(
   marked: Set<ReleaseId>,
   today: time.Date,
 ) -> Preview {
+  claim identical(@confirmed, old @confirmed)
   claim if succeeds { identical(@previews.row(maintainer), some(result)) }
   claim if succeeds {
     result.revision == catalog.revision and identical(result.releases, marked)
@@ -129,6 +131,7 @@ pub fn Prunings.confirm(
   }
 
   claim if succeeds and (old self).agree_with(old catalog) { @agree_with(catalog) }
+  claim if succeeds { catalog.follows(old catalog) }
 
   Retirement { pruning: number, due } = retirement
   if @confirmed.has(number) { fail Refusal.already_confirmed(number) }
@@ -159,6 +162,7 @@ pub fn Prunings.restore(edit self, edit catalog: Catalog, number: PruningNumber)
   }
 
   claim if succeeds and (old self).agree_with(old catalog) { @agree_with(catalog) }
+  claim if succeeds { catalog.follows(old catalog) }
 
   pruning = @get(number)
   if pruning.stage is not :pending { fail Refusal.wrong_stage(number, pruning.stage) }
@@ -189,6 +193,7 @@ pub fn Prunings.collect(edit self, edit catalog: Catalog, number: PruningNumber,
   }
 
   claim if succeeds and (old self).agree_with(old catalog) { @agree_with(catalog) }
+  claim if succeeds { catalog.follows(old catalog) }
 
   pruning = @get(number)
   if pruning.stage is :collected { return }
@@ -203,6 +208,7 @@ pub fn Prunings.collect(edit self, edit catalog: Catalog, number: PruningNumber,
 pub fn Prunings.finish(edit self, edit catalog: Catalog, number: PruningNumber) {
   claim succeeds == ((old self).stage(number) == :collected)
   claim if succeeds and (old self).agree_with(old catalog) { @agree_with(catalog) }
+  claim if succeeds { catalog.follows(old catalog) }
 
   pruning = @get(number)
   if pruning.stage is not :collected { fail Refusal.wrong_stage(number, pruning.stage) }
