@@ -78,20 +78,50 @@ PROPOSE doesn't look for a way around those two limits. If the old releases that
 The catalog is kept in memory. A full one with the longest paths took 2 GB, and its reads took up to 3 s. The largest COLLECT held everyone else up for about 5 s. Put `--data` on a disk that has room, since nothing can be confirmed unless it can be saved.
 
 ## What's proved
-These are about the catalog, and take the store's library on trust.
-- No command leaves a file on a deletion list while a release in the catalog has it, whether that release is listed or retired.
+These hold for any run of commands that begins with an empty catalog. They begin with a request that's been parsed, and end before its reply is put into words. They take Stet's store on trust, and believe the machine's clock.
+
+**Needed files**
+- No file is on a deletion list while a release in the catalog has it, whether that release is listed or retired.
+- A release always has its list of files. Neither that list, its date nor a file's size changes while it's in the catalog, and a listed release never vanishes.
+
+**Space**
 - The space that's worked out for a set of marks is the total of just those files that a marked release uses and no other listed release does, each counted once.
-- A confirmation goes through only if the catalog's revision is still that of the maintainer's preview, and no command changes a project, a release or a file's size without raising the revision. It retires the previewed releases and no others, and none of them is pinned or too recent.
-- COLLECT removes nothing for a pruning that was called off, or isn't due yet.
+- COLLECT puts each file of its releases on the deletion list, unless another release has it. The list gives each of its files once, and its `freed` is the sum of their sizes. A file stays on it until that pruning's DONE.
+
+**Previews**
+- PREVIEW saves the same number and releases that its reply is made from, and the catalog's revision at that moment. No number is given twice, and no other command makes or edits a preview.
+- No command changes a project, a release or a file's size without raising the revision.
+- CONFIRM goes through only with the number of that maintainer's saved preview, and only at its revision. It retires the previewed releases and no others.
+
+**Policies**
+- No release is retired while it's pinned, too recent, or one of its project's newest N. A project that loses a release still lists N that are newer, however many go at once.
+- The check that MARK, PREVIEW and CONFIRM make protects no other release.
+
+**The grace period**
+- Only CONFIRM retires a release. Its due time is the time of that confirmation plus the whole grace period, and never moves.
+- Only COLLECT removes a release or adds to a deletion list, and only once it's due. It removes just the releases that this same pruning retired.
+- RESTORE lists again just the releases that its pruning retired, as they were.
+
+**What isn't refused**
+- A current preview of the same marks can be confirmed, unless a policy protects one of them or its number was confirmed already. A pending pruning can always be restored, and collected once it's due, and a collected one can be done. This doesn't cover a crash, a panic, or a server that's short of disk or memory.
+
+**Sign-in**
+- A connection can't read or change the saved data until its token has been accepted, and its requests run under the name of that token's owner. Checking the token is left to Stet's library.
+
+The rules about every change are in src/state.stet, and those about particular commands are at the top of src/commands.stet and in src/prunings.stet. `stet prove --list-claims` prints them all.
 
 ## What's checked as it runs
-- Before any change is saved, src/safeguards.stet checks that a project still has its newest releases, that a release is removed only after it was retired and came due, and again that no needed file is on a deletion list.
 - Each proposal is checked against the policies and its target before it's marked.
+- The proof about the newest N needs the store's index to give each release only once. That's checked on every lookup.
+- Before any change is saved, src/safeguards.stet checks again, by code of its own, the rules on needed files, manifests, the revision, due times and policies.
 
 ## What's only tested
 The rest, including:
-- that a request which should succeed does, and that a proposal is found whenever the policies allow one, with no release to spare, unless the limits on marks stop it (see Limits);
-- the sizes in RELEASES and FILES, the parsing of requests, the wording of replies, and sign-in;
-- races between maintainers, and that saved changes survive crashes and bad disks.
+- that the other requests succeed when they should, and save the policies, pins, dates, sizes and marks that were sent;
+- that a proposal is found whenever the policies allow one, with no release to spare, unless the limits on marks stop it (see Limits);
+- the parsing of requests, and the writing of replies, down to the rows of a preview or a deletion list, and which marks a reply's totals are for;
+- the sizes in RELEASES and FILES, and the limits;
+- that the grace period is the one given to `--grace`, and that a wrong token is refused;
+- races between maintainers, that a refused request changes nothing, and that saved changes survive crashes and bad disks.
 
-src/model.tests compares the console with a plain model on random requests. test/largest.py runs large requests through the built server, and `slow/full.sh tmp/main 7071` does so at every limit.
+src/model.tests compares the console with a plain model, on random requests from two maintainers. test/largest.py runs large requests through the built server, and `slow/full.sh tmp/main 7071` does so at every limit.
