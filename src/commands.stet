@@ -83,6 +83,8 @@ pub fn run(
     }
   }
 
+  claim if (old state).is_valid() and is_in_order(old state, maintainer, command, now) { succeeds }
+
   // COLLECT replies with the whole of that pruning's list, as it's saved.
   claim if succeeds and command is :collect(number) {
     result == replies.deletion_list(state.catalog.deletion_list(number))
@@ -135,6 +137,23 @@ pub fn run(
       state.prunings.finish(edit state.catalog, number)
       replies.ok()
     }
+  }
+}
+
+// Whether the command takes a pruning a step that it's ready for. Such a command is never refused.
+spec fn is_in_order(state: State, maintainer: Str, command: Command, now: Moment) -> Bool {
+  match command {
+    :confirm(number) => state.prunings.previews.row(maintainer) is some(shown)
+      and shown.number == number
+      and shown.revision == state.catalog.revision
+      and shown.releases == state.marks.of(maintainer)
+      and state.prunings.stage(number) is none
+      and every id in shown.releases { state.catalog.may_go(id, time.date(now)) }
+    :restore(number) => state.prunings.stage(number) == :pending
+    :collect(number) => state.prunings.confirmed.row(number) is some(pruning)
+      and (pruning.stage is :collected or (pruning.stage is :pending and pruning.due <= now))
+    :done(number) => state.prunings.stage(number) == :collected
+    else => false
   }
 }
 

@@ -45,11 +45,14 @@ pub spec fn State.keeps_releases(self, was: State, now: Moment) -> Bool {
 }
 
 // What it may do to the deletion lists. A file goes on one only from a release that the same
-// pruning retired, and that's due. It then stays there until the list is done.
+// pruning retired, and that's due. It then stays there until the list is done. No file loses its
+// last release without going on one.
 pub spec fn State.keeps_lists(self, was: State, now: Moment) -> Bool {
   every path: FilePath {
     match (was.catalog.deletions.row(path), @catalog.deletions.row(path)) {
-      (none, none) => true
+      (none, none) => if any id: ReleaseId { was.catalog.needs(id, path) } {
+        any id: ReleaseId { @catalog.needs(id, path) }
+      }
       (none, some(deletion)) => was.catalog.sizes.row(path) == deletion.size and any id: ReleaseId {
         was.catalog.needs(id, path)
           and was.catalog.retirement(id) is some(retirement)

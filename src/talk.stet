@@ -40,6 +40,7 @@ pub fn handle_connection(
   claim before serve_maintainer(_, name, _) { has_signed_in(name) }
   claim before commands.run(_, name, _, _, _) { has_signed_in(name) }
   claim before queries.run(_, name, _, _) { has_signed_in(name) }
+  claim before propose(name, _) { has_signed_in(name) }
 
   maintainer = sign_in(edit connection, tokens) else return
   connection.idle_timeout = 30m  // A person may think for a while between two commands.
