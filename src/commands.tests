@@ -418,3 +418,9 @@ test "a path on a deletion list can't be published until the list is done" {
   desk.accept("DONE 1")
   desk.accept("PUBLISH zlib 1 2021-01-01; 999 z1")
 }
+
+test "a release's file can't be inside a path that another release could have deleted" {
+  var desk = Desk(["PROJECT zlib 1 0", "PUBLISH zlib 1 2020-01-01; 4096 docs"])
+  expect desk.send("PUBLISH zlib 2 2021-01-01; 10 docs/index.html")
+    == "ERR conflict docs can't be both a file and a folder"
+}
