@@ -22,7 +22,7 @@ SPEC.md is a short brief. Each of these was decided the safer way, and is the ow
 
 ## Other rules
 - A name or a version has up to 64 letters, digits and `._-+~:`, and its case matters. A command's doesn't.
-- A path has up to 255 of those and `/=,@%^`. It can't begin with `-` or `~`, or have a part that's empty, `.` or `..`. It should name a file and never a folder, which the server can't check.
+- A path has up to 255 of those and `/=,@%^`. It can't begin with `-` or `~`, or have a part that's empty, `.` or `..`. It has to name a file, so PUBLISH refuses a new path that's inside a known one, or has one inside it, until that one's deletion is DONE. The server can't recognize any other folder.
 - A release has at least one file, and can't be edited once it's published. A file has the same size in every release.
 - Dates are in UTC. A release can't be dated after tomorrow.
 - Marks and previews belong to a maintainer, and outlast a connection or a restart. Only their latest preview can be confirmed.

@@ -241,7 +241,10 @@ pub fn Catalog.publish(edit self, release: NewRelease, today: time.Date) {
     if @deletions.get(path) is some(deletion) { fail Refusal.being_deleted(path, deletion.pruning) }
     match @sizes.get(path) {
       some(known) => if known != size { fail Refusal.other_size(path, known) }
-      none => @sizes.insert(path, size)
+      none => {
+        @check_not_nested(path)
+        @sizes.insert(path, size)
+      }
     }
   }
 
@@ -249,6 +252,19 @@ pub fn Catalog.publish(edit self, release: NewRelease, today: time.Date) {
   @manifests.insert(id, Manifest { paths: files.keys() })
   @entries += files.size
   @revision += 1
+}
+
+// Deleting a folder, or a link to one, would take away the files that are inside it. So no path in
+// a release or on a deletion list may lead through another.
+fn Catalog.check_not_nested(self, path: FilePath) {
+  inside = "{path}/"
+  if @sizes.count_prefix(inside) > 0 or @deletions.count_prefix(inside) > 0 {
+    fail Refusal.file_and_folder(path)
+  }
+
+  for folder in names.folders_of(path) {
+    if @sizes.has(folder) or @deletions.has(folder) { fail Refusal.file_and_folder(folder) }
+  }
 }
 
 pub fn Catalog.retire(edit self, ids: [ReleaseId], retirement: Retirement, today: time.Date) {

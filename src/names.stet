@@ -20,6 +20,16 @@ pub type PruningNumber = distinct Int
 // be taken for an option, or hold anything that a shell would expand or split.
 pub type FilePath = Text where is_file_path(it)
 
+// Returns the folders that a path leads through, which for "a/b/c" are "a" and "a/b".
+pub fn folders_of(path: FilePath) -> List<FilePath> {
+  var folders = List<FilePath>()
+  for at, byte in path.bytes {
+    if byte == '/' { folders.push(FilePath(path[..at])) }
+  }
+
+  folders
+}
+
 pub const max_file_size = 1 << 40
 
 pub type FileSize = Int where 0 <= it <= max_file_size

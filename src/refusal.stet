@@ -16,6 +16,7 @@ pub type Refusal =
   | future_date
   | other_size(FilePath, FileSize)
   | being_deleted(FilePath, PruningNumber)
+  | file_and_folder(FilePath)
   | protected(ReleaseId, Protection)
   | not_marked(ReleaseId)
   | retired(ReleaseId, PruningNumber)
@@ -46,6 +47,7 @@ pub fn Refusal.explain(self) -> Text {
     :future_date => "future a release can't be dated after tomorrow"
     :other_size(path, size) => "conflict {path} is known to have {size} bytes"
     :being_deleted(path, number) => "conflict {path} is on deletion list {number}, which isn't DONE"
+    :file_and_folder(path) => "conflict {path} can't be both a file and a folder"
     :protected(id, protection) => "protected {id} is kept as {protection.name}"
     :not_marked(id) => "missing you haven't marked {id}"
     :retired(id, number) => "retired {id} was retired by pruning {number}"
