@@ -232,6 +232,14 @@ test "a target that the policies don't allow is refused, with the most that they
   }
 }
 
+test "a marked release that's been pinned isn't counted as space that the policies allow" {
+  var desk = mirror()
+  for request in ["MARK curl 1", "PIN curl 1"] { desk.accept(request) }
+  expect desk.send("PROPOSE 374") == "ERR protected curl 1 is kept as pinned"
+  desk.accept("UNMARK curl 1")
+  expect desk.send("PROPOSE 374") == "ERR unreachable the policies allow at most 320 to be freed"
+}
+
 test "a proposal that's one byte short isn't marked" {
   var desk = mirror()
   proposal = desk.propose(100)
