@@ -191,8 +191,17 @@ fn Model.publish(edit self, edit desk: Desk, id: Id, day: Few, files: List<File>
 // The model doesn't choose. It checks that the choice is allowed, is enough, and has none to spare.
 fn Model.propose(edit self, edit desk: Desk, target: Int) {
   removable = Set.of(@listed().map(each => each.id)).filter(id => @may_go(id))
-  if not removable.has_all(@marks()) or @freed(removable) < target {
-    _ = agree(edit desk, "PROPOSE {target}", false)
+  if not removable.has_all(@marks()) {
+    reply = desk.send("PROPOSE {target}")
+    expect @marks()
+      .difference(removable)
+      .any(id => reply == "ERR protected {name_of(id)} is kept as {@standing(id)}")
+    return
+  }
+
+  if @freed(removable) < target {
+    expect desk.send("PROPOSE {target}")
+      == "ERR unreachable the policies allow at most {@freed(removable)} to be freed"
     return
   }
 
@@ -353,5 +362,23 @@ test "a proposal is right for every target" (releases: [(Few, File, File); 6], n
   for target in 1..=64 {
     model.propose(edit desk, target)
     model.run(edit desk, :clear)
+  }
+}
+
+test "a proposal is right for every target, whatever has happened to a mark" (
+  releases: [(Few, File, File); 6],
+  marked: Id,
+  later: Step,
+) {
+  set_time_limit(120s)
+  var desk = Desk(["PROJECT p0 0 0", "PROJECT p1 0 0"]), model = Model {}
+  for id, (day, first, second) in releases {
+    model.run(edit desk, :publish(id, day, first, second))
+  }
+
+  for step in [Step.mark(marked), later] { model.run(edit desk, step) }
+  for target in 1..=64 {
+    var trial_model = copy model, trial_desk = copy desk
+    trial_model.propose(edit trial_desk, target)
   }
 }
