@@ -9,7 +9,8 @@ import ./refusal { Refusal }
 pub data Proposal { releases: List<ReleaseId>, target: Int }
 
 // Takes the oldest releases that may go until the target is met, and then spares each one that the
-// target can do without, newest first. It fails only if taking them all wouldn't be enough.
+// target can do without, newest first. It fails only if a mark has become protected, or if taking
+// them all wouldn't be enough.
 //
 // Choosing by each release's own bytes wouldn't do, since a file that several old releases share is
 // freed by none of them alone.
@@ -19,6 +20,8 @@ pub fn propose(
   target: Int,
   today: time.Date,
 ) -> Proposal {
+  catalog.check_removable(marked.keys(), today)
+
   listed = catalog.listed_oldest_first()
   var tally = Tally {}
   for id in listed { tally.count(catalog, id) }
