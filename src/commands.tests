@@ -255,6 +255,13 @@ test "a proposal is checked again if the catalog changes while it's worked out" 
   expect desk.write(:adopt(proposal)) fails :protected(_, :pinned)
 }
 
+test "a proposal that's overtaken by a MARK adds nothing that it could do without" {
+  var desk = mirror()
+  proposal = desk.propose(100)
+  expect desk.send("MARK zlib 2").contains("freed=200")
+  expect desk.write(:adopt(proposal)) fails :proposal_outdated
+}
+
 // ## Previews and confirmations
 
 test "a confirmation retires what was previewed, and takes it out of everyone's marks" {
