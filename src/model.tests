@@ -382,3 +382,30 @@ test "a proposal is right for every target, whatever has happened to a mark" (
     trial_model.propose(edit trial_desk, target)
   }
 }
+
+// Other requests run between PROPOSE's two steps.
+test "a proposal is what it would be if it were asked for now, or else is refused as stale" (
+  releases: [(Few, File, File); 5],
+  target: Target,
+  between: Turn,
+) {
+  var desk = Desk(["PROJECT p0 0 0", "PROJECT p1 0 0"]), model = Model {}
+  for id, (day, first, second) in releases {
+    model.run(edit desk, :publish(id, day, first, second))
+  }
+
+  proposal = desk.propose(target) catch :out_of_reach(_) { return }
+  before = (desk.send("PROJECTS"), desk.send("MARKS"))
+  model.seat(edit desk, between.who)
+  model.run(edit desk, between.step)
+  model.seat(edit desk, :ann)
+  has_changed = (desk.send("PROJECTS"), desk.send("MARKS")) != before
+
+  var fresh = copy desk
+  reply = desk.write(:adopt(proposal)) catch :proposal_outdated {
+    expect has_changed
+    return
+  }
+
+  expect reply.trim_end() == fresh.send("PROPOSE {target}")
+}
