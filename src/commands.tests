@@ -252,7 +252,11 @@ test "a proposal is checked again if the catalog changes while it's worked out" 
   desk.accept("PUBLISH curl 2 2024-01-01; 100 z1")
   expect desk.write(:adopt(proposal)) fails :proposal_outdated
   desk.accept("PIN zlib 1")
-  expect desk.write(:adopt(proposal)) fails :protected(_, :pinned)
+  expect desk.write(:adopt(proposal)) fails :proposal_outdated
+
+  // The policies are checked even if it claims to be current.
+  current = Proposal { ..proposal, revision: desk.state.catalog.revision }
+  expect desk.write(:adopt(current)) fails :protected(_, :pinned)
 }
 
 test "a proposal that's overtaken by a MARK adds nothing that it could do without" {

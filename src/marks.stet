@@ -40,7 +40,12 @@ pub fn Marks.adopt(
   catalog: Catalog,
   today: time.Date,
 ) -> Space {
-  @add(maintainer, @of(maintainer).keys() + proposal.releases, catalog, today)
+  marked = @of(maintainer)
+  if proposal.revision != catalog.revision or proposal.marked != marked {
+    fail Refusal.proposal_outdated
+  }
+
+  @add(maintainer, marked.keys() + proposal.releases, catalog, today)
   measured = space.measure(catalog, @of(maintainer))
   if measured.freed_bytes() < proposal.target { fail Refusal.proposal_outdated }
   measured

@@ -5,8 +5,9 @@ import ./catalog { Catalog }
 import ./names { FilePath, ReleaseId }
 import ./refusal { Refusal }
 
-// With a maintainer's marks, these releases should free at least `target` bytes.
-pub data Proposal { releases: List<ReleaseId>, target: Int }
+// With those that were `marked`, these releases should free at least `target` bytes, while the
+// catalog is at this revision.
+pub data Proposal { releases: List<ReleaseId>, target: Int, marked: Set<ReleaseId>, revision: Int }
 
 // Takes the oldest releases that may go until the target is met, and then spares each one that the
 // target can do without, newest first. It fails only if a mark has become protected, or if taking
@@ -47,7 +48,7 @@ pub fn propose(
     releases.push(id)
   }
 
-  Proposal { releases, target }
+  Proposal { releases, target, marked, revision: catalog.revision }
 }
 
 // How many of the releases that would stay use each file, and the bytes of those that none uses.
