@@ -173,6 +173,7 @@ def full_memory():
             if not last.startswith("OK"):
                 break
         assert last.startswith("ERR unsaved"), last
+        assert console.ask("PROPOSE 1") == ["os 0 2000-01-01"]
         console.ask("MARK os 0 1 2")
         console.ask("PREVIEW")
         console.ask("CONFIRM 1")
