@@ -1,6 +1,7 @@
 #!/usr/bin/env python3
 # Fills the built server to each of its limits, runs every request there, and prints the times.
 # Without the argument "full", which slow/full.sh gives, the catalog itself is kept smaller.
+import math
 import os
 import socket
 import subprocess
@@ -162,17 +163,33 @@ def many_projects():
         assert len(console.ask("PROJECTS")) == 100_000
 
 
+def fill_memory(console, users, path_size):
+    """Publishes releases of 100 files, each in `users` of them, and returns how many fitted."""
+    console.ask("PROJECT os 0 0")
+    for n in range(10_000):
+        paths = [f"{n // users}/{number}/".ljust(path_size, "x") for number in range(100)]
+        console.socket.sendall(f"{publish('os', n, '2000-01-01', paths, 1)}\n".encode())
+        _, last = console.read_reply()
+        if not last.startswith("OK"):
+            break
+    assert last.startswith("ERR unsaved"), last
+    return n
+
+
+def reads_in_full_memory(users):
+    """A read that covers the whole catalog mustn't need room for a second copy of its paths."""
+    with Console(f"reads-{users}", STET_MEMORY="40M") as console:
+        releases = fill_memory(console, users, 60)
+        console.ask("PROJECTS")
+        assert len(console.ask("RELEASES os")) == releases
+        assert len(console.ask("FILES os 0")) == 100
+        console.ask("PROPOSE 1T", f"at most {100 * math.ceil(releases / users)} ")
+
+
 def full_memory():
     """Once there's no room for another release, pruning still works."""
     with Console("memory", STET_MEMORY="40M") as console:
-        console.ask("PROJECT os 0 0")
-        for n in range(10_000):
-            paths = [f"{n}/{number}/".ljust(255, "x") for number in range(100)]
-            console.socket.sendall(f"{publish('os', n, '2000-01-01', paths, 1)}\n".encode())
-            _, last = console.read_reply()
-            if not last.startswith("OK"):
-                break
-        assert last.startswith("ERR unsaved"), last
+        fill_memory(console, 1, 255)
         assert console.ask("PROPOSE 1") == ["os 0 2000-01-01"]
         console.ask("MARK os 0 1 2")
         console.ask("PREVIEW")
@@ -192,3 +209,5 @@ else:
     many_releases(11_000)
     proposal_over_the_limit()
     full_memory()
+    for users in [1, 2, 9]:
+        reads_in_full_memory(users)
