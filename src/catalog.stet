@@ -666,6 +666,10 @@ pub fn Catalog.count_users(self, path: FilePath) -> Int {
   @manifests.count_by(it => it.path, path)
 }
 
+// Whether the file has so many users that a request should search them just once, and remember the
+// answer. Such files are few, and a server may have no room to remember something about every file.
+pub fn Catalog.is_widely_shared(self, path: FilePath) -> Bool { @count_users(path) > 8 }
+
 // Whether the file is used by a listed release that isn't one of `chosen`.
 pub fn Catalog.is_listed_outside(self, path: FilePath, chosen: Set<ReleaseId>) -> Bool {
   claim result == any id: ReleaseId { @needs(id, path) and @lists(id) and not chosen.has(id) }
@@ -675,4 +679,9 @@ pub fn Catalog.is_listed_outside(self, path: FilePath, chosen: Set<ReleaseId>) -
   }
 
   false
+}
+
+pub fn Catalog.count_listed_outside(self, path: FilePath, chosen: Set<ReleaseId>) -> Int {
+  users = @manifests.all_with_key(it => it.path, path).keys()
+  users.count(id => not chosen.has(id) and @is_listed(id))
 }

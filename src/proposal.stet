@@ -25,7 +25,6 @@ pub fn propose(
 
   listed = catalog.listed_oldest_first()
   var tally = Tally {}
-  for id in listed { tally.count(catalog, id) }
   for id in marked { tally.remove(catalog, id) }
 
   protections = catalog.protections(listed, today)
@@ -51,25 +50,35 @@ pub fn propose(
   Proposal { releases, target, marked, revision: catalog.revision }
 }
 
-// How many of the releases that would stay use each file, and the bytes of those that none uses.
-type Tally { users: Map<FilePath, Int> = Map(), freed: Int = 0 }
-
-fn Tally.count(edit self, catalog: Catalog, id: ReleaseId) {
-  for path in catalog.paths(id) { @users.get_or_insert(path, 0) += 1 }
+// The bytes that would be freed if the `gone` releases were removed.
+type Tally {
+  gone: Set<ReleaseId> = Set(),
+  freed: Int = 0,
+  users: Map<FilePath, Int> = Map(),  // how many releases would still use a widely shared file
 }
 
 fn Tally.remove(edit self, catalog: Catalog, id: ReleaseId) {
+  @gone.add(id)
   for path in catalog.paths(id) {
-    edit users = @users.get(path) else panic("every listed release was counted")
-    users -= 1
-    if users == 0 { @freed += catalog.size(path) }
+    if edit @users.get(path) is some(users) { users -= 1 }
+    if not @is_used(catalog, path) { @freed += catalog.size(path) }
   }
 }
 
 fn Tally.put_back(edit self, catalog: Catalog, id: ReleaseId) {
   for path in catalog.paths(id) {
-    edit users = @users.get(path) else panic("every listed release was counted")
-    if users == 0 { @freed -= catalog.size(path) }
-    users += 1
+    if not @is_used(catalog, path) { @freed -= catalog.size(path) }
+    if edit @users.get(path) is some(users) { users += 1 }
   }
+
+  @gone.swap_remove(id)
+}
+
+fn Tally.is_used(edit self, catalog: Catalog, path: FilePath) -> Bool {
+  if @users.get(path) is some(users) { return users > 0 }
+  if not catalog.is_widely_shared(path) { return catalog.is_listed_outside(path, @gone) }
+
+  users = catalog.count_listed_outside(path, @gone)
+  @users[path] = users
+  users > 0
 }

@@ -56,7 +56,7 @@ pub fn measure(catalog: Catalog, chosen: Set<ReleaseId>) -> Space {
 pub data Footprint { own: Int = 0, shared: Int = 0 }
 
 // Returns the footprint of each of these listed releases. Calling `measure` on each would search a
-// shared file's users again and again, past any that are retired.
+// widely shared file's users again and again, past any that are retired.
 pub fn footprints(catalog: Catalog, ids: [ReleaseId]) -> List<Footprint> {
   var found = List<Footprint>(), shared = Set<FilePath>()
   for id in ids {
@@ -64,7 +64,7 @@ pub fn footprints(catalog: Catalog, ids: [ReleaseId]) -> List<Footprint> {
     var footprint = Footprint {}
     for path in catalog.paths(id) {
       if shared.has(path) or catalog.is_listed_outside(path, alone) {
-        shared.add(path)
+        if catalog.is_widely_shared(path) { shared.add(path) }
         footprint.shared += catalog.size(path)
       } else {
         footprint.own += catalog.size(path)
