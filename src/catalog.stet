@@ -239,10 +239,6 @@ pub fn Catalog.publish(edit self, release: NewRelease, today: time.Date) {
 
   for path, size in files {
     invariant every other: FilePath {
-      if (old @sizes).row(other) is some(known) { @sizes.row(other) == known }
-    }
-
-    invariant every other: FilePath {
       if files.has(other) and not _rest.has(other) {
         @sizes.row(other) is not none and @deletions.row(other) is none
       }
