@@ -4,11 +4,14 @@
 SPEC.md is a short brief. Each of these was decided the safer way, and is the owner's to change.
 
 - **When are two files the same file?** When they have the same path, byte for byte, as in a package pool. The server never looks at the mirror's disk, so it can't see links, or names that a file system treats as one (`a.deb` and `A.deb`). Publish each file under its real path, and publish every release before pruning.
-- **What is a retention policy?** A project keeps its newest N releases, all that are less than D days old, and any that are pinned. A release is one of the newest N unless N listed releases have a later date, so releases of the same day stay or go together.
+- **What about a file whose name isn't allowed, as with a space or an accent?** Its PUBLISH is refused, so nothing protects the files that its release shares. Publish the release without that file.
+- **What is a retention policy?** A project keeps its newest N releases, all that are less than D days old, and any that are pinned. A release is one of the newest N unless N listed releases have a later date, so releases of the same day stay or go together. Age counts calendar days, so with D = 1 a release may go at the next midnight.
 - **Does the policy bind a maintainer's own marks, or only proposals?** Both. To remove a release that it protects, change the policy first.
-- **What if a policy is tightened during a grace period?** It doesn't bring back what's already retired. RESTORE does.
+- **What if a policy is tightened during a grace period?** It doesn't bring back what's already retired, and neither POLICY nor COLLECT warns of that. RESTORE does bring it back. COLLECT could be refused instead.
 - **How long is the grace period?** A week, unless `--grace` says otherwise.
-- **Who deletes the files?** A maintainer or their script, from the deletion list. The server deletes nothing.
+- **Who deletes the files?** A maintainer or their script, from the deletion list. The server deletes nothing. Two maintainers can hold the same list, and nothing stops one from using their copy after the other's DONE, when its paths may name new files. A list could belong to one of them instead.
+- **Should PROPOSE look for a set within the limits on marks?** It doesn't, and is refused if its oldest-first choice would pass them. It could fall back on the largest releases, which may be newer.
+- **How much memory should be kept for pruning?** PUBLISH stops at three quarters of the limit. From there only small changes fit, so a large pruning can be neither collected nor restored until the server has more. Stopping PUBLISH sooner would prevent that, with a smaller catalog.
 - **Who is a maintainer?** Anyone who has a token in TOKENS. They all have the same rights over every project.
 
 ## Rules that must always hold

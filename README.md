@@ -49,7 +49,7 @@ Once it's due, get the list. Delete its files, and only then send DONE:
 test/run.sh does all of this from a shell script, on real files.
 
 ## The protocol
-A request is a line of words. A reply is any number of rows that begin with `* `, and then a line that begins with `OK`, or with `ERR` and a word for the reason. **Don't delete from a list until its `OK` has arrived.**
+A request is a line of words. A reply is any number of rows that begin with `* `, and then a line that begins with `OK`, or with `ERR` and a word for the reason. **Don't delete from a list until its `OK` has arrived.** Pass its paths as arguments, as `xargs rm --` does, since a shell may expand one that's pasted into a command.
 
 | Request | What it does |
 |-|-|
@@ -58,7 +58,7 @@ A request is a line of words. A reply is any number of rows that begin with `* `
 | `MARK project version...`, `UNMARK project version...`, `CLEAR`, `MARKS` | Change or list your marks. Each reply has the `files` and bytes that would be `freed`, and the bytes that stay because they're `shared`. |
 | `PROPOSE size` | Adds marks until they'd free that much, as in `1500`, `20M` or `3T`. It prefers old releases, and adds none that it could do without. |
 | `PREVIEW` | Shows what your marks would do, and gives a number. |
-| `CONFIRM number` | Retires those releases. It's `ERR stale` if the catalog or your marks have changed since. |
+| `CONFIRM number` | Retires those releases. It's `ERR stale` if the catalog has changed since, or your marks are no longer the same. |
 | `PRUNINGS`, `PRUNING number` | List the unfinished prunings, or one's releases. |
 | `RESTORE number` | Calls a pruning off, at any time until it's collected. |
 | `COLLECT number` | After the grace period, removes the releases for good and gives the deletion list. Sent again, it gives the same list. |
@@ -75,7 +75,9 @@ The catalog holds 100,000 projects and 100,000 releases, with 2,000,000 files be
 
 PROPOSE doesn't look for a way around those two limits. If the old releases that it picks would pass one, it's `ERR limit`, even where newer ones would reach the target within them. So `PROPOSE 1M` can be refused where `PROPOSE 1G` succeeds. MARK the releases yourself then, or try another size.
 
-The catalog is kept in memory. A full one with the longest paths took 2 GB, and its reads took up to 3 s. The largest COLLECT held everyone else up for about 5 s. Put `--data` on a disk that has room, since nothing can be confirmed unless it can be saved.
+The catalog is kept in memory. A full one with the longest paths took 2 GB, and its reads took up to 7 s. The largest COLLECT or PUBLISH held everyone else up for as long as 10 s. Put `--data` on a disk that has room, since nothing can be confirmed unless it can be saved.
+
+Once the catalog fills three quarters of the memory (`STET_MEMORY`, or the machine's), PUBLISH is refused. You can still browse, and prune a few releases at a time. A larger MARK, COLLECT or RESTORE may get `ERR unsaved` or lose its connection, and then needs more memory.
 
 ## What's proved
 These hold for any run of commands that begins with an empty catalog. They begin with a request that's been parsed, and end before its reply is put into words. They take Stet's store on trust, and believe the machine's clock.
@@ -120,6 +122,7 @@ The rest, including:
 - that the other requests succeed when they should, and save the policies, pins, dates, sizes and marks that were sent;
 - that a proposal is found whenever the policies allow one, with no release to spare, unless the limits on marks stop it (see Limits);
 - the parsing of requests, and the writing of replies, down to the rows of a preview or a deletion list, and which marks a reply's totals are for;
+- that no path is inside another, since the proofs compare whole paths;
 - the sizes in RELEASES and FILES, and the limits;
 - that the grace period is the one given to `--grace`, and that a wrong token is refused;
 - races between maintainers, that a refused request changes nothing, and that saved changes survive crashes and bad disks.

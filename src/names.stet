@@ -17,7 +17,7 @@ pub type PruningNumber = distinct Int
 
 // Where a file is, below the top of the mirror. A file is known by its path, so a path has only one
 // spelling. Paths also end up in a script that deletes them, so one can't lead out of the mirror,
-// be taken for an option, or hold anything that a shell would expand or split.
+// be taken for an option, or hold a space, a quote, a wildcard or a `$`.
 pub type FilePath = Text where is_file_path(it)
 
 // Returns the folders that a path leads through, which for "a/b/c" are "a" and "a/b".
