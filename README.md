@@ -68,7 +68,7 @@ A request is a line of words. A reply is any number of rows that begin with `* `
 | `PUBLISH project version date` | Adds a release. A `size path` line follows for each file, and then `END`. |
 | `HELP`, `QUIT` | |
 
-A request that gets `ERR` has changed nothing, except that after `ERR unsure`, or no reply, it may have been saved.
+A request that gets `ERR` has changed nothing, except that after `ERR unsure`, or no reply, it may have been saved, or be about to be.
 
 ## Limits
 The catalog holds 100,000 projects and 100,000 releases, with 2,000,000 files between them, counting a shared file once for each release. A release may have 100,000 files, of up to 1 TiB each. One pruning may have 10,000 releases and 200,000 files, counted the same way, so prune more than that in rounds.

@@ -250,6 +250,7 @@ test "whatever fails, a confirmation is saved whole or not at all, and can be se
     preview_old_release()
     reply = simulate(() => send("ann", "CONFIRM 1"))
 
+    if reply.is_empty() { wait(30s) }  // A slow disk may still be saving it.
     sign_in("bo")
     was_saved = send("bo", "PRUNINGS").ends_with("OK prunings=1")
     expect send("bo", "RELEASES zlib").contains("OK releases={if was_saved { 1 } else { 2 }} ")
@@ -259,6 +260,21 @@ test "whatever fails, a confirmation is saved whole or not at all, and can be se
     close("ann")
     sign_in("ann")
     expect send("ann", "CONFIRM 1").starts_with(if was_saved { "ERR confirmed" } else { "OK" })
+  })
+}
+
+test "a confirmation that's still being saved when its connection drops happens just once" {
+  with_server(() => {
+    preview_old_release()
+    sign_in("bo")
+    set_disk_fault(:slow(5s))
+    expect write_bytes("ann", "CONFIRM 1\n", 1s).bytes().is_empty()
+    close("ann")
+    expect send("bo", "PRUNINGS") == "OK prunings=0"
+
+    sign_in("ann")
+    expect send("ann", "CONFIRM 1") == "ERR confirmed pruning 1 was confirmed already"
+    expect send("bo", "PRUNINGS").ends_with("OK prunings=1")
   })
 }
 
