@@ -1,18 +1,7 @@
 # Notes
 
 ## Open questions
-SPEC.md is a short brief. Each of these was decided the safer way, and is the owner's to change.
-
-- **When are two files the same file?** When they have the same path, byte for byte, as in a package pool. The server never looks at the mirror's disk, so it can't see links, or names that a file system treats as one (`a.deb` and `A.deb`). Publish each file under its real path, and publish every release before pruning.
-- **What about a file whose name isn't allowed, as with a space or an accent?** Its PUBLISH is refused, so nothing protects the files that its release shares. Publish the release without that file.
-- **What is a retention policy?** A project keeps its newest N releases, all that are less than D days old, and any that are pinned. A release is one of the newest N unless N listed releases have a later date, so releases of the same day stay or go together. Age counts calendar days, so with D = 1 a release may go at the next midnight.
-- **Does the policy bind a maintainer's own marks, or only proposals?** Both. To remove a release that it protects, change the policy first.
-- **What if a policy is tightened during a grace period?** It doesn't bring back what's already retired, and neither POLICY nor COLLECT warns of that. RESTORE does bring it back. COLLECT could be refused instead.
-- **How long is the grace period?** A week, unless `--grace` says otherwise.
-- **Who deletes the files?** A maintainer or their script, from the deletion list. The server deletes nothing. Two maintainers can hold the same list, and nothing stops one from using their copy after the other's DONE, when its paths may name new files. A list could belong to one of them instead.
-- **Should PROPOSE look for a set within the limits on marks?** It doesn't, and is refused if its oldest-first choice would pass them. It could fall back on the largest releases, which may be newer.
-- **How much memory should be kept for pruning?** PUBLISH stops at three quarters of the limit. From there only small changes fit, so a large pruning can be neither collected nor restored until the server has more. Stopping PUBLISH sooner would prevent that, with a smaller catalog.
-- **Who is a maintainer?** Anyone who has a token in TOKENS. They all have the same rights over every project.
+None.
 
 ## Rules that must always hold
 1. A file that a release still needs is never on a deletion list. That includes a release that's published later, and a retired one that can still be restored.
@@ -24,16 +13,23 @@ SPEC.md is a short brief. Each of these was decided the safer way, and is the ow
 7. Only a maintainer who has signed in can see or change anything.
 
 ## Other rules
+- A maintainer is anyone who has a token in TOKENS. They all have the same rights over every project.
 - A name or a version has up to 64 letters, digits and `._-+~:`, and its case matters. A command's doesn't.
 - A path has up to 255 of those and `/=,@%^`. It can't begin with `-` or `~`, or have a part that's empty, `.` or `..`. It has to name a file, so PUBLISH refuses a new path that's inside a known one, or has one inside it, until that one's deletion is DONE. The server can't recognize any other folder.
+- A PUBLISH with any other path, such as one with a space or an accent, is refused. Nothing protects the files that its release shares until it's published without that file.
+- A file is known by its path, byte for byte. The server never looks at the mirror's disk, so it can't see links, or names that a file system treats as one (`a.deb` and `A.deb`). Publish each file under its real path, and publish every release before pruning.
+- PUBLISH stops at three quarters of the memory. From there only small changes fit, so a large pruning can be neither collected nor restored until the server has more.
 - A release has at least one file, and can't be edited once it's published. A file has the same size in every release.
 - Dates are in UTC. A release can't be dated after tomorrow.
+- A policy protects a project's newest N releases, all that are less than D days old, and any that are pinned. A release is one of the newest N unless N listed releases have a later date, so releases of the same day stay or go together. Age counts calendar days, so with D = 1 a release may go at the next midnight.
+- A policy binds a maintainer's own marks as well as proposals. To remove a release that it protects, change the policy first.
 - Marks and previews belong to a maintainer, and outlast a connection or a restart. Only their latest preview can be confirmed.
 - Adding a project or a release, changing a policy or a pin, CONFIRM, RESTORE and a first COLLECT each make every preview stale. Setting a policy or a pin to what it already is doesn't.
 - A marked release that becomes protected stays marked, and is counted in the totals. PREVIEW and PROPOSE are refused until it's unmarked. One that's retired leaves everyone's marks.
 - A proposal isn't always the smallest that would do. If it would pass the limits on marks, it's refused. It's `ERR stale` if the catalog or that maintainer's marks change while it's being worked out.
 - A preview takes it that earlier prunings will go through. A file that two prunings share goes on the list of whichever is collected last. So a list may differ from its preview, as it also does if a release that uses one of its files is published or restored meanwhile.
-- A pruning's due time is fixed when it's confirmed, and is compared with the machine's clock. Its list is made by the first COLLECT after that, and not before anyone asks.
+- The grace period is a week, unless `--grace` says otherwise. A pruning's due time is fixed when it's confirmed, and is compared with the machine's clock. Its list is made by the first COLLECT after that, and not before anyone asks.
 - A retired release isn't in RELEASES, and can't be marked or pinned. FILES still shows it, and counts it among a file's releases.
-- After DONE, a list is never given again. A copy of it mustn't be used either, since its paths may name new files.
+- The server deletes nothing. Any maintainer may fetch a deletion list, delete its files and send DONE.
+- After DONE, a list is never given again. A copy of it mustn't be used either, whoever sent the DONE, since its paths may name new files.
 - The server closes a connection after a failed LOGIN, a line of over 4,096 bytes, 30 idle minutes (one, before LOGIN), or a request that takes 5 minutes to arrive.
