@@ -443,3 +443,31 @@ test "a release's file can't be inside a path that another release could have de
   expect desk.send("PUBLISH zlib 2 2021-01-01; 10 docs/index.html")
     == "ERR conflict docs can't be both a file and a folder"
 }
+
+// ## Blocked prunings
+
+fn three_releases() -> Desk {
+  Desk([
+    "PROJECT z 1 0",
+    "PUBLISH z 1 2020-01-01; 100 z1",
+    "PUBLISH z 2 2021-01-01; 200 z2",
+    "PUBLISH z 3 2022-01-01; 300 z3",
+  ])
+}
+
+test "a policy that's tightened in the grace period stops COLLECT, but not RESTORE" {
+  var desk = three_releases()
+  prune(edit desk, "z 1 2", 1)
+  desk.accept("POLICY z 2 0")
+  desk.now += grace - 1ms
+  expect desk.send("COLLECT 1") == "ERR early the grace period ends at 2027-03-03T12:00:00.000Z"
+
+  desk.now += 1ms
+  expect desk.send("COLLECT 1") == "ERR protected z 2 is kept as newest"
+  expect standings(edit desk, "z") == "3 newest"
+  expect desk.rows("PRUNINGS")
+    == ["pruning=1 stage=pending releases=2 due=2027-03-03T12:00:00.000Z by=ann"]
+
+  expect desk.send("RESTORE 1") == "OK"
+  expect standings(edit desk, "z") == "3 newest, 2 newest, 1 removable"
+}
