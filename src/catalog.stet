@@ -479,6 +479,44 @@ pub spec fn Catalog.has_enough_newer(self, id: ReleaseId) -> Bool {
     and @newer(id.project, release.date).size >= policy.newest
 }
 
+// What `newer` would be if this pruning alone were restored.
+pub spec fn Catalog.newer_if_restored(
+  self,
+  pruning: PruningNumber,
+  project: Name,
+  date: time.Date,
+) -> [ReleaseId] {
+  opaque
+
+  claim every id: ReleaseId { result.has(id) == @would_be_newer(id, pruning, project, date) }
+  claim result.all_distinct(id => id)
+
+  @releases.contents().keys().filter(id => @would_be_newer(id, pruning, project, date))
+}
+
+pub spec fn Catalog.would_be_newer(
+  self,
+  id: ReleaseId,
+  pruning: PruningNumber,
+  project: Name,
+  date: time.Date,
+) -> Bool {
+  id.project == project
+    and (@lists(id) or @is_retired_by(id, pruning))
+    and @releases.row(id) is some(release)
+    and release.date > date
+}
+
+// Whether the release is retired, and no policy would protect it if its pruning were restored.
+pub spec fn Catalog.may_go_if_restored(self, id: ReleaseId, today: time.Date) -> Bool {
+  @releases.row(id) is some(release)
+    and release.retirement is some(retirement)
+    and @projects.row(id.project) is some(policy)
+    and not release.is_pinned
+    and time.days_between(release.date, today) >= policy.days
+    and @newer_if_restored(retirement.pruning, id.project, release.date).size >= policy.newest
+}
+
 // The latest of a project's releases to go had enough newer ones, and they all stay.
 proof fn keeps_enough_newer(
   was: Catalog,

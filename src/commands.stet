@@ -31,6 +31,12 @@ pub fn run(
     cases command
   }
 
+  claim if succeeds and (old state).is_valid() {
+    state.removes_no_protected(old state, time.date(now))
+  } by {
+    cases command
+  }
+
   // PREVIEW saves the very preview that it shows. That's of the maintainer's marks and the catalog
   // as it stands, and has a number that's never been given before.
   claim if succeeds and command is :preview {

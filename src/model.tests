@@ -7,12 +7,13 @@ type Project = Int where 0 <= it <= 1
 type Id = Int where 0 <= it <= 5  // Three versions of each project.
 type File = Int where 0 <= it <= 5
 type Few = Int where 0 <= it <= 2
+type Days = Int where 0 <= it <= 5  // A release is two to four days old when it's first due.
 type Target = Int where 1 <= it <= 40
 type Who = ann | bo
 
 type Step =
   | publish(Id, day: Few, File, File)
-  | policy(Project, newest: Few, days: Few)
+  | policy(Project, newest: Few, Days)
   | pin(Id, Bool)
   | mark(Id)
   | unmark(Id)
@@ -249,17 +250,41 @@ fn Model.restore(edit self, edit desk: Desk, at: Int) {
   number = @batches[at].number
   if not agree(edit desk, "RESTORE {number}", @batches[at].stage == "pending") { return }
 
-  for edit release in @releases {
-    if release.retired_by == number { release.retired_by = none }
-  }
-
+  @list_again(number)
   @batches[at].stage = "restored"
   @note_change()
 }
 
+fn Model.list_again(edit self, number: Int) {
+  for edit release in @releases {
+    if release.retired_by == number { release.retired_by = none }
+  }
+}
+
+// The releases that a policy would protect if this pruning alone were restored, and why.
+fn Model.blockers(self, batch: Batch) -> List<(Id, Text)> {
+  if batch.stage != "pending" { return [] }
+
+  var restored = copy self
+  restored.list_again(batch.number)
+  batch.ids.filter(id => not restored.may_go(id)).map(id => (id, restored.standing(id)))
+}
+
 fn Model.collect(edit self, edit desk: Desk, at: Int) {
   number = @batches[at].number
-  if @batches[at].stage == "pending" and @today >= @batches[at].due_day {
+  if @batches[at].stage == "pending" {
+    if @today < @batches[at].due_day {
+      expect desk.send("COLLECT {number}").starts_with("ERR early ")
+      return
+    }
+
+    blockers = @blockers(@batches[at])
+    if not blockers.is_empty() {
+      reply = desk.send("COLLECT {number}")
+      expect blockers.any(((id, why)) => reply == "ERR protected {name_of(id)} is kept as {why}")
+      return
+    }
+
     before = files_in(@releases)
     @releases.retain(release => release.retired_by != number)
     after = files_in(@releases)
@@ -349,6 +374,25 @@ test "it agrees when two maintainers' marks and previews meet" (
     Turn { who: :bo, step: :confirm },
   ]
   compare_with_model(releases, opening + [between[0]] + closing)
+}
+
+// Random turns seldom change a policy while prunings are pending, so here two of them are.
+test "it agrees when policies change in the grace period" (
+  releases: [(Few, File, File); 5],
+  pruned: [Id; 3],
+  policies: [(Few, Days); 2],
+  waited: Few,
+  later: [Step; 2],
+) {
+  set_time_limit(120s)
+  var steps: List<Step> = [:mark(pruned[0]), :prune(pruned[1]), :prune(pruned[2]), :wait(waited)]
+  for project in 0..2 {
+    (newest, days) = policies[project]
+    steps.push(:policy(project, newest, days))
+  }
+
+  steps.extend([later[0], :collect(1), later[1]])
+  compare_with_model(releases, steps.map(step => Turn { who: :ann, step }))
 }
 
 // Random steps seldom ask for exactly what some releases free, which is where a slip would show.

@@ -74,6 +74,16 @@ pub spec fn State.keeps_protected(self, was: State, today: time.Date) -> Bool {
   }
 }
 
+// A release leaves the catalog only if its policy, as it stands now, would still let it go. Its
+// project has enough newer ones without counting any that are retired.
+pub spec fn State.removes_no_protected(self, was: State, today: time.Date) -> Bool {
+  every id: ReleaseId {
+    if was.catalog.releases.row(id) is not none and @catalog.releases.row(id) is none {
+      was.catalog.may_go_if_restored(id, today) and was.catalog.has_enough_newer(id)
+    }
+  }
+}
+
 pub State is saved_state.Stored {
   // This runs after every change, and nothing is saved if a rule is broken.
   fn rules(before: State, after: State, edit tx: saved_state.Tx) {
@@ -105,6 +115,7 @@ pub State is saved_state.Stored {
       proved require if before.is_valid() { after.keeps_releases(before, tx.now) }
       proved require if before.is_valid() { after.keeps_lists(before, tx.now) }
       proved require if before.is_valid() { after.keeps_protected(before, time.date(tx.now)) }
+      proved require if before.is_valid() { after.removes_no_protected(before, time.date(tx.now)) }
     }
   }
 }
