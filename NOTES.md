@@ -7,10 +7,11 @@ None.
 1. A file that a release still needs is never on a deletion list. That includes a release that's published later, and a retired one that can still be restored.
 2. The space that I'm told I'll free counts each file once, and only if no release that stays listed uses it.
 3. If the catalog has changed since my preview, my confirmation is refused. Otherwise it retires just what I previewed.
-4. A release that its project's policy protects is never retired, whether I chose it or the server did.
+4. A release that its project's policy protects is never retired, whether I chose it or the server did. COLLECT never removes a release that the policy, as it stands then, would protect if that pruning were restored.
 5. Nothing goes on a deletion list until its release has been retired for the whole grace period. Until the list is made, I can undo it all.
 6. What the server has answered OK to survives a crash, and what it has refused changes nothing.
 7. Only a maintainer who has signed in can see or change anything.
+8. A pending pruning that's due and isn't blocked can always be collected.
 
 ## Other rules
 - A maintainer is anyone who has a token in TOKENS. They all have the same rights over every project.

@@ -61,12 +61,14 @@ A request is a line of words. A reply is any number of rows that begin with `* `
 | `CONFIRM number` | Retires those releases. It's `ERR stale` if the catalog has changed since, or your marks are no longer the same. |
 | `PRUNINGS`, `PRUNING number` | List the unfinished prunings, or one's releases. |
 | `RESTORE number` | Calls a pruning off, at any time until it's collected. |
-| `COLLECT number` | After the grace period, removes the releases for good and gives the deletion list. Sent again, it gives the same list. |
+| `COLLECT number` | After the grace period, removes the releases for good and gives the deletion list, unless the pruning is blocked. Sent again, it gives the same list. |
 | `DONE number` | Says that the list's files are deleted. Until then, no new release may use their paths. |
 | `PROJECT project newest days`, `POLICY project newest days` | Add a project, or change its policy. It keeps that many of its newest releases, and all that are less than that many days old. |
 | `PIN project version`, `UNPIN project version` | Keep a release whatever the policy, or stop doing so. |
 | `PUBLISH project version date` | Adds a release. A `size path` line follows for each file, and then `END`. |
 | `HELP`, `QUIT` | |
+
+A pending pruning is *blocked* while a policy would protect one of its releases if that pruning alone were restored, as when a policy is tightened in the grace period. Once it's due, its COLLECT is `ERR protected`, and names one such release. Its releases stay retired until you RESTORE it. If it stops being blocked, because the policy is loosened, a newer release is listed or time passes, it can be collected with no new grace period.
 
 A request that gets `ERR` has changed nothing, except that after `ERR unsure`, or no reply, it may have been saved, or be about to be.
 

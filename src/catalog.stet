@@ -488,7 +488,10 @@ pub spec fn Catalog.newer_if_restored(
 ) -> [ReleaseId] {
   opaque
 
-  claim every id: ReleaseId { result.has(id) == @would_be_newer(id, pruning, project, date) }
+  claim every id: ReleaseId {
+    result.has(id) == @would_be_newer(id, pruning, project, date)
+  }
+
   claim result.all_distinct(id => id)
 
   @releases.contents().keys().filter(id => @would_be_newer(id, pruning, project, date))
@@ -584,6 +587,18 @@ pub fn Catalog.check_removable(self, ids: [ReleaseId], today: time.Date) {
   for at, protection in @protections(ids, today) {
     if protection is some(reason) { fail Refusal.protected(ids[at], reason) }
   }
+}
+
+// Fails if a policy would protect one of a pruning's releases, were they listed again. `ids` has to
+// be all that the pruning retired, since they count as each other's newer releases.
+pub fn Catalog.check_not_blocked(self, ids: [ReleaseId], today: time.Date) {
+  @if_restored(ids).check_removable(ids, today)
+}
+
+fn Catalog.if_restored(self, ids: [ReleaseId]) -> Catalog {
+  var restored = copy self
+  restored.restore(ids)
+  restored
 }
 
 // Whether `newest` includes just the dates that fewer than `count` listed releases come after.

@@ -74,13 +74,22 @@ fn force_retirement(edit catalog: Catalog, version: Name) {
 
 test "a pinned, recent or newest release can't be retired" {
   var desk = mirror()
-  rule = "no protected release is retired"
+  rule = "no protected release is retired or removed"
   expect rule_broken_by(desk, it => force_retirement(edit it, "2")) == ""
   expect rule_broken_by(desk, it => force_retirement(edit it, "3")) == rule
   expect rule_broken_by(desk, it => force_retirement(edit it, "4")) == rule
   desk.now += 24h * 30
   expect rule_broken_by(desk, it => force_retirement(edit it, "4")) == ""
   expect rule_broken_by(desk, it => force_retirement(edit it, "5")) == rule
+}
+
+test "a retired release can't be removed once its policy keeps it" {
+  var desk = mirror()
+  desk.now += grace
+  rule = "no protected release is retired or removed"
+  (policy, broken) = each(("4 0", ""), ("5 0", rule), ("0 2254", ""), ("0 2255", rule))
+  desk.accept("POLICY zlib {policy}")
+  expect rule_broken_by(desk, it => it.releases.remove(zlib("1"))) == broken
 }
 
 // A catalog that's really this full is left to slow/full.sh.

@@ -156,8 +156,7 @@ spec fn is_in_order(state: State, maintainer: Str, command: Command, now: Moment
       and state.prunings.stage(number) is none
       and every id in shown.releases { state.catalog.may_go(id, time.date(now)) }
     :restore(number) => state.prunings.stage(number) == :pending
-    :collect(number) => state.prunings.confirmed.row(number) is some(pruning)
-      and (pruning.stage is :collected or (pruning.stage is :pending and pruning.due <= now))
+    :collect(number) => state.prunings.can_collect(state.catalog, number, now)
     :done(number) => state.prunings.stage(number) == :collected
     else => false
   }

@@ -471,3 +471,47 @@ test "a policy that's tightened in the grace period stops COLLECT, but not RESTO
   expect desk.send("RESTORE 1") == "OK"
   expect standings(edit desk, "z") == "3 newest, 2 newest, 1 removable"
 }
+
+test "a pruning is blocked only while its policy is tight, and never once it's collected" {
+  var desk = three_releases()
+  prune(edit desk, "z 1 2", 1)
+  desk.now += grace
+  desk.accept("POLICY z 1 10000")
+  expect desk.send("COLLECT 1") == "ERR protected z 1 is kept as recent"
+
+  for policy in ["1 30", "3 0"] {
+    expect desk.send("POLICY z {policy}") == "OK"
+    expect desk.send("COLLECT 1") == "* z1\n* z2\nOK files=2 freed=300"
+  }
+
+  expect desk.send("DONE 1") == "OK"
+}
+
+test "a newer release unblocks a pruning, with no new grace period" {
+  var desk = three_releases()
+  prune(edit desk, "z 1 2", 1)
+  desk.now += grace
+  for request in ["POLICY z 2 0", "PUBLISH z 4 2023-01-01; 1 z4"] { desk.accept(request) }
+  expect desk.send("COLLECT 1") == "* z1\n* z2\nOK files=2 freed=300"
+}
+
+test "a pruning is unblocked at the midnight when its last release stops being recent" {
+  var desk = three_releases()
+  prune(edit desk, "z 1 2", 1)
+  desk.accept("POLICY z 1 2253")
+  desk.now += grace + 12h - 1ms
+  expect desk.send("COLLECT 1") == "ERR protected z 2 is kept as recent"
+  desk.now += 1ms
+  expect desk.rows("COLLECT 1") == ["z1", "z2"]
+}
+
+test "another pruning's releases count as newer ones only once it's restored" {
+  var desk = three_releases()
+  prune(edit desk, "z 1", 1)
+  prune(edit desk, "z 2", 2)
+  desk.now += grace
+  desk.accept("POLICY z 2 0")
+  expect desk.send("COLLECT 1") == "ERR protected z 1 is kept as newest"
+  desk.accept("RESTORE 2")
+  expect desk.send("COLLECT 1") == "* z1\nOK files=1 freed=100"
+}

@@ -243,6 +243,23 @@ test "a pruning isn't both restored and collected" {
   })
 }
 
+test "a pruning stays blocked after a restart, and a refused COLLECT lists nothing again" {
+  with_server(() => {
+    wait_out_grace()
+    expect send("ann", "POLICY zlib 2 0").ends_with("OK")
+    before = look()
+    for _ in 0..2 {
+      expect send("ann", "COLLECT 1") == "ERR protected zlib 1 is kept as newest"
+      expect look() == before
+      power_loss()
+      restart()
+    }
+
+    expect send("ann", "POLICY zlib 1 0") == "OK"
+    expect send("ann", "COLLECT 1") == old_list
+  })
+}
+
 // These run many times, each with a different fault inside `simulate`: a crash, a power loss, a
 // full disk or a failed sync, at each write and sync in turn.
 test "whatever fails, a confirmation is saved whole or not at all, and can be sent again" {

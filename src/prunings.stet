@@ -171,17 +171,31 @@ pub fn Prunings.restore(edit self, edit catalog: Catalog, number: PruningNumber)
   @confirmed.put(number, Pruning { ..pruning, stage: :restored })
 }
 
+// Whether the pruning has its list already, or is pending, due and not blocked by a policy.
+pub spec fn Prunings.can_collect(
+  self,
+  catalog: Catalog,
+  number: PruningNumber,
+  now: Moment,
+) -> Bool {
+  pruning = @confirmed.row(number) else return false
+  match pruning.stage {
+    :pending => pruning.due <= now
+      and every id in pruning.releases { catalog.may_go_if_restored(id, time.date(now)) }
+    :collected => true
+    :restored | :done => false
+  }
+}
+
 // Makes the pruning's deletion list, unless it has one already.
 pub fn Prunings.collect(edit self, edit catalog: Catalog, number: PruningNumber, now: Moment) {
   // Nothing is removed for a pruning that was called off, or is still in its grace period.
   claim identical(catalog, old catalog)
     or ((old @confirmed).row(number) is some(was) and was.stage is :pending and was.due <= now)
 
-  // Once it's due, it's never refused.
+  // Once it's due, it's refused only while it's blocked.
   claim if (old self).agree_with(old catalog) {
-    succeeds
-      == ((old @confirmed).row(number) is some(was)
-        and (was.stage is :collected or (was.stage is :pending and was.due <= now)))
+    succeeds == (old self).can_collect(old catalog, number, now)
   }
 
   // It removes the releases that this same pruning retired, and no others.
@@ -199,6 +213,7 @@ pub fn Prunings.collect(edit self, edit catalog: Catalog, number: PruningNumber,
   if pruning.stage is :collected { return }
   if pruning.stage is not :pending { fail Refusal.wrong_stage(number, pruning.stage) }
   if now < pruning.due { fail Refusal.too_early(pruning.due) }
+  catalog.check_not_blocked(pruning.releases, time.date(now))
 
   catalog.remove(pruning.releases, number)
   @confirmed.put(number, Pruning { ..pruning, stage: :collected })

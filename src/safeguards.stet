@@ -43,18 +43,19 @@ pub fn counts_every_change(before: Catalog, after: Catalog) -> Bool {
   after.revision > before.revision or (after.revision == before.revision and is_unchanged)
 }
 
-// A release that's retired isn't pinned or recent, and the project is left with as many newer ones
-// as it wants to keep.
+// A release that's retired or removed isn't pinned or recent, and the project is left with as many
+// newer ones as it wants to keep.
 pub fn honors_policies(before: Catalog, after: Catalog, today: time.Date) -> Bool {
   after.releases.all_changes(before.releases, (id, was, release) => {
-    listed = was else return true
-    if listed.retirement is not none or release?.retirement is none { return true }
+    earlier = was else return true
+    is_newly_retired = earlier.retirement is none and release?.retirement is not none
+    if release is not none and not is_newly_retired { return true }
 
     policy = after.projects.get(id.project) else return false
     newer =
-      after.releases.all_by(it => it.listed).under(id.project).after((id.project, listed.date))
-    not listed.is_pinned
-      and time.days_between(listed.date, today) >= policy.days
+      after.releases.all_by(it => it.listed).under(id.project).after((id.project, earlier.date))
+    not earlier.is_pinned
+      and time.days_between(earlier.date, today) >= policy.days
       and newer.count() >= policy.newest
   })
 }

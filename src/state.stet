@@ -104,7 +104,7 @@ pub State is saved_state.Stored {
       safeguards.counts_every_change(before.catalog, after.catalog),
     )
     tx.guard_rule(
-      "no protected release is retired",
+      "no protected release is retired or removed",
       safeguards.honors_policies(before.catalog, after.catalog, time.date(tx.now)),
     )
 
