@@ -63,7 +63,7 @@ A request is a line of words. A reply is any number of rows that begin with `* `
 | `RESTORE number` | Calls a pruning off, at any time until it's collected. |
 | `COLLECT number` | After the grace period, removes the releases for good and gives the deletion list, unless the pruning is blocked. Sent again, it gives the same list. |
 | `DONE number` | Says that the list's files are deleted. Until then, no new release may use their paths. |
-| `PROJECT project newest days`, `POLICY project newest days` | Add a project, or change its policy. It keeps that many of its newest releases, and all that are less than that many days old. |
+| `PROJECT project newest days`, `POLICY project newest days` | Add a project, or change its policy. It keeps that many of its newest releases, and all that are less than that many days old. POLICY gives a row `blocked pruning=N` for each pending pruning that a release of this project now blocks, lowest first, even if the policy is unchanged. |
 | `PIN project version`, `UNPIN project version` | Keep a release whatever the policy, or stop doing so. |
 | `PUBLISH project version date` | Adds a release. A `size path` line follows for each file, and then `END`. |
 | `HELP`, `QUIT` | |

@@ -601,6 +601,29 @@ fn Catalog.if_restored(self, ids: [ReleaseId]) -> Catalog {
   restored
 }
 
+// Returns the pending prunings that a release of this project blocks, lowest first.
+//
+// Nothing has to be restored to find them. If the policy would protect any of a pruning's releases,
+// it would protect the latest, whose newer releases are all listed already. Those are counted and
+// not fetched, so that a policy can be tightened however little memory is left.
+pub fn Catalog.prunings_blocked_by(self, project: Name, today: time.Date) -> List<PruningNumber> {
+  policy = @policy(project)
+  var blocked = Set<PruningNumber>()
+  for row in @releases.all().from(ReleaseId { project, version: names.lowest_name }) {
+    if row.key().project != project { break }
+
+    release = row.value()
+    retirement = release.retirement else continue
+    newer = @releases.all_by(it => it.listed).under(project).after((project, release.date)).count()
+    age = time.days_between(release.date, today)
+    if policy.protection(release.is_pinned, newer < policy.newest, age) is not none {
+      blocked.add(retirement.pruning)
+    }
+  }
+
+  blocked.keys().sorted()
+}
+
 // Whether `newest` includes just the dates that fewer than `count` listed releases come after.
 spec fn Catalog.has_newest(self, project: Name, count: Int, newest: Newest) -> Bool {
   every date: time.Date {

@@ -2,7 +2,7 @@
 // is refused, so a command doesn't have to undo its earlier edits.
 import time
 import ./catalog { Catalog, Retirement }
-import ./names { PruningNumber, ReleaseId }
+import ./names { Name, PruningNumber, ReleaseId }
 import ./protocol { Command }
 import ./prunings { Preview, Stage }
 import ./replies
@@ -104,7 +104,7 @@ pub fn run(
     }
     :set_policy(project, policy) => {
       state.catalog.set_policy(project, policy)
-      replies.ok()
+      warn_of_blocked(state.catalog, project, today)
     }
     :set_pinned(id, is_pinned) => {
       state.catalog.set_pinned(id, is_pinned)
@@ -170,6 +170,11 @@ spec fn stage_asked(command: Command, number: PruningNumber) -> Stage? {
     :done(named) if named == number => :done
     else => none
   }
+}
+
+fn warn_of_blocked(catalog: Catalog, project: Name, today: time.Date) -> Text {
+  blocked = catalog.prunings_blocked_by(project, today)
+  replies.listing(blocked.map(number => "blocked pruning={number}"), "")
 }
 
 fn reply_with_totals(state: State, maintainer: Str) -> Text {

@@ -458,7 +458,7 @@ fn three_releases() -> Desk {
 test "a policy that's tightened in the grace period stops COLLECT, but not RESTORE" {
   var desk = three_releases()
   prune(edit desk, "z 1 2", 1)
-  desk.accept("POLICY z 2 0")
+  expect desk.send("POLICY z 2 0") == "* blocked pruning=1\nOK"
   desk.now += grace - 1ms
   expect desk.send("COLLECT 1") == "ERR early the grace period ends at 2027-03-03T12:00:00.000Z"
 
@@ -476,7 +476,7 @@ test "a pruning is blocked only while its policy is tight, and never once it's c
   var desk = three_releases()
   prune(edit desk, "z 1 2", 1)
   desk.now += grace
-  desk.accept("POLICY z 1 10000")
+  expect desk.send("POLICY z 1 10000") == "* blocked pruning=1\nOK"
   expect desk.send("COLLECT 1") == "ERR protected z 1 is kept as recent"
 
   for policy in ["1 30", "3 0"] {
@@ -510,8 +510,33 @@ test "another pruning's releases count as newer ones only once it's restored" {
   prune(edit desk, "z 1", 1)
   prune(edit desk, "z 2", 2)
   desk.now += grace
-  desk.accept("POLICY z 2 0")
+  expect desk.send("POLICY z 2 0") == "* blocked pruning=1\n* blocked pruning=2\nOK"
   expect desk.send("COLLECT 1") == "ERR protected z 1 is kept as newest"
   desk.accept("RESTORE 2")
   expect desk.send("COLLECT 1") == "* z1\nOK files=1 freed=100"
+}
+
+test "POLICY warns of just its own project's releases, even if it changes nothing" {
+  var desk = three_releases()
+  for request in ["PROJECT zlib 0 0", "PUBLISH zlib + 2020-01-01; 1 a", "MARK zlib +"] {
+    desk.accept(request)
+  }
+
+  prune(edit desk, "z 1", 1)
+  for _ in 0..2 {
+    expect desk.send("POLICY zlib 1 0") == "* blocked pruning=1\nOK"
+  }
+
+  expect desk.send("POLICY z 2 0") == "OK"
+  desk.now += grace
+  expect desk.send("COLLECT 1") == "ERR protected zlib + is kept as newest"
+}
+
+test "POLICY's warnings are in the order of their numbers" {
+  var desk = three_releases()
+  desk.accept("MARK z 2")
+  for _ in 1..9 { desk.accept("PREVIEW") }
+  prune(edit desk, "z 2", 9)
+  prune(edit desk, "z 1", 10)
+  expect desk.rows("POLICY z 3 0") == ["blocked pruning=9", "blocked pruning=10"]
 }

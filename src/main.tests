@@ -243,10 +243,20 @@ test "a pruning isn't both restored and collected" {
   })
 }
 
+test "a policy that's tightened as a pruning is collected warns only if it has stopped it" {
+  with_server(() => {
+    wait_out_grace()
+    (list, warning) = race("COLLECT 1", "POLICY zlib 2 0")
+    expect (list == "ERR protected zlib 1 is kept as newest"
+        and warning == "* blocked pruning=1\nOK")
+      or (list == old_list and warning == "OK")
+  })
+}
+
 test "a pruning stays blocked after a restart, and a refused COLLECT lists nothing again" {
   with_server(() => {
     wait_out_grace()
-    expect send("ann", "POLICY zlib 2 0").ends_with("OK")
+    expect send("ann", "POLICY zlib 2 0") == "* blocked pruning=1\nOK"
     before = look()
     for _ in 0..2 {
       expect send("ann", "COLLECT 1") == "ERR protected zlib 1 is kept as newest"

@@ -131,9 +131,11 @@ fn Model.run(edit self, edit desk: Desk, step: Step) {
   match step {
     :publish(id, day, first, second) => @publish(edit desk, id, day, Set.of([first, second]).keys())
     :policy(project, newest, days) => {
-      desk.accept("POLICY p{project} {newest} {days}")
       if @policies[project] != (newest, days) { @note_change() }
       @policies[project] = (newest, days)
+      blocked = @batches.filter(batch => @blockers(batch).any(((id, _)) => id / 3 == project))
+      expect desk.rows("POLICY p{project} {newest} {days}")
+        == blocked.map(batch => batch.number).sorted().map(number => "blocked pruning={number}")
     }
     :pin(id, is_pinned) => {
       at = @releases.find_where(each => each.id == id and each.retired_by is none)

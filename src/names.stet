@@ -5,6 +5,11 @@ import bytes { Bytes }
 // The name of a project, or a version.
 pub type Name = Text where is_name(it)
 
+// No name sorts before this one.
+pub const lowest_name: Name = "+"
+
+expect not is_name_byte(u8(each(0..Int(lowest_name[0]))))
+
 pub data ReleaseId { project: Name, version: Name }
 
 pub ReleaseId is Ordered, Bytes

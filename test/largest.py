@@ -152,6 +152,9 @@ def many_releases(releases):
         console.ask("PREVIEW", "preview=2 ")
         console.ask("CONFIRM 2")
         time.sleep(1)
+        assert console.ask("POLICY nightly 1000000 0") == ["blocked pruning=2"]
+        console.ask("COLLECT 2", "ERR protected")
+        assert console.ask(f"POLICY nightly {releases - 10_100} 0") == []
         console.ask("COLLECT 2", "files=100000 ")
         console.ask("DONE 2")
 
@@ -195,6 +198,9 @@ def full_memory():
         console.ask("PREVIEW")
         console.ask("CONFIRM 1")
         time.sleep(1)
+        assert console.ask("POLICY os 1000000 0") == ["blocked pruning=1"]
+        console.ask("COLLECT 1", "ERR protected")
+        assert console.ask("POLICY os 0 0") == []
         console.ask("COLLECT 1", "files=300 ")
         console.ask("DONE 1")
 
