@@ -2,6 +2,7 @@
 // is refused, so a command doesn't have to undo its earlier edits.
 import time
 import ./catalog { Catalog, Retirement }
+import ./marks { Limits }
 import ./names { Name, PruningNumber, ReleaseId }
 import ./protocol { Command }
 import ./prunings { Preview, Stage }
@@ -16,6 +17,7 @@ pub fn run(
   command: Command,
   now: Moment,
   grace: Duration,
+  limits: Limits = Limits {},
 ) -> Text {
   // These are the rules in state.stet. Taking each command separately keeps their proofs short.
   claim if succeeds { state.catalog.follows(old state.catalog) } by { cases command }
@@ -115,7 +117,7 @@ pub fn run(
       replies.ok("files={release.files.size}")
     }
     :mark(ids) => {
-      state.marks.add(maintainer, ids, state.catalog, today)
+      state.marks.add(maintainer, ids, state.catalog, today, limits)
       reply_with_totals(state, maintainer)
     }
     :unmark(ids) => {
@@ -127,7 +129,7 @@ pub fn run(
       reply_with_totals(state, maintainer)
     }
     :adopt(proposal) => {
-      measured = state.marks.adopt(maintainer, proposal, state.catalog, today)
+      measured = state.marks.adopt(maintainer, proposal, state.catalog, today, limits)
       totals = replies.totals(state.marks.of(maintainer).size, measured)
       replies.listing(dated_rows(state.catalog, proposal.releases), totals)
     }

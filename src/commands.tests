@@ -1,4 +1,5 @@
 import ./desk { Desk, grace }
+import ./marks { Limits }
 import ./proposal { Proposal }
 
 // ## Publishing
@@ -177,6 +178,17 @@ test "each maintainer has their own marks" {
   desk.accept("PIN zlib 1")
   desk.maintainer = "ann"
   expect desk.rows("MARKS") == ["zlib 1 2021-01-01 pinned"]
+}
+
+test "marks may reach their limits but not pass them, and a shared file counts each time" {
+  var desk = mirror()
+  (limits, passed) = each(
+    (Limits { releases: 2 }, "2 marks"),
+    (Limits { files: 6 }, "6 files in the marked releases"),
+  )
+  desk.limits = limits
+  desk.accept("MARK zlib 1 2")
+  expect desk.send("MARK curl 1") == "ERR limit there can be at most {passed}"
 }
 
 // ## Proposals

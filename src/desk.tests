@@ -2,6 +2,7 @@
 import time
 import server/saved_state
 import ./commands
+import ./marks { Limits }
 import ./proposal { Proposal }
 import ./protocol { Command, Request }
 import ./queries
@@ -10,7 +11,12 @@ import ./state { State }
 
 pub const grace = 48h
 
-pub type Desk { pub state: State, pub now: Moment, pub maintainer: Text = "ann" }
+pub type Desk {
+  pub state: State,
+  pub now: Moment,
+  pub maintainer: Text = "ann",
+  pub limits: Limits = Limits {},
+}
 
 // It's noon on 2027-03-01, and each of these requests has been accepted.
 pub fn Desk.new(requests: [Str]) -> Desk {
@@ -60,7 +66,7 @@ pub fn Desk.propose(self, target: Int) -> Proposal {
 
 pub fn Desk.write(edit self, command: Command) -> Text {
   var draft = copy @state
-  reply = commands.run(edit draft, @maintainer, command, @now, grace)
+  reply = commands.run(edit draft, @maintainer, command, @now, grace, @limits)
   expect @broken_rule(draft) == none
   @state = draft
   reply

@@ -8,9 +8,8 @@ import ./refusal { Refusal }
 import ./space { Space }
 
 // A maintainer's marks are retired in one change, and removed in another. These limits keep those
-// short, since other writers wait for them.
-const max_marked_releases = 10_000
-const max_marked_files = 200_000
+// short, since other writers wait for them. Only tests use other numbers.
+pub data Limits { releases: Size = 10_000, files: Size = 200_000 }
 
 pub type Marks { by_maintainer: store.Table<Text, Set<ReleaseId>> = store.Table() }
 
@@ -22,12 +21,19 @@ pub fn Marks.of(self, maintainer: Str) -> Set<ReleaseId> {
   @by_maintainer.get(maintainer) else Set()
 }
 
-pub fn Marks.add(edit self, maintainer: Str, ids: [ReleaseId], catalog: Catalog, today: time.Date) {
+pub fn Marks.add(
+  edit self,
+  maintainer: Str,
+  ids: [ReleaseId],
+  catalog: Catalog,
+  today: time.Date,
+  limits: Limits,
+) {
   catalog.check_removable(ids, today)
 
   var marked = @of(maintainer)
   marked.extend(ids)
-  check_limits(marked, catalog)
+  check_limits(marked, catalog, limits)
   @by_maintainer.put(maintainer, marked)
 }
 
@@ -39,25 +45,26 @@ pub fn Marks.adopt(
   proposal: Proposal,
   catalog: Catalog,
   today: time.Date,
+  limits: Limits,
 ) -> Space {
   marked = @of(maintainer)
   if proposal.revision != catalog.revision or proposal.marked != marked {
     fail Refusal.proposal_outdated
   }
 
-  @add(maintainer, marked.keys() + proposal.releases, catalog, today)
+  @add(maintainer, marked.keys() + proposal.releases, catalog, today, limits)
   measured = space.measure(catalog, @of(maintainer))
   if measured.freed_bytes() < proposal.target { fail Refusal.proposal_outdated }
   measured
 }
 
-fn check_limits(marked: Set<ReleaseId>, catalog: Catalog) {
-  if marked.size > max_marked_releases { fail Refusal.over_limit(max_marked_releases, "marks") }
+fn check_limits(marked: Set<ReleaseId>, catalog: Catalog, limits: Limits) {
+  if marked.size > limits.releases { fail Refusal.over_limit(limits.releases, "marks") }
 
   var files = 0
   for id in marked { files += catalog.release(id).file_count }
-  if files > max_marked_files {
-    fail Refusal.over_limit(max_marked_files, "files in the marked releases")
+  if files > limits.files {
+    fail Refusal.over_limit(limits.files, "files in the marked releases")
   }
 }
 

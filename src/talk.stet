@@ -33,12 +33,12 @@ pub fn handle_connection(
   tokens: config.Tokens,
   grace: Duration,
 ) {
-  claim before commands.run(_, _, _, _, given) { given == grace }
+  claim before commands.run(_, _, _, _, given, _) { given == grace }
 
   // Nothing is read or changed until a token has been accepted, and then only in its owner's name.
   claim never uses saved_state.Store except [serve_maintainer]
   claim before serve_maintainer(_, name, _) { has_signed_in(name) }
-  claim before commands.run(_, name, _, _, _) { has_signed_in(name) }
+  claim before commands.run(_, name, _, _, _, _) { has_signed_in(name) }
   claim before queries.run(_, name, _, _) { has_signed_in(name) }
   claim before propose(name, _) { has_signed_in(name) }
 
@@ -111,7 +111,7 @@ fn read<T: Copy + Owned>(look: pure fn(State, Moment) -> T fails Refusal) -> T {
 
 fn write(maintainer: Str, command: Command, grace: Duration) -> Text {
   database.change(rules.no_caller(), (state, tx) => {
-    claim before commands.run(_, _, _, now, _) { now == old tx.now }
+    claim before commands.run(_, _, _, now, _, _) { now == old tx.now }
 
     // A mirror that's short of room is when pruning is needed most.
     if command is not :add_project(_, _) | :publish(_) { tx.allow_when_full() }
