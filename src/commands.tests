@@ -278,6 +278,25 @@ test "a proposal that's overtaken by a MARK adds nothing that it could do withou
   expect desk.write(:adopt(proposal)) fails :proposal_outdated
 }
 
+// ## Proposals at the limits on marks
+
+// Seven old snapshots share their files, and only six can be marked. To keep this quick, each file
+// stands for 1,000 of 100 bytes. test/largest.py has the real numbers.
+fn snapshots() -> Desk {
+  var desk = Desk(["PROJECT snap 0 0", "PROJECT iso 0 0"])
+  desk.limits = Limits { files: 200 }
+  files = List.filled_by(30, number => "100000 old/{number}").join(";")
+  for day in 1..=7 { desk.accept("PUBLISH snap {day} 2020-01-0{day};{files}") }
+  desk
+}
+
+test "a small target isn't refused where a large one is met" {
+  var desk = snapshots()
+  desk.accept("PUBLISH iso 1 2021-01-01; {4 << 30} os.iso")
+  expect desk.send(each("PROPOSE 1G", "PROPOSE 1M"))
+    == "* iso 1 2021-01-01\nOK releases=1 files=1 freed=4294967296 (4.0 GiB) shared=0"
+}
+
 // ## Previews and confirmations
 
 test "a confirmation retires what was previewed, and takes it out of everyone's marks" {

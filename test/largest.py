@@ -104,15 +104,17 @@ def largest_pruning():
 
 
 def proposal_over_the_limit():
-    """The oldest releases that reach a small target have too many files, as README.md warns."""
+    """The oldest releases that reach a small target have too many files, so a newer one is taken."""
     with Console("proposal") as console:
         console.ask("PROJECT os 0 0")
         paths = [f"old/{number}" for number in range(30_000)]
         console.send_all([publish("os", n, "2020-01-01", paths, 100) for n in range(7)])
         console.ask(publish("os", "iso", "2021-01-01", ["os.iso"], 4 << 30))
-        console.ask("PROPOSE 1M", "ERR limit")
+        console.ask("PROPOSE 4097M", "ERR limit")
         assert console.ask("MARKS") == []
-        assert console.ask("PROPOSE 1G") == ["os iso 2021-01-01"]
+        for target in ["1M", "1G"]:
+            assert console.ask(f"PROPOSE {target}") == ["os iso 2021-01-01"]
+            console.ask("CLEAR")
 
 
 def many_releases(releases):
