@@ -1,6 +1,8 @@
 // Runs random requests on the console and on a slow, plain model of the mirror, and compares the
 // replies. The model is written from SPEC.md and NOTES.md, and calls nothing of the program's.
+import random
 import ./desk { Desk, grace }
+import ./marks { Limits }
 
 // With so few of each, releases often share files and dates, and steps often meet.
 type Project = Int where 0 <= it <= 1
@@ -67,6 +69,7 @@ type Model {
   acting: Int = 0,  // which of them is at the desk
   previews: Int = 0,
   batches: List<Batch> = [],
+  limits: Limits = Limits {},
 }
 
 fn Model.seat(edit self, edit desk: Desk, who: Who) {
@@ -149,7 +152,7 @@ fn Model.run(edit self, edit desk: Desk, step: Step) {
         @note_change()
       }
     }
-    :mark(id) => if agree(edit desk, "MARK {name_of(id)}", @may_go(id)) {
+    :mark(id) => if agree(edit desk, "MARK {name_of(id)}", @may_go(id) and @has_room_for([id])) {
       @maintainers[@acting].marks.add(id)
     }
     :unmark(id) => if agree(edit desk, "UNMARK {name_of(id)}", @marks().has(id)) {
@@ -191,7 +194,47 @@ fn Model.publish(edit self, edit desk: Desk, id: Id, day: Few, files: List<File>
   }
 }
 
-// The model doesn't choose. It checks that the choice is allowed, is enough, and has none to spare.
+fn Model.marks_with(self, ids: [Id]) -> Set<Id> { @marks().union(Set.of(ids)) }
+
+fn Model.has_room_for(self, ids: [Id]) -> Bool {
+  marked = @releases.filter(each => @marks_with(ids).has(each.id))
+  marked.size <= @limits.releases and marked.sum(each => each.files.size) <= @limits.files
+}
+
+fn Model.choose(self, order: [Id], target: Int, heeds_limits: Bool) -> List<Id> {
+  var taken = List<Id>()
+  for id in order {
+    is_passed_over = heeds_limits and not @has_room_for(taken + [id])
+    if @freed(@marks_with(taken)) < target and not is_passed_over { taken.push(id) }
+  }
+
+  for id in taken.reversed() {
+    others = taken.filter(other => other != id)
+    if @freed(@marks_with(others)) >= target { taken = others }
+  }
+
+  taken
+}
+
+// The reply to a PROPOSE whose target the policies allow.
+fn Model.proposal_reply(self, target: Int) -> Text {
+  oldest_first = @listed()
+    .sorted_by(each => (each.day, each.id))
+    .map(each => each.id)
+    .filter(id => @may_go(id) and not @marks().has(id))
+  largest_first = oldest_first.sorted_by(id => -@freed(@marks_with([id])))
+
+  first = @choose(oldest_first, target, false)
+  chosen = if @has_room_for(first) { first } else { @choose(largest_first, target, true) }
+  if @freed(@marks_with(chosen)) >= target {
+    "{@rows(Set.of(chosen), _ => "")}OK {@totals(@marks_with(chosen))}"
+  } else if @marks_with(first).size > @limits.releases {
+    "ERR limit there can be at most {@limits.releases} marks"
+  } else {
+    "ERR limit there can be at most {@limits.files} files in the marked releases"
+  }
+}
+
 fn Model.propose(edit self, edit desk: Desk, target: Int) {
   removable = Set.of(@listed().map(each => each.id)).filter(id => @may_go(id))
   if not removable.has_all(@marks()) {
@@ -208,9 +251,23 @@ fn Model.propose(edit self, edit desk: Desk, target: Int) {
     return
   }
 
-  rows = desk.rows("PROPOSE {target}")
-  proposed = removable.filter(id => rows.any(row => row.starts_with(name_of(id))))
+  // However it's chosen, a proposal isn't refused where one more release would do.
+  reply = desk.send("PROPOSE {target}")
+  if removable.any(id => @has_room_for([id]) and @freed(@marks_with([id])) >= target) {
+    expect not reply.starts_with("ERR")
+  }
+
+  expect reply == @proposal_reply(target)
+  if reply.starts_with("ERR") {
+    expect desk.send("MARKS").ends_with(@totals(@marks()))
+    return
+  }
+
+  // It's also allowed, is enough, and has none to spare.
+  rows = reply.lines().filter(line => line.starts_with("* "))
+  proposed = removable.filter(id => rows.any(row => row.starts_with("* {name_of(id)}")))
   expect proposed.size == rows.size and not proposed.has_any(@marks())
+  expect @has_room_for(proposed.keys())
   @maintainers[@acting].marks.add_all(proposed)
   expect @freed(@marks()) >= target
   for id in proposed {
@@ -426,6 +483,30 @@ test "a proposal is right for every target, whatever has happened to a mark" (
   for target in 1..=64 {
     var trial_model = copy model, trial_desk = copy desk
     trial_model.propose(edit trial_desk, target)
+  }
+}
+
+// Generated releases lean toward the same few files, and then no choice fits the limits. So these
+// are drawn evenly.
+test "a proposal is right for every target, however tight the limits on marks are" (seed: u32) {
+  set_time_limit(120s)
+  var desk = Desk(["PROJECT p0 0 0", "PROJECT p1 0 0"]), model = Model {}, rng = random.new(seed)
+  for id in 0..6 {
+    first = rng.below(6)
+    second = if rng.below(2) == 0 { first } else { rng.below(6) }
+    model.run(edit desk, :publish(id, rng.below(3), first, second))
+  }
+
+  model.run(edit desk, :pin(rng.below(6), rng.below(2) == 0))
+  if rng.below(2) == 0 { model.run(edit desk, :mark(rng.below(6))) }
+
+  for (releases, files) in [(1, 12), (2, 12), (3, 4), (6, 2), (6, 3), (6, 5)] {
+    model.limits = Limits { releases, files }
+    desk.limits = model.limits
+    for target in 1..=64 {
+      var trial_model = copy model, trial_desk = copy desk
+      trial_model.propose(edit trial_desk, target)
+    }
   }
 }
 
