@@ -12,6 +12,7 @@ None.
 6. What the server has answered OK to survives a crash, and what it has refused changes nothing.
 7. Only a maintainer who has signed in can see or change anything.
 8. A pending pruning that's due and isn't blocked can always be collected.
+9. If all my marks are removable, and one more removable release would reach my target within the limits on marks, PROPOSE isn't `ERR limit`.
 
 ## Other rules
 - A maintainer is anyone who has a token in TOKENS. They all have the same rights over every project.
@@ -27,7 +28,7 @@ None.
 - Marks and previews belong to a maintainer, and outlast a connection or a restart. Only their latest preview can be confirmed.
 - Adding a project or a release, changing a policy or a pin, CONFIRM, RESTORE and a first COLLECT each make every preview stale. Setting a policy or a pin to what it already is doesn't.
 - A marked release that becomes protected stays marked, and is counted in the totals. PREVIEW and PROPOSE are refused until it's unmarked. One that's retired leaves everyone's marks.
-- A proposal isn't always the smallest that would do. If it would pass the limits on marks, it's refused. It's `ERR stale` if the catalog or that maintainer's marks change while it's being worked out.
+- A proposal isn't always the smallest that would do. Releases of the same day are taken in the order of their projects' names, and then their versions, byte by byte. Its `ERR limit` names the limit that the oldest-first choice would pass. It's `ERR stale` if the catalog or that maintainer's marks change while it's being worked out.
 - A preview takes it that earlier prunings will go through. A file that two prunings share goes on the list of whichever is collected last. So a list may differ from its preview, as it also does if a release that uses one of its files is published or restored meanwhile.
 - The grace period is a week, unless `--grace` says otherwise. A pruning's due time is fixed when it's confirmed, and is compared with the machine's clock. Its list is made by the first COLLECT after that, and not before anyone asks.
 - A retired release isn't in RELEASES, and can't be marked or pinned. FILES still shows it, and counts it among a file's releases.

@@ -75,7 +75,9 @@ A request that gets `ERR` has changed nothing, except that after `ERR unsure`, o
 ## Limits
 The catalog holds 100,000 projects and 100,000 releases, with 2,000,000 files between them, counting a shared file once for each release. A release may have 100,000 files, of up to 1 TiB each. One pruning may have 10,000 releases and 200,000 files, counted the same way, so prune more than that in rounds.
 
-PROPOSE doesn't look for a way around those two limits. If the old releases that it picks would pass one, it's `ERR limit`, even where newer ones would reach the target within them. So `PROPOSE 1M` can be refused where `PROPOSE 1G` succeeds. MARK the releases yourself then, or try another size.
+If the old releases that PROPOSE picks would pass either of those two limits, it chooses once more. It ranks the removable, unmarked releases by the bytes that each alone would add to what your marks free, most first, and oldest first where they tie. It takes them in that order until the target is met, passing over each that would take your marks past a limit. Then it spares each that the target can do without, the last taken first.
+
+If that falls short, it's `ERR limit`, and your marks are unchanged. PROPOSE searches no further, so some other set may still reach the target within the limits, such as a few releases that free a large file only together. MARK those yourself.
 
 The catalog is kept in memory. A full one with the longest paths took 2 GB, and its reads took up to 7 s. The largest COLLECT or PUBLISH held everyone else up for as long as 10 s. Put `--data` on a disk that has room, since nothing can be confirmed unless it can be saved.
 
@@ -115,14 +117,15 @@ These hold for any run of commands that begins with an empty catalog. They begin
 The rules about every change are in src/state.stet, and those about particular commands are at the top of src/commands.stet and in src/prunings.stet. `stet prove --list-claims` prints them all.
 
 ## What's checked as it runs
-- Each proposal is checked against the policies and its target before it's marked.
+- Each proposal is checked against the policies, the limits on marks and its target before it's marked.
 - The proof about the newest N needs the store's index to give each release only once. That's checked on every lookup.
 - Before any change is saved, src/safeguards.stet checks again, by code of its own, the rules on needed files, manifests, the revision, due times and policies.
 
 ## What's only tested
 The rest, including:
 - that the other requests succeed when they should, and save the policies, pins, dates, sizes and marks that were sent;
-- that a proposal is found whenever the policies allow one, with no release to spare, unless the limits on marks stop it (see Limits);
+- that a proposal is found whenever the policies allow one, with no release to spare, unless the limits on marks stop it (see Limits), and that they never do where one more release would be enough and would fit;
+- POLICY's warnings, and which release a blocked COLLECT names;
 - the parsing of requests, and the writing of replies, down to the rows of a preview or a deletion list, and which marks a reply's totals are for;
 - that no path is inside another, since the proofs compare whole paths;
 - the sizes in RELEASES and FILES, and the limits;

@@ -741,6 +741,11 @@ pub fn Catalog.size(self, path: FilePath) -> FileSize {
   @sizes.get(path) else panic("a file in a manifest has a size")
 }
 
+// Counts a shared file once for each of these releases that has it.
+pub fn Catalog.count_files(self, ids: [ReleaseId]) -> Int {
+  ids.sum(id => Int(@release(id).file_count))
+}
+
 // Counts the releases that use the file, whether they're listed or retired.
 pub fn Catalog.count_users(self, path: FilePath) -> Int {
   claim (result > 0) == any id: ReleaseId { @needs(id, path) }

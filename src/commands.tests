@@ -297,6 +297,73 @@ test "a small target isn't refused where a large one is met" {
     == "* iso 1 2021-01-01\nOK releases=1 files=1 freed=4294967296 (4.0 GiB) shared=0"
 }
 
+fn snapshots_and_isos() -> Desk {
+  var desk = snapshots()
+  desk.accept("PUBLISH iso 1 2021-01-01; 307200 1.iso")
+  desk.accept("PUBLISH iso 2 2022-01-01; 512000 2.iso")
+  desk.accept("PUBLISH iso 3 2023-01-01; 512000 3.iso")
+  desk
+}
+
+test "the second choice takes the largest releases, and the older of two that tie" {
+  var desk = snapshots_and_isos()
+  expect desk.send("PROPOSE 200K")
+    == "* iso 2 2022-01-01\nOK releases=1 files=1 freed=512000 (500.0 KiB) shared=0"
+  desk.accept("CLEAR")
+  expect desk.rows("PROPOSE 700K") == ["iso 2 2022-01-01", "iso 3 2023-01-01"]
+  expect desk.send("MARKS").contains(" freed=1024000 ")
+}
+
+test "the second choice takes no protected release" {
+  var desk = snapshots_and_isos()
+  desk.accept("PIN iso 2")
+  expect desk.rows("PROPOSE 700K") == ["iso 1 2021-01-01", "iso 3 2023-01-01"]
+  expect desk.send("MARKS").contains(" freed=819200 ")
+}
+
+test "the second choice passes over a release that the marks have no room for" {
+  var desk = snapshots_and_isos()
+  desk.accept("MARK snap 1 2 3 4 5 6")
+  expect desk.send("PROPOSE 200K") == """
+    * iso 2 2022-01-01
+    OK releases=7 files=1 freed=512000 (500.0 KiB) shared=3000000 (2.9 MiB)
+    """
+}
+
+test "a release is ranked by what it adds to the marks, however many of them share its file" {
+  var desk = Desk([
+    "PROJECT p 0 0",
+    "PUBLISH p a 2020-01-01; 6 a",
+    "PUBLISH p b 2020-01-01; 6 b",
+    "PUBLISH p c 2021-01-01; 10 c",
+    "PUBLISH p last 2022-01-01; 20 common",
+  ])
+  marked = each(1, 12)
+  for version in 0..marked {
+    desk.accept("PUBLISH p {version} 2022-01-01; 20 common")
+    desk.accept("MARK p {version}")
+  }
+
+  desk.limits = Limits { releases: marked + 1 }
+  expect desk.rows("PROPOSE 10") == ["p last 2022-01-01"]
+}
+
+test "if the second choice falls short, nothing is marked" {
+  var desk = snapshots_and_isos()
+  expect desk.send("PROPOSE 2M")
+    == "ERR limit there can be at most 200 files in the marked releases"
+  expect desk.send("PROPOSE 5M")
+    == "ERR unreachable the policies allow at most 4331200 (4.1 MiB) to be freed"
+  expect desk.rows("MARKS").is_empty()
+}
+
+test "a second choice that's overtaken is stale, whether or not it fell short" {
+  var desk = snapshots_and_isos()
+  proposal = desk.propose(each(200 << 10, 2 << 20))
+  desk.accept("PUBLISH iso 4 2024-01-01; 9000000 4.iso")
+  expect desk.write(:adopt(proposal)) fails :proposal_outdated
+}
+
 // ## Previews and confirmations
 
 test "a confirmation retires what was previewed, and takes it out of everyone's marks" {

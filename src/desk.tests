@@ -61,7 +61,7 @@ fn Desk.respond(edit self, request: Request) -> Text {
 }
 
 pub fn Desk.propose(self, target: Int) -> Proposal {
-  proposal.propose(@state.catalog, @state.marks.of(@maintainer), target, time.date(@now))
+  proposal.propose(@state.catalog, @state.marks.of(@maintainer), target, time.date(@now), @limits)
 }
 
 pub fn Desk.write(edit self, command: Command) -> Text {

@@ -11,6 +11,13 @@ import ./space { Space }
 // short, since other writers wait for them. Only tests use other numbers.
 pub data Limits { releases: Size = 10_000, files: Size = 200_000 }
 
+// Returns why this many releases, with this many files, can't all be marked, or none if they can.
+pub fn Limits.refusal(self, releases: Int, files: Int) -> Refusal? {
+  if releases > @releases { return :over_limit(@releases, "marks") }
+  if files > @files { return :over_limit(@files, "files in the marked releases") }
+  none
+}
+
 pub type Marks { by_maintainer: store.Table<Text, Set<ReleaseId>> = store.Table() }
 
 pub Marks is store.Tables
@@ -33,7 +40,8 @@ pub fn Marks.add(
 
   var marked = @of(maintainer)
   marked.extend(ids)
-  check_limits(marked, catalog, limits)
+  files = catalog.count_files(marked.keys())
+  if limits.refusal(marked.size, files) is some(refusal) { fail refusal }
   @by_maintainer.put(maintainer, marked)
 }
 
@@ -56,16 +64,6 @@ pub fn Marks.adopt(
   measured = space.measure(catalog, @of(maintainer))
   if measured.freed_bytes() < proposal.target { fail Refusal.proposal_outdated }
   measured
-}
-
-fn check_limits(marked: Set<ReleaseId>, catalog: Catalog, limits: Limits) {
-  if marked.size > limits.releases { fail Refusal.over_limit(limits.releases, "marks") }
-
-  var files = 0
-  for id in marked { files += catalog.release(id).file_count }
-  if files > limits.files {
-    fail Refusal.over_limit(limits.files, "files in the marked releases")
-  }
 }
 
 // Fails unless they're all marked, so that a mistyped version can't pass for a release that's safe.

@@ -1,53 +1,112 @@
 // Chooses releases to free a target amount of space. This only proposes: `Marks.adopt` checks the
-// answer against the policies and the target before anything is marked.
+// answer against the policies, the limits and the target before anything is marked.
 import time
 import ./catalog { Catalog }
+import ./marks { Limits }
 import ./names { FilePath, ReleaseId }
 import ./refusal { Refusal }
+import ./space
 
 // With those that were `marked`, these releases should free at least `target` bytes, while the
 // catalog is at this revision.
 pub data Proposal { releases: List<ReleaseId>, target: Int, marked: Set<ReleaseId>, revision: Int }
 
-// Takes the oldest releases that may go until the target is met, and then spares each one that the
-// target can do without, newest first. It fails only if a mark has become protected, or if taking
-// them all wouldn't be enough.
+// Chooses the oldest releases that may go, or the largest if the oldest would pass the limits. It
+// fails only if a mark has become protected, or if taking them all wouldn't be enough.
 //
-// Choosing by each release's own bytes wouldn't do, since a file that several old releases share is
-// freed by none of them alone.
+// If the largest fall short, it returns the oldest for `Marks.adopt` to refuse, since only that can
+// tell whether the answer has gone stale.
 pub fn propose(
   catalog: Catalog,
   marked: Set<ReleaseId>,
   target: Int,
   today: time.Date,
+  limits: Limits = Limits {},
 ) -> Proposal {
   catalog.check_removable(marked.keys(), today)
 
+  candidates = candidates_oldest_first(catalog, marked, today)
+  var releases = choose(catalog, marked, candidates, target)
+  files = catalog.count_files(marked.keys()) + catalog.count_files(releases)
+  if limits.refusal(marked.size + releases.size, files) is not none {
+    largest = largest_that_fit(catalog, marked, candidates, limits)
+    releases = choose(catalog, marked, largest, target) catch :out_of_reach(_) { releases }
+  }
+
+  Proposal { releases, target, marked, revision: catalog.revision }
+}
+
+// Returns the releases that may go and aren't marked.
+fn candidates_oldest_first(
+  catalog: Catalog,
+  marked: Set<ReleaseId>,
+  today: time.Date,
+) -> List<ReleaseId> {
   listed = catalog.listed_oldest_first()
+  protections = catalog.protections(listed, today)
+  var candidates = List<ReleaseId>()
+  for at, id in take listed {
+    if protections[at] is none and not marked.has(id) { candidates.push(id) }
+  }
+
+  candidates
+}
+
+// Ranks the candidates by what each alone would add to the space that the marks free, with ties in
+// their given order. It passes over each that wouldn't fit with the marks and those before it.
+fn largest_that_fit(
+  catalog: Catalog,
+  marked: Set<ReleaseId>,
+  candidates: [ReleaseId],
+  limits: Limits,
+) -> List<ReleaseId> {
+  footprints = space.footprints(catalog, candidates, gone: marked)
+  var ranking = List.filled_by(candidates.size, at => at)
+  ranking.sort_by_int(at => -footprints[at].own)
+
+  var fitting = List<ReleaseId>(), files = catalog.count_files(marked.keys())
+  for at in ranking {
+    file_count = catalog.release(candidates[at]).file_count
+    if limits.refusal(marked.size + fitting.size + 1, files + file_count) is none {
+      fitting.push(candidates[at])
+      files += file_count
+    }
+  }
+
+  fitting
+}
+
+// Takes the candidates in order until the target is met, and then spares each one that the target
+// can do without, the last taken first.
+//
+// Adding up each release's own bytes wouldn't do, since a file that several of them share is freed
+// by none of them alone.
+fn choose(
+  catalog: Catalog,
+  marked: Set<ReleaseId>,
+  candidates: [ReleaseId],
+  target: Int,
+) -> List<ReleaseId> {
   var tally = Tally {}
   for id in marked { tally.remove(catalog, id) }
 
-  protections = catalog.protections(listed, today)
-  var taken = List<ReleaseId>()
-  for at, id in listed {
-    if tally.freed >= target { break }
-    if marked.has(id) or protections[at] is not none { continue }
+  var taken = 0
+  while tally.freed < target {
+    id = candidates.get(taken) else fail Refusal.out_of_reach(tally.freed)
     tally.remove(catalog, id)
-    taken.push(id)
+    taken += 1
   }
-
-  if tally.freed < target { fail Refusal.out_of_reach(tally.freed) }
 
   // Sparing a release never frees more, so one that's needed now is still needed at the end.
   var releases = List<ReleaseId>()
-  for id in reverse taken {
+  for id in reverse candidates[..taken] {
     tally.put_back(catalog, id)
     if tally.freed >= target { continue }
     tally.remove(catalog, id)
     releases.push(id)
   }
 
-  Proposal { releases, target, marked, revision: catalog.revision }
+  releases
 }
 
 // The bytes that would be freed if the `gone` releases were removed.

@@ -55,15 +55,20 @@ pub fn measure(catalog: Catalog, chosen: Set<ReleaseId>) -> Space {
 // A listed release's bytes: those in files that no other listed release uses, and the rest.
 pub data Footprint { own: Int = 0, shared: Int = 0 }
 
-// Returns the footprint of each of these listed releases. Calling `measure` on each would search a
-// widely shared file's users again and again, past any that are retired.
-pub fn footprints(catalog: Catalog, ids: [ReleaseId]) -> List<Footprint> {
-  var found = List<Footprint>(), shared = Set<FilePath>()
+// Returns the footprint that each of these listed releases has once some others are `gone`. Calling
+// `measure` on each would search a widely shared file's users again and again, past any that are
+// retired.
+pub fn footprints(
+  catalog: Catalog,
+  ids: [ReleaseId],
+  gone: Set<ReleaseId> = Set(),
+) -> List<Footprint> {
+  var found = List<Footprint>(), shared = Set<FilePath>(), chosen = copy gone
   for id in ids {
-    alone = Set.of([id])
+    chosen.add(id)
     var footprint = Footprint {}
     for path in catalog.paths(id) {
-      if shared.has(path) or catalog.is_listed_outside(path, alone) {
+      if shared.has(path) or catalog.is_listed_outside(path, chosen) {
         if catalog.is_widely_shared(path) { shared.add(path) }
         footprint.shared += catalog.size(path)
       } else {
@@ -71,6 +76,7 @@ pub fn footprints(catalog: Catalog, ids: [ReleaseId]) -> List<Footprint> {
       }
     }
 
+    chosen.swap_remove(id)
     found.push(footprint)
   }
 
