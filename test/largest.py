@@ -117,6 +117,21 @@ def proposal_over_the_limit():
             console.ask("CLEAR")
 
 
+def second_choices():
+    """PROPOSE's second choice under the real limits, which src/commands.tests scales down."""
+    with Console("second") as console:
+        console.send_all(["PROJECT snap 0 0", "PROJECT iso 0 0"])
+        paths = [f"old/{number}" for number in range(30_000)]
+        console.send_all([publish("snap", n, f"2020-01-0{n}", paths, 100) for n in range(1, 8)])
+        for n, size in [(1, 307_200), (2, 512_000), (3, 512_000)]:
+            console.ask(publish("iso", n, f"202{n}-01-01", [f"{n}.iso"], size))
+        console.ask("PROPOSE 2M", "ERR limit there can be at most 200000 files in the marked releases")
+        assert console.ask("PROPOSE 700K", "freed=1024000 ") == ["iso 2 2022-01-01", "iso 3 2023-01-01"]
+        console.ask("CLEAR")
+        console.ask("MARK snap 1 2 3 4 5 6")
+        assert console.ask("PROPOSE 200K", "releases=7 files=1 freed=512000 ") == ["iso 2 2022-01-01"]
+
+
 def many_releases(releases):
     """Each release has 10 files of its own, and 10 that they all share."""
     common = [f"common/{n}" for n in range(10)]
@@ -207,15 +222,34 @@ def full_memory():
         console.ask("DONE 1")
 
 
+def second_choice_in_full_memory(users):
+    """Neither ranking the whole catalog nor adding up many marks may need a copy of their paths."""
+    with Console(f"second-{users}", STET_MEMORY="40M") as console:
+        console.ask("PROJECT snap 0 0")
+        paths = [f"old/{number}" for number in range(1_000)]
+        console.send_all([publish("snap", n, "1999-01-01", paths, 1_000) for n in range(201)])
+        console.ask(publish("snap", "iso", "2021-01-01", ["os.iso"], 1_000))
+        assert fill_memory(console, users, 60) > 600
+        assert console.ask("PROPOSE 1") == ["snap iso 2021-01-01"]
+        console.ask("PROPOSE 1000000", "ERR limit")
+        if users == 1:
+            console.ask("PROPOSE 61000", "releases=601 files=60001 ")
+            assert len(console.ask("MARKS")) == 601
+
+
 if sys.argv[1:] == ["full"]:
     large_releases(20)
     largest_pruning()
     many_releases(100_000)
     many_projects()
+elif sys.argv[1:] == ["proposals"]:
+    proposal_over_the_limit()
+    second_choices()
+    for users in [1, 2, 9]:
+        second_choice_in_full_memory(users)
 else:
     large_releases(4)
     many_releases(11_000)
-    proposal_over_the_limit()
     full_memory()
     for users in [1, 2, 9]:
         reads_in_full_memory(users)
