@@ -9,6 +9,9 @@ const max_projects = 100_000
 const max_releases = 100_000
 const max_entries = 2_000_000
 
+// A file that more releases use than this is widely shared.
+pub const few_users = 8
+
 // A release that isn't in the catalog yet.
 pub data NewRelease { id: ReleaseId, date: time.Date, files: Map<FilePath, FileSize> }
 
@@ -749,13 +752,32 @@ pub fn Catalog.count_files(self, ids: [ReleaseId]) -> Int {
 // Counts the releases that use the file, whether they're listed or retired.
 pub fn Catalog.count_users(self, path: FilePath) -> Int {
   claim (result > 0) == any id: ReleaseId { @needs(id, path) }
+  claim every id: ReleaseId {
+    every other: ReleaseId {
+      if @needs(id, path) and @needs(other, path) and id != other { result > 1 }
+    }
+  }
 
   @manifests.count_by(it => it.path, path)
 }
 
 // Whether the file has so many users that a request should search them just once, and remember the
 // answer. Such files are few, and a server may have no room to remember something about every file.
-pub fn Catalog.is_widely_shared(self, path: FilePath) -> Bool { @count_users(path) > 8 }
+pub fn Catalog.is_widely_shared(self, path: FilePath) -> Bool { @count_users(path) > few_users }
+
+pub spec fn Catalog.is_needed_by(self, path: FilePath, ids: Set<ReleaseId>) -> Bool {
+  any id: ReleaseId { ids.has(id) and @needs(id, path) }
+}
+
+pub fn Catalog.is_used_by(self, path: FilePath, ids: Set<ReleaseId>) -> Bool {
+  claim result == @is_needed_by(path, ids)
+
+  for row in @manifests.all_with_key(it => it.path, path) {
+    if ids.has(row.key()) { return true }
+  }
+
+  false
+}
 
 // Whether the file is used by a listed release that isn't one of `chosen`.
 pub fn Catalog.is_listed_outside(self, path: FilePath, chosen: Set<ReleaseId>) -> Bool {

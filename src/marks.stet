@@ -62,7 +62,7 @@ pub fn Marks.adopt(
 
   @add(maintainer, marked.keys() + proposal.releases, catalog, today, limits)
   measured = space.measure(catalog, @of(maintainer))
-  if measured.freed_bytes() < proposal.target { fail Refusal.proposal_outdated }
+  if measured.freed.bytes < proposal.target { fail Refusal.proposal_outdated }
   measured
 }
 

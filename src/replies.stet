@@ -17,8 +17,8 @@ pub fn refused(refusal: Refusal) -> Text { "ERR {refusal.explain()}\n" }
 
 // Sums up what removing some releases would free, and what would stay because it's shared.
 pub fn totals(releases: Size, space: Space) -> Text {
-  freed = "files={space.freed.size} freed={size(space.freed_bytes())}"
-  "releases={releases} {freed} shared={size(space.shared_bytes())}"
+  freed = "files={space.freed.count} freed={size(space.freed.bytes)}"
+  "releases={releases} {freed} shared={size(space.shared.bytes)}"
 }
 
 pub fn deletion_list(list: DeletionList) -> Text {

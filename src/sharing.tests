@@ -53,7 +53,9 @@ test "footprints and proposals are right for files that many releases share" (
     proposed = trial.rows("PROPOSE {target}")
     added = listed.filter(version => proposed.has("p {version} 2020-01-01"))
     chosen = added + [marked]
-    expect freed_by(chosen, listed, lacks) >= target
+    freed = freed_by(chosen, listed, lacks)
+    expect freed >= target
+    expect trial.send("MARKS").ends_with(" freed={freed} shared={bytes_of(chosen, lacks) - freed}")
     for spared in added {
       expect freed_by(chosen.filter(version => version != spared), listed, lacks) < target
     }

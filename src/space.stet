@@ -1,55 +1,103 @@
 // How much space removing some releases would free.
-import ./catalog { Catalog }
+import ./catalog { Catalog, few_users }
 import ./names { FilePath, FileSize, ReleaseId }
+
+// The number and the bytes of some files. Only proofs know which files they are, since a server may
+// have no room for a copy of their paths.
+pub type Total {
+  pub readonly count: Int = 0,
+  pub readonly bytes: Int = 0,
+  pub readonly files: ProofOnly<SpecMap<FilePath, FileSize>> = proof_only(SpecMap()),
+}
+  claim @count == @files.size()
+  claim @bytes == @files.entry_list().sum(file => file.value)
+
+fn Total.add(edit self, path: FilePath, size: FileSize) {
+  proved require not @files.has(path)
+  claim identical(@files, (old @files).with_entry(path, size))
+
+  @count += 1
+  @bytes += size
+  @files = proof_only(@files.with_entry(path, size))
+}
 
 // The files of some chosen releases, each once.
 pub data Space {
-  freed: Map<FilePath, FileSize> = Map(),   // those that no other listed release uses
-  shared: Map<FilePath, FileSize> = Map(),  // those that have to stay
+  freed: Total = Total {},   // those that no other listed release uses
+  shared: Total = Total {},  // those that have to stay
 }
 
-pub fn Space.freed_bytes(self) -> Int {
-  claim result == @freed.values().sum()
-
-  total(@freed)
-}
-
-pub fn Space.shared_bytes(self) -> Int { total(@shared) }
-
-fn total(files: Map<FilePath, FileSize>) -> Int {
-  claim result == files.values().sum()
-
-  var bytes = 0
-  for _, size in files { bytes += size }
-  bytes
-}
-
-pub fn measure(catalog: Catalog, chosen: Set<ReleaseId>) -> Space {
-  // A file is freed exactly when a chosen release uses it, and no other listed release does.
-  claim every path: FilePath {
-    is_chosen = any id in chosen { catalog.needs(id, path) }
-    has_to_stay = any id: ReleaseId {
-      catalog.needs(id, path) and catalog.lists(id) and not chosen.has(id)
-    }
-
-    result.freed.has(path) == (is_chosen and not has_to_stay)
-      and result.shared.has(path) == (is_chosen and has_to_stay)
+// Whether the file is counted as it should be, if `is_chosen` says that a chosen release uses it.
+// It's then freed unless another listed release uses it too, and it counts at its own size.
+spec fn Space.accounts_for(
+  self,
+  path: FilePath,
+  is_chosen: Bool,
+  catalog: Catalog,
+  chosen: Set<ReleaseId>,
+) -> Bool {
+  has_to_stay = any id: ReleaseId {
+    catalog.needs(id, path) and catalog.lists(id) and not chosen.has(id)
   }
 
-  // It counts once, at its own size.
-  claim every path, size in result.freed { catalog.sizes.row(path) == size }
-  claim every path, size in result.shared { catalog.sizes.row(path) == size }
+  @freed.files.has(path) == (is_chosen and not has_to_stay)
+    and @shared.files.has(path) == (is_chosen and has_to_stay)
+    and (if @freed.files.get(path) is some(size) { catalog.sizes.row(path) == size })
+    and (if @shared.files.get(path) is some(size) { catalog.sizes.row(path) == size })
+}
 
-  var space = Space {}
-  for path in files_of(catalog, chosen) {
-    if catalog.is_listed_outside(path, chosen) {
-      space.shared[path] = catalog.size(path)
-    } else {
-      space.freed[path] = catalog.size(path)
+// A file is counted with the first of the chosen releases that has it.
+pub fn measure(catalog: Catalog, chosen: Set<ReleaseId>) -> Space {
+  claim every path: FilePath {
+    result.accounts_for(path, catalog.is_needed_by(path, chosen), catalog, chosen)
+  }
+
+  var space = Space {}, done = Set<ReleaseId>(), widely_shared = Set<FilePath>()
+  for id in chosen {
+    invariant every other: ReleaseId {
+      done.has(other) == (chosen.has(other) and not _rest.has(other))
     }
+
+    invariant every path: FilePath {
+      space.accounts_for(path, catalog.is_needed_by(path, done), catalog, chosen)
+    }
+
+    invariant every path in widely_shared { catalog.is_needed_by(path, done) }
+
+    paths = each_once(catalog.paths(id))
+    for at, path in paths {
+      invariant every other: FilePath {
+        is_seen = catalog.is_needed_by(other, done) or paths[..at].has(other)
+        space.accounts_for(other, is_seen, catalog, chosen)
+          and (is_seen or not widely_shared.has(other))
+      }
+
+      if widely_shared.has(path) { continue }
+      users = catalog.count_users(path)
+      if users > 1 and catalog.is_used_by(path, done) { continue }
+      if users > few_users { widely_shared.add(path) }
+
+      if users > 1 and catalog.is_listed_outside(path, chosen) {
+        space.shared.add(path, catalog.size(path))
+      } else {
+        space.freed.add(path, catalog.size(path))
+      }
+    }
+
+    done.add(id)
   }
 
   space
+}
+
+// PUBLISH refuses a repeated path, but the proofs don't rely on that. A Set would take more memory.
+fn each_once(take paths: List<FilePath>) -> List<FilePath> {
+  claim result.all_distinct(path => path)
+  claim every path: FilePath { result.has(path) == (old paths).has(path) }
+
+  paths.sort()
+  paths.dedup()
+  paths
 }
 
 // A listed release's bytes: those in files that no other listed release uses, and the rest.
@@ -81,14 +129,4 @@ pub fn footprints(
   }
 
   found
-}
-
-fn files_of(catalog: Catalog, chosen: Set<ReleaseId>) -> Set<FilePath> {
-  claim every path: FilePath {
-    result.has(path) == any id in chosen { catalog.needs(id, path) }
-  }
-
-  var paths = Set<FilePath>()
-  for id in chosen { paths.extend(catalog.paths(id)) }
-  paths
 }

@@ -222,19 +222,33 @@ def full_memory():
         console.ask("DONE 1")
 
 
+def publish_too_many_snapshots(console):
+    """The oldest releases free nothing until they all go, and they can't all be marked."""
+    console.ask("PROJECT snap 0 0")
+    paths = [f"old/{number}" for number in range(1_000)]
+    console.send_all([publish("snap", n, "1999-01-01", paths, 1_000) for n in range(201)])
+    console.ask(publish("snap", "iso", "2021-01-01", ["os.iso"], 1_000))
+
+
 def second_choice_in_full_memory(users):
-    """Neither ranking the whole catalog nor adding up many marks may need a copy of their paths."""
+    """Ranking the whole catalog mustn't need room for a copy of its paths."""
     with Console(f"second-{users}", STET_MEMORY="40M") as console:
-        console.ask("PROJECT snap 0 0")
-        paths = [f"old/{number}" for number in range(1_000)]
-        console.send_all([publish("snap", n, "1999-01-01", paths, 1_000) for n in range(201)])
-        console.ask(publish("snap", "iso", "2021-01-01", ["os.iso"], 1_000))
-        assert fill_memory(console, users, 60) > 600
+        publish_too_many_snapshots(console)
+        fill_memory(console, users, 60)
         assert console.ask("PROPOSE 1") == ["snap iso 2021-01-01"]
         console.ask("PROPOSE 1000000", "ERR limit")
-        if users == 1:
-            console.ask("PROPOSE 61000", "releases=601 files=60001 ")
-            assert len(console.ask("MARKS")) == 601
+
+
+def large_second_choice():
+    """Nor may adding up what it chose. Memory stays short of full, so that the marks are saved."""
+    with Console("second-large", STET_MEMORY="40M") as console:
+        publish_too_many_snapshots(console)
+        console.ask("PROJECT os 0 0")
+        for n in range(700):
+            paths = [f"{n}/{number}/".ljust(60, "x") for number in range(100)]
+            console.send_all([publish("os", n, "2000-01-01", paths, 1)])
+        console.ask("PROPOSE 71000", "releases=701 files=70001 ")
+        assert len(console.ask("MARKS")) == 701
 
 
 if sys.argv[1:] == ["full"]:
@@ -247,6 +261,7 @@ elif sys.argv[1:] == ["proposals"]:
     second_choices()
     for users in [1, 2, 9]:
         second_choice_in_full_memory(users)
+    large_second_choice()
 else:
     large_releases(4)
     many_releases(11_000)
