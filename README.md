@@ -102,6 +102,7 @@ These hold for any run of commands that begins with an empty catalog. They begin
 **Policies**
 - No release is retired while it's pinned, too recent, or one of its project's newest N. A project that loses a release still lists N that are newer, however many go at once.
 - The check that MARK, PREVIEW and CONFIRM make protects no other release.
+- No release is removed if its policy, as it stands then, would protect it were its pruning restored. Its project lists N that are newer at that moment too, not counting any that are retired.
 
 **The grace period**
 - Only CONFIRM retires a release. Its due time is the time of that confirmation plus the whole grace period, and never moves.
@@ -109,7 +110,7 @@ These hold for any run of commands that begins with an empty catalog. They begin
 - RESTORE lists again just the releases that its pruning retired, as they were.
 
 **What isn't refused**
-- A current preview of the same marks can be confirmed, unless a policy protects one of them or its number was confirmed already. A pending pruning can always be restored, and collected once it's due, and a collected one can be done. This doesn't cover a crash, a panic, or a server that's short of disk or memory.
+- A current preview of the same marks can be confirmed, unless a policy protects one of them or its number was confirmed already. A pending pruning can always be restored, and collected once it's due unless it's blocked. A collected one can always be collected again, or done. This doesn't cover a crash, a panic, or a server that's short of disk or memory.
 
 **Sign-in**
 - A connection can't read or change the saved data until its token has been accepted, and its requests run under the name of that token's owner. Checking the token is left to Stet's library.

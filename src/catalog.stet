@@ -592,10 +592,43 @@ pub fn Catalog.check_removable(self, ids: [ReleaseId], today: time.Date) {
   }
 }
 
-// Fails if a policy would protect one of a pruning's releases, were they listed again. `ids` has to
-// be all that the pruning retired, since they count as each other's newer releases.
+// Whether these are all the releases that the pruning has retired, and no others.
+pub spec fn Catalog.are_retired_by(self, ids: [ReleaseId], pruning: PruningNumber) -> Bool {
+  every id: ReleaseId { ids.has(id) == @is_retired_by(id, pruning) }
+}
+
+// Given all of a pruning's releases, fails if a policy would protect one were they listed again.
 pub fn Catalog.check_not_blocked(self, ids: [ReleaseId], today: time.Date) {
-  @if_restored(ids).check_removable(ids, today)
+  claim every pruning: PruningNumber {
+    if @are_retired_by(ids, pruning) {
+      succeeds == every id in ids { @may_go_if_restored(id, today) }
+    }
+  }
+
+  claim if succeeds {
+    every id in ids { @has_enough_newer(id) }
+  }
+
+  restored = @if_restored(ids)
+  prove every pruning: PruningNumber {
+    every id in ids {
+      if @are_retired_by(ids, pruning) {
+        restored.may_go(id, today) == @may_go_if_restored(id, today)
+      }
+    }
+  } by {
+    if @releases.row(id) is some(release) {
+      listed = restored.newer(id.project, release.date)
+      supposed = @newer_if_restored(pruning, id.project, release.date)
+      pigeonhole(listed, each => each, supposed)
+      pigeonhole(supposed, each => each, listed)
+    }
+  }
+
+  restored.check_removable(ids, today)
+  prove every id in ids { @has_enough_newer(id) } by {
+    keeps_enough_newer(restored, self, ids, id, today)
+  }
 }
 
 fn Catalog.if_restored(self, ids: [ReleaseId]) -> Catalog {

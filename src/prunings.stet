@@ -82,6 +82,10 @@ pub fn Prunings.preview(
   today: time.Date,
 ) -> Preview {
   claim identical(@confirmed, old @confirmed)
+  claim every who: Text {
+    who == maintainer or identical(@previews.row(who), (old @previews).row(who))
+  }
+
   claim if succeeds { identical(@previews.row(maintainer), some(result)) }
   claim if succeeds {
     result.revision == catalog.revision and identical(result.releases, marked)
@@ -128,6 +132,10 @@ pub fn Prunings.confirm(
       and every id: ReleaseId {
         catalog.lists(id) == ((old catalog).lists(id) and not shown.releases.has(id))
       }
+  }
+
+  claim every who: Text {
+    @previews.row(who) is none or identical(@previews.row(who), (old @previews).row(who))
   }
 
   claim if succeeds and (old self).agree_with(old catalog) { @agree_with(catalog) }
@@ -196,6 +204,15 @@ pub fn Prunings.collect(edit self, edit catalog: Catalog, number: PruningNumber,
   // Once it's due, it's refused only while it's blocked.
   claim if (old self).agree_with(old catalog) {
     succeeds == (old self).can_collect(old catalog, number, now)
+  }
+
+  // Their policies still let them go, and their projects list enough newer ones.
+  claim if succeeds and (old self).agree_with(old catalog) {
+    every id: ReleaseId {
+      if (old catalog).is_retired_by(id, number) {
+        (old catalog).may_go_if_restored(id, time.date(now)) and (old catalog).has_enough_newer(id)
+      }
+    }
   }
 
   // It removes the releases that this same pruning retired, and no others.
