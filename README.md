@@ -79,9 +79,9 @@ If the old releases that PROPOSE picks would pass either of those two limits, it
 
 If that falls short, it's `ERR limit`, and your marks are unchanged. PROPOSE searches no further, so some other set may still reach the target within the limits, such as a few releases that free a large file only together. MARK those yourself.
 
-The catalog is kept in memory. A full one with the longest paths took 2 GB, and its reads took up to 7 s. The largest COLLECT or PUBLISH held everyone else up for as long as 10 s. Put `--data` on a disk that has room, since nothing can be confirmed unless it can be saved.
+The catalog is kept in memory. A full one with the longest paths took 2 GB, and its reads took up to 7 s, or 22 s for a PROPOSE that took every release and then chose again. The largest COLLECT or PUBLISH held everyone else up for as long as 10 s. Put `--data` on a disk that has room, since nothing can be confirmed unless it can be saved.
 
-Once the catalog fills three quarters of the memory (`STET_MEMORY`, or the machine's), PUBLISH is refused. You can still browse, and prune a few releases at a time. A larger MARK, COLLECT or RESTORE may get `ERR unsaved` or lose its connection, and then needs more memory.
+Once the catalog fills three quarters of the memory (`STET_MEMORY`, or the machine's), PUBLISH is refused. You can still browse, and prune a few releases at a time. A larger MARK, PROPOSE, COLLECT or RESTORE may get `ERR unsaved` or lose its connection, and then needs more memory. PROPOSE keeps no copy of the catalog's paths, but like RELEASES it needs room for one release's paths, and a few hundred bytes for each listed release. MARK and COLLECT need as much for each of the newest releases that a policy keeps.
 
 ## What's proved
 These hold for any run of commands that begins with an empty catalog. They begin with a request that's been parsed, and end before its reply is put into words. They take Stet's store on trust, and believe the machine's clock.
@@ -133,4 +133,4 @@ The rest, including:
 - that the grace period is the one given to `--grace`, and that a wrong token is refused;
 - races between maintainers, that a refused request changes nothing, and that saved changes survive crashes and bad disks.
 
-src/model.tests compares the console with a plain model, on random requests from two maintainers. test/largest.py runs large requests through the built server, and `slow/full.sh tmp/main 7071` does so at every limit.
+src/model.tests compares the console with a plain model, on random requests from two maintainers. test/largest.py and test/proposals.sh run large requests through the built server, and `slow/full.sh tmp/main 7071` does so at every limit.

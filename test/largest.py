@@ -1,6 +1,7 @@
 #!/usr/bin/env python3
 # Fills the built server to each of its limits, runs every request there, and prints the times.
 # Without the argument "full", which slow/full.sh gives, the catalog itself is kept smaller.
+# test/proposals.sh gives "proposals", for the tests of PROPOSE's second choice.
 import math
 import os
 import socket
@@ -77,6 +78,8 @@ def large_releases(releases):
         assert len(console.ask("FILES os 0")) == 100_000
         console.ask("PROPOSE 9999999T", "ERR bad")
         console.ask("PROPOSE 8000000T", f"at most {(releases - 1) * 50_000 * size} ")
+        if releases == 20:  # This takes and tries to spare every release, and then chooses again.
+            console.ask("PROPOSE 950000T", "ERR limit")
         console.ask("MARK os 0 1 2", "ERR limit")
         console.ask("PROPOSE 100000T", f"releases=2 files=100000 freed={100_000 * size} ")
         console.ask("PREVIEW", "preview=1 ")
