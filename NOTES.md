@@ -12,11 +12,14 @@ None.
 6. What the server has answered OK to survives a crash, and what it has refused changes nothing.
 7. Only a maintainer who has signed in can see or change anything.
 8. A pending pruning that's due and isn't blocked can always be collected.
-9. If all my marks are removable, and one more removable release would reach my target within the limits on marks, PROPOSE isn't `ERR limit`.
+9. If all my marks are removable, and one more candidate would reach my target within the limits on marks, PROPOSE isn't `ERR limit`. A candidate is a removable, unmarked release that passes all my options.
+10. A proposal never adds a release that's protected, or that my options leave out.
+11. SPACE's four parts add up to its `total`, which counts each file that the server knows exactly once.
+12. From no marks, when `left=0`, `PROPOSE all` frees just SPACE's `freeable`, and with `only=` one project, just that row's.
 
 ## Other rules
 - A maintainer is anyone who has a token in TOKENS. They all have the same rights over every project.
-- A name or a version has up to 64 letters, digits and `._-+~:`, and its case matters. A command's doesn't.
+- A name or a version has up to 64 letters, digits and `._-+~:`, and its case matters. A command's doesn't, nor does that of `all`, an option or an order.
 - A path has up to 255 of those and `/=,@%^`. It can't begin with `-` or `~`, or have a part that's empty, `.` or `..`. It has to name a file, so PUBLISH refuses a new path that's inside a known one, or has one inside it, until that one's deletion is DONE. The server can't recognize any other folder.
 - A PUBLISH with any other path, such as one with a space or an accent, is refused. Nothing protects the files that its release shares until it's published without that file.
 - A file is known by its path, byte for byte. The server never looks at the mirror's disk, so it can't see links, or names that a file system treats as one (`a.deb` and `A.deb`). Publish each file under its real path, and publish every release before pruning.
@@ -28,7 +31,10 @@ None.
 - Marks and previews belong to a maintainer, and outlast a connection or a restart. Only their latest preview can be confirmed.
 - Adding a project or a release, changing a policy or a pin, CONFIRM, RESTORE and a first COLLECT each make every preview stale. Setting a policy or a pin to what it already is doesn't.
 - A marked release that becomes protected stays marked, and is counted in the totals. PREVIEW and PROPOSE are refused until it's unmarked. One that's retired leaves everyone's marks.
-- A proposal isn't always the smallest that would do. Releases of the same day are taken in the order of their projects' names, and then their versions, byte by byte. Its `ERR limit` names the limit that the oldest-first choice would pass. It's `ERR stale` if the catalog or that maintainer's marks change while it's being worked out.
+- A proposal isn't always the smallest that would do. Releases of the same day are taken in the order of their projects' names, and then their versions, byte by byte. Its `ERR limit` names the limit that the oldest-first choice would pass, or with `order=largest`, one that taking every candidate would. `order=largest` never falls back on the oldest.
+- PROPOSE's refusals come in the order `bad`, `missing`, `protected`, `unreachable`, `stale`, `limit`. It's `ERR stale` if the catalog or that maintainer's marks change while it's being worked out.
+- An empty entry in `only=` or `except=`, as after a last comma, is `ERR bad`. A project with no releases still matches an entry. If several entries match nothing, the first is named, looking in `only` before `except`.
+- A project with no listed releases has a row of zeros in SPACE. A row's sizes are plain numbers, as in RELEASES.
 - A preview takes it that earlier prunings will go through. A file that two prunings share goes on the list of whichever is collected last. So a list may differ from its preview, as it also does if a release that uses one of its files is published or restored meanwhile.
 - The grace period is a week, unless `--grace` says otherwise. A pruning's due time is fixed when it's confirmed, and is compared with the machine's clock. Its list is made by the first COLLECT after that, and not before anyone asks.
 - A retired release isn't in RELEASES, and can't be marked or pinned. FILES still shows it, and counts it among a file's releases.
