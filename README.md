@@ -55,6 +55,7 @@ A request is a line of words. A reply is any number of rows that begin with `* `
 |-|-|
 | `LOGIN token` | Has to come first. |
 | `PROJECTS`, `RELEASES project`, `FILES project version` | Browse. A release's `own` bytes are in files that no other listed release uses. |
+| `SPACE` | Shows where the space is, by project and in all. See below. |
 | `MARK project version...`, `UNMARK project version...`, `CLEAR`, `MARKS` | Change or list your marks. Each reply has the `files` and bytes that would be `freed`, and the bytes that stay because they're `shared`. |
 | `PROPOSE size` | Adds marks until they'd free that much, as in `1500`, `20M` or `3T`. It prefers old releases, and adds none that it could do without. |
 | `PREVIEW` | Shows what your marks would do, and gives a number. |
@@ -71,6 +72,18 @@ A request is a line of words. A reply is any number of rows that begin with `* `
 A pending pruning is *blocked* while a policy would protect one of its releases if that pruning alone were restored, as when a policy is tightened in the grace period. Once it's due, its COLLECT is `ERR protected`, and names one such release. Its releases stay retired until you RESTORE it. If it stops being blocked, because the policy is loosened, a newer release is listed or time passes, it can be collected with no new grace period.
 
 A request that gets `ERR` has changed nothing, except that after `ERR unsure`, or no reply, it may have been saved, or be about to be.
+
+### Where the space is
+
+    > SPACE
+    * iso releases=3 bytes=15500 removable=2 freeable=10500
+    * libb releases=2 bytes=1150 removable=1 freeable=400
+    * liba releases=3 bytes=650 removable=2 freeable=300
+    OK total=17250 (16.8 KiB) kept=6000 (5.9 KiB) freeable=11250 (11.0 KiB) retired=0 deleting=0
+
+A row gives a project's listed releases, the bytes of their files (each once), how many are removable, and what marking just those would free. The most `freeable` comes first, and ties go by name. SPACE ignores marks and their limits.
+
+In the last line, each file counts in the first part that fits. It's `kept` if a protected, listed release uses it, `freeable` if a listed one does, `retired` if a retired one does, and `deleting` if it's on a deletion list that isn't DONE. So a file that two projects share may be freeable there, but in neither's row.
 
 ## Limits
 The catalog holds 100,000 projects and 100,000 releases, with 2,000,000 files between them, counting a shared file once for each release. A release may have 100,000 files, of up to 1 TiB each. One pruning may have 10,000 releases and 200,000 files, counted the same way, so prune more than that in rounds.

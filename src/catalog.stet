@@ -204,7 +204,7 @@ pub fn Catalog.newest_first(self, project: Name) -> List<ReleaseId> {
 }
 
 // Returns the listed releases of all projects.
-pub fn Catalog.listed_oldest_first(self) -> List<ReleaseId> {
+fn Catalog.listed_oldest_first(self) -> List<ReleaseId> {
   var listed = @releases.all_by(it => it.listed).to_list()
   listed.sort_by(((_, release)) => release.date)
   listed.map(((id, _)) => id)
@@ -592,6 +592,18 @@ pub fn Catalog.check_removable(self, ids: [ReleaseId], today: time.Date) {
   }
 }
 
+// Returns the releases of all projects that may go.
+pub fn Catalog.removable_oldest_first(self, today: time.Date) -> List<ReleaseId> {
+  listed = @listed_oldest_first()
+  protections = @protections(listed, today)
+  var removable = List<ReleaseId>()
+  for at, id in take listed {
+    if protections[at] is none { removable.push(id) }
+  }
+
+  removable
+}
+
 // Whether these are all the releases that the pruning has retired, and no others.
 pub spec fn Catalog.are_retired_by(self, ids: [ReleaseId], pruning: PruningNumber) -> Bool {
   every id: ReleaseId { ids.has(id) == @is_retired_by(id, pruning) }
@@ -821,6 +833,12 @@ pub fn Catalog.is_listed_outside(self, path: FilePath, chosen: Set<ReleaseId>) -
   }
 
   false
+}
+
+pub fn Catalog.listed_users(self, path: FilePath) -> List<ReleaseId> {
+  var users = @manifests.all_with_key(it => it.path, path).keys()
+  users.retain(id => @is_listed(id))
+  users
 }
 
 pub fn Catalog.count_listed_outside(self, path: FilePath, chosen: Set<ReleaseId>) -> Int {

@@ -236,7 +236,7 @@ fn Model.proposal_reply(self, target: Int) -> Text {
 }
 
 fn Model.propose(edit self, edit desk: Desk, target: Int) {
-  removable = Set.of(@listed().map(each => each.id)).filter(id => @may_go(id))
+  removable = @removable()
   if not removable.has_all(@marks()) {
     reply = desk.send("PROPOSE {target}")
     expect @marks()
@@ -362,7 +362,39 @@ fn Model.collect(edit self, edit desk: Desk, at: Int) {
   expect not files_in(@releases).any(file => list.has(file))
 }
 
+fn Model.removable(self) -> Set<Id> {
+  Set.of(@listed().map(each => each.id)).filter(id => @may_go(id))
+}
+
+// Returns SPACE's word for the file, or "unknown".
+fn Model.part_of(self, file: File) -> Text {
+  if files_in(@listed().filter(each => not @may_go(each.id))).has(file) { return "kept" }
+  if files_in(@listed()).has(file) { return "freeable" }
+  if files_in(@releases).has(file) { return "retired" }
+  if @batches.any(batch => batch.list is some(list) and list.has(file)) { return "deleting" }
+  "unknown"
+}
+
+fn Model.space_reply(self) -> Text {
+  rows = [0, 1].map(project => {
+    listed = @listed().filter(each => each.id / 3 == project)
+    removable = @removable().filter(id => id / 3 == project)
+    held = "releases={listed.size} bytes={bytes_of(files_in(listed))}"
+    freed = @freed(removable)
+    (-freed, "* p{project} {held} removable={removable.size} freeable={freed}\n")
+  })
+
+  files: List<File> = [0, 1, 2, 3, 4, 5]
+  total = bytes_of(files.filter(file => @part_of(file) != "unknown"))
+  parts = ["kept", "freeable", "retired", "deleting"].map(part => {
+    " {part}={bytes_of(files.filter(file => @part_of(file) == part))}"
+  })
+
+  "{rows.sorted().map(row => row.1).join("")}OK total={total}{parts.join("")}"
+}
+
 fn Model.compare_listings(edit self, edit desk: Desk) {
+  expect desk.send("SPACE") == @space_reply()
   for who in Who.all {
     @seat(edit desk, who)
     expect desk.send("MARKS") == "{@rows(@marks(), id => " {@standing(id)}")}OK {@totals(@marks())}"

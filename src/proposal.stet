@@ -42,13 +42,8 @@ fn candidates_oldest_first(
   marked: Set<ReleaseId>,
   today: time.Date,
 ) -> List<ReleaseId> {
-  listed = catalog.listed_oldest_first()
-  protections = catalog.protections(listed, today)
-  var candidates = List<ReleaseId>()
-  for at, id in take listed {
-    if protections[at] is none and not marked.has(id) { candidates.push(id) }
-  }
-
+  var candidates = catalog.removable_oldest_first(today)
+  candidates.retain(id => not marked.has(id))
   candidates
 }
 

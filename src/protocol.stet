@@ -15,6 +15,7 @@ pub type Request = quit | query(Query) | command(Command) | propose(target: Int)
 pub type Query =
   | help
   | projects
+  | space
   | releases(project: Name)
   | files(ReleaseId)
   | marks
@@ -38,6 +39,7 @@ pub type Command =
 
 pub table Verb | arguments: Str          | purpose: Str {
   projects     | ""                      | "list the projects"
+  space        | ""                      | "show which projects hold the space, and what could be freed"
   releases     | " project"              | "list a project's releases, newest first"
   files        | " project version"      | "list a release's files, and how many releases use each"
   mark         | " project version..."   | "mark releases for removal"
@@ -77,6 +79,7 @@ pub fn parse(line: [u8]) -> Request {
 
   match (verb, words[1..]) {
     (:projects, []) => :query(:projects)
+    (:space, []) => :query(:space)
     (:releases, [project]) => :query(:releases(parse_name(project)))
     (:files, [project, version]) => :query(:files(parse_release(project, version)))
     (:mark, [project, _, ..]) => :command(:mark(parse_releases(project, words[2..])))

@@ -7,12 +7,14 @@ import ./prunings { Pruning, Prunings }
 import ./replies
 import ./space
 import ./state { State }
+import ./survey { Holding, Survey }
 
 // Returns the reply.
 pub fn run(state: State, maintainer: Str, query: Query, now: Moment) -> Text {
   match query {
     :help => replies.listing(Verb.all.map(verb => "{verb.usage().pad_end(30)} {verb.purpose}"), "")
     :projects => list_projects(state.catalog)
+    :space => list_space(Survey.of(state.catalog, time.date(now)))
     :releases(project) => list_releases(state.catalog, project, time.date(now))
     :files(id) => list_files(state.catalog, id)
     :marks => list_marks(state.catalog, state.marks.of(maintainer), time.date(now))
@@ -33,6 +35,25 @@ fn list_projects(catalog: Catalog) -> Text {
   }
 
   replies.listing(rows, "projects={rows.size} revision={catalog.revision}")
+}
+
+fn list_space(survey: Survey) -> Text {
+  var projects = survey.projects.entry_list()
+  projects.sort_by(project => (-project.value.freeable.bytes, project.key[..]))
+  rows = projects.map(project => {
+    Holding { releases, removable, used, freeable } = project.value
+    held = "releases={releases} bytes={used.bytes}"
+    "{project.key} {held} removable={removable} freeable={freeable.bytes}"
+  })
+
+  parts = [
+    "total={replies.size(survey.total())}",
+    "kept={replies.size(survey.kept.bytes)}",
+    "freeable={replies.size(survey.freeable.bytes)}",
+    "retired={replies.size(survey.retired.bytes)}",
+    "deleting={replies.size(survey.deleting)}",
+  ]
+  replies.listing(rows, parts.join(" "))
 }
 
 fn list_releases(catalog: Catalog, project: Name, today: time.Date) -> Text {

@@ -26,7 +26,7 @@ pub fn deletion_list(list: DeletionList) -> Text {
 }
 
 // Writes a total exactly, and if it's large, in a unit too: "1536 (1.5 KiB)".
-pub fn size(bytes: Int) -> Text {
+pub fn size(bytes: i128) -> Text {
   for (shift, unit) in [(40, "TiB"), (30, "GiB"), (20, "MiB"), (10, "KiB")] {
     if bytes >= 1 << shift {
       return "{bytes} ({(F64(bytes) / F64(1 << shift)).to_fixed(1)} {unit})"
@@ -39,3 +39,4 @@ pub fn size(bytes: Int) -> Text {
 expect size(1023) == "1023"
 expect size(1536) == "1536 (1.5 KiB)"
 expect size(3 << 30) == "3221225472 (3.0 GiB)"
+expect size(i128(1) << 63) == "9223372036854775808 (8388608.0 TiB)"

@@ -12,7 +12,9 @@ pub type Total {
   claim @count == @files.size()
   claim @bytes == @files.entry_list().sum(file => file.value)
 
-fn Total.add(edit self, path: FilePath, size: FileSize) {
+pub fn Total.new() -> Total { Total {} }
+
+pub fn Total.add(edit self, path: FilePath, size: FileSize) {
   proved require not @files.has(path)
   claim identical(@files, (old @files).with_entry(path, size))
 
