@@ -57,7 +57,7 @@ A request is a line of words. A reply is any number of rows that begin with `* `
 | `PROJECTS`, `RELEASES project`, `FILES project version` | Browse. A release's `own` bytes are in files that no other listed release uses. |
 | `SPACE` | Shows where the space is, by project and in all. See below. |
 | `MARK project version...`, `UNMARK project version...`, `CLEAR`, `MARKS` | Change or list your marks. Each reply has the `files` and bytes that would be `freed`, and the bytes that stay because they're `shared`. |
-| `PROPOSE size` | Adds marks until they'd free that much, as in `1500`, `20M` or `3T`. It prefers old releases, and adds none that it could do without. |
+| `PROPOSE size option...` | Adds marks until they'd free that much, as in `1500`, `20M` or `3T`. It prefers old releases, and adds none that it could do without. |
 | `PREVIEW` | Shows what your marks would do, and gives a number. |
 | `CONFIRM number` | Retires those releases. It's `ERR stale` if the catalog has changed since, or your marks are no longer the same. |
 | `PRUNINGS`, `PRUNING number` | List the unfinished prunings, or one's releases. |
@@ -85,10 +85,21 @@ A row gives a project's listed releases, the bytes of their files (each once), h
 
 In the last line, each file counts in the first part that fits. It's `kept` if a protected, listed release uses it, `freeable` if a listed one does, `retired` if a retired one does, and `deleting` if it's on a deletion list that isn't DONE. So a file that two projects share may be freeable there, but in neither's row.
 
+### Aiming a proposal
+PROPOSE takes these options, in any order, each once at most. It chooses among its *candidates*, which are the removable, unmarked releases that pass them all.
+
+| Option | What it does |
+|-|-|
+| `only=LIST` | Keeps to those projects. A list such as `iso,lib*` has whole names, or their beginnings followed by `*`. An entry that matches no project is `ERR missing`. |
+| `except=LIST` | Leaves those out, even if `only` names them. |
+| `before=DATE` | Keeps to releases dated earlier than that. |
+
+Options narrow only what's added. Your present marks stay and count toward the target, whatever their project. A release that's left out still keeps its files, and still counts among its project's newest. `ERR unreachable` gives the most that your marks and the candidates could free.
+
 ## Limits
 The catalog holds 100,000 projects and 100,000 releases, with 2,000,000 files between them, counting a shared file once for each release. A release may have 100,000 files, of up to 1 TiB each. One pruning may have 10,000 releases and 200,000 files, counted the same way, so prune more than that in rounds.
 
-If the old releases that PROPOSE picks would pass either of those two limits, it chooses once more. It ranks the removable, unmarked releases by the bytes that each alone would add to what your marks free, most first, and oldest first where they tie. It takes them in that order until the target is met, passing over each that would take your marks past a limit. Then it spares each that the target can do without, the last taken first.
+If the old releases that PROPOSE picks would pass either of those two limits, it chooses once more. It ranks the candidates by the bytes that each alone would add to what your marks free, most first, and oldest first where they tie. It takes them in that order until the target is met, passing over each that would take your marks past a limit. Then it spares each that the target can do without, the last taken first.
 
 If that falls short, it's `ERR limit`, and your marks are unchanged. PROPOSE searches no further, so some other set may still reach the target within the limits, such as a few releases that free a large file only together. MARK those yourself.
 

@@ -313,13 +313,13 @@ test "a marked release that's been pinned isn't counted as space that the polici
 
 test "a proposal that's one byte short isn't marked" {
   var desk = mirror()
-  proposal = desk.propose(100)
+  proposal = desk.propose("100")
   expect desk.write(:adopt(Proposal { ..proposal, target: 101 })) fails :proposal_outdated
 }
 
 test "a proposal is checked again if the catalog changes while it's worked out" {
   var desk = mirror()
-  proposal = desk.propose(100)
+  proposal = desk.propose("100")
   desk.accept("PUBLISH curl 2 2024-01-01; 100 z1")
   expect desk.write(:adopt(proposal)) fails :proposal_outdated
   desk.accept("PIN zlib 1")
@@ -332,9 +332,115 @@ test "a proposal is checked again if the catalog changes while it's worked out" 
 
 test "a proposal that's overtaken by a MARK adds nothing that it could do without" {
   var desk = mirror()
-  proposal = desk.propose(100)
+  proposal = desk.propose("100")
   expect desk.send("MARK zlib 2").contains("freed=200")
   expect desk.write(:adopt(proposal)) fails :proposal_outdated
+}
+
+// ## PROPOSE's options
+
+// Returns the releases that PROPOSE adds, without their dates.
+fn proposed(edit desk: Desk, arguments: Str) -> Text {
+  desk.rows("PROPOSE {arguments}").map(row => row.cut_last(' ').0).join(", ")
+}
+
+test "options narrow what a proposal adds, and the marks so far still count" {
+  var desk = three_projects()
+  expect desk.send("PROPOSE 301 only=lib* except=libb")
+    == "ERR unreachable the policies and options allow at most 300 to be freed"
+  expect desk.send("PROPOSE 300 only=liba")
+    == "* liba 1 2015-01-01\n* liba 2 2016-01-01\nOK releases=2 files=2 freed=300 shared=50"
+  expect desk.send("PROPOSE 751 only=libb")
+    == "ERR unreachable the policies and options allow at most 750 to be freed"
+  expect desk.send("PROPOSE 750 only=libb")
+    == "* libb 1 2017-01-01\nOK releases=3 files=4 freed=750 shared=0"
+}
+
+test "a candidate passes every option, in any order and any case" {
+  var desk = three_projects()
+  (arguments, expected) = each(
+    ("1 only=iso", "iso 1"),
+    ("1 only=iso*", "iso 1"),
+    ("1 only=iso,libb,iso", "libb 1"),
+    ("1 except=l*", "iso 1"),
+    ("1 EXCEPT=liba Only=liba,libb", "libb 1"),
+    ("4000 Before=2021-01-02 except=liba,libb", "iso 1"),
+  )
+  expect proposed(edit desk, arguments) == expected
+}
+
+test "a release that's left out keeps its files, and counts among its project's newest" {
+  var desk = three_projects()
+  (options, most) = each(
+    ("before=2015-01-01", "0"),
+    ("before=2015-01-02", "100"),
+    ("only=iso before=2022-01-01", "4000 (3.9 KiB)"),
+    ("only=iso before=2023-01-01", "10500 (10.3 KiB)"),
+    ("only=iso except=iso", "0"),
+    ("before=9999-12-31", "11250 (11.0 KiB)"),
+  )
+  expect desk.send("PROPOSE 1M {options}")
+    == "ERR unreachable the policies and options allow at most {most} to be freed"
+}
+
+test "a whole name isn't taken for the beginning of another" {
+  var desk = three_projects()
+  desk.accept("PROJECT lib 0 0")
+  expect desk.send("PROPOSE 1 only=lib").starts_with("ERR unreachable")
+  expect proposed(edit desk, "1 except=lib") == "liba 1"
+}
+
+test "an entry that matches no project is named" {
+  var desk = three_projects()
+  (option, entry) = each(
+    ("except=isos", "isos"),
+    ("only=ISO", "ISO"),
+    ("only=iso,x*", "x*"),
+    ("only=lib", "lib"),
+    ("only=iso except=liba,Lib*", "Lib*"),
+    ("except=isos*", "isos*"),
+  )
+  expect desk.send("PROPOSE 1 {option}") == "ERR missing there's no project {entry}"
+  expect desk.rows("MARKS").is_empty()
+}
+
+test "a malformed, unknown or repeated option is refused" {
+  var desk = three_projects()
+  for list in ["", "*", "iso,*", "iso,", ",iso", "i*o", "i**", "*so", "a=b", "{"n".repeat(65)}*"] {
+    expect desk.send("PROPOSE 1 {each("only", "except")}={list}")
+      == "ERR bad expected a list of projects, such as iso,lib*"
+  }
+
+  for (options, expected) in [
+    ("only=iso only=liba", "only= only once"),
+    ("except=iso only=liba EXCEPT=iso", "except= only once"),
+    ("before=2021-02-30", "a date such as 2027-01-31"),
+    ("only", "one of the options "),
+    ("after=2021-01-01", "one of the options "),
+    ("only=iso liba", "one of the options "),
+  ] {
+    expect desk.send("PROPOSE 1 {options}").starts_with("ERR bad expected {expected}")
+  }
+
+  expect desk.rows("MARKS").is_empty()
+}
+
+test "PROPOSE's refusals come in order" {
+  var desk = three_projects()
+  for request in ["MARK iso 1", "PIN iso 1"] { desk.accept(request) }
+  desk.limits = Limits { releases: 1 }
+  expect desk.send("PROPOSE 1M only=x before=never").starts_with("ERR bad ")
+  expect desk.send("PROPOSE 1M only=x").starts_with("ERR missing ")
+  expect desk.send("PROPOSE 1M only=liba").starts_with("ERR protected ")
+  desk.accept("UNPIN iso 1")
+  expect desk.send("PROPOSE 1M only=liba").starts_with("ERR unreachable ")
+  expect desk.send("PROPOSE 4001 only=liba").starts_with("ERR limit ")
+}
+
+test "HELP shows SPACE, and every form of PROPOSE" {
+  var desk = Desk([])
+  usage = each("SPACE", "PROPOSE size [option...]", "only=LIST", "except=LIST", "before=DATE")
+  expect desk.rows("HELP").any(row => row.trim().starts_with("{usage} "))
 }
 
 // ## Proposals at the limits on marks
@@ -380,6 +486,12 @@ test "the second choice takes no protected release" {
   expect desk.send("MARKS").contains(" freed=819200 ")
 }
 
+test "the second choice takes no release that the options leave out" {
+  var desk = snapshots_and_isos()
+  expect desk.send("PROPOSE 200K only=snap").starts_with("ERR limit ")
+  expect desk.rows("PROPOSE 200K before=2022-01-01") == ["iso 1 2021-01-01"]
+}
+
 test "the second choice passes over a release that the marks have no room for" {
   var desk = snapshots_and_isos()
   desk.accept("MARK snap 1 2 3 4 5 6")
@@ -418,7 +530,7 @@ test "if the second choice falls short, nothing is marked" {
 
 test "a second choice that's overtaken is stale, whether or not it fell short" {
   var desk = snapshots_and_isos()
-  proposal = desk.propose(each(200 << 10, 2 << 20))
+  proposal = desk.propose(each("200K", "2M"))
   desk.accept("PUBLISH iso 4 2024-01-01; 9000000 4.iso")
   expect desk.write(:adopt(proposal)) fails :proposal_outdated
 }

@@ -3,7 +3,7 @@ import time
 import server/saved_state
 import ./commands
 import ./marks { Limits }
-import ./proposal { Proposal }
+import ./proposal { Aim, Proposal }
 import ./protocol { Command, Request }
 import ./queries
 import ./replies
@@ -56,12 +56,18 @@ fn Desk.respond(edit self, request: Request) -> Text {
     :quit => replies.ok()
     :query(query) => queries.run(@state, @maintainer, query, @now)
     :command(command) => @write(command)
-    :propose(target) => @write(:adopt(@propose(target)))
+    :propose(aim) => @write(:adopt(@work_out(aim)))
   }
 }
 
-pub fn Desk.propose(self, target: Int) -> Proposal {
-  proposal.propose(@state.catalog, @state.marks.of(@maintainer), target, time.date(@now), @limits)
+// Takes just the first of PROPOSE's two steps, given the words after its name.
+pub fn Desk.propose(self, arguments: Str) -> Proposal {
+  :propose(aim) = parse("PROPOSE {arguments}") else panic("it's a PROPOSE")
+  @work_out(aim)
+}
+
+fn Desk.work_out(self, aim: Aim) -> Proposal {
+  proposal.propose(@state.catalog, @state.marks.of(@maintainer), aim, time.date(@now), @limits)
 }
 
 pub fn Desk.write(edit self, command: Command) -> Text {

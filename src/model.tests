@@ -13,6 +13,37 @@ type Days = Int where 0 <= it <= 5  // A release is two to four days old when it
 type Target = Int where 1 <= it <= 40
 type Who = ann | bo
 
+// PROPOSE's options.
+type Projects = p0 | p1 | both | prefix
+type Options { only: Projects? = none, except: Projects? = none, before: Few? = none }
+
+table Projects.list(self) -> Str {
+  :p0     => "p0"
+  :p1     => "p1*"
+  :both   => "p1,p0"
+  :prefix => "p*"
+}
+
+fn Projects.has(self, project: Int) -> Bool { self is :both | :prefix or Int(self) == project }
+
+fn Options.is_narrowed(self) -> Bool {
+  @only is not none or @except is not none or @before is not none
+}
+
+fn Options.words(self) -> Text {
+  var words = ""
+  if @before is some(day) { words.add(" before={date_of(day - 2)}") }
+  if @only is some(projects) { words.add(" only={projects.list()}") }
+  if @except is some(projects) { words.add(" except={projects.list()}") }
+  words
+}
+
+fn Options.leave_out(self, release: Release) -> Bool {
+  (@only is some(named) and not named.has(release.id / 3))
+    or (@except is some(spared) and spared.has(release.id / 3))
+    or (@before is some(day) and release.day >= day - 2)
+}
+
 type Step =
   | publish(Id, day: Few, File, File)
   | policy(Project, newest: Few, Days)
@@ -21,6 +52,7 @@ type Step =
   | unmark(Id)
   | clear
   | propose(Target)
+  | aim(Target, Options)
   | preview
   | confirm                 // the maintainer's own latest number
   | confirm_any(back: Few)  // a recent number, whoever was given it
@@ -163,6 +195,7 @@ fn Model.run(edit self, edit desk: Desk, step: Step) {
       @maintainers[@acting].marks.clear()
     }
     :propose(target) => @propose(edit desk, target)
+    :aim(target, options) => @propose(edit desk, target, options)
     :preview => @preview(edit desk)
     :confirm => @confirm(edit desk, @maintainers[@acting].shown?.number else 0)
     :confirm_any(back) => @confirm(edit desk, max(@previews - back, 0))
@@ -216,12 +249,18 @@ fn Model.choose(self, order: [Id], target: Int, heeds_limits: Bool) -> List<Id> 
   taken
 }
 
-// The reply to a PROPOSE whose target the policies allow.
-fn Model.proposal_reply(self, target: Int) -> Text {
-  oldest_first = @listed()
+// Returns them oldest first.
+fn Model.candidates(self, options: Options) -> List<Id> {
+  @listed()
+    .filter(each => not options.leave_out(each))
     .sorted_by(each => (each.day, each.id))
     .map(each => each.id)
     .filter(id => @may_go(id) and not @marks().has(id))
+}
+
+// The reply to a PROPOSE whose target the policies and options allow.
+fn Model.proposal_reply(self, target: Int, options: Options) -> Text {
+  oldest_first = @candidates(options)
   largest_first = oldest_first.sorted_by(id => -@freed(@marks_with([id])))
 
   first = @choose(oldest_first, target, false)
@@ -235,29 +274,32 @@ fn Model.proposal_reply(self, target: Int) -> Text {
   }
 }
 
-fn Model.propose(edit self, edit desk: Desk, target: Int) {
+fn Model.propose(edit self, edit desk: Desk, target: Int, options: Options = Options {}) {
+  reply = desk.send("PROPOSE {target}{options.words()}")
   removable = @removable()
   if not removable.has_all(@marks()) {
-    reply = desk.send("PROPOSE {target}")
     expect @marks()
       .difference(removable)
       .any(id => reply == "ERR protected {name_of(id)} is kept as {@standing(id)}")
     return
   }
 
-  if @freed(removable) < target {
-    expect desk.send("PROPOSE {target}")
-      == "ERR unreachable the policies allow at most {@freed(removable)} to be freed"
+  candidates = Set.of(@candidates(options))
+  most = @freed(@marks().union(candidates))
+  if most < target {
+    rules = if options.is_narrowed() { "policies and options" } else { "policies" }
+    expect reply == "ERR unreachable the {rules} allow at most {most} to be freed"
     return
   }
 
   // However it's chosen, a proposal isn't refused where one more release would do.
-  reply = desk.send("PROPOSE {target}")
-  if removable.any(id => @has_room_for([id]) and @freed(@marks_with([id])) >= target) {
+  if (@marks().union(candidates)).any(
+    id => @has_room_for([id]) and @freed(@marks_with([id])) >= target
+  ) {
     expect not reply.starts_with("ERR")
   }
 
-  expect reply == @proposal_reply(target)
+  expect reply == @proposal_reply(target, options)
   if reply.starts_with("ERR") {
     expect desk.send("MARKS").ends_with(@totals(@marks()))
     return
@@ -265,7 +307,7 @@ fn Model.propose(edit self, edit desk: Desk, target: Int) {
 
   // It's also allowed, is enough, and has none to spare.
   rows = reply.lines().filter(line => line.starts_with("* "))
-  proposed = removable.filter(id => rows.any(row => row.starts_with("* {name_of(id)}")))
+  proposed = candidates.filter(id => rows.any(row => row.starts_with("* {name_of(id)}")))
   expect proposed.size == rows.size and not proposed.has_any(@marks())
   expect @has_room_for(proposed.keys())
   @maintainers[@acting].marks.add_all(proposed)
@@ -520,8 +562,7 @@ test "a proposal is right for every target, whatever has happened to a mark" (
 
 // Generated releases lean toward the same few files, and then no choice fits the limits. So these
 // are drawn evenly.
-test "a proposal is right for every target, however tight the limits on marks are" (seed: u32) {
-  set_time_limit(120s)
+fn compare_under_tight_limits(seed: u32, options: Options) {
   var desk = Desk(["PROJECT p0 0 0", "PROJECT p1 0 0"]), model = Model {}, rng = random.new(seed)
   for id in 0..6 {
     first = rng.below(6)
@@ -537,15 +578,26 @@ test "a proposal is right for every target, however tight the limits on marks ar
     desk.limits = model.limits
     for target in 1..=64 {
       var trial_model = copy model, trial_desk = copy desk
-      trial_model.propose(edit trial_desk, target)
+      trial_model.propose(edit trial_desk, target, options)
     }
   }
+}
+
+test "a proposal is right for every target, however tight the limits on marks are" (seed: u32) {
+  set_time_limit(120s)
+  compare_under_tight_limits(seed, Options {})
+}
+
+test "a proposal is right for every target, whatever its options" (seed: u32, options: Options) {
+  set_time_limit(120s)
+  compare_under_tight_limits(seed, options)
 }
 
 // Other requests run between PROPOSE's two steps.
 test "a proposal is what it would be if it were asked for now, or else is refused as stale" (
   releases: [(Few, File, File); 5],
   target: Target,
+  options: Options,
   between: Turn,
 ) {
   var desk = Desk(["PROJECT p0 0 0", "PROJECT p1 0 0"]), model = Model {}
@@ -553,7 +605,8 @@ test "a proposal is what it would be if it were asked for now, or else is refuse
     model.run(edit desk, :publish(id, day, first, second))
   }
 
-  proposal = desk.propose(target) catch :out_of_reach(_) { return }
+  arguments = "{target}{options.words()}"
+  proposal = desk.propose(arguments) catch :out_of_reach(_, _) { return }
   before = (desk.send("PROJECTS"), desk.send("MARKS"))
   model.seat(edit desk, between.who)
   model.run(edit desk, between.step)
@@ -566,5 +619,5 @@ test "a proposal is what it would be if it were asked for now, or else is refuse
     return
   }
 
-  expect reply.trim_end() == fresh.send("PROPOSE {target}")
+  expect reply.trim_end() == fresh.send("PROPOSE {arguments}")
 }

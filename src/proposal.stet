@@ -5,45 +5,56 @@ import ./catalog { Catalog }
 import ./marks { Limits }
 import ./names { FilePath, ReleaseId }
 import ./refusal { Refusal }
+import ./scope { Scope }
 import ./space
+
+// What a maintainer asks of a proposal.
+pub data Aim { target: Int, scope: Scope = Scope {} }
 
 // With those that were `marked`, these releases should free at least `target` bytes, while the
 // catalog is at this revision.
 pub data Proposal { releases: List<ReleaseId>, target: Int, marked: Set<ReleaseId>, revision: Int }
 
-// Chooses the oldest releases that may go, or the largest if the oldest would pass the limits. It
-// fails only if a mark has become protected, or if taking them all wouldn't be enough.
+// Chooses the oldest candidates, or the largest if the oldest would pass the limits. It fails only
+// if an option names no project, a mark has become protected, or taking them all wouldn't be
+// enough.
 //
 // If the largest fall short, it returns the oldest for `Marks.adopt` to refuse, since only that can
 // tell whether the answer has gone stale.
 pub fn propose(
   catalog: Catalog,
   marked: Set<ReleaseId>,
-  target: Int,
+  aim: Aim,
   today: time.Date,
   limits: Limits = Limits {},
 ) -> Proposal {
+  Aim { target, scope } = aim
+  scope.check_entries(catalog)
   catalog.check_removable(marked.keys(), today)
 
-  candidates = candidates_oldest_first(catalog, marked, today)
-  var releases = choose(catalog, marked, candidates, target)
+  candidates = candidates_oldest_first(catalog, marked, scope, today)
+  var releases = choose(catalog, marked, candidates, target) catch Shortfall { most } {
+    fail Refusal.out_of_reach(most, scope.is_narrowed())
+  }
+
   files = catalog.count_files(marked.keys()) + catalog.count_files(releases)
   if limits.refusal(marked.size + releases.size, files) is not none {
     largest = largest_that_fit(catalog, marked, candidates, limits)
-    releases = choose(catalog, marked, largest, target) catch :out_of_reach(_) { releases }
+    releases = choose(catalog, marked, largest, target) catch Shortfall(_) { releases }
   }
 
   Proposal { releases, target, marked, revision: catalog.revision }
 }
 
-// Returns the releases that may go and aren't marked.
+// Returns the releases that may go, aren't marked, and are in scope.
 fn candidates_oldest_first(
   catalog: Catalog,
   marked: Set<ReleaseId>,
+  scope: Scope,
   today: time.Date,
 ) -> List<ReleaseId> {
   var candidates = catalog.removable_oldest_first(today)
-  candidates.retain(id => not marked.has(id))
+  candidates.retain(id => not marked.has(id) and scope.admits(catalog, id))
   candidates
 }
 
@@ -71,6 +82,9 @@ fn largest_that_fit(
   fitting
 }
 
+// The marks and all the candidates would free only this much.
+type Shortfall { most: Int }
+
 // Takes the candidates in order until the target is met, and then spares each one that the target
 // can do without, the last taken first.
 //
@@ -87,7 +101,7 @@ fn choose(
 
   var taken = 0
   while tally.freed < target {
-    id = candidates.get(taken) else fail Refusal.out_of_reach(tally.freed)
+    id = candidates.get(taken) else fail Shortfall { most: tally.freed }
     tally.remove(catalog, id)
     taken += 1
   }

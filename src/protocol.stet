@@ -2,14 +2,15 @@
 import time
 import ./catalog { NewRelease }
 import ./names { FilePath, FileSize, Name, PruningNumber, ReleaseId }
-import ./proposal { Proposal }
+import ./proposal { Aim, Proposal }
 import ./refusal { Refusal }
 import ./retention { KeepDays, KeepNewest, Policy }
+import ./scope { Entry }
 
 const max_release_files = 100_000
 
 // PROPOSE takes two steps: a read that may be long, and then the command `adopt`.
-pub type Request = quit | query(Query) | command(Command) | propose(target: Int)
+pub type Request = quit | query(Query) | command(Command) | propose(Aim)
 
 // A query only reads.
 pub type Query =
@@ -46,7 +47,7 @@ pub table Verb | arguments: Str          | purpose: Str {
   unmark       | " project version..."   | "undo MARK"
   clear        | ""                      | "undo all of your marks"
   marks        | ""                      | "list your marks, and the space that they'd free"
-  propose      | " size"                 | "add marks until they'd free that much, such as 50G"
+  propose      | " size [option...]"     | "add marks until they'd free that much, such as 50G"
   preview      | ""                      | "check your marks, and get a number to confirm them by"
   confirm      | " number"               | "retire what you previewed, and start its grace period"
   prunings     | ""                      | "list the prunings that aren't finished"
@@ -86,7 +87,7 @@ pub fn parse(line: [u8]) -> Request {
     (:unmark, [project, _, ..]) => :command(:unmark(parse_releases(project, words[2..])))
     (:clear, []) => :command(:clear)
     (:marks, []) => :query(:marks)
-    (:propose, [target]) => :propose(parse_target(target))
+    (:propose, [target, ..]) => :propose(parse_aim(target, words[2..]))
     (:preview, []) => :command(:preview)
     (:confirm, [number]) => :command(:confirm(parse_number(number)))
     (:prunings, []) => :query(:prunings)
@@ -103,6 +104,54 @@ pub fn parse(line: [u8]) -> Request {
     (:help, []) => :query(:help)
     (:quit, []) => :quit
     else => fail Refusal.bad_request(verb.usage())
+  }
+}
+
+// ## PROPOSE
+
+pub table Option | value: Str | purpose: Str {
+  only           | "LIST"     | "keep to these projects, as in iso,lib* (* ends a name's beginning)"
+  except         | "LIST"     | "leave these projects out, even if only= names them"
+  before         | "DATE"     | "keep to releases dated earlier than that"
+}
+
+pub fn Option.usage(self) -> Text { "{@name}={@value}" }
+
+fn parse_aim(target: Str, options: [Str]) -> Aim {
+  var aim = Aim { target: parse_target(target) }, given = List<Option>()
+  for word in options {
+    (option, value) = read_option(word) else {
+      usages = Option.all.map(each => each.usage()).join(" ")
+      fail Refusal.bad_request("one of the options {usages}")
+    }
+
+    if given.has(option) { fail Refusal.bad_request("{option.name}= only once") }
+    given.push(option)
+    match option {
+      :only => aim.scope.only = parse_entries(value)
+      :except => aim.scope.except = parse_entries(value)
+      :before => aim.scope.before = parse_date(value)
+    }
+  }
+
+  aim
+}
+
+fn read_option(word: Str) -> (Option, Str)? {
+  (name, value) = word.cut('=')
+  (try Option.from_name(name.lower_ascii()), try value)
+}
+
+fn parse_entries(list: Str) -> List<Entry> {
+  list.split(',').map(word => {
+    read_entry(word) else fail Refusal.bad_request("a list of projects, such as iso,lib*")
+  })
+}
+
+fn read_entry(word: Str) -> Entry? {
+  match word.strip_suffix("*") {
+    some(beginning) => :prefix(try Name.of(beginning))
+    none => :exact(try Name.of(word))
   }
 }
 
@@ -147,7 +196,7 @@ pub fn Upload.finish(self) -> Request {
   [_, project, version, date_word] =
     @first_line.words().list() else fail Refusal.bad_request(Verb.publish.usage())
   id = parse_release(project, version)
-  date = time.Date.parse(date_word) else fail Refusal.bad_request("a date such as 2027-01-31")
+  date = parse_date(date_word)
   if @problem is some(refusal) { fail refusal }
   if @files.is_empty() { fail Refusal.bad_request("at least one file") }
 
@@ -166,6 +215,10 @@ fn parse_release(project: Str, version: Str) -> ReleaseId {
 
 fn parse_name(word: Str) -> Name {
   Name.of(word) else fail Refusal.bad_request("a name of up to 64 letters, digits and ._-+~:")
+}
+
+fn parse_date(word: Str) -> time.Date {
+  time.Date.parse(word) else fail Refusal.bad_request("a date such as 2027-01-31")
 }
 
 fn parse_number(word: Str) -> PruningNumber {

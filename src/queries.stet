@@ -2,7 +2,7 @@
 import time
 import ./catalog { Catalog }
 import ./names { Name, PruningNumber, ReleaseId }
-import ./protocol { Query, Verb }
+import ./protocol { Option, Query, Verb }
 import ./prunings { Pruning, Prunings }
 import ./replies
 import ./space
@@ -12,7 +12,7 @@ import ./survey { Holding, Survey }
 // Returns the reply.
 pub fn run(state: State, maintainer: Str, query: Query, now: Moment) -> Text {
   match query {
-    :help => replies.listing(Verb.all.map(verb => "{verb.usage().pad_end(30)} {verb.purpose}"), "")
+    :help => list_commands()
     :projects => list_projects(state.catalog)
     :space => list_space(Survey.of(state.catalog, time.date(now)))
     :releases(project) => list_releases(state.catalog, project, time.date(now))
@@ -25,6 +25,19 @@ pub fn run(state: State, maintainer: Str, query: Query, now: Moment) -> Text {
     }
   }
 }
+
+fn list_commands() -> Text {
+  var rows = List<Text>()
+  for verb in Verb.all {
+    rows.push(help_row(verb.usage(), verb.purpose))
+    if verb is not :propose { continue }
+    for option in Option.all { rows.push(help_row("  {option.usage()}", option.purpose)) }
+  }
+
+  replies.listing(rows, "")
+}
+
+fn help_row(usage: Str, purpose: Str) -> Text { "{usage.pad_end(30)} {purpose}" }
 
 fn list_projects(catalog: Catalog) -> Text {
   var rows = List<Text>()

@@ -3,12 +3,14 @@ import ./names { FilePath, FileSize, Name, PruningNumber, ReleaseId }
 import ./prunings { Stage }
 import ./replies
 import ./retention { Protection }
+import ./scope { Entry }
 
 pub type Refusal =
   | unknown_command
   | bad_request(expected: Text)
   | bad_file(number: Int, expected: Text)
   | no_project(Name)
+  | no_match(Entry)
   | no_release(ReleaseId)
   | no_pruning(PruningNumber)
   | project_exists(Name)
@@ -20,7 +22,7 @@ pub type Refusal =
   | protected(ReleaseId, Protection)
   | not_marked(ReleaseId)
   | retired(ReleaseId, PruningNumber)
-  | out_of_reach(most: Int)
+  | out_of_reach(most: Int, is_narrowed: Bool)
   | proposal_outdated
   | nothing_marked
   | not_latest_preview(PruningNumber)
@@ -40,6 +42,7 @@ pub fn Refusal.explain(self) -> Text {
     :bad_request(expected) => "bad expected {expected}"
     :bad_file(number, expected) => "bad for file {number}, expected {expected}"
     :no_project(name) => "missing there's no project {name}"
+    :no_match(entry) => "missing there's no project {entry}"
     :no_release(id) => "missing there's no release {id}"
     :no_pruning(number) => "missing there's no confirmed pruning {number}"
     :project_exists(name) => "exists there's already a project {name}"
@@ -51,7 +54,10 @@ pub fn Refusal.explain(self) -> Text {
     :protected(id, protection) => "protected {id} is kept as {protection.name}"
     :not_marked(id) => "missing you haven't marked {id}"
     :retired(id, number) => "retired {id} was retired by pruning {number}"
-    :out_of_reach(most) => "unreachable the policies allow at most {replies.size(most)} to be freed"
+    :out_of_reach(most, is_narrowed) => {
+      rules = if is_narrowed { "the policies and options" } else { "the policies" }
+      "unreachable {rules} allow at most {replies.size(most)} to be freed"
+    }
     :proposal_outdated => "stale the catalog or your marks changed meanwhile; PROPOSE again"
     :nothing_marked => "empty you haven't marked any releases"
     :not_latest_preview(number) => "stale {number} isn't your latest preview; PREVIEW again"

@@ -11,7 +11,7 @@ import server/listener
 import server/rules
 import server/saved_state
 import ./commands
-import ./proposal { Proposal }
+import ./proposal { Aim, Proposal }
 import ./protocol { Command, Request }
 import ./queries
 import ./refusal { Refusal }
@@ -77,7 +77,7 @@ fn serve_maintainer(edit connection: listener.Connection, maintainer: Str, grace
       :quit => return connection.send(replies.ok())
       :query(query) => read((state, now) => queries.run(state, maintainer, query, now))
       :command(command) => write(maintainer, command, grace)
-      :propose(target) => write(maintainer, :adopt(propose(maintainer, target)), grace)
+      :propose(aim) => write(maintainer, :adopt(propose(maintainer, aim)), grace)
     } catch Refusal(refusal) {
       replies.refused(refusal)
     }
@@ -96,9 +96,9 @@ fn read_request(edit connection: listener.Connection) -> Request {
   }
 }
 
-fn propose(maintainer: Str, target: Int) -> Proposal {
+fn propose(maintainer: Str, aim: Aim) -> Proposal {
   read((state, now) => {
-    proposal.propose(state.catalog, state.marks.of(maintainer), target, time.date(now))
+    proposal.propose(state.catalog, state.marks.of(maintainer), aim, time.date(now))
   })
 }
 
