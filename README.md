@@ -93,6 +93,7 @@ PROPOSE takes these options, in any order, each once at most. It chooses among i
 | `only=LIST` | Keeps to those projects. A list such as `iso,lib*` has whole names, or their beginnings followed by `*`. An entry that matches no project is `ERR missing`. |
 | `except=LIST` | Leaves those out, even if `only` names them. |
 | `before=DATE` | Keeps to releases dated earlier than that. |
+| `order=oldest`, `order=largest` | The default takes the oldest first, and chooses again if they'd pass the limits on marks (see Limits). `largest` makes that second choice from the start. |
 
 Options narrow only what's added. Your present marks stay and count toward the target, whatever their project. A release that's left out still keeps its files, and still counts among its project's newest. `ERR unreachable` gives the most that your marks and the candidates could free.
 

@@ -360,6 +360,7 @@ test "a candidate passes every option, in any order and any case" {
   var desk = three_projects()
   (arguments, expected) = each(
     ("1 only=iso", "iso 1"),
+    ("1 ORDER=Largest only=lib*", "libb 1"),
     ("1 only=iso*", "iso 1"),
     ("1 only=iso,libb,iso", "libb 1"),
     ("1 except=l*", "iso 1"),
@@ -381,6 +382,19 @@ test "a release that's left out keeps its files, and counts among its project's 
   )
   expect desk.send("PROPOSE 1M {options}")
     == "ERR unreachable the policies and options allow at most {most} to be freed"
+}
+
+test "order=largest takes the largest releases from the start" {
+  var desk = three_projects()
+  (arguments, expected, freed) = each(
+    ("700", "liba 1, liba 2, libb 1", 750),
+    ("700 order=oldest", "liba 1, liba 2, libb 1", 750),
+    ("700 order=largest", "iso 2", 6000),
+    ("700 before=2022-01-01 order=largest", "iso 1", 4000),
+    ("10100 order=largest", "iso 1, iso 2", 10500),
+  )
+  expect proposed(edit desk, arguments) == expected
+  expect desk.send("MARKS").contains(" freed={freed} ")
 }
 
 test "a whole name isn't taken for the beginning of another" {
@@ -415,6 +429,8 @@ test "a malformed, unknown or repeated option is refused" {
     ("only=iso only=liba", "only= only once"),
     ("except=iso only=liba EXCEPT=iso", "except= only once"),
     ("before=2021-02-30", "a date such as 2027-01-31"),
+    ("order=best", "order=oldest or order=largest"),
+    ("order=oldest order=oldest", "order= only once"),
     ("only", "one of the options "),
     ("after=2021-01-01", "one of the options "),
     ("only=iso liba", "one of the options "),
@@ -439,7 +455,14 @@ test "PROPOSE's refusals come in order" {
 
 test "HELP shows SPACE, and every form of PROPOSE" {
   var desk = Desk([])
-  usage = each("SPACE", "PROPOSE size [option...]", "only=LIST", "except=LIST", "before=DATE")
+  usage = each(
+    "SPACE",
+    "PROPOSE size [option...]",
+    "only=LIST",
+    "except=LIST",
+    "before=DATE",
+    "order=oldest|largest",
+  )
   expect desk.rows("HELP").any(row => row.trim().starts_with("{usage} "))
 }
 
@@ -528,9 +551,30 @@ test "if the second choice falls short, nothing is marked" {
   expect desk.rows("MARKS").is_empty()
 }
 
+test "order=largest tells a target that's past the limits from one that's out of reach" {
+  var desk = snapshots_and_isos()
+  expect desk.send("PROPOSE 4331200 order=largest")
+    == "ERR limit there can be at most 200 files in the marked releases"
+  expect desk.send("PROPOSE 4331201 order=largest")
+    == "ERR unreachable the policies allow at most 4331200 (4.1 MiB) to be freed"
+  expect desk.rows("MARKS").is_empty()
+}
+
+test "order=largest doesn't fall back on the oldest" {
+  var desk = Desk([
+    "PROJECT p 0 0",
+    "PUBLISH p 1 2020-01-01; 100 common",
+    "PUBLISH p 2 2021-01-01; 100 common",
+    "PUBLISH p 3 2022-01-01; 1 own",
+  ])
+  desk.limits = Limits { releases: 2 }
+  expect desk.send("PROPOSE 100 order=largest") == "ERR limit there can be at most 2 marks"
+  expect proposed(edit desk, "100") == "p 1, p 2"
+}
+
 test "a second choice that's overtaken is stale, whether or not it fell short" {
   var desk = snapshots_and_isos()
-  proposal = desk.propose(each("200K", "2M"))
+  proposal = desk.propose(each("200K", "2M", "200K order=largest", "2M order=largest"))
   desk.accept("PUBLISH iso 4 2024-01-01; 9000000 4.iso")
   expect desk.write(:adopt(proposal)) fails :proposal_outdated
 }

@@ -15,7 +15,14 @@ type Who = ann | bo
 
 // PROPOSE's options.
 type Projects = p0 | p1 | both | prefix
-type Options { only: Projects? = none, except: Projects? = none, before: Few? = none }
+type Order = oldest | largest
+
+type Options {
+  only: Projects? = none,
+  except: Projects? = none,
+  before: Few? = none,
+  order: Order? = none,
+}
 
 table Projects.list(self) -> Str {
   :p0     => "p0"
@@ -34,6 +41,7 @@ fn Options.words(self) -> Text {
   var words = ""
   if @before is some(day) { words.add(" before={date_of(day - 2)}") }
   if @only is some(projects) { words.add(" only={projects.list()}") }
+  if @order is some(order) { words.add(" order={order.name}") }
   if @except is some(projects) { words.add(" except={projects.list()}") }
   words
 }
@@ -263,8 +271,11 @@ fn Model.proposal_reply(self, target: Int, options: Options) -> Text {
   oldest_first = @candidates(options)
   largest_first = oldest_first.sorted_by(id => -@freed(@marks_with([id])))
 
-  first = @choose(oldest_first, target, false)
-  chosen = if @has_room_for(first) { first } else { @choose(largest_first, target, true) }
+  // `first` is the choice whose limit a refusal names.
+  is_largest = options.order == :largest
+  first = if is_largest { copy oldest_first } else { @choose(oldest_first, target, false) }
+  second = @choose(largest_first, target, true)
+  chosen = if is_largest or not @has_room_for(first) { second } else { first }
   if @freed(@marks_with(chosen)) >= target {
     "{@rows(Set.of(chosen), _ => "")}OK {@totals(@marks_with(chosen))}"
   } else if @marks_with(first).size > @limits.releases {
@@ -293,9 +304,9 @@ fn Model.propose(edit self, edit desk: Desk, target: Int, options: Options = Opt
   }
 
   // However it's chosen, a proposal isn't refused where one more release would do.
-  if (@marks().union(candidates)).any(
-    id => @has_room_for([id]) and @freed(@marks_with([id])) >= target
-  ) {
+  if @marks()
+      .union(candidates)
+      .any(id => @has_room_for([id]) and @freed(@marks_with([id])) >= target) {
     expect not reply.starts_with("ERR")
   }
 

@@ -9,18 +9,19 @@ import ./scope { Scope }
 import ./space
 
 // What a maintainer asks of a proposal.
-pub data Aim { target: Int, scope: Scope = Scope {} }
+pub data Aim { target: Int, scope: Scope = Scope {}, order: Order = :oldest }
+
+pub type Order = oldest | largest
 
 // With those that were `marked`, these releases should free at least `target` bytes, while the
 // catalog is at this revision.
 pub data Proposal { releases: List<ReleaseId>, target: Int, marked: Set<ReleaseId>, revision: Int }
 
-// Chooses the oldest candidates, or the largest if the oldest would pass the limits. It fails only
-// if an option names no project, a mark has become protected, or taking them all wouldn't be
-// enough.
+// Fails only if an option names no project, a mark has become protected, or taking every candidate
+// wouldn't be enough.
 //
-// If the largest fall short, it returns the oldest for `Marks.adopt` to refuse, since only that can
-// tell whether the answer has gone stale.
+// If it falls short only for the limits, it returns too many releases, for `Marks.adopt` to refuse,
+// since only that can tell whether the answer has gone stale.
 pub fn propose(
   catalog: Catalog,
   marked: Set<ReleaseId>,
@@ -28,22 +29,51 @@ pub fn propose(
   today: time.Date,
   limits: Limits = Limits {},
 ) -> Proposal {
-  Aim { target, scope } = aim
+  Aim { target, scope, order } = aim
   scope.check_entries(catalog)
   catalog.check_removable(marked.keys(), today)
 
   candidates = candidates_oldest_first(catalog, marked, scope, today)
-  var releases = choose(catalog, marked, candidates, target) catch Shortfall { most } {
+  releases = match order {
+    :oldest => choose_oldest(catalog, marked, candidates, target, limits)
+    :largest => choose_largest(catalog, marked, candidates, target, limits)
+  } catch Shortfall { most } {
     fail Refusal.out_of_reach(most, scope.is_narrowed())
   }
 
-  files = catalog.count_files(marked.keys()) + catalog.count_files(releases)
-  if limits.refusal(marked.size + releases.size, files) is not none {
-    largest = largest_that_fit(catalog, marked, candidates, limits)
-    releases = choose(catalog, marked, largest, target) catch Shortfall(_) { releases }
-  }
-
   Proposal { releases, target, marked, revision: catalog.revision }
+}
+
+// Falls back on the largest if the oldest would pass the limits.
+fn choose_oldest(
+  catalog: Catalog,
+  marked: Set<ReleaseId>,
+  candidates: [ReleaseId],
+  target: Int,
+  limits: Limits,
+) -> List<ReleaseId> {
+  oldest = choose(catalog, marked, candidates, target)
+  files = catalog.count_files(marked.keys()) + catalog.count_files(oldest)
+  if limits.refusal(marked.size + oldest.size, files) is none { return oldest }
+
+  largest = largest_that_fit(catalog, marked, candidates, limits)
+  choose(catalog, marked, largest, target) catch Shortfall(_) { oldest }
+}
+
+// If the largest fall short where all the candidates wouldn't, then those can't all fit.
+fn choose_largest(
+  catalog: Catalog,
+  marked: Set<ReleaseId>,
+  candidates: [ReleaseId],
+  target: Int,
+  limits: Limits,
+) -> List<ReleaseId> {
+  largest = largest_that_fit(catalog, marked, candidates, limits)
+  choose(catalog, marked, largest, target) catch Shortfall(_) {
+    most = space.measure(catalog, Set.of(marked.keys() + candidates)).freed.bytes
+    if most < target { fail Shortfall { most } }
+    copy candidates
+  }
 }
 
 // Returns the releases that may go, aren't marked, and are in scope.

@@ -2,7 +2,7 @@
 import time
 import ./catalog { NewRelease }
 import ./names { FilePath, FileSize, Name, PruningNumber, ReleaseId }
-import ./proposal { Aim, Proposal }
+import ./proposal { Aim, Order, Proposal }
 import ./refusal { Refusal }
 import ./retention { KeepDays, KeepNewest, Policy }
 import ./scope { Entry }
@@ -109,10 +109,11 @@ pub fn parse(line: [u8]) -> Request {
 
 // ## PROPOSE
 
-pub table Option | value: Str | purpose: Str {
-  only           | "LIST"     | "keep to these projects, as in iso,lib* (* ends a name's beginning)"
-  except         | "LIST"     | "leave these projects out, even if only= names them"
-  before         | "DATE"     | "keep to releases dated earlier than that"
+pub table Option | value: Str       | purpose: Str {
+  only           | "LIST"           | "keep to these projects, as in iso,lib* (* ends a name's beginning)"
+  except         | "LIST"           | "leave these projects out, even if only= names them"
+  before         | "DATE"           | "keep to releases dated earlier than that"
+  order          | "oldest|largest" | "which releases to take first (the oldest by default)"
 }
 
 pub fn Option.usage(self) -> Text { "{@name}={@value}" }
@@ -131,6 +132,7 @@ fn parse_aim(target: Str, options: [Str]) -> Aim {
       :only => aim.scope.only = parse_entries(value)
       :except => aim.scope.except = parse_entries(value)
       :before => aim.scope.before = parse_date(value)
+      :order => aim.order = parse_order(value)
     }
   }
 
@@ -140,6 +142,10 @@ fn parse_aim(target: Str, options: [Str]) -> Aim {
 fn read_option(word: Str) -> (Option, Str)? {
   (name, value) = word.cut('=')
   (try Option.from_name(name.lower_ascii()), try value)
+}
+
+fn parse_order(word: Str) -> Order {
+  Order.from_name(word.lower_ascii()) else fail Refusal.bad_request("order=oldest or order=largest")
 }
 
 fn parse_entries(list: Str) -> List<Entry> {
