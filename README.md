@@ -58,6 +58,7 @@ A request is a line of words. A reply is any number of rows that begin with `* `
 | `SPACE` | Shows where the space is, by project and in all. See below. |
 | `MARK project version...`, `UNMARK project version...`, `CLEAR`, `MARKS` | Change or list your marks. Each reply has the `files` and bytes that would be `freed`, and the bytes that stay because they're `shared`. |
 | `PROPOSE size option...` | Adds marks until they'd free that much, as in `1500`, `20M` or `3T`. It prefers old releases, and adds none that it could do without. |
+| `PROPOSE all option...` | Marks all that the policies let go, as far as the limits on marks allow. |
 | `PREVIEW` | Shows what your marks would do, and gives a number. |
 | `CONFIRM number` | Retires those releases. It's `ERR stale` if the catalog has changed since, or your marks are no longer the same. |
 | `PRUNINGS`, `PRUNING number` | List the unfinished prunings, or one's releases. |
@@ -96,6 +97,8 @@ PROPOSE takes these options, in any order, each once at most. It chooses among i
 | `order=oldest`, `order=largest` | The default takes the oldest first, and chooses again if they'd pass the limits on marks (see Limits). `largest` makes that second choice from the start. |
 
 Options narrow only what's added. Your present marks stay and count toward the target, whatever their project. A release that's left out still keeps its files, and still counts among its project's newest. `ERR unreachable` gives the most that your marks and the candidates could free.
+
+`PROPOSE all` takes every candidate in the chosen order, even one that frees nothing, and passes over each that would take your marks past a limit. Its reply ends with `left=N`, the number passed over. If that isn't 0, preview and confirm, and then send it again. It's never `ERR unreachable` or `ERR limit`.
 
 ## Limits
 The catalog holds 100,000 projects and 100,000 releases, with 2,000,000 files between them, counting a shared file once for each release. A release may have 100,000 files, of up to 1 TiB each. One pruning may have 10,000 releases and 200,000 files, counted the same way, so prune more than that in rounds.

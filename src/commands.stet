@@ -131,7 +131,8 @@ pub fn run(
     :adopt(proposal) => {
       measured = state.marks.adopt(maintainer, proposal, state.catalog, today, limits)
       totals = replies.totals(state.marks.of(maintainer).size, measured)
-      replies.listing(dated_rows(state.catalog, proposal.releases), totals)
+      ending = if proposal.left is some(left) { " left={left}" } else { "" }
+      replies.listing(dated_rows(state.catalog, proposal.releases), "{totals}{ending}")
     }
     :preview => preview(edit state, maintainer, today)
     :confirm(number) =>

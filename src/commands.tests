@@ -457,7 +457,8 @@ test "HELP shows SPACE, and every form of PROPOSE" {
   var desk = Desk([])
   usage = each(
     "SPACE",
-    "PROPOSE size [option...]",
+    "PROPOSE size|all [option...]",
+    "all",
     "only=LIST",
     "except=LIST",
     "before=DATE",
@@ -576,6 +577,73 @@ test "a second choice that's overtaken is stale, whether or not it fell short" {
   var desk = snapshots_and_isos()
   proposal = desk.propose(each("200K", "2M", "200K order=largest", "2M order=largest"))
   desk.accept("PUBLISH iso 4 2024-01-01; 9000000 4.iso")
+  expect desk.write(:adopt(proposal)) fails :proposal_outdated
+}
+
+// ## PROPOSE all
+
+test "PROPOSE all marks every candidate, and may find none" {
+  var desk = three_projects()
+  totals = "OK releases=3 files=4 freed=750 shared=0 left=0"
+  expect desk.send("PROPOSE all except=iso")
+    == "* liba 1 2015-01-01\n* liba 2 2016-01-01\n* libb 1 2017-01-01\n{totals}"
+  expect desk.send("propose ALL except=iso") == totals
+  expect desk.send("PROPOSE all") == """
+    * iso 1 2021-01-01
+    * iso 2 2022-01-01
+    OK releases=5 files=7 freed=11250 (11.0 KiB) shared=0 left=0
+    """
+  desk.accept("PIN iso 1")
+  expect desk.send("PROPOSE all only=liba") == "ERR protected iso 1 is kept as pinned"
+  expect desk.send("PROPOSE all only=x") == "ERR missing there's no project x"
+
+  var empty = Desk([])
+  expect empty.send("PROPOSE all") == "OK releases=0 files=0 freed=0 shared=0 left=0"
+}
+
+fn snapshots_and_small_iso() -> Desk {
+  var desk = snapshots()
+  desk.accept("PUBLISH iso 1 2021-01-01; 900 1.iso")
+  desk
+}
+
+const six_snapshots = "* snap 1 2020-01-01\n* snap 2 2020-01-02\n* snap 3 2020-01-03\n"
+  + "* snap 4 2020-01-04\n* snap 5 2020-01-05\n* snap 6 2020-01-06\n"
+
+test "PROPOSE all frees in rounds what no one pruning could" {
+  var desk = snapshots_and_small_iso()
+  expect desk.send("SPACE")
+    .ends_with("OK total=3000900 (2.9 MiB) kept=0 freeable=3000900 (2.9 MiB) retired=0 deleting=0")
+  expect desk.send("PROPOSE 1M order=largest").starts_with("ERR limit ")
+
+  totals = "OK releases=7 files=1 freed=900 shared=3000000 (2.9 MiB) left=1"
+  expect desk.send("PROPOSE all") == "* iso 1 2021-01-01\n{six_snapshots}{totals}"
+  for request in ["PREVIEW", "CONFIRM 1"] { desk.accept(request) }
+  expect desk.send("PROPOSE all")
+    == "* snap 7 2020-01-07\nOK releases=1 files=30 freed=3000000 (2.9 MiB) shared=0 left=0"
+}
+
+test "PROPOSE all spares no release, even one that frees nothing" {
+  var desk = snapshots_and_small_iso()
+  expect desk.send("PROPOSE all order=largest only=snap")
+    == "{six_snapshots}OK releases=6 files=0 freed=0 shared=3000000 (2.9 MiB) left=1"
+  expect desk.send("PROPOSE 1 only=snap").starts_with("ERR limit ")
+  expect desk.send("PROPOSE 1 only=iso")
+    == "* iso 1 2021-01-01\nOK releases=7 files=1 freed=900 shared=3000000 (2.9 MiB)"
+}
+
+test "where only some fit, the order says which PROPOSE all takes" {
+  var desk = three_projects()
+  desk.limits = Limits { releases: 2 }
+  (order, expected) = each(("oldest", "liba 1, liba 2"), ("largest", "iso 1, iso 2"))
+  expect proposed(edit desk, "all order={order}") == expected
+  expect desk.send("PROPOSE all").ends_with(" left=3")
+}
+
+test "a PROPOSE all that's overtaken is stale" {
+  var desk = three_projects()
+  proposal = desk.propose("all")
+  desk.accept(each("PIN iso 1", "MARK iso 1"))
   expect desk.write(:adopt(proposal)) fails :proposal_outdated
 }
 

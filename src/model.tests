@@ -61,6 +61,7 @@ type Step =
   | clear
   | propose(Target)
   | aim(Target, Options)
+  | propose_all(Options)
   | preview
   | confirm                 // the maintainer's own latest number
   | confirm_any(back: Few)  // a recent number, whoever was given it
@@ -204,6 +205,7 @@ fn Model.run(edit self, edit desk: Desk, step: Step) {
     }
     :propose(target) => @propose(edit desk, target)
     :aim(target, options) => @propose(edit desk, target, options)
+    :propose_all(options) => @propose_all(edit desk, options)
     :preview => @preview(edit desk)
     :confirm => @confirm(edit desk, @maintainers[@acting].shown?.number else 0)
     :confirm_any(back) => @confirm(edit desk, max(@previews - back, 0))
@@ -266,15 +268,18 @@ fn Model.candidates(self, options: Options) -> List<Id> {
     .filter(id => @may_go(id) and not @marks().has(id))
 }
 
+fn Model.largest_first(self, candidates: [Id]) -> List<Id> {
+  candidates.sorted_by(id => -@freed(@marks_with([id])))
+}
+
 // The reply to a PROPOSE whose target the policies and options allow.
 fn Model.proposal_reply(self, target: Int, options: Options) -> Text {
   oldest_first = @candidates(options)
-  largest_first = oldest_first.sorted_by(id => -@freed(@marks_with([id])))
 
   // `first` is the choice whose limit a refusal names.
   is_largest = options.order == :largest
   first = if is_largest { copy oldest_first } else { @choose(oldest_first, target, false) }
-  second = @choose(largest_first, target, true)
+  second = @choose(@largest_first(oldest_first), target, true)
   chosen = if is_largest or not @has_room_for(first) { second } else { first }
   if @freed(@marks_with(chosen)) >= target {
     "{@rows(Set.of(chosen), _ => "")}OK {@totals(@marks_with(chosen))}"
@@ -285,15 +290,35 @@ fn Model.proposal_reply(self, target: Int, options: Options) -> Text {
   }
 }
 
+// Returns whether a mark has become protected, in which case the reply has to name one.
+fn Model.refuses_marks(self, reply: Str) -> Bool {
+  protected = @marks().difference(@removable())
+  if protected.is_empty() { return false }
+  expect protected.any(id => reply == "ERR protected {name_of(id)} is kept as {@standing(id)}")
+  true
+}
+
+fn Model.propose_all(edit self, edit desk: Desk, options: Options) {
+  reply = desk.send("PROPOSE all{options.words()}")
+  if @refuses_marks(reply) { return }
+
+  candidates = @candidates(options)
+  var taken = Set<Id>(), left = 0
+  for id in if options.order == :largest { @largest_first(candidates) } else { candidates } {
+    if @has_room_for([id]) {
+      @maintainers[@acting].marks.add(id)
+      taken.add(id)
+    } else {
+      left += 1
+    }
+  }
+
+  expect reply == "{@rows(taken, _ => "")}OK {@totals(@marks())} left={left}"
+}
+
 fn Model.propose(edit self, edit desk: Desk, target: Int, options: Options = Options {}) {
   reply = desk.send("PROPOSE {target}{options.words()}")
-  removable = @removable()
-  if not removable.has_all(@marks()) {
-    expect @marks()
-      .difference(removable)
-      .any(id => reply == "ERR protected {name_of(id)} is kept as {@standing(id)}")
-    return
-  }
+  if @refuses_marks(reply) { return }
 
   candidates = Set.of(@candidates(options))
   most = @freed(@marks().union(candidates))
@@ -471,6 +496,22 @@ fn Model.compare_listings(edit self, edit desk: Desk) {
   }
 }
 
+// Returns the number that follows `name=` in the line.
+fn figure(line: Str, name: Str) -> Int {
+  line.words().filter_map(word => word.strip_prefix("{name}=")?.to_int())[0]
+}
+
+// This compares the console's replies with each other, and not with the model.
+fn compare_space_with_proposals(edit desk: Desk) {
+  for line in desk.send("SPACE").lines() {
+    option = if line.strip_prefix("* ") is some(row) { "only={row.cut(' ').0}" } else { "" }
+    var trial = copy desk
+    trial.accept("CLEAR")
+    reply = trial.send("PROPOSE all {option}")
+    expect figure(reply, "left") == 0 and figure(reply, "freed") == figure(line, "freeable")
+  }
+}
+
 type Turn { who: Who, step: Step }
 
 // Publishes five releases, and then takes the turns.
@@ -487,6 +528,7 @@ fn compare_with_model(releases: [(Few, File, File); 5], turns: [Turn]) {
     model.seat(edit desk, turn.who)
     model.run(edit desk, turn.step)
     model.compare_listings(edit desk)
+    compare_space_with_proposals(edit desk)
   }
 }
 
@@ -587,6 +629,8 @@ fn compare_under_tight_limits(seed: u32, options: Options) {
   for (releases, files) in [(1, 12), (2, 12), (3, 4), (6, 2), (6, 3), (6, 5)] {
     model.limits = Limits { releases, files }
     desk.limits = model.limits
+    var all_model = copy model, all_desk = copy desk
+    all_model.propose_all(edit all_desk, options)
     for target in 1..=64 {
       var trial_model = copy model, trial_desk = copy desk
       trial_model.propose(edit trial_desk, target, options)

@@ -9,13 +9,20 @@ import ./scope { Scope }
 import ./space
 
 // What a maintainer asks of a proposal.
-pub data Aim { target: Int, scope: Scope = Scope {}, order: Order = :oldest }
+pub data Aim { goal: Goal, scope: Scope = Scope {}, order: Order = :oldest }
 
+pub type Goal = bytes(Int) | all
 pub type Order = oldest | largest
 
 // With those that were `marked`, these releases should free at least `target` bytes, while the
 // catalog is at this revision.
-pub data Proposal { releases: List<ReleaseId>, target: Int, marked: Set<ReleaseId>, revision: Int }
+pub data Proposal {
+  releases: List<ReleaseId>,
+  target: Int,
+  marked: Set<ReleaseId>,
+  revision: Int,
+  left: Int? = none,  // how many candidates `PROPOSE all` passed over
+}
 
 // Fails only if an option names no project, a mark has become protected, or taking every candidate
 // wouldn't be enough.
@@ -29,11 +36,17 @@ pub fn propose(
   today: time.Date,
   limits: Limits = Limits {},
 ) -> Proposal {
-  Aim { target, scope, order } = aim
+  Aim { goal, scope, order } = aim
   scope.check_entries(catalog)
   catalog.check_removable(marked.keys(), today)
 
   candidates = candidates_oldest_first(catalog, marked, scope, today)
+  :bytes(target) = goal else {
+    fitting = those_that_fit(catalog, marked, candidates, order, limits)
+    left = candidates.size - fitting.size
+    return Proposal { releases: fitting, target: 0, marked, revision: catalog.revision, left }
+  }
+
   releases = match order {
     :oldest => choose_oldest(catalog, marked, candidates, target, limits)
     :largest => choose_largest(catalog, marked, candidates, target, limits)
@@ -56,7 +69,7 @@ fn choose_oldest(
   files = catalog.count_files(marked.keys()) + catalog.count_files(oldest)
   if limits.refusal(marked.size + oldest.size, files) is none { return oldest }
 
-  largest = largest_that_fit(catalog, marked, candidates, limits)
+  largest = those_that_fit(catalog, marked, candidates, :largest, limits)
   choose(catalog, marked, largest, target) catch Shortfall(_) { oldest }
 }
 
@@ -68,7 +81,7 @@ fn choose_largest(
   target: Int,
   limits: Limits,
 ) -> List<ReleaseId> {
-  largest = largest_that_fit(catalog, marked, candidates, limits)
+  largest = those_that_fit(catalog, marked, candidates, :largest, limits)
   choose(catalog, marked, largest, target) catch Shortfall(_) {
     most = space.measure(catalog, Set.of(marked.keys() + candidates)).freed.bytes
     if most < target { fail Shortfall { most } }
@@ -88,17 +101,21 @@ fn candidates_oldest_first(
   candidates
 }
 
-// Ranks the candidates by what each alone would add to the space that the marks free, with ties in
-// their given order. It passes over each that wouldn't fit with the marks and those before it.
-fn largest_that_fit(
+// Takes the candidates in this order, passing over each that wouldn't fit with the marks and those
+// before it. The largest is the one that alone would add most to the space that the marks free.
+// The candidates come oldest first, which settles ties.
+fn those_that_fit(
   catalog: Catalog,
   marked: Set<ReleaseId>,
   candidates: [ReleaseId],
+  order: Order,
   limits: Limits,
 ) -> List<ReleaseId> {
-  footprints = space.footprints(catalog, candidates, gone: marked)
   var ranking = List.filled_by(candidates.size, at => at)
-  ranking.sort_by_int(at => -footprints[at].own)
+  if order is :largest {
+    footprints = space.footprints(catalog, candidates, gone: marked)
+    ranking.sort_by_int(at => -footprints[at].own)
+  }
 
   var fitting = List<ReleaseId>(), files = catalog.count_files(marked.keys())
   for at in ranking {

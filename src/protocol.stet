@@ -2,7 +2,7 @@
 import time
 import ./catalog { NewRelease }
 import ./names { FilePath, FileSize, Name, PruningNumber, ReleaseId }
-import ./proposal { Aim, Order, Proposal }
+import ./proposal { Aim, Goal, Order, Proposal }
 import ./refusal { Refusal }
 import ./retention { KeepDays, KeepNewest, Policy }
 import ./scope { Entry }
@@ -47,7 +47,7 @@ pub table Verb | arguments: Str          | purpose: Str {
   unmark       | " project version..."   | "undo MARK"
   clear        | ""                      | "undo all of your marks"
   marks        | ""                      | "list your marks, and the space that they'd free"
-  propose      | " size [option...]"     | "add marks until they'd free that much, such as 50G"
+  propose      | " size|all [option...]" | "add marks until they'd free that much, such as 50G"
   preview      | ""                      | "check your marks, and get a number to confirm them by"
   confirm      | " number"               | "retire what you previewed, and start its grace period"
   prunings     | ""                      | "list the prunings that aren't finished"
@@ -87,7 +87,7 @@ pub fn parse(line: [u8]) -> Request {
     (:unmark, [project, _, ..]) => :command(:unmark(parse_releases(project, words[2..])))
     (:clear, []) => :command(:clear)
     (:marks, []) => :query(:marks)
-    (:propose, [target, ..]) => :propose(parse_aim(target, words[2..]))
+    (:propose, [goal, ..]) => :propose(parse_aim(goal, words[2..]))
     (:preview, []) => :command(:preview)
     (:confirm, [number]) => :command(:confirm(parse_number(number)))
     (:prunings, []) => :query(:prunings)
@@ -118,8 +118,8 @@ pub table Option | value: Str       | purpose: Str {
 
 pub fn Option.usage(self) -> Text { "{@name}={@value}" }
 
-fn parse_aim(target: Str, options: [Str]) -> Aim {
-  var aim = Aim { target: parse_target(target) }, given = List<Option>()
+fn parse_aim(goal: Str, options: [Str]) -> Aim {
+  var aim = Aim { goal: parse_goal(goal) }, given = List<Option>()
   for word in options {
     (option, value) = read_option(word) else {
       usages = Option.all.map(each => each.usage()).join(" ")
@@ -231,8 +231,9 @@ fn parse_number(word: Str) -> PruningNumber {
   PruningNumber(word.parse_digits(10) else fail Refusal.bad_request("a number"))
 }
 
-fn parse_target(word: Str) -> Int {
-  read_target(word) else fail Refusal.bad_request("a size above 0, such as 1500, 20M or 3T")
+fn parse_goal(word: Str) -> Goal {
+  if word.equals_no_case_ascii("all") { return :all }
+  :bytes(read_target(word) else fail Refusal.bad_request("a size above 0, such as 1500, 20M or 3T"))
 }
 
 fn read_target(word: Str) -> Int? {

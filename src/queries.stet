@@ -31,6 +31,8 @@ fn list_commands() -> Text {
   for verb in Verb.all {
     rows.push(help_row(verb.usage(), verb.purpose))
     if verb is not :propose { continue }
+
+    rows.push(help_row("  all", "add every release that may go and fits; left= counts the rest"))
     for option in Option.all { rows.push(help_row("  {option.usage()}", option.purpose)) }
   }
 
