@@ -216,6 +216,33 @@ test "one maintainer's proposal doesn't count on another's marks" {
   })
 }
 
+test "a release that's pinned as PROPOSE all runs is marked first, or else not at all" {
+  with_server(() => {
+    preview_old_release()
+    expect send("ann", "CLEAR").starts_with("OK")
+    (proposed, pinned) = race("PROPOSE all only=z*", "PIN zlib 1")
+    expect pinned == "OK"
+    if proposed == "* zlib 1 2020-01-01\nOK releases=1 files=1 freed=100 shared=20 left=0" {
+      expect send("ann", "PREVIEW") == "ERR protected zlib 1 is kept as pinned"
+    } else {
+      expect proposed == "OK releases=0 files=0 freed=0 shared=0 left=0"
+        or proposed == "ERR stale the catalog or your marks changed meanwhile; PROPOSE again"
+      expect send("ann", "MARKS").starts_with("OK releases=0 ")
+    }
+  })
+}
+
+test "SPACE counts a file once while it's being collected" {
+  with_server(() => {
+    wait_out_grace()
+    (list, space) = race("COLLECT 1", "SPACE")
+    expect list == old_list
+    expect ["retired=100 deleting=0", "retired=0 deleting=100"].any(
+      ending => space.ends_with("OK total=320 kept=220 freeable=0 {ending}")
+    )
+  })
+}
+
 test "a pin and a confirmation at once never both succeed" {
   with_server(() => {
     preview_old_release()

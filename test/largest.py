@@ -1,9 +1,11 @@
 #!/usr/bin/env python3
 # Fills the built server to each of its limits, runs every request there, and prints the times.
 # Without the argument "full", which slow/full.sh gives, the catalog itself is kept smaller.
-# test/proposals.sh gives "proposals", for the tests of PROPOSE's second choice.
+# test/proposals.sh gives "proposals", for the tests of PROPOSE's second choice, and test/space.sh
+# gives "space", for those of SPACE and PROPOSE's options.
 import math
 import os
+import select
 import socket
 import subprocess
 import sys
@@ -55,6 +57,30 @@ class Console:
         assert expected in last, (expected, last)
         return rows
 
+    def ask_beside_writes(self, request, expected):
+        """Like `ask`, but another connection has to get its writes done before the reply begins."""
+        with socket.create_connection(("127.0.0.1", PORT), timeout=300) as other:
+            replies = other.makefile("r")
+
+            def wait_for(line):
+                sent = time.monotonic()
+                other.sendall(f"{line}\n".encode())
+                assert replies.readline().startswith("OK")
+                return time.monotonic() - sent
+
+            wait_for(f"LOGIN {TOKEN}")
+            started = time.monotonic()
+            self.socket.sendall(f"{request}\n".encode())
+            waits = []
+            while not select.select([self.socket], [], [], 0.01)[0]:
+                waits.append(wait_for("CLEAR"))
+        rows, last = self.read_reply()
+        print(f"{time.monotonic() - started:6.2f}s {request}: {last.strip()}")
+        print(f"{max(waits):6.2f}s the slowest of {len(waits)} writes beside it")
+        assert expected in last, (expected, last)
+        assert len(waits) > 2
+        return rows
+
 
 def publish(project, version, date, paths, size):
     return f"PUBLISH {project} {version} {date}\n" + "".join(f"{size} {path}\n" for path in paths) + "END"
@@ -76,10 +102,17 @@ def large_releases(releases):
             console.ask(publish("os", "v", "2000-01-01", ["one-more"], 1), "ERR limit")
         assert len(console.ask("RELEASES os")) == releases
         assert len(console.ask("FILES os 0")) == 100_000
+        half = 50_000 * size
+        assert console.ask_beside_writes("SPACE", f"total={(releases + 1) * half} ") == [
+            f"os releases={releases} bytes={(releases + 1) * half} removable={releases - 1} freeable={(releases - 1) * half}"
+        ]
         console.ask("PROPOSE 9999999T", "ERR bad")
         console.ask("PROPOSE 8000000T", f"at most {(releases - 1) * 50_000 * size} ")
         if releases == 20:  # This takes and tries to spare every release, and then chooses again.
             console.ask("PROPOSE 950000T", "ERR limit")
+            console.ask("PROPOSE 950000T order=largest", "ERR limit")
+            console.ask("PROPOSE all order=largest", "left=17")
+            console.ask("CLEAR")
         console.ask("MARK os 0 1 2", "ERR limit")
         console.ask("PROPOSE 100000T", f"releases=2 files=100000 freed={100_000 * size} ")
         console.ask("PREVIEW", "preview=1 ")
@@ -135,6 +168,48 @@ def second_choices():
         assert console.ask("PROPOSE 200K", "releases=7 files=1 freed=512000 ") == ["iso 2 2022-01-01"]
 
 
+def snapshots_in_rounds():
+    """PROPOSE all under the real limits, which src/commands.tests scales down."""
+    with Console("rounds") as console:
+        console.send_all(["PROJECT snap 0 0", "PROJECT iso 0 0"])
+        paths = [f"old/{number}" for number in range(30_000)]
+        console.send_all([publish("snap", n, f"201{n}-01-01", paths, 100) for n in range(1, 8)])
+        console.ask(publish("iso", 1, "2021-01-01", ["os.iso"], 900))
+        six = [f"snap {n} 201{n}-01-01" for n in range(1, 7)]
+        iso = ["iso 1 2021-01-01"]
+        shared = "shared=3000000 (2.9 MiB)"
+
+        assert console.ask("PROPOSE all order=largest only=snap", f"OK releases=6 files=0 freed=0 {shared} left=1\n") == six
+        console.ask("PROPOSE 1 only=snap", "ERR limit")
+        assert console.ask("PROPOSE 1 only=iso", " freed=900 ") == iso
+        console.ask("CLEAR")
+
+        console.ask("SPACE", "OK total=3000900 (2.9 MiB) kept=0 freeable=3000900 (2.9 MiB) retired=0 deleting=0\n")
+        console.ask("PROPOSE 1M order=largest", "ERR limit")
+        assert console.ask("PROPOSE all", f"OK releases=7 files=1 freed=900 {shared} left=1\n") == iso + six
+        console.send_all(["PREVIEW", "CONFIRM 1"])
+        totals = "OK releases=1 files=30000 freed=3000000 (2.9 MiB) shared=0 left=0\n"
+        assert console.ask("PROPOSE all", totals) == ["snap 7 2017-01-01"]
+
+
+def projects_that_share(projects):
+    """Each project has one release, with a file of its own and 19 that they all share."""
+    common = [f"common/{n}/".ljust(255, "x") for n in range(19)]
+    names = [f"{n:05}".ljust(64, "x") for n in range(projects)]
+    with Console("sharing") as console:
+        console.send_all([f"PROJECT {name} 0 0" for name in names])
+        console.send_all([publish(name, 1, "2020-01-01", common + [name], 1) for name in names])
+
+        # Searching a shared file's users once for each project would be far too slow here.
+        rows = console.ask_beside_writes("SPACE", f" kept=0 freeable={projects + 19} ")
+        assert rows == [f"{name} releases=1 bytes=20 removable=1 freeable=1" for name in names]
+
+        longest_list = ",".join(["00000*"] * 580)
+        console.ask(f"PROPOSE {projects} except={longest_list}", f"allow at most {projects - 1} ")
+        console.ask(f"PROPOSE {projects + 19} order=largest", "ERR limit")
+        assert len(console.ask("PROPOSE all order=largest", f" left={projects - 10_000}\n")) == 10_000
+
+
 def many_releases(releases):
     """Each release has 10 files of its own, and 10 that they all share."""
     common = [f"common/{n}" for n in range(10)]
@@ -166,6 +241,7 @@ def many_releases(releases):
 
         # Each listed release now shares files with 10,000 retired ones.
         assert len(console.ask("RELEASES nightly")) == releases - 10_000
+        console.ask("SPACE", " retired=100000 ")
         assert len(console.ask("PRUNING 1")) == 10_000
         console.ask("RESTORE 1")
         console.ask("PROPOSE 100000")
@@ -184,6 +260,7 @@ def many_projects():
         console.send_all([f"PROJECT {n:064} 0 0" for n in range(100_000)])
         console.ask("PROJECT one-more 0 0", "ERR limit")
         assert len(console.ask("PROJECTS")) == 100_000
+        assert len(console.ask("SPACE")) == 100_000
 
 
 def fill_memory(console, users, path_size):
@@ -206,7 +283,10 @@ def reads_in_full_memory(users):
         console.ask("PROJECTS")
         assert len(console.ask("RELEASES os")) == releases
         assert len(console.ask("FILES os 0")) == 100
-        console.ask("PROPOSE 1T", f"at most {100 * math.ceil(releases / users)} ")
+        most = 100 * math.ceil(releases / users)
+        console.ask("SPACE", f" freeable={most} ")
+        console.ask("PROPOSE 1T", f"at most {most} ")
+        console.ask("PROPOSE 1T order=largest", f"at most {most} ")
 
 
 def full_memory():
@@ -259,6 +339,10 @@ if sys.argv[1:] == ["full"]:
     largest_pruning()
     many_releases(100_000)
     many_projects()
+    projects_that_share(100_000)
+elif sys.argv[1:] == ["space"]:
+    snapshots_in_rounds()
+    projects_that_share(20_000)
 elif sys.argv[1:] == ["proposals"]:
     proposal_over_the_limit()
     second_choices()
