@@ -121,6 +121,12 @@ These hold for any run of commands that begins with an empty catalog. They begin
 **Space**
 - The space that's worked out for a set of marks is the total of just those files that a marked release uses and no other listed release does, each counted once.
 - COLLECT puts each file of its releases on the deletion list, unless another release has it. The list gives each of its files once, and its `freed` is the sum of their sizes. A file stays on it until that pruning's DONE.
+- SPACE counts each file that's in a release or on a deletion list exactly once, at its own size, in the part that it belongs to. It counts no other file.
+- A row's `bytes` are those of the files that its project's listed releases use. Its `freeable` are those of them that no listed release uses apart from that project's removable ones.
+
+**Proposals**
+- Each release that's proposed is removable and unmarked, and passes `only`, `except` and `before`.
+- A proposal is marked only if the catalog is at the revision that it was worked out from, and no policy protects any of the marks. That adds just its releases.
 
 **Previews**
 - PREVIEW saves the same number and releases that its reply is made from, and the catalog's revision at that moment. No number is given twice, and no other command makes or edits a preview.
@@ -153,7 +159,10 @@ The rules about every change are in src/state.stet, and those about particular c
 ## What's only tested
 The rest, including:
 - that the other requests succeed when they should, and save the policies, pins, dates, sizes and marks that were sent;
-- that a proposal is found whenever the policies allow one, with no release to spare, unless the limits on marks stop it (see Limits), and that they never do where one more release would be enough and would fit;
+- that a proposal is found whenever the policies and options allow one, with no release to spare, unless the limits on marks stop it (see Limits), and that they never do where one more candidate would be enough and would fit;
+- which candidates a proposal takes, its `left`, and the order of its refusals;
+- that `PROPOSE all` frees just what SPACE calls `freeable`;
+- that SPACE has a row for each project, the rows' order and their counts of releases, that `total` adds up the four parts, and that others can write while it runs;
 - POLICY's warnings, and which release a blocked COLLECT names;
 - the parsing of requests, and the writing of replies, down to the rows of a preview or a deletion list, and which marks a reply's totals are for;
 - that no path is inside another, since the proofs compare whole paths;
@@ -161,4 +170,4 @@ The rest, including:
 - that the grace period is the one given to `--grace`, and that a wrong token is refused;
 - races between maintainers, that a refused request changes nothing, and that saved changes survive crashes and bad disks.
 
-src/model.tests compares the console with a plain model, on random requests from two maintainers. test/largest.py and test/proposals.sh run large requests through the built server, and `slow/full.sh tmp/main 7071` does so at every limit.
+src/model.tests compares the console with a plain model, on random requests from two maintainers. test/largest.py, test/proposals.sh and test/space.sh run large requests through the built server, and `slow/full.sh tmp/main 7071` does so at every limit.

@@ -74,7 +74,7 @@ pub type Catalog {
     store.Table(),
 
   // The number of paths in all the manifests. With `max_file_size`, its limit keeps every total of
-  // sizes within an Int.
+  // their sizes within an Int.
   pub readonly entries: Int = 0,
 }
 
@@ -106,7 +106,7 @@ pub spec fn Catalog.is_safe(self) -> Bool {
   }
 }
 
-// Every release has its manifest, so that `needs` overlooks none, and each of its files has a size.
+// Every release has its manifest, so that `needs` overlooks none. Just their files have a size.
 pub spec fn Catalog.is_whole(self) -> Bool {
   has_manifests = every id: ReleaseId {
     (@releases.row(id) is none) == (@manifests.row(id) is none)
@@ -118,7 +118,13 @@ pub spec fn Catalog.is_whole(self) -> Bool {
     }
   }
 
-  has_manifests and has_sizes
+  has_no_strays = every path: FilePath {
+    if @sizes.row(path) is not none {
+      any id: ReleaseId { @needs(id, path) }
+    }
+  }
+
+  has_manifests and has_sizes and has_no_strays
 }
 
 // What every change to the catalog does. It keeps the catalog safe and whole, a release that's
@@ -205,6 +211,8 @@ pub fn Catalog.newest_first(self, project: Name) -> List<ReleaseId> {
 
 // Returns the listed releases of all projects.
 fn Catalog.listed_oldest_first(self) -> List<ReleaseId> {
+  claim every id: ReleaseId { result.has(id) == @lists(id) }
+
   var listed = @releases.all_by(it => it.listed).to_list()
   listed.sort_by(((_, release)) => release.date)
   listed.map(((id, _)) => id)
@@ -247,6 +255,10 @@ pub fn Catalog.publish(edit self, release: NewRelease, today: time.Date) {
       }
     }
 
+    invariant every other: FilePath {
+      files.has(other) or @sizes.row(other) == (old @sizes).row(other)
+    }
+
     if @deletions.get(path) is some(deletion) { fail Refusal.being_deleted(path, deletion.pruning) }
     match @sizes.get(path) {
       some(known) => if known != size { fail Refusal.other_size(path, known) }
@@ -261,6 +273,12 @@ pub fn Catalog.publish(edit self, release: NewRelease, today: time.Date) {
   @manifests.insert(id, Manifest { paths: files.keys() })
   @entries += files.size
   @revision += 1
+  prove every path: FilePath { @needs(id, path) == files.has(path) }
+  prove every other: ReleaseId {
+    every path: FilePath {
+      if other != id { @needs(other, path) == (old self).needs(other, path) }
+    }
+  }
 }
 
 // Deleting a folder, or a link to one, would take away the files that are inside it. So no path in
@@ -594,10 +612,19 @@ pub fn Catalog.check_removable(self, ids: [ReleaseId], today: time.Date) {
 
 // Returns the releases of all projects that may go.
 pub fn Catalog.removable_oldest_first(self, today: time.Date) -> List<ReleaseId> {
+  claim if succeeds {
+    every id: ReleaseId { result.has(id) == @may_go(id, today) }
+  }
+
   listed = @listed_oldest_first()
   protections = @protections(listed, today)
   var removable = List<ReleaseId>()
+  spec all = listed
   for at, id in take listed {
+    invariant every other: ReleaseId {
+      removable.has(other) == (all[..at].has(other) and @may_go(other, today))
+    }
+
     if protections[at] is none { removable.push(id) }
   }
 
@@ -836,6 +863,8 @@ pub fn Catalog.is_listed_outside(self, path: FilePath, chosen: Set<ReleaseId>) -
 }
 
 pub fn Catalog.listed_users(self, path: FilePath) -> List<ReleaseId> {
+  claim every id: ReleaseId { result.has(id) == (@needs(id, path) and @lists(id)) }
+
   var users = @manifests.all_with_key(it => it.path, path).keys()
   users.retain(id => @is_listed(id))
   users

@@ -55,6 +55,19 @@ pub fn Marks.adopt(
   today: time.Date,
   limits: Limits,
 ) -> Space {
+  // It adds the proposed releases and no others, and leaves no protected one marked.
+  claim if succeeds {
+    every id: ReleaseId {
+      @of(maintainer).has(id) == ((old self).of(maintainer).has(id) or proposal.releases.has(id))
+    }
+  }
+
+  claim if succeeds {
+    every id in @of(maintainer) { catalog.may_go(id, today) }
+  }
+
+  claim if succeeds { proposal.revision == catalog.revision }
+
   marked = @of(maintainer)
   if proposal.revision != catalog.revision or proposal.marked != marked {
     fail Refusal.proposal_outdated

@@ -36,6 +36,10 @@ pub fn propose(
   today: time.Date,
   limits: Limits = Limits {},
 ) -> Proposal {
+  claim if succeeds {
+    every id in result.releases { is_candidate(id, catalog, marked, aim.scope, today) }
+  }
+
   Aim { goal, scope, order } = aim
   scope.check_entries(catalog)
   catalog.check_removable(marked.keys(), today)
@@ -55,6 +59,19 @@ pub fn propose(
   }
 
   Proposal { releases, target, marked, revision: catalog.revision }
+}
+
+spec fn is_candidate(
+  id: ReleaseId,
+  catalog: Catalog,
+  marked: Set<ReleaseId>,
+  scope: Scope,
+  today: time.Date,
+) -> Bool {
+  catalog.may_go(id, today)
+    and not marked.has(id)
+    and catalog.releases.row(id) is some(release)
+    and not scope.leaves_out(id.project, release.date)
 }
 
 // Falls back on the largest if the oldest would pass the limits.
@@ -84,18 +101,23 @@ fn choose_largest(
   largest = those_that_fit(catalog, marked, candidates, :largest, limits)
   choose(catalog, marked, largest, target) catch Shortfall(_) {
     most = space.measure(catalog, Set.of(marked.keys() + candidates)).freed.bytes
-    if most < target { fail Shortfall { most } }
+    if most < target { fail Shortfall { most: Int(most) } }
     copy candidates
   }
 }
 
-// Returns the releases that may go, aren't marked, and are in scope.
 fn candidates_oldest_first(
   catalog: Catalog,
   marked: Set<ReleaseId>,
   scope: Scope,
   today: time.Date,
 ) -> List<ReleaseId> {
+  claim if succeeds {
+    every id: ReleaseId {
+      result.has(id) == is_candidate(id, catalog, marked, scope, today)
+    }
+  }
+
   var candidates = catalog.removable_oldest_first(today)
   candidates.retain(id => not marked.has(id) and scope.admits(catalog, id))
   candidates
@@ -111,6 +133,10 @@ fn those_that_fit(
   order: Order,
   limits: Limits,
 ) -> List<ReleaseId> {
+  claim if succeeds {
+    every id in result { candidates.has(id) }
+  }
+
   var ranking = List.filled_by(candidates.size, at => at)
   if order is :largest {
     footprints = space.footprints(catalog, candidates, gone: marked)
@@ -143,6 +169,10 @@ fn choose(
   candidates: [ReleaseId],
   target: Int,
 ) -> List<ReleaseId> {
+  claim if succeeds {
+    every id in result { candidates.has(id) }
+  }
+
   var tally = Tally {}
   for id in marked { tally.remove(catalog, id) }
 

@@ -66,7 +66,7 @@ fn list_space(survey: Survey) -> Text {
     "kept={replies.size(survey.kept.bytes)}",
     "freeable={replies.size(survey.freeable.bytes)}",
     "retired={replies.size(survey.retired.bytes)}",
-    "deleting={replies.size(survey.deleting)}",
+    "deleting={replies.size(survey.deleting.bytes)}",
   ]
   replies.listing(rows, parts.join(" "))
 }

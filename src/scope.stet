@@ -42,7 +42,24 @@ pub fn Scope.check_entries(self, catalog: Catalog) {
   }
 }
 
+spec fn names_project(list: [Entry], project: Name) -> Bool {
+  any entry in list {
+    entry == :exact(project) or (entry is :prefix(beginning) and project.starts_with(beginning))
+  }
+}
+
+// Any one option is enough to leave a release out.
+pub spec fn Scope.leaves_out(self, project: Name, date: time.Date) -> Bool {
+  (@only.size > 0 and not names_project(@only, project))
+    or names_project(@except, project)
+    or (@before is some(cutoff) and date >= cutoff)
+}
+
 pub fn Scope.admits(self, catalog: Catalog, id: ReleaseId) -> Bool {
+  claim if catalog.releases.row(id) is some(release) {
+    result == not @leaves_out(id.project, release.date)
+  }
+
   if not @only.is_empty() and not @only.any(entry => entry.matches(id.project)) { return false }
   if @except.any(entry => entry.matches(id.project)) { return false }
   cutoff = @before else return true

@@ -6,7 +6,7 @@ import ./names { FilePath, FileSize, ReleaseId }
 // have no room for a copy of their paths.
 pub type Total {
   pub readonly count: Int = 0,
-  pub readonly bytes: Int = 0,
+  pub readonly bytes: i128 = 0,  // Nothing limits the files that are waiting to be deleted.
   pub readonly files: ProofOnly<SpecMap<FilePath, FileSize>> = proof_only(SpecMap()),
 }
   claim @count == @files.size()
@@ -21,6 +21,10 @@ pub fn Total.add(edit self, path: FilePath, size: FileSize) {
   @count += 1
   @bytes += size
   @files = proof_only(@files.with_entry(path, size))
+}
+
+pub spec fn Total.gained(self, was: Total, is_added: Bool, path: FilePath, size: FileSize) -> Bool {
+  identical(@files, if is_added { was.files.with_entry(path, size) } else { was.files })
 }
 
 // The files of some chosen releases, each once.
