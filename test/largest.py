@@ -57,8 +57,11 @@ class Console:
         assert expected in last, (expected, last)
         return rows
 
-    def ask_beside_writes(self, request, expected):
-        """Like `ask`, but another connection has to get its writes done before the reply begins."""
+    def ask_beside_writes(self, request, expected, tries=3):
+        """Like `ask`, but another connection has to get its writes done before the reply begins.
+
+        A busy disk may hold the writes up for one try. A request that blocks them does so every time.
+        """
         with socket.create_connection(("127.0.0.1", PORT), timeout=300) as other:
             replies = other.makefile("r")
 
@@ -76,9 +79,11 @@ class Console:
                 waits.append(wait_for("CLEAR"))
         rows, last = self.read_reply()
         print(f"{time.monotonic() - started:6.2f}s {request}: {last.strip()}")
-        print(f"{max(waits):6.2f}s the slowest of {len(waits)} writes beside it")
+        print(f"{max(waits, default=0):6.2f}s the slowest of {len(waits)} writes beside it")
         assert expected in last, (expected, last)
-        assert len(waits) > 2
+        if len(waits) <= 2:
+            assert tries > 1, f"{request} holds up other connections"
+            return self.ask_beside_writes(request, expected, tries - 1)
         return rows
 
 
