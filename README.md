@@ -103,13 +103,13 @@ Options narrow only what's added. Your present marks stay and count toward the t
 ## Limits
 The catalog holds 100,000 projects and 100,000 releases, with 2,000,000 files between them, counting a shared file once for each release. A release may have 100,000 files, of up to 1 TiB each. One pruning may have 10,000 releases and 200,000 files, counted the same way, so prune more than that in rounds.
 
-If the old releases that PROPOSE picks would pass either of those two limits, it chooses once more. It ranks the candidates by the bytes that each alone would add to what your marks free, most first, and oldest first where they tie. It takes them in that order until the target is met, passing over each that would take your marks past a limit. Then it spares each that the target can do without, the last taken first.
+If the old releases that PROPOSE picks would pass either of those two limits, it chooses once more, as `order=largest` does at once. It ranks the candidates by the bytes that each alone would add to what your marks free, most first, and oldest first where they tie. It takes them in that order until the target is met, passing over each that would take your marks past a limit. Then it spares each that the target can do without, the last taken first.
 
-If that falls short, it's `ERR limit`, and your marks are unchanged. PROPOSE searches no further, so some other set may still reach the target within the limits, such as a few releases that free a large file only together. MARK those yourself.
+If that falls short, it's `ERR limit`, and your marks are unchanged. PROPOSE searches no further, so some other set may still reach the target within the limits, such as a few releases that free a large file only together. MARK those yourself, or use `PROPOSE all` with options that keep to them.
 
-The catalog is kept in memory. A full one with the longest paths took 2 GB, and its reads took up to 7 s, or 22 s for a PROPOSE that took every release and then chose again. The largest COLLECT or PUBLISH held everyone else up for as long as 10 s. Put `--data` on a disk that has room, since nothing can be confirmed unless it can be saved.
+The catalog is kept in memory. A full one with the longest paths took 2 GB, and its reads took up to 7 s, or 19 to 28 s for a PROPOSE that took every release and then chose again. SPACE took under 3 s, and others are served while it runs. The largest COLLECT or PUBLISH held everyone else up for as long as 10 s. Put `--data` on a disk that has room, since nothing can be confirmed unless it can be saved.
 
-Once the catalog fills three quarters of the memory (`STET_MEMORY`, or the machine's), PUBLISH is refused. You can still browse, and prune a few releases at a time. A larger MARK, PROPOSE, COLLECT or RESTORE may get `ERR unsaved` or lose its connection, and then needs more memory. PROPOSE keeps no copy of the catalog's paths, but like RELEASES it needs room for one release's paths, and a few hundred bytes for each listed release. MARK and COLLECT need as much for each of the newest releases that a policy keeps.
+Once the catalog fills three quarters of the memory (`STET_MEMORY`, or the machine's), PUBLISH is refused. You can still browse, and prune a few releases at a time. A larger MARK, PROPOSE, COLLECT or RESTORE may get `ERR unsaved` or lose its connection, and then needs more memory. PROPOSE keeps no copy of the catalog's paths, but like RELEASES it needs room for one release's paths, and a few hundred bytes for each listed release. SPACE needs that much too, and as much again for each project. MARK and COLLECT need as much for each of the newest releases that a policy keeps.
 
 ## What's proved
 These hold for any run of commands that begins with an empty catalog. They begin with a request that's been parsed, and end before its reply is put into words. They take Stet's store on trust, and believe the machine's clock.
