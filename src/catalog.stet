@@ -244,6 +244,21 @@ pub fn Catalog.publish(edit self, release: NewRelease, today: time.Date) {
   if time.days_between(today, date) > 1 { fail Refusal.future_date }
 
   if @releases.size() >= max_releases { fail Refusal.over_limit(max_releases, "releases") }
+
+  @enter_files(files)
+  @releases.insert(id, Release { date, file_count: files.size })
+  @manifests.insert(id, Manifest { paths: files.keys() })
+  @revision += 1
+  prove every path: FilePath { @needs(id, path) == files.has(path) }
+  prove every other: ReleaseId {
+    every path: FilePath {
+      if other != id { @needs(other, path) == (old self).needs(other, path) }
+    }
+  }
+}
+
+// Records the sizes of files that a release is about to gain, and counts them toward the limit.
+fn Catalog.enter_files(edit self, files: Map<FilePath, FileSize>) {
   if files.size > max_entries - @entries {
     fail Refusal.over_limit(max_entries, "files in all releases")
   }
@@ -269,16 +284,7 @@ pub fn Catalog.publish(edit self, release: NewRelease, today: time.Date) {
     }
   }
 
-  @releases.insert(id, Release { date, file_count: files.size })
-  @manifests.insert(id, Manifest { paths: files.keys() })
   @entries += files.size
-  @revision += 1
-  prove every path: FilePath { @needs(id, path) == files.has(path) }
-  prove every other: ReleaseId {
-    every path: FilePath {
-      if other != id { @needs(other, path) == (old self).needs(other, path) }
-    }
-  }
 }
 
 // Deleting a folder, or a link to one, would take away the files that are inside it. So no path in
