@@ -8,6 +8,7 @@ import ./retention { KeepNewest, Newest, Policy, Protection }
 const max_projects = 100_000
 const max_releases = 100_000
 const max_entries = 2_000_000
+pub const max_release_files = 100_000
 
 // A file that more releases use than this is widely shared.
 pub const few_users = 8
@@ -33,7 +34,7 @@ pub ReleaseIndexes is store.Indexes<ReleaseId, Release> {
   }
 }
 
-// A release's files. They're kept apart from its row, since they're many and never change.
+// A release's files. They're kept apart from its row, since they're many and seldom change.
 pub data Manifest { paths: List<FilePath> }
 
 pub data ManifestIndexes { path: store.Index<FilePath> }
@@ -128,8 +129,8 @@ pub spec fn Catalog.is_whole(self) -> Bool {
 }
 
 // What every change to the catalog does. It keeps the catalog safe and whole, a release that's
-// still there keeps its date and its files, and a file keeps its size. If the revision is the same,
-// so is all that a preview was worked out from.
+// still there keeps its date and loses no file, and a file keeps its size. If the revision is the
+// same, so is all that a preview was worked out from.
 pub spec fn Catalog.follows(self, was: Catalog) -> Bool {
   opaque
 
@@ -137,8 +138,9 @@ pub spec fn Catalog.follows(self, was: Catalog) -> Bool {
 
   keeps_files = every id: ReleaseId {
     if was.releases.row(id) is not none and @releases.row(id) is not none {
-      identical(@manifests.row(id), was.manifests.row(id))
-        and @releases.row(id)?.date == was.releases.row(id)?.date
+      @releases.row(id)?.date == was.releases.row(id)?.date and every path: FilePath {
+        if was.needs(id, path) { @needs(id, path) }
+      }
     }
   }
 
@@ -255,6 +257,33 @@ pub fn Catalog.publish(edit self, release: NewRelease, today: time.Date) {
       if other != id { @needs(other, path) == (old self).needs(other, path) }
     }
   }
+}
+
+// Adds to a listed release those of these files that it doesn't have yet, and returns how many.
+pub fn Catalog.attach(edit self, id: ReleaseId, files: Map<FilePath, FileSize>) -> Size {
+  claim if succeeds { @follows(old self) }
+  claim if succeeds { @has_same_prunings(old self) }
+
+  release = @listed_release(id)
+  paths = @paths(id)
+  var added = copy files
+  for path in paths { added.swap_remove(path) }
+
+  file_count = release.file_count + added.size
+  if file_count > max_release_files {
+    fail Refusal.over_limit(max_release_files, "files in a release")
+  }
+
+  @enter_files(added)
+  for path, size in files {
+    if @size(path) != size { fail Refusal.other_size(path, @size(path)) }
+  }
+
+  if added.is_empty() { return 0 }
+  @releases.put(id, Release { ..release, file_count })
+  @manifests.put(id, Manifest { paths: paths + added.keys() })
+  @revision += 1
+  added.size
 }
 
 // Records the sizes of files that a release is about to gain, and counts them toward the limit.

@@ -40,6 +40,8 @@ test "a needed file can't get onto a deletion list, from either side" {
   expect rule_broken_by(desk, it => it.deletions.put(each("z2", "docs"), deletion)) == rule
   expect rule_broken_by(desk, it => it.manifests.put(zlib("6"), Manifest { paths: ["gone"] }))
     == rule
+  expect rule_broken_by(desk, it => it.manifests.put(zlib("2"), Manifest { paths: ["z2", "gone"] }))
+    == rule
 }
 
 test "a release can't lose its files" {
@@ -47,6 +49,14 @@ test "a release can't lose its files" {
   rule = "a release keeps its manifest"
   expect rule_broken_by(desk, it => it.manifests.remove(zlib("2"))) == rule
   expect rule_broken_by(desk, it => it.manifests.put(zlib("2"), Manifest { paths: [] })) == rule
+}
+
+test "a release can gain a file only while it's listed, and never in place of another" {
+  rule = "a release keeps its manifest"
+  (version, paths, broken): (Name, List<FilePath>, Str) =
+    each(("2", ["z2", "z3"], ""), ("2", ["z3", "z4"], rule), ("1", ["docs", "z1", "z3"], rule))
+  expect rule_broken_by(mirror(), it => it.manifests.put(zlib(version), Manifest { paths }))
+    == broken
 }
 
 test "a release can't be removed while it's listed, or in its grace period" {
@@ -104,4 +114,21 @@ test "a full catalog has room again for just the files of the releases that were
   expect desk.send("PUBLISH zlib 6 2027-02-22; 1 z5; 1 z6; 1 z7") == refusal
   desk.accept("PUBLISH zlib 6 2027-02-22; 1 z5; 1 z6")
   expect desk.send("PUBLISH zlib 7 2027-02-23; 1 z5") == refusal
+}
+
+test "attached files count toward a full catalog, but not those that are passed over" {
+  var desk = mirror()
+  desk.state.catalog.entries = max_entries - 1
+  refusal = "ERR limit there can be at most 2000000 files in all releases"
+  expect desk.send("ATTACH zlib 2; 1 z3; 1 z4") == refusal
+  expect desk.send("ATTACH zlib 2; 1 z2; 1 z3") == "OK added=1 files=2"
+  expect desk.send("ATTACH zlib 2; 1 z2; 1 z3") == "OK added=0 files=2"
+  expect desk.send("ATTACH zlib 2; 1 z4") == refusal
+
+  // Collecting the release gives back the room for both of its files.
+  for request in ["MARK zlib 2", "PREVIEW", "CONFIRM 3"] { desk.accept(request) }
+  desk.now += grace
+  desk.accept("COLLECT 3")
+  expect desk.send("ATTACH zlib 3; 1 a; 1 b; 1 c") == refusal
+  expect desk.send("ATTACH zlib 3; 1 a; 1 b") == "OK added=2 files=3"
 }

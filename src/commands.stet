@@ -116,6 +116,10 @@ pub fn run(
       state.catalog.publish(release, today)
       replies.ok("files={release.files.size}")
     }
+    :attach(id, files) => {
+      added = state.catalog.attach(id, files)
+      replies.ok("added={added} files={state.catalog.release(id).file_count}")
+    }
     :mark(ids) => {
       state.marks.add(maintainer, ids, state.catalog, today, limits)
       reply_with_totals(state, maintainer)

@@ -921,3 +921,105 @@ test "POLICY's warnings are in the order of their numbers" {
   prune(edit desk, "z 1", 10)
   expect desk.rows("POLICY z 3 0") == ["blocked pruning=9", "blocked pruning=10"]
 }
+
+// ## Attaching files
+
+fn two_releases() -> Desk {
+  Desk([
+    "PROJECT zlib 1 0",
+    "PUBLISH zlib 1.2 2017-01-15; 600 z12.tgz; 90 manual.pdf",
+    "PUBLISH zlib 1.3 2023-08-18; 700 z13.tgz",
+  ])
+}
+
+test "attached files are the release's own, like any others" {
+  var desk = two_releases()
+  expect desk.send("ATTACH zlib 1.3; 5 z13.sig; 200 z13-arm.tgz") == "OK added=2 files=3"
+  expect desk.send("FILES zlib 1.3").ends_with("OK files=3 bytes=905")
+  expect desk.rows("RELEASES zlib")
+    == ["1.3 2023-08-18 newest own=905 shared=0", "1.2 2017-01-15 removable own=690 shared=0"]
+  expect desk.send("PUBLISH zlib 1.3 2023-08-18; 1 z13.txt").starts_with("ERR exists ")
+}
+
+test "a marked release no longer frees a file that's attached to one that stays" {
+  var desk = two_releases()
+  expect desk.send("MARK zlib 1.2").contains(" freed=690 ")
+  expect desk.send("ATTACH zlib 1.3; 90 manual.pdf") == "OK added=1 files=2"
+  expect desk.send("MARKS").ends_with("OK releases=1 files=1 freed=600 shared=90")
+  expect desk.send("SPACE")
+    .ends_with("OK total=1390 (1.4 KiB) kept=790 freeable=600 retired=0 deleting=0")
+}
+
+test "a file that the release has already is passed over" {
+  var desk = two_releases()
+  expect desk.send("ATTACH zlib 1.3; 700 z13.tgz; 5 z13.sig") == "OK added=1 files=2"
+  expect desk.send("attach zlib 1.3; 700 z13.tgz; 5 z13.sig") == "OK added=0 files=2"
+}
+
+test "a pinned release stays pinned, and its attached files go when it does" {
+  var desk = two_releases()
+  desk.accept("PIN zlib 1.2")
+  expect desk.send("ATTACH zlib 1.2; 5 z12.sig") == "OK added=1 files=3"
+  expect desk.rows("RELEASES zlib").has("1.2 2017-01-15 pinned own=695 shared=0")
+
+  desk.accept("UNPIN zlib 1.2")
+  prune(edit desk, "zlib 1.2", 1)
+  expect desk.send("ATTACH zlib 1.2; {each("1 z12.txt", "5 z12.sig")}")
+    == "ERR retired zlib 1.2 was retired by pruning 1"
+  desk.now += grace
+  expect desk.send("COLLECT 1") == "* manual.pdf\n* z12.sig\n* z12.tgz\nOK files=3 freed=695"
+}
+
+test "an ATTACH that's refused adds none of its files" {
+  var desk = two_releases()
+  (request, refusal) = each(
+    ("zlib 1.3; 5 z13.sig; 91 manual.pdf", "conflict manual.pdf is known to have 90 bytes"),
+    ("zlib 1.3; 5 z13.sig; 701 z13.tgz", "conflict z13.tgz is known to have 700 bytes"),
+    ("zlib 1.3; 701 z13.tgz", "conflict z13.tgz is known to have 700 bytes"),
+    ("zlib 1.3; 5 z13.sig; 1 z13.tgz/x", "conflict z13.tgz can't be both a file and a folder"),
+    ("zlib 1.3; 5 sig/z13; 1 sig", "conflict sig can't be both a file and a folder"),
+    ("zlib 1.3; 5 z13.sig; 5 z13.sig", "bad for file 2, expected each path only once"),
+    ("zlib 1.3; 700 z13.tgz; 700 z13.tgz", "bad for file 2, expected each path only once"),
+    ("zlib 1.3; 5 z13.sig; 1 ../x", "bad for file 2, expected a plain relative path"),
+    ("zlib 1.3", "bad expected at least one file"),
+    ("zlib 1.4; 5 z13.sig", "missing there's no release zlib 1.4"),
+    ("curl 1.3; 5 z13.sig", "missing there's no release curl 1.3"),
+    ("zlib; 5 z13.sig", "bad expected ATTACH project version"),
+    ("zlib 1.3 2023-08-18; 5 z13.sig", "bad expected ATTACH project version"),
+  )
+  expect desk.send("ATTACH {request}") == "ERR {refusal}"
+  expect desk.send("FILES zlib 1.3").ends_with("OK files=1 bytes=700")
+}
+
+test "an ATTACH spoils a preview or a proposal just when it adds a file" {
+  var desk = two_releases()
+  proposal = desk.propose("1")
+  desk.accept("ATTACH zlib 1.3; 5 z13.sig")
+  expect desk.write(:adopt(proposal)) fails :proposal_outdated
+
+  for request in ["MARK zlib 1.2", "PREVIEW"] { desk.accept(request) }
+  desk.accept(each("ATTACH zlib 1.2; 5 z12.sig", "ATTACH zlib 1.3; 90 manual.pdf"))
+  expect desk.send("CONFIRM 1") == "ERR stale the catalog has changed; PREVIEW again"
+  for request in ["PREVIEW", "ATTACH zlib 1.2; 600 z12.tgz", "CONFIRM 2"] { desk.accept(request) }
+}
+
+test "a file that's attached in the grace period stays, and one on a deletion list is refused" {
+  var desk = two_releases()
+  prune(edit desk, "zlib 1.2", 1)
+  expect desk.send("ATTACH zlib 1.3; 91 manual.pdf").starts_with("ERR conflict ")
+  desk.accept("ATTACH zlib 1.3; 90 manual.pdf")
+  desk.now += grace
+  expect desk.rows("COLLECT 1") == ["z12.tgz"]
+
+  expect desk.send("ATTACH zlib 1.3; 600 z12.tgz")
+    == "ERR conflict z12.tgz is on deletion list 1, which isn't DONE"
+  expect desk.send("ATTACH zlib 1.3; 1 z12.tgz/x")
+    == "ERR conflict z12.tgz can't be both a file and a folder"
+  desk.accept("DONE 1")
+  expect desk.send("ATTACH zlib 1.3; 999 z12.tgz") == "OK added=1 files=3"
+}
+
+test "HELP shows ATTACH" {
+  var desk = Desk([])
+  expect desk.rows("HELP").any(row => row.starts_with("ATTACH project version "))
+}

@@ -85,7 +85,7 @@ pub fn Desk.broken_rule(self, draft: State) -> Text? {
   tx.broken_rule.map(failure => "{failure.text()}")
 }
 
-// A PUBLISH is written on one line, as in "PUBLISH zlib 1.0 2020-01-01; 5 a; 7 b".
+// A PUBLISH or an ATTACH is written on one line, as in "PUBLISH zlib 1.0 2020-01-01; 5 a; 7 b".
 fn parse(request: Str) -> Request {
   lines = request.split(';').list()
   var upload = protocol.begin_upload(lines[0]) else return protocol.parse(request)

@@ -1,13 +1,11 @@
 // Parses what a client sends into requests.
 import time
-import ./catalog { NewRelease }
+import ./catalog { NewRelease, max_release_files }
 import ./names { FilePath, FileSize, Name, PruningNumber, ReleaseId }
 import ./proposal { Aim, Goal, Order, Proposal }
 import ./refusal { Refusal }
 import ./retention { KeepDays, KeepNewest, Policy }
 import ./scope { Entry }
-
-const max_release_files = 100_000
 
 // PROPOSE takes two steps: a read that may be long, and then the command `adopt`.
 pub type Request = quit | query(Query) | command(Command) | propose(Aim)
@@ -27,6 +25,7 @@ pub type Command =
   | add_project(Name, Policy)
   | set_policy(Name, Policy)
   | publish(NewRelease)
+  | attach(ReleaseId, Map<FilePath, FileSize>)
   | set_pinned(ReleaseId, Bool)
   | mark(List<ReleaseId>)
   | unmark(List<ReleaseId>)
@@ -60,6 +59,7 @@ pub table Verb | arguments: Str          | purpose: Str {
   pin          | " project version"      | "keep a release, whatever the policy"
   unpin        | " project version"      | "undo PIN"
   publish      | " project version date" | "add a release; then send `size path` lines, and END"
+  attach       | " project version"      | "add files to a release; then send `size path` lines, and END"
   help         | ""                      | "list the commands"
   quit         | ""                      | "close the connection"
 }
@@ -161,20 +161,26 @@ fn read_entry(word: Str) -> Entry? {
   }
 }
 
-// ## PUBLISH
+// ## PUBLISH and ATTACH
 
-// A PUBLISH request, as its lines arrive. It takes them all even after a bad one, so that the
+// A PUBLISH or an ATTACH, as its lines arrive. It takes them all even after a bad one, so that the
 // request gets one reply and none of its lines is run as a command.
 pub type Upload {
+  verb: Verb,
   first_line: Text,
   files: Map<FilePath, FileSize> = Map(),
   problem: Refusal? = none,
 }
 
-// Returns none unless the line begins a PUBLISH request. That word alone just gets its usage.
+// Returns none unless the line begins such a request. The word PUBLISH alone just gets its usage.
 pub fn begin_upload(line: [u8]) -> Upload? {
-  [verb, _, ..] = line.words().list() else return none
-  if verb.equals_no_case_ascii("PUBLISH") { Upload { first_line: line.utf8_lossy() } } else { none }
+  verb: Verb = match line.words().list() {
+    [word, _, ..] if word.equals_no_case_ascii("PUBLISH") => :publish
+    [word, ..] if word.equals_no_case_ascii("ATTACH") => :attach
+    else => return none
+  }
+
+  Upload { verb, first_line: line.utf8_lossy() }
 }
 
 pub fn ends_upload(line: [u8]) -> Bool { line.trim().equals_no_case_ascii("END") }
@@ -199,14 +205,19 @@ fn Upload.add_file(edit self, line: Str) {
 }
 
 pub fn Upload.finish(self) -> Request {
-  [_, project, version, date_word] =
-    @first_line.words().list() else fail Refusal.bad_request(Verb.publish.usage())
-  id = parse_release(project, version)
-  date = parse_date(date_word)
+  command: Command = match (@verb, @first_line.words().list()) {
+    (:publish, [_, project, version, date]) => {
+      id = parse_release(project, version)
+      :publish(NewRelease { id, date: parse_date(date), files: @files })
+    }
+    (:attach, [_, project, version]) => :attach(parse_release(project, version), @files)
+    else => fail Refusal.bad_request(@verb.usage())
+  }
+
   if @problem is some(refusal) { fail refusal }
   if @files.is_empty() { fail Refusal.bad_request("at least one file") }
 
-  :command(:publish(NewRelease { id, date, files: @files }))
+  :command(command)
 }
 
 // ## Words

@@ -3,8 +3,8 @@
 import time
 import ./catalog { Catalog }
 
-// A file that's put on a deletion list is in no release, and a release that's added has no file
-// that's on one.
+// A file that's put on a deletion list is in no release, and a release that's added, or that
+// gains files, has no file that's on one.
 pub fn spares_needed_files(before: Catalog, after: Catalog) -> Bool {
   after.deletions.all_changes(before.deletions, (path, _, deletion) => {
     deletion is none or after.manifests.count_by(it => it.path, path) == 0
@@ -15,12 +15,14 @@ pub fn spares_needed_files(before: Catalog, after: Catalog) -> Bool {
     })
 }
 
-// A release has one manifest, from when it's published until it's removed.
+// A release has one manifest, from when it's published until it's removed. It can only grow,
+// and only while the release is listed.
 pub fn keeps_manifests(before: Catalog, after: Catalog) -> Bool {
-  after.manifests.all_changes(
-    before.manifests,
-    (id, was, _) => was is none or not after.releases.has(id),
-  )
+  after.manifests.all_changes(before.manifests, (id, was, manifest) => {
+    earlier = was else return true
+    later = manifest else return not after.releases.has(id)
+    before.is_listed(id) and later.paths.first_items(earlier.paths.size) == earlier.paths
+  })
     and after.releases.all_changes(
       before.releases,
       (id, was, _) => was is not none or after.manifests.has(id),

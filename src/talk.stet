@@ -114,7 +114,7 @@ fn write(maintainer: Str, command: Command, grace: Duration) -> Text {
     claim before commands.run(_, _, _, now, _, _) { now == old tx.now }
 
     // A mirror that's short of room is when pruning is needed most.
-    if command is not :add_project(_, _) | :publish(_) { tx.allow_when_full() }
+    if command is not :add_project(_, _) | :publish(_) | :attach(_, _) { tx.allow_when_full() }
     commands.run(edit state, maintainer, command, tx.now, grace)
   }) catch error.Error(failure) {
     Log.line("can't save a change: {failure}")
