@@ -138,7 +138,7 @@ pub fn run(
       ending = if proposal.left is some(left) { " left={left}" } else { "" }
       replies.listing(dated_rows(state.catalog, proposal.releases), "{totals}{ending}")
     }
-    :preview => preview(edit state, maintainer, today)
+    :preview => preview(edit state, maintainer, today, limits)
     :confirm(number) =>
       confirm(edit state, maintainer, Retirement { pruning: number, due: now + grace }, today)
     :restore(number) => {
@@ -193,8 +193,9 @@ fn dated_rows(catalog: Catalog, ids: [ReleaseId]) -> List<Text> {
   ids.sorted().map(id => "{id} {catalog.release(id).date}")
 }
 
-fn preview(edit state: State, maintainer: Str, today: time.Date) -> Text {
-  shown = state.prunings.preview(state.catalog, maintainer, state.marks.of(maintainer), today)
+fn preview(edit state: State, maintainer: Str, today: time.Date, limits: Limits) -> Text {
+  marked = state.marks.of(maintainer)
+  shown = state.prunings.preview(state.catalog, maintainer, marked, today, limits)
   describe(state.catalog, shown)
 }
 

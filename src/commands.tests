@@ -1019,6 +1019,45 @@ test "a file that's attached in the grace period stays, and one on a deletion li
   expect desk.send("ATTACH zlib 1.3; 999 z12.tgz") == "OK added=1 files=3"
 }
 
+// Ann has previewed zlib 1 and 2, with just as many files as a pruning may have. Then Bo attaches
+// one more.
+fn overgrown_marks() -> Desk {
+  var desk = mirror()
+  desk.limits = Limits { files: 6 }
+  for request in ["MARK zlib 1 2", "PREVIEW"] { desk.accept(request) }
+  desk.maintainer = "bo"
+  expect desk.send("ATTACH zlib 2; 5 z2.sig") == "OK added=1 files=4"
+  desk.maintainer = "ann"
+  desk
+}
+
+const too_many_files = "ERR limit there can be at most 6 files in the marked releases"
+
+test "marks that an ATTACH takes past the limit stay, but can't become a pruning" {
+  var desk = overgrown_marks()
+  expect desk.send("MARKS").ends_with("OK releases=2 files=4 freed=325 shared=3")
+  expect desk.send("CONFIRM 1") == "ERR stale the catalog has changed; PREVIEW again"
+  expect desk.send("PREVIEW") == too_many_files
+
+  desk.accept("PIN zlib 1")
+  expect desk.send("PREVIEW") == "ERR protected zlib 1 is kept as pinned"
+  for request in ["UNMARK zlib 1", "PREVIEW", "CONFIRM 2"] { desk.accept(request) }
+}
+
+test "marks that are past the limit can't be added to, and PROPOSE all still isn't refused" {
+  var desk = overgrown_marks()
+  totals = "OK releases=2 files=4 freed=325 shared=3"
+  for request in ["MARK curl 1", "PROPOSE 326", "PROPOSE 326 order=largest"] {
+    expect desk.send(request) == too_many_files
+  }
+
+  for request in ["MARK zlib 1", "PROPOSE 325", "PROPOSE 325 order=largest"] {
+    expect desk.send(request) == totals
+  }
+
+  expect desk.send("PROPOSE all") == "{totals} left=1"
+}
+
 test "HELP shows ATTACH" {
   var desk = Desk([])
   expect desk.rows("HELP").any(row => row.starts_with("ATTACH project version "))

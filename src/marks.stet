@@ -8,7 +8,8 @@ import ./refusal { Refusal }
 import ./space { Space }
 
 // A maintainer's marks are retired in one change, and removed in another. These limits keep those
-// short, since other writers wait for them. Only tests use other numbers.
+// short, since other writers wait for them, and small enough to be saved. An ATTACH can take marks
+// past them, so PREVIEW checks them too. Only tests use other numbers.
 pub data Limits { releases: Size = 10_000, files: Size = 200_000 }
 
 // Returns why this many releases, with this many files, can't all be marked, or none if they can.
@@ -16,6 +17,10 @@ pub fn Limits.refusal(self, releases: Int, files: Int) -> Refusal? {
   if releases > @releases { return :over_limit(@releases, "marks") }
   if files > @files { return :over_limit(@files, "files in the marked releases") }
   none
+}
+
+pub fn Limits.check(self, catalog: Catalog, marked: Set<ReleaseId>) {
+  if @refusal(marked.size, catalog.count_files(marked.keys())) is some(refusal) { fail refusal }
 }
 
 pub type Marks { by_maintainer: store.Table<Text, Set<ReleaseId>> = store.Table() }
@@ -39,9 +44,10 @@ pub fn Marks.add(
   catalog.check_removable(ids, today)
 
   var marked = @of(maintainer)
+  if ids.all(id => marked.has(id)) { return }  // They may be past the limits already.
+
   marked.extend(ids)
-  files = catalog.count_files(marked.keys())
-  if limits.refusal(marked.size, files) is some(refusal) { fail refusal }
+  limits.check(catalog, marked)
   @by_maintainer.put(maintainer, marked)
 }
 

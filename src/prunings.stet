@@ -2,6 +2,7 @@
 import time
 import server/store
 import ./catalog { Catalog, Retirement, with_retirement }
+import ./marks { Limits }
 import ./names { FilePath, PruningNumber, ReleaseId }
 import ./refusal { Refusal }
 
@@ -80,6 +81,7 @@ pub fn Prunings.preview(
   maintainer: Str,
   marked: Set<ReleaseId>,
   today: time.Date,
+  limits: Limits,
 ) -> Preview {
   claim identical(@confirmed, old @confirmed)
   claim every who: Text {
@@ -97,6 +99,7 @@ pub fn Prunings.preview(
 
   if marked.is_empty() { fail Refusal.nothing_marked }
   catalog.check_removable(marked.keys(), today)
+  limits.check(catalog, marked)
 
   @last_number += 1
   number = PruningNumber(@last_number)
