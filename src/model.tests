@@ -54,6 +54,7 @@ fn Options.leave_out(self, release: Release) -> Bool {
 
 type Step =
   | publish(Id, day: Few, File, File)
+  | attach(Id, File, File)
   | policy(Project, newest: Few, Days)
   | pin(Id, Bool)
   | mark(Id)
@@ -174,6 +175,7 @@ fn agree(edit desk: Desk, request: Str, is_allowed: Bool) -> Bool {
 fn Model.run(edit self, edit desk: Desk, step: Step) {
   match step {
     :publish(id, day, first, second) => @publish(edit desk, id, day, Set.of([first, second]).keys())
+    :attach(id, first, second) => @attach(edit desk, id, Set.of([first, second]).keys())
     :policy(project, newest, days) => {
       if @policies[project] != (newest, days) { @note_change() }
       @policies[project] = (newest, days)
@@ -193,8 +195,9 @@ fn Model.run(edit self, edit desk: Desk, step: Step) {
         @note_change()
       }
     }
-    :mark(id) => if agree(edit desk, "MARK {name_of(id)}", @may_go(id) and @has_room_for([id])) {
-      @maintainers[@acting].marks.add(id)
+    :mark(id) => {
+      is_allowed = @may_go(id) and (@marks().has(id) or @has_room_for([id]))
+      if agree(edit desk, "MARK {name_of(id)}", is_allowed) { @maintainers[@acting].marks.add(id) }
     }
     :unmark(id) => if agree(edit desk, "UNMARK {name_of(id)}", @marks().has(id)) {
       @maintainers[@acting].marks.swap_remove(id)
@@ -227,13 +230,36 @@ fn Model.run(edit self, edit desk: Desk, step: Step) {
   }
 }
 
+fn lines_of(files: [File]) -> Text { files.map(file => "{size_of(file)} f{file}").join(";") }
+
+fn Model.is_deleting_any(self, files: [File]) -> Bool {
+  @batches.any(batch => batch.list is some(list) and list.any(file => files.has(file)))
+}
+
 fn Model.publish(edit self, edit desk: Desk, id: Id, day: Few, files: List<File>) {
-  lines = files.map(file => "{size_of(file)} f{file}").join(";")
-  is_allowed = not @releases.any(each => each.id == id)
-    and not @batches.any(batch => batch.list is some(list) and list.any(file => files.has(file)))
-  if agree(edit desk, "PUBLISH {name_of(id)} {date_of(day - 2)};{lines}", is_allowed) {
+  is_allowed = not @releases.any(each => each.id == id) and not @is_deleting_any(files)
+  if agree(edit desk, "PUBLISH {name_of(id)} {date_of(day - 2)};{lines_of(files)}", is_allowed) {
     @releases.push(Release { id, day: day - 2, files })
     @note_change()
+  }
+}
+
+fn Model.attach(edit self, edit desk: Desk, id: Id, files: List<File>) {
+  reply = desk.send("ATTACH {name_of(id)};{lines_of(files)}")
+  at = @releases.find_where(each => each.id == id) else {
+    expect reply.starts_with("ERR missing ")
+    return
+  }
+
+  if @releases[at].retired_by is not none {
+    expect reply.starts_with("ERR retired ")
+  } else if @is_deleting_any(files) {
+    expect reply.starts_with("ERR conflict ")
+  } else {
+    added = files.filter(file => not @releases[at].files.has(file))
+    @releases[at].files.extend(added)
+    expect reply == "OK added={added.size} files={@releases[at].files.size}"
+    if not added.is_empty() { @note_change() }
   }
 }
 
@@ -345,7 +371,7 @@ fn Model.propose(edit self, edit desk: Desk, target: Int, options: Options = Opt
   rows = reply.lines().filter(line => line.starts_with("* "))
   proposed = candidates.filter(id => rows.any(row => row.starts_with("* {name_of(id)}")))
   expect proposed.size == rows.size and not proposed.has_any(@marks())
-  expect @has_room_for(proposed.keys())
+  expect proposed.is_empty() or @has_room_for(proposed.keys())
   @maintainers[@acting].marks.add_all(proposed)
   expect @freed(@marks()) >= target
   for id in proposed {
@@ -355,7 +381,7 @@ fn Model.propose(edit self, edit desk: Desk, target: Int, options: Options = Opt
 
 fn Model.preview(edit self, edit desk: Desk) {
   marks = @marks()
-  if marks.is_empty() or not marks.all(id => @may_go(id)) {
+  if marks.is_empty() or not marks.all(id => @may_go(id)) or not @has_room_for([]) {
     _ = agree(edit desk, "PREVIEW", false)
     return
   }
@@ -373,6 +399,7 @@ fn Model.confirm(edit self, edit desk: Desk, number: Int) {
     and shown.marks == marks
   if not agree(edit desk, "CONFIRM {number}", is_current) { return }
 
+  expect @has_room_for([])  // No pruning is too large to collect.
   for edit release in @releases {
     if marks.has(release.id) { release.retired_by = number }
   }
@@ -506,6 +533,7 @@ fn compare_space_with_proposals(edit desk: Desk) {
   for line in desk.send("SPACE").lines() {
     option = if line.strip_prefix("* ") is some(row) { "only={row.cut(' ').0}" } else { "" }
     var trial = copy desk
+    trial.limits = Limits {}
     trial.accept("CLEAR")
     reply = trial.send("PROPOSE all {option}")
     expect figure(reply, "left") == 0 and figure(reply, "freed") == figure(line, "freeable")
@@ -515,8 +543,9 @@ fn compare_space_with_proposals(edit desk: Desk) {
 type Turn { who: Who, step: Step }
 
 // Publishes five releases, and then takes the turns.
-fn compare_with_model(releases: [(Few, File, File); 5], turns: [Turn]) {
-  var desk = Desk(["PROJECT p0 0 0", "PROJECT p1 0 0"]), model = Model {}
+fn compare_with_model(releases: [(Few, File, File); 5], turns: [Turn], limits: Limits = Limits {}) {
+  var desk = Desk(["PROJECT p0 0 0", "PROJECT p1 0 0"]), model = Model { limits }
+  desk.limits = limits
   for id in 0..5 {
     (day, first, second) = releases[id]
     model.run(edit desk, :publish(id, day, first, second))
@@ -579,6 +608,39 @@ test "it agrees when policies change in the grace period" (
 
   steps.extend([later[0], :collect(1), later[1]])
   compare_with_model(releases, steps.map(step => Turn { who: :ann, step }))
+}
+
+// Random turns seldom attach to a marked release, and never take marks past the real limits.
+test "it agrees when files are attached to marked, retired and collected releases" (
+  releases: [(Few, File, File); 5],
+  marked: [Id; 2],
+  attached: [(Id, File, File); 3],
+  room: Few,
+  later: [Step; 2],
+) {
+  set_time_limit(120s)
+  attaches = attached.map(((id, first, second)) => Step.attach(id, first, second))
+  turns = [
+    Turn { who: :ann, step: :mark(marked[0]) },
+    Turn { who: :ann, step: :plan(marked[1]) },
+    Turn { who: :bo, step: attaches[0] },
+    Turn { who: :bo, step: :attach(marked[0], attached[1].1, attached[2].1) },
+  ]
+
+  steps: List<Step> = [
+    :confirm,
+    later[0],
+    :propose_all(Options {}),
+    :preview,
+    :confirm,
+    attaches[1],
+    :wait(2),
+    :collect(0),
+    attaches[2],
+    later[1],
+  ]
+  limits = Limits { files: 2 + 2 * room }
+  compare_with_model(releases, turns + steps.map(step => Turn { who: :ann, step }), limits)
 }
 
 // Random steps seldom ask for exactly what some releases free, which is where a slip would show.
