@@ -147,6 +147,35 @@ test "a PUBLISH that's cut off or refused partway adds nothing" {
   })
 }
 
+test "an ATTACH gets one reply, after its END, and one that's cut off adds nothing" {
+  with_server(() => {
+    preview_old_release()
+    for first_line in ["ATTACH", "ATTACH zlib"] {
+      expect send("ann", "{first_line}\n5 sig\nCLEAR") == ""
+      expect send("ann", "END") == "ERR bad expected ATTACH project version"
+    }
+
+    sign_in("bo")
+    expect send("bo", "ATTACH zlib 2\n5 sig") == ""
+    close("bo")
+    expect send("ann", "CONFIRM 1").starts_with("OK")
+    expect send("ann", "attach zlib 2\r\n6 sig\r\nend\r") == "OK added=1 files=3"
+  })
+}
+
+test "attached files survive a power failure, and refused ones leave no trace" {
+  with_server(() => {
+    expect send("ann", "PROJECT zlib 1 0") == "OK"
+    expect send("ann", "PUBLISH zlib 1.3 2023-08-18\n700 z13.tgz\nEND") == "OK files=1"
+    expect send("ann", "ATTACH zlib 1.3\n6 z13.sig\n701 z13.tgz\nEND").starts_with("ERR conflict")
+    expect send("ann", "ATTACH zlib 1.3\n5 z13.sig\n200 z13-arm.tgz\nEND") == "OK added=2 files=3"
+    power_loss()
+    restart()
+    expect send("ann", "FILES zlib 1.3").ends_with("OK files=3 bytes=905")
+    expect send("ann", "RELEASES zlib").starts_with("* 1.3 2023-08-18 newest own=905 shared=0\n")
+  })
+}
+
 test "a line that's too long closes the connection" {
   with_server(() => {
     reply = write_bytes("ann", "{"x".repeat(5_000)}\n", 1s)
@@ -261,6 +290,33 @@ test "a file that's published as it's collected is either kept or refused" {
   })
 }
 
+test "a file that's attached as it's collected is either kept or refused" {
+  with_server(() => {
+    wait_out_grace()
+    (list, attached) = race("COLLECT 1", "ATTACH zlib 2\n100 old\nEND")
+    expect (list == "OK files=0 freed=0" and attached == "OK added=1 files=3")
+      or (list == old_list and attached.starts_with("ERR conflict"))
+  })
+}
+
+test "an ATTACH and a confirmation of its release at once never both succeed" {
+  with_server(() => {
+    preview_old_release()
+    (confirmed, attached) = race("CONFIRM 1", "ATTACH zlib 1\n5 sig\nEND")
+    expect (confirmed.starts_with("OK") and attached.starts_with("ERR retired"))
+      or (confirmed.starts_with("ERR stale") and attached == "OK added=1 files=3")
+  })
+}
+
+test "two maintainers who attach at once lose no file, and add a common one once" {
+  with_server(() => {
+    preview_old_release()
+    (ann, bo) = race("ATTACH zlib 2\n1 a\n4 sig\nEND", "ATTACH zlib 2\n2 b\n4 sig\nEND")
+    expect (max(ann, bo), min(ann, bo)) == ("OK added=2 files=4", "OK added=1 files=5")
+    expect send("ann", "FILES zlib 2").ends_with("OK files=5 bytes=227")
+  })
+}
+
 test "a pruning isn't both restored and collected" {
   with_server(() => {
     wait_out_grace()
@@ -360,6 +416,23 @@ test "whatever fails, a change that got OK is kept, and one that was refused isn
     is_kept = look() != before
     if reply.starts_with("OK") { expect is_kept }
     if reply.starts_with("ERR") and not reply.starts_with("ERR unsure") { expect not is_kept }
+  })
+}
+
+test "whatever fails, an ATTACH adds all of its files or none, and can be sent again" {
+  with_server(() => {
+    preview_old_release()
+    request = "ATTACH zlib 2\n5 sig\n100 old\nEND"
+    reply = simulate(() => send("ann", request))
+
+    power_loss()
+    restart()
+    again = send("ann", request)
+    was_saved = again == "OK added=0 files=4"
+    expect was_saved or again == "OK added=2 files=4"
+    if reply.starts_with("OK") { expect was_saved }
+    if reply.starts_with("ERR") and not reply.starts_with("ERR unsure") { expect not was_saved }
+    expect send("ann", "FILES zlib 2").ends_with("OK files=4 bytes=325")
   })
 }
 
