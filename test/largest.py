@@ -2,7 +2,7 @@
 # Fills the built server to each of its limits, runs every request there, and prints the times.
 # Without the argument "full", which slow/full.sh gives, the catalog itself is kept smaller.
 # test/proposals.sh gives "proposals", for the tests of PROPOSE's second choice, and test/space.sh
-# gives "space", for those of SPACE and PROPOSE's options.
+# gives "space", for those of SPACE and PROPOSE's options. test/attach.sh gives "attach".
 import math
 import os
 import select
@@ -91,6 +91,10 @@ def publish(project, version, date, paths, size):
     return f"PUBLISH {project} {version} {date}\n" + "".join(f"{size} {path}\n" for path in paths) + "END"
 
 
+def attach(project, version, paths, size):
+    return f"ATTACH {project} {version}\n" + "".join(f"{size} {path}\n" for path in paths) + "END"
+
+
 def large_releases(releases):
     """Each release has 100,000 files of 1 TiB, and shares half of them with the next."""
     size = 1 << 40
@@ -105,6 +109,7 @@ def large_releases(releases):
             console.ask(publish("os", n, f"{2001 + n}-01-01", paths(n * 50_000, 100_000), size))
         if releases == 20:
             console.ask(publish("os", "v", "2000-01-01", ["one-more"], 1), "ERR limit")
+        console.ask(attach("os", 1, paths(50_000, 100_000), size), "OK added=0 files=100000\n")
         assert len(console.ask("RELEASES os")) == releases
         assert len(console.ask("FILES os 0")) == 100_000
         half = 50_000 * size
@@ -228,6 +233,7 @@ def many_releases(releases):
         console.send_all([release(n) for n in range(releases)])
         if releases == 100_000:
             console.ask(release(releases), "ERR limit")
+            console.ask(attach("nightly", "000000", ["one-more"], 1), "at most 2000000 files in all")
 
         # Finding a policy's newest releases once for each release would be far too slow here.
         console.ask(f"POLICY nightly {releases - 100} 0")
@@ -339,12 +345,61 @@ def large_second_choice():
         assert len(console.ask("MARKS")) == 701
 
 
+def largest_attachment():
+    """A release grows to 100,000 files, with the longest paths, and no further."""
+    paths = [f"{number}/".ljust(255, "x") for number in range(100_000)]
+    too_many = "ERR limit there can be at most 100000 files in a release"
+    with Console("attach") as console:
+        console.ask("PROJECT zlib 1 0")
+        console.ask(publish("zlib", "1.3", "2023-08-18", ["z13.tgz"], 700))
+        console.ask(attach("zlib", "1.3", paths, 1), too_many)
+        console.ask(attach("zlib", "1.3", paths[1:], 1), "OK added=99999 files=100000\n")
+        console.ask(attach("zlib", "1.3", paths[:1], 1), too_many)
+        console.ask(attach("zlib", "1.3", ["z13.tgz"], 700), "OK added=0 files=100000\n")
+
+        # A whole folder is sent again, with one new file.
+        console.ask(publish("zlib", "1.4", "2024-01-01", paths[2:], 1))
+        console.ask(attach("zlib", "1.4", paths[1:2], 1), "OK added=1 files=99999\n")
+        console.ask(attach("zlib", "1.4", paths, 1), "OK added=1 files=100000\n")
+    with Console("attach") as console:
+        assert len(console.ask("FILES zlib 1.3", "OK files=100000 bytes=100699 ")) == 100_000
+
+
+def marks_that_outgrow_a_pruning():
+    """ATTACH takes marks past the real limit, which src/commands.tests scales down."""
+    with Console("outgrown") as console:
+        console.ask("PROJECT os 0 0")
+        paths = [f"old/{number}" for number in range(50_000)]
+        console.send_all([publish("os", n, "2020-01-01", paths, 1) for n in range(5)])
+        console.send_all(["MARK os 0 1 2 3", "PREVIEW"])
+        console.ask(attach("os", 0, ["os.sig"], 1), "OK added=1 files=50001\n")
+        console.ask("CONFIRM 1", "ERR stale")
+        console.ask("PREVIEW", "ERR limit there can be at most 200000 files in the marked releases")
+        assert console.ask("PROPOSE all", " left=1\n") == []
+        console.send_all(["UNMARK os 3", "PREVIEW", "CONFIRM 2"])
+        time.sleep(1)
+        assert console.ask("COLLECT 2") == ["os.sig"]
+
+
+def attachments_in_full_memory():
+    """ATTACH stops where PUBLISH does, so that it can't use up the room that pruning needs."""
+    with Console("attach-memory", STET_MEMORY="40M") as console:
+        fill_memory(console, 1, 255)
+        console.ask(attach("os", 0, [f"new/{n}/".ljust(255, "x") for n in range(100)], 1), "ERR unsaved")
+        console.ask(attach("os", 0, ["0/0/".ljust(255, "x")], 1), "OK added=0 files=100\n")
+        console.send_all(["MARK os 0", "PREVIEW", "CONFIRM 1"])
+
+
 if sys.argv[1:] == ["full"]:
     large_releases(20)
     largest_pruning()
     many_releases(100_000)
     many_projects()
     projects_that_share(100_000)
+elif sys.argv[1:] == ["attach"]:
+    largest_attachment()
+    marks_that_outgrow_a_pruning()
+    attachments_in_full_memory()
 elif sys.argv[1:] == ["space"]:
     snapshots_in_rounds()
     projects_that_share(20_000)
