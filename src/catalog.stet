@@ -163,6 +163,21 @@ pub spec fn Catalog.has_same_prunings(self, was: Catalog) -> Bool {
   }
 }
 
+// Whether the projects, the deletion lists and the releases are the same, but for this one's files.
+pub spec fn Catalog.differs_only_in_files(self, was: Catalog, id: ReleaseId) -> Bool {
+  identical(@projects, was.projects)
+    and identical(@deletions, was.deletions)
+    and @releases.row(id) is some(release)
+    and was.releases.row(id) is some(earlier)
+    and release == Release { ..earlier, file_count: release.file_count }
+    and every other: ReleaseId {
+      if other != id {
+        @releases.row(other) == was.releases.row(other)
+          and identical(@manifests.row(other), was.manifests.row(other))
+      }
+    }
+}
+
 // ## Projects
 
 pub fn Catalog.policy(self, project: Name) -> Policy {
@@ -262,13 +277,22 @@ pub fn Catalog.publish(edit self, release: NewRelease, today: time.Date) {
 // Adds to a listed release those of these files that it doesn't have yet, and returns how many.
 pub fn Catalog.attach(edit self, id: ReleaseId, files: Map<FilePath, FileSize>) -> Size {
   claim if succeeds { @follows(old self) }
-  claim if succeeds { @has_same_prunings(old self) }
+  claim if succeeds {
+    (old self).lists(id) and @differs_only_in_files(old self, id)
+  }
+
+  claim if succeeds {
+    every path: FilePath {
+      @needs(id, path) == ((old self).needs(id, path) or files.has(path))
+        and @sizes.row(path) == (files.get(path) else (old @sizes).row(path))
+    }
+  }
+
+  claim if succeeds and result == 0 { identical(self, old self) }
 
   release = @listed_release(id)
   paths = @paths(id)
-  var added = copy files
-  for path in paths { added.swap_remove(path) }
-
+  added = without(files, paths)
   file_count = release.file_count + added.size
   if file_count > max_release_files {
     fail Refusal.over_limit(max_release_files, "files in a release")
@@ -286,8 +310,33 @@ pub fn Catalog.attach(edit self, id: ReleaseId, files: Map<FilePath, FileSize>) 
   added.size
 }
 
+fn without(files: Map<FilePath, FileSize>, paths: [FilePath]) -> Map<FilePath, FileSize> {
+  claim every path: FilePath {
+    result.get(path) == if paths.has(path) { none } else { files.get(path) }
+  }
+
+  var rest = copy files
+  for path in paths { rest.swap_remove(path) }
+  rest
+}
+
 // Records the sizes of files that a release is about to gain, and counts them toward the limit.
 fn Catalog.enter_files(edit self, files: Map<FilePath, FileSize>) {
+  claim identical(self, Catalog { ..old self, sizes: @sizes, entries: @entries })
+  claim if succeeds {
+    every path: FilePath {
+      if files.has(path) {
+        @sizes.row(path) is not none and @deletions.row(path) is none
+      } else {
+        @sizes.row(path) == (old @sizes).row(path)
+      }
+    }
+  }
+
+  claim every path: FilePath {
+    if (old @sizes).row(path) is some(size) { @sizes.row(path) == size }
+  }
+
   if files.size > max_entries - @entries {
     fail Refusal.over_limit(max_entries, "files in all releases")
   }

@@ -3,7 +3,7 @@
 import time
 import ./catalog { Catalog, Retirement }
 import ./marks { Limits }
-import ./names { Name, PruningNumber, ReleaseId }
+import ./names { FilePath, Name, PruningNumber, ReleaseId }
 import ./protocol { Command }
 import ./prunings { Preview, Stage }
 import ./replies
@@ -37,6 +37,33 @@ pub fn run(
     state.removes_no_protected(old state, time.date(now))
   } by {
     cases command
+  }
+
+  // A release's files change only by an ATTACH that names it.
+  claim every id: ReleaseId {
+    if succeeds
+        and (old state.catalog).releases.row(id) is not none
+        and state.catalog.releases.row(id) is not none {
+      (command is :attach(named, _) and named == id)
+        or identical(state.catalog.manifests.row(id), (old state.catalog).manifests.row(id))
+    }
+  } by {
+    cases command
+  }
+
+  // That gives a listed release every file that was sent, at the size that was sent, and no other.
+  claim if succeeds and command is :attach(id, files) {
+    (old state.catalog).lists(id) and every path: FilePath {
+      state.catalog.needs(id, path) == ((old state.catalog).needs(id, path) or files.has(path))
+        and state.catalog.sizes.row(path)
+          == (files.get(path) else (old state.catalog).sizes.row(path))
+    }
+  }
+
+  // It leaves marks, prunings, policies, pins and the other releases alone.
+  claim if succeeds and command is :attach(id, _) {
+    identical(state, State { ..old state, catalog: state.catalog })
+      and state.catalog.differs_only_in_files(old state.catalog, id)
   }
 
   // PREVIEW saves the very preview that it shows. That's of the maintainer's marks and the catalog
