@@ -64,15 +64,28 @@ A request is a line of words. A reply is any number of rows that begin with `* `
 | `PRUNINGS`, `PRUNING number` | List the unfinished prunings, or one's releases. |
 | `RESTORE number` | Calls a pruning off, at any time until it's collected. |
 | `COLLECT number` | After the grace period, removes the releases for good and gives the deletion list, unless the pruning is blocked. Sent again, it gives the same list. |
-| `DONE number` | Says that the list's files are deleted. Until then, no new release may use their paths. |
+| `DONE number` | Says that the list's files are deleted. Until then, no release may use their paths. |
 | `PROJECT project newest days`, `POLICY project newest days` | Add a project, or change its policy. It keeps that many of its newest releases, and all that are less than that many days old. POLICY gives a row `blocked pruning=N` for each pending pruning that a release of this project now blocks, lowest first, even if the policy is unchanged. |
 | `PIN project version`, `UNPIN project version` | Keep a release whatever the policy, or stop doing so. |
 | `PUBLISH project version date` | Adds a release. A `size path` line follows for each file, and then `END`. |
+| `ATTACH project version` | Adds files to a listed release. They follow as for PUBLISH. See below. |
 | `HELP`, `QUIT` | |
 
 A pending pruning is *blocked* while a policy would protect one of its releases if that pruning alone were restored, as when a policy is tightened in the grace period. Once it's due, its COLLECT is `ERR protected`, and names one such release. Its releases stay retired until you RESTORE it. If it stops being blocked, because the policy is loosened, a newer release is listed or time passes, it can be collected with no new grace period.
 
 A request that gets `ERR` has changed nothing, except that after `ERR unsure`, or no reply, it may have been saved, or be about to be.
+
+### Adding files to a release
+
+    > ATTACH zlib 1.3
+    > 700000 pool/zlib-1.3.tar.gz
+    > 500 pool/zlib-1.3.tar.gz.sig
+    > END
+    OK added=1 files=3
+
+The release may be protected, removable or marked, but not retired. The files may be new, or shared with other releases. One that it already has at the same size is passed over, so you can send its whole folder again. `files` is how many it now has, and with `added=0` nothing has changed. Otherwise every preview is stale.
+
+It adds all of its new files, or none. It's `ERR conflict` if a file is known to have another size, is on a deletion list that isn't DONE, or is inside another file or has one inside it. A file can't be taken out of a release again.
 
 ### Where the space is
 
@@ -103,20 +116,27 @@ Options narrow only what's added. Your present marks stay and count toward the t
 ## Limits
 The catalog holds 100,000 projects and 100,000 releases, with 2,000,000 files between them, counting a shared file once for each release. A release may have 100,000 files, of up to 1 TiB each. One pruning may have 10,000 releases and 200,000 files, counted the same way, so prune more than that in rounds.
 
+ATTACH keeps to the limits on the catalog and on a release, where a file that's passed over doesn't count again. But it may take someone's marks past those of one pruning. Their PREVIEW is then `ERR limit`, and nothing can be added to their marks, until they unmark enough.
+
 If the old releases that PROPOSE picks would pass either of those two limits, it chooses once more, as `order=largest` does at once. It ranks the candidates by the bytes that each alone would add to what your marks free, most first, and oldest first where they tie. It takes them in that order until the target is met, passing over each that would take your marks past a limit. Then it spares each that the target can do without, the last taken first.
 
 If that falls short, it's `ERR limit`, and your marks are unchanged. PROPOSE searches no further, so some other set may still reach the target within the limits, such as a few releases that free a large file only together. MARK those yourself, or use `PROPOSE all` with options that keep to them.
 
-The catalog is kept in memory. A full one with the longest paths took 2 GB, and its reads took up to 7 s, or 19 to 28 s for a PROPOSE that took every release and then chose again. SPACE took under 3 s, and others are served while it runs. The largest COLLECT or PUBLISH held everyone else up for as long as 10 s. Put `--data` on a disk that has room, since nothing can be confirmed unless it can be saved.
+The catalog is kept in memory. A full one with the longest paths took 2 GB, and its reads took up to 7 s, or 19 to 28 s for a PROPOSE that took every release and then chose again. SPACE took under 3 s, and others are served while it runs. The largest COLLECT or PUBLISH held everyone else up for as long as 10 s. An ATTACH that adds anything saves the release's whole list of files again, which took about 1 s for the largest, so send many files in one request. Put `--data` on a disk that has room, since nothing can be confirmed unless it can be saved.
 
-Once the catalog fills three quarters of the memory (`STET_MEMORY`, or the machine's), PUBLISH is refused. You can still browse, and prune a few releases at a time. A larger MARK, PROPOSE, COLLECT or RESTORE may get `ERR unsaved` or lose its connection, and then needs more memory. PROPOSE keeps no copy of the catalog's paths, but like RELEASES it needs room for one release's paths, and a few hundred bytes for each listed release. SPACE needs that much too, and as much again for each project. MARK and COLLECT need as much for each of the newest releases that a policy keeps.
+Once the catalog fills three quarters of the memory (`STET_MEMORY`, or the machine's), PUBLISH is refused, and so is an ATTACH that adds files. You can still browse, and prune a few releases at a time. A larger MARK, PROPOSE, COLLECT or RESTORE may get `ERR unsaved` or lose its connection, and then needs more memory. PROPOSE keeps no copy of the catalog's paths, but like RELEASES and ATTACH it needs room for one release's paths, and a few hundred bytes for each listed release. SPACE needs that much too, and as much again for each project. MARK and COLLECT need as much for each of the newest releases that a policy keeps.
 
 ## What's proved
 These hold for any run of commands that begins with an empty catalog. They begin with a request that's been parsed, and end before its reply is put into words. They take Stet's store on trust, and believe the machine's clock.
 
 **Needed files**
 - No file is on a deletion list while a release in the catalog has it, whether that release is listed or retired.
-- A release always has its list of files. Neither that list, its date nor a file's size changes while it's in the catalog, and a listed release never vanishes.
+- A release always has its list of files. While it's in the catalog, it never loses a file, and neither its date nor a file's size changes. A listed release never vanishes.
+
+**Attaching**
+- A release's files change only by an ATTACH that names it, and only while it's listed.
+- After an ATTACH that's accepted, the release has just its earlier files and all that were sent, at the sizes that were sent.
+- ATTACH changes no other release, and no pin, mark, policy, pruning or deletion list.
 
 **Space**
 - The space that's worked out for a set of marks is the total of just those files that a marked release uses and no other listed release does, each counted once.
@@ -130,7 +150,7 @@ These hold for any run of commands that begins with an empty catalog. They begin
 
 **Previews**
 - PREVIEW saves the same number and releases that its reply is made from, and the catalog's revision at that moment. No number is given twice, and no other command makes or edits a preview.
-- No command changes a project, a release or a file's size without raising the revision.
+- No command changes a project, a release, its files or a file's size without raising the revision.
 - CONFIRM goes through only with the number of that maintainer's saved preview, and only at its revision. It retires the previewed releases and no others.
 
 **Policies**
@@ -152,7 +172,7 @@ These hold for any run of commands that begins with an empty catalog. They begin
 The rules about every change are in src/state.stet, and those about particular commands are at the top of src/commands.stet and in src/prunings.stet. `stet prove --list-claims` prints them all.
 
 ## What's checked as it runs
-- Each proposal is checked against the policies, the limits on marks and its target before it's marked.
+- Each proposal is checked against the policies and its target before it's marked, and against the limits on marks if it adds any.
 - The proof about the newest N needs the store's index to give each release only once. That's checked on every lookup.
 - Before any change is saved, src/safeguards.stet checks again, by code of its own, the rules on needed files, manifests, the revision, due times and policies.
 
@@ -163,11 +183,12 @@ The rest, including:
 - which candidates a proposal takes, its `left`, and the order of its refusals;
 - that `PROPOSE all` frees just what SPACE calls `freeable`;
 - that SPACE has a row for each project, the rows' order and their counts of releases, that `total` adds up the four parts, and that others can write while it runs;
+- ATTACH's `added` and `files`, and that it leaves previews good when it adds nothing;
 - POLICY's warnings, and which release a blocked COLLECT names;
 - the parsing of requests, and the writing of replies, down to the rows of a preview or a deletion list, and which marks a reply's totals are for;
 - that no path is inside another, since the proofs compare whole paths;
-- the sizes in RELEASES and FILES, and the limits;
+- the sizes in RELEASES and FILES, and the limits, including that no pruning passes them after an ATTACH;
 - that the grace period is the one given to `--grace`, and that a wrong token is refused;
 - races between maintainers, that a refused request changes nothing, and that saved changes survive crashes and bad disks.
 
-src/model.tests compares the console with a plain model, on random requests from two maintainers. test/largest.py, test/proposals.sh and test/space.sh run large requests through the built server, and `slow/full.sh tmp/main 7071` does so at every limit.
+src/model.tests compares the console with a plain model, on random requests from two maintainers. test/largest.py, test/attach.sh, test/proposals.sh and test/space.sh run large requests through the built server, and `slow/full.sh tmp/main 7071` does so at every limit.
