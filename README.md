@@ -127,7 +127,7 @@ The catalog is kept in memory. A full one with the longest paths took 2 GB, and 
 Once the catalog fills three quarters of the memory (`STET_MEMORY`, or the machine's), PUBLISH is refused, and so is an ATTACH that adds files. You can still browse, and prune a few releases at a time. A larger MARK, PROPOSE, COLLECT or RESTORE may get `ERR unsaved` or lose its connection, and then needs more memory. PROPOSE keeps no copy of the catalog's paths, but like RELEASES and ATTACH it needs room for one release's paths, and a few hundred bytes for each listed release. SPACE needs that much too, and as much again for each project. MARK and COLLECT need as much for each of the newest releases that a policy keeps.
 
 ## What's proved
-These hold for any run of commands that begins with an empty catalog. They begin with a request that's been parsed, and end before its reply is put into words. They take Stet's store on trust, and believe the machine's clock.
+These rules hold after any run of commands, starting from an empty catalog. The proofs don't cover reading a request or wording its reply, and they trust Stet's store and the machine's clock. They go by the policies, pins, dates and sizes that are saved. It's only tested that those are the ones that you sent, and that a pin or a policy stays until someone changes it.
 
 **Needed files**
 - No file is on a deletion list while a release in the catalog has it, whether that release is listed or retired.
@@ -139,24 +139,25 @@ These hold for any run of commands that begins with an empty catalog. They begin
 - ATTACH changes no other release, and no pin, mark, policy, pruning or deletion list.
 
 **Space**
-- The space that's worked out for a set of marks is the total of just those files that a marked release uses and no other listed release does, each counted once.
+- The `freed` of a set of marks counts just the files that a marked release uses and no other listed release does, each once. That includes any that a retired release still has, so COLLECT may free less.
 - COLLECT puts each file of its releases on the deletion list, unless another release has it. The list gives each of its files once, and its `freed` is the sum of their sizes. A file stays on it until that pruning's DONE.
 - SPACE counts each file that's in a release or on a deletion list exactly once, at its own size, in the part that it belongs to. It counts no other file.
-- A row's `bytes` are those of the files that its project's listed releases use. Its `freeable` are those of them that no listed release uses apart from that project's removable ones.
+- In a project's row of SPACE, `bytes` counts the files that its listed releases use. `freeable` counts those that no listed release would use if its removable ones went.
 
 **Proposals**
 - Each release that's proposed is removable and unmarked, and passes `only`, `except` and `before`.
-- A proposal is marked only if the catalog is at the revision that it was worked out from, and no policy protects any of the marks. That adds just its releases.
+- Marking a proposal adds just its releases, and is refused if a policy protects any of your marks.
+- It's also refused if the catalog has changed since the proposal was worked out. The refusal is proved, but that a proposal records which catalog it came from is only tested.
 
 **Previews**
-- PREVIEW saves the same number and releases that its reply is made from, and the catalog's revision at that moment. No number is given twice, and no other command makes or edits a preview.
-- No command changes a project, a release, its files or a file's size without raising the revision.
-- CONFIRM goes through only with the number of that maintainer's saved preview, and only at its revision. It retires the previewed releases and no others.
+- PREVIEW saves your marks as they stand, under a number that's never been given before, and makes its reply from what it saved. No other command makes or edits a preview.
+- CONFIRM takes only the number of your own latest preview. It's refused if a project, a release, its files or a file's size has changed since. That it's also refused if your marks have changed is only tested.
+- CONFIRM retires the previewed releases and no others.
 
 **Policies**
 - No release is retired while it's pinned, too recent, or one of its project's newest N. A project that loses a release still lists N that are newer, however many go at once.
-- The check that MARK, PREVIEW and CONFIRM make protects no other release.
-- No release is removed if its policy, as it stands then, would protect it were its pruning restored. Its project lists N that are newer at that moment too, not counting any that are retired.
+- No other release counts as protected. That MARK and PREVIEW go by this rule is only tested.
+- COLLECT removes nothing while its pruning is blocked. A release that it removes still has N newer ones listed, not counting any that are retired.
 
 **The grace period**
 - Only CONFIRM retires a release. Its due time is the time of that confirmation plus the whole grace period, and never moves.
@@ -164,7 +165,11 @@ These hold for any run of commands that begins with an empty catalog. They begin
 - RESTORE lists again just the releases that its pruning retired, as they were.
 
 **What isn't refused**
-- A current preview of the same marks can be confirmed, unless a policy protects one of them or its number was confirmed already. A pending pruning can always be restored, and collected once it's due unless it's blocked. A collected one can always be collected again, or done. This doesn't cover a crash, a panic, or a server that's short of disk or memory.
+- CONFIRM accepts your latest preview once, if the catalog and your marks are unchanged and no policy protects a mark.
+- RESTORE accepts a pending pruning, and so does COLLECT once it's due, unless it's blocked.
+- COLLECT and DONE accept a pruning that's collected and not yet done.
+
+It isn't proved that an accepted request then finishes and is saved. A crash, a panic, one of the checks below, or a lack of disk or memory can still stop it. A large COLLECT can run out of memory long before PUBLISH is refused (see REVIEWS.md).
 
 **Sign-in**
 - A connection can't read or change the saved data until its token has been accepted, and its requests run under the name of that token's owner. Checking the token is left to Stet's library.
