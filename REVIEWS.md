@@ -46,3 +46,43 @@ README.md or NOTES.md names each of these gaps. I tried them, and they could hur
 - **A forgotten file can't be rescued from a deletion list.** If a kept release turns out to need a file that's been collected but not yet deleted, ATTACH is `ERR conflict` and RESTORE is `ERR stage`. The maintainer has to leave it out of the deletion by hand, send DONE, and then attach it.
 - **One odd name leaves a request's other files unprotected.** An ATTACH of `lib.so` and `read me.txt` to a kept release is `ERR bad`, and `lib.so` then goes on another release's deletion list. It does so too where the kept release knows it as `latest/lib.so` or `LIB.so`, as it might through a link or on a disk that ignores case.
 - **Anyone's DONE loses a list for good.** Bob sent DONE for a list that Ann had collected. Her COLLECT was then `ERR stage`, and SPACE no longer counted its files, whether or not they'd been deleted.
+
+## 2027-01-07, of 908dc48
+This one looked where the review above didn't. The code is the same, so that one's bugs still stand. I found three more, all smaller: one about speed, one about memory, and one about tokens. On data that this build had saved, I found no wrong answer, no lost data, and no needed file on a deletion list.
+
+### What I tried
+All of it was on the built server, over TCP.
+- 240 proposals on catalogs of 14,000 releases, with many ties and widely shared files, against a model of my own. They reached the real limits on marks, and the second choice. Each chose the same releases, or gave the same refusal.
+- About 67,000 requests from six connections of three maintainers, who published, attached, pruned and restored at once, through 20 kills and shutdowns. After each, no needed file was on a list, and SPACE's total was right.
+- Writes that fail for lack of room (by a limit on file size, not a full disk), and a shutdown during a large COLLECT. Each was `ERR unsaved`, changed nothing, and worked later.
+- About 45 shapes of the largest pruning, 100,000 releases that all share 19 files, and 64 SPACEs at once.
+- Filling and restarting servers with 18 mixes of memory, release size, sharing and names. All started again. Filling one and pruning it three times gave nearly all of its room back.
+- Clients that read slowly, stop reading, or close their sending side. One that reads nothing of a long reply for 60 s is reset. That's the library's way, but NOTES.md's list of reasons for closing leaves it out.
+- A data folder from the first version, odd values of TOKENS, dates before 1970, and another time zone.
+
+### Bugs, worst first
+In 1 and 2, the server has `--grace 1s` and `PROJECT os 0 0`, and each file has 1000 bytes and an unshared path.
+
+**1. COLLECT can stop every other change for most of a minute, when files are named by their hashes.**
+- Input: publish releases `os 0` to `os 199`, with 1,000 files each. File I of release V is `debian/dists/stable/main/binary-amd64/by-hash/SHA256/` and then the SHA-256 of `V/I`, in hex. Send `PROPOSE all`, `PREVIEW` and `CONFIRM 1`. Once it's due, send `COLLECT 1`, and 2 s later have another maintainer send `CLEAR`.
+- Right answer: the list, in a few seconds. README.md gives 10 s for the largest COLLECT. It takes 3.8 s if the paths are just as long, but begin with V and I as three digits each.
+- What it did: took 32 s on an idle machine, and the CLEAR waited 30 s. Reads went on, and the reply's totals were right.
+- With 242 `x`s for the folder and 12 digits of the hash, it took 47 s, or 54 s in a full catalog. With two other servers busy on the machine, such prunings took up to 70 s. None failed.
+
+**2. A large PUBLISH or ATTACH drops the connection, on a server whose memory is half full.**
+- Input: `STET_MEMORY=256M`. Publish `os 0` to `os 3`, with 100,000 files each, whose paths are `pool/VERSION/NUMBER/` padded with `x` to 80 bytes.
+- Right answer: `OK files=100000` for each, or at least an ERR that says why not. README.md and NOTES.md say that PUBLISH stops at three quarters of the memory, and is then refused. They don't say that it can lose its connection.
+- What it did: reset the connection on `os 3` with no reply, when the process took 132 MB. It did the same after a restart, and then accepted 318,000 more files in releases of 1,000. A maintainer who gives up on that release leaves its shared files unprotected.
+- Also seen at 512M with 255-byte paths, on the third such release. Sending that one in ten parts didn't help, since the last ATTACH was reset too.
+- It's like bugs 1 and 3 above, but in requests that they don't name.
+
+**3. The server accepts a token with a space in it, but nobody can sign in with it.**
+- Input: `TOKENS='ann:correct horse battery staple'`, and then `LOGIN correct horse battery staple`.
+- Right answer: `OK hello ann`, since NOTES.md says that anyone with a token in TOKENS is a maintainer. Or the server should refuse to start, as it does for other bad values of TOKENS.
+- What it did: started with no word about the token, and answered `ERR denied begin with LOGIN token`.
+
+### For the owner to decide
+I tried each of these, and they could hurt.
+- **A backport or a mistyped date takes the protection from the real newest release.** With `PROJECT py 1 0`, publish 3.13 of 2026-10-01 and then 3.9.25 of 2026-11-01. `PROPOSE all` marks 3.13. Likewise if zlib 1.2 is dated 2027-01-05 for 2017-01-05, then 1.3 is proposed, retired and collected. The date can't be corrected, and 1.2 can't be marked while it's `newest`. NOTES.md says that policies go by date. Should README.md tell maintainers to pin, or to make a project for each branch?
+- **Two maintainers can hold the same list, and one copy can come to name a needed file.** Ann and Bob both sent `COLLECT 1`, and got `z13`. Ann sent DONE, and published `z13` again. Bob learns of that only from his own DONE, which comes after he has deleted it. NOTES.md forbids using such a copy, but nothing tells him that he has one.
+- **Nested paths that an early version saved are never checked.** Before b8acabb, PUBLISH accepted both `latest` and `latest/lib.so`. I saved those in two releases with 157d635, and opened the folder with this build. Pruning the older release put `latest` on the list with no warning, though the newest still needs `latest/lib.so`. It matters only if such a folder is in use.
