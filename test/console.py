@@ -12,6 +12,7 @@ PORT = int(os.environ["PORT"])
 class Console:
     def __init__(self, data, **settings):
         started = time.monotonic()
+        self.data = data
         command = [os.environ["PROGRAM"], "--listen", f"127.0.0.1:{PORT}", "--data", data, "--grace", "1s"]
         settings["TOKENS"] = f"ann:{TOKEN}"
         self.server = subprocess.Popen(command, env=settings, stdout=subprocess.PIPE)
@@ -25,8 +26,16 @@ class Console:
         return self
 
     def __exit__(self, *_):
-        self.server.terminate()
-        assert self.server.wait() == 0
+        if self.server.returncode is None:
+            self.server.terminate()
+            assert self.server.wait() == 0
+
+    def kill(self):
+        self.server.kill()
+        self.server.wait()
+
+    def disk_used(self):
+        return sum(entry.stat().st_size for entry in os.scandir(self.data))
 
     def read_reply(self):
         rows = []
@@ -87,3 +96,11 @@ def publish(project, version, date, paths, size):
 
 def attach(project, version, paths, size):
     return f"ATTACH {project} {version}\n" + "".join(f"{size} {path}\n" for path in paths) + "END"
+
+
+def pool(version, count, length=80):
+    return [f"pool/{version}/{number}/".ljust(length, "x") for number in range(count)]
+
+
+def publish_os(version, paths):
+    return publish("os", version, "2020-01-01", paths, 1_000)
