@@ -1,0 +1,2 @@
+
+1998937176 5282 20 2 2997
