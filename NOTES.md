@@ -19,6 +19,7 @@ None.
 13. While a release is in the catalog, it never loses a file, and neither its date nor a file's size changes.
 14. ATTACH changes only the named release's files, and leaves pins and marks alone.
 15. ATTACH adds all of its new files, or none.
+16. The disk that an ATTACH takes goes by what it adds, and not by the size of the release.
 
 ## Other rules
 - A maintainer is anyone who has a token in TOKENS. They all have the same rights over every project.

@@ -122,7 +122,7 @@ If the old releases that PROPOSE picks would pass either of those two limits, it
 
 If that falls short, it's `ERR limit`, and your marks are unchanged. PROPOSE searches no further, so some other set may still reach the target within the limits, such as a few releases that free a large file only together. MARK those yourself, or use `PROPOSE all` with options that keep to them.
 
-The catalog is kept in memory. A full one with the longest paths took 2 GB, and its reads took up to 7 s, or 19 to 28 s for a PROPOSE that took every release and then chose again. SPACE took under 3 s, and others are served while it runs. The largest COLLECT or PUBLISH held everyone else up for as long as 10 s. An ATTACH that adds anything saves the release's whole list of files again, which took about 1 s for the largest, so send many files in one request. Put `--data` on a disk that has room, since nothing can be confirmed unless it can be saved.
+The catalog is kept in memory. A full one with the longest paths took 2 GB, and its reads took up to 7 s, or 19 to 28 s for a PROPOSE that took every release and then chose again. SPACE took under 3 s, and others are served while it runs. The largest COLLECT or PUBLISH held everyone else up for as long as 10 s. An ATTACH saves only the files that it adds. Put `--data` on a disk that has room, since nothing can be confirmed unless it can be saved.
 
 Once the catalog fills three quarters of the memory (`STET_MEMORY`, or the machine's), PUBLISH is refused, and so is an ATTACH that adds files. You can still browse, and prune a few releases at a time. A larger MARK, PROPOSE, COLLECT or RESTORE may get `ERR unsaved` or lose its connection, and then needs more memory. PROPOSE keeps no copy of the catalog's paths, but like RELEASES and ATTACH it needs room for one release's paths, and a few hundred bytes for each listed release. SPACE needs that much too, and as much again for each project. MARK and COLLECT need as much for each of the newest releases that a policy keeps.
 

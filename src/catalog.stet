@@ -34,7 +34,8 @@ pub ReleaseIndexes is store.Indexes<ReleaseId, Release> {
   }
 }
 
-// A release's files. They're kept apart from its row, since they're many and seldom change.
+// The files that one request gave a release. They're kept apart from its row, and never edited,
+// since they're many and the store writes the whole of a row that changes.
 pub data Manifest { paths: List<FilePath> }
 
 pub data ManifestIndexes { path: store.Index<FilePath> }
@@ -48,6 +49,23 @@ pub ManifestIndexes is store.Indexes<ReleaseId, Manifest> {
     for path in manifest.paths { @path.add(path) }
   }
 }
+
+// Names the files of one ATTACH, by their release and the number of files that it had until then.
+pub type AttachmentId = (ReleaseId, Int)
+
+pub data AttachmentIndexes { path: store.Index<FilePath> }
+
+pub AttachmentIndexes is store.Indexes<AttachmentId, Manifest> {
+  fn add_keys(edit self, _id: AttachmentId, attachment: Manifest) {
+    claim every path: FilePath {
+      @path.has(path) == ((old @path).has(path) or attachment.paths.has(path))
+    }
+
+    for path in attachment.paths { @path.add(path) }
+  }
+}
+
+type Attachments = store.Table<AttachmentId, Manifest, store.InMemory, AttachmentIndexes>
 
 // A file that no release uses any more, and that someone may be deleting at this moment.
 pub data Deletion { pruning: PruningNumber, size: FileSize }
@@ -64,8 +82,11 @@ pub type Catalog {
   pub readonly projects: store.Table<Name, Policy> = store.Table(),
   pub readonly releases: store.Table<ReleaseId, Release, store.InMemory, ReleaseIndexes> =
     store.Table(),
+
+  // A release has the files in its manifest, and those in its attachments.
   pub readonly manifests: store.Table<ReleaseId, Manifest, store.InMemory, ManifestIndexes> =
     store.Table(),
+  pub readonly attachments: Attachments = store.Table(),
 
   // A file has one row here, however many releases use it.
   pub readonly sizes: store.Table<FilePath, FileSize> = store.Table(),
@@ -74,7 +95,7 @@ pub type Catalog {
   pub readonly deletions: store.Table<FilePath, Deletion, store.InMemory, DeletionIndexes> =
     store.Table(),
 
-  // The number of paths in all the manifests. With `max_file_size`, its limit keeps every total of
+  // The number of paths in all the releases. With `max_file_size`, its limit keeps every total of
   // their sizes within an Int.
   pub readonly entries: Int = 0,
 }
@@ -85,7 +106,14 @@ pub fn Catalog.new() -> Catalog { Catalog {} }
 
 // Whether the release is in the catalog, listed or retired, and has this file.
 pub spec fn Catalog.needs(self, id: ReleaseId, path: FilePath) -> Bool {
-  @manifests.row(id) is some(manifest) and manifest.paths.has(path)
+  (@manifests.row(id) is some(manifest) and manifest.paths.has(path))
+    or is_attached(@attachments, id, path)
+}
+
+pub spec fn is_attached(attachments: Attachments, id: ReleaseId, path: FilePath) -> Bool {
+  any key: AttachmentId {
+    key.0 == id and attachments.row(key) is some(attachment) and attachment.paths.has(path)
+  }
 }
 
 pub spec fn Catalog.lists(self, id: ReleaseId) -> Bool {
@@ -115,7 +143,9 @@ pub spec fn Catalog.is_whole(self) -> Bool {
 
   has_sizes = every id: ReleaseId {
     every path: FilePath {
-      if @needs(id, path) { @sizes.row(path) is not none }
+      if @needs(id, path) {
+        @releases.row(id) is not none and @sizes.row(path) is not none
+      }
     }
   }
 
@@ -172,10 +202,28 @@ pub spec fn Catalog.differs_only_in_files(self, was: Catalog, id: ReleaseId) -> 
     and release == Release { ..earlier, file_count: release.file_count }
     and every other: ReleaseId {
       if other != id {
-        @releases.row(other) == was.releases.row(other)
-          and identical(@manifests.row(other), was.manifests.row(other))
+        @releases.row(other) == was.releases.row(other) and @has_same_files(was, other)
       }
     }
+}
+
+pub spec fn Catalog.has_same_files(self, was: Catalog, id: ReleaseId) -> Bool {
+  every path: FilePath { @needs(id, path) == was.needs(id, path) }
+}
+
+// Whether each manifest and attachment that's still there is as it was.
+pub spec fn Catalog.rewrites_no_paths(self, was: Catalog) -> Bool {
+  keeps_manifests = every id: ReleaseId {
+    if was.manifests.row(id) is some(earlier) and @manifests.row(id) is some(now) { now == earlier }
+  }
+
+  keeps_attachments = every id: AttachmentId {
+    if was.attachments.row(id) is some(earlier) and @attachments.row(id) is some(now) {
+      now == earlier
+    }
+  }
+
+  keeps_manifests and keeps_attachments
 }
 
 // ## Projects
@@ -291,8 +339,7 @@ pub fn Catalog.attach(edit self, id: ReleaseId, files: Map<FilePath, FileSize>) 
   claim if succeeds and result == 0 { identical(self, old self) }
 
   release = @listed_release(id)
-  paths = @paths(id)
-  added = without(files, paths)
+  added = without(files, @paths(id))
   file_count = release.file_count + added.size
   if file_count > max_release_files {
     fail Refusal.over_limit(max_release_files, "files in a release")
@@ -305,7 +352,7 @@ pub fn Catalog.attach(edit self, id: ReleaseId, files: Map<FilePath, FileSize>) 
 
   if added.is_empty() { return 0 }
   @releases.put(id, Release { ..release, file_count })
-  @manifests.put(id, Manifest { paths: paths + added.keys() })
+  @attachments.insert((id, release.file_count), Manifest { paths: added.keys() })
   @revision += 1
   added.size
 }
@@ -481,6 +528,7 @@ fn Catalog.take_out(edit self, ids: [ReleaseId]) -> Set<FilePath> {
     ..old self,
     releases: @releases,
     manifests: @manifests,
+    attachments: @attachments,
     entries: @entries,
   })
 
@@ -503,6 +551,7 @@ fn Catalog.take_out(edit self, ids: [ReleaseId]) -> Set<FilePath> {
     paths.extend(@paths(id))
     @releases.remove(id)
     @manifests.remove(id)
+    for key in @attachments.keys_in(:under(id)) { @attachments.remove(key) }
   }
 
   paths
@@ -893,7 +942,9 @@ pub fn Catalog.drop_deletion_list(edit self, pruning: PruningNumber) {
 
 pub fn Catalog.paths(self, id: ReleaseId) -> List<FilePath> {
   manifest = @manifests.get(id) else panic("a release in the catalog has a manifest")
-  manifest.paths
+  var paths = take manifest.paths
+  for row in @attachments.all().under(id) { paths.append(row.value().paths) }
+  paths
 }
 
 pub fn Catalog.size(self, path: FilePath) -> FileSize {
@@ -914,7 +965,7 @@ pub fn Catalog.count_users(self, path: FilePath) -> Int {
     }
   }
 
-  @manifests.count_by(it => it.path, path)
+  @manifests.count_by(it => it.path, path) + @attachments.count_by(it => it.path, path)
 }
 
 // Whether the file has so many users that a request should search them just once, and remember the
@@ -928,33 +979,43 @@ pub spec fn Catalog.is_needed_by(self, path: FilePath, ids: Set<ReleaseId>) -> B
 pub fn Catalog.is_used_by(self, path: FilePath, ids: Set<ReleaseId>) -> Bool {
   claim result == @is_needed_by(path, ids)
 
-  for row in @manifests.all_with_key(it => it.path, path) {
-    if ids.has(row.key()) { return true }
-  }
-
-  false
+  @has_user(path, id => ids.has(id))
 }
 
 // Whether the file is used by a listed release that isn't one of `chosen`.
 pub fn Catalog.is_listed_outside(self, path: FilePath, chosen: Set<ReleaseId>) -> Bool {
   claim result == any id: ReleaseId { @needs(id, path) and @lists(id) and not chosen.has(id) }
 
-  for row in @manifests.all_with_key(it => it.path, path) {
-    if not chosen.has(row.key()) and @is_listed(row.key()) { return true }
-  }
-
-  false
+  @has_user(path, id => not chosen.has(id) and @is_listed(id))
 }
 
 pub fn Catalog.listed_users(self, path: FilePath) -> List<ReleaseId> {
   claim every id: ReleaseId { result.has(id) == (@needs(id, path) and @lists(id)) }
 
-  var users = @manifests.all_with_key(it => it.path, path).keys()
+  var users = @users(path)
   users.retain(id => @is_listed(id))
   users
 }
 
 pub fn Catalog.count_listed_outside(self, path: FilePath, chosen: Set<ReleaseId>) -> Int {
-  users = @manifests.all_with_key(it => it.path, path).keys()
-  users.count(id => not chosen.has(id) and @is_listed(id))
+  @users(path).count(id => not chosen.has(id) and @is_listed(id))
+}
+
+fn Catalog.users(self, path: FilePath) -> List<ReleaseId> {
+  var users = @manifests.all_with_key(it => it.path, path).keys()
+  for row in @attachments.all_with_key(it => it.path, path) { users.push(row.key().0) }
+  users
+}
+
+// This stops at the first that passes, since a file may have very many users.
+fn Catalog.has_user(self, path: FilePath, test: fn(ReleaseId) -> Bool) -> Bool {
+  for row in @manifests.all_with_key(it => it.path, path) {
+    if test(row.key()) { return true }
+  }
+
+  for row in @attachments.all_with_key(it => it.path, path) {
+    if test(row.key().0) { return true }
+  }
+
+  false
 }

@@ -15,6 +15,7 @@ fn mirror() -> Desk {
     "PUBLISH zlib 3 2023-01-01; 1 z3",
     "PUBLISH zlib 4 2027-02-20; 1 z4",
     "PUBLISH zlib 5 2027-02-21; 1 z5",
+    "ATTACH zlib 4; 1 z4.sig",
     "PIN zlib 3",
     "MARK zlib 0",
     "PREVIEW",
@@ -33,15 +34,21 @@ fn rule_broken_by(desk: Desk, make_edit: fn(edit Catalog)) -> Text {
   desk.broken_rule(draft) else ""
 }
 
+fn force_attachment(edit catalog: Catalog, version: Name, path: FilePath) {
+  catalog.attachments.put((zlib(version), 1), Manifest { paths: [path] })
+}
+
 test "a needed file can't get onto a deletion list, from either side" {
   desk = mirror()
   rule = "no file that a release needs is on a deletion list"
   deletion = Deletion { pruning: PruningNumber(1), size: 1 }
-  expect rule_broken_by(desk, it => it.deletions.put(each("z2", "docs"), deletion)) == rule
+  expect rule_broken_by(desk, it => it.deletions.put(each("z2", "docs", "z4.sig"), deletion))
+    == rule
   expect rule_broken_by(desk, it => it.manifests.put(zlib("6"), Manifest { paths: ["gone"] }))
     == rule
   expect rule_broken_by(desk, it => it.manifests.put(zlib("2"), Manifest { paths: ["z2", "gone"] }))
     == rule
+  expect rule_broken_by(desk, it => force_attachment(edit it, "2", "gone")) == rule
 }
 
 test "a release can't lose its files" {
@@ -49,14 +56,16 @@ test "a release can't lose its files" {
   rule = "a release keeps its manifest"
   expect rule_broken_by(desk, it => it.manifests.remove(zlib("2"))) == rule
   expect rule_broken_by(desk, it => it.manifests.put(zlib("2"), Manifest { paths: [] })) == rule
+  expect rule_broken_by(desk, it => it.attachments.remove((zlib("4"), 1))) == rule
 }
 
 test "a release can gain a file only while it's listed, and never in place of another" {
   rule = "a release keeps its manifest"
-  (version, paths, broken): (Name, List<FilePath>, Str) =
-    each(("2", ["z2", "z3"], ""), ("2", ["z3", "z4"], rule), ("1", ["docs", "z1", "z3"], rule))
-  expect rule_broken_by(mirror(), it => it.manifests.put(zlib(version), Manifest { paths }))
-    == broken
+  (version, broken): (Name, Str) = each(("2", ""), ("1", rule), ("4", rule))
+  expect rule_broken_by(mirror(), it => force_attachment(edit it, version, "z5")) == broken
+
+  paths: List<FilePath> = each(["z2", "z3"], ["z3", "z4"], ["docs", "z1", "z3"])
+  expect rule_broken_by(mirror(), it => it.manifests.put(zlib(version), Manifest { paths })) == rule
 }
 
 test "a release can't be removed while it's listed, or in its grace period" {
@@ -71,7 +80,7 @@ test "a release can't be removed while it's listed, or in its grace period" {
 test "the catalog can't change under the same revision" {
   broken = rule_broken_by(mirror(), it => {
     it.revision -= 1
-    it.sizes.put("z2", 7)
+    if each(true, false) { it.sizes.put("z2", 7) } else { force_attachment(edit it, "2", "z4") }
   })
 
   expect broken == "every change to the catalog raises its revision"

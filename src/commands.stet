@@ -45,7 +45,7 @@ pub fn run(
         and (old state.catalog).releases.row(id) is not none
         and state.catalog.releases.row(id) is not none {
       (command is :attach(named, _) and named == id)
-        or identical(state.catalog.manifests.row(id), (old state.catalog).manifests.row(id))
+        or state.catalog.has_same_files(old state.catalog, id)
     }
   } by {
     cases command
@@ -68,15 +68,7 @@ pub fn run(
 
   // The store writes the whole of each row that changes. So a list of paths is saved only once,
   // or else a command would take disk for files that it doesn't name.
-  claim every id: ReleaseId {
-    if succeeds
-        and (old state.catalog).manifests.row(id) is some(was)
-        and state.catalog.manifests.row(id) is some(manifest) {
-      manifest == was
-    }
-  } by {
-    cases command
-  }
+  claim if succeeds { state.catalog.rewrites_no_paths(old state.catalog) } by { cases command }
 
   // PREVIEW saves the very preview that it shows. That's of the maintainer's marks and the catalog
   // as it stands, and has a number that's never been given before.

@@ -1,28 +1,41 @@
 // What no change to the catalog may do, whichever command makes it. Each function compares the
 // catalog before and after a change, and reads only the rows that the change touched.
 import time
-import ./catalog { Catalog }
+import ./catalog { Catalog, Manifest }
 
 // A file that's put on a deletion list is in no release, and a release that's added, or that
 // gains files, has no file that's on one.
 pub fn spares_needed_files(before: Catalog, after: Catalog) -> Bool {
   after.deletions.all_changes(before.deletions, (path, _, deletion) => {
-    deletion is none or after.manifests.count_by(it => it.path, path) == 0
+    deletion is none
+      or (after.manifests.count_by(it => it.path, path) == 0
+        and after.attachments.count_by(it => it.path, path) == 0)
   })
-    and after.manifests.all_changes(before.manifests, (_, _, manifest) => {
-      manifest is none
-        or (manifest is some(added) and added.paths.all(path => not after.deletions.has(path)))
-    })
+    and after.manifests.all_changes(before.manifests, (_, _, added) => is_spared(added, after))
+    and after.attachments.all_changes(before.attachments, (_, _, added) => is_spared(added, after))
 }
 
-// A release has one manifest, from when it's published until it's removed. It can only grow,
-// and only while the release is listed.
+fn is_spared(manifest: Manifest?, catalog: Catalog) -> Bool {
+  if manifest is some(added) {
+    added.paths.all(path => not catalog.deletions.has(path))
+  } else {
+    true
+  }
+}
+
+// A release has one manifest, from when it's published until it's removed. It gains attachments
+// only while it's listed, and keeps them as long. None of these is ever edited.
 pub fn keeps_manifests(before: Catalog, after: Catalog) -> Bool {
   after.manifests.all_changes(before.manifests, (id, was, manifest) => {
-    earlier = was else return true
-    later = manifest else return not after.releases.has(id)
-    before.is_listed(id) and later.paths.first_items(earlier.paths.size) == earlier.paths
+    was is none or (manifest is none and not after.releases.has(id))
   })
+    and after.attachments.all_changes(before.attachments, ((id, _), was, attachment) => {
+      if was is none {
+        before.is_listed(id)
+      } else {
+        attachment is none and not after.releases.has(id)
+      }
+    })
     and after.releases.all_changes(
       before.releases,
       (id, was, _) => was is not none or after.manifests.has(id),
@@ -41,6 +54,7 @@ pub fn counts_every_change(before: Catalog, after: Catalog) -> Bool {
   is_unchanged = after.projects.all_changes(before.projects, (_, _, _) => false)
     and after.releases.all_changes(before.releases, (_, _, _) => false)
     and after.manifests.all_changes(before.manifests, (_, _, _) => false)
+    and after.attachments.all_changes(before.attachments, (_, _, _) => false)
     and after.sizes.all_changes(before.sizes, (_, _, _) => false)
   after.revision > before.revision or (after.revision == before.revision and is_unchanged)
 }
