@@ -1,10 +1,12 @@
 #!/bin/bash
 # slow/full.sh PROGRAM PORT
-# Runs test/largest.py on a full catalog. It takes over a minute, 2 GB of memory and 1 GB of disk.
+# Runs the scripts in test/ at their full size. It takes minutes, 2 GB of memory and 1 GB of disk.
 set -e
 program=$(realpath "$1")
-script=$(realpath "$(dirname "$0")/../test/largest.py")
+scripts=$(realpath "$(dirname "$0")/../test")
 folder=$(mktemp -d)
 trap 'rm -rf "$folder"' EXIT
 cd "$folder"
-PROGRAM=$program PORT=$2 "$script" full
+for script in largest.py hashes.py; do
+  PROGRAM=$program PORT=$2 "$scripts/$script" full
+done
