@@ -37,6 +37,11 @@ class Console:
     def disk_used(self):
         return sum(entry.stat().st_size for entry in os.scandir(self.data))
 
+    def processor_time(self):
+        with open(f"/proc/{self.server.pid}/stat") as stat:
+            user, system = stat.read().split()[13:15]
+        return (int(user) + int(system)) / os.sysconf("SC_CLK_TCK")
+
     def read_reply(self):
         rows = []
         while (line := self.replies.readline()).startswith("* "):
