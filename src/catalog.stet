@@ -512,8 +512,10 @@ pub fn Catalog.remove(edit self, ids: [ReleaseId], pruning: PruningNumber) {
     }
   }
 
-  paths = @take_out(ids)
-  @list_unused(paths, pruning)
+  // This comes first, since a lookup in an index is slow once the change has many edits to it.
+  paths = @used_only_by(ids)
+  @take_out(ids)
+  @put_on_list(paths, pruning)
   @revision += 1
 }
 
@@ -521,8 +523,29 @@ pub spec fn Catalog.has_each_once(self, ids: [ReleaseId]) -> Bool {
   ids.all_distinct(id => id) and every id in ids { @releases.row(id) is not none }
 }
 
-// Takes these releases out of the catalog, and returns the paths of their files.
-fn Catalog.take_out(edit self, ids: [ReleaseId]) -> Set<FilePath> {
+// Returns the files of these releases that no other release uses. They're sorted, since the store
+// finds and edits rows much faster in order.
+fn Catalog.used_only_by(self, ids: [ReleaseId]) -> List<FilePath> {
+  claim result.all_distinct(path => path)
+  claim every path: FilePath {
+    result.has(path) == (any id in ids { @needs(id, path) } and not @is_needed_outside(path, ids))
+  }
+
+  going = Set.of(ids)
+  var paths = List<FilePath>()
+  for id in ids { paths.append(@paths(id)) }
+  paths.sort()
+  paths.dedup()
+  paths.retain(path => not @has_user(path, id => not going.has(id)))
+  paths
+}
+
+spec fn Catalog.is_needed_outside(self, path: FilePath, ids: [ReleaseId]) -> Bool {
+  any id: ReleaseId { @needs(id, path) and not ids.has(id) }
+}
+
+// Takes these releases out of the catalog.
+fn Catalog.take_out(edit self, ids: [ReleaseId]) {
   claim if (old self).has_each_once(ids) { succeeds }
   claim identical(self, Catalog {
     ..old self,
@@ -539,47 +562,30 @@ fn Catalog.take_out(edit self, ids: [ReleaseId]) -> Set<FilePath> {
     }
   }
 
-  claim if succeeds {
-    every path: FilePath {
-      result.has(path) == any id in ids { (old self).needs(id, path) }
-    }
-  }
-
-  var paths = Set<FilePath>()
   for id in ids {
     @entries -= @release(id).file_count
-    paths.extend(@paths(id))
     @releases.remove(id)
     @manifests.remove(id)
     for key in @attachments.keys_in(:under(id)) { @attachments.remove(key) }
   }
-
-  paths
 }
 
-// Moves each of these files that no release uses to the pruning's deletion list.
-fn Catalog.list_unused(edit self, paths: Set<FilePath>, pruning: PruningNumber) {
+// Moves these files to the pruning's deletion list.
+fn Catalog.put_on_list(edit self, paths: [FilePath], pruning: PruningNumber) {
   claim identical(self, Catalog { ..old self, sizes: @sizes, deletions: @deletions })
   claim every path: FilePath {
-    if paths.has(path) and not any id: ReleaseId { (old self).needs(id, path) } {
-      @has_moved(old self, path, pruning)
-    } else {
-      @has_stayed(old self, path)
-    }
+    if paths.has(path) { @has_moved(old self, path, pruning) } else { @has_stayed(old self, path) }
   }
 
-  for path in paths {
+  for done, path in paths {
     invariant every other: FilePath {
-      if paths.has(other)
-          and not _rest.has(other)
-          and not any id: ReleaseId { (old self).needs(id, other) } {
+      if paths[..done].has(other) {
         @has_moved(old self, other, pruning)
       } else {
         @has_stayed(old self, other)
       }
     }
 
-    if @count_users(path) > 0 { continue }
     @deletions.insert(path, Deletion { pruning, size: @size(path) })
     @sizes.remove(path)
   }

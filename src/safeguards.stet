@@ -2,17 +2,24 @@
 // catalog before and after a change, and reads only the rows that the change touched.
 import time
 import ./catalog { Catalog, Manifest }
+import ./names { FilePath }
 
 // A file that's put on a deletion list is in no release, and a release that's added, or that
 // gains files, has no file that's on one.
 pub fn spares_needed_files(before: Catalog, after: Catalog) -> Bool {
   after.deletions.all_changes(before.deletions, (path, _, deletion) => {
-    deletion is none
-      or (after.manifests.count_by(it => it.path, path) == 0
-        and after.attachments.count_by(it => it.path, path) == 0)
+    deletion is none or has_lost_its_users(path, before, after)
   })
     and after.manifests.all_changes(before.manifests, (_, _, added) => is_spared(added, after))
     and after.attachments.all_changes(before.attachments, (_, _, added) => is_spared(added, after))
+}
+
+// This searches the indexes of `before`, since those of `after` are slow in a large change.
+fn has_lost_its_users(path: FilePath, before: Catalog, after: Catalog) -> Bool {
+  manifests = before.manifests.all_with_key(it => it.path, path).keys()
+  attachments = before.attachments.all_with_key(it => it.path, path).keys()
+  not manifests.any(id => after.manifests.has(id))
+    and not attachments.any(id => after.attachments.has(id))
 }
 
 fn is_spared(manifest: Manifest?, catalog: Catalog) -> Bool {
