@@ -56,11 +56,14 @@ class Console:
                 _, last = self.read_reply()
                 assert last.startswith("OK"), last
 
+    def reply_to(self, request):
+        self.socket.sendall(f"{request}\n".encode())
+        return self.read_reply()
+
     def ask(self, request, expected="OK"):
         """Returns the rows of the reply, whose last line has to contain `expected`."""
         started = time.monotonic()
-        self.socket.sendall(f"{request}\n".encode())
-        rows, last = self.read_reply()
+        rows, last = self.reply_to(request)
         print(f"{time.monotonic() - started:6.2f}s {request.splitlines()[0][:30]}: {last.strip()}")
         assert expected in last, (expected, last)
         return rows

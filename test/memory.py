@@ -1,0 +1,99 @@
+#!/usr/bin/env python3
+# Prunes through the built server when its memory is short.
+# test/filled.sh gives the argument "filled", for the tests that fill the server first.
+import itertools
+import shutil
+import sys
+import time
+
+from console import Console, pool, publish_os
+
+
+def figure(line, name):
+    return int(line.split(f" {name}=")[1].split()[0])
+
+
+def fill(console, requests):
+    """Sends the requests until there's no room for one, and returns how many were accepted."""
+    for accepted, request in enumerate(requests):
+        _, last = console.reply_to(request)
+        if not last.startswith("OK"):
+            assert last.startswith("ERR unsaved "), last
+            return accepted
+
+
+def releases_from(first):
+    return (publish_os(version, pool(version, 1_000)) for version in itertools.count(first))
+
+
+def everything_in_rounds(memory, length):
+    files = [pool(version, 1_000, length) for version in range(200)]
+    with Console(f"rounds-{memory}", STET_MEMORY=memory) as console:
+        console.send_all(["PROJECT os 0 0"] + [publish_os(version, paths) for version, paths in enumerate(files)])
+        listed, freed = [], 0
+        for number in itertools.count(1):
+            _, proposed = console.reply_to("PROPOSE all")
+            console.send_all(["PREVIEW", f"CONFIRM {number}"])
+            time.sleep(1)
+            rows, collected = console.reply_to(f"COLLECT {number}")
+            listed += rows
+            freed += figure(collected, "freed")
+            console.ask(f"DONE {number}")
+            if figure(proposed, "left") == 0:
+                break
+        assert sorted(listed) == sorted(path for paths in files for path in paths)
+        assert freed == 200_000_000
+
+
+def pruning_after_a_restart():
+    with Console("restart", STET_MEMORY="512M") as console:
+        console.ask("PROJECT os 0 0")
+        assert fill(console, releases_from(0)) >= 600
+        console.ask(publish_os("new", pool("new", 100_000)), "ERR ")
+        console.ask("PROJECTS", "OK projects=1 ")
+        console.ask("FILES os new", "ERR missing ")
+    with Console("restart", STET_MEMORY="512M") as console:
+        totals = "OK releases=1 files=1000 freed=1000000 (976.6 KiB) shared=0\n"
+        assert console.ask("PROPOSE 1", totals) == ["os 0 2020-01-01"]
+        console.send_all(["MARK os 0", "PREVIEW", "CONFIRM 1"])
+        time.sleep(1)
+        console.ask("COLLECT 1", "OK files=1000 freed=1000000 (976.6 KiB)\n")
+        console.ask("DONE 1")
+
+
+def large_replies():
+    with Console("replies", STET_MEMORY="512M") as console:
+        console.send_all(["PROJECT os 0 0", publish_os("big", pool("big", 30_000)), publish_os("old", pool("old", 100_000))])
+        console.send_all(["MARK os old", "PREVIEW", "CONFIRM 1"])
+        time.sleep(1)
+        totals = "OK files=100000 freed=100000000 (95.4 MiB)\n"
+        paths = console.ask("COLLECT 1", totals)
+        fill(console, releases_from(0))
+        console.ask("FILES os big", "OK files=30000 bytes=30000000 (28.6 MiB)\n")
+        console.send_all(["RELEASES os", "SPACE"])
+        assert console.ask("COLLECT 1", totals) == paths
+        console.ask("DONE 1")
+
+
+def filled_in_the_grace_period():
+    with Console("grace", STET_MEMORY="512M") as console:
+        console.send_all(["PROJECT os 0 0", *itertools.islice(releases_from(0), 100), "PROPOSE all"])
+        _, shown = console.reply_to("PREVIEW")
+        console.ask("CONFIRM 1")
+        releases = 100 + fill(console, releases_from(100))
+        time.sleep(1)
+    shutil.copytree("grace", "grace-copy")
+    with Console("grace", STET_MEMORY="512M") as console:
+        console.ask("COLLECT 1", f"OK files={figure(shown, 'files')} freed={figure(shown, 'freed')} ")
+    with Console("grace-copy", STET_MEMORY="512M") as console:
+        console.ask("RESTORE 1")
+        assert len(console.ask("RELEASES os")) == releases
+
+
+if sys.argv[1:] == ["filled"]:
+    pruning_after_a_restart()
+    large_replies()
+    filled_in_the_grace_period()
+else:
+    everything_in_rounds("256M", 80)
+    everything_in_rounds("512M", 255)
