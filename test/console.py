@@ -9,16 +9,7 @@ TOKEN = "a-token-for-this-test"
 PORT = int(os.environ["PORT"])
 
 
-class Console:
-    def __init__(self, data, **settings):
-        started = time.monotonic()
-        self.data = data
-        command = [os.environ["PROGRAM"], "--listen", f"127.0.0.1:{PORT}", "--data", data, "--grace", "1s"]
-        settings["TOKENS"] = f"ann:{TOKEN}"
-        self.server = subprocess.Popen(command, env=settings, stdout=subprocess.PIPE)
-        assert self.server.stdout.readline().startswith(b"listening")
-        print(f"{time.monotonic() - started:6.2f}s start on {data}")
-
+class Connection:
     def __enter__(self):
         self.socket = socket.create_connection(("127.0.0.1", PORT), timeout=300)
         self.replies = self.socket.makefile("r")
@@ -26,21 +17,8 @@ class Console:
         return self
 
     def __exit__(self, *_):
-        if self.server.returncode is None:
-            self.server.terminate()
-            assert self.server.wait() == 0
-
-    def kill(self):
-        self.server.kill()
-        self.server.wait()
-
-    def disk_used(self):
-        return sum(entry.stat().st_size for entry in os.scandir(self.data))
-
-    def processor_time(self):
-        with open(f"/proc/{self.server.pid}/stat") as stat:
-            user, system = stat.read().split()[13:15]
-        return (int(user) + int(system)) / os.sysconf("SC_CLK_TCK")
+        self.replies.close()
+        self.socket.close()
 
     def read_reply(self):
         rows = []
@@ -96,6 +74,36 @@ class Console:
             assert tries > 1, f"{request} holds up other connections"
             return self.ask_beside_writes(request, expected, tries - 1)
         return rows
+
+
+class Console(Connection):
+    """Starts a server, and is a connection to it."""
+
+    def __init__(self, data, **settings):
+        started = time.monotonic()
+        self.data = data
+        command = [os.environ["PROGRAM"], "--listen", f"127.0.0.1:{PORT}", "--data", data, "--grace", "1s"]
+        settings["TOKENS"] = f"ann:{TOKEN}"
+        self.server = subprocess.Popen(command, env=settings, stdout=subprocess.PIPE)
+        assert self.server.stdout.readline().startswith(b"listening")
+        print(f"{time.monotonic() - started:6.2f}s start on {data}")
+
+    def __exit__(self, *_):
+        if self.server.returncode is None:
+            self.server.terminate()
+            assert self.server.wait() == 0
+
+    def kill(self):
+        self.server.kill()
+        self.server.wait()
+
+    def disk_used(self):
+        return sum(entry.stat().st_size for entry in os.scandir(self.data))
+
+    def processor_time(self):
+        with open(f"/proc/{self.server.pid}/stat") as stat:
+            user, system = stat.read().split()[13:15]
+        return (int(user) + int(system)) / os.sysconf("SC_CLK_TCK")
 
 
 def publish(project, version, date, paths, size):
