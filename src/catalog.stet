@@ -1,14 +1,15 @@
 // What the mirror holds. Other modules can read the catalog's tables, but can't write them.
 import time
 import server/store
+import ./limits { Limits }
 import ./names { FilePath, FileSize, Name, PruningNumber, ReleaseId }
 import ./refusal { Refusal }
 import ./retention { KeepNewest, Newest, Policy, Protection }
+import ./weights
 
 const max_projects = 100_000
 const max_releases = 100_000
 const max_entries = 2_000_000
-pub const max_release_files = 100_000
 
 // A file that more releases use than this is widely shared.
 pub const few_users = 8
@@ -323,7 +324,12 @@ pub fn Catalog.publish(edit self, release: NewRelease, today: time.Date) {
 }
 
 // Adds to a listed release those of these files that it doesn't have yet, and returns how many.
-pub fn Catalog.attach(edit self, id: ReleaseId, files: Map<FilePath, FileSize>) -> Size {
+pub fn Catalog.attach(
+  edit self,
+  id: ReleaseId,
+  files: Map<FilePath, FileSize>,
+  limits: Limits,
+) -> Size {
   claim if succeeds { @follows(old self) }
   claim if succeeds {
     (old self).lists(id) and @differs_only_in_files(old self, id)
@@ -341,8 +347,8 @@ pub fn Catalog.attach(edit self, id: ReleaseId, files: Map<FilePath, FileSize>) 
   release = @listed_release(id)
   added = without(files, @paths(id))
   file_count = release.file_count + added.size
-  if file_count > max_release_files {
-    fail Refusal.over_limit(max_release_files, "files in a release")
+  if not added.is_empty() {
+    limits.check_release(file_count, @weight(id) + weights.of_files(added.keys(), id))
   }
 
   @enter_files(added)
@@ -961,6 +967,19 @@ pub fn Catalog.size(self, path: FilePath) -> FileSize {
 pub fn Catalog.count_files(self, ids: [ReleaseId]) -> Int {
   ids.sum(id => Int(@release(id).file_count))
 }
+
+// This copies no paths, since it has to work in a catalog that has outgrown its memory.
+pub fn Catalog.weight(self, id: ReleaseId) -> Int {
+  var weight = @manifests.read(id, it => weights.of_files(it.paths, id))
+    else panic("a release in the catalog has a manifest")
+  for row in @attachments.all().under(id) {
+    weight += row.read(it => weights.of_files(it.paths, id))
+  }
+
+  weights.release + weight
+}
+
+pub fn Catalog.weigh_all(self, ids: [ReleaseId]) -> Int { ids.sum(id => @weight(id)) }
 
 // Counts the releases that use the file, whether they're listed or retired.
 pub fn Catalog.count_users(self, path: FilePath) -> Int {

@@ -2,7 +2,7 @@
 // is refused, so a command doesn't have to undo its earlier edits.
 import time
 import ./catalog { Catalog, Retirement }
-import ./marks { Limits }
+import ./limits { Limits }
 import ./names { FilePath, Name, PruningNumber, ReleaseId }
 import ./protocol { Command }
 import ./prunings { Preview, Stage }
@@ -148,7 +148,7 @@ pub fn run(
       replies.ok("files={release.files.size}")
     }
     :attach(id, files) => {
-      added = state.catalog.attach(id, files)
+      added = state.catalog.attach(id, files, limits)
       replies.ok("added={added} files={state.catalog.release(id).file_count}")
     }
     :mark(ids) => {

@@ -1,5 +1,5 @@
 import ./desk { Desk, grace }
-import ./marks { Limits }
+import ./limits { Limits }
 import ./proposal { Proposal }
 
 // ## Publishing

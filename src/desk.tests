@@ -2,7 +2,7 @@
 import time
 import server/saved_state
 import ./commands
-import ./marks { Limits }
+import ./limits { Limits }
 import ./proposal { Aim, Proposal }
 import ./protocol { Command, Request }
 import ./queries
@@ -33,7 +33,7 @@ pub fn Desk.accept(edit self, request: Str) {
 
 // Returns the reply, without its last newline.
 pub fn Desk.send(edit self, request: Str) -> Text {
-  reply = @respond(parse(request)) catch refusal { replies.refused(refusal) }
+  reply = @respond(parse(request, @limits)) catch refusal { replies.refused(refusal) }
   reply.trim_end()
 }
 
@@ -62,7 +62,7 @@ fn Desk.respond(edit self, request: Request) -> Text {
 
 // Takes just the first of PROPOSE's two steps, given the words after its name.
 pub fn Desk.propose(self, arguments: Str) -> Proposal {
-  :propose(aim) = parse("PROPOSE {arguments}") else panic("it's a PROPOSE")
+  :propose(aim) = parse("PROPOSE {arguments}", @limits) else panic("it's a PROPOSE")
   @work_out(aim)
 }
 
@@ -86,9 +86,9 @@ pub fn Desk.broken_rule(self, draft: State) -> Text? {
 }
 
 // A PUBLISH or an ATTACH is written on one line, as in "PUBLISH zlib 1.0 2020-01-01; 5 a; 7 b".
-fn parse(request: Str) -> Request {
+fn parse(request: Str, limits: Limits) -> Request {
   lines = request.split(';').list()
-  var upload = protocol.begin_upload(lines[0]) else return protocol.parse(request)
+  var upload = protocol.begin_upload(lines[0], limits) else return protocol.parse(request)
   for line in lines[1..] { upload.add_line(line) }
   upload.finish()
 }

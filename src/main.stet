@@ -3,11 +3,13 @@
 // A console for pruning a software mirror. README.md lists its commands.
 import cli
 import net
+import runtime
 import system
 import tasks
 import server/config
 import server/listener
 import server/saved_state
+import ./limits { Limits }
 import ./state { database }
 import ./talk
 
@@ -22,7 +24,7 @@ data Options is cli.Cli {
 // The largest change is a COLLECT, which may write each of 200,000 long paths twice.
 const store_options = saved_state.Options { max_change_bytes: 256 << 20 }
 
-fn run_listener(address: net.Address, tokens: config.Tokens, grace: Duration) {
+fn run_listener(address: net.Address, tokens: config.Tokens, grace: Duration, limits: Limits) {
   // A client can reach the saved data only through the function that makes it sign in.
   claim never uses saved_state.Store except [talk.handle_connection]
 
@@ -31,7 +33,7 @@ fn run_listener(address: net.Address, tokens: config.Tokens, grace: Duration) {
     address.port,
     talk.options,
     port => Console.line("listening on {address.line_with_port(port)}"),
-    connection => talk.handle_connection(edit connection, tokens, grace),
+    connection => talk.handle_connection(edit connection, tokens, grace, limits),
     talk.send_goodbye,
   )
   if not has_listened { tasks.quit(1) }
@@ -44,7 +46,8 @@ fn main() {
   options = cli.read<Options>("pruner")
   tokens = config.tokens_from_env("TOKENS")
   data: Path = options.data?.path() else "data"
+  limits = Limits { memory: runtime.read(:memory_limit) else system.no_limit }
   with saved_state.Store = database.open_in(data, store_options) {
-    database.upkeep().run(() => run_listener(options.listen, tokens, options.grace))
+    database.upkeep().run(() => run_listener(options.listen, tokens, options.grace, limits))
   }
 }

@@ -2,26 +2,11 @@
 import time
 import server/store
 import ./catalog { Catalog }
+import ./limits { Limits }
 import ./names { ReleaseId }
 import ./proposal { Proposal }
 import ./refusal { Refusal }
 import ./space { Space }
-
-// A maintainer's marks are retired in one change, and removed in another. These limits keep those
-// short, since other writers wait for them, and small enough to be saved. An ATTACH can take marks
-// past them, so PREVIEW checks them too. Only tests use other numbers.
-pub data Limits { releases: Size = 10_000, files: Size = 200_000 }
-
-// Returns why this many releases, with this many files, can't all be marked, or none if they can.
-pub fn Limits.refusal(self, releases: Int, files: Int) -> Refusal? {
-  if releases > @releases { return :over_limit(@releases, "marks") }
-  if files > @files { return :over_limit(@files, "files in the marked releases") }
-  none
-}
-
-pub fn Limits.check(self, catalog: Catalog, marked: Set<ReleaseId>) {
-  if @refusal(marked.size, catalog.count_files(marked.keys())) is some(refusal) { fail refusal }
-}
 
 pub type Marks { by_maintainer: store.Table<Text, Set<ReleaseId>> = store.Table() }
 

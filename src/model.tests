@@ -2,7 +2,7 @@
 // replies. The model is written from SPEC.md and NOTES.md, and calls nothing of the program's.
 import random
 import ./desk { Desk, grace }
-import ./marks { Limits }
+import ./limits { Limits }
 
 // With so few of each, releases often share files and dates, and steps often meet.
 type Project = Int where 0 <= it <= 1
@@ -265,10 +265,19 @@ fn Model.attach(edit self, edit desk: Desk, id: Id, files: List<File>) {
 
 fn Model.marks_with(self, ids: [Id]) -> Set<Id> { @marks().union(Set.of(ids)) }
 
+fn Model.count_files(self, ids: Set<Id>) -> Int {
+  @releases.filter(each => ids.has(each.id)).sum(each => each.files.size)
+}
+
 fn Model.has_room_for(self, ids: [Id]) -> Bool {
   marked = @releases.filter(each => @marks_with(ids).has(each.id))
-  marked.size <= @limits.releases and marked.sum(each => each.files.size) <= @limits.files
+  marked.size <= @limits.releases
+    and @count_files(@marks_with(ids)) <= @limits.files
+    and (marked.size <= 1 or marked.sum(each => each.weight()) <= @limits.memory / 18)
 }
+
+// A path, a project and a version each have two bytes here.
+fn Release.weight(self) -> Int { 4_500 + @files.size * (200 + 5 * 6) }
 
 fn Model.choose(self, order: [Id], target: Int, heeds_limits: Bool) -> List<Id> {
   var taken = List<Id>()
@@ -311,8 +320,10 @@ fn Model.proposal_reply(self, target: Int, options: Options) -> Text {
     "{@rows(Set.of(chosen), _ => "")}OK {@totals(@marks_with(chosen))}"
   } else if @marks_with(first).size > @limits.releases {
     "ERR limit there can be at most {@limits.releases} marks"
-  } else {
+  } else if @count_files(@marks_with(first)) > @limits.files {
     "ERR limit there can be at most {@limits.files} files in the marked releases"
+  } else {
+    "ERR limit there can be at most {@limits.memory / 18} bytes of weight in the marked releases"
   }
 }
 
@@ -688,9 +699,16 @@ fn compare_under_tight_limits(seed: u32, options: Options) {
   model.run(edit desk, :pin(rng.below(6), rng.below(2) == 0))
   if rng.below(2) == 0 { model.run(edit desk, :mark(rng.below(6))) }
 
-  for (releases, files) in [(1, 12), (2, 12), (3, 4), (6, 2), (6, 3), (6, 5)] {
-    model.limits = Limits { releases, files }
-    desk.limits = model.limits
+  by_count = [(1, 12), (2, 12), (3, 4), (6, 2), (6, 3), (6, 5)].map(((releases, files)) => Limits {
+    releases,
+    files,
+  })
+
+  // The first has room for one release, and the second for two that have three files between them.
+  by_weight = [4_600, 9_690].map(weight => Limits { memory: 18 * weight })
+  for limits in by_count + by_weight {
+    model.limits = limits
+    desk.limits = limits
     var all_model = copy model, all_desk = copy desk
     all_model.propose_all(edit all_desk, options)
     for target in 1..=64 {

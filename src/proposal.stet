@@ -2,7 +2,7 @@
 // answer against the policies, the limits and the target before anything is marked.
 import time
 import ./catalog { Catalog }
-import ./marks { Limits }
+import ./limits { Limits }
 import ./names { FilePath, ReleaseId }
 import ./refusal { Refusal }
 import ./scope { Scope }
@@ -83,8 +83,7 @@ fn choose_oldest(
   limits: Limits,
 ) -> List<ReleaseId> {
   oldest = choose(catalog, marked, candidates, target)
-  files = catalog.count_files(marked.keys()) + catalog.count_files(oldest)
-  if limits.refusal(marked.size + oldest.size, files) is none { return oldest }
+  if limits.refusal_of(catalog, marked.keys() + oldest) is none { return oldest }
 
   largest = those_that_fit(catalog, marked, candidates, :largest, limits)
   choose(catalog, marked, largest, target) catch Shortfall(_) { oldest }
@@ -143,13 +142,20 @@ fn those_that_fit(
     ranking.sort_by_int(at => -footprints[at].own)
   }
 
-  var fitting = List<ReleaseId>(), files = catalog.count_files(marked.keys())
+  var fitting = List<ReleaseId>()
+  var files = catalog.count_files(marked.keys()), weight = catalog.weigh_all(marked.keys())
   for at in ranking {
-    file_count = catalog.release(candidates[at]).file_count
-    if limits.refusal(marked.size + fitting.size + 1, files + file_count) is none {
-      fitting.push(candidates[at])
-      files += file_count
-    }
+    releases = marked.size + fitting.size + 1
+    files_with_it = files + catalog.release(candidates[at]).file_count
+
+    // Weighing a release reads its paths, so that's left until its counts are known to fit.
+    if limits.refusal(releases, files_with_it, weight) is not none { continue }
+    weight_with_it = weight + catalog.weight(candidates[at])
+    if limits.refusal(releases, files_with_it, weight_with_it) is not none { continue }
+
+    fitting.push(candidates[at])
+    files = files_with_it
+    weight = weight_with_it
   }
 
   fitting

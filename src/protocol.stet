@@ -1,11 +1,13 @@
 // Parses what a client sends into requests.
 import time
-import ./catalog { NewRelease, max_release_files }
+import ./catalog { NewRelease }
+import ./limits { Limits }
 import ./names { FilePath, FileSize, Name, PruningNumber, ReleaseId }
 import ./proposal { Aim, Goal, Order, Proposal }
 import ./refusal { Refusal }
 import ./retention { KeepDays, KeepNewest, Policy }
 import ./scope { Entry }
+import ./weights
 
 // PROPOSE takes two steps: a read that may be long, and then the command `adopt`.
 pub type Request = quit | query(Query) | command(Command) | propose(Aim)
@@ -168,19 +170,24 @@ fn read_entry(word: Str) -> Entry? {
 pub type Upload {
   verb: Verb,
   first_line: Text,
+  name_bytes: Int,  // the size of its project's name and its version
+  limits: Limits,
   files: Map<FilePath, FileSize> = Map(),
+  weight: Int = weights.release,
   problem: Refusal? = none,
 }
 
 // Returns none unless the line begins such a request. The word PUBLISH alone just gets its usage.
-pub fn begin_upload(line: [u8]) -> Upload? {
-  verb: Verb = match line.words().list() {
+pub fn begin_upload(line: [u8], limits: Limits) -> Upload? {
+  words = line.words().list()
+  verb: Verb = match words {
     [word, _, ..] if word.equals_no_case_ascii("PUBLISH") => :publish
     [word, ..] if word.equals_no_case_ascii("ATTACH") => :attach
     else => return none
   }
 
-  Upload { verb, first_line: line.utf8_lossy() }
+  name_bytes = words[1..].first_items(2).sum(word => word.size)
+  Upload { verb, first_line: line.utf8_lossy(), name_bytes, limits }
 }
 
 pub fn ends_upload(line: [u8]) -> Bool { line.trim().equals_no_case_ascii("END") }
@@ -191,16 +198,17 @@ pub fn Upload.add_line(edit self, line: [u8]) {
 }
 
 fn Upload.add_file(edit self, line: Str) {
-  if @files.size == max_release_files {
-    fail Refusal.over_limit(max_release_files, "files in a release")
-  }
-
   number = @files.size + 1
+  @limits.check_release(number, @weight)  // A line that's one too many may hold anything.
+
   [size_word, path_word] = line.words().list() else fail Refusal.bad_file(number, "size path")
   size = read_file_size(size_word)
     else fail Refusal.bad_file(number, "a size from 0 to {names.max_file_size}")
   path = FilePath.of(path_word) else fail Refusal.bad_file(number, "a plain relative path")
   if @files.has(path) { fail Refusal.bad_file(number, "each path only once") }
+
+  @weight += weights.of_file(path, @name_bytes)
+  @limits.check_release(number, @weight)
   @files[path] = size
 }
 

@@ -2,7 +2,7 @@
 import time
 import server/store
 import ./catalog { Catalog, Retirement, with_retirement }
-import ./marks { Limits }
+import ./limits { Limits }
 import ./names { FilePath, PruningNumber, ReleaseId }
 import ./refusal { Refusal }
 

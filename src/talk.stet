@@ -11,6 +11,7 @@ import server/listener
 import server/rules
 import server/saved_state
 import ./commands
+import ./limits { Limits }
 import ./proposal { Aim, Proposal }
 import ./protocol { Command, Request }
 import ./queries
@@ -32,20 +33,21 @@ pub fn handle_connection(
   edit connection: listener.Connection,
   tokens: config.Tokens,
   grace: Duration,
+  limits: Limits,
 ) {
   claim before commands.run(_, _, _, _, given, _) { given == grace }
 
   // Nothing is read or changed until a token has been accepted, and then only in its owner's name.
   claim never uses saved_state.Store except [serve_maintainer]
-  claim before serve_maintainer(_, name, _) { has_signed_in(name) }
+  claim before serve_maintainer(_, name, _, _) { has_signed_in(name) }
   claim before commands.run(_, name, _, _, _, _) { has_signed_in(name) }
   claim before queries.run(_, name, _, _) { has_signed_in(name) }
-  claim before propose(name, _) { has_signed_in(name) }
+  claim before propose(name, _, _) { has_signed_in(name) }
 
   maintainer = sign_in(edit connection, tokens) else return
   connection.idle_timeout = 30m  // A person may think for a while between two commands.
   connection.send(replies.ok("hello {maintainer}"))
-  serve_maintainer(edit connection, maintainer, grace)
+  serve_maintainer(edit connection, maintainer, grace, limits)
 }
 
 spec fn has_signed_in(maintainer: Str) -> Bool {
@@ -70,14 +72,19 @@ fn sign_in(edit connection: listener.Connection, tokens: config.Tokens) -> Text?
   none
 }
 
-fn serve_maintainer(edit connection: listener.Connection, maintainer: Str, grace: Duration) {
+fn serve_maintainer(
+  edit connection: listener.Connection,
+  maintainer: Str,
+  grace: Duration,
+  limits: Limits,
+) {
   loop {
     connection.mark_idle()  // A shutdown doesn't wait for a connection that is between requests.
-    reply = match read_request(edit connection) {
+    reply = match read_request(edit connection, limits) {
       :quit => return connection.send(replies.ok())
       :query(query) => read((state, now) => queries.run(state, maintainer, query, now))
-      :command(command) => write(maintainer, command, grace)
-      :propose(aim) => write(maintainer, :adopt(propose(maintainer, aim)), grace)
+      :command(command) => write(maintainer, command, grace, limits)
+      :propose(aim) => write(maintainer, :adopt(propose(maintainer, aim, limits)), grace, limits)
     } catch Refusal(refusal) {
       replies.refused(refusal)
     }
@@ -86,9 +93,9 @@ fn serve_maintainer(edit connection: listener.Connection, maintainer: Str, grace
   }
 }
 
-fn read_request(edit connection: listener.Connection) -> Request {
+fn read_request(edit connection: listener.Connection, limits: Limits) -> Request {
   first_line = connection.read_line(max_line_size)
-  var upload = protocol.begin_upload(first_line) else return protocol.parse(first_line)
+  var upload = protocol.begin_upload(first_line, limits) else return protocol.parse(first_line)
   loop {
     line = connection.read_line(max_line_size)
     if protocol.ends_upload(line) { return upload.finish() }
@@ -96,9 +103,9 @@ fn read_request(edit connection: listener.Connection) -> Request {
   }
 }
 
-fn propose(maintainer: Str, aim: Aim) -> Proposal {
+fn propose(maintainer: Str, aim: Aim, limits: Limits) -> Proposal {
   read((state, now) => {
-    proposal.propose(state.catalog, state.marks.of(maintainer), aim, time.date(now))
+    proposal.propose(state.catalog, state.marks.of(maintainer), aim, time.date(now), limits)
   })
 }
 
@@ -109,13 +116,13 @@ fn read<T: Copy + Owned>(look: pure fn(State, Moment) -> T fails Refusal) -> T {
   cores.compute(() => look(state, now)) else fail Refusal.busy
 }
 
-fn write(maintainer: Str, command: Command, grace: Duration) -> Text {
+fn write(maintainer: Str, command: Command, grace: Duration, limits: Limits) -> Text {
   database.change(rules.no_caller(), (state, tx) => {
     claim before commands.run(_, _, _, now, _, _) { now == old tx.now }
 
     // A mirror that's short of room is when pruning is needed most.
     if command is not :add_project(_, _) | :publish(_) | :attach(_, _) { tx.allow_when_full() }
-    commands.run(edit state, maintainer, command, tx.now, grace)
+    commands.run(edit state, maintainer, command, tx.now, grace, limits)
   }) catch error.Error(failure) {
     Log.line("can't save a change: {failure}")
     if failure.had_no_effect() { fail Refusal.unsaved }

@@ -249,8 +249,8 @@ def second_choice_in_full_memory(users):
 
 
 def large_second_choice():
-    """Nor may adding up what it chose. Memory stays short of full, so that the marks are saved."""
-    with Console("second-large", STET_MEMORY="40M") as console:
+    """The second choice may be about as heavy as the memory lets a pruning be."""
+    with Console("second-large", STET_MEMORY="700M") as console:
         publish_too_many_snapshots(console)
         console.ask("PROJECT os 0 0")
         for n in range(700):
