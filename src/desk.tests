@@ -1,6 +1,7 @@
 // A console for tests. It handles requests as talk.stet does, but with no network and no disk.
 import time
 import server/saved_state
+import ./budget
 import ./commands
 import ./limits { Limits }
 import ./proposal { Aim, Proposal }
@@ -73,6 +74,7 @@ fn Desk.work_out(self, aim: Aim) -> Proposal {
 pub fn Desk.write(edit self, command: Command) -> Text {
   var draft = copy @state
   reply = commands.run(edit draft, @maintainer, command, @now, grace, @limits)
+  budget.charge(edit draft, @maintainer, command, @state.catalog.revision, @limits.memory)
   expect @broken_rule(draft) == none
   @state = draft
   reply

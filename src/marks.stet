@@ -7,6 +7,7 @@ import ./names { ReleaseId }
 import ./proposal { Proposal }
 import ./refusal { Refusal }
 import ./space { Space }
+import ./weights
 
 pub type Marks { by_maintainer: store.Table<Text, Set<ReleaseId>> = store.Table() }
 
@@ -16,6 +17,10 @@ pub fn Marks.new() -> Marks { Marks {} }
 
 pub fn Marks.of(self, maintainer: Str) -> Set<ReleaseId> {
   @by_maintainer.get(maintainer) else Set()
+}
+
+pub fn Marks.weight(self) -> Int {
+  @by_maintainer.all().map(row => row.read(marked => weights.of_set(marked))).sum()
 }
 
 pub fn Marks.add(

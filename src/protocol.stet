@@ -39,6 +39,10 @@ pub type Command =
   | collect(PruningNumber)
   | done(PruningNumber)
 
+pub fn Command.adds_to_catalog(self) -> Bool {
+  self is :add_project(_, _) | :publish(_) | :attach(_, _)
+}
+
 pub table Verb | arguments: Str          | purpose: Str {
   projects     | ""                      | "list the projects"
   space        | ""                      | "show which projects hold the space, and what could be freed"

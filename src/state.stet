@@ -2,6 +2,7 @@
 import time
 import server/saved_state
 import server/store
+import ./budget { Budget }
 import ./catalog { Catalog }
 import ./marks { Marks }
 import ./names { FilePath, ReleaseId }
@@ -12,6 +13,7 @@ pub type State {
   pub catalog: Catalog = Catalog(),
   pub marks: Marks = Marks(),
   pub prunings: Prunings = Prunings(),
+  pub budget: Budget = Budget(),
 }
 
 pub State is store.Tables

@@ -10,6 +10,7 @@ import server/config
 import server/listener
 import server/rules
 import server/saved_state
+import ./budget
 import ./commands
 import ./limits { Limits }
 import ./proposal { Aim, Proposal }
@@ -121,8 +122,11 @@ fn write(maintainer: Str, command: Command, grace: Duration, limits: Limits) -> 
     claim before commands.run(_, _, _, now, _, _) { now == old tx.now }
 
     // A mirror that's short of room is when pruning is needed most.
-    if command is not :add_project(_, _) | :publish(_) | :attach(_, _) { tx.allow_when_full() }
-    commands.run(edit state, maintainer, command, tx.now, grace, limits)
+    if not command.adds_to_catalog() { tx.allow_when_full() }
+    revision = state.catalog.revision
+    reply = commands.run(edit state, maintainer, command, tx.now, grace, limits)
+    budget.charge(edit state, maintainer, command, revision, limits.memory)
+    reply
   }) catch error.Error(failure) {
     Log.line("can't save a change: {failure}")
     if failure.had_no_effect() { fail Refusal.unsaved }

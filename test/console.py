@@ -79,12 +79,12 @@ class Connection:
 class Console(Connection):
     """Starts a server, and is a connection to it."""
 
-    def __init__(self, data, **settings):
+    def __init__(self, data, log=None, **settings):
         started = time.monotonic()
         self.data = data
         command = [os.environ["PROGRAM"], "--listen", f"127.0.0.1:{PORT}", "--data", data, "--grace", "1s"]
         settings["TOKENS"] = f"ann:{TOKEN}"
-        self.server = subprocess.Popen(command, env=settings, stdout=subprocess.PIPE)
+        self.server = subprocess.Popen(command, env=settings, stdout=subprocess.PIPE, stderr=log)
         assert self.server.stdout.readline().startswith(b"listening")
         print(f"{time.monotonic() - started:6.2f}s start on {data}")
 

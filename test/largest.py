@@ -241,7 +241,7 @@ def publish_too_many_snapshots(console):
 
 def second_choice_in_full_memory(users):
     """Ranking the whole catalog mustn't need room for a copy of its paths."""
-    with Console(f"second-{users}", STET_MEMORY="40M") as console:
+    with Console(f"second-{users}", STET_MEMORY="100M") as console:
         publish_too_many_snapshots(console)
         fill_memory(console, users, 60)
         assert console.ask("PROPOSE 1") == ["snap iso 2021-01-01"]

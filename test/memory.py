@@ -2,6 +2,7 @@
 # Prunes through the built server when its memory is short.
 # test/filled.sh gives the argument "filled", for the tests that fill the server first.
 import itertools
+import re
 import shutil
 import sys
 import time
@@ -90,6 +91,20 @@ def filled_in_the_grace_period():
         assert len(console.ask("RELEASES os")) == releases
 
 
+def too_full_to_prune():
+    """The folder was filled with more memory than it has now. The log says how much it needs."""
+    with Console("too-full", STET_MEMORY="8G") as console:
+        console.send_all(["PROJECT os 0 0", *itertools.islice(releases_from(0), 140), "PROPOSE all", "PREVIEW"])
+    with open("log", "w") as log, Console("too-full", log, STET_MEMORY="64M") as console:
+        [needed] = re.findall(r"too full for this memory.* STET_MEMORY=(\d+M)", open("log").read())
+        assert len(console.ask("RELEASES os")) == 140
+        console.ask("CONFIRM 1", "ERR unsaved ")
+    with Console("too-full", STET_MEMORY=needed) as console:
+        console.send_all(["CLEAR", "PROPOSE all", "PREVIEW", "CONFIRM 2"])
+        time.sleep(1)
+        console.send_all(["COLLECT 2", "DONE 2"])
+
+
 if sys.argv[1:] == ["filled"]:
     pruning_after_a_restart()
     large_replies()
@@ -97,3 +112,4 @@ if sys.argv[1:] == ["filled"]:
 else:
     everything_in_rounds("256M", 80)
     everything_in_rounds("512M", 255)
+    too_full_to_prune()

@@ -1,0 +1,130 @@
+// Keeps enough memory free to prune with, by refusing changes that would add too much weight.
+import server/store
+import ./catalog { Catalog }
+import ./limits { prunings_in_memory }
+import ./names { PruningNumber }
+import ./protocol { Command }
+import ./prunings { Pruning }
+import ./refusal { Refusal }
+import ./state { State }
+import ./weights
+
+// Collecting a pruning takes up to this many times its weight, while the change is being saved.
+const work_per_weight = 5
+
+pub data Load {
+  total: Int = 0,     // the weight of all that's stored
+  heaviest: Int = 0,  // that of the heaviest release, pending pruning or deletion list
+}
+
+// There has to be room to collect the heaviest thing that's stored, and also the heaviest pruning
+// that the limits allow, which is a share of this very memory.
+fn Load.memory_needed(self) -> Int {
+  for_heaviest = @total + work_per_weight * @heaviest
+  for_limit = (@total * prunings_in_memory).ceil_div(prunings_in_memory - work_per_weight)
+  max(for_heaviest, for_limit)
+}
+
+fn Load.plus(self, added: Load) -> Load {
+  Load { total: @total + added.total, heaviest: max(@heaviest, added.heaviest) }
+}
+
+fn one_thing(weight: Int) -> Load { Load { total: weight, heaviest: weight } }
+
+// A full server still has to be pruned, so marks, previews and prunings may use a tenth more.
+fn ceiling_for_pruning(memory: Size) -> Int { memory + memory / 10 }
+
+// ## Weighing
+
+// Goes through all that's stored.
+fn weigh(state: State) -> Load {
+  State { catalog, marks, prunings, .. } = state
+  var load = Load { total: catalog.projects.size() * weights.project + marks.weight() }
+  for row in catalog.releases.all() { load = load.plus(one_thing(catalog.weight(row.key()))) }
+
+  var lists = Map<PruningNumber, Int>()
+  for row in catalog.deletions.all() {
+    lists.get_or_insert(row.value().pruning, 0) += weights.of_file(row.key(), 0)
+  }
+
+  for _, weight in lists { load = load.plus(one_thing(weight)) }
+  for row in prunings.previews.all() { load.total += row.read(it => weights.of_set(it.releases)) }
+  for row in prunings.confirmed.all() {
+    load = load.plus(row.read(it => weigh_pruning(it, catalog)))
+  }
+
+  load
+}
+
+// A pruning's row is kept for good, so that PRUNING can show it.
+fn weigh_pruning(pruning: Pruning, catalog: Catalog) -> Load {
+  Load {
+    total: weights.pruning + pruning.releases.sum(id => weights.of_mention(id)),
+    heaviest: if pruning.stage is :pending { catalog.weigh_all(pruning.releases) } else { 0 },
+  }
+}
+
+// Returns at least what the command has just added, or none for one that never adds to the load.
+fn added_by(command: Command, maintainer: Str, state: State) -> Load? {
+  match command {
+    :add_project(_, _) => Load { total: weights.project }
+    :publish(release) => one_thing(state.catalog.weight(release.id))
+    :attach(id, files) => Load {
+      total: weights.of_files(files.keys(), id),
+      heaviest: state.catalog.weight(id),
+    }
+    :mark(_) | :adopt(_) | :preview => Load { total: weights.of_set(state.marks.of(maintainer)) }
+    :confirm(number) =>
+      state.prunings.confirmed.read(number, it => weigh_pruning(it, state.catalog))
+    :set_policy(_, _) | :set_pinned(_, _) | :unmark(_) | :clear => none
+    :restore(_) | :collect(_) | :done(_) => none
+  }
+}
+
+// ## Refusing
+
+// Weighing everything is too slow for each change. So this keeps an estimate that's never too low,
+// by only ever adding to it, and weighs again when that says there's no room.
+pub type Budget { estimate: store.Table<Int, Load, store.Unsaved> = store.Table() }
+
+pub Budget is store.Tables
+
+pub fn Budget.new() -> Budget { Budget {} }
+
+// The estimate's table has just this row, and none until the first change after a start.
+const only_row = 0
+
+// Call this after each command, with the catalog's revision from before it. It fails if there's no
+// room for what the command added.
+pub fn charge(edit state: State, maintainer: Str, command: Command, revision: Int, memory: Size) {
+  claim identical(state, State { ..old state, budget: state.budget })
+
+  if command is :attach(_, _) and state.catalog.revision == revision { return }
+  added = added_by(command, maintainer, state) else return
+  ceiling = if command.adds_to_catalog() { memory } else { ceiling_for_pruning(memory) }
+  load = match state.budget.estimate.get(only_row)?.plus(added) {
+    some(estimate) if estimate.memory_needed() <= ceiling => estimate
+    else => weigh(state)
+  }
+
+  if load.memory_needed() > ceiling {
+    Log.line("no memory for a change: {advice(load)}")
+    fail Refusal.unsaved
+  }
+
+  state.budget.estimate.put(only_row, load)
+}
+
+// The data may have been saved with more memory, or before there was a budget.
+pub fn warn_if_too_full(state: State, memory: Size) {
+  load = weigh(state)
+  if load.memory_needed() > ceiling_for_pruning(memory) {
+    Log.line(
+      "WARNING: the catalog is too full for this memory, and needs more before it can be pruned: {advice(load)}"
+    )
+  }
+}
+
+fn advice(load: Load) -> LogLine {
+  "it takes STET_MEMORY={load.memory_needed().ceil_div(1 << 20)}M or more"
+}
