@@ -15,6 +15,10 @@ pub fn listing(rows: [Text], summary: Str) -> Text {
 
 pub fn refused(refusal: Refusal) -> Text { "ERR {refusal.explain()}\n" }
 
+pub fn unsure() -> Text {
+  "ERR unsure the change may have been saved; look before you send it again\n"
+}
+
 // Sums up what removing some releases would free, and what would stay because it's shared.
 pub fn totals(releases: Size, space: Space) -> Text {
   freed = "files={space.freed.count} freed={size(space.freed.bytes)}"

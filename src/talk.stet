@@ -21,6 +21,11 @@ import ./replies
 import ./state { State, database }
 
 const max_line_size = 4_096
+const max_tries = 3
+
+// A reply passes from task to task without being copied. There may be no room for a copy once its
+// change has been saved.
+type Reply = Frozen<Text>
 
 pub const options: listener.Options = listener.Options {
   request_read_timeout: 5m,
@@ -83,14 +88,35 @@ fn serve_maintainer(
     connection.mark_idle()  // A shutdown doesn't wait for a connection that is between requests.
     reply = match read_request(edit connection, limits) {
       :quit => return connection.send(replies.ok())
-      :query(query) => read((state, now) => queries.run(state, maintainer, query, now))
-      :command(command) => write(maintainer, command, grace, limits)
-      :propose(aim) => write(maintainer, :adopt(propose(maintainer, aim, limits)), grace, limits)
+      :query(query) => in_own_task(:busy, () => {
+        read((state, now) => Frozen.of(queries.run(state, maintainer, query, now)))
+      })
+      :command(command) => in_own_task(:unsaved, () => write(maintainer, command, grace, limits))
+      :propose(aim) => in_own_task(:unsaved, () => {
+        write(maintainer, :adopt(propose(maintainer, aim, limits)), grace, limits)
+      })
     } catch Refusal(refusal) {
-      replies.refused(refusal)
+      Frozen.of(replies.refused(refusal))
     }
 
-    connection.send(reply)
+    connection.send(reply.value)
+  }
+}
+
+// When memory runs short, the runtime stops a task that holds much of it. This keeps that from
+// being the connection's, and fails with `if_stopped` instead. It tries again first, since other
+// requests may be about to end, and the memory of a large change comes back a second or two late.
+fn in_own_task(if_stopped: Refusal, work: concurrent fn() -> Reply fails Refusal) -> Reply {
+  var tries = 1
+  loop {
+    return tasks.isolated(work) catch tasks.StopReport(report) {
+      Log.line("a request was stopped: {report}")
+      if report.had_side_effect { return Frozen.of(replies.unsure()) }
+      if report.reason is not :memory or tries == max_tries { fail if_stopped }
+      if tasks.sleep(2s) is not :woke { fail if_stopped }
+      tries += 1
+      continue
+    }
   }
 }
 
@@ -117,7 +143,7 @@ fn read<T: Copy + Owned>(look: pure fn(State, Moment) -> T fails Refusal) -> T {
   cores.compute(() => look(state, now)) else fail Refusal.busy
 }
 
-fn write(maintainer: Str, command: Command, grace: Duration, limits: Limits) -> Text {
+fn write(maintainer: Str, command: Command, grace: Duration, limits: Limits) -> Reply {
   database.change(rules.no_caller(), (state, tx) => {
     claim before commands.run(_, _, _, now, _, _) { now == old tx.now }
 
@@ -126,11 +152,11 @@ fn write(maintainer: Str, command: Command, grace: Duration, limits: Limits) -> 
     revision = state.catalog.revision
     reply = commands.run(edit state, maintainer, command, tx.now, grace, limits)
     budget.charge(edit state, maintainer, command, revision, limits.memory)
-    reply
+    Frozen.of(reply)
   }) catch error.Error(failure) {
     Log.line("can't save a change: {failure}")
     if failure.had_no_effect() { fail Refusal.unsaved }
-    "ERR unsure the change may have been saved; look before you send it again\n"
+    Frozen.of(replies.unsure())
   }
 }
 

@@ -105,10 +105,23 @@ def too_full_to_prune():
         console.send_all(["COLLECT 2", "DONE 2"])
 
 
+def requests_with_no_room():
+    """Each gets one ERR and changes nothing, and the connection is still good."""
+    with Console("no-room", STET_MEMORY="8G") as console:
+        console.send_all(["PROJECT os 0 0", publish_os(0, pool(0, 100_000)), "MARK os 0", "PREVIEW", "CONFIRM 1"])
+        time.sleep(1)
+    with Console("no-room", STET_MEMORY="72M") as console:
+        console.ask("FILES os 0", "ERR busy ")
+        console.ask("COLLECT 1", "ERR unsaved ")
+        console.ask("PRUNING 1", " stage=pending ")
+        console.ask("RESTORE 1")
+
+
 if sys.argv[1:] == ["filled"]:
     pruning_after_a_restart()
     large_replies()
     filled_in_the_grace_period()
+    requests_with_no_room()
 else:
     everything_in_rounds("256M", 80)
     everything_in_rounds("512M", 255)
