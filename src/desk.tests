@@ -57,6 +57,7 @@ fn Desk.respond(edit self, request: Request) -> Text {
     :quit => replies.ok()
     :query(query) => queries.run(@state, @maintainer, query, @now)
     :command(command) => @write(command)
+    :upload(upload) => @write(upload.finish())
     :propose(aim) => @write(:adopt(@work_out(aim)))
   }
 }
@@ -92,5 +93,5 @@ fn parse(request: Str, limits: Limits) -> Request {
   lines = request.split(';').list()
   var upload = protocol.begin_upload(lines[0], limits) else return protocol.parse(request)
   for line in lines[1..] { upload.add_line(line) }
-  upload.finish()
+  :upload(upload)
 }

@@ -9,6 +9,7 @@ import tasks
 import server/config
 import server/listener
 import server/saved_state
+import ./arrivals { Arrivals }
 import ./budget
 import ./limits { Limits }
 import ./state { database }
@@ -48,7 +49,8 @@ fn main() {
   tokens = config.tokens_from_env("TOKENS")
   data: Path = options.data?.path() else "data"
   limits = Limits { memory: runtime.read(:memory_limit) else system.no_limit }
-  with saved_state.Store = database.open_in(data, store_options) {
+  with saved_state.Store = database.open_in(data, store_options),
+      Arrivals = arrivals.Tally(limits.memory) {
     budget.warn_if_too_full(database.state(), limits.memory)
     database.upkeep().run(() => run_listener(options.listen, tokens, options.grace, limits))
   }

@@ -147,6 +147,20 @@ test "a PUBLISH that's cut off or refused partway adds nothing" {
   })
 }
 
+test "a long PUBLISH keeps all of its files, and names its first mistake" {
+  with_server(() => {
+    expect send("ann", "PROJECT zlib 0 0") == "OK"
+    count = each(99, 100, 101, 250)
+    request = "PUBLISH zlib 1 2020-01-01\n{List.filled_by(count, at => "1 {at}").join("\n")}"
+    expect send("ann", "{request}\n1 0\nbad\nEND")
+      == "ERR bad for file {count + 1}, expected each path only once"
+    expect send("ann", "{request}\nbad\n1 0\nEND")
+      == "ERR bad for file {count + 1}, expected size path"
+    expect send("ann", "{request}\nEND") == "OK files={count}"
+    expect send("ann", "FILES zlib 1").ends_with("OK files={count} bytes={count}")
+  })
+}
+
 test "an ATTACH gets one reply, after its END, and one that's cut off adds nothing" {
   with_server(() => {
     preview_old_release()

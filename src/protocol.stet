@@ -9,8 +9,9 @@ import ./retention { KeepDays, KeepNewest, Policy }
 import ./scope { Entry }
 import ./weights
 
-// PROPOSE takes two steps: a read that may be long, and then the command `adopt`.
-pub type Request = quit | query(Query) | command(Command) | propose(Aim)
+// PROPOSE takes two steps: a read that may be long, and then the command `adopt`. An upload becomes
+// a command too, but that takes memory, so it's left for a task that can be stopped.
+pub type Request = quit | query(Query) | command(Command) | propose(Aim) | upload(Upload)
 
 // A query only reads.
 pub type Query =
@@ -171,15 +172,24 @@ fn read_entry(word: Str) -> Entry? {
 
 // A PUBLISH or an ATTACH, as its lines arrive. It takes them all even after a bad one, so that the
 // request gets one reply and none of its lines is run as a command.
+//
+// It sets its files aside in Frozen batches, which don't count toward the connection's own memory.
+// The runtime would end a connection that held them when memory is short.
 pub type Upload {
   verb: Verb,
   first_line: Text,
   name_bytes: Int,  // the size of its project's name and its version
   limits: Limits,
-  files: Map<FilePath, FileSize> = Map(),
+  count: Int = 0,
   weight: Int = weights.release,
+  batch: List<File> = [],
+  earlier_batches: List<Frozen<List<File>>>? = some([]),  // It's none if they had to be dropped.
   problem: Refusal? = none,
 }
+
+type File = (FilePath, FileSize)
+
+const batch_size = 100
 
 // Returns none unless the line begins such a request. The word PUBLISH alone just gets its usage.
 pub fn begin_upload(line: [u8], limits: Limits) -> Upload? {
@@ -202,34 +212,61 @@ pub fn Upload.add_line(edit self, line: [u8]) {
 }
 
 fn Upload.add_file(edit self, line: Str) {
-  number = @files.size + 1
+  number = @count + 1
   @limits.check_release(number, @weight)  // A line that's one too many may hold anything.
 
   [size_word, path_word] = line.words().list() else fail Refusal.bad_file(number, "size path")
   size = read_file_size(size_word)
     else fail Refusal.bad_file(number, "a size from 0 to {names.max_file_size}")
   path = FilePath.of(path_word) else fail Refusal.bad_file(number, "a plain relative path")
-  if @files.has(path) { fail Refusal.bad_file(number, "each path only once") }
 
   @weight += weights.of_file(path, @name_bytes)
   @limits.check_release(number, @weight)
-  @files[path] = size
+  @batch.push((path, size))
+  @count = number
 }
 
-pub fn Upload.finish(self) -> Request {
-  command: Command = match (@verb, @first_line.words().list()) {
+// If the latest line has filled a batch, sets that aside and returns its weight.
+pub fn Upload.set_batch_aside(edit self) -> Int? {
+  if @batch.size < batch_size { return none }
+
+  batch = replace(edit @batch, [])
+  weight = batch.sum(((path, _)) => weights.of_file(path, @name_bytes))
+  edit batches = @earlier_batches else return none
+  batches.push(Frozen.of(batch))
+  weight
+}
+
+// The request will be refused, but its lines are still checked, so that it's told what's wrong.
+pub fn Upload.drop_files(edit self) { @earlier_batches = none }
+
+pub fn Upload.finish(self) -> Command {
+  match (@verb, @first_line.words().list()) {
     (:publish, [_, project, version, date]) => {
       id = parse_release(project, version)
-      :publish(NewRelease { id, date: parse_date(date), files: @files })
+      :publish(NewRelease { id, date: parse_date(date), files: @files() })
     }
-    (:attach, [_, project, version]) => :attach(parse_release(project, version), @files)
+    (:attach, [_, project, version]) => :attach(parse_release(project, version), @files())
     else => fail Refusal.bad_request(@verb.usage())
   }
+}
+
+fn Upload.files(self) -> Map<FilePath, FileSize> {
+  batches = @earlier_batches else fail (@problem else Refusal.unsaved)
+  var files = Map<FilePath, FileSize>()
+  for batch in batches { add_each_once(edit files, batch.value) }
+  add_each_once(edit files, @batch)
 
   if @problem is some(refusal) { fail refusal }
-  if @files.is_empty() { fail Refusal.bad_request("at least one file") }
+  if files.is_empty() { fail Refusal.bad_request("at least one file") }
+  files
+}
 
-  :command(command)
+fn add_each_once(edit files: Map<FilePath, FileSize>, batch: [File]) {
+  for (path, size) in batch {
+    if files.has(path) { fail Refusal.bad_file(files.size + 1, "each path only once") }
+    files[path] = size
+  }
 }
 
 // ## Words

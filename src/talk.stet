@@ -10,6 +10,7 @@ import server/config
 import server/listener
 import server/rules
 import server/saved_state
+import ./arrivals { Arrivals, Share }
 import ./budget
 import ./commands
 import ./limits { Limits }
@@ -86,12 +87,15 @@ fn serve_maintainer(
 ) {
   loop {
     connection.mark_idle()  // A shutdown doesn't wait for a connection that is between requests.
-    reply = match read_request(edit connection, limits) {
+    var shares = List<Share>()
+    reply = match read_request(edit connection, edit shares, limits) {
       :quit => return connection.send(replies.ok())
       :query(query) => in_own_task(:busy, () => {
         read((state, now) => Frozen.of(queries.run(state, maintainer, query, now)))
       })
       :command(command) => in_own_task(:unsaved, () => write(maintainer, command, grace, limits))
+      :upload(upload) =>
+        in_own_task(:unsaved, () => write(maintainer, upload.finish(), grace, limits))
       :propose(aim) => in_own_task(:unsaved, () => {
         write(maintainer, :adopt(propose(maintainer, aim, limits)), grace, limits)
       })
@@ -99,6 +103,7 @@ fn serve_maintainer(
       Frozen.of(replies.refused(refusal))
     }
 
+    shares.clear()
     connection.send(reply.value)
   }
 }
@@ -120,13 +125,27 @@ fn in_own_task(if_stopped: Refusal, work: concurrent fn() -> Reply fails Refusal
   }
 }
 
-fn read_request(edit connection: listener.Connection, limits: Limits) -> Request {
+// `shares` gets the room that an upload's files take.
+fn read_request(
+  edit connection: listener.Connection,
+  edit shares: List<Share>,
+  limits: Limits,
+) -> Request {
   first_line = connection.read_line(max_line_size)
   var upload = protocol.begin_upload(first_line, limits) else return protocol.parse(first_line)
   loop {
     line = connection.read_line(max_line_size)
-    if protocol.ends_upload(line) { return upload.finish() }
+    if protocol.ends_upload(line) { return :upload(upload) }
     upload.add_line(line)
+
+    weight = upload.set_batch_aside() else continue
+    if Arrivals.reserve(weight) is some(share) {
+      shares.push(share)
+    } else {
+      Log.line("no memory for a PUBLISH or an ATTACH, since others are arriving")
+      upload.drop_files()
+      shares.clear()
+    }
   }
 }
 

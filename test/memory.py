@@ -1,13 +1,14 @@
 #!/usr/bin/env python3
 # Prunes through the built server when its memory is short.
 # test/filled.sh gives the argument "filled", for the tests that fill the server first.
+import contextlib
 import itertools
 import re
 import shutil
 import sys
 import time
 
-from console import Console, pool, publish_os
+from console import Connection, Console, pool, publish_os
 
 
 def figure(line, name):
@@ -117,6 +118,26 @@ def requests_with_no_room():
         console.ask("RESTORE 1")
 
 
+def uploads_that_stall():
+    """They can't take the room that a COLLECT needs, and they give back what they do take."""
+    with Console("stalled", STET_MEMORY="64M") as console:
+        console.ask("PROJECT os 0 0")
+        fill(console, releases_from(0))
+        console.send_all(["PROPOSE all", "PREVIEW", "CONFIRM 1"])
+        with contextlib.ExitStack() as stack:
+            others = [stack.enter_context(Connection()) for _ in range(40)]
+            for number, other in enumerate(others):
+                other.socket.sendall(publish_os(f"s{number}", pool("s", 12_000)).removesuffix("END").encode())
+            time.sleep(1)
+            console.send_all(["COLLECT 1", "DONE 1"])
+            for other in others[::2]:
+                other.ask("END", "ERR unsaved ")
+                other.ask("PROJECTS")
+        time.sleep(1)
+        for version in range(10):
+            console.ask(publish_os(f"new{version}", pool("s", 12_000)).replace(" os ", " gone "), "ERR missing ")
+
+
 if sys.argv[1:] == ["filled"]:
     pruning_after_a_restart()
     large_replies()
@@ -126,3 +147,4 @@ else:
     everything_in_rounds("256M", 80)
     everything_in_rounds("512M", 255)
     too_full_to_prune()
+    uploads_that_stall()

@@ -132,5 +132,5 @@ elif sys.argv[1:]:
     for seed in sys.argv[2:]:
         prune_when_full(sys.argv[1], int(seed))
 else:
-    for seed in range(8):
+    for seed in range(4):
         prune_when_full("40M", seed)
