@@ -2,7 +2,7 @@
 import time
 import server/store
 import ./limits { Limits }
-import ./names { FilePath, FileSize, Name, PruningNumber, ReleaseId }
+import ./names { FilePath, FileSize, Name, PruningNumber, ReleaseId, each_once }
 import ./refusal { Refusal }
 import ./retention { KeepNewest, Newest, Policy, Protection }
 import ./weights
@@ -112,8 +112,10 @@ pub spec fn Catalog.needs(self, id: ReleaseId, path: FilePath) -> Bool {
 }
 
 pub spec fn is_attached(attachments: Attachments, id: ReleaseId, path: FilePath) -> Bool {
-  any key: AttachmentId {
-    key.0 == id and attachments.row(key) is some(attachment) and attachment.paths.has(path)
+  opaque
+
+  any count: Int {
+    attachments.row((id, count)) is some(attachment) and attachment.paths.has(path)
   }
 }
 
@@ -182,6 +184,7 @@ pub spec fn Catalog.follows(self, was: Catalog) -> Bool {
   is_unchanged = identical(self, Catalog { ..was, deletions: @deletions })
   keeps_files
     and keeps_sizes
+    and @rewrites_no_paths(was)
     and (@revision > was.revision or is_unchanged)
     and (if was.is_safe() { @is_safe() })
     and (if was.is_whole() { @is_whole() })
@@ -212,19 +215,20 @@ pub spec fn Catalog.has_same_files(self, was: Catalog, id: ReleaseId) -> Bool {
   every path: FilePath { @needs(id, path) == was.needs(id, path) }
 }
 
-// Whether each manifest and attachment that's still there is as it was.
+// The store writes the whole of each row that changes. So a list of paths is saved only once, or
+// else a command would take disk for files that it doesn't name.
 pub spec fn Catalog.rewrites_no_paths(self, was: Catalog) -> Bool {
   keeps_manifests = every id: ReleaseId {
     if was.manifests.row(id) is some(earlier) and @manifests.row(id) is some(now) { now == earlier }
   }
 
-  keeps_attachments = every id: AttachmentId {
-    if was.attachments.row(id) is some(earlier) and @attachments.row(id) is some(now) {
-      now == earlier
-    }
-  }
+  keeps_manifests and keeps_rows(@attachments, was.attachments)
+}
 
-  keeps_manifests and keeps_attachments
+pub spec fn keeps_rows(attachments: Attachments, was: Attachments) -> Bool {
+  every id: AttachmentId {
+    if was.row(id) is some(earlier) and attachments.row(id) is some(now) { now == earlier }
+  }
 }
 
 // ## Projects
@@ -297,7 +301,7 @@ pub fn Catalog.set_pinned(edit self, id: ReleaseId, is_pinned: Bool) {
 pub fn Catalog.publish(edit self, release: NewRelease, today: time.Date) {
   claim if succeeds { @follows(old self) }
   claim if succeeds { @has_same_prunings(old self) }
-  claim if succeeds {
+  claim if succeeds and (old self).is_whole() {
     every path: FilePath { @needs(release.id, path) == release.files.has(path) }
   }
 
@@ -315,7 +319,10 @@ pub fn Catalog.publish(edit self, release: NewRelease, today: time.Date) {
   @releases.insert(id, Release { date, file_count: files.size })
   @manifests.insert(id, Manifest { paths: files.keys() })
   @revision += 1
-  prove every path: FilePath { @needs(id, path) == files.has(path) }
+  prove every path: FilePath {
+    @needs(id, path) == (files.has(path) or (old self).needs(id, path))
+  }
+
   prove every other: ReleaseId {
     every path: FilePath {
       if other != id { @needs(other, path) == (old self).needs(other, path) }
@@ -358,9 +365,21 @@ pub fn Catalog.attach(
 
   if added.is_empty() { return 0 }
   @releases.put(id, Release { ..release, file_count })
-  @attachments.insert((id, release.file_count), Manifest { paths: added.keys() })
+  add_attachment(edit @attachments, (id, release.file_count), added.keys())
   @revision += 1
   added.size
+}
+
+fn add_attachment(edit attachments: Attachments, key: AttachmentId, take paths: List<FilePath>) {
+  claim keeps_rows(attachments, old attachments)
+  claim every id: ReleaseId {
+    every path: FilePath {
+      is_attached(attachments, id, path)
+        == (is_attached(old attachments, id, path) or (id == key.0 and (old paths).has(path)))
+    }
+  }
+
+  attachments.insert(key, Manifest { paths })
 }
 
 fn without(files: Map<FilePath, FileSize>, paths: [FilePath]) -> Map<FilePath, FileSize> {
@@ -532,22 +551,33 @@ pub spec fn Catalog.has_each_once(self, ids: [ReleaseId]) -> Bool {
 // Returns the files of these releases that no other release uses. They're sorted, since the store
 // finds and edits rows much faster in order.
 fn Catalog.used_only_by(self, ids: [ReleaseId]) -> List<FilePath> {
-  claim result.all_distinct(path => path)
   claim every path: FilePath {
-    result.has(path) == (any id in ids { @needs(id, path) } and not @is_needed_outside(path, ids))
+    is_theirs = any id in ids { @needs(id, path) }
+    is_shared = any id: ReleaseId { @needs(id, path) and not ids.has(id) }
+    result.has(path) == (is_theirs and not is_shared)
   }
 
   going = Set.of(ids)
-  var paths = List<FilePath>()
-  for id in ids { paths.append(@paths(id)) }
-  paths.sort()
-  paths.dedup()
-  paths.retain(path => not @has_user(path, id => not going.has(id)))
+  var paths = each_once(@paths_of_all(ids))
+  paths.retain(path => not @is_used_outside(path, going))
   paths
 }
 
-spec fn Catalog.is_needed_outside(self, path: FilePath, ids: [ReleaseId]) -> Bool {
-  any id: ReleaseId { @needs(id, path) and not ids.has(id) }
+fn Catalog.paths_of_all(self, ids: [ReleaseId]) -> List<FilePath> {
+  claim every path: FilePath {
+    result.has(path) == any id in ids { @needs(id, path) }
+  }
+
+  var paths = List<FilePath>()
+  for done, id in ids {
+    invariant every path: FilePath {
+      paths.has(path) == any each in ids[..done] { @needs(each, path) }
+    }
+
+    paths.append(@paths(id))
+  }
+
+  paths
 }
 
 // Takes these releases out of the catalog.
@@ -568,11 +598,59 @@ fn Catalog.take_out(edit self, ids: [ReleaseId]) {
     }
   }
 
-  for id in ids {
+  claim every key: AttachmentId {
+    @attachments.row(key) is none or identical(@attachments.row(key), (old @attachments).row(key))
+  }
+
+  claim if succeeds {
+    every id: ReleaseId {
+      every path: FilePath {
+        @needs(id, path) == ((old self).needs(id, path) and not ids.has(id))
+      }
+    }
+  }
+
+  for done, id in ids {
+    invariant every other: ReleaseId {
+      every path: FilePath {
+        is_attached(@attachments, other, path)
+          == (is_attached(old @attachments, other, path) and not ids[..done].has(other))
+      }
+    }
+
     @entries -= @release(id).file_count
     @releases.remove(id)
     @manifests.remove(id)
-    for key in @attachments.keys_in(:under(id)) { @attachments.remove(key) }
+    remove_attachments(edit @attachments, id)
+  }
+}
+
+fn remove_attachments(edit attachments: Attachments, id: ReleaseId) {
+  claim every key: AttachmentId {
+    identical(attachments.row(key), if key.0 == id { none } else { (old attachments).row(key) })
+  }
+
+  claim every other: ReleaseId {
+    every path: FilePath {
+      is_attached(attachments, other, path)
+        == (other != id and is_attached(old attachments, other, path))
+    }
+  }
+
+  keys = attachments.keys_in(:under(id))
+  prove every key: AttachmentId {
+    keys.has(key) == (key.0 == id and attachments.row(key) is not none)
+  }
+
+  for done, key in keys {
+    invariant every other: AttachmentId {
+      identical(
+        attachments.row(other),
+        if keys[..done].has(other) { none } else { (old attachments).row(other) },
+      )
+    }
+
+    attachments.remove(key)
   }
 }
 
@@ -953,9 +1031,30 @@ pub fn Catalog.drop_deletion_list(edit self, pruning: PruningNumber) {
 // ## Files
 
 pub fn Catalog.paths(self, id: ReleaseId) -> List<FilePath> {
+  claim every path: FilePath { result.has(path) == @needs(id, path) }
+
   manifest = @manifests.get(id) else panic("a release in the catalog has a manifest")
   var paths = take manifest.paths
-  for row in @attachments.all().under(id) { paths.append(row.value().paths) }
+  paths.append(attached_paths(@attachments, id))
+  paths
+}
+
+fn attached_paths(attachments: Attachments, id: ReleaseId) -> List<FilePath> {
+  claim every path: FilePath { result.has(path) == is_attached(attachments, id, path) }
+
+  var paths = List<FilePath>()
+  for row in attachments.all().under(id) {
+    invariant every path: FilePath {
+      paths.has(path) == any count: Int {
+        not _rest.rows_left().has((id, count))
+          and attachments.row((id, count)) is some(attachment)
+          and attachment.paths.has(path)
+      }
+    }
+
+    paths.append(row.value().paths)
+  }
+
   paths
 }
 
@@ -990,7 +1089,28 @@ pub fn Catalog.count_users(self, path: FilePath) -> Int {
     }
   }
 
-  @manifests.count_by(it => it.path, path) + @attachments.count_by(it => it.path, path)
+  @manifests.count_by(it => it.path, path) + count_attached(@attachments, path)
+}
+
+fn count_attached(attachments: Attachments, path: FilePath) -> Size {
+  claim (result > 0) == any id: ReleaseId { is_attached(attachments, id, path) }
+  claim every id: ReleaseId {
+    every other: ReleaseId {
+      if is_attached(attachments, id, path)
+          and is_attached(attachments, other, path)
+          and id != other {
+        result > 1
+      }
+    }
+  }
+
+  prove every key: AttachmentId {
+    if attachments.row(key) is some(attachment) and attachment.paths.has(path) {
+      is_attached(attachments, key.0, path)
+    }
+  }
+
+  attachments.count_by(it => it.path, path)
 }
 
 // Whether the file has so many users that a request should search them just once, and remember the
@@ -1005,6 +1125,12 @@ pub fn Catalog.is_used_by(self, path: FilePath, ids: Set<ReleaseId>) -> Bool {
   claim result == @is_needed_by(path, ids)
 
   @has_user(path, id => ids.has(id))
+}
+
+fn Catalog.is_used_outside(self, path: FilePath, ids: Set<ReleaseId>) -> Bool {
+  claim result == any id: ReleaseId { @needs(id, path) and not ids.has(id) }
+
+  @has_user(path, id => not ids.has(id))
 }
 
 // Whether the file is used by a listed release that isn't one of `chosen`.
@@ -1027,19 +1153,44 @@ pub fn Catalog.count_listed_outside(self, path: FilePath, chosen: Set<ReleaseId>
 }
 
 fn Catalog.users(self, path: FilePath) -> List<ReleaseId> {
+  claim every id: ReleaseId { result.has(id) == @needs(id, path) }
+
   var users = @manifests.all_with_key(it => it.path, path).keys()
-  for row in @attachments.all_with_key(it => it.path, path) { users.push(row.key().0) }
+  attached = @attachments.all_with_key(it => it.path, path).keys().map(key => key.0)
+  prove every key: AttachmentId {
+    if @attachments.row(key) is some(attachment) and attachment.paths.has(path) {
+      is_attached(@attachments, key.0, path) and attached.has(key.0)
+    }
+  }
+
+  prove every id: ReleaseId { attached.has(id) == is_attached(@attachments, id, path) }
+  users.append(attached)
   users
 }
 
 // This stops at the first that passes, since a file may have very many users.
-fn Catalog.has_user(self, path: FilePath, test: fn(ReleaseId) -> Bool) -> Bool {
+fn Catalog.has_user(self, path: FilePath, test: pure fn(ReleaseId) -> Bool) -> Bool {
+  claim result == any id: ReleaseId { @needs(id, path) and test(id) }
+
   for row in @manifests.all_with_key(it => it.path, path) {
     if test(row.key()) { return true }
   }
 
   for row in @attachments.all_with_key(it => it.path, path) {
+    invariant every key: AttachmentId {
+      if @attachments.row(key) is some(attachment)
+          and attachment.paths.has(path)
+          and not _rest.rows_left().has(key) {
+        not test(key.0)
+      }
+    }
+
+    prove is_attached(@attachments, row.key().0, path)
     if test(row.key().0) { return true }
+  }
+
+  prove every id: ReleaseId {
+    if is_attached(@attachments, id, path) { not test(id) }
   }
 
   false

@@ -66,10 +66,6 @@ pub fn run(
       and state.catalog.differs_only_in_files(old state.catalog, id)
   }
 
-  // The store writes the whole of each row that changes. So a list of paths is saved only once,
-  // or else a command would take disk for files that it doesn't name.
-  claim if succeeds { state.catalog.rewrites_no_paths(old state.catalog) } by { cases command }
-
   // PREVIEW saves the very preview that it shows. That's of the maintainer's marks and the catalog
   // as it stands, and has a number that's never been given before.
   claim if succeeds and command is :preview {

@@ -35,6 +35,16 @@ pub fn folders_of(path: FilePath) -> List<FilePath> {
   folders
 }
 
+// Sorts the paths, and drops repeats. A Set would take more memory.
+pub fn each_once(take paths: List<FilePath>) -> List<FilePath> {
+  claim result.all_distinct(path => path)
+  claim every path: FilePath { result.has(path) == (old paths).has(path) }
+
+  paths.sort()
+  paths.dedup()
+  paths
+}
+
 pub const max_file_size = 1 << 40
 
 pub type FileSize = Int where 0 <= it <= max_file_size

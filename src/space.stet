@@ -1,6 +1,6 @@
 // How much space removing some releases would free.
 import ./catalog { Catalog, few_users }
-import ./names { FilePath, FileSize, ReleaseId }
+import ./names { FilePath, FileSize, ReleaseId, each_once }
 
 // The number and the bytes of some files. Only proofs know which files they are, since a server may
 // have no room for a copy of their paths.
@@ -70,6 +70,7 @@ pub fn measure(catalog: Catalog, chosen: Set<ReleaseId>) -> Space {
 
     invariant every path in widely_shared { catalog.is_needed_by(path, done) }
 
+    // PUBLISH refuses a repeated path, but the proofs don't rely on that.
     paths = each_once(catalog.paths(id))
     for at, path in paths {
       invariant every other: FilePath {
@@ -94,16 +95,6 @@ pub fn measure(catalog: Catalog, chosen: Set<ReleaseId>) -> Space {
   }
 
   space
-}
-
-// PUBLISH refuses a repeated path, but the proofs don't rely on that. A Set would take more memory.
-fn each_once(take paths: List<FilePath>) -> List<FilePath> {
-  claim result.all_distinct(path => path)
-  claim every path: FilePath { result.has(path) == (old paths).has(path) }
-
-  paths.sort()
-  paths.dedup()
-  paths
 }
 
 // A listed release's bytes: those in files that no other listed release uses, and the rest.
