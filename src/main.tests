@@ -487,6 +487,17 @@ test "a write that can't be saved says so, and reads go on" {
   })
 }
 
+test "a request that has nothing to save still works on a full disk" {
+  with_server(() => {
+    wait_out_grace()
+    expect send("ann", "COLLECT 1") == old_list
+    set_disk_fault(:full)
+    expect send("ann", "PROJECT curl 0 0").starts_with("ERR unsaved ")
+    expect send("ann", "COLLECT 1") == old_list
+    expect send("ann", "ATTACH zlib 2\n200 new\nEND") == "OK added=0 files=2"
+  })
+}
+
 test "the grace period is the whole of --grace, from the confirmation and not the preview" {
   with_server(() => {
     send_sigterm()

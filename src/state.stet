@@ -7,13 +7,17 @@ import ./catalog { Catalog }
 import ./marks { Marks }
 import ./names { FilePath, ReleaseId }
 import ./prunings { Prunings }
+import ./receipts { Receipts }
 import ./safeguards
 
 pub type State {
   pub catalog: Catalog = Catalog(),
   pub marks: Marks = Marks(),
   pub prunings: Prunings = Prunings(),
+
+  // These two aren't saved.
   pub budget: Budget = Budget(),
+  pub receipts: Receipts = Receipts(),
 }
 
 pub State is store.Tables

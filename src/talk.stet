@@ -17,6 +17,7 @@ import ./limits { Limits }
 import ./proposal { Aim, Proposal }
 import ./protocol { Command, Request }
 import ./queries
+import ./receipts { Ticket }
 import ./refusal { Refusal }
 import ./replies
 import ./state { State, database }
@@ -85,19 +86,22 @@ fn serve_maintainer(
   grace: Duration,
   limits: Limits,
 ) {
+  claim before commands.run(_, name, _, _, _, _) { name == maintainer }
+
   loop {
     connection.mark_idle()  // A shutdown doesn't wait for a connection that is between requests.
     var shares = List<Share>()
     reply = match read_request(edit connection, edit shares, limits) {
       :quit => return connection.send(replies.ok())
-      :query(query) => in_own_task(:busy, () => {
+      :query(query) => in_own_task(:busy, _ => {
         read((state, now) => Frozen.of(queries.run(state, maintainer, query, now)))
       })
-      :command(command) => in_own_task(:unsaved, () => write(maintainer, command, grace, limits))
+      :command(command) =>
+        in_own_task(:unsaved, ticket => write(maintainer, command, ticket, grace, limits))
       :upload(upload) =>
-        in_own_task(:unsaved, () => write(maintainer, upload.finish(), grace, limits))
-      :propose(aim) => in_own_task(:unsaved, () => {
-        write(maintainer, :adopt(propose(maintainer, aim, limits)), grace, limits)
+        in_own_task(:unsaved, ticket => write(maintainer, upload.finish(), ticket, grace, limits))
+      :propose(aim) => in_own_task(:unsaved, ticket => {
+        write(maintainer, :adopt(propose(maintainer, aim, limits)), ticket, grace, limits)
       })
     } catch Refusal(refusal) {
       Frozen.of(replies.refused(refusal))
@@ -111,17 +115,28 @@ fn serve_maintainer(
 // When memory runs short, the runtime stops a task that holds much of it. This keeps that from
 // being the connection's, and fails with `if_stopped` instead. It tries again first, since other
 // requests may be about to end, and the memory of a large change comes back a second or two late.
-fn in_own_task(if_stopped: Refusal, work: concurrent fn() -> Reply fails Refusal) -> Reply {
+fn in_own_task(if_stopped: Refusal, work: concurrent fn(Ticket) -> Reply fails Refusal) -> Reply {
+  ticket = receipts.new_ticket()
   var tries = 1
   loop {
-    return tasks.isolated(work) catch tasks.StopReport(report) {
+    return tasks.isolated(() => work(ticket)) catch tasks.StopReport(report) {
       Log.line("a request was stopped: {report}")
-      if report.had_side_effect { return Frozen.of(replies.unsure()) }
+      if report.had_side_effect and may_be_saved(ticket) { return Frozen.of(replies.unsure()) }
       if report.reason is not :memory or tries == max_tries { fail if_stopped }
       if tasks.sleep(2s) is not :woke { fail if_stopped }
       tries += 1
       continue
     }
+  }
+}
+
+// This asks in a change, which comes after any that the store has been given and is still saving.
+fn may_be_saved(ticket: Ticket) -> Bool {
+  database.change(
+    rules.no_caller(),
+    (state, _) => state.receipts.may_have(ticket),
+  ) catch error.Error(_) {
+    true
   }
 }
 
@@ -162,7 +177,13 @@ fn read<T: Copy + Owned>(look: pure fn(State, Moment) -> T fails Refusal) -> T {
   cores.compute(() => look(state, now)) else fail Refusal.busy
 }
 
-fn write(maintainer: Str, command: Command, grace: Duration, limits: Limits) -> Reply {
+fn write(
+  maintainer: Str,
+  command: Command,
+  ticket: Ticket,
+  grace: Duration,
+  limits: Limits,
+) -> Reply {
   database.change(rules.no_caller(), (state, tx) => {
     claim before commands.run(_, _, _, now, _, _) { now == old tx.now }
 
@@ -171,6 +192,7 @@ fn write(maintainer: Str, command: Command, grace: Duration, limits: Limits) -> 
     revision = state.catalog.revision
     reply = commands.run(edit state, maintainer, command, tx.now, grace, limits)
     budget.charge(edit state, maintainer, command, revision, limits.memory)
+    state.receipts.add(ticket)
     Frozen.of(reply)
   }) catch error.Error(failure) {
     Log.line("can't save a change: {failure}")

@@ -1,6 +1,7 @@
 #!/usr/bin/env python3
 # Prunes through the built server when its memory is short.
-# test/filled.sh gives the argument "filled", for the tests that fill the server first.
+# test/filled.sh gives the argument "filled", for the tests that fill the server first, and
+# test/refused.sh gives "refused", for those of requests that there's no room for.
 import contextlib
 import itertools
 import re
@@ -118,6 +119,21 @@ def requests_with_no_room():
         console.ask("RESTORE 1")
 
 
+def collect_at_every_shortage():
+    """Wherever in a change the memory runs out, the reply says for certain whether it was saved."""
+    with Console("shortage", STET_MEMORY="8G") as console:
+        console.send_all(["PROJECT os 0 0", publish_os(0, pool(0, 10_000, 255)), "MARK os 0", "PREVIEW", "CONFIRM 1"])
+        time.sleep(1)
+    for megabytes in itertools.count(36, 12):
+        with Console("shortage", STET_MEMORY=f"{megabytes}M") as console:
+            _, last = console.reply_to("COLLECT 1")
+            if last.startswith("OK"):
+                assert megabytes > 36
+                return
+            assert last.startswith("ERR unsaved "), last
+            console.ask("PRUNING 1", " stage=pending ")
+
+
 def uploads_that_stall():
     """They can't take the room that a COLLECT needs, and they give back what they do take."""
     with Console("stalled", STET_MEMORY="64M") as console:
@@ -142,9 +158,11 @@ if sys.argv[1:] == ["filled"]:
     pruning_after_a_restart()
     large_replies()
     filled_in_the_grace_period()
+elif sys.argv[1:] == ["refused"]:
     requests_with_no_room()
+    collect_at_every_shortage()
+    too_full_to_prune()
+    uploads_that_stall()
 else:
     everything_in_rounds("256M", 80)
     everything_in_rounds("512M", 255)
-    too_full_to_prune()
-    uploads_that_stall()
