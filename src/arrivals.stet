@@ -5,7 +5,7 @@ pub shared port Arrivals = Tally { reserve, release }
 
 pub type Tally { room: Int }
 
-// There's room for two of the heaviest releases. A file takes about a fifth of its weight here.
+// This is more than one release may weigh. A file takes only about a sixth of its weight here.
 pub fn Tally.new(memory: Size) -> Tally { Tally { room: memory / 4 } }
 
 pub unique type Share { weight: Int } cleanup Arrivals.release(weight)

@@ -1,7 +1,7 @@
 // Keeps enough memory free to prune with, by refusing changes that would add too much weight.
 import server/store
 import ./catalog { Catalog }
-import ./limits { prunings_in_memory }
+import ./limits { own_memory, prunings_in_memory }
 import ./names { PruningNumber }
 import ./protocol { Command }
 import ./prunings { Pruning }
@@ -126,5 +126,5 @@ pub fn warn_if_too_full(state: State, memory: Size) {
 }
 
 fn advice(load: Load) -> LogLine {
-  "it takes STET_MEMORY={load.memory_needed().ceil_div(1 << 20)}M or more"
+  "it takes STET_MEMORY={(own_memory + load.memory_needed()).ceil_div(1 << 20)}M or more"
 }

@@ -4,8 +4,8 @@ import ./names { FilePath }
 
 const unsaved = "ERR unsaved nothing was changed; see the server's log"
 
-// A release may weigh 22,500 here, and a pruning 10,000.
-const memory = 180_000
+// A release may weigh 34,285 here, and a pruning 10,000.
+const memory = 240_000
 
 fn small_server() -> Desk {
   var desk = Desk(["PROJECT p 0 0"])
@@ -13,7 +13,7 @@ fn small_server() -> Desk {
   desk
 }
 
-// Each weighs 250, in a release whose version has two digits.
+// Each weighs 240, in a release whose version has two digits.
 fn files(prefix: Int, count: Size) -> Text {
   List.filled_by(count, at => "1 {100 + prefix}/{100 + at}").join(";")
 }
@@ -30,7 +30,7 @@ fn fill(edit desk: Desk, first: Int) -> Int {
 }
 
 // How many of those fit in the project, beside this much else.
-fn releases_that_fit(other: Int) -> Int { (memory - 1_500 - other) / 4_750 }
+fn releases_that_fit(other: Int) -> Int { (memory - 1_500 - other) / 4_740 }
 
 // Returns the pruning's number.
 fn confirm(edit desk: Desk, marking: Str) -> Text {
@@ -49,36 +49,37 @@ test "the catalog stops growing where a pruning would have no room, and DONE giv
   var desk = small_server()
   expect fill(edit desk, 10) == releases_that_fit(5 * 10_000)
   expect desk.send("ATTACH p 10; {files(0, 20)}") == unsaved
-  expect desk.send("PROJECT q 0 0") == unsaved
   expect desk.send("ATTACH p 10; {files(10, 1)}") == "OK added=0 files=1"
   expect desk.send("PUBLISH p 10 2020-01-01; 1 a").starts_with("ERR exists ")
 
   finish(edit desk, confirm(edit desk, "PROPOSE all"))
-  expect fill(edit desk, 50) == 1  // The pruning's own row has taken some of it.
+  expect fill(edit desk, 50) == 2
+  desk.accept("PROJECT q 0 0")
+  expect desk.send("PROJECT r 0 0") == unsaved
 }
 
 test "a heavy release keeps room for itself until its list is done" {
   var desk = small_server()
-  desk.accept("PUBLISH p 99 2020-01-01; {files(0, 62)}")
-  expect fill(edit desk, 10) == releases_that_fit(6 * 20_000)
+  desk.accept("PUBLISH p 99 2020-01-01; {files(0, 100)}")
+  expect fill(edit desk, 10) == releases_that_fit(6 * 28_500)
 
   number = confirm(edit desk, "MARK p 99")
   expect fill(edit desk, 30) == 0
   desk.now += grace
   desk.accept("COLLECT {number}")
   record = 500 + 156
-  expect 12 + fill(edit desk, 30) == releases_that_fit(6 * 62 * 235 + record)
+  expect 14 + fill(edit desk, 30) == releases_that_fit(6 * 100 * 222 + record)
   desk.accept("DONE {number}")
-  expect 19 + fill(edit desk, 50) == releases_that_fit(5 * 10_000 + record)
+  expect 22 + fill(edit desk, 50) == releases_that_fit(5 * 10_000 + record)
 }
 
 test "a catalog that's too full for its memory takes no new pruning, but finishes what it can" {
   var desk = Desk(["PROJECT p 0 0"])
-  for version in 10..50 {
+  for version in 10..60 {
     desk.accept("PUBLISH p {version} 2020-01-01; {files(version, 1)}")
   }
 
-  number = confirm(edit desk, "PROPOSE 20")
+  number = confirm(edit desk, "PROPOSE 30")
   for request in ["MARK p 49", "PREVIEW"] { desk.accept(request) }
 
   desk.limits = Limits { memory }
@@ -88,7 +89,7 @@ test "a catalog that's too full for its memory takes no new pruning, but finishe
 }
 
 type Version = Int where 10 <= it <= 17
-type Count = Int where 1 <= it <= 70
+type Count = Int where 1 <= it <= 130
 type Number = Int where 1 <= it <= 4
 
 type Step =
@@ -149,5 +150,5 @@ test "with 8G, the largest catalog that the counts allow has room" {
   file = weights.of_file(FilePath("x".repeat(255)), 128)
   total = 100_000 * (weights.project + weights.release) + 2_000_000 * file
   expect Load { total, heaviest: 10_000 * weights.release + 200_000 * file }.memory_needed()
-    < 8 << 30
+    < Limits.for_server(8 << 30).memory
 }

@@ -10,12 +10,21 @@ import ./refusal { Refusal }
 pub data Limits {
   releases: Size = 10_000,
   files: Size = 200_000,
-  memory: Size = system.no_limit,  // the server's, in bytes
+  memory: Size = system.no_limit,  // the bytes that the server has, besides `own_memory`
 }
 
-// With 8G of memory, nothing that's within the limits on counts can pass these.
-pub const prunings_in_memory = 18
-const releases_in_memory = 8
+// What the server takes with an empty catalog.
+pub const own_memory = 8 << 20
+
+// Takes STET_MEMORY, or else the machine's memory.
+pub fn Limits.for_server(all_memory: Int) -> Limits {
+  Limits { memory: max(all_memory - own_memory, 0) }
+}
+
+// These limit weight, as shares of the memory. With ample memory, only the counts are limits.
+pub const prunings_in_memory = 24
+const releases_in_memory = 7
+const ample_memory = (8 << 30) - own_memory
 
 const max_release_files = 100_000
 
@@ -26,7 +35,7 @@ pub fn Limits.refusal(self, releases: Int, files: Int, weight: Int) -> Refusal? 
   if files > @files { return :over_limit(@files, "files in the marked releases") }
 
   max_weight = @memory / prunings_in_memory
-  if releases > 1 and weight > max_weight {
+  if @memory < ample_memory and releases > 1 and weight > max_weight {
     return :over_limit(max_weight, "bytes of weight in the marked releases")
   }
 

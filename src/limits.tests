@@ -2,10 +2,10 @@ import ./desk { Desk, grace }
 import ./names { FilePath }
 import ./weights
 
-// A release may weigh 12,375 here, and a pruning 5,500. Each file below weighs 225.
+// A release may weigh 11,850 here, and a pruning 3,456. Each file below weighs 210.
 fn small_server() -> Desk {
   var desk = Desk(["PROJECT p 0 0"])
-  desk.limits = Limits { memory: 99_000 }
+  desk.limits = Limits { memory: 82_950 }
   desk
 }
 
@@ -13,7 +13,7 @@ fn lines(first: Int, count: Size) -> Text {
   List.filled_by(count, at => "1 {100 + first + at}").join(";")
 }
 
-const too_heavy = "ERR limit there can be at most 12375 bytes of weight in a release"
+const too_heavy = "ERR limit there can be at most 11850 bytes of weight in a release"
 
 test "a release may reach the limit on its weight, but not pass it" {
   var desk = small_server()
@@ -36,7 +36,7 @@ test "a release that's heavier than a pruning may be is pruned by itself" {
   desk.accept("PUBLISH p 1 2020-01-01; {lines(0, 35)}")
   desk.accept("PUBLISH p 2 2021-01-01; 1 z")
   expect desk.send("MARK p 1 2")
-    == "ERR limit there can be at most 5500 bytes of weight in the marked releases"
+    == "ERR limit there can be at most 3456 bytes of weight in the marked releases"
   expect desk.send("PROPOSE all")
     == "* p 1 2020-01-01\nOK releases=1 files=35 freed=35 shared=0 left=1"
 
@@ -46,7 +46,7 @@ test "a release that's heavier than a pruning may be is pruned by itself" {
 }
 
 test "with 8G, weight refuses nothing that the counts allow" {
-  limits = Limits { memory: 8 << 30 }
+  limits = Limits.for_server(8 << 30)
   file = weights.of_file(FilePath("x".repeat(255)), 128)
   limits.check_release(100_000, weights.release + 100_000 * file)
   expect limits.refusal(10_000, 200_000, 10_000 * weights.release + 200_000 * file) is none

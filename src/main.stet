@@ -48,7 +48,7 @@ fn main() {
   options = cli.read<Options>("pruner")
   tokens = config.tokens_from_env("TOKENS")
   data: Path = options.data?.path() else "data"
-  limits = Limits { memory: runtime.read(:memory_limit) else system.no_limit }
+  limits = Limits.for_server(runtime.read(:memory_limit) else system.no_limit)
   with saved_state.Store = database.open_in(data, store_options),
       Arrivals = arrivals.Tally(limits.memory) {
     budget.warn_if_too_full(database.state(), limits.memory)

@@ -273,11 +273,11 @@ fn Model.has_room_for(self, ids: [Id]) -> Bool {
   marked = @releases.filter(each => @marks_with(ids).has(each.id))
   marked.size <= @limits.releases
     and @count_files(@marks_with(ids)) <= @limits.files
-    and (marked.size <= 1 or marked.sum(each => each.weight()) <= @limits.memory / 18)
+    and (marked.size <= 1 or marked.sum(each => each.weight()) <= @limits.memory / 24)
 }
 
 // A path, a project and a version each have two bytes here.
-fn Release.weight(self) -> Int { 4_500 + @files.size * (200 + 5 * 6) }
+fn Release.weight(self) -> Int { 4_500 + @files.size * (180 + 6 * 6) }
 
 fn Model.choose(self, order: [Id], target: Int, heeds_limits: Bool) -> List<Id> {
   var taken = List<Id>()
@@ -323,7 +323,7 @@ fn Model.proposal_reply(self, target: Int, options: Options) -> Text {
   } else if @count_files(@marks_with(first)) > @limits.files {
     "ERR limit there can be at most {@limits.files} files in the marked releases"
   } else {
-    "ERR limit there can be at most {@limits.memory / 18} bytes of weight in the marked releases"
+    "ERR limit there can be at most {@limits.memory / 24} bytes of weight in the marked releases"
   }
 }
 
@@ -705,7 +705,7 @@ fn compare_under_tight_limits(seed: u32, options: Options) {
   })
 
   // The first has room for one release, and the second for two that have three files between them.
-  by_weight = [4_600, 9_690].map(weight => Limits { memory: 18 * weight })
+  by_weight = [4_600, 9_648].map(weight => Limits { memory: 24 * weight })
   for limits in by_count + by_weight {
     model.limits = limits
     desk.limits = limits

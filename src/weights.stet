@@ -1,7 +1,7 @@
 // The weight of each thing that's stored, which is how many bytes of memory it's allowed for.
 // Weights go by the catalog alone, so a restart can't change them as it does the memory in use.
 //
-// They're nearly twice what the rows take. The rest is for reads, for the rows that a change
+// They're about twice what the rows take. The rest is for reads, for the rows that a change
 // copies, and because the runtime gives requests only three quarters of the memory.
 // test/shapes.py checks that they're enough.
 import ./names { FilePath, ReleaseId }
@@ -11,7 +11,7 @@ pub const release = 4_500
 pub const pruning = 500
 
 // `name_bytes` is the size of its project's name and its version, which its rows repeat.
-pub fn of_file(path: FilePath, name_bytes: Int) -> Int { 200 + 5 * (path.size + name_bytes) }
+pub fn of_file(path: FilePath, name_bytes: Int) -> Int { 180 + 6 * (path.size + name_bytes) }
 
 pub fn of_files(paths: [FilePath], id: ReleaseId) -> Int {
   paths.sum(path => of_file(path, id.project.size + id.version.size))

@@ -241,7 +241,7 @@ def publish_too_many_snapshots(console):
 
 def second_choice_in_full_memory(users):
     """Ranking the whole catalog mustn't need room for a copy of its paths."""
-    with Console(f"second-{users}", STET_MEMORY="100M") as console:
+    with Console(f"second-{users}", STET_MEMORY="110M") as console:
         publish_too_many_snapshots(console)
         fill_memory(console, users, 60)
         assert console.ask("PROPOSE 1") == ["snap iso 2021-01-01"]
@@ -250,7 +250,7 @@ def second_choice_in_full_memory(users):
 
 def large_second_choice():
     """The second choice may be about as heavy as the memory lets a pruning be."""
-    with Console("second-large", STET_MEMORY="700M") as console:
+    with Console("second-large", STET_MEMORY="1000M") as console:
         publish_too_many_snapshots(console)
         console.ask("PROJECT os 0 0")
         for n in range(700):

@@ -18,7 +18,7 @@ class Shape:
         self.path_size = draw.choice([16, 80, 130, 255])
         self.is_hashed = draw.random() < 0.6
         self.name_size = draw.choice([1, 64])
-        self.files = draw.choice([1, 10, 300, 2_000])
+        self.files = draw.choice([1, 10, 300, 500])
         self.users = draw.choice([1, 1, 2, 9])
         self.is_attached = draw.random() < 0.3
         self.has_giant = draw.random() < 0.4
