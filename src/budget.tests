@@ -73,6 +73,25 @@ test "a heavy release keeps room for itself until its list is done" {
   expect 22 + fill(edit desk, 50) == releases_that_fit(5 * 10_000 + record)
 }
 
+test "marks can't take the room for pruning, nor keep one release from being pruned" {
+  name = "p".repeat(64)
+  var desk = Desk(["PROJECT {name} 0 0"])
+  desk.limits = Limits { memory: 10 * memory }
+  for version in 10..999 {
+    if desk.send("PUBLISH {name} {version} 2020-01-01; 1 a") == unsaved { break }
+  }
+
+  var maintainers = 0
+  while desk.send("PROPOSE all") != unsaved {
+    maintainers += 1
+    desk.maintainer = "{maintainers}"
+  }
+
+  expect maintainers > 0 and weigh(desk.state).memory_needed() <= 11 * memory
+  numbers = List.filled_by(10, at => confirm(edit desk, "MARK {name} {100 + at}"))
+  for number in numbers { finish(edit desk, number) }
+}
+
 test "a catalog that's too full for its memory takes no new pruning, but finishes what it can" {
   var desk = Desk(["PROJECT p 0 0"])
   for version in 10..60 {
@@ -136,7 +155,8 @@ test "whatever has happened, the estimate isn't too low, and every release can b
     load = weigh(desk.state)
     expect load.memory_needed() <= memory * 11 / 10
     if desk.state.budget.estimate.get(only_row) is some(estimate) {
-      expect estimate.total >= load.total and estimate.heaviest >= load.heaviest
+      expect estimate.catalog >= load.catalog and estimate.records >= load.records
+      expect estimate.heaviest >= load.heaviest
     }
   }
 
@@ -148,7 +168,7 @@ test "whatever has happened, the estimate isn't too low, and every release can b
 
 test "with 8G, the largest catalog that the counts allow has room" {
   file = weights.of_file(FilePath("x".repeat(255)), 128)
-  total = 100_000 * (weights.project + weights.release) + 2_000_000 * file
-  expect Load { total, heaviest: 10_000 * weights.release + 200_000 * file }.memory_needed()
+  catalog = 100_000 * (weights.project + weights.release) + 2_000_000 * file
+  expect Load { catalog, heaviest: 10_000 * weights.release + 200_000 * file }.memory_needed()
     < Limits.for_server(8 << 30).memory
 }
