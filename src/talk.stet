@@ -86,7 +86,7 @@ fn serve_maintainer(
   grace: Duration,
   limits: Limits,
 ) {
-  claim before commands.run(_, name, _, _, _, _) { name == maintainer }
+  claim before commands.run(_, name, _, _, given, _) { name == maintainer and given == grace }
 
   loop {
     connection.mark_idle()  // A shutdown doesn't wait for a connection that is between requests.
