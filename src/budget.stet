@@ -111,6 +111,9 @@ const only_row = 0
 pub fn charge(edit state: State, maintainer: Str, command: Command, revision: Int, memory: Size) {
   claim identical(state, State { ..old state, budget: state.budget })
 
+  // However full the server is, this never stands in the way of finishing a pruning.
+  claim if command is :restore(_) | :collect(_) | :done(_) { succeeds }
+
   if command is :attach(_, _) and state.catalog.revision == revision { return }
   added = added_by(command, maintainer, state) else return
   load = match state.budget.estimate.get(only_row)?.plus(added) {

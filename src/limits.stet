@@ -31,6 +31,8 @@ const max_release_files = 100_000
 // Returns why this many releases, with this many files and this weight, can't all be marked, or
 // none if they can. A single release always fits, whatever it weighs.
 pub fn Limits.refusal(self, releases: Int, files: Int, weight: Int) -> Refusal? {
+  claim if releases <= min(@releases, 1) and files <= @files { result is none }
+
   if releases > @releases { return :over_limit(@releases, "marks") }
   if files > @files { return :over_limit(@files, "files in the marked releases") }
 
