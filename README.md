@@ -122,9 +122,30 @@ If the old releases that PROPOSE picks would pass either of those two limits, it
 
 If that falls short, it's `ERR limit`, and your marks are unchanged. PROPOSE searches no further, so some other set may still reach the target within the limits, such as a few releases that free a large file only together. MARK those yourself, or use `PROPOSE all` with options that keep to them.
 
-The catalog is kept in memory. A full one with the longest paths took 2 GB, and its reads took up to 7 s, or 19 to 28 s for a PROPOSE that took every release and then chose again. SPACE took under 3 s, and others are served while it runs. The largest COLLECT or PUBLISH held everyone else up for as long as 10 s. An ATTACH saves only the files that it adds. Put `--data` on a disk that has room, since nothing can be confirmed unless it can be saved.
+A full catalog with the longest paths took 2 GB, and its reads took up to 7 s, or 19 to 28 s for a PROPOSE that took every release and then chose again. SPACE took under 3 s, and others are served while it runs. The largest COLLECT or PUBLISH holds everyone else up for as long as 10 s, however its files are named. An ATTACH saves only the files that it adds. Put `--data` on a disk that has room, since nothing can be confirmed unless it can be saved.
 
-Once the catalog fills three quarters of the memory (`STET_MEMORY`, or the machine's), PUBLISH is refused, and so is an ATTACH that adds files. You can still browse, and prune a few releases at a time. A larger MARK, PROPOSE, COLLECT or RESTORE may get `ERR unsaved` or lose its connection, and then needs more memory. PROPOSE keeps no copy of the catalog's paths, but like RELEASES and ATTACH it needs room for one release's paths, and a few hundred bytes for each listed release. SPACE needs that much too, and as much again for each project. MARK and COLLECT need as much for each of the newest releases that a policy keeps.
+### Memory
+The catalog is kept in memory, and the server always keeps enough free to show it and prune it. It goes by *weight*, which doesn't change with a restart:
+
+| Each | Weighs, in bytes |
+|-|-|
+| File in a release, or on a deletion list | 180, and 6 for each byte of its path and of any release's project and version |
+| Release, besides its files | 4,500 |
+| Project | 1,500 |
+| Confirmed pruning, kept for good | 500 |
+| Release that's named in marks, a preview or such a pruning | 150, and 2 for each byte of its project and version |
+
+Take the memory (`STET_MEMORY`, or the machine's), less 8M for the server itself. Of that:
+- **A release may weigh a seventh, and a pruning a 24th, but a single release always fits in a pruning.** These work as the limits above do, with `ERR limit` and `left=`. With 8G or more, only the limits above apply.
+- **The total weight has to fit, with five times the heaviest pruning to spare.** That's a 24th of the memory, unless a release, a pending pruning or a deletion list is heavier. A PUBLISH, an ATTACH or a PROJECT that would break this is `ERR unsaved`, and the log says how much memory it needs.
+
+So a catalog needs 8M and 1.27 times its weight, or if it's more, 8M, its weight and five times its heaviest release. With paths of 80 bytes, that's about 85M for each 100,000 files. 512M holds 600,000 of those, and prunes 31,000 at a time. A release of 100,000 needs about 470M, and 8G holds a catalog at every limit.
+
+Marks, previews and prunings may use a tenth more, so a full server can be pruned. Past that they're `ERR unsaved`, except for one release at a time. RESTORE, COLLECT and DONE are never refused for weight, and DONE gives the room back.
+
+A data folder that was filled with more memory, or by an earlier version, still opens. If it's over by more than that tenth, the log says so at the start, with the memory that it needs, and nothing new can be marked or confirmed until it has that.
+
+A request can still be short of memory while many large ones are running, or their replies are waiting to be read. It's tried again for a few seconds, and then gets `ERR busy` if it only reads, or else `ERR unsaved`. Uploads that haven't been answered may weigh a quarter of the memory between them, and one that doesn't fit is `ERR unsaved` after its END. In each case nothing has changed, and the connection stays open.
 
 ## What's proved
 These rules hold after any run of commands, starting from an empty catalog. The proofs don't cover reading a request or wording its reply, and they trust Stet's store and the machine's clock. They go by the policies, pins, dates and sizes that are saved. It's only tested that those are the ones that you sent, and that a pin or a policy stays until someone changes it.
@@ -137,6 +158,7 @@ These rules hold after any run of commands, starting from an empty catalog. The 
 - A release's files change only by an ATTACH that names it, and only while it's listed.
 - After an ATTACH that's accepted, the release has just its earlier files and all that were sent, at the sizes that were sent.
 - ATTACH changes no other release, and no pin, mark, policy, pruning or deletion list.
+- No command edits a list of paths that an earlier PUBLISH or ATTACH saved. How much of the disk it takes is only tested.
 
 **Space**
 - The `freed` of a set of marks counts just the files that a marked release uses and no other listed release does, each once. That includes any that a retired release still has, so COLLECT may free less.
@@ -165,11 +187,12 @@ These rules hold after any run of commands, starting from an empty catalog. The 
 - RESTORE lists again just the releases that its pruning retired, as they were.
 
 **What isn't refused**
-- CONFIRM accepts your latest preview once, if the catalog and your marks are unchanged and no policy protects a mark.
+- CONFIRM accepts your latest preview once, if the catalog and your marks are unchanged and no policy protects a mark. It may then still be refused for weight (see Memory).
 - RESTORE accepts a pending pruning, and so does COLLECT once it's due, unless it's blocked.
 - COLLECT and DONE accept a pruning that's collected and not yet done.
+- RESTORE, COLLECT and DONE are never refused for weight, and nor is a single release for the weight of one pruning.
 
-It isn't proved that an accepted request then finishes and is saved. A crash, a panic, one of the checks below, or a lack of disk or memory can still stop it. A large COLLECT can run out of memory long before PUBLISH is refused (see REVIEWS.md).
+It isn't proved that an accepted request then finishes and is saved. A crash, a panic, one of the checks below, or a lack of disk or memory can still stop it. That the rule under Memory leaves it enough is only tested.
 
 **Sign-in**
 - A connection can't read or change the saved data until its token has been accepted, and its requests run under the name of that token's owner. Checking the token is left to Stet's library.
@@ -193,7 +216,9 @@ The rest, including:
 - the parsing of requests, and the writing of replies, down to the rows of a preview or a deletion list, and which marks a reply's totals are for;
 - that no path is inside another, since the proofs compare whole paths;
 - the sizes in RELEASES and FILES, and the limits, including that no pruning passes them after an ATTACH;
+- the weights and the rule on memory, that a full server can be browsed and pruned, and that a request that's short of memory gets its ERR;
+- that an earlier version's data folder opens, and that COLLECT isn't slow for hashes;
 - that the grace period is the one given to `--grace`, and that a wrong token is refused;
 - races between maintainers, that a refused request changes nothing, and that saved changes survive crashes and bad disks.
 
-src/model.tests compares the console with a plain model, on random requests from two maintainers. test/largest.py, test/attach.sh, test/proposals.sh and test/space.sh run large requests through the built server, and `slow/full.sh tmp/main 7071` does so at every limit.
+src/model.tests compares the console with a plain model, on random requests from two maintainers. test/largest.py, test/attach.sh, test/proposals.sh and test/space.sh run large requests through the built server, test/memory.py and test/shapes.py fill small ones, and test/disk.py and test/hashes.py measure its disk and its time. `slow/full.sh tmp/main 7071` runs it at every limit.
