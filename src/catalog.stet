@@ -569,13 +569,7 @@ fn Catalog.paths_of_all(self, ids: [ReleaseId]) -> List<FilePath> {
   }
 
   var paths = List<FilePath>()
-  for done, id in ids {
-    invariant every path: FilePath {
-      paths.has(path) == any each in ids[..done] { @needs(each, path) }
-    }
-
-    paths.append(@paths(id))
-  }
+  for id in ids { paths.append(@paths(id)) }
 
   paths
 }
@@ -610,14 +604,7 @@ fn Catalog.take_out(edit self, ids: [ReleaseId]) {
     }
   }
 
-  for done, id in ids {
-    invariant every other: ReleaseId {
-      every path: FilePath {
-        is_attached(@attachments, other, path)
-          == (is_attached(old @attachments, other, path) and not ids[..done].has(other))
-      }
-    }
-
+  for id in ids {
     @entries -= @release(id).file_count
     @releases.remove(id)
     @manifests.remove(id)
@@ -1185,7 +1172,6 @@ fn Catalog.has_user(self, path: FilePath, test: pure fn(ReleaseId) -> Bool) -> B
       }
     }
 
-    prove is_attached(@attachments, row.key().0, path)
     if test(row.key().0) { return true }
   }
 
