@@ -83,7 +83,7 @@ class Console(Connection):
         started = time.monotonic()
         self.data = data
         command = [os.environ["PROGRAM"], "--listen", f"127.0.0.1:{PORT}", "--data", data, "--grace", "1s"]
-        settings["TOKENS"] = f"ann:{TOKEN}"
+        settings = {"TOKENS": f"ann:{TOKEN}", "STET_MEMORY": "8G", **settings}
         self.server = subprocess.Popen(command, env=settings, stdout=subprocess.PIPE, stderr=log)
         assert self.server.stdout.readline().startswith(b"listening")
         print(f"{time.monotonic() - started:6.2f}s start on {data}")

@@ -20,7 +20,7 @@ def in_order(version, number):
 
 def largest_collect():
     files = [[by_hash(version, number) for number in range(1_000)] for version in range(200)]
-    with Console("hashes", STET_MEMORY="8G") as console:
+    with Console("hashes") as console:
         console.send_all(["PROJECT os 0 0"] + [publish_os(version, paths) for version, paths in enumerate(files)])
         console.send_all(["PROPOSE all", "PREVIEW", "CONFIRM 1"])
         time.sleep(1)
@@ -42,7 +42,7 @@ def work_by_request(name_of):
         "DONE": ["DONE 1"],
     }
     work = {}
-    with Console(name_of.__name__, STET_MEMORY="8G") as console:
+    with Console(name_of.__name__) as console:
         console.ask("PROJECT os 0 0")
         for kind, requests in batches.items():
             if kind == "COLLECT":

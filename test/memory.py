@@ -95,7 +95,7 @@ def filled_in_the_grace_period():
 
 def too_full_to_prune():
     """The folder was filled with more memory than it has now. The log says how much it needs."""
-    with Console("too-full", STET_MEMORY="8G") as console:
+    with Console("too-full") as console:
         console.send_all(["PROJECT os 0 0", *itertools.islice(releases_from(0), 140), "PROPOSE all", "PREVIEW"])
     with open("log", "w") as log, Console("too-full", log, STET_MEMORY="64M") as console:
         [needed] = re.findall(r"too full for this memory.* STET_MEMORY=(\d+M)", open("log").read())
@@ -109,7 +109,7 @@ def too_full_to_prune():
 
 def requests_with_no_room():
     """Each gets one ERR and changes nothing, and the connection is still good."""
-    with Console("no-room", STET_MEMORY="8G") as console:
+    with Console("no-room") as console:
         console.send_all(["PROJECT os 0 0", publish_os(0, pool(0, 100_000)), "MARK os 0", "PREVIEW", "CONFIRM 1"])
         time.sleep(1)
     with Console("no-room", STET_MEMORY="72M") as console:
@@ -121,7 +121,7 @@ def requests_with_no_room():
 
 def collect_at_every_shortage():
     """Wherever in a change the memory runs out, the reply says for certain whether it was saved."""
-    with Console("shortage", STET_MEMORY="8G") as console:
+    with Console("shortage") as console:
         console.send_all(["PROJECT os 0 0", publish_os(0, pool(0, 10_000, 255)), "MARK os 0", "PREVIEW", "CONFIRM 1"])
         time.sleep(1)
     for megabytes in itertools.count(36, 12):
