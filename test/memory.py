@@ -143,7 +143,7 @@ def uploads_that_stall():
         with contextlib.ExitStack() as stack:
             others = [stack.enter_context(Connection()) for _ in range(40)]
             for number, other in enumerate(others):
-                other.socket.sendall(publish_os(f"s{number}", pool("s", 12_000)).removesuffix("END").encode())
+                other.socket.sendall(publish_os(f"s{number}", pool("s", 11_000)).removesuffix("END").encode())
             time.sleep(1)
             console.send_all(["COLLECT 1", "DONE 1"])
             for other in others[::2]:
@@ -151,7 +151,7 @@ def uploads_that_stall():
                 other.ask("PROJECTS")
         time.sleep(1)
         for version in range(10):
-            console.ask(publish_os(f"new{version}", pool("s", 12_000)).replace(" os ", " gone "), "ERR missing ")
+            console.ask(publish_os(f"new{version}", pool("s", 11_000)).replace(" os ", " gone "), "ERR missing ")
 
 
 if sys.argv[1:] == ["filled"]:
