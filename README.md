@@ -114,7 +114,7 @@ Options narrow only what's added. Your present marks stay and count toward the t
 `PROPOSE all` takes every candidate in the chosen order, even one that frees nothing, and passes over each that would take your marks past a limit. Its reply ends with `left=N`, the number passed over. If that isn't 0, preview and confirm, and then send it again. It's never `ERR unreachable` or `ERR limit`.
 
 ## Limits
-The catalog holds 100,000 projects and 100,000 releases, with 2,000,000 files between them, counting a shared file once for each release. A release may have 100,000 files, of up to 1 TiB each. One pruning may have 10,000 releases and 200,000 files, counted the same way, so prune more than that in rounds.
+The catalog holds 100,000 projects and 100,000 releases, with 2,000,000 files between them, counting a shared file once for each release. A release may have 100,000 files, of up to 1 TiB each. One pruning may have 10,000 releases and 200,000 files, counted the same way, so prune more than that in rounds. A server with little memory has lower limits (see Memory).
 
 ATTACH keeps to the limits on the catalog and on a release, where a file that's passed over doesn't count again. But it may take someone's marks past those of one pruning. Their PREVIEW is then `ERR limit`, and nothing can be added to their marks, until they unmark enough.
 
@@ -122,7 +122,7 @@ If the old releases that PROPOSE picks would pass either of those two limits, it
 
 If that falls short, it's `ERR limit`, and your marks are unchanged. PROPOSE searches no further, so some other set may still reach the target within the limits, such as a few releases that free a large file only together. MARK those yourself, or use `PROPOSE all` with options that keep to them.
 
-A full catalog with the longest paths took 2 GB, and its reads took up to 7 s, or 19 to 28 s for a PROPOSE that took every release and then chose again. SPACE took under 3 s, and others are served while it runs. The largest COLLECT or PUBLISH holds everyone else up for as long as 10 s, however its files are named. An ATTACH saves only the files that it adds. Put `--data` on a disk that has room, since nothing can be confirmed unless it can be saved.
+A full catalog with the longest paths took 2 GB, and its reads took up to 7 s, or up to 30 s for a PROPOSE that took every release and then chose again. SPACE took under 3 s, and others are served while it runs. The largest COLLECT or PUBLISH holds everyone else up for as long as 10 s, however its files are named. An ATTACH saves only the files that it adds. Put `--data` on a disk that has room, since nothing can be confirmed unless it can be saved.
 
 ### Memory
 The catalog is kept in memory, and the server always keeps enough free to show it and prune it. It goes by *weight*, which doesn't change with a restart:
