@@ -48,6 +48,15 @@ Once it's due, get the list. Delete its files, and only then send DONE:
 
 test/run.sh does all of this from a shell script, on real files.
 
+## What a maintainer should know
+- **A token can't contain a space.** The server starts with such a token, but nobody can sign in with it.
+- **Policies go by date, and not by version.** A backport that comes out after your main release becomes the newest, and the main release may then be proposed for removal. Pin the main release, or make a project for each branch.
+- **A wrong date or a wrong attached size can't be corrected.** It stays until the release has been pruned, so check it before you send it.
+- **Thousands of single MARKs take minutes.** Use PROPOSE, or name many versions in one MARK.
+- **Only one maintainer should work from a deletion list.** Any maintainer can fetch it or send its DONE, and the others aren't told. After DONE the list is never given again, and no copy of it may be used, since its paths may name new files.
+- **Read a long reply as it arrives.** A client that reads nothing of one for 60 s has its connection reset.
+- **A data folder that was saved before commit b8acabb may hold nested paths,** such as `latest` and `latest/lib.so`, and nothing checks for them. With such a folder, make sure that no path on a deletion list has a needed file inside it.
+
 ## The protocol
 A request is a line of words. A reply is any number of rows that begin with `* `, and then a line that begins with `OK`, or with `ERR` and a word for the reason. **Don't delete from a list until its `OK` has arrived.** Pass its paths as arguments, as `xargs rm --` does, since a shell may expand one that's pasted into a command.
 
@@ -72,6 +81,8 @@ A request is a line of words. A reply is any number of rows that begin with `* `
 | `HELP`, `QUIT` | |
 
 A pending pruning is *blocked* while a policy would protect one of its releases if that pruning alone were restored, as when a policy is tightened in the grace period. Once it's due, its COLLECT is `ERR protected`, and names one such release. Its releases stay retired until you RESTORE it. If it stops being blocked, because the policy is loosened, a newer release is listed or time passes, it can be collected with no new grace period.
+
+A finished pruning is kept for good, so PRUNING can always show it.
 
 A request that gets `ERR` has changed nothing, except that after `ERR unsure`, or no reply, it may have been saved, or be about to be.
 
@@ -116,7 +127,7 @@ Options narrow only what's added. Your present marks stay and count toward the t
 ## Limits
 The catalog holds 100,000 projects and 100,000 releases, with 2,000,000 files between them, counting a shared file once for each release. A release may have 100,000 files, of up to 1 TiB each. One pruning may have 10,000 releases and 200,000 files, counted the same way, so prune more than that in rounds. A server with little memory has lower limits (see Memory).
 
-ATTACH keeps to the limits on the catalog and on a release, where a file that's passed over doesn't count again. But it may take someone's marks past those of one pruning. Their PREVIEW is then `ERR limit`, and nothing can be added to their marks, until they unmark enough.
+ATTACH keeps to the limits on the catalog and on a release, where a file that's passed over doesn't count again. But it may take someone's marks past those of one pruning. Those stay marked. But until they unmark enough, their PREVIEW is `ERR limit`, as is a MARK or a PROPOSE that would add to them, and `PROPOSE all` passes over every candidate.
 
 If the old releases that PROPOSE picks would pass either of those two limits, it chooses once more, as `order=largest` does at once. It ranks the candidates by the bytes that each alone would add to what your marks free, most first, and oldest first where they tie. It takes them in that order until the target is met, passing over each that would take your marks past a limit. Then it spares each that the target can do without, the last taken first.
 
