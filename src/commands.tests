@@ -632,6 +632,19 @@ test "PROPOSE all spares no release, even one that frees nothing" {
     == "* iso 1 2021-01-01\nOK releases=7 files=1 freed=900 shared=3000000 (2.9 MiB)"
 }
 
+test "a release of no bytes is spared by a target, but PROPOSE all takes it" {
+  var desk = docs_in_the_older()
+  desk.accept("PUBLISH z 0 2019-01-01; 0 empty")
+  expect desk.send("PROPOSE 1") == "* z 1 2020-01-01\nOK releases=1 files=2 freed=120 shared=0"
+  desk.accept("CLEAR")
+  expect desk.send("PROPOSE all before=2020-01-01")
+    == "* z 0 2019-01-01\nOK releases=1 files=1 freed=0 shared=0 left=0"
+
+  for request in ["PREVIEW", "CONFIRM 1"] { desk.accept(request) }
+  desk.now += grace
+  expect desk.send("COLLECT 1") == "* empty\nOK files=1 freed=0"
+}
+
 test "where only some fit, the order says which PROPOSE all takes" {
   var desk = three_projects()
   desk.limits = Limits { releases: 2 }
@@ -774,6 +787,24 @@ test "the deletion list comes when the grace period ends, and is given until it'
   expect desk.send("DONE 1") == "OK"
   expect desk.send("COLLECT 1") == "ERR stage pruning 1 is done"
   expect desk.send("PRUNINGS") == "OK prunings=0"
+}
+
+fn docs_in_the_older() -> Desk {
+  Desk(["PROJECT z 0 0", "PUBLISH z 1 2020-01-01; 100 a; 20 doc", "PUBLISH z 2 2021-01-01; 200 b"])
+}
+
+test "a second COLLECT and a DONE leave the revision, and so a preview, as they were" {
+  var desk = docs_in_the_older()
+  prune(edit desk, "z 1", 1)
+  desk.now += grace
+  for request in ["COLLECT 1", "MARK z 2", "PREVIEW"] { desk.accept(request) }
+  expect desk.send("PROJECTS").ends_with("OK projects=1 revision=5")
+
+  desk.maintainer = "bo"
+  for request in ["COLLECT 1", "DONE 1"] { desk.accept(request) }
+  expect desk.send("PROJECTS").ends_with("OK projects=1 revision=5")
+  desk.maintainer = "ann"
+  expect desk.send("CONFIRM 2").starts_with("OK pruning=2 retired=1 ")
 }
 
 test "a pruning that was called off never gives a list" {
@@ -968,6 +999,20 @@ test "a pinned release stays pinned, and its attached files go when it does" {
     == "ERR retired zlib 1.2 was retired by pruning 1"
   desk.now += grace
   expect desk.send("COLLECT 1") == "* manual.pdf\n* z12.sig\n* z12.tgz\nOK files=3 freed=695"
+}
+
+test "a file that's published in one release and attached to another outlasts the first" {
+  var desk = docs_in_the_older()
+  desk.accept("ATTACH z 2; 20 doc")
+  prune(edit desk, "z 1", 1)
+  expect desk.send("FILES z 1")
+    == "* a bytes=100 releases=1\n* doc bytes=20 releases=2\nOK files=2 bytes=120"
+  expect desk.rows("RELEASES z") == ["2 2021-01-01 removable own=220 shared=0"]
+
+  desk.now += grace
+  expect desk.send("COLLECT 1") == "* a\nOK files=1 freed=100"
+  expect desk.rows("FILES z 2").has("doc bytes=20 releases=1")
+  expect desk.send("FILES z 1") == "ERR missing there's no release z 1"
 }
 
 test "an ATTACH that's refused adds none of its files" {

@@ -190,6 +190,45 @@ test "attached files survive a power failure, and refused ones leave no trace" {
   })
 }
 
+fn publish_two_releases() {
+  expect send("ann", "PROJECT z 0 0") == "OK"
+  expect send("ann", "PUBLISH z 1 2020-01-01\n100 a\n20 doc\nEND") == "OK files=2"
+  expect send("ann", "PUBLISH z 2 2021-01-01\n200 b\nEND") == "OK files=1"
+}
+
+test "a release that's pruned and published again has none of its old attachments" {
+  with_server(() => {
+    publish_two_releases()
+    expect send("ann", "ATTACH z 2\n5 b.sig\nEND") == "OK added=1 files=2"
+    expect send("ann", "MARK z 2\nPREVIEW\nCONFIRM 1").contains("OK pruning=1 ")
+    move_clock(week)
+    expect send("ann", "COLLECT 1\nDONE 1") == "* b\n* b.sig\nOK files=2 freed=205\nOK"
+    expect send("ann", "PUBLISH z 2 2021-01-01\n7 c\nEND") == "OK files=1"
+
+    send_sigterm()
+    restart()
+    expect send("ann", "FILES z 2") == "* c bytes=7 releases=1\nOK files=1 bytes=7"
+    expect send("ann", "ATTACH z 2\n6 b.sig\nEND") == "OK added=1 files=2"
+  })
+}
+
+test "an empty line is refused wherever it is, a file may have 1 TiB, and END may have spaces" {
+  with_server(() => {
+    publish_two_releases()
+    for (request, reply) in [
+      ("", "ERR unknown there's no such command; try HELP"),
+      ("ATTACH z 2\n1 x\n\nEND", "ERR bad for file 2, expected size path"),
+      (
+        "ATTACH z 2\n1099511627777 x\nEND",
+        "ERR bad for file 1, expected a size from 0 to 1099511627776",
+      ),
+      ("ATTACH z 2\n1099511627776 x\n end ", "OK added=1 files=2"),
+    ] {
+      expect send("ann", request) == reply
+    }
+  })
+}
+
 test "a line that's too long closes the connection" {
   with_server(() => {
     reply = write_bytes("ann", "{"x".repeat(5_000)}\n", 1s)

@@ -9,7 +9,7 @@ import shutil
 import sys
 import time
 
-from console import Connection, Console, pool, publish_os
+from console import Connection, Console, attach, pool, publish_os
 
 
 def figure(line, name):
@@ -46,6 +46,29 @@ def everything_in_rounds(memory, length):
                 break
         assert sorted(listed) == sorted(path for paths in files for path in paths)
         assert freed == 200_000_000
+
+
+def heaviest_release():
+    too_heavy = "ERR limit there can be at most 8388608 bytes of weight in a release\n"
+    paths = pool(1, 12_366)
+    with Console("heaviest", STET_MEMORY="64M") as console:
+        console.ask("PROJECT os 0 0")
+        console.ask(publish_os(1, paths), too_heavy)
+        console.ask(publish_os(1, paths[:-1]), "OK files=12365\n")
+    with Console("heaviest", STET_MEMORY="64M") as console:
+        console.ask(attach("os", 1, paths[-1:], 1_000), too_heavy)
+        console.ask("MARK os 1", "OK releases=1 files=12365 freed=12365000 (11.8 MiB) shared=0\n")
+
+
+def marks_that_outgrow_their_weight():
+    paths = pool(2, 1_796)
+    with Console("heavy-marks", STET_MEMORY="64M") as console:
+        console.send_all(["PROJECT os 0 0", publish_os(1, pool(1, 1_800)), publish_os(2, paths[:-1])])
+        console.send_all(["MARK os 1 2", "PREVIEW"])
+        console.ask(attach("os", 2, paths[-1:], 1_000), "OK added=1 files=1796\n")
+        console.ask("PREVIEW", "ERR limit there can be at most 2446677 bytes of weight in the marked releases\n")
+        console.ask("UNMARK os 1")
+        console.ask("PREVIEW", "OK preview=2 releases=1 files=1796 freed=1796000 (1.7 MiB) shared=0\n")
 
 
 def pruning_after_a_restart():
@@ -164,5 +187,7 @@ elif sys.argv[1:] == ["refused"]:
     too_full_to_prune()
     uploads_that_stall()
 else:
+    heaviest_release()
+    marks_that_outgrow_their_weight()
     everything_in_rounds("256M", 80)
     everything_in_rounds("512M", 255)
