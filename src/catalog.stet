@@ -1,6 +1,7 @@
 // What the mirror holds. Other modules can read the catalog's tables, but can't write them.
 import time
 import server/store
+import ./file_lists { FileLists }
 import ./limits { Limits }
 import ./names { FilePath, FileSize, Name, PruningNumber, ReleaseId, each_once }
 import ./refusal { Refusal }
@@ -35,39 +36,6 @@ pub ReleaseIndexes is store.Indexes<ReleaseId, Release> {
   }
 }
 
-// The files that one request gave a release. They're kept apart from its row, and never edited,
-// since they're many and the store writes the whole of a row that changes.
-pub data Manifest { paths: List<FilePath> }
-
-pub data ManifestIndexes { path: store.Index<FilePath> }
-
-pub ManifestIndexes is store.Indexes<ReleaseId, Manifest> {
-  fn add_keys(edit self, _id: ReleaseId, manifest: Manifest) {
-    claim every path: FilePath {
-      @path.has(path) == ((old @path).has(path) or manifest.paths.has(path))
-    }
-
-    for path in manifest.paths { @path.add(path) }
-  }
-}
-
-// Names the files of one ATTACH, by their release and the number of files that it had until then.
-pub type AttachmentId = (ReleaseId, Int)
-
-pub data AttachmentIndexes { path: store.Index<FilePath> }
-
-pub AttachmentIndexes is store.Indexes<AttachmentId, Manifest> {
-  fn add_keys(edit self, _id: AttachmentId, attachment: Manifest) {
-    claim every path: FilePath {
-      @path.has(path) == ((old @path).has(path) or attachment.paths.has(path))
-    }
-
-    for path in attachment.paths { @path.add(path) }
-  }
-}
-
-type Attachments = store.Table<AttachmentId, Manifest, store.InMemory, AttachmentIndexes>
-
 // A file that no release uses any more, and that someone may be deleting at this moment.
 pub data Deletion { pruning: PruningNumber, size: FileSize }
 
@@ -83,11 +51,7 @@ pub type Catalog {
   pub readonly projects: store.Table<Name, Policy> = store.Table(),
   pub readonly releases: store.Table<ReleaseId, Release, store.InMemory, ReleaseIndexes> =
     store.Table(),
-
-  // A release has the files in its manifest, and those in its attachments.
-  pub readonly manifests: store.Table<ReleaseId, Manifest, store.InMemory, ManifestIndexes> =
-    store.Table(),
-  pub readonly attachments: Attachments = store.Table(),
+  pub readonly file_lists: FileLists = FileLists(),
 
   // A file has one row here, however many releases use it.
   pub readonly sizes: store.Table<FilePath, FileSize> = store.Table(),
@@ -101,22 +65,14 @@ pub type Catalog {
   pub readonly entries: Int = 0,
 }
 
-pub Catalog is store.Tables
+// The file lists' tables are saved under the names that they had as the catalog's own.
+pub Catalog is store.Tables { file_lists as store.flat }
 
 pub fn Catalog.new() -> Catalog { Catalog {} }
 
 // Whether the release is in the catalog, listed or retired, and has this file.
 pub spec fn Catalog.needs(self, id: ReleaseId, path: FilePath) -> Bool {
-  (@manifests.row(id) is some(manifest) and manifest.paths.has(path))
-    or is_attached(@attachments, id, path)
-}
-
-pub spec fn is_attached(attachments: Attachments, id: ReleaseId, path: FilePath) -> Bool {
-  opaque
-
-  any count: Int {
-    attachments.row((id, count)) is some(attachment) and attachment.paths.has(path)
-  }
+  @file_lists.holds(id, path)
 }
 
 pub spec fn Catalog.lists(self, id: ReleaseId) -> Bool {
@@ -138,11 +94,10 @@ pub spec fn Catalog.is_safe(self) -> Bool {
   }
 }
 
-// Every release has its manifest, so that `needs` overlooks none. Just their files have a size.
+// Every release has its list of files, so that `needs` overlooks none. Just their files have a
+// size.
 pub spec fn Catalog.is_whole(self) -> Bool {
-  has_manifests = every id: ReleaseId {
-    (@releases.row(id) is none) == (@manifests.row(id) is none)
-  }
+  has_lists = every id: ReleaseId { (@releases.row(id) is not none) == @file_lists.knows(id) }
 
   has_sizes = every id: ReleaseId {
     every path: FilePath {
@@ -158,7 +113,7 @@ pub spec fn Catalog.is_whole(self) -> Bool {
     }
   }
 
-  has_manifests and has_sizes and has_no_strays
+  has_lists and has_sizes and has_no_strays
 }
 
 // What every change to the catalog does. It keeps the catalog safe and whole, a release that's
@@ -184,7 +139,7 @@ pub spec fn Catalog.follows(self, was: Catalog) -> Bool {
   is_unchanged = identical(self, Catalog { ..was, deletions: @deletions })
   keeps_files
     and keeps_sizes
-    and @rewrites_no_paths(was)
+    and @file_lists.rewrites_nothing(was.file_lists)
     and (@revision > was.revision or is_unchanged)
     and (if was.is_safe() { @is_safe() })
     and (if was.is_whole() { @is_whole() })
@@ -213,22 +168,6 @@ pub spec fn Catalog.differs_only_in_files(self, was: Catalog, id: ReleaseId) -> 
 
 pub spec fn Catalog.has_same_files(self, was: Catalog, id: ReleaseId) -> Bool {
   every path: FilePath { @needs(id, path) == was.needs(id, path) }
-}
-
-// The store writes the whole of each row that changes. So a list of paths is saved only once, or
-// else a command would take disk for files that it doesn't name.
-pub spec fn Catalog.rewrites_no_paths(self, was: Catalog) -> Bool {
-  keeps_manifests = every id: ReleaseId {
-    if was.manifests.row(id) is some(earlier) and @manifests.row(id) is some(now) { now == earlier }
-  }
-
-  keeps_manifests and keeps_rows(@attachments, was.attachments)
-}
-
-pub spec fn keeps_rows(attachments: Attachments, was: Attachments) -> Bool {
-  every id: AttachmentId {
-    if was.row(id) is some(earlier) and attachments.row(id) is some(now) { now == earlier }
-  }
 }
 
 // ## Projects
@@ -317,7 +256,7 @@ pub fn Catalog.publish(edit self, release: NewRelease, today: time.Date) {
 
   @enter_files(files)
   @releases.insert(id, Release { date, file_count: files.size })
-  @manifests.insert(id, Manifest { paths: files.keys() })
+  @file_lists.publish(id, files.keys())
   @revision += 1
   prove every path: FilePath {
     @needs(id, path) == (files.has(path) or (old self).needs(id, path))
@@ -365,21 +304,9 @@ pub fn Catalog.attach(
 
   if added.is_empty() { return 0 }
   @releases.put(id, Release { ..release, file_count })
-  add_attachment(edit @attachments, (id, release.file_count), added.keys())
+  @file_lists.attach(id, release.file_count, added.keys())
   @revision += 1
   added.size
-}
-
-fn add_attachment(edit attachments: Attachments, key: AttachmentId, take paths: List<FilePath>) {
-  claim keeps_rows(attachments, old attachments)
-  claim every id: ReleaseId {
-    every path: FilePath {
-      is_attached(attachments, id, path)
-        == (is_attached(old attachments, id, path) or (id == key.0 and (old paths).has(path)))
-    }
-  }
-
-  attachments.insert(key, Manifest { paths })
 }
 
 fn without(files: Map<FilePath, FileSize>, paths: [FilePath]) -> Map<FilePath, FileSize> {
@@ -511,7 +438,7 @@ pub fn Catalog.remove(edit self, ids: [ReleaseId], pruning: PruningNumber) {
   claim if (old self).has_each_once(ids) { succeeds }
   claim if succeeds { @follows(old self) }
   claim if succeeds {
-    every id in ids { @manifests.row(id) is none }
+    every id in ids { not @file_lists.knows(id) }
   }
 
   claim if succeeds {
@@ -580,22 +507,18 @@ fn Catalog.take_out(edit self, ids: [ReleaseId]) {
   claim identical(self, Catalog {
     ..old self,
     releases: @releases,
-    manifests: @manifests,
-    attachments: @attachments,
+    file_lists: @file_lists,
     entries: @entries,
   })
 
   claim if succeeds {
     every id: ReleaseId {
       @releases.row(id) == (if ids.has(id) { none } else { (old @releases).row(id) })
-        and identical(@manifests.row(id), if ids.has(id) { none } else { (old @manifests).row(id) })
+        and @file_lists.knows(id) == ((old @file_lists).knows(id) and not ids.has(id))
     }
   }
 
-  claim every key: AttachmentId {
-    @attachments.row(key) is none or identical(@attachments.row(key), (old @attachments).row(key))
-  }
-
+  claim @file_lists.rewrites_nothing(old @file_lists)
   claim if succeeds {
     every id: ReleaseId {
       every path: FilePath {
@@ -607,38 +530,9 @@ fn Catalog.take_out(edit self, ids: [ReleaseId]) {
   for id in ids {
     @entries -= @release(id).file_count
     @releases.remove(id)
-    @manifests.remove(id)
-    remove_attachments(edit @attachments, id)
-  }
-}
-
-fn remove_attachments(edit attachments: Attachments, id: ReleaseId) {
-  claim every key: AttachmentId {
-    identical(attachments.row(key), if key.0 == id { none } else { (old attachments).row(key) })
   }
 
-  claim every other: ReleaseId {
-    every path: FilePath {
-      is_attached(attachments, other, path)
-        == (other != id and is_attached(old attachments, other, path))
-    }
-  }
-
-  keys = attachments.keys_in(:under(id))
-  prove every key: AttachmentId {
-    keys.has(key) == (key.0 == id and attachments.row(key) is not none)
-  }
-
-  for done, key in keys {
-    invariant every other: AttachmentId {
-      identical(
-        attachments.row(other),
-        if keys[..done].has(other) { none } else { (old attachments).row(other) },
-      )
-    }
-
-    attachments.remove(key)
-  }
+  @file_lists.remove(ids)
 }
 
 // Moves these files to the pruning's deletion list.
@@ -1020,33 +914,11 @@ pub fn Catalog.drop_deletion_list(edit self, pruning: PruningNumber) {
 pub fn Catalog.paths(self, id: ReleaseId) -> List<FilePath> {
   claim every path: FilePath { result.has(path) == @needs(id, path) }
 
-  manifest = @manifests.get(id) else panic("a release in the catalog has a manifest")
-  var paths = take manifest.paths
-  paths.append(attached_paths(@attachments, id))
-  paths
-}
-
-fn attached_paths(attachments: Attachments, id: ReleaseId) -> List<FilePath> {
-  claim every path: FilePath { result.has(path) == is_attached(attachments, id, path) }
-
-  var paths = List<FilePath>()
-  for row in attachments.all().under(id) {
-    invariant every path: FilePath {
-      paths.has(path) == any count: Int {
-        not _rest.rows_left().has((id, count))
-          and attachments.row((id, count)) is some(attachment)
-          and attachment.paths.has(path)
-      }
-    }
-
-    paths.append(row.value().paths)
-  }
-
-  paths
+  @file_lists.paths(id)
 }
 
 pub fn Catalog.size(self, path: FilePath) -> FileSize {
-  @sizes.get(path) else panic("a file in a manifest has a size")
+  @sizes.get(path) else panic("a file in a release has a size")
 }
 
 // Counts a shared file once for each of these releases that has it.
@@ -1054,55 +926,15 @@ pub fn Catalog.count_files(self, ids: [ReleaseId]) -> Int {
   ids.sum(id => Int(@release(id).file_count))
 }
 
-// This copies no paths, since it has to work in a catalog that has outgrown its memory.
-pub fn Catalog.weight(self, id: ReleaseId) -> Int {
-  var weight = @manifests.read(id, it => weights.of_files(it.paths, id))
-    else panic("a release in the catalog has a manifest")
-  for row in @attachments.all().under(id) {
-    weight += row.read(it => weights.of_files(it.paths, id))
-  }
-
-  weights.release + weight
-}
+pub fn Catalog.weight(self, id: ReleaseId) -> Int { weights.release + @file_lists.weight(id) }
 
 pub fn Catalog.weigh_all(self, ids: [ReleaseId]) -> Int { ids.sum(id => @weight(id)) }
 
-// Counts the releases that use the file, whether they're listed or retired.
-pub fn Catalog.count_users(self, path: FilePath) -> Int {
-  claim (result > 0) == any id: ReleaseId { @needs(id, path) }
-  claim every id: ReleaseId {
-    every other: ReleaseId {
-      if @needs(id, path) and @needs(other, path) and id != other { result > 1 }
-    }
-  }
-
-  @manifests.count_by(it => it.path, path) + count_attached(@attachments, path)
-}
-
-fn count_attached(attachments: Attachments, path: FilePath) -> Size {
-  claim (result > 0) == any id: ReleaseId { is_attached(attachments, id, path) }
-  claim every id: ReleaseId {
-    every other: ReleaseId {
-      if is_attached(attachments, id, path)
-          and is_attached(attachments, other, path)
-          and id != other {
-        result > 1
-      }
-    }
-  }
-
-  prove every key: AttachmentId {
-    if attachments.row(key) is some(attachment) and attachment.paths.has(path) {
-      is_attached(attachments, key.0, path)
-    }
-  }
-
-  attachments.count_by(it => it.path, path)
-}
-
 // Whether the file has so many users that a request should search them just once, and remember the
 // answer. Such files are few, and a server may have no room to remember something about every file.
-pub fn Catalog.is_widely_shared(self, path: FilePath) -> Bool { @count_users(path) > few_users }
+pub fn Catalog.is_widely_shared(self, path: FilePath) -> Bool {
+  @file_lists.count_users(path) > few_users
+}
 
 pub spec fn Catalog.is_needed_by(self, path: FilePath, ids: Set<ReleaseId>) -> Bool {
   any id: ReleaseId { ids.has(id) and @needs(id, path) }
@@ -1111,73 +943,30 @@ pub spec fn Catalog.is_needed_by(self, path: FilePath, ids: Set<ReleaseId>) -> B
 pub fn Catalog.is_used_by(self, path: FilePath, ids: Set<ReleaseId>) -> Bool {
   claim result == @is_needed_by(path, ids)
 
-  @has_user(path, id => ids.has(id))
+  @file_lists.has_user(path, id => ids.has(id))
 }
 
 fn Catalog.is_used_outside(self, path: FilePath, ids: Set<ReleaseId>) -> Bool {
   claim result == any id: ReleaseId { @needs(id, path) and not ids.has(id) }
 
-  @has_user(path, id => not ids.has(id))
+  @file_lists.has_user(path, id => not ids.has(id))
 }
 
 // Whether the file is used by a listed release that isn't one of `chosen`.
 pub fn Catalog.is_listed_outside(self, path: FilePath, chosen: Set<ReleaseId>) -> Bool {
   claim result == any id: ReleaseId { @needs(id, path) and @lists(id) and not chosen.has(id) }
 
-  @has_user(path, id => not chosen.has(id) and @is_listed(id))
+  @file_lists.has_user(path, id => not chosen.has(id) and @is_listed(id))
 }
 
 pub fn Catalog.listed_users(self, path: FilePath) -> List<ReleaseId> {
   claim every id: ReleaseId { result.has(id) == (@needs(id, path) and @lists(id)) }
 
-  var users = @users(path)
+  var users = @file_lists.users(path)
   users.retain(id => @is_listed(id))
   users
 }
 
 pub fn Catalog.count_listed_outside(self, path: FilePath, chosen: Set<ReleaseId>) -> Int {
-  @users(path).count(id => not chosen.has(id) and @is_listed(id))
-}
-
-fn Catalog.users(self, path: FilePath) -> List<ReleaseId> {
-  claim every id: ReleaseId { result.has(id) == @needs(id, path) }
-
-  var users = @manifests.all_with_key(it => it.path, path).keys()
-  attached = @attachments.all_with_key(it => it.path, path).keys().map(key => key.0)
-  prove every key: AttachmentId {
-    if @attachments.row(key) is some(attachment) and attachment.paths.has(path) {
-      is_attached(@attachments, key.0, path) and attached.has(key.0)
-    }
-  }
-
-  prove every id: ReleaseId { attached.has(id) == is_attached(@attachments, id, path) }
-  users.append(attached)
-  users
-}
-
-// This stops at the first that passes, since a file may have very many users.
-fn Catalog.has_user(self, path: FilePath, test: pure fn(ReleaseId) -> Bool) -> Bool {
-  claim result == any id: ReleaseId { @needs(id, path) and test(id) }
-
-  for row in @manifests.all_with_key(it => it.path, path) {
-    if test(row.key()) { return true }
-  }
-
-  for row in @attachments.all_with_key(it => it.path, path) {
-    invariant every key: AttachmentId {
-      if @attachments.row(key) is some(attachment)
-          and attachment.paths.has(path)
-          and not _rest.rows_left().has(key) {
-        not test(key.0)
-      }
-    }
-
-    if test(row.key().0) { return true }
-  }
-
-  prove every id: ReleaseId {
-    if is_attached(@attachments, id, path) { not test(id) }
-  }
-
-  false
+  @file_lists.users(path).count(id => not chosen.has(id) and @is_listed(id))
 }

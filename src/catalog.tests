@@ -1,6 +1,7 @@
 // These tests break each of the store's rules on purpose, which the commands never do. They're here
 // because only this module can write the catalog's tables.
 import ./desk { Desk, grace }
+import ./file_lists { FileList }
 
 fn zlib(version: Name) -> ReleaseId { ReleaseId { project: "zlib", version } }
 
@@ -34,8 +35,12 @@ fn rule_broken_by(desk: Desk, make_edit: fn(edit Catalog)) -> Text {
   desk.broken_rule(draft) else ""
 }
 
+fn force_manifest(edit catalog: Catalog, version: Name, take paths: List<FilePath>) {
+  catalog.file_lists.manifests.put(zlib(version), FileList { paths })
+}
+
 fn force_attachment(edit catalog: Catalog, version: Name, path: FilePath) {
-  catalog.attachments.put((zlib(version), 1), Manifest { paths: [path] })
+  catalog.file_lists.attachments.put((zlib(version), 1), FileList { paths: [path] })
 }
 
 test "a needed file can't get onto a deletion list, from either side" {
@@ -44,28 +49,26 @@ test "a needed file can't get onto a deletion list, from either side" {
   deletion = Deletion { pruning: PruningNumber(1), size: 1 }
   expect rule_broken_by(desk, it => it.deletions.put(each("z2", "docs", "z4.sig"), deletion))
     == rule
-  expect rule_broken_by(desk, it => it.manifests.put(zlib("6"), Manifest { paths: ["gone"] }))
-    == rule
-  expect rule_broken_by(desk, it => it.manifests.put(zlib("2"), Manifest { paths: ["z2", "gone"] }))
-    == rule
+  expect rule_broken_by(desk, it => force_manifest(edit it, "6", ["gone"])) == rule
+  expect rule_broken_by(desk, it => force_manifest(edit it, "2", ["z2", "gone"])) == rule
   expect rule_broken_by(desk, it => force_attachment(edit it, "2", "gone")) == rule
 }
 
 test "a release can't lose its files" {
   desk = mirror()
-  rule = "a release keeps its manifest"
-  expect rule_broken_by(desk, it => it.manifests.remove(zlib("2"))) == rule
-  expect rule_broken_by(desk, it => it.manifests.put(zlib("2"), Manifest { paths: [] })) == rule
-  expect rule_broken_by(desk, it => it.attachments.remove((zlib("4"), 1))) == rule
+  rule = "a release keeps its files"
+  expect rule_broken_by(desk, it => it.file_lists.manifests.remove(zlib("2"))) == rule
+  expect rule_broken_by(desk, it => force_manifest(edit it, "2", [])) == rule
+  expect rule_broken_by(desk, it => it.file_lists.attachments.remove((zlib("4"), 1))) == rule
 }
 
 test "a release can gain a file only while it's listed, and never in place of another" {
-  rule = "a release keeps its manifest"
+  rule = "a release keeps its files"
   (version, broken): (Name, Str) = each(("2", ""), ("1", rule), ("4", rule))
   expect rule_broken_by(mirror(), it => force_attachment(edit it, version, "z5")) == broken
 
   paths: List<FilePath> = each(["z2", "z3"], ["z3", "z4"], ["docs", "z1", "z3"])
-  expect rule_broken_by(mirror(), it => it.manifests.put(zlib(version), Manifest { paths })) == rule
+  expect rule_broken_by(mirror(), it => force_manifest(edit it, version, paths)) == rule
 }
 
 test "a release can't be removed while it's listed, or in its grace period" {

@@ -1,42 +1,44 @@
 // What no change to the catalog may do, whichever command makes it. Each function compares the
 // catalog before and after a change, and reads only the rows that the change touched.
 import time
-import ./catalog { Catalog, Manifest }
+import ./catalog { Catalog }
+import ./file_lists { FileList, FileLists }
 import ./names { FilePath }
 
 // A file that's put on a deletion list is in no release, and a release that's added, or that
 // gains files, has no file that's on one.
 pub fn spares_needed_files(before: Catalog, after: Catalog) -> Bool {
+  FileLists { manifests, attachments } = after.file_lists
   after.deletions.all_changes(before.deletions, (path, _, deletion) => {
-    deletion is none or has_lost_its_users(path, before, after)
+    deletion is none or has_lost_its_users(path, before.file_lists, after.file_lists)
   })
-    and after.manifests.all_changes(before.manifests, (_, _, added) => is_spared(added, after))
-    and after.attachments.all_changes(before.attachments, (_, _, added) => is_spared(added, after))
+    and manifests.all_changes(before.file_lists.manifests, (_, _, list) => is_spared(list, after))
+    and attachments.all_changes(
+      before.file_lists.attachments,
+      (_, _, list) => is_spared(list, after),
+    )
 }
 
 // This searches the indexes of `before`, since those of `after` are slow in a large change.
-fn has_lost_its_users(path: FilePath, before: Catalog, after: Catalog) -> Bool {
+fn has_lost_its_users(path: FilePath, before: FileLists, after: FileLists) -> Bool {
   manifests = before.manifests.all_with_key(it => it.path, path).keys()
   attachments = before.attachments.all_with_key(it => it.path, path).keys()
   not manifests.any(id => after.manifests.has(id))
     and not attachments.any(id => after.attachments.has(id))
 }
 
-fn is_spared(manifest: Manifest?, catalog: Catalog) -> Bool {
-  if manifest is some(added) {
-    added.paths.all(path => not catalog.deletions.has(path))
-  } else {
-    true
-  }
+fn is_spared(list: FileList?, catalog: Catalog) -> Bool {
+  if list is some(added) { added.paths.all(path => not catalog.deletions.has(path)) } else { true }
 }
 
 // A release has one manifest, from when it's published until it's removed. It gains attachments
 // only while it's listed, and keeps them as long. None of these is ever edited.
-pub fn keeps_manifests(before: Catalog, after: Catalog) -> Bool {
-  after.manifests.all_changes(before.manifests, (id, was, manifest) => {
+pub fn keeps_file_lists(before: Catalog, after: Catalog) -> Bool {
+  FileLists { manifests, attachments } = after.file_lists
+  manifests.all_changes(before.file_lists.manifests, (id, was, manifest) => {
     was is none or (manifest is none and not after.releases.has(id))
   })
-    and after.attachments.all_changes(before.attachments, ((id, _), was, attachment) => {
+    and attachments.all_changes(before.file_lists.attachments, ((id, _), was, attachment) => {
       if was is none {
         before.is_listed(id)
       } else {
@@ -45,7 +47,7 @@ pub fn keeps_manifests(before: Catalog, after: Catalog) -> Bool {
     })
     and after.releases.all_changes(
       before.releases,
-      (id, was, _) => was is not none or after.manifests.has(id),
+      (id, was, _) => was is not none or manifests.has(id),
     )
 }
 
@@ -60,8 +62,8 @@ pub fn waits_out_grace(before: Catalog, after: Catalog, now: Moment) -> Bool {
 pub fn counts_every_change(before: Catalog, after: Catalog) -> Bool {
   is_unchanged = after.projects.all_changes(before.projects, (_, _, _) => false)
     and after.releases.all_changes(before.releases, (_, _, _) => false)
-    and after.manifests.all_changes(before.manifests, (_, _, _) => false)
-    and after.attachments.all_changes(before.attachments, (_, _, _) => false)
+    and after.file_lists.manifests.all_changes(before.file_lists.manifests, (_, _, _) => false)
+    and after.file_lists.attachments.all_changes(before.file_lists.attachments, (_, _, _) => false)
     and after.sizes.all_changes(before.sizes, (_, _, _) => false)
   after.revision > before.revision or (after.revision == before.revision and is_unchanged)
 }

@@ -80,7 +80,7 @@ pub fn measure(catalog: Catalog, chosen: Set<ReleaseId>) -> Space {
       }
 
       if widely_shared.has(path) { continue }
-      users = catalog.count_users(path)
+      users = catalog.file_lists.count_users(path)
       if users > 1 and catalog.is_used_by(path, done) { continue }
       if users > few_users { widely_shared.add(path) }
 

@@ -98,8 +98,8 @@ pub State is saved_state.Stored {
       safeguards.spares_needed_files(before.catalog, after.catalog),
     )
     tx.guard_rule(
-      "a release keeps its manifest",
-      safeguards.keeps_manifests(before.catalog, after.catalog),
+      "a release keeps its files",
+      safeguards.keeps_file_lists(before.catalog, after.catalog),
     )
     tx.guard_rule(
       "a release is removed only after its grace period",

@@ -47,5 +47,22 @@ def folder_from_before():
         assert console.ask("COLLECT 3", "OK files=3 freed=310\n") == ["z3", "z3.sig", "z3.sum"]
 
 
+def folder_with_attachments():
+    """The program of 4a8de24 saved this folder, where doc, b.sig and b.sum were attached to z 2."""
+    shutil.copytree(os.path.join(os.path.dirname(__file__), "saved-with-attachments"), "attachments")
+    with Console("attachments") as console:
+        assert console.ask("FILES z 2", "OK files=4 bytes=231\n") == [
+            "b bytes=200 releases=1",
+            "b.sig bytes=5 releases=1",
+            "b.sum bytes=6 releases=1",
+            "doc bytes=20 releases=2",
+        ]
+        console.ask(attach("z", 2, ["b.sig", "b.asc"], 5), "OK added=1 files=5\n")
+        console.send_all(["MARK z 2", "PREVIEW", "CONFIRM 1"])
+        time.sleep(1)
+        assert console.ask("COLLECT 1", "OK files=4 freed=216\n") == ["b", "b.asc", "b.sig", "b.sum"]
+
+
 folder_from_before()
+folder_with_attachments()
 signatures_one_at_a_time()

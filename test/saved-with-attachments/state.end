@@ -1,0 +1,2 @@
+
+2902229713 3933 9 2 3157
