@@ -1,19 +1,16 @@
 // Bounds the memory of all the PUBLISH and ATTACH requests that haven't been answered yet, so that
 // they can't take what pruning needs, however many there are and however slowly they're sent.
 
-pub shared port Arrivals = Tally { reserve, release }
+pub shared port Arrivals = Room { reserve, release }
 
-pub type Tally { room: Int }
-
-// This is more than one release may weigh. A file takes only about a sixth of its weight here.
-pub fn Tally.new(memory: Size) -> Tally { Tally { room: memory / 4 } }
+pub data Room { free_weight: Int }
 
 pub unique type Share { weight: Int } cleanup Arrivals.release(weight)
 
-fn Tally.reserve(edit self, weight: Int) -> Share? {
-  if weight > @room { return none }
-  @room -= weight
+fn Room.reserve(edit self, weight: Int) -> Share? {
+  if weight > @free_weight { return none }
+  @free_weight -= weight
   Share { weight }
 }
 
-fn Tally.release(edit self, weight: Int) { @room += weight }
+fn Room.release(edit self, weight: Int) { @free_weight += weight }

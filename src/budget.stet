@@ -56,7 +56,7 @@ fn weigh(state: State) -> Load {
 
   var lists = Map<PruningNumber, Int>()
   for row in catalog.deletions.all() {
-    lists.get_or_insert(row.value().pruning, 0) += weights.of_file(row.key(), 0)
+    lists.get_or_insert(row.value().pruning, 0) += weights.of_deletion(row.key())
   }
 
   for _, weight in lists { load = load.plus(one_thing(weight)) }

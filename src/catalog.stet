@@ -7,14 +7,10 @@ import ./limits { Limits }
 import ./names { FilePath, FileSize, Name, PruningNumber, ReleaseId, each_once }
 import ./refusal { Refusal }
 import ./retention { KeepNewest, Newest, Policy, Protection }
-import ./weights
+import ./weights { Bulk }
 
 part catalog/rules, catalog/retention_rule
 part catalog/publishing, catalog/protection, catalog/removal, catalog/files
-
-const max_projects = 100_000
-const max_releases = 100_000
-const max_entries = 2_000_000
 
 // A file that more releases use than this is widely shared.
 pub const few_users = 8
@@ -84,7 +80,7 @@ pub fn Catalog.add_project(edit self, name: Name, policy: Policy) {
   claim if succeeds { @follows(old self) }
 
   if @projects.has(name) { fail Refusal.project_exists(name) }
-  if @projects.size() >= max_projects { fail Refusal.over_limit(max_projects, "projects") }
+  limits.check_project_count(@projects.size() + 1)
   @projects.insert(name, policy)
   @revision += 1
 }

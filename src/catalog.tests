@@ -117,7 +117,7 @@ test "a retired release can't be removed once its policy keeps it" {
 // A catalog that's really this full is left to slow/full.sh.
 test "a full catalog has room again for just the files of the releases that were collected" {
   var desk = mirror()
-  desk.state.catalog.entries = max_entries
+  desk.state.catalog.entries = limits.max_entries
   refusal = "ERR limit there can be at most 2000000 files in all releases"
   expect desk.send("PUBLISH zlib 6 2027-02-22; 1 z5") == refusal
 
@@ -130,7 +130,7 @@ test "a full catalog has room again for just the files of the releases that were
 
 test "attached files count toward a full catalog, but not those that are passed over" {
   var desk = mirror()
-  desk.state.catalog.entries = max_entries - 1
+  desk.state.catalog.entries = limits.max_entries - 1
   refusal = "ERR limit there can be at most 2000000 files in all releases"
   expect desk.send("ATTACH zlib 2; 1 z3; 1 z4") == refusal
   expect desk.send("ATTACH zlib 2; 1 z2; 1 z3") == "OK added=1 files=2"

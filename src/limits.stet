@@ -1,8 +1,8 @@
-// The limits on one release, and on one pruning.
+// The limits on the catalog, on one release, on one pruning and on the uploads that are arriving.
+// budget.stet has the rule on the weight of all that's stored.
 import system
-import ./catalog { Catalog }
-import ./names { ReleaseId }
 import ./refusal { Refusal }
+import ./weights { Bulk }
 
 // A maintainer's marks are retired in one change, and removed in another. These limits keep those
 // short, since other writers wait for them, and small enough to be saved. An ATTACH can take marks
@@ -21,45 +21,72 @@ pub fn Limits.for_server(all_memory: Int) -> Limits {
   Limits { memory: max(all_memory - own_memory, 0) }
 }
 
-// These limit weight, as shares of the memory. With ample memory, only the counts are limits.
-pub const prunings_in_memory = 24
-const releases_in_memory = 7
-const ample_memory = (8 << 30) - own_memory
+// ## The catalog
+
+const max_projects = 100_000
+const max_releases = 100_000
+pub const max_entries = 2_000_000
+
+// Each of these fails unless the catalog may have that many.
+pub fn check_project_count(count: Int) {
+  if count > max_projects { fail Refusal.over_limit(max_projects, "projects") }
+}
+
+pub fn check_release_count(count: Int) {
+  if count > max_releases { fail Refusal.over_limit(max_releases, "releases") }
+}
+
+pub fn check_entry_count(count: Int) {
+  if count > max_entries {
+    fail Refusal.over_limit(max_entries, "files in all releases")
+  }
+}
+
+// ## One release
 
 const max_release_files = 100_000
+const releases_in_memory = 7
 
-// Returns why this many releases, with this many files and this weight, can't all be marked, or
-// none if they can. A single release always fits, whatever it weighs.
-pub fn Limits.refusal(self, releases: Int, files: Int, weight: Int) -> Refusal? {
-  claim if releases <= min(@releases, 1) and files <= @files { result is none }
+pub fn Limits.check_one_release(self, release: Bulk) {
+  if release.files > max_release_files {
+    fail Refusal.over_limit(max_release_files, "files in a release")
+  }
 
-  if releases > @releases { return :over_limit(@releases, "marks") }
-  if files > @files { return :over_limit(@files, "files in the marked releases") }
+  max_weight = @memory / releases_in_memory
+  if release.weight > max_weight {
+    fail Refusal.over_limit(max_weight, "bytes of weight in a release")
+  }
+}
+
+// ## One pruning
+
+pub const prunings_in_memory = 24
+
+// With this much, only the counts are limits.
+const ample_memory = (8 << 30) - own_memory
+
+// Returns why this much can't all be marked, or none if it can. A single release always fits,
+// whatever it weighs.
+pub fn Limits.why_not_one_pruning(self, marks: Bulk) -> Refusal? {
+  claim if marks.releases <= min(@releases, 1) and marks.files <= @files { result is none }
+
+  if marks.releases > @releases { return :over_limit(@releases, "marks") }
+  if marks.files > @files { return :over_limit(@files, "files in the marked releases") }
 
   max_weight = @memory / prunings_in_memory
-  if @memory < ample_memory and releases > 1 and weight > max_weight {
+  if @memory < ample_memory and marks.releases > 1 and marks.weight > max_weight {
     return :over_limit(max_weight, "bytes of weight in the marked releases")
   }
 
   none
 }
 
-pub fn Limits.check(self, catalog: Catalog, marked: Set<ReleaseId>) {
-  if @refusal_of(catalog, marked.keys()) is some(refusal) { fail refusal }
+pub fn Limits.check_one_pruning(self, marks: Bulk) {
+  if @why_not_one_pruning(marks) is some(refusal) { fail refusal }
 }
 
-pub fn Limits.refusal_of(self, catalog: Catalog, ids: [ReleaseId]) -> Refusal? {
-  @refusal(ids.size, catalog.count_files(ids), catalog.weigh_all(ids))
-}
+// ## Uploads
 
-// Fails unless one release may have this many files, and this weight.
-pub fn Limits.check_release(self, files: Int, weight: Int) {
-  if files > max_release_files {
-    fail Refusal.over_limit(max_release_files, "files in a release")
-  }
-
-  max_weight = @memory / releases_in_memory
-  if weight > max_weight {
-    fail Refusal.over_limit(max_weight, "bytes of weight in a release")
-  }
-}
+// What all the unanswered uploads may weigh between them, which is more than one release may. A
+// file takes only about a sixth of its weight until it's saved.
+pub fn Limits.room_for_uploads(self) -> Int { @memory / 4 }

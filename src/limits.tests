@@ -1,6 +1,5 @@
 import ./desk { Desk, grace }
 import ./names { FilePath }
-import ./weights
 
 // A release may weigh 11,850 here, and a pruning 3,456. Each file below weighs 210.
 fn small_server() -> Desk {
@@ -48,6 +47,7 @@ test "a release that's heavier than a pruning may be is pruned by itself" {
 test "with 8G, weight refuses nothing that the counts allow" {
   limits = Limits.for_server(8 << 30)
   file = weights.of_file(FilePath("x".repeat(255)), 128)
-  limits.check_release(100_000, weights.release + 100_000 * file)
-  expect limits.refusal(10_000, 200_000, 10_000 * weights.release + 200_000 * file) is none
+  limits.check_one_release(Bulk { files: 100_000, weight: weights.release + 100_000 * file })
+  weight = 10_000 * weights.release + 200_000 * file
+  expect limits.why_not_one_pruning(Bulk { releases: 10_000, files: 200_000, weight }) is none
 }

@@ -50,7 +50,7 @@ fn main() {
   data: Path = options.data?.path() else "data"
   limits = Limits.for_server(runtime.read(:memory_limit) else system.no_limit)
   with saved_state.Store = database.open_in(data, store_options),
-      Arrivals = arrivals.Tally(limits.memory) {
+      Arrivals = arrivals.Room { free_weight: limits.room_for_uploads() } {
     budget.warn_if_too_full(database.state(), limits.memory)
     database.upkeep().run(() => run_listener(options.listen, tokens, options.grace, limits))
   }

@@ -37,7 +37,7 @@ pub fn Marks.add(
   if ids.all(id => marked.has(id)) { return }  // They may be past the limits already.
 
   marked.extend(ids)
-  limits.check(catalog, marked)
+  limits.check_one_pruning(catalog.bulk(marked.keys()))
   @by_maintainer.put(maintainer, marked)
 }
 

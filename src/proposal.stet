@@ -7,6 +7,7 @@ import ./names { FilePath, ReleaseId }
 import ./refusal { Refusal }
 import ./scope { Scope }
 import ./space
+import ./weights { Bulk }
 
 // What a maintainer asks of a proposal.
 pub data Aim { goal: Goal, scope: Scope = Scope {}, order: Order = :oldest }
@@ -83,7 +84,7 @@ fn choose_oldest(
   limits: Limits,
 ) -> List<ReleaseId> {
   oldest = choose(catalog, marked, candidates, target)
-  if limits.refusal_of(catalog, marked.keys() + oldest) is none { return oldest }
+  if limits.why_not_one_pruning(catalog.bulk(marked.keys() + oldest)) is none { return oldest }
 
   largest = those_that_fit(catalog, marked, candidates, :largest, limits)
   choose(catalog, marked, largest, target) catch Shortfall(_) { oldest }
@@ -142,20 +143,18 @@ fn those_that_fit(
     ranking.sort_by_int(at => -footprints[at].own)
   }
 
-  var fitting = List<ReleaseId>()
-  var files = catalog.count_files(marked.keys()), weight = catalog.weigh_all(marked.keys())
+  var fitting = List<ReleaseId>(), total = catalog.bulk(marked.keys())
   for at in ranking {
-    releases = marked.size + fitting.size + 1
-    files_with_it = files + catalog.release(candidates[at]).file_count
+    id = candidates[at]
 
     // Weighing a release reads its paths, so that's left until its counts are known to fit.
-    if limits.refusal(releases, files_with_it, weight) is not none { continue }
-    weight_with_it = weight + catalog.weight(candidates[at])
-    if limits.refusal(releases, files_with_it, weight_with_it) is not none { continue }
+    counted = total.plus(Bulk { releases: 1, files: catalog.release(id).file_count })
+    if limits.why_not_one_pruning(counted) is not none { continue }
+    weighed = counted.plus(Bulk { weight: catalog.weight(id) })
+    if limits.why_not_one_pruning(weighed) is not none { continue }
 
-    fitting.push(candidates[at])
-    files = files_with_it
-    weight = weight_with_it
+    fitting.push(id)
+    total = weighed
   }
 
   fitting

@@ -7,7 +7,7 @@ import ./proposal { Aim, Goal, Order, Proposal }
 import ./refusal { Refusal }
 import ./retention { KeepDays, KeepNewest, Policy }
 import ./scope { Entry }
-import ./weights
+import ./weights { Bulk }
 
 // PROPOSE takes two steps: a read that may be long, and then the command `adopt`. An upload becomes
 // a command too, but that takes memory, so it's left for a task that can be stopped.
@@ -180,9 +180,9 @@ pub type Upload {
   first_line: Text,
   name_bytes: Int,  // the size of its project's name and its version
   limits: Limits,
-  count: Int = 0,
-  weight: Int = weights.release,
+  bulk: Bulk = weights.empty_release,
   batch: List<File> = [],
+  weight_before_batch: Int = weights.empty_release.weight,
   earlier_batches: List<Frozen<List<File>>>? = some([]),  // It's none if they had to be dropped.
   problem: Refusal? = none,
 }
@@ -212,18 +212,17 @@ pub fn Upload.add_line(edit self, line: [u8]) {
 }
 
 fn Upload.add_file(edit self, line: Str) {
-  number = @count + 1
-  @limits.check_release(number, @weight)  // A line that's one too many may hold anything.
+  number = @bulk.files + 1
+  @limits.check_one_release(Bulk { ..@bulk, files: number })  // One too many may hold anything.
 
   [size_word, path_word] = line.words().list() else fail Refusal.bad_file(number, "size path")
   size = read_file_size(size_word)
     else fail Refusal.bad_file(number, "a size from 0 to {names.max_file_size}")
   path = FilePath.of(path_word) else fail Refusal.bad_file(number, "a plain relative path")
 
-  @weight += weights.of_file(path, @name_bytes)
-  @limits.check_release(number, @weight)
+  @bulk = @bulk.plus(Bulk.of_file(path, @name_bytes))
+  @limits.check_one_release(@bulk)
   @batch.push((path, size))
-  @count = number
 }
 
 // If the latest line has filled a batch, sets that aside and returns its weight.
@@ -231,7 +230,7 @@ pub fn Upload.set_batch_aside(edit self) -> Int? {
   if @batch.size < batch_size { return none }
 
   batch = replace(edit @batch, [])
-  weight = batch.sum(((path, _)) => weights.of_file(path, @name_bytes))
+  weight = @bulk.weight - replace(edit @weight_before_batch, @bulk.weight)
   edit batches = @earlier_batches else return none
   batches.push(Frozen.of(batch))
   weight

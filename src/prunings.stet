@@ -99,7 +99,7 @@ pub fn Prunings.preview(
 
   if marked.is_empty() { fail Refusal.nothing_marked }
   catalog.check_removable(marked.keys(), today)
-  limits.check(catalog, marked)
+  limits.check_one_pruning(catalog.bulk(marked.keys()))
 
   @last_number += 1
   number = PruningNumber(@last_number)

@@ -17,6 +17,9 @@ pub fn of_files(paths: [FilePath], id: ReleaseId) -> Int {
   paths.sum(path => of_file(path, id.project.size + id.version.size))
 }
 
+// A file on a deletion list is in no release, so its rows have no names to repeat.
+pub fn of_deletion(path: FilePath) -> Int { of_file(path, name_bytes: 0) }
+
 // This is for each release that's named in marks, a preview or a pruning.
 pub fn of_mention(id: ReleaseId) -> Int { 150 + 2 * (id.project.size + id.version.size) }
 
@@ -24,4 +27,26 @@ pub fn of_set(ids: Set<ReleaseId>) -> Int {
   var weight = 0
   for id in ids { weight += of_mention(id) }
   weight
+}
+
+// How much there is of some releases, in each of the measures that have a limit. A shared file
+// counts once for each release that has it.
+pub data Bulk { releases: Int = 0, files: Int = 0, weight: Int = 0 }
+
+pub const empty_release = Bulk { releases: 1, weight: release }
+
+pub fn Bulk.of_file(path: FilePath, name_bytes: Int) -> Bulk {
+  Bulk { files: 1, weight: of_file(path, name_bytes) }
+}
+
+pub fn Bulk.of_files(paths: [FilePath], id: ReleaseId) -> Bulk {
+  Bulk { files: paths.size, weight: of_files(paths, id) }
+}
+
+pub fn Bulk.plus(self, more: Bulk) -> Bulk {
+  Bulk {
+    releases: @releases + more.releases,
+    files: @files + more.files,
+    weight: @weight + more.weight,
+  }
 }

@@ -11,14 +11,14 @@ pub fn Catalog.size(self, path: FilePath) -> FileSize {
   @sizes.get(path) else panic("a file in a release has a size")
 }
 
-// Counts a shared file once for each of these releases that has it.
-pub fn Catalog.count_files(self, ids: [ReleaseId]) -> Int {
-  ids.sum(id => Int(@release(id).file_count))
-}
-
 pub fn Catalog.weight(self, id: ReleaseId) -> Int { weights.release + @file_lists.weight(id) }
 
 pub fn Catalog.weigh_all(self, ids: [ReleaseId]) -> Int { ids.sum(id => @weight(id)) }
+
+pub fn Catalog.bulk(self, ids: [ReleaseId]) -> Bulk {
+  files = ids.sum(id => Int(@release(id).file_count))
+  Bulk { releases: ids.size, files, weight: @weigh_all(ids) }
+}
 
 // Whether the file has so many users that a request should search them just once, and remember the
 // answer. Such files are few, and a server may have no room to remember something about every file.

@@ -16,7 +16,7 @@ pub fn Catalog.publish(edit self, release: NewRelease, today: time.Date) {
   // tomorrow where the release was made.
   if time.days_between(today, date) > 1 { fail Refusal.future_date }
 
-  if @releases.size() >= max_releases { fail Refusal.over_limit(max_releases, "releases") }
+  limits.check_release_count(@releases.size() + 1)
 
   @enter_files(files)
   @releases.insert(id, Release { date, file_count: files.size })
@@ -56,9 +56,8 @@ pub fn Catalog.attach(
 
   release = @listed_release(id)
   added = without(files, @paths(id))
-  file_count = release.file_count + added.size
   if not added.is_empty() {
-    limits.check_release(file_count, @weight(id) + weights.of_files(added.keys(), id))
+    limits.check_one_release(@bulk([id]).plus(Bulk.of_files(added.keys(), id)))
   }
 
   @enter_files(added)
@@ -67,7 +66,7 @@ pub fn Catalog.attach(
   }
 
   if added.is_empty() { return 0 }
-  @releases.put(id, Release { ..release, file_count })
+  @releases.put(id, Release { ..release, file_count: release.file_count + added.size })
   @file_lists.attach(id, release.file_count, added.keys())
   @revision += 1
   added.size
@@ -100,10 +99,7 @@ fn Catalog.enter_files(edit self, files: Map<FilePath, FileSize>) {
     if (old @sizes).row(path) is some(size) { @sizes.row(path) == size }
   }
 
-  if files.size > max_entries - @entries {
-    fail Refusal.over_limit(max_entries, "files in all releases")
-  }
-
+  limits.check_entry_count(@entries + files.size)
   for path, size in files {
     invariant every other: FilePath {
       if files.has(other) and not _rest.has(other) {
