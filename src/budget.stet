@@ -106,15 +106,13 @@ pub fn Budget.new() -> Budget { Budget {} }
 // The estimate's table has just this row, and none until the first change after a start.
 const only_row = 0
 
-// Call this after each command, with the catalog's revision from before it. It fails if there's no
-// room for what the command added.
-pub fn charge(edit state: State, maintainer: Str, command: Command, revision: Int, memory: Size) {
+// Fails if there's no room for what the command has just added.
+pub fn charge(edit state: State, maintainer: Str, command: Command, memory: Size) {
   claim identical(state, State { ..old state, budget: state.budget })
 
   // However full the server is, this never stands in the way of finishing a pruning.
   claim if command is :restore(_) | :collect(_) | :done(_) { succeeds }
 
-  if command is :attach(_, _) and state.catalog.revision == revision { return }
   added = added_by(command, maintainer, state) else return
   load = match state.budget.estimate.get(only_row)?.plus(added) {
     some(estimate) if has_room(estimate, command, added, memory) => estimate

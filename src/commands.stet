@@ -10,15 +10,19 @@ import ./replies
 import ./space
 import ./state { State }
 
-// Returns the reply.
+pub data Outcome {
+  reply: Text,
+  is_redundant_attach: Bool = false,  // The release had all of the files already.
+}
+
 pub fn run(
   edit state: State,
   maintainer: Str,
   command: Command,
   now: Moment,
   grace: Duration,
-  limits: Limits = Limits {},
-) -> Text {
+  limits: Limits,
+) -> Outcome {
   // These are the rules in state.stet. Taking each command separately keeps their proofs short.
   claim if succeeds { state.catalog.follows(old state.catalog) } by { cases command }
   claim if succeeds and (old state).is_valid() { state.is_valid() } by { cases command }
@@ -70,7 +74,7 @@ pub fn run(
   // as it stands, and has a number that's never been given before.
   claim if succeeds and command is :preview {
     state.prunings.previews.row(maintainer) is some(shown)
-      and result == describe(state.catalog, shown)
+      and result.reply == describe(state.catalog, shown)
       and shown.releases == state.marks.of(maintainer)
       and shown.revision == state.catalog.revision
       and state.prunings.has_given(shown.number)
@@ -122,11 +126,11 @@ pub fn run(
 
   // COLLECT replies with the whole of that pruning's list, as it's saved.
   claim if succeeds and command is :collect(number) {
-    result == replies.deletion_list(state.catalog.deletion_list(number))
+    result.reply == replies.deletion_list(state.catalog.deletion_list(number))
   }
 
   today = time.date(now)
-  match command {
+  reply = match command {
     :add_project(name, policy) => {
       state.catalog.add_project(name, policy)
       replies.ok()
@@ -145,7 +149,8 @@ pub fn run(
     }
     :attach(id, files) => {
       added = state.catalog.attach(id, files, limits)
-      replies.ok("added={added} files={state.catalog.release(id).file_count}")
+      summary = "added={added} files={state.catalog.release(id).file_count}"
+      return Outcome { reply: replies.ok(summary), is_redundant_attach: added == 0 }
     }
     :mark(ids) => {
       state.marks.add(maintainer, ids, state.catalog, today, limits)
@@ -178,6 +183,8 @@ pub fn run(
       replies.ok()
     }
   }
+
+  Outcome { reply }
 }
 
 // Whether the command takes a pruning a step that it's ready for. Such a command is never refused.

@@ -1,12 +1,12 @@
 // A console for tests. It handles requests as talk.stet does, but with no network and no disk.
 import time
 import server/saved_state
-import ./budget
-import ./commands
+import ./change
 import ./limits { Limits }
 import ./proposal { Aim, Proposal }
 import ./protocol { Command, Request }
 import ./queries
+import ./receipts
 import ./replies
 import ./state { State }
 
@@ -73,9 +73,9 @@ fn Desk.work_out(self, aim: Aim) -> Proposal {
 }
 
 pub fn Desk.write(edit self, command: Command) -> Text {
-  var draft = copy @state
-  reply = commands.run(edit draft, @maintainer, command, @now, grace, @limits)
-  budget.charge(edit draft, @maintainer, command, @state.catalog.revision, @limits.memory)
+  var draft = copy @state, tx = saved_state.fake_tx("", @now)
+  ticket = receipts.new_ticket()
+  reply = change.apply(edit draft, edit tx, @maintainer, command, ticket, grace, @limits)
   expect @broken_rule(draft) == none
   @state = draft
   reply

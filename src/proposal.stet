@@ -35,7 +35,7 @@ pub fn propose(
   marked: Set<ReleaseId>,
   aim: Aim,
   today: time.Date,
-  limits: Limits = Limits {},
+  limits: Limits,
 ) -> Proposal {
   claim if succeeds {
     every id in result.releases { is_candidate(id, catalog, marked, aim.scope, today) }

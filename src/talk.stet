@@ -11,7 +11,7 @@ import server/listener
 import server/rules
 import server/saved_state
 import ./arrivals { Arrivals, Share }
-import ./budget
+import ./change
 import ./commands
 import ./limits { Limits }
 import ./proposal { Aim, Proposal }
@@ -187,13 +187,7 @@ fn write(
   database.change(rules.no_caller(), (state, tx) => {
     claim before commands.run(_, _, _, now, _, _) { now == old tx.now }
 
-    // A mirror that's short of room is when pruning is needed most.
-    if not command.adds_to_catalog() { tx.allow_when_full() }
-    revision = state.catalog.revision
-    reply = commands.run(edit state, maintainer, command, tx.now, grace, limits)
-    budget.charge(edit state, maintainer, command, revision, limits.memory)
-    state.receipts.add(ticket)
-    Frozen.of(reply)
+    Frozen.of(change.apply(edit state, edit tx, maintainer, command, ticket, grace, limits))
   }) catch error.Error(failure) {
     Log.line("can't save a change: {failure}")
     if failure.had_no_effect() { fail Refusal.unsaved }
