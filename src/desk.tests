@@ -1,6 +1,7 @@
 // A console for tests. It handles requests as talk.stet does, but with no network and no disk.
 import time
 import server/saved_state
+import ./arrivals { Arrivals, Room }
 import ./change
 import ./limits { Limits }
 import ./proposal { Aim, Proposal }
@@ -9,6 +10,7 @@ import ./queries
 import ./receipts
 import ./replies
 import ./state { State }
+import ./upload { Upload }
 
 pub const grace = 48h
 
@@ -34,8 +36,10 @@ pub fn Desk.accept(edit self, request: Str) {
 
 // Returns the reply, without its last newline.
 pub fn Desk.send(edit self, request: Str) -> Text {
-  reply = @respond(parse(request, @limits)) catch refusal { replies.refused(refusal) }
-  reply.trim_end()
+  with Arrivals = Room { free_weight: @limits.room_for_uploads() } {
+    reply = @respond(parse(request, @limits)) catch refusal { replies.refused(refusal) }
+    reply.trim_end()
+  }
 }
 
 // Returns the rows of the reply.
@@ -57,14 +61,14 @@ fn Desk.respond(edit self, request: Request) -> Text {
     :quit => replies.ok()
     :query(query) => queries.run(@state, @maintainer, query, @now)
     :command(command) => @write(command)
-    :upload(upload) => @write(upload.finish())
+    :upload(upload) => @write(upload.to_command())
     :propose(aim) => @write(:adopt(@work_out(aim)))
   }
 }
 
 // Takes just the first of PROPOSE's two steps, given the words after its name.
 pub fn Desk.propose(self, arguments: Str) -> Proposal {
-  :propose(aim) = parse("PROPOSE {arguments}", @limits) else panic("it's a PROPOSE")
+  :propose(aim) = protocol.parse("PROPOSE {arguments}") else panic("it's a PROPOSE")
   @work_out(aim)
 }
 
@@ -91,7 +95,9 @@ pub fn Desk.broken_rule(self, draft: State) -> Text? {
 // A PUBLISH or an ATTACH is written on one line, as in "PUBLISH zlib 1.0 2020-01-01; 5 a; 7 b".
 fn parse(request: Str, limits: Limits) -> Request {
   lines = request.split(';').list()
-  var upload = protocol.begin_upload(lines[0], limits) else return protocol.parse(request)
+  if not protocol.begins_upload(lines[0]) { return protocol.parse(request) }
+
+  var upload = Upload(lines[0], limits)
   for line in lines[1..] { upload.add_line(line) }
   :upload(upload)
 }

@@ -1,13 +1,12 @@
 // Parses what a client sends into requests.
 import time
 import ./catalog { NewRelease }
-import ./limits { Limits }
 import ./names { FilePath, FileSize, Name, PruningNumber, ReleaseId }
 import ./proposal { Aim, Goal, Order, Proposal }
 import ./refusal { Refusal }
 import ./retention { KeepDays, KeepNewest, Policy }
 import ./scope { Entry }
-import ./weights { Bulk }
+import ./upload { Upload }
 
 // PROPOSE takes two steps: a read that may be long, and then the command `adopt`. An upload becomes
 // a command too, but that takes memory, so it's left for a task that can be stopped.
@@ -82,9 +81,7 @@ pub fn parse_login(line: [u8]) -> Text? {
 pub fn parse(line: [u8]) -> Request {
   text = line.utf8() else fail Refusal.unknown_command
   words = text.words().list()
-  first = words.first() else fail Refusal.unknown_command
-  verb = Verb.from_name(first.lower_ascii()) else fail Refusal.unknown_command
-
+  verb = parse_verb(words)
   match (verb, words[1..]) {
     (:projects, []) => :query(:projects)
     (:space, []) => :query(:space)
@@ -170,105 +167,53 @@ fn read_entry(word: Str) -> Entry? {
 
 // ## PUBLISH and ATTACH
 
-// A PUBLISH or an ATTACH, as its lines arrive. It takes them all even after a bad one, so that the
-// request gets one reply and none of its lines is run as a command.
-//
-// It sets its files aside in Frozen batches, which don't count toward the connection's own memory.
-// The runtime would end a connection that held them when memory is short.
-pub type Upload {
-  verb: Verb,
-  first_line: Text,
-  name_bytes: Int,  // the size of its project's name and its version
-  limits: Limits,
-  bulk: Bulk = weights.empty_release,
-  batch: List<File> = [],
-  weight_before_batch: Int = weights.empty_release.weight,
-  earlier_batches: List<Frozen<List<File>>>? = some([]),  // It's none if they had to be dropped.
-  problem: Refusal? = none,
-}
+// The first line of an upload. A line follows for each file, and then END.
+pub type Heading = publish(ReleaseId, time.Date) | attach(ReleaseId)
 
-type File = (FilePath, FileSize)
+pub type File = (FilePath, FileSize)
 
-const batch_size = 100
-
-// Returns none unless the line begins such a request. The word PUBLISH alone just gets its usage.
-pub fn begin_upload(line: [u8], limits: Limits) -> Upload? {
-  words = line.words().list()
-  verb: Verb = match words {
-    [word, _, ..] if word.equals_no_case_ascii("PUBLISH") => :publish
-    [word, ..] if word.equals_no_case_ascii("ATTACH") => :attach
-    else => return none
+// It does even if the rest of the line is wrong. But the word PUBLISH alone just gets its usage.
+pub fn begins_upload(line: [u8]) -> Bool {
+  match line.words().list() {
+    [word, _, ..] if word.equals_no_case_ascii("PUBLISH") => true
+    [word, ..] => word.equals_no_case_ascii("ATTACH")
+    [] => false
   }
-
-  name_bytes = words[1..].first_items(2).sum(word => word.size)
-  Upload { verb, first_line: line.utf8_lossy(), name_bytes, limits }
 }
 
 pub fn ends_upload(line: [u8]) -> Bool { line.trim().equals_no_case_ascii("END") }
 
-pub fn Upload.add_line(edit self, line: [u8]) {
-  if @problem is not none { return }
-  @add_file(line.utf8_lossy()) catch refusal { @problem = refusal }
+// Returns the size of the project's name and the version in a heading, even if it's a bad one.
+pub fn count_name_bytes(heading: [u8]) -> Int {
+  heading.words().list()[1..].first_items(2).sum(word => word.size)
 }
 
-fn Upload.add_file(edit self, line: Str) {
-  number = @bulk.files + 1
-  @limits.check_one_release(Bulk { ..@bulk, files: number })  // One too many may hold anything.
+pub fn parse_heading(line: Str) -> Heading {
+  words = line.words().list()
+  verb = parse_verb(words)
+  match (verb, words[1..]) {
+    (:publish, [project, version, date]) =>
+      :publish(parse_release(project, version), parse_date(date))
+    (:attach, [project, version]) => :attach(parse_release(project, version))
+    else => fail Refusal.bad_request(verb.usage())
+  }
+}
 
+// `number` is which of the upload's files this is, from 1.
+pub fn parse_file(line: Str, number: Int) -> File {
   [size_word, path_word] = line.words().list() else fail Refusal.bad_file(number, "size path")
   size = read_file_size(size_word)
     else fail Refusal.bad_file(number, "a size from 0 to {names.max_file_size}")
   path = FilePath.of(path_word) else fail Refusal.bad_file(number, "a plain relative path")
-
-  @bulk = @bulk.plus(Bulk.of_file(path, @name_bytes))
-  @limits.check_one_release(@bulk)
-  @batch.push((path, size))
-}
-
-// If the latest line has filled a batch, sets that aside and returns its weight.
-pub fn Upload.set_batch_aside(edit self) -> Int? {
-  if @batch.size < batch_size { return none }
-
-  batch = replace(edit @batch, [])
-  weight = @bulk.weight - replace(edit @weight_before_batch, @bulk.weight)
-  edit batches = @earlier_batches else return none
-  batches.push(Frozen.of(batch))
-  weight
-}
-
-// The request will be refused, but its lines are still checked, so that it's told what's wrong.
-pub fn Upload.drop_files(edit self) { @earlier_batches = none }
-
-pub fn Upload.finish(self) -> Command {
-  match (@verb, @first_line.words().list()) {
-    (:publish, [_, project, version, date]) => {
-      id = parse_release(project, version)
-      :publish(NewRelease { id, date: parse_date(date), files: @files() })
-    }
-    (:attach, [_, project, version]) => :attach(parse_release(project, version), @files())
-    else => fail Refusal.bad_request(@verb.usage())
-  }
-}
-
-fn Upload.files(self) -> Map<FilePath, FileSize> {
-  batches = @earlier_batches else fail (@problem else Refusal.unsaved)
-  var files = Map<FilePath, FileSize>()
-  for batch in batches { add_each_once(edit files, batch.value) }
-  add_each_once(edit files, @batch)
-
-  if @problem is some(refusal) { fail refusal }
-  if files.is_empty() { fail Refusal.bad_request("at least one file") }
-  files
-}
-
-fn add_each_once(edit files: Map<FilePath, FileSize>, batch: [File]) {
-  for (path, size) in batch {
-    if files.has(path) { fail Refusal.bad_file(files.size + 1, "each path only once") }
-    files[path] = size
-  }
+  (path, size)
 }
 
 // ## Words
+
+fn parse_verb(words: [Str]) -> Verb {
+  first = words.first() else fail Refusal.unknown_command
+  Verb.from_name(first.lower_ascii()) else fail Refusal.unknown_command
+}
 
 fn parse_releases(project: Str, versions: [Str]) -> List<ReleaseId> {
   versions.map(version => parse_release(project, version))

@@ -10,7 +10,6 @@ import server/config
 import server/listener
 import server/rules
 import server/saved_state
-import ./arrivals { Arrivals, Share }
 import ./change
 import ./commands
 import ./limits { Limits }
@@ -21,6 +20,7 @@ import ./receipts { Ticket }
 import ./refusal { Refusal }
 import ./replies
 import ./state { State, database }
+import ./upload { Upload }
 
 const max_line_size = 4_096
 const max_tries = 3
@@ -90,16 +90,17 @@ fn serve_maintainer(
 
   loop {
     connection.mark_idle()  // A shutdown doesn't wait for a connection that is between requests.
-    var shares = List<Share>()
-    reply = match read_request(edit connection, edit shares, limits) {
+    reply = match read_request(edit connection, limits) {
       :quit => return connection.send(replies.ok())
       :query(query) => in_own_task(:busy, _ => {
         read((state, now) => Frozen.of(queries.run(state, maintainer, query, now)))
       })
       :command(command) =>
         in_own_task(:unsaved, ticket => write(maintainer, command, ticket, grace, limits))
-      :upload(upload) =>
-        in_own_task(:unsaved, ticket => write(maintainer, upload.finish(), ticket, grace, limits))
+      :upload(upload) => in_own_task(
+        :unsaved,
+        ticket => write(maintainer, upload.to_command(), ticket, grace, limits),
+      )
       :propose(aim) => in_own_task(:unsaved, ticket => {
         write(maintainer, :adopt(propose(maintainer, aim, limits)), ticket, grace, limits)
       })
@@ -107,7 +108,6 @@ fn serve_maintainer(
       Frozen.of(replies.refused(refusal))
     }
 
-    shares.clear()
     connection.send(reply.value)
   }
 }
@@ -140,27 +140,15 @@ fn may_be_saved(ticket: Ticket) -> Bool {
   }
 }
 
-// `shares` gets the room that an upload's files take.
-fn read_request(
-  edit connection: listener.Connection,
-  edit shares: List<Share>,
-  limits: Limits,
-) -> Request {
+fn read_request(edit connection: listener.Connection, limits: Limits) -> Request {
   first_line = connection.read_line(max_line_size)
-  var upload = protocol.begin_upload(first_line, limits) else return protocol.parse(first_line)
+  if not protocol.begins_upload(first_line) { return protocol.parse(first_line) }
+
+  var upload = Upload(first_line, limits)
   loop {
     line = connection.read_line(max_line_size)
     if protocol.ends_upload(line) { return :upload(upload) }
     upload.add_line(line)
-
-    weight = upload.set_batch_aside() else continue
-    if Arrivals.reserve(weight) is some(share) {
-      shares.push(share)
-    } else {
-      Log.line("no memory for a PUBLISH or an ATTACH, since others are arriving")
-      upload.drop_files()
-      shares.clear()
-    }
   }
 }
 
