@@ -60,15 +60,15 @@ fn Desk.respond(edit self, request: Request) -> Text {
   match request {
     :quit => replies.ok()
     :query(query) => queries.run(@state, @maintainer, query, @now)
-    :command(command) => @write(command)
-    :upload(upload) => @write(upload.to_command())
-    :propose(aim) => @write(:adopt(@work_out(aim)))
+    :write(:command(command)) => @write(command)
+    :write(:propose(aim)) => @write(:adopt(@work_out(aim)))
+    :write(:upload(upload)) => @write(upload.to_command())
   }
 }
 
 // Takes just the first of PROPOSE's two steps, given the words after its name.
 pub fn Desk.propose(self, arguments: Str) -> Proposal {
-  :propose(aim) = protocol.parse("PROPOSE {arguments}") else panic("it's a PROPOSE")
+  :write(:propose(aim)) = protocol.parse("PROPOSE {arguments}") else panic("it's a PROPOSE")
   @work_out(aim)
 }
 
@@ -99,5 +99,5 @@ fn parse(request: Str, limits: Limits) -> Request {
 
   var upload = Upload(lines[0], limits)
   for line in lines[1..] { upload.add_line(line) }
-  :upload(upload)
+  :write(:upload(upload))
 }

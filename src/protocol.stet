@@ -8,9 +8,11 @@ import ./retention { KeepDays, KeepNewest, Policy }
 import ./scope { Entry }
 import ./upload { Upload }
 
-// PROPOSE takes two steps: a read that may be long, and then the command `adopt`. An upload becomes
-// a command too, but that takes memory, so it's left for a task that can be stopped.
-pub type Request = quit | query(Query) | command(Command) | propose(Aim) | upload(Upload)
+pub type Request = quit | query(Query) | write(Write)
+
+// Each of these ends in a command. A proposal first takes a read that may be long, and gathering an
+// upload's files takes memory, so both are left for a task that can be stopped.
+pub type Write = command(Command) | propose(Aim) | upload(Upload)
 
 // A query only reads.
 pub type Query =
@@ -87,26 +89,31 @@ pub fn parse(line: [u8]) -> Request {
     (:space, []) => :query(:space)
     (:releases, [project]) => :query(:releases(parse_name(project)))
     (:files, [project, version]) => :query(:files(parse_release(project, version)))
-    (:mark, [project, _, ..]) => :command(:mark(parse_releases(project, words[2..])))
-    (:unmark, [project, _, ..]) => :command(:unmark(parse_releases(project, words[2..])))
-    (:clear, []) => :command(:clear)
     (:marks, []) => :query(:marks)
-    (:propose, [goal, ..]) => :propose(parse_aim(goal, words[2..]))
-    (:preview, []) => :command(:preview)
-    (:confirm, [number]) => :command(:confirm(parse_number(number)))
     (:prunings, []) => :query(:prunings)
     (:pruning, [number]) => :query(:pruning(parse_number(number)))
-    (:restore, [number]) => :command(:restore(parse_number(number)))
-    (:collect, [number]) => :command(:collect(parse_number(number)))
-    (:done, [number]) => :command(:done(parse_number(number)))
-    (:project, [name, newest, days]) =>
-      :command(:add_project(parse_name(name), parse_policy(newest, days)))
-    (:policy, [project, newest, days]) =>
-      :command(:set_policy(parse_name(project), parse_policy(newest, days)))
-    (:pin, [project, version]) => :command(:set_pinned(parse_release(project, version), true))
-    (:unpin, [project, version]) => :command(:set_pinned(parse_release(project, version), false))
     (:help, []) => :query(:help)
     (:quit, []) => :quit
+    (:propose, [goal, ..]) => :write(:propose(parse_aim(goal, words[2..])))
+    else => :write(:command(parse_command(verb, words[1..])))
+  }
+}
+
+fn parse_command(verb: Verb, arguments: [Str]) -> Command {
+  match (verb, arguments) {
+    (:mark, [project, _, ..]) => :mark(parse_releases(project, arguments[1..]))
+    (:unmark, [project, _, ..]) => :unmark(parse_releases(project, arguments[1..]))
+    (:clear, []) => :clear
+    (:preview, []) => :preview
+    (:confirm, [number]) => :confirm(parse_number(number))
+    (:restore, [number]) => :restore(parse_number(number))
+    (:collect, [number]) => :collect(parse_number(number))
+    (:done, [number]) => :done(parse_number(number))
+    (:project, [name, newest, days]) => :add_project(parse_name(name), parse_policy(newest, days))
+    (:policy, [project, newest, days]) =>
+      :set_policy(parse_name(project), parse_policy(newest, days))
+    (:pin, [project, version]) => :set_pinned(parse_release(project, version), true)
+    (:unpin, [project, version]) => :set_pinned(parse_release(project, version), false)
     else => fail Refusal.bad_request(verb.usage())
   }
 }

@@ -1,5 +1,8 @@
 // Handles one connection. A write gets its reply only once it's safely on disk, and a read sees
 // only what's on disk.
+//
+// `read_request` reads a request. `answer_query` then takes a query to queries.stet, and
+// `answer_write` makes a write into a command, which `save` takes to change.stet.
 import cores
 import error
 import net
@@ -14,7 +17,7 @@ import ./change
 import ./commands
 import ./limits { Limits }
 import ./proposal { Aim, Proposal }
-import ./protocol { Command, Request }
+import ./protocol { Command, Query, Request, Write }
 import ./queries
 import ./receipts { Ticket }
 import ./refusal { Refusal }
@@ -92,51 +95,14 @@ fn serve_maintainer(
     connection.mark_idle()  // A shutdown doesn't wait for a connection that is between requests.
     reply = match read_request(edit connection, limits) {
       :quit => return connection.send(replies.ok())
-      :query(query) => in_own_task(:busy, _ => {
-        read((state, now) => Frozen.of(queries.run(state, maintainer, query, now)))
-      })
-      :command(command) =>
-        in_own_task(:unsaved, ticket => write(maintainer, command, ticket, grace, limits))
-      :upload(upload) => in_own_task(
-        :unsaved,
-        ticket => write(maintainer, upload.to_command(), ticket, grace, limits),
-      )
-      :propose(aim) => in_own_task(:unsaved, ticket => {
-        write(maintainer, :adopt(propose(maintainer, aim, limits)), ticket, grace, limits)
-      })
+      :query(query) => answer_query(maintainer, query)
+      :write(write) => answer_write(maintainer, write, grace, limits)
     } catch Refusal(refusal) {
       Frozen.of(replies.refused(refusal))
     }
 
+    // The request has been dropped, so an upload keeps no room while its reply waits to be read.
     connection.send(reply.value)
-  }
-}
-
-// When memory runs short, the runtime stops a task that holds much of it. This keeps that from
-// being the connection's, and fails with `if_stopped` instead. It tries again first, since other
-// requests may be about to end, and the memory of a large change comes back a second or two late.
-fn in_own_task(if_stopped: Refusal, work: concurrent fn(Ticket) -> Reply fails Refusal) -> Reply {
-  ticket = receipts.new_ticket()
-  var tries = 1
-  loop {
-    return tasks.isolated(() => work(ticket)) catch tasks.StopReport(report) {
-      Log.line("a request was stopped: {report}")
-      if report.had_side_effect and may_be_saved(ticket) { return Frozen.of(replies.unsure()) }
-      if report.reason is not :memory or tries == max_tries { fail if_stopped }
-      if tasks.sleep(2s) is not :woke { fail if_stopped }
-      tries += 1
-      continue
-    }
-  }
-}
-
-// This asks in a change, which comes after any that the store has been given and is still saving.
-fn may_be_saved(ticket: Ticket) -> Bool {
-  database.change(
-    rules.no_caller(),
-    (state, _) => state.receipts.may_have(ticket),
-  ) catch error.Error(_) {
-    true
   }
 }
 
@@ -147,14 +113,24 @@ fn read_request(edit connection: listener.Connection, limits: Limits) -> Request
   var upload = Upload(first_line, limits)
   loop {
     line = connection.read_line(max_line_size)
-    if protocol.ends_upload(line) { return :upload(upload) }
+    if protocol.ends_upload(line) { return :write(:upload(upload)) }
     upload.add_line(line)
   }
 }
 
-fn propose(maintainer: Str, aim: Aim, limits: Limits) -> Proposal {
-  read((state, now) => {
-    proposal.propose(state.catalog, state.marks.of(maintainer), aim, time.date(now), limits)
+pub fn send_goodbye(socket: net.Conn, reason: listener.EndReason) {
+  match reason {
+    :full => _ = Net.write(socket, replies.refused(:busy))
+    :too_long => _ = Net.write(socket, "ERR limit a line can have at most {max_line_size} bytes\n")
+    :draining | :idle | :stopped(_) | :closed | :aborted => {}
+  }
+}
+
+// ## Reads
+
+fn answer_query(maintainer: Str, query: Query) -> Reply {
+  in_own_task(:read, () => {
+    read((state, now) => Frozen.of(queries.run(state, maintainer, query, now)))
   })
 }
 
@@ -165,7 +141,28 @@ fn read<T: Copy + Owned>(look: pure fn(State, Moment) -> T fails Refusal) -> T {
   cores.compute(() => look(state, now)) else fail Refusal.busy
 }
 
-fn write(
+// ## Writes
+
+fn answer_write(maintainer: Str, write: Write, grace: Duration, limits: Limits) -> Reply {
+  ticket = receipts.new_ticket()
+  in_own_task(:write(ticket), () => {
+    command: Command = match write {
+      :command(given) => given
+      :propose(aim) => :adopt(propose(maintainer, aim, limits))
+      :upload(upload) => upload.to_command()
+    }
+
+    save(maintainer, command, ticket, grace, limits)
+  })
+}
+
+fn propose(maintainer: Str, aim: Aim, limits: Limits) -> Proposal {
+  read((state, now) => {
+    proposal.propose(state.catalog, state.marks.of(maintainer), aim, time.date(now), limits)
+  })
+}
+
+fn save(
   maintainer: Str,
   command: Command,
   ticket: Ticket,
@@ -183,10 +180,43 @@ fn write(
   }
 }
 
-pub fn send_goodbye(socket: net.Conn, reason: listener.EndReason) {
-  match reason {
-    :full => _ = Net.write(socket, replies.refused(:busy))
-    :too_long => _ = Net.write(socket, "ERR limit a line can have at most {max_line_size} bytes\n")
-    :draining | :idle | :stopped(_) | :closed | :aborted => {}
+// ## Running short of memory
+
+type Job = read | write(Ticket)
+
+fn Job.refusal_if_stopped(self) -> Refusal {
+  match self {
+    :read => :busy
+    :write(_) => :unsaved
+  }
+}
+
+// When memory runs short, the runtime stops a task that holds much of it. This keeps that from
+// being the connection's, and refuses the request instead. It tries again first, since other
+// requests may be about to end, and the memory of a large change comes back a second or two late.
+fn in_own_task(job: Job, work: concurrent fn() -> Reply fails Refusal) -> Reply {
+  var tries = 1
+  loop {
+    return tasks.isolated(() => work()) catch tasks.StopReport(report) {
+      Log.line("a request was stopped: {report}")
+      if job is :write(ticket) and report.had_side_effect and may_be_saved(ticket) {
+        return Frozen.of(replies.unsure())
+      }
+
+      if report.reason is not :memory or tries == max_tries { fail job.refusal_if_stopped() }
+      if tasks.sleep(2s) is not :woke { fail job.refusal_if_stopped() }
+      tries += 1
+      continue
+    }
+  }
+}
+
+// This asks in a change, which comes after any that the store has been given and is still saving.
+fn may_be_saved(ticket: Ticket) -> Bool {
+  database.change(
+    rules.no_caller(),
+    (state, _) => state.receipts.may_have(ticket),
+  ) catch error.Error(_) {
+    true
   }
 }
