@@ -167,7 +167,7 @@ pub fn run(
     :adopt(proposal) => {
       measured = state.marks.adopt(maintainer, proposal, state.catalog, today, limits)
       totals = replies.totals(state.marks.of(maintainer).size, measured)
-      ending = if proposal.left is some(left) { " left={left}" } else { "" }
+      ending = if proposal.finding is :all_that_fit(left) { " left={left}" } else { "" }
       replies.listing(dated_rows(state.catalog, proposal.releases), "{totals}{ending}")
     }
     :preview => preview(edit state, maintainer, today, limits)

@@ -314,7 +314,7 @@ test "a marked release that's been pinned isn't counted as space that the polici
 test "a proposal that's one byte short isn't marked" {
   var desk = mirror()
   proposal = desk.propose("100")
-  expect desk.write(:adopt(Proposal { ..proposal, target: 101 })) fails :proposal_outdated
+  expect desk.write(:adopt(Proposal { ..proposal, finding: :enough(101) })) fails :proposal_outdated
 }
 
 test "a proposal is checked again if the catalog changes while it's worked out" {

@@ -69,9 +69,14 @@ pub fn Marks.adopt(
     fail Refusal.proposal_outdated
   }
 
+  if proposal.finding is :over_limit(refusal) { fail refusal }
+
   @add(maintainer, marked.keys() + proposal.releases, catalog, today, limits)
   measured = space.measure(catalog, @of(maintainer))
-  if measured.freed.bytes < proposal.target { fail Refusal.proposal_outdated }
+  if proposal.finding is :enough(target) and measured.freed.bytes < target {
+    fail Refusal.proposal_outdated
+  }
+
   measured
 }
 

@@ -15,21 +15,22 @@ pub data Aim { goal: Goal, scope: Scope = Scope {}, order: Order = :oldest }
 pub type Goal = bytes(Int) | all
 pub type Order = oldest | largest
 
-// With those that were `marked`, these releases should free at least `target` bytes, while the
-// catalog is at this revision.
+// The releases to add to those that were `marked`, while the catalog is at this revision.
 pub data Proposal {
   releases: List<ReleaseId>,
-  target: Int,
+  finding: Finding,
   marked: Set<ReleaseId>,
   revision: Int,
-  left: Int? = none,  // how many candidates `PROPOSE all` passed over
 }
 
+pub type Finding =
+  | enough(target: Int)      // With the marks, the releases free at least that many bytes.
+  | all_that_fit(left: Int)  // They're all the candidates, but for that many that didn't fit.
+  | over_limit(Refusal)      // There are none, since no choice met the target within the limits.
+
 // Fails only if an option names no project, a mark has become protected, or taking every candidate
-// wouldn't be enough.
-//
-// If it falls short only for the limits, it returns too many releases, for `Marks.adopt` to refuse,
-// since only that can tell whether the answer has gone stale.
+// wouldn't be enough. A passed limit is left for `Marks.adopt` to report, since only that can tell
+// whether the proposal has gone stale, which is reported first.
 pub fn propose(
   catalog: Catalog,
   marked: Set<ReleaseId>,
@@ -46,20 +47,15 @@ pub fn propose(
   catalog.check_removable(marked.keys(), today)
 
   candidates = candidates_oldest_first(catalog, marked, scope, today)
-  :bytes(target) = goal else {
-    fitting = those_that_fit(catalog, marked, candidates, order, limits)
-    left = candidates.size - fitting.size
-    return Proposal { releases: fitting, target: 0, marked, revision: catalog.revision, left }
-  }
-
-  releases = match order {
-    :oldest => choose_oldest(catalog, marked, candidates, target, limits)
-    :largest => choose_largest(catalog, marked, candidates, target, limits)
+  Choice { releases, finding } = match (goal, order) {
+    (:all, _) => choose_all(catalog, marked, candidates, order, limits)
+    (:bytes(target), :oldest) => choose_oldest(catalog, marked, candidates, target, limits)
+    (:bytes(target), :largest) => choose_largest(catalog, marked, candidates, target, limits)
   } catch Shortfall { most } {
     fail Refusal.out_of_reach(most, scope.is_narrowed())
   }
 
-  Proposal { releases, target, marked, revision: catalog.revision }
+  Proposal { releases, finding, marked, revision: catalog.revision }
 }
 
 spec fn is_candidate(
@@ -75,6 +71,20 @@ spec fn is_candidate(
     and not scope.leaves_out(id.project, release.date)
 }
 
+type Choice { releases: List<ReleaseId> = [], finding: Finding }
+
+fn choose_all(
+  catalog: Catalog,
+  marked: Set<ReleaseId>,
+  candidates: [ReleaseId],
+  order: Order,
+  limits: Limits,
+) -> Choice {
+  releases = those_that_fit(catalog, marked, candidates, order, limits)
+  left = candidates.size - releases.size
+  Choice { releases, finding: :all_that_fit(left) }
+}
+
 // Falls back on the largest if the oldest would pass the limits.
 fn choose_oldest(
   catalog: Catalog,
@@ -82,28 +92,44 @@ fn choose_oldest(
   candidates: [ReleaseId],
   target: Int,
   limits: Limits,
-) -> List<ReleaseId> {
-  oldest = choose(catalog, marked, candidates, target)
-  if limits.why_not_one_pruning(catalog.bulk(marked.keys() + oldest)) is none { return oldest }
+) -> Choice {
+  oldest = take_enough(catalog, marked, candidates, target)
+  refusal = limits.why_not_one_pruning(catalog.bulk(marked.keys() + oldest))
+    else return Choice { releases: oldest, finding: :enough(target) }
 
-  largest = those_that_fit(catalog, marked, candidates, :largest, limits)
-  choose(catalog, marked, largest, target) catch Shortfall(_) { oldest }
+  largest_that_fit(catalog, marked, candidates, target, limits)
+    else Choice { finding: :over_limit(refusal) }
 }
 
-// If the largest fall short where all the candidates wouldn't, then those can't all fit.
 fn choose_largest(
   catalog: Catalog,
   marked: Set<ReleaseId>,
   candidates: [ReleaseId],
   target: Int,
   limits: Limits,
-) -> List<ReleaseId> {
+) -> Choice {
+  if largest_that_fit(catalog, marked, candidates, target, limits) is some(choice) { return choice }
+
+  everything = marked.keys() + candidates
+  most = space.measure(catalog, Set.of(everything)).freed.bytes
+  if most < target { fail Shortfall { most: Int(most) } }
+
+  refusal = limits.why_not_one_pruning(catalog.bulk(everything))
+    else panic("if all the candidates fit and are enough, the largest are enough")
+  Choice { finding: :over_limit(refusal) }
+}
+
+// Returns none if the largest releases that fit the limits fall short of the target.
+fn largest_that_fit(
+  catalog: Catalog,
+  marked: Set<ReleaseId>,
+  candidates: [ReleaseId],
+  target: Int,
+  limits: Limits,
+) -> Choice? {
   largest = those_that_fit(catalog, marked, candidates, :largest, limits)
-  choose(catalog, marked, largest, target) catch Shortfall(_) {
-    most = space.measure(catalog, Set.of(marked.keys() + candidates)).freed.bytes
-    if most < target { fail Shortfall { most: Int(most) } }
-    copy candidates
-  }
+  releases = take_enough(catalog, marked, largest, target) catch Shortfall(_) { return none }
+  Choice { releases, finding: :enough(target) }
 }
 
 fn candidates_oldest_first(
@@ -168,7 +194,7 @@ type Shortfall { most: Int }
 //
 // Adding up each release's own bytes wouldn't do, since a file that several of them share is freed
 // by none of them alone.
-fn choose(
+fn take_enough(
   catalog: Catalog,
   marked: Set<ReleaseId>,
   candidates: [ReleaseId],
