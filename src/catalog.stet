@@ -12,9 +12,6 @@ import ./weights { Bulk }
 part catalog/rules, catalog/retention_rule
 part catalog/publishing, catalog/protection, catalog/removal, catalog/files
 
-// A file that more releases use than this is widely shared.
-pub const few_users = 8
-
 // A release that isn't in the catalog yet.
 pub data NewRelease { id: ReleaseId, date: time.Date, files: Map<FilePath, FileSize> }
 

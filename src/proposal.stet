@@ -3,10 +3,10 @@
 import time
 import ./catalog { Catalog }
 import ./limits { Limits }
-import ./names { FilePath, ReleaseId }
+import ./names { ReleaseId }
 import ./refusal { Refusal }
 import ./scope { Scope }
-import ./space
+import ./space { Trial }
 import ./weights { Bulk }
 
 // What a maintainer asks of a proposal.
@@ -204,57 +204,24 @@ fn take_enough(
     every id in result { candidates.has(id) }
   }
 
-  var tally = Tally {}
-  for id in marked { tally.remove(catalog, id) }
+  var trial = Trial()
+  for id in marked { trial.remove(catalog, id) }
 
   var taken = 0
-  while tally.freed < target {
-    id = candidates.get(taken) else fail Shortfall { most: tally.freed }
-    tally.remove(catalog, id)
+  while trial.freed < target {
+    id = candidates.get(taken) else fail Shortfall { most: trial.freed }
+    trial.remove(catalog, id)
     taken += 1
   }
 
   // Sparing a release never frees more, so one that's needed now is still needed at the end.
   var releases = List<ReleaseId>()
   for id in reverse candidates[..taken] {
-    tally.put_back(catalog, id)
-    if tally.freed >= target { continue }
-    tally.remove(catalog, id)
+    trial.put_back(catalog, id)
+    if trial.freed >= target { continue }
+    trial.remove(catalog, id)
     releases.push(id)
   }
 
   releases
-}
-
-// The bytes that would be freed if the `gone` releases were removed.
-type Tally {
-  gone: Set<ReleaseId> = Set(),
-  freed: Int = 0,
-  users: Map<FilePath, Int> = Map(),  // how many releases would still use a widely shared file
-}
-
-fn Tally.remove(edit self, catalog: Catalog, id: ReleaseId) {
-  @gone.add(id)
-  for path in catalog.paths(id) {
-    if edit @users.get(path) is some(users) { users -= 1 }
-    if not @is_used(catalog, path) { @freed += catalog.size(path) }
-  }
-}
-
-fn Tally.put_back(edit self, catalog: Catalog, id: ReleaseId) {
-  for path in catalog.paths(id) {
-    if not @is_used(catalog, path) { @freed -= catalog.size(path) }
-    if edit @users.get(path) is some(users) { users += 1 }
-  }
-
-  @gone.swap_remove(id)
-}
-
-fn Tally.is_used(edit self, catalog: Catalog, path: FilePath) -> Bool {
-  if @users.get(path) is some(users) { return users > 0 }
-  if not catalog.is_widely_shared(path) { return catalog.is_listed_outside(path, @gone) }
-
-  users = catalog.count_listed_outside(path, @gone)
-  @users[path] = users
-  users > 0
 }

@@ -92,10 +92,7 @@ fn standings_of(catalog: Catalog, ids: [ReleaseId], today: time.Date) -> List<Te
 fn list_files(catalog: Catalog, id: ReleaseId) -> Text {
   _ = catalog.release(id)
   paths = catalog.paths(id).sorted()
-  rows = paths.map(path => {
-    "{path} bytes={catalog.size(path)} releases={catalog.file_lists.count_users(path)}"
-  })
-
+  rows = paths.map(path => "{path} bytes={catalog.size(path)} releases={catalog.count_users(path)}")
   bytes = paths.sum(path => catalog.size(path))
   replies.listing(rows, "files={rows.size} bytes={replies.size(bytes)}")
 }

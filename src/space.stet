@@ -1,5 +1,6 @@
 // How much space removing some releases would free.
-import ./catalog { Catalog, few_users }
+import ./catalog { Catalog }
+import ./memo { Memo }
 import ./names { FilePath, FileSize, ReleaseId, each_once }
 
 // The number and the bytes of some files. Only proofs know which files they are, since a server may
@@ -58,7 +59,7 @@ pub fn measure(catalog: Catalog, chosen: Set<ReleaseId>) -> Space {
     result.accounts_for(path, catalog.is_needed_by(path, chosen), catalog, chosen)
   }
 
-  var space = Space {}, done = Set<ReleaseId>(), widely_shared = Set<FilePath>()
+  var space = Space {}, done = Set<ReleaseId>(), is_counted = Memo<Bool>()
   for id in chosen {
     invariant every other: ReleaseId {
       done.has(other) == (chosen.has(other) and not _rest.has(other))
@@ -68,7 +69,7 @@ pub fn measure(catalog: Catalog, chosen: Set<ReleaseId>) -> Space {
       space.accounts_for(path, catalog.is_needed_by(path, done), catalog, chosen)
     }
 
-    invariant every path in widely_shared { catalog.is_needed_by(path, done) }
+    invariant every path, _ in is_counted.answers { catalog.is_needed_by(path, done) }
 
     // PUBLISH refuses a repeated path, but the proofs don't rely on that.
     paths = each_once(catalog.paths(id))
@@ -76,13 +77,13 @@ pub fn measure(catalog: Catalog, chosen: Set<ReleaseId>) -> Space {
       invariant every other: FilePath {
         is_seen = catalog.is_needed_by(other, done) or paths[..at].has(other)
         space.accounts_for(other, is_seen, catalog, chosen)
-          and (is_seen or not widely_shared.has(other))
+          and (is_seen or not is_counted.answers.has(other))
       }
 
-      if widely_shared.has(path) { continue }
-      users = catalog.file_lists.count_users(path)
+      if is_counted.recall(path) is not none { continue }
+      users = catalog.count_users(path)
       if users > 1 and catalog.is_used_by(path, done) { continue }
-      if users > few_users { widely_shared.add(path) }
+      is_counted.remember(path, users, () => true)
 
       if users > 1 and catalog.is_listed_outside(path, chosen) {
         space.shared.add(path, catalog.size(path))
@@ -108,13 +109,13 @@ pub fn footprints(
   ids: [ReleaseId],
   gone: Set<ReleaseId> = Set(),
 ) -> List<Footprint> {
-  var found = List<Footprint>(), shared = Set<FilePath>(), chosen = copy gone
+  var found = List<Footprint>(), is_shared = Memo<Bool>(), chosen = copy gone
   for id in ids {
     chosen.add(id)
     var footprint = Footprint {}
     for path in catalog.paths(id) {
-      if shared.has(path) or catalog.is_listed_outside(path, chosen) {
-        if catalog.is_widely_shared(path) { shared.add(path) }
+      if is_shared.recall(path) is not none or catalog.is_listed_outside(path, chosen) {
+        is_shared.remember(path, catalog.count_users(path), () => true)
         footprint.shared += catalog.size(path)
       } else {
         footprint.own += catalog.size(path)
@@ -126,4 +127,39 @@ pub fn footprints(
   }
 
   found
+}
+
+// Tries removing releases and putting them back, and keeps count of the bytes that would be freed.
+pub type Trial {
+  pub readonly freed: Int = 0,
+  gone: Set<ReleaseId> = Set(),
+  users_left: Memo<Int> = Memo(),  // how many listed releases would still use a file
+}
+
+pub fn Trial.new() -> Trial { Trial {} }
+
+pub fn Trial.remove(edit self, catalog: Catalog, id: ReleaseId) {
+  @gone.add(id)
+  for path in catalog.paths(id) {
+    if edit @users_left.recall(path) is some(left) { left -= 1 }
+    if not @is_still_used(catalog, path) { @freed += catalog.size(path) }
+  }
+}
+
+pub fn Trial.put_back(edit self, catalog: Catalog, id: ReleaseId) {
+  for path in catalog.paths(id) {
+    if not @is_still_used(catalog, path) { @freed -= catalog.size(path) }
+    if edit @users_left.recall(path) is some(left) { left += 1 }
+  }
+
+  @gone.swap_remove(id)
+}
+
+fn Trial.is_still_used(edit self, catalog: Catalog, path: FilePath) -> Bool {
+  if @users_left.recall(path) is some(left) { return left > 0 }
+  if not catalog.is_listed_outside(path, @gone) { return false }
+
+  users = catalog.count_users(path)
+  @users_left.remember(path, users, () => catalog.count_listed_outside(path, @gone))
+  true
 }

@@ -20,11 +20,8 @@ pub fn Catalog.bulk(self, ids: [ReleaseId]) -> Bulk {
   Bulk { releases: ids.size, files, weight: @weigh_all(ids) }
 }
 
-// Whether the file has so many users that a request should search them just once, and remember the
-// answer. Such files are few, and a server may have no room to remember something about every file.
-pub fn Catalog.is_widely_shared(self, path: FilePath) -> Bool {
-  @file_lists.count_users(path) > few_users
-}
+// Counts the releases that use the file, whether they're listed or retired.
+pub fn Catalog.count_users(self, path: FilePath) -> Int { @file_lists.count_users(path) }
 
 pub spec fn Catalog.is_needed_by(self, path: FilePath, ids: Set<ReleaseId>) -> Bool {
   any id: ReleaseId { ids.has(id) and @needs(id, path) }
