@@ -46,7 +46,7 @@ Once it's due, get the list. Delete its files, and only then send DONE:
     > DONE 1
     OK
 
-test/run.sh does all of this from a shell script, on real files.
+test/real_files.sh does all of this from a shell script, on real files.
 
 ## What a maintainer should know
 - **A token can't contain a space.** The server starts with such a token, but nobody can sign in with it.
@@ -232,4 +232,4 @@ The rest, including:
 - that the grace period is the one given to `--grace`, and that a wrong token is refused;
 - races between maintainers, that a refused request changes nothing, and that saved changes survive crashes and bad disks.
 
-src/model.tests compares the console with a plain model, on random requests from two maintainers. test/largest.py, test/attach.sh, test/proposals.sh and test/space.sh run large requests through the built server, test/memory.py and test/shapes.py fill small ones, and test/disk.py and test/hashes.py measure its disk and its time. `slow/full.sh tmp/main 7071` runs it at every limit.
+src/model.tests compares the console with a plain model, on random requests from two maintainers. The scripts in test/ run the built server, and each begins by saying what it checks. `slow/full.sh tmp/main 7071` runs it at every limit.

@@ -7,6 +7,6 @@ scripts=$(realpath "$(dirname "$0")/../test")
 folder=$(mktemp -d)
 trap 'rm -rf "$folder"' EXIT
 cd "$folder"
-for script in largest.py hashes.py shapes.py; do
+for script in largest.py hashes.py memory_shapes.py; do
   PROGRAM=$program PORT=$2 "$scripts/$script" full
 done

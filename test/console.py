@@ -1,4 +1,5 @@
 # Runs the built server for the scripts in this folder, and talks to it.
+import itertools
 import os
 import select
 import socket
@@ -120,3 +121,20 @@ def pool(version, count, length=80):
 
 def publish_os(version, paths):
     return publish("os", version, "2020-01-01", paths, 1_000)
+
+
+def os_releases(first):
+    return (publish_os(version, pool(version, 1_000)) for version in itertools.count(first))
+
+
+def figure(line, name):
+    return int(line.split(f" {name}=")[1].split()[0])
+
+
+def fill(console, requests):
+    """Sends the requests until there's no room for one, and returns how many were accepted."""
+    for accepted, request in enumerate(requests):
+        _, last = console.reply_to(request)
+        if not last.startswith("OK"):
+            assert last.startswith("ERR unsaved "), last
+            return accepted

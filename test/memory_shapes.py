@@ -1,7 +1,7 @@
 #!/usr/bin/env python3
 # Fills small servers with catalogs of many shapes. Whatever the shape, a full server has to show
 # what it holds and prune any of it, before and after a restart, and give every request a reply.
-# `shapes.py MEMORY SEED...` tries others, and slow/full.sh gives "full", for larger servers.
+# `memory_shapes.py MEMORY SEED...` tries others, and slow/full.sh gives "full", for larger servers.
 import hashlib
 import itertools
 import random
@@ -132,5 +132,5 @@ elif sys.argv[1:]:
     for seed in sys.argv[2:]:
         prune_when_full(sys.argv[1], int(seed))
 else:
-    for seed in range(4):
+    for seed in range(8):
         prune_when_full("40M", seed)
