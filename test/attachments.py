@@ -2,12 +2,12 @@
 # Runs ATTACH on the built server, at the real limits on a release and on a pruning.
 import time
 
-from console import Console, attach, publish
+from console import Console, attach, pool, publish
 
 
 def largest_attachment():
     """A release grows to 100,000 files, with the longest paths, and no further."""
-    paths = [f"{number}/".ljust(255, "x") for number in range(100_000)]
+    paths = pool("zlib", 100_000, 255)
     too_many = "ERR limit there can be at most 100000 files in a release"
     with Console("attach") as console:
         console.ask("PROJECT zlib 1 0")
@@ -26,7 +26,7 @@ def largest_attachment():
 
 
 def marks_that_outgrow_a_pruning():
-    """ATTACH takes marks past the real limit, which src/commands.tests scales down."""
+    """ATTACH takes marks past the real limit, which the Stet tests scale down."""
     with Console("outgrown") as console:
         console.ask("PROJECT os 0 0")
         paths = [f"old/{number}" for number in range(50_000)]

@@ -21,6 +21,9 @@ class Connection:
         self.replies.close()
         self.socket.close()
 
+    def send(self, *requests):
+        self.socket.sendall("".join(f"{request}\n" for request in requests).encode())
+
     def read_reply(self):
         rows = []
         while (line := self.replies.readline()).startswith("* "):
@@ -30,13 +33,22 @@ class Connection:
     def send_all(self, requests):
         for at in range(0, len(requests), 500):
             batch = requests[at : at + 500]
-            self.socket.sendall("".join(f"{request}\n" for request in batch).encode())
+            self.send(*batch)
             for _ in batch:
                 _, last = self.read_reply()
                 assert last.startswith("OK"), last
 
+    def fill(self, requests, at_a_time=1):
+        """Sends endless requests until there's no room for one, and returns how many came before it."""
+        for accepted in itertools.count(0, at_a_time):
+            self.send(*itertools.islice(requests, at_a_time))
+            for at, (_, last) in enumerate([self.read_reply() for _ in range(at_a_time)]):
+                if not last.startswith("OK"):
+                    assert last.startswith("ERR unsaved "), last
+                    return accepted + at
+
     def reply_to(self, request):
-        self.socket.sendall(f"{request}\n".encode())
+        self.send(request)
         return self.read_reply()
 
     def ask(self, request, expected="OK"):
@@ -52,21 +64,14 @@ class Connection:
 
         A busy disk may hold the writes up for one try. A request that blocks them does so every time.
         """
-        with socket.create_connection(("127.0.0.1", PORT), timeout=300) as other:
-            replies = other.makefile("r")
-
-            def wait_for(line):
-                sent = time.monotonic()
-                other.sendall(f"{line}\n".encode())
-                assert replies.readline().startswith("OK")
-                return time.monotonic() - sent
-
-            wait_for(f"LOGIN {TOKEN}")
+        with Connection() as other:
             started = time.monotonic()
-            self.socket.sendall(f"{request}\n".encode())
+            self.send(request)
             waits = []
             while not select.select([self.socket], [], [], 0.01)[0]:
-                waits.append(wait_for("CLEAR"))
+                sent = time.monotonic()
+                other.send_all(["CLEAR"])
+                waits.append(time.monotonic() - sent)
         rows, last = self.read_reply()
         print(f"{time.monotonic() - started:6.2f}s {request}: {last.strip()}")
         print(f"{max(waits, default=0):6.2f}s the slowest of {len(waits)} writes beside it")
@@ -115,26 +120,20 @@ def attach(project, version, paths, size):
     return f"ATTACH {project} {version}\n" + "".join(f"{size} {path}\n" for path in paths) + "END"
 
 
-def pool(version, count, length=80):
-    return [f"pool/{version}/{number}/".ljust(length, "x") for number in range(count)]
+def pool(folder, count, length=80):
+    """Returns that many paths of that length, which no other folder's pool has."""
+    return [f"pool/{folder}/{number}/".ljust(length, "x") for number in range(count)]
 
 
-def publish_os(version, paths):
-    return publish("os", version, "2020-01-01", paths, 1_000)
+def publish_os(version, paths, size=1_000):
+    return publish("os", version, "2020-01-01", paths, size)
 
 
-def os_releases(first):
-    return (publish_os(version, pool(version, 1_000)) for version in itertools.count(first))
+def os_releases(first=0, files=1_000, length=80, size=1_000, users=1):
+    """Gives endless PUBLISH requests for the project os. Each file is in `users` of them."""
+    for version in itertools.count(first):
+        yield publish_os(version, pool(version // users, files, length), size)
 
 
 def figure(line, name):
     return int(line.split(f" {name}=")[1].split()[0])
-
-
-def fill(console, requests):
-    """Sends the requests until there's no room for one, and returns how many were accepted."""
-    for accepted, request in enumerate(requests):
-        _, last = console.reply_to(request)
-        if not last.startswith("OK"):
-            assert last.startswith("ERR unsaved "), last
-            return accepted

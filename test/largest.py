@@ -4,24 +4,24 @@
 import sys
 import time
 
-from console import Console, attach, publish
+from console import Console, attach, pool, publish
 
 
 def large_releases(releases):
     """Each release has 100,000 files of 1 TiB, and shares half of them with the next."""
     size = 1 << 40
 
-    def paths(first, count):
-        return [f"pool/{number:07}/".ljust(255, "x") for number in range(first, first + count)]
+    def paths(version):
+        return pool(version, 50_000, 255) + pool(version + 1, 50_000, 255)
 
     with Console("large") as console:
         console.ask("PROJECT os 1 0")
-        console.ask(publish("os", "v", "2000-01-01", paths(0, 100_001), size), "ERR limit")
+        console.ask(publish("os", "v", "2000-01-01", pool("v", 100_001, 255), size), "ERR limit")
         for n in range(releases):
-            console.ask(publish("os", n, f"{2001 + n}-01-01", paths(n * 50_000, 100_000), size))
+            console.ask(publish("os", n, f"{2001 + n}-01-01", paths(n), size))
         if releases == 20:
             console.ask(publish("os", "v", "2000-01-01", ["one-more"], 1), "ERR limit")
-        console.ask(attach("os", 1, paths(50_000, 100_000), size), "OK added=0 files=100000\n")
+        console.ask(attach("os", 1, paths(1), size), "OK added=0 files=100000\n")
         assert len(console.ask("RELEASES os")) == releases
         assert len(console.ask("FILES os 0")) == 100_000
         half = 50_000 * size
@@ -40,9 +40,9 @@ def large_releases(releases):
         console.ask("PREVIEW", "preview=1 ")
         console.ask("CONFIRM 1")
         time.sleep(1)
-        assert console.ask("COLLECT 1") == paths(0, 100_000)
+        assert console.ask("COLLECT 1") == sorted(paths(0))
     with Console("large") as console:
-        assert console.ask("COLLECT 1") == paths(0, 100_000)
+        assert console.ask("COLLECT 1") == sorted(paths(0))
         console.ask("DONE 1")
 
 
@@ -51,8 +51,7 @@ def largest_pruning():
     with Console("pruning") as console:
         console.ask("PROJECT os 0 0")
         for n in range(2):
-            paths = [f"{n}/{number}/".ljust(255, "x") for number in range(100_000)]
-            console.ask(publish("os", n, "2000-01-01", paths, 1))
+            console.ask(publish("os", n, "2000-01-01", pool(n, 100_000, 255), 1))
         console.ask("MARK os 0 1")
         console.ask("PREVIEW")
         console.ask("CONFIRM 1")
@@ -117,7 +116,7 @@ def many_projects():
 
 def projects_that_share(projects):
     """Each project has one release, with a file of its own and 19 that they all share."""
-    common = [f"common/{n}/".ljust(255, "x") for n in range(19)]
+    common = pool("common", 19, 255)
     names = [f"{n:05}".ljust(64, "x") for n in range(projects)]
     with Console("sharing") as console:
         console.send_all([f"PROJECT {name} 0 0" for name in names])

@@ -5,26 +5,14 @@ import math
 import shutil
 import time
 
-from console import Console, attach, figure, fill, os_releases, pool, publish, publish_os
-
-
-def fill_memory(console, users, path_size):
-    """Publishes releases of 100 files, each in `users` of them, and returns how many fitted."""
-    console.ask("PROJECT os 0 0")
-    for n in range(10_000):
-        paths = [f"{n // users}/{number}/".ljust(path_size, "x") for number in range(100)]
-        console.socket.sendall(f"{publish('os', n, '2000-01-01', paths, 1)}\n".encode())
-        _, last = console.read_reply()
-        if not last.startswith("OK"):
-            break
-    assert last.startswith("ERR unsaved"), last
-    return n
+from console import Console, attach, figure, os_releases, pool, publish, publish_os
 
 
 def reads_in_full_memory(users):
     """A read that covers the whole catalog mustn't need room for a second copy of its paths."""
     with Console(f"reads-{users}", STET_MEMORY="40M") as console:
-        releases = fill_memory(console, users, 60)
+        console.ask("PROJECT os 0 0")
+        releases = console.fill(os_releases(files=100, length=60, size=1, users=users))
         console.ask("PROJECTS")
         assert len(console.ask("RELEASES os")) == releases
         assert len(console.ask("FILES os 0")) == 100
@@ -34,11 +22,12 @@ def reads_in_full_memory(users):
         console.ask("PROPOSE 1T order=largest", f"at most {most} ")
 
 
-def full_memory():
+def pruning_in_full_memory():
     """Once there's no room for another release, pruning still works."""
     with Console("memory", STET_MEMORY="40M") as console:
-        fill_memory(console, 1, 255)
-        assert console.ask("PROPOSE 1") == ["os 0 2000-01-01"]
+        console.ask("PROJECT os 0 0")
+        console.fill(os_releases(files=100, length=255, size=1))
+        assert console.ask("PROPOSE 1") == ["os 0 2020-01-01"]
         console.ask("MARK os 0 1 2")
         console.ask("PREVIEW")
         console.ask("CONFIRM 1")
@@ -53,16 +42,17 @@ def full_memory():
 def attachments_in_full_memory():
     """ATTACH stops where PUBLISH does, so that it can't use up the room that pruning needs."""
     with Console("attach-memory", STET_MEMORY="40M") as console:
-        fill_memory(console, 1, 255)
-        console.ask(attach("os", 0, [f"new/{n}/".ljust(255, "x") for n in range(100)], 1), "ERR unsaved")
-        console.ask(attach("os", 0, ["0/0/".ljust(255, "x")], 1), "OK added=0 files=100\n")
+        console.ask("PROJECT os 0 0")
+        console.fill(os_releases(files=100, length=255, size=1))
+        console.ask(attach("os", 0, pool("new", 100, 255), 1), "ERR unsaved")
+        console.ask(attach("os", 0, pool(0, 1, 255), 1), "OK added=0 files=100\n")
         console.send_all(["MARK os 0", "PREVIEW", "CONFIRM 1"])
 
 
 def pruning_after_a_restart():
     with Console("restart", STET_MEMORY="512M") as console:
         console.ask("PROJECT os 0 0")
-        assert fill(console, os_releases(0)) >= 600
+        assert console.fill(os_releases()) >= 600
         console.ask(publish_os("new", pool("new", 100_000)), "ERR ")
         console.ask("PROJECTS", "OK projects=1 ")
         console.ask("FILES os new", "ERR missing ")
@@ -82,7 +72,7 @@ def large_replies():
         time.sleep(1)
         totals = "OK files=100000 freed=100000000 (95.4 MiB)\n"
         paths = console.ask("COLLECT 1", totals)
-        fill(console, os_releases(0))
+        console.fill(os_releases())
         console.ask("FILES os big", "OK files=30000 bytes=30000000 (28.6 MiB)\n")
         console.send_all(["RELEASES os", "SPACE"])
         assert console.ask("COLLECT 1", totals) == paths
@@ -91,10 +81,10 @@ def large_replies():
 
 def filled_in_the_grace_period():
     with Console("grace", STET_MEMORY="512M") as console:
-        console.send_all(["PROJECT os 0 0", *itertools.islice(os_releases(0), 100), "PROPOSE all"])
+        console.send_all(["PROJECT os 0 0", *itertools.islice(os_releases(), 100), "PROPOSE all"])
         _, shown = console.reply_to("PREVIEW")
         console.ask("CONFIRM 1")
-        releases = 100 + fill(console, os_releases(100))
+        releases = 100 + console.fill(os_releases(100))
         time.sleep(1)
     shutil.copytree("grace", "grace-copy")
     with Console("grace", STET_MEMORY="512M") as console:
@@ -116,7 +106,8 @@ def second_choice_in_full_memory(users):
     """Ranking the whole catalog mustn't need room for a copy of its paths."""
     with Console(f"second-{users}", STET_MEMORY="110M") as console:
         publish_too_many_snapshots(console)
-        fill_memory(console, users, 60)
+        console.ask("PROJECT os 0 0")
+        console.fill(os_releases(files=100, length=60, size=1, users=users))
         assert console.ask("PROPOSE 1") == ["snap iso 2021-01-01"]
         console.ask("PROPOSE 1000000", "ERR limit")
 
@@ -126,16 +117,14 @@ def large_second_choice():
     with Console("second-large", STET_MEMORY="1000M") as console:
         publish_too_many_snapshots(console)
         console.ask("PROJECT os 0 0")
-        for n in range(700):
-            paths = [f"{n}/{number}/".ljust(60, "x") for number in range(100)]
-            console.send_all([publish("os", n, "2000-01-01", paths, 1)])
+        console.send_all(list(itertools.islice(os_releases(files=100, length=60, size=1), 700)))
         console.ask("PROPOSE 71000", "releases=701 files=70001 ")
         assert len(console.ask("MARKS")) == 701
 
 
 for users in [1, 2, 9]:
     reads_in_full_memory(users)
-full_memory()
+pruning_in_full_memory()
 attachments_in_full_memory()
 pruning_after_a_restart()
 large_replies()

@@ -5,13 +5,13 @@ import itertools
 import re
 import time
 
-from console import Connection, Console, fill, os_releases, pool, publish_os
+from console import Connection, Console, os_releases, pool, publish_os
 
 
 def too_full_to_prune():
     """The folder was filled with more memory than it has now. The log says how much it needs."""
     with Console("too-full") as console:
-        console.send_all(["PROJECT os 0 0", *itertools.islice(os_releases(0), 140), "PROPOSE all", "PREVIEW"])
+        console.send_all(["PROJECT os 0 0", *itertools.islice(os_releases(), 140), "PROPOSE all", "PREVIEW"])
     with open("log", "w") as log, Console("too-full", log, STET_MEMORY="64M") as console:
         [needed] = re.findall(r"too full for this memory.* STET_MEMORY=(\d+M)", open("log").read())
         assert len(console.ask("RELEASES os")) == 140
@@ -53,7 +53,7 @@ def uploads_that_stall():
     """They can't take the room that a COLLECT needs, and they give back what they do take."""
     with Console("stalled", STET_MEMORY="64M") as console:
         console.ask("PROJECT os 0 0")
-        fill(console, os_releases(0))
+        console.fill(os_releases())
         console.send_all(["PROPOSE all", "PREVIEW", "CONFIRM 1"])
         with contextlib.ExitStack() as stack:
             others = [stack.enter_context(Connection()) for _ in range(40)]

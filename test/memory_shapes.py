@@ -55,17 +55,6 @@ def publish_giant(console, shape):
         count = count * 4 // 5
 
 
-def fill(console, shape, numbers):
-    requests = shape.releases(numbers)
-    while True:
-        batch = list(itertools.islice(requests, 1 + 200 // shape.files))
-        console.socket.sendall("".join(f"{request}\n" for request in batch).encode())
-        refusals = [last for _, last in (console.read_reply() for _ in batch) if not last.startswith("OK")]
-        if refusals:
-            assert refusals[0].startswith("ERR unsaved "), refusals[0]
-            return
-
-
 def confirm(console, marking):
     """Returns the pruning's number."""
     console.send_all(["CLEAR", marking])
@@ -99,29 +88,30 @@ def crowd(shape):
 
 def prune_when_full(memory, seed):
     shape, numbers, data = Shape(seed), itertools.count(), f"shape-{memory}-{seed}"
+    at_a_time = 1 + 200 // shape.files
     print(memory, seed, vars(shape))
     with Console(data, STET_MEMORY=memory) as console:
         console.ask(f"PROJECT {shape.project} 0 0")
         if shape.has_giant:
             publish_giant(console, shape)
-        fill(console, shape, numbers)
+        console.fill(shape.releases(numbers), at_a_time)
         browse(console, shape)
         crowd(shape)
         first, second, third = [confirm(console, "PROPOSE all before=2021-01-01") for _ in range(3)]
         time.sleep(1)
         console.ask(f"COLLECT {first}")
-        fill(console, shape, numbers)
+        console.fill(shape.releases(numbers), at_a_time)
         console.ask(f"COLLECT {second}")
         console.kill()
     with Console(data, STET_MEMORY=memory) as console:
-        fill(console, shape, numbers)
+        console.fill(shape.releases(numbers), at_a_time)
         browse(console, shape)
         console.ask(f"RESTORE {third}")
         last = confirm(console, f"MARK {shape.project} giant" if shape.has_giant else "PROPOSE all order=largest")
         time.sleep(1)
         for number in [last, first, second]:
             console.ask(f"COLLECT {number}")
-            fill(console, shape, numbers)
+            console.fill(shape.releases(numbers), at_a_time)
             console.ask(f"DONE {number}")
 
 

@@ -3,26 +3,26 @@
 from console import Console, publish
 
 
-def proposal_over_the_limit():
-    """The oldest releases that reach a small target have too many files, so a newer one is taken."""
-    with Console("proposal") as console:
-        console.ask("PROJECT os 0 0")
-        paths = [f"old/{number}" for number in range(30_000)]
-        console.send_all([publish("os", n, "2020-01-01", paths, 100) for n in range(7)])
-        console.ask(publish("os", "iso", "2021-01-01", ["os.iso"], 4 << 30))
-        console.ask("PROPOSE 4097M", "ERR limit")
-        assert console.ask("MARKS") == []
-        for target in ["1M", "1G"]:
-            assert console.ask(f"PROPOSE {target}") == ["os iso 2021-01-01"]
-            console.ask("CLEAR")
+def publish_snapshots(console):
+    """Seven old snapshots share their files, and only six can be marked."""
+    console.send_all(["PROJECT snap 0 0", "PROJECT iso 0 0"])
+    paths = [f"old/{number}" for number in range(30_000)]
+    console.send_all([publish("snap", n, f"201{n}-01-01", paths, 100) for n in range(1, 8)])
 
 
 def second_choices():
-    """PROPOSE's second choice under the real limits, which src/commands.tests scales down."""
+    """The oldest releases that reach the target have too many files, so newer ones are taken."""
     with Console("second") as console:
-        console.send_all(["PROJECT snap 0 0", "PROJECT iso 0 0"])
-        paths = [f"old/{number}" for number in range(30_000)]
-        console.send_all([publish("snap", n, f"2020-01-0{n}", paths, 100) for n in range(1, 8)])
+        publish_snapshots(console)
+        console.ask(publish("iso", "huge", "2021-01-01", ["os.iso"], 4 << 30))
+        console.ask("PROPOSE 4097M", "ERR limit")
+        assert console.ask("MARKS") == []
+        for target in ["1M", "1G"]:
+            assert console.ask(f"PROPOSE {target}") == ["iso huge 2021-01-01"]
+            console.ask("CLEAR")
+
+        # With that one kept, the choice is among three small ones.
+        console.ask("PIN iso huge")
         for n, size in [(1, 307_200), (2, 512_000), (3, 512_000)]:
             console.ask(publish("iso", n, f"202{n}-01-01", [f"{n}.iso"], size))
         console.ask("PROPOSE 2M", "ERR limit there can be at most 200000 files in the marked releases")
@@ -33,11 +33,9 @@ def second_choices():
 
 
 def snapshots_in_rounds():
-    """PROPOSE all under the real limits, which src/commands.tests scales down."""
+    """PROPOSE all frees in rounds what no one pruning could."""
     with Console("rounds") as console:
-        console.send_all(["PROJECT snap 0 0", "PROJECT iso 0 0"])
-        paths = [f"old/{number}" for number in range(30_000)]
-        console.send_all([publish("snap", n, f"201{n}-01-01", paths, 100) for n in range(1, 8)])
+        publish_snapshots(console)
         console.ask(publish("iso", 1, "2021-01-01", ["os.iso"], 900))
         six = [f"snap {n} 201{n}-01-01" for n in range(1, 7)]
         iso = ["iso 1 2021-01-01"]
@@ -56,6 +54,5 @@ def snapshots_in_rounds():
         assert console.ask("PROPOSE all", totals) == ["snap 7 2017-01-01"]
 
 
-proposal_over_the_limit()
 second_choices()
 snapshots_in_rounds()
