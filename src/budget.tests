@@ -1,28 +1,28 @@
-import ./desk { Desk, grace }
+import ./desk { Desk, file_lines, grace, small_server }
 import ./limits { Limits }
 import ./names { FilePath }
 
 const unsaved = "ERR unsaved nothing was changed; see the server's log"
 
-// A release may weigh 34,285 here, and a pruning 10,000.
 const memory = 240_000
 
-fn small_server() -> Desk {
-  var desk = Desk(["PROJECT p 0 0"])
-  desk.limits = Limits { memory }
-  desk
-}
+// These are written from README.md's rule, for the paths of `file_lines` and a release like "p 10".
+const path_bytes = 7
+const name_bytes = 3
+const project_weight = 1_500
+const deletion_weight = 180 + 6 * path_bytes
+const record_weight = 500 + 150 + 2 * name_bytes  // a confirmed pruning of one release
+const pruning_limit = memory / 24
 
-// Each weighs 240, in a release whose version has two digits.
-fn files(prefix: Int, count: Size) -> Text {
-  List.filled_by(count, at => "1 {100 + prefix}/{100 + at}").join(";")
-}
+fn release_weight(files: Int) -> Int { 4_500 + files * (180 + 6 * (path_bytes + name_bytes)) }
+
+fn room_to_collect(weight: Int) -> Int { 5 * weight }
 
 // Returns how many releases of one file were accepted.
 fn fill(edit desk: Desk, first: Int) -> Int {
   var version = first
   loop {
-    reply = desk.send("PUBLISH p {version} 2020-01-01; {files(version, 1)}")
+    reply = desk.send("PUBLISH p {version} 2020-01-01; {file_lines(version, 1)}")
     if reply == unsaved { return version - first }
     expect reply == "OK files=1"
     version += 1
@@ -30,47 +30,42 @@ fn fill(edit desk: Desk, first: Int) -> Int {
 }
 
 // How many of those fit in the project, beside this much else.
-fn releases_that_fit(other: Int) -> Int { (memory - 1_500 - other) / 4_740 }
-
-// Returns the pruning's number.
-fn confirm(edit desk: Desk, marking: Str) -> Text {
-  for request in ["CLEAR", marking, "PREVIEW"] { desk.accept(request) }
-  preview = desk.state.prunings.previews.get(desk.maintainer) else panic("it was just made")
-  desk.accept("CONFIRM {preview.number}")
-  "{preview.number}"
-}
-
-fn finish(edit desk: Desk, number: Str) {
-  desk.now += grace
-  for verb in ["COLLECT", "DONE"] { desk.accept("{verb} {number}") }
-}
+fn releases_that_fit(other: Int) -> Int { (memory - project_weight - other) / release_weight(1) }
 
 test "the catalog stops growing where a pruning would have no room, and DONE gives room back" {
-  var desk = small_server()
-  expect fill(edit desk, 10) == releases_that_fit(5 * 10_000)
-  expect desk.send("ATTACH p 10; {files(0, 20)}") == unsaved
-  expect desk.send("ATTACH p 10; {files(10, 1)}") == "OK added=0 files=1"
+  var desk = small_server(memory)
+  expect fill(edit desk, 10) == releases_that_fit(room_to_collect(pruning_limit))
+  expect desk.send("ATTACH p 10; {file_lines(0, 20)}") == unsaved
+  expect desk.send("ATTACH p 10; {file_lines(10, 1)}") == "OK added=0 files=1"
   expect desk.send("PUBLISH p 10 2020-01-01; 1 a").starts_with("ERR exists ")
 
-  finish(edit desk, confirm(edit desk, "PROPOSE all"))
+  desk.accept("PROPOSE all")
+  desk.confirm_marks()
+  desk.finish(1)
   expect fill(edit desk, 50) == 2
   desk.accept("PROJECT q 0 0")
   expect desk.send("PROJECT r 0 0") == unsaved
 }
 
 test "a heavy release keeps room for itself until its list is done" {
-  var desk = small_server()
-  desk.accept("PUBLISH p 99 2020-01-01; {files(0, 100)}")
-  expect fill(edit desk, 10) == releases_that_fit(6 * 28_500)
+  var desk = small_server(memory)
+  desk.accept("PUBLISH p 99 2020-01-01; {file_lines(0, 100)}")
+  heavy = release_weight(100)
+  var filled = fill(edit desk, 10)
+  expect filled == releases_that_fit(heavy + room_to_collect(heavy))
 
-  number = confirm(edit desk, "MARK p 99")
+  desk.prune("p 99")
   expect fill(edit desk, 30) == 0
+
   desk.now += grace
-  desk.accept("COLLECT {number}")
-  record = 500 + 156
-  expect 14 + fill(edit desk, 30) == releases_that_fit(6 * 100 * 222 + record)
-  desk.accept("DONE {number}")
-  expect 22 + fill(edit desk, 50) == releases_that_fit(5 * 10_000 + record)
+  desk.accept("COLLECT 1")
+  list = 100 * deletion_weight
+  filled += fill(edit desk, 30)
+  expect filled == releases_that_fit(list + room_to_collect(list) + record_weight)
+
+  desk.accept("DONE 1")
+  filled += fill(edit desk, 50)
+  expect filled == releases_that_fit(room_to_collect(pruning_limit) + record_weight)
 }
 
 test "marks can't take the room for pruning, nor keep one release from being pruned" {
@@ -88,23 +83,26 @@ test "marks can't take the room for pruning, nor keep one release from being pru
   }
 
   expect maintainers > 0 and weigh(desk.state).memory_needed() <= 11 * memory
-  numbers = List.filled_by(10, at => confirm(edit desk, "MARK {name} {100 + at}"))
-  for number in numbers { finish(edit desk, number) }
+  for version in 100..110 { desk.prune("{name} {version}") }
+  for number in 1..=10 { desk.finish(number) }
 }
 
 test "a catalog that's too full for its memory takes no new pruning, but finishes what it can" {
   var desk = Desk(["PROJECT p 0 0"])
   for version in 10..60 {
-    desk.accept("PUBLISH p {version} 2020-01-01; {files(version, 1)}")
+    desk.accept("PUBLISH p {version} 2020-01-01; {file_lines(version, 1)}")
   }
 
-  number = confirm(edit desk, "PROPOSE 30")
-  for request in ["MARK p 49", "PREVIEW"] { desk.accept(request) }
+  desk.accept("PROPOSE 30")
+  desk.confirm_marks()
+  desk.accept_all(["MARK p 49", "PREVIEW"])
 
   desk.limits = Limits { memory }
   for request in ["MARK p 48", "PREVIEW", "CONFIRM 2"] { expect desk.send(request) == unsaved }
-  finish(edit desk, number)
-  finish(edit desk, confirm(edit desk, "MARK p 49"))
+  desk.finish(1)
+  desk.accept("CLEAR")
+  desk.prune("p 49")
+  desk.finish(desk.last_pruning)
 }
 
 type Version = Int where 10 <= it <= 17
@@ -125,8 +123,8 @@ type Step =
 
 fn take_step(edit desk: Desk, step: Step, at: Int) {
   requests: List<Text> = match step {
-    :publish(version, count) => ["PUBLISH p {version} 2020-01-01; {files(version, count)}"]
-    :attach(version, count) => ["ATTACH p {version}; {files(0, count)}"]
+    :publish(version, count) => ["PUBLISH p {version} 2020-01-01; {file_lines(version, count)}"]
+    :attach(version, count) => ["ATTACH p {version}; {file_lines(0, count)}"]
     :mark(version) => ["MARK p {version}"]
     :prune(version) => ["MARK p {version}", "PREVIEW"]
     :prune_all => ["PROPOSE all", "PREVIEW"]
@@ -149,7 +147,7 @@ test "whatever has happened, the estimate isn't too low, and every release can b
   steps: [Step; 10],
 ) {
   set_time_limit(120s)
-  var desk = small_server()
+  var desk = small_server(memory)
   for at, step in steps {
     take_step(edit desk, step, at)
     load = weigh(desk.state)
@@ -162,7 +160,9 @@ test "whatever has happened, the estimate isn't too low, and every release can b
 
   for row in desk.rows("RELEASES p") {
     var trial = copy desk
-    finish(edit trial, confirm(edit trial, "MARK p {row.cut(' ').0}"))
+    trial.accept("CLEAR")
+    trial.prune("p {row.cut(' ').0}")
+    trial.finish(trial.last_pruning)
   }
 }
 

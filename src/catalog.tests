@@ -18,12 +18,11 @@ fn mirror() -> Desk {
     "PUBLISH zlib 5 2027-02-21; 1 z5",
     "ATTACH zlib 4; 1 z4.sig",
     "PIN zlib 3",
-    "MARK zlib 0",
-    "PREVIEW",
-    "CONFIRM 1",
   ])
+  desk.prune("zlib 0")
   desk.now += grace
-  for request in ["COLLECT 1", "MARK zlib 1", "PREVIEW", "CONFIRM 2"] { desk.accept(request) }
+  desk.accept("COLLECT 1")
+  desk.prune("zlib 1")
   desk
 }
 
@@ -138,7 +137,7 @@ test "attached files count toward a full catalog, but not those that are passed 
   expect desk.send("ATTACH zlib 2; 1 z4") == refusal
 
   // Collecting the release gives back the room for both of its files.
-  for request in ["MARK zlib 2", "PREVIEW", "CONFIRM 3"] { desk.accept(request) }
+  desk.prune("zlib 2")
   desk.now += grace
   desk.accept("COLLECT 3")
   expect desk.send("ATTACH zlib 3; 1 a; 1 b; 1 c") == refusal

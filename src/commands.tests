@@ -185,7 +185,7 @@ test "SPACE shows what each project holds and could free, whatever is marked" {
 test "SPACE follows a pruning's files until they're deleted" {
   var desk = three_projects()
   listed = "kept=6000 (5.9 KiB) freeable=7250 (7.1 KiB)"
-  prune(edit desk, "iso 1", 1)
+  desk.prune("iso 1")
   expect desk.rows("SPACE")[0] == "iso releases=2 bytes=11500 removable=1 freeable=6500"
   expect desk.send("SPACE")
     .ends_with("OK total=17250 (16.8 KiB) {listed} retired=4000 (3.9 KiB) deleting=0")
@@ -305,7 +305,7 @@ test "a target that the policies don't allow is refused, with the most that they
 
 test "a marked release that's been pinned isn't counted as space that the policies allow" {
   var desk = mirror()
-  for request in ["MARK curl 1", "PIN curl 1"] { desk.accept(request) }
+  desk.accept_all(["MARK curl 1", "PIN curl 1"])
   expect desk.send("PROPOSE 374") == "ERR protected curl 1 is kept as pinned"
   desk.accept("UNMARK curl 1")
   expect desk.send("PROPOSE 374") == "ERR unreachable the policies allow at most 320 to be freed"
@@ -443,7 +443,7 @@ test "a malformed, unknown or repeated option is refused" {
 
 test "PROPOSE's refusals come in order" {
   var desk = three_projects()
-  for request in ["MARK iso 1", "PIN iso 1"] { desk.accept(request) }
+  desk.accept_all(["MARK iso 1", "PIN iso 1"])
   desk.limits = Limits { releases: 1 }
   expect desk.send("PROPOSE 1M only=x before=never").starts_with("ERR bad ")
   expect desk.send("PROPOSE 1M only=x").starts_with("ERR missing ")
@@ -618,7 +618,7 @@ test "PROPOSE all frees in rounds what no one pruning could" {
 
   totals = "OK releases=7 files=1 freed=900 shared=3000000 (2.9 MiB) left=1"
   expect desk.send("PROPOSE all") == "* iso 1 2021-01-01\n{six_snapshots}{totals}"
-  for request in ["PREVIEW", "CONFIRM 1"] { desk.accept(request) }
+  desk.confirm_marks()
   expect desk.send("PROPOSE all")
     == "* snap 7 2020-01-07\nOK releases=1 files=30 freed=3000000 (2.9 MiB) shared=0 left=0"
 }
@@ -640,7 +640,7 @@ test "a release of no bytes is spared by a target, but PROPOSE all takes it" {
   expect desk.send("PROPOSE all before=2020-01-01")
     == "* z 0 2019-01-01\nOK releases=1 files=1 freed=0 shared=0 left=0"
 
-  for request in ["PREVIEW", "CONFIRM 1"] { desk.accept(request) }
+  desk.confirm_marks()
   desk.now += grace
   expect desk.send("COLLECT 1") == "* empty\nOK files=1 freed=0"
 }
@@ -688,7 +688,7 @@ test "a confirmation retires what was previewed, and takes it out of everyone's 
 
 test "any change to the catalog calls for a new preview, even if it's undone" {
   var desk = mirror()
-  for request in ["MARK zlib 1", "PREVIEW"] { desk.accept(request) }
+  desk.accept_all(["MARK zlib 1", "PREVIEW"])
   changes = each(
     "PROJECT xz 0 0",
     "PUBLISH curl 2 2023-01-01; 100 z1",
@@ -705,14 +705,12 @@ test "any change to the catalog calls for a new preview, even if it's undone" {
 
 test "a request that leaves the catalog as it was doesn't spoil a preview" {
   var desk = mirror()
-  for request in ["MARK zlib 1", "PREVIEW", "POLICY zlib 1 0", "UNPIN curl 1", "CONFIRM 1"] {
-    desk.accept(request)
-  }
+  desk.accept_all(["MARK zlib 1", "PREVIEW", "POLICY zlib 1 0", "UNPIN curl 1", "CONFIRM 1"])
 }
 
 test "a preview is good only for its own maintainer, and for the same marks" {
   var desk = mirror()
-  for request in ["MARK zlib 1 2", "PREVIEW", "UNMARK zlib 2"] { desk.accept(request) }
+  desk.accept_all(["MARK zlib 1 2", "PREVIEW", "UNMARK zlib 2"])
   expect desk.send("CONFIRM 1") == "ERR stale your marks have changed; PREVIEW again"
 
   desk.maintainer = "bo"
@@ -722,26 +720,21 @@ test "a preview is good only for its own maintainer, and for the same marks" {
 
 test "a release that becomes protected after it's marked isn't retired" {
   var desk = mirror()
-  for request in ["MARK curl 1", "PIN curl 1"] { desk.accept(request) }
+  desk.accept_all(["MARK curl 1", "PIN curl 1"])
   expect desk.send("PREVIEW") == "ERR protected curl 1 is kept as pinned"
 
   // The release is 1,734 days old, until the clock is set back.
-  for request in ["UNPIN curl 1", "POLICY curl 0 1734", "PREVIEW"] { desk.accept(request) }
+  desk.accept_all(["UNPIN curl 1", "POLICY curl 0 1734", "PREVIEW"])
   desk.now -= 24h
   expect desk.send("CONFIRM 1") == "ERR protected curl 1 is kept as recent"
 }
 
 // ## The grace period
 
-// Marks, previews and confirms some of a project's releases.
-fn prune(edit desk: Desk, releases: Str, number: Int) {
-  for request in ["MARK {releases}", "PREVIEW", "CONFIRM {number}"] { desk.accept(request) }
-}
-
 test "any maintainer can call a pruning off, once" {
   var desk = mirror()
   listed = desk.rows("RELEASES zlib")
-  prune(edit desk, "zlib 1 2", 1)
+  desk.prune("zlib 1 2")
   expect desk.rows("PRUNINGS")
     == ["pruning=1 stage=pending releases=2 due=2027-03-03T12:00:00.000Z by=ann"]
 
@@ -753,13 +746,13 @@ test "any maintainer can call a pruning off, once" {
   expect desk.rows("PRUNING 1") == ["zlib 1", "zlib 2"]
 
   // A repeated RESTORE mustn't undo a later pruning of the same release.
-  prune(edit desk, "zlib 1", 2)
+  desk.prune("zlib 1")
   expect desk.send("RESTORE 1") == "ERR stage pruning 1 is restored"
 }
 
 test "a restore spoils a preview that counted on the releases being gone" {
   var desk = mirror()
-  prune(edit desk, "zlib 1", 1)
+  desk.prune("zlib 1")
   desk.accept("MARK zlib 2")
   expect desk.send("PREVIEW").ends_with("freed=220 shared=3")
   desk.accept("RESTORE 1")
@@ -771,7 +764,7 @@ test "a restore spoils a preview that counted on the releases being gone" {
 
 test "the deletion list comes when the grace period ends, and is given until it's done" {
   var desk = mirror()
-  prune(edit desk, "zlib 1 2", 1)
+  desk.prune("zlib 1 2")
   desk.now += grace - 1ms
   expect desk.send("COLLECT 1") == "ERR early the grace period ends at 2027-03-03T12:00:00.000Z"
   expect desk.send("DONE 1") == "ERR stage pruning 1 is pending"
@@ -795,13 +788,13 @@ fn docs_in_the_older() -> Desk {
 
 test "a second COLLECT and a DONE leave the revision, and so a preview, as they were" {
   var desk = docs_in_the_older()
-  prune(edit desk, "z 1", 1)
+  desk.prune("z 1")
   desk.now += grace
-  for request in ["COLLECT 1", "MARK z 2", "PREVIEW"] { desk.accept(request) }
+  desk.accept_all(["COLLECT 1", "MARK z 2", "PREVIEW"])
   expect desk.send("PROJECTS").ends_with("OK projects=1 revision=5")
 
   desk.maintainer = "bo"
-  for request in ["COLLECT 1", "DONE 1"] { desk.accept(request) }
+  desk.accept_all(["COLLECT 1", "DONE 1"])
   expect desk.send("PROJECTS").ends_with("OK projects=1 revision=5")
   desk.maintainer = "ann"
   expect desk.send("CONFIRM 2").starts_with("OK pruning=2 retired=1 ")
@@ -809,7 +802,7 @@ test "a second COLLECT and a DONE leave the revision, and so a preview, as they 
 
 test "a pruning that was called off never gives a list" {
   var desk = mirror()
-  prune(edit desk, "zlib 1", 1)
+  desk.prune("zlib 1")
   desk.now += grace
   desk.accept("RESTORE 1")
   expect desk.send("COLLECT 1") == "ERR stage pruning 1 is restored"
@@ -817,7 +810,7 @@ test "a pruning that was called off never gives a list" {
 
 test "a release that's published in the grace period keeps the files that it uses" {
   var desk = mirror()
-  prune(edit desk, "zlib 1 2", 1)
+  desk.prune("zlib 1 2")
   desk.accept("PUBLISH zlib 4 2024-01-01; 20 docs")
   desk.now += grace
   expect desk.rows("COLLECT 1") == ["z1", "z2"]
@@ -825,8 +818,8 @@ test "a release that's published in the grace period keeps the files that it use
 
 test "a file that two prunings share stays while either can be called off" {
   var desk = mirror()
-  prune(edit desk, "zlib 1", 1)
-  prune(edit desk, "zlib 2", 2)
+  desk.prune("zlib 1")
+  desk.prune("zlib 2")
   desk.now += grace
   expect desk.rows("COLLECT 1") == ["z1"]
   if each(true, false) {
@@ -840,7 +833,7 @@ test "a file that two prunings share stays while either can be called off" {
 
 test "a path on a deletion list can't be published until the list is done" {
   var desk = mirror()
-  prune(edit desk, "zlib 1", 1)
+  desk.prune("zlib 1")
   desk.now += grace
   desk.accept("COLLECT 1")
   expect desk.send("PUBLISH zlib 1 2021-01-01; 100 z1")
@@ -869,7 +862,7 @@ fn three_releases() -> Desk {
 
 test "a policy that's tightened in the grace period stops COLLECT, but not RESTORE" {
   var desk = three_releases()
-  prune(edit desk, "z 1 2", 1)
+  desk.prune("z 1 2")
   expect desk.send("POLICY z 2 0") == "* blocked pruning=1\nOK"
   desk.now += grace - 1ms
   expect desk.send("COLLECT 1") == "ERR early the grace period ends at 2027-03-03T12:00:00.000Z"
@@ -886,7 +879,7 @@ test "a policy that's tightened in the grace period stops COLLECT, but not RESTO
 
 test "a pruning is blocked only while its policy is tight, and never once it's collected" {
   var desk = three_releases()
-  prune(edit desk, "z 1 2", 1)
+  desk.prune("z 1 2")
   desk.now += grace
   expect desk.send("POLICY z 1 10000") == "* blocked pruning=1\nOK"
   expect desk.send("COLLECT 1") == "ERR protected z 1 is kept as recent"
@@ -901,15 +894,15 @@ test "a pruning is blocked only while its policy is tight, and never once it's c
 
 test "a newer release unblocks a pruning, with no new grace period" {
   var desk = three_releases()
-  prune(edit desk, "z 1 2", 1)
+  desk.prune("z 1 2")
   desk.now += grace
-  for request in ["POLICY z 2 0", "PUBLISH z 4 2023-01-01; 1 z4"] { desk.accept(request) }
+  desk.accept_all(["POLICY z 2 0", "PUBLISH z 4 2023-01-01; 1 z4"])
   expect desk.send("COLLECT 1") == "* z1\n* z2\nOK files=2 freed=300"
 }
 
 test "a pruning is unblocked at the midnight when its last release stops being recent" {
   var desk = three_releases()
-  prune(edit desk, "z 1 2", 1)
+  desk.prune("z 1 2")
   desk.accept("POLICY z 1 2253")
   desk.now += grace + 12h - 1ms
   expect desk.send("COLLECT 1") == "ERR protected z 2 is kept as recent"
@@ -919,8 +912,8 @@ test "a pruning is unblocked at the midnight when its last release stops being r
 
 test "another pruning's releases count as newer ones only once it's restored" {
   var desk = three_releases()
-  prune(edit desk, "z 1", 1)
-  prune(edit desk, "z 2", 2)
+  desk.prune("z 1")
+  desk.prune("z 2")
   desk.now += grace
   expect desk.send("POLICY z 2 0") == "* blocked pruning=1\n* blocked pruning=2\nOK"
   expect desk.send("COLLECT 1") == "ERR protected z 1 is kept as newest"
@@ -930,11 +923,9 @@ test "another pruning's releases count as newer ones only once it's restored" {
 
 test "POLICY warns of just its own project's releases, even if it changes nothing" {
   var desk = three_releases()
-  for request in ["PROJECT zlib 0 0", "PUBLISH zlib + 2020-01-01; 1 a", "MARK zlib +"] {
-    desk.accept(request)
-  }
+  desk.accept_all(["PROJECT zlib 0 0", "PUBLISH zlib + 2020-01-01; 1 a", "MARK zlib +"])
 
-  prune(edit desk, "z 1", 1)
+  desk.prune("z 1")
   for _ in 0..2 {
     expect desk.send("POLICY zlib 1 0") == "* blocked pruning=1\nOK"
   }
@@ -948,8 +939,8 @@ test "POLICY's warnings are in the order of their numbers" {
   var desk = three_releases()
   desk.accept("MARK z 2")
   for _ in 1..9 { desk.accept("PREVIEW") }
-  prune(edit desk, "z 2", 9)
-  prune(edit desk, "z 1", 10)
+  desk.prune("z 2")
+  desk.prune("z 1")
   expect desk.rows("POLICY z 3 0") == ["blocked pruning=9", "blocked pruning=10"]
 }
 
@@ -994,7 +985,7 @@ test "a pinned release stays pinned, and its attached files go when it does" {
   expect desk.rows("RELEASES zlib").has("1.2 2017-01-15 pinned own=695 shared=0")
 
   desk.accept("UNPIN zlib 1.2")
-  prune(edit desk, "zlib 1.2", 1)
+  desk.prune("zlib 1.2")
   expect desk.send("ATTACH zlib 1.2; {each("1 z12.txt", "5 z12.sig")}")
     == "ERR retired zlib 1.2 was retired by pruning 1"
   desk.now += grace
@@ -1004,7 +995,7 @@ test "a pinned release stays pinned, and its attached files go when it does" {
 test "a file that's published in one release and attached to another outlasts the first" {
   var desk = docs_in_the_older()
   desk.accept("ATTACH z 2; 20 doc")
-  prune(edit desk, "z 1", 1)
+  desk.prune("z 1")
   expect desk.send("FILES z 1")
     == "* a bytes=100 releases=1\n* doc bytes=20 releases=2\nOK files=2 bytes=120"
   expect desk.rows("RELEASES z") == ["2 2021-01-01 removable own=220 shared=0"]
@@ -1042,15 +1033,15 @@ test "an ATTACH spoils a preview or a proposal just when it adds a file" {
   desk.accept("ATTACH zlib 1.3; 5 z13.sig")
   expect desk.write(:adopt(proposal)) fails :proposal_outdated
 
-  for request in ["MARK zlib 1.2", "PREVIEW"] { desk.accept(request) }
+  desk.accept_all(["MARK zlib 1.2", "PREVIEW"])
   desk.accept(each("ATTACH zlib 1.2; 5 z12.sig", "ATTACH zlib 1.3; 90 manual.pdf"))
   expect desk.send("CONFIRM 1") == "ERR stale the catalog has changed; PREVIEW again"
-  for request in ["PREVIEW", "ATTACH zlib 1.2; 600 z12.tgz", "CONFIRM 2"] { desk.accept(request) }
+  desk.accept_all(["PREVIEW", "ATTACH zlib 1.2; 600 z12.tgz", "CONFIRM 2"])
 }
 
 test "a file that's attached in the grace period stays, and one on a deletion list is refused" {
   var desk = two_releases()
-  prune(edit desk, "zlib 1.2", 1)
+  desk.prune("zlib 1.2")
   expect desk.send("ATTACH zlib 1.3; 91 manual.pdf").starts_with("ERR conflict ")
   desk.accept("ATTACH zlib 1.3; 90 manual.pdf")
   desk.now += grace
@@ -1069,7 +1060,7 @@ test "a file that's attached in the grace period stays, and one on a deletion li
 fn overgrown_marks() -> Desk {
   var desk = mirror()
   desk.limits = Limits { files: 6 }
-  for request in ["MARK zlib 1 2", "PREVIEW"] { desk.accept(request) }
+  desk.accept_all(["MARK zlib 1 2", "PREVIEW"])
   desk.maintainer = "bo"
   expect desk.send("ATTACH zlib 2; 5 z2.sig") == "OK added=1 files=4"
   desk.maintainer = "ann"
@@ -1086,7 +1077,7 @@ test "marks that an ATTACH takes past the limit stay, but can't become a pruning
 
   desk.accept("PIN zlib 1")
   expect desk.send("PREVIEW") == "ERR protected zlib 1 is kept as pinned"
-  for request in ["UNMARK zlib 1", "PREVIEW", "CONFIRM 2"] { desk.accept(request) }
+  desk.accept_all(["UNMARK zlib 1", "PREVIEW", "CONFIRM 2"])
 }
 
 test "marks that are past the limit can't be added to, and PROPOSE all still isn't refused" {

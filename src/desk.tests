@@ -19,19 +19,38 @@ pub type Desk {
   pub now: Moment,
   pub maintainer: Text = "ann",
   pub limits: Limits = Limits {},
+  pub readonly last_pruning: Int = 0,  // the number that `confirm_marks` last confirmed
 }
 
 // It's noon on 2027-03-01, and each of these requests has been accepted.
 pub fn Desk.new(requests: [Str]) -> Desk {
   now = time.Date { year: 2027, month: 3, day: 1 }.start_of_day() + 12h
   var desk = Desk { state: State(), now }
-  for request in requests { desk.accept(request) }
+  desk.accept_all(requests)
   desk
 }
+
+// It has this much memory, and the project p, whose policy keeps nothing.
+pub fn small_server(memory: Size) -> Desk {
+  var desk = Desk(["PROJECT p 0 0"])
+  desk.limits = Limits { memory }
+  desk
+}
+
+// Returns the lines for that many files of one byte. Their paths have 7 bytes, as in "100/100".
+pub fn file_lines(folder: Int, count: Size) -> Text {
+  List.filled_by(count, at => "1 {100 + folder}/{100 + at}").join(";")
+}
+
+// ## Sending requests
 
 pub fn Desk.accept(edit self, request: Str) {
   reply = @send(request)
   expect reply.lines().last() is some(last) and last.starts_with("OK")
+}
+
+pub fn Desk.accept_all(edit self, requests: [Str]) {
+  for request in requests { @accept(request) }
 }
 
 // Returns the reply, without its last newline.
@@ -55,6 +74,29 @@ pub fn Desk.rows(edit self, request: Str) -> List<Text> {
 
   rows
 }
+
+// ## Steps of a pruning
+
+// Marks, previews and confirms some of a project's releases, such as "zlib 1 2".
+pub fn Desk.prune(edit self, releases: Str) {
+  @accept("MARK {releases}")
+  @confirm_marks()
+}
+
+pub fn Desk.confirm_marks(edit self) {
+  @accept("PREVIEW")
+  preview = @state.prunings.previews.get(@maintainer) else panic("it was just made")
+  @accept("CONFIRM {preview.number}")
+  @last_pruning = Int(preview.number)
+}
+
+// Waits out the grace period, and then sends COLLECT and DONE.
+pub fn Desk.finish(edit self, pruning: Int) {
+  @now += grace
+  @accept_all(["COLLECT {pruning}", "DONE {pruning}"])
+}
+
+// ## Handling requests
 
 fn Desk.respond(edit self, request: Request) -> Text {
   match request {

@@ -14,7 +14,7 @@ fn is_inside(inner: Str, outer: Str) -> Bool { inner.starts_with("{outer}/") }
 test "no deletion takes a needed file with it, and paths that don't nest are accepted" (
   releases: [Drawn; 6],
 ) {
-  var desk = Desk(["PROJECT p 0 0"]), previews = 0
+  var desk = Desk(["PROJECT p 0 0"])
   var needed = List<Text>(), doomed = List<Text>()
   for version, release in releases {
     files = Set.of([paths[release.first], paths[release.second]]).keys()
@@ -25,16 +25,15 @@ test "no deletion takes a needed file with it, and paths that don't nest are acc
     lines = files.map(path => "1 {path}").join(";")
     is_published = desk.send("PUBLISH p {version} 2020-01-01;{lines}").starts_with("OK")
     if is_published and release.fate is not :listed {
-      previews += 1
-      for request in ["MARK p {version}", "PREVIEW", "CONFIRM {previews}"] { desk.accept(request) }
+      desk.prune("p {version}")
       desk.now += grace
     }
 
     if is_published {
       match release.fate {
         :listed | :retired => needed.extend(files)
-        :collected => doomed.extend(desk.rows("COLLECT {previews}"))
-        :done => for verb in ["COLLECT", "DONE"] { desk.accept("{verb} {previews}") }
+        :collected => doomed.extend(desk.rows("COLLECT {desk.last_pruning}"))
+        :done => desk.finish(desk.last_pruning)
       }
     }
 

@@ -31,9 +31,7 @@ test "footprints and proposals are right for files that many releases share" (
     if gone.has(version) { desk.accept("MARK p {version}") } else { listed.push(version) }
   }
 
-  if not gone.is_empty() {
-    for request in ["PREVIEW", "CONFIRM 1"] { desk.accept(request) }
-  }
+  if not gone.is_empty() { desk.confirm_marks() }
 
   rows = desk.rows("RELEASES p")
   for version in listed {
