@@ -75,6 +75,16 @@ pub fn Desk.rows(edit self, request: Str) -> List<Text> {
   rows
 }
 
+// Returns each release's version and standing, newest first.
+pub fn Desk.standings(edit self, project: Str) -> Text {
+  @rows("RELEASES {project}")
+    .map(row => {
+      words = row.words().list()
+      "{words[0]} {words[2]}"
+    })
+    .join(", ")
+}
+
 // ## Steps of a pruning
 
 // Marks, previews and confirms some of a project's releases, such as "zlib 1 2".

@@ -3,7 +3,7 @@
 //
 // They're about twice what the rows take. The rest is for reads, for the rows that a change
 // copies, and because the runtime gives requests only three quarters of the memory.
-// test/shapes.py checks that they're enough.
+// test/memory_shapes.py checks that they're enough.
 import ./names { FilePath, ReleaseId }
 
 pub const project = 1_500
