@@ -42,6 +42,8 @@ pub fn FileLists.new() -> FileLists { FileLists {} }
 pub spec fn FileLists.knows(self, id: ReleaseId) -> Bool { @manifests.row(id) is not none }
 
 pub spec fn FileLists.holds(self, id: ReleaseId, path: FilePath) -> Bool {
+  opaque
+
   (@manifests.row(id) is some(manifest) and manifest.paths.has(path))
     or is_attached(@attachments, id, path)
 }
