@@ -1,18 +1,34 @@
 # Mirror Pruning Console
 
-A TCP console for the maintainers of a software mirror whose disk is filling up. They browse its releases, mark some for removal or ask for a proposal, and see how much space would really be freed, given that releases share files. A confirmation retires the listings at once, and a deletion list follows after a grace period. The server keeps only the catalog, and never touches the mirror's files.
+This program helps the maintainers of a software mirror to free disk space without breaking the releases that stay. Releases often share files, so removing one may free much less than its size. The console shows how much space a set of releases would really free, and can propose a set that honors each project's retention policy.
 
-## Running it
+It's a server that you talk to over TCP, in lines of text. When you confirm a *pruning*, it retires those releases at once, and after a grace period it gives you a list of the files to delete. It keeps only a catalog, and never touches the mirror's files.
+
+It's proved that no file is on a deletion list while a release in the catalog has it, that the space to be freed counts each file once, and that a confirmation is refused if the catalog has changed since its preview. Reading requests, wording replies, keeping within memory and surviving crashes are only tested.
+
+| To find out | Read |
+|-|-|
+| how to do the main job | [Pruning a mirror](#pruning-a-mirror) |
+| which mistakes to avoid | [What a maintainer should know](#what-a-maintainer-should-know) |
+| how to set the server up | [Running the server](#running-the-server) |
+| what each request does | [Requests](#requests) |
+| how much it holds | [Limits](#limits) and [Memory](#memory) |
+| what you can rely on | [What's proved](#whats-proved), [What's checked as it runs](#whats-checked-as-it-runs) and [What's only tested](#whats-only-tested) |
+
+[NOTES.md](NOTES.md) has the rules that must always hold and the finer points, and [AGENTS.md](AGENTS.md) is a guide to the code.
+
+## Pruning a mirror
+Build the server and start it. This token and this short grace period are only for trying it out.
 
     stet build
-    export TOKENS=ann:$(od -An -N16 -tx1 /dev/urandom | tr -d ' ')
-    echo "LOGIN ${TOKENS#ann:}"
-    tmp/main --listen 127.0.0.1:7070 --data data --grace 10s
+    TOKENS=ann:a-token-for-trying-it-out tmp/main --listen 127.0.0.1:7070 --data data --grace 10s
 
-TOKENS has a `name:token` for each maintainer, with commas between them. The grace period is a week (`168h`) by default. The connection isn't encrypted, so reach it from elsewhere through an SSH tunnel.
+In another terminal, connect with `nc 127.0.0.1 7070`. Below, type what follows each `>`. The other lines are the server's replies.
 
-Connect with `nc 127.0.0.1 7070`, and send the LOGIN line that was printed. Then try this, where `>` marks what you type:
+First sign in, and tell the server what the mirror holds. This project keeps its newest release, and any that's less than 90 days old. Each release lists its files by size and path, and these two share a manual.
 
+    > LOGIN a-token-for-trying-it-out
+    OK hello ann
     > PROJECT zlib 1 90
     OK
     > PUBLISH zlib 1.2 2017-01-15
@@ -25,6 +41,12 @@ Connect with `nc 127.0.0.1 7070`, and send the LOGIN line that was printed. Then
     > 90000 pool/manual.pdf
     > END
     OK files=2
+
+Next, see where the space is, and ask the server to mark enough releases to free 500 KiB. You could also choose for yourself, with `MARK zlib 1.2`.
+
+    > SPACE
+    * zlib releases=2 bytes=1390000 removable=1 freeable=600000
+    OK total=1390000 (1.3 MiB) kept=790000 (771.5 KiB) freeable=600000 (585.9 KiB) retired=0 deleting=0
     > RELEASES zlib
     * 1.3 2023-08-18 newest own=700000 shared=90000
     * 1.2 2017-01-15 removable own=600000 shared=90000
@@ -32,13 +54,16 @@ Connect with `nc 127.0.0.1 7070`, and send the LOGIN line that was printed. Then
     > PROPOSE 500K
     * zlib 1.2 2017-01-15
     OK releases=1 files=1 freed=600000 (585.9 KiB) shared=90000 (87.9 KiB)
+
+Preview your marks, and confirm them by the preview's number. That retires the release. The reply says when the grace period ends, which will be 10 seconds after your own confirmation.
+
     > PREVIEW
     * zlib 1.2 2017-01-15
     OK preview=1 releases=1 files=1 freed=600000 (585.9 KiB) shared=90000 (87.9 KiB)
     > CONFIRM 1
-    OK pruning=1 retired=1 due=2027-01-06T12:00:10.000Z
+    OK pruning=1 retired=1 due=2027-01-07T12:00:10.000Z
 
-Once it's due, get the list. Delete its files, and only then send DONE:
+You can still call it off with `RESTORE 1`. Otherwise wait until it's due, and collect the deletion list. The manual isn't on it, because 1.3 still needs it. Delete the listed files from the mirror, and only then send DONE.
 
     > COLLECT 1
     * pool/zlib-1.2.tar.gz
@@ -46,9 +71,10 @@ Once it's due, get the list. Delete its files, and only then send DONE:
     > DONE 1
     OK
 
-test/real_files.sh does all of this from a shell script, on real files.
+test/real_files.sh does the same job from a shell script, on real files.
 
 ## What a maintainer should know
+- **Don't delete from a list until its `OK` has arrived.** Pass its paths as arguments, as `xargs rm --` does, since a shell may expand one that's pasted into a command.
 - **A token can't contain a space.** The server starts with such a token, but nobody can sign in with it.
 - **Policies go by date, and not by version.** A backport that comes out after your main release becomes the newest, and the main release may then be proposed for removal. Pin the main release, or make a project for each branch.
 - **A wrong date or a wrong attached size can't be corrected.** It stays until the release has been pruned, so check it before you send it.
@@ -57,36 +83,44 @@ test/real_files.sh does all of this from a shell script, on real files.
 - **Read a long reply as it arrives.** A client that reads nothing of one for 60 s has its connection reset.
 - **A data folder that was saved before commit b8acabb may hold nested paths,** such as `latest` and `latest/lib.so`, and nothing checks for them. With such a folder, make sure that no path on a deletion list has a needed file inside it.
 
-## The protocol
-A request is a line of words. A reply is any number of rows that begin with `* `, and then a line that begins with `OK`, or with `ERR` and a word for the reason. **Don't delete from a list until its `OK` has arrived.** Pass its paths as arguments, as `xargs rm --` does, since a shell may expand one that's pasted into a command.
+## Running the server
+| Setting | What it does |
+|-|-|
+| `TOKENS` | This environment variable has a `name:token` for each maintainer, with commas between them. You can make a token with `od -An -N16 -tx1 /dev/urandom \| tr -d ' '`. |
+| `--listen HOST:PORT` | Maintainers connect to this address. The connection isn't encrypted, so reach it from elsewhere through an SSH tunnel. |
+| `--data DIR` | The catalog is saved in this folder, which is `data` by default. Put it on a disk that has room, since nothing can be confirmed unless it can be saved. |
+| `--grace DURATION` | A retired release keeps its files for this long. The default is a week (`168h`). |
+| `STET_MEMORY` | This environment variable limits the server's memory, as in `512M`. See [Memory](#memory). |
+
+## Requests
+A request is a line of words. A reply is any number of rows that begin with `* `, and then a line that begins with `OK`, or with `ERR` and a word for the reason. A request that gets `ERR` has changed nothing, except that after `ERR unsure`, or no reply, it may have been saved, or be about to be.
 
 | Request | What it does |
 |-|-|
-| `LOGIN token` | Has to come first. |
-| `PROJECTS`, `RELEASES project`, `FILES project version` | Browse. A release's `own` bytes are in files that no other listed release uses. |
-| `SPACE` | Shows where the space is, by project and in all. See below. |
-| `MARK project version...`, `UNMARK project version...`, `CLEAR`, `MARKS` | Change or list your marks. Each reply has the `files` and bytes that would be `freed`, and the bytes that stay because they're `shared`. |
-| `PROPOSE size option...` | Adds marks until they'd free that much, as in `1500`, `20M` or `3T`. It prefers old releases, and adds none that it could do without. |
-| `PROPOSE all option...` | Marks all that the policies let go, as far as the limits on marks allow. |
-| `PREVIEW` | Shows what your marks would do, and gives a number. |
-| `CONFIRM number` | Retires those releases. It's `ERR stale` if the catalog has changed since, or your marks are no longer the same. |
-| `PRUNINGS`, `PRUNING number` | List the unfinished prunings, or one's releases. |
-| `RESTORE number` | Calls a pruning off, at any time until it's collected. |
-| `COLLECT number` | After the grace period, removes the releases for good and gives the deletion list, unless the pruning is blocked. Sent again, it gives the same list. |
-| `DONE number` | Says that the list's files are deleted. Until then, no release may use their paths. |
-| `PROJECT project newest days`, `POLICY project newest days` | Add a project, or change its policy. It keeps that many of its newest releases, and all that are less than that many days old. POLICY gives a row `blocked pruning=N` for each pending pruning that a release of this project now blocks, lowest first, even if the policy is unchanged. |
-| `PIN project version`, `UNPIN project version` | Keep a release whatever the policy, or stop doing so. |
-| `PUBLISH project version date` | Adds a release. A `size path` line follows for each file, and then `END`. |
-| `ATTACH project version` | Adds files to a listed release. They follow as for PUBLISH. See below. |
-| `HELP`, `QUIT` | |
+| `LOGIN token` | This signs you in, and has to come first. |
+| `PROJECT project newest days` | This adds a project. Its policy keeps that many of its newest releases, and all that are less than that many days old. |
+| `POLICY project newest days` | This changes a project's policy. It gives a row `blocked pruning=N` for each pending pruning that a release of this project now [blocks](#blocked-prunings), lowest first, even if the policy is unchanged. |
+| `PIN project version`, `UNPIN project version` | These keep a release whatever the policy, or stop doing so. |
+| `PUBLISH project version date` | This adds a release. A `size path` line follows for each file, and then `END`. |
+| `ATTACH project version` | This [adds files](#adding-files-to-a-release) to a listed release. They follow as for PUBLISH. |
+| `PROJECTS`, `RELEASES project`, `FILES project version` | These browse the catalog. A release's `own` bytes are in files that no other listed release uses. |
+| `SPACE` | This shows [where the space is](#where-the-space-is), by project and in all. |
+| `MARK project version...`, `UNMARK project version...`, `CLEAR`, `MARKS` | These change or list your marks. Each reply has the `files` and bytes that would be `freed`, and the bytes that stay because they're `shared`. |
+| `PROPOSE size option...` | This adds marks until they'd free that much, as in `1500`, `20M` or `3T`. It prefers old releases, and adds none that it could do without. Options can [aim it](#aiming-a-proposal). |
+| `PROPOSE all option...` | This marks all that the policies let go, as far as the limits on marks allow. |
+| `PREVIEW` | This shows what your marks would do, and gives a number. |
+| `CONFIRM number` | This retires the releases of your latest preview. It's `ERR stale` if the catalog has changed since, or your marks are no longer the same. |
+| `PRUNINGS`, `PRUNING number` | These list the unfinished prunings, or one pruning's releases. A finished pruning is kept for good, so PRUNING can always show it. |
+| `RESTORE number` | This calls a pruning off, at any time until it's collected. |
+| `COLLECT number` | After the grace period, this removes the releases for good and gives the deletion list, unless the pruning is blocked. If it's sent again, it gives the same list. |
+| `DONE number` | This says that the list's files are deleted. Until then, no release may use their paths. |
+| `HELP`, `QUIT` | These list the requests, and close the connection. |
 
+### Blocked prunings
 A pending pruning is *blocked* while a policy would protect one of its releases if that pruning alone were restored, as when a policy is tightened in the grace period. Once it's due, its COLLECT is `ERR protected`, and names one such release. Its releases stay retired until you RESTORE it. If it stops being blocked, because the policy is loosened, a newer release is listed or time passes, it can be collected with no new grace period.
 
-A finished pruning is kept for good, so PRUNING can always show it.
-
-A request that gets `ERR` has changed nothing, except that after `ERR unsure`, or no reply, it may have been saved, or be about to be.
-
 ### Adding files to a release
+This adds a signature to the release that the example above kept:
 
     > ATTACH zlib 1.3
     > 700000 pool/zlib-1.3.tar.gz
@@ -99,14 +133,7 @@ The release may be protected, removable or marked, but not retired. The files ma
 It adds all of its new files, or none. It's `ERR conflict` if a file is known to have another size, is on a deletion list that isn't DONE, or is inside another file or has one inside it. A file can't be taken out of a release again.
 
 ### Where the space is
-
-    > SPACE
-    * iso releases=3 bytes=15500 removable=2 freeable=10500
-    * libb releases=2 bytes=1150 removable=1 freeable=400
-    * liba releases=3 bytes=650 removable=2 freeable=300
-    OK total=17250 (16.8 KiB) kept=6000 (5.9 KiB) freeable=11250 (11.0 KiB) retired=0 deleting=0
-
-A row gives a project's listed releases, the bytes of their files (each once), how many are removable, and what marking just those would free. The most `freeable` comes first, and ties go by name. SPACE ignores marks and their limits.
+Each row of SPACE gives a project's listed releases, the bytes of their files (each once), how many are removable, and what marking just those would free. The most `freeable` comes first, and ties go by name. SPACE ignores marks and their limits.
 
 In the last line, each file counts in the first part that fits. It's `kept` if a protected, listed release uses it, `freeable` if a listed one does, `retired` if a retired one does, and `deleting` if it's on a deletion list that isn't DONE. So a file that two projects share may be freeable there, but in neither's row.
 
@@ -115,10 +142,10 @@ PROPOSE takes these options, in any order, each once at most. It chooses among i
 
 | Option | What it does |
 |-|-|
-| `only=LIST` | Keeps to those projects. A list such as `iso,lib*` has whole names, or their beginnings followed by `*`. An entry that matches no project is `ERR missing`. |
-| `except=LIST` | Leaves those out, even if `only` names them. |
-| `before=DATE` | Keeps to releases dated earlier than that. |
-| `order=oldest`, `order=largest` | The default takes the oldest first, and chooses again if they'd pass the limits on marks (see Limits). `largest` makes that second choice from the start. |
+| `only=LIST` | This keeps to those projects. A list such as `iso,lib*` has whole names, or their beginnings followed by `*`. An entry that matches no project is `ERR missing`. |
+| `except=LIST` | This leaves those projects out, even if `only` names them. |
+| `before=DATE` | This keeps to releases that are dated earlier than that. |
+| `order=oldest`, `order=largest` | The default takes the oldest first, and chooses again if they'd pass the limits on marks (see [Limits](#limits)). `largest` makes that second choice from the start. |
 
 Options narrow only what's added. Your present marks stay and count toward the target, whatever their project. A release that's left out still keeps its files, and still counts among its project's newest. `ERR unreachable` gives the most that your marks and the candidates could free.
 
@@ -133,7 +160,7 @@ If the old releases that PROPOSE picks would pass either of those two limits, it
 
 If that falls short, it's `ERR limit`, and your marks are unchanged. PROPOSE searches no further, so some other set may still reach the target within the limits, such as a few releases that free a large file only together. MARK those yourself, or use `PROPOSE all` with options that keep to them.
 
-A full catalog with the longest paths took 2 GB, and its reads took up to 7 s, or up to 30 s for a PROPOSE that took every release and then chose again. SPACE took under 3 s, and others are served while it runs. The largest COLLECT or PUBLISH holds everyone else up for as long as 10 s, however its files are named. An ATTACH saves only the files that it adds. Put `--data` on a disk that has room, since nothing can be confirmed unless it can be saved.
+A full catalog with the longest paths took 2 GB, and its reads took up to 7 s, or up to 30 s for a PROPOSE that took every release and then chose again. SPACE took under 3 s, and others are served while it runs. The largest COLLECT or PUBLISH holds everyone else up for as long as 10 s, however its files are named. An ATTACH saves only the files that it adds.
 
 ### Memory
 The catalog is kept in memory, and the server always keeps enough free to show it and prune it. It goes by *weight*, which doesn't change with a restart:
@@ -208,28 +235,27 @@ It isn't proved that an accepted request then finishes and is saved. A crash, a 
 **Sign-in**
 - A connection can't read or change the saved data until its token has been accepted, and its requests run under the name of that token's owner. Checking the token is left to Stet's library.
 
-The rules about every change are in src/state.stet, and those about particular commands are at the top of src/commands.stet and in src/prunings.stet. `stet prove --list-claims` prints them all.
+The rules about every change are in src/state.stet and src/catalog/rules.stet, and those about particular commands are at the top of src/commands.stet and in src/prunings.stet. `stet prove --list-claims` prints them all.
 
 ## What's checked as it runs
 - Each proposal is checked against the policies and its target before it's marked, and against the limits on marks if it adds any.
 - The proof about the newest N needs the store's index to give each release only once. That's checked on every lookup.
-- Before any change is saved, src/safeguards.stet checks again, by code of its own, the rules on needed files, manifests, the revision, due times and policies.
+- Before any change is saved, src/safeguards.stet checks again, by code of its own, the rules on needed files, releases' lists of files, the revision, due times and policies.
 
 ## What's only tested
-The rest, including:
-- that the other requests succeed when they should, and save the policies, pins, dates, sizes and marks that were sent;
-- that a proposal is found whenever the policies and options allow one, with no release to spare, unless the limits on marks stop it (see Limits), and that they never do where one more candidate would be enough and would fit;
-- which candidates a proposal takes, its `left`, and the order of its refusals;
-- that `PROPOSE all` frees just what SPACE calls `freeable`;
-- that SPACE has a row for each project, the rows' order and their counts of releases, that `total` adds up the four parts, and that others can write while it runs;
-- ATTACH's `added` and `files`, and that it leaves previews good when it adds nothing;
-- POLICY's warnings, and which release a blocked COLLECT names;
-- the parsing of requests, and the writing of replies, down to the rows of a preview or a deletion list, and which marks a reply's totals are for;
-- that no path is inside another, since the proofs compare whole paths;
-- the sizes in RELEASES and FILES, and the limits, including that no pruning passes them after an ATTACH;
-- the weights and the rule on memory, that a full server can be browsed and pruned, and that a request that's short of memory gets its ERR;
-- that an earlier version's data folder opens, and that COLLECT isn't slow for hashes;
-- that the grace period is the one given to `--grace`, and that a wrong token is refused;
-- races between maintainers, that a refused request changes nothing, and that saved changes survive crashes and bad disks.
+Everything else is only tested, and that includes the following.
+- The other requests succeed when they should, and save the policies, pins, dates, sizes and marks that were sent.
+- Requests are parsed and replies are written correctly, down to the rows of a preview or a deletion list, and which marks a reply's totals are for.
+- A proposal is found whenever the policies and options allow one, with no release to spare, unless the limits on marks stop it. They never do where one more candidate would be enough and would fit.
+- A proposal takes the right candidates, counts its `left` correctly, and gives its refusals in order. `PROPOSE all` frees just what SPACE calls `freeable`.
+- SPACE has a row for each project, in order, with the right counts of releases. Its `total` adds up the four parts, and others can write while it runs.
+- The sizes in RELEASES and FILES are right, and so are ATTACH's `added` and `files`. An ATTACH that adds nothing leaves previews good.
+- POLICY gives the right warnings, and a blocked COLLECT names the right release.
+- No path is added inside another. The proofs compare only whole paths.
+- The limits are kept, and no pruning passes them after an ATTACH.
+- The weights and the rule on memory are as given above. A full server can be browsed and pruned, and a request that's short of memory gets its ERR.
+- An earlier version's data folder opens, and COLLECT isn't slow for files that are named by hashes.
+- The grace period is the one given to `--grace`, and a wrong token is refused.
+- The rules hold when maintainers race, a refused request changes nothing, and saved changes survive crashes and bad disks.
 
-src/model.tests compares the console with a plain model, on random requests from two maintainers. The scripts in test/ run the built server, and each begins by saying what it checks. `slow/full.sh tmp/main 7071` runs it at every limit.
+src/model.tests compares the console with a plain model, on random requests from two maintainers. The scripts in test/ run the built server, and each begins by saying what it checks. `stet test --scripts` runs all of those, and `slow/full.sh tmp/main 7071` runs the server at every limit.
