@@ -23,24 +23,14 @@ pub fn run(
   grace: Duration,
   limits: Limits,
 ) -> Outcome {
-  // These are the rules in state.stet. Taking each command separately keeps their proofs short.
-  claim if succeeds { state.catalog.follows(old state.catalog) } by { cases command }
-  claim if succeeds and (old state).is_valid() { state.is_valid() } by { cases command }
+  // These are the rules in state.stet.
+  claim if succeeds { state.catalog.follows(old state.catalog) }
+  claim if succeeds and (old state).is_valid() { state.is_valid() }
   claim if succeeds and (old state).is_valid() { state.keeps_releases(old state, now) }
-  claim if succeeds and (old state).is_valid() { state.keeps_lists(old state, now) } by {
-    cases command
-  }
-
-  claim if succeeds and (old state).is_valid() {
-    state.keeps_protected(old state, time.date(now))
-  } by {
-    cases command
-  }
-
+  claim if succeeds and (old state).is_valid() { state.keeps_lists(old state, now) }
+  claim if succeeds and (old state).is_valid() { state.keeps_protected(old state, time.date(now)) }
   claim if succeeds and (old state).is_valid() {
     state.removes_no_protected(old state, time.date(now))
-  } by {
-    cases command
   }
 
   // A release's files change only by an ATTACH that names it.
@@ -51,8 +41,6 @@ pub fn run(
       (command is :attach(named, _) and named == id)
         or state.catalog.has_same_files(old state.catalog, id)
     }
-  } by {
-    cases command
   }
 
   // That gives a listed release every file that was sent, at the size that was sent, and no other.
@@ -87,8 +75,6 @@ pub fn run(
       (command is :preview and who == maintainer)
         or identical((old state.prunings).previews.row(who), some(shown))
     }
-  } by {
-    cases command
   }
 
   claim every number: PruningNumber {

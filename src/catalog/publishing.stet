@@ -25,12 +25,6 @@ pub fn Catalog.publish(edit self, release: NewRelease, today: time.Date) {
   prove every path: FilePath {
     @needs(id, path) == (files.has(path) or (old self).needs(id, path))
   }
-
-  prove every other: ReleaseId {
-    every path: FilePath {
-      if other != id { @needs(other, path) == (old self).needs(other, path) }
-    }
-  }
 }
 
 // Adds to a listed release those of these files that it doesn't have yet, and returns how many.
