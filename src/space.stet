@@ -155,11 +155,16 @@ pub fn Trial.put_back(edit self, catalog: Catalog, id: ReleaseId) {
   @gone.swap_remove(id)
 }
 
+// Takes a file of a release that's gone.
 fn Trial.is_still_used(edit self, catalog: Catalog, path: FilePath) -> Bool {
   if @users_left.recall(path) is some(left) { return left > 0 }
-  if not catalog.is_listed_outside(path, @gone) { return false }
 
   users = catalog.count_users(path)
+  if users == 1 { return false }  // Only that release has it.
+
   @users_left.remember(path, users, () => catalog.count_listed_outside(path, @gone))
-  true
+  match @users_left.recall(path) {
+    some(left) => left > 0
+    none => catalog.is_listed_outside(path, @gone)
+  }
 }
